@@ -1,0 +1,45 @@
+# Notes
+
+## Open questions
+The brief is silent on these, so each has an answer for now.
+
+1. **Does a plot that meets another only at a corner border it?** Its holder has a stake in the corner mark, so they can't witness. They share no side, so the walk doesn't wait for them, and they may look on.
+2. **Who stands for a stretch of boundary that has no recorded plot beyond it?** Nobody. The walk can be ready without one, and its page says that there is such a stretch. If a plot is recorded there later, the walk gains a side and reopens.
+3. **May the officer sign someone up?** Yes, since many villagers have no phone and will say yes at the door. The same rules decide which role they can have.
+4. **Can a plot have joint holders, or a holder send a proxy?** No. A plot has one holder, who has to come.
+
+## Rules that must always hold
+
+### Who may see and do what
+- A **visitor** can only sign in or create an account.
+- A **newcomer** has an account, and sees nothing of the village until an officer has matched it to a name in the register. Nobody chooses their own name there, and a name has at most one account.
+- A **villager** sees the map, the walks and who is coming. They can take, change or give up their own place, and read their own messages.
+- An **officer** keeps the register, records plots, schedules walks, and signs people up or takes them off. Only officers see where someone lives, their phone number or their email address.
+- A **lead officer** is an officer who can also appoint officers.
+
+### Walks
+- The land you hold decides your role. The plot's holder can only come as the holder, and someone with land along a side only as a neighbor. Everyone else may look on.
+- Nobody can witness for a plot they hold or border. Everyone else can.
+- A walk has at most one witness, and never more onlookers than it has places for. A person has at most one place on it.
+- A walk shows as ready exactly when the holder, every side and the witness are covered. If any of them withdraws, it reopens.
+- If two people go for the last place, one gets it and the other is told. Being refused never costs anyone a place that they had, on that walk or another.
+- Only an officer can remove someone else.
+- Until a walk is over, it goes by the land as it's recorded now. Once it's over, it never changes.
+- No two walks overlap, so nobody is expected in two places at once.
+
+### Land
+- No two plots overlap, and every plot's holder is in the register.
+
+## Other rules that a user would notice
+- One sign-up covers every side that a person holds. That includes a holder who also holds the plot next door.
+- An onlooker can become the witness, or the other way round, in one step.
+- Places can be taken and given up until the walk ends, so a missing witness can be replaced on the spot.
+- A walk is scheduled for the future, lasts 15 minutes to 8 hours, and has 0 to 12 places for onlookers. Those can't be cut below the number who have signed up.
+- Changing a walk's day, time or length clears its roster, since people agreed to the old time.
+- When land is redrawn or changes hands, any place that no longer fits is released.
+- A villager gets a message in the app when an officer signs them up or takes them off, when their place is released, and when a walk that they're on is moved, canceled or given a new meeting place. No mail is sent.
+- Times are the village's, whatever zone a phone is set to.
+- The map is a sketch of 20 by 14 squares, and a plot is a block of them. It records who is next to whom, and not measurements.
+- No two villagers have the same name, and nor do two plots.
+- A plot can't be removed while it has a walk to come. A villager can't be removed once a plot or a walk names them.
+- The sample village can only be loaded while the register is empty.
