@@ -14,3 +14,4 @@
 fieldset[name=code] { display: contents }
 .short-form { max-width: 30rem }
 .account-link { --gap: .5rem; color: inherit; text-decoration: none }
+.apart { margin-inline-end: auto }

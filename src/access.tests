@@ -4,6 +4,7 @@ import server/two_worlds
 import ./account { joined, signed_in }
 import ./main { play }
 import ./people { invited }
+import ./villagers { Details }
 
 // This fails if a user can see or change what's another's, or use what's only for staff. It finds
 // each export by itself. What the app is meant to share is listed here.
@@ -27,6 +28,27 @@ test "only staff can tell what a member's email address is" with scenarios {
       outsiders: [bo, anonymous()],
       () => admin.post_call(Server.people.invite("Ann", "ann@example.com", :member)),
       () => admin.post_call(Server.people.invite("Ann", "amy@example.com", :member)),
+    )
+  })
+}
+
+test "only an officer can tell where a villager lives, or their phone number" with scenarios {
+  set_time_limit(5m)
+  two_worlds.run(play, worlds => {
+    (officer, (bo, _)) = (signed_in("admin"), invited("bo"))
+    _ = worlds.secretly_either(
+      owner: officer,
+      outsiders: [bo, anonymous()],
+      () => officer.post_call(Server.villagers.add(Details {
+        name: "Ann",
+        home: "Mill",
+        phone: "1",
+      })),
+      () => officer.post_call(Server.villagers.add(Details {
+        name: "Ann",
+        home: "Well",
+        phone: "2",
+      })),
     )
   })
 }

@@ -1,6 +1,7 @@
 // What the server saves, and the rules that it follows. Rows are held in memory, and each change is
 // synced to a log on disk before the reply is sent.
 import server/members
+import server/private_rows { Private }
 import server/saved_state
 import server/store
 import ./roles { Role }
@@ -12,10 +13,17 @@ pub type UserName = Text
 // Someone in the village's register. Many never have an account.
 pub data Villager { name: UserName }
 
+pub type Directions = Text where it.char_count() <= 200, "Keep this to 200 characters."
+pub type Phone = Text where it.char_count() <= 30, "Keep the number to 30 characters."
+
+// How an officer finds a villager. Either part may be blank.
+pub data Contact { home: Directions, phone: Phone }
+
 pub type State {
   // The name that each account gave, by account id.
   pub names: store.Table<Text, UserName> = store.Table(),
-  pub villagers: store.Table<Text, Villager> = store.Table(),  // by id
+  pub villagers: store.Table<Text, Villager> = store.Table(),         // by id
+  pub contacts: store.Table<Text, Private<Contact>> = store.Table(),  // by villager id
 }
 
 pub State is store.Tables
@@ -40,13 +48,14 @@ pub State is saved_state.Stored {
 
   // This runs after every change. If a rule is broken, nothing is saved.
   fn rules(before: State, after: State, edit tx: saved_state.Tx) {
-    State { names, villagers } = after
+    State { names, villagers, contacts } = after
     is_officer = tx.role >= Role.staff.rank()
 
     only_own_name = names.all_changes(before.names, (account_id, _, _) => account_id == tx.user_id)
     tx.guard_rule("only an officer can set someone else's name", is_officer or only_own_name)
 
     same_register = villagers.all_changes(before.villagers, (_, _, _) => false)
+      and contacts.all_changes(before.contacts, (_, _, _) => false)
     tx.guard_rule("only an officer can change the register", is_officer or same_register)
   }
 }

@@ -28,4 +28,6 @@ test "only an officer can change the register" {
   expect broken_by("officer", db => db.villagers.put("new", Villager { name: "New" })) is none
   expect broken_by("ann", db => db.villagers.put("new", Villager { name: "New" })) == rule
   expect broken_by("ann", db => db.villagers.remove("amina")) == rule
+  contact = Private("amina", Contact { home: "Far away", phone: "" })
+  expect broken_by("ann", db => db.contacts.put("amina", contact)) == rule
 }

@@ -1,15 +1,66 @@
 // The register of villagers, which officers keep.
-import server/backend { Staff }
+import calls { Edit, Seen }
+import fields
+import unicode
+import server/backend { Staff, Tx }
+import server/private_rows { Private }
 import ./access
-import ./state { State }
+import ./spelling { is_same_name }
+import ./state { Contact, Directions, Phone, State, UserName, Villager }
 
-pub data Entry { key id: Text, name: Text }
+pub data Details { name: UserName, home: Directions = "", phone: Phone = "" }
+pub data Entry { key id: Text, details: Details }
+
+pub Details is fields.Fields
+pub Entry is fields.Fields
 
 export query list(officer: Staff, db: State) -> List<Entry> {
-  var entries = List<Entry>()
-  for id, villager in access.register(db, officer) {
-    entries.push(Entry { id, name: villager.name })
+  entries = access.register(db, officer)
+    .keys()
+    .map(id => Entry { id, details: details_of(db, officer, id) })
+  entries.sorted_by(entry => unicode.name_key(entry.details.name))
+}
+
+// Returns the new villager's id.
+export mutation add(_: Staff, edit db: State, edit tx: Tx, details: Details) -> Text {
+  id = tx.new_id()
+  save(edit db, id, details)
+  id
+}
+
+export mutation update(officer: Staff, edit db: State, id: Text, change: Edit<Details>) -> Details {
+  details = change.over(details_of(db, officer, id))
+  save(edit db, id, details)
+  details
+}
+
+export mutation remove(officer: Staff, edit db: State, seen: Seen<(Text, Details)>) {
+  id = seen.value.0
+  seen.check_unchanged((id, details_of(db, officer, id)))
+  db.villagers.remove(id)
+  db.contacts.remove(id)
+}
+
+fn details_of(db: State, officer: Staff, id: Str) -> Details {
+  villager = access.villager(db, officer, id)
+  Contact { home, phone } = access.contact(db, officer, id)
+  Details { name: villager.name, home, phone }
+}
+
+// A roster shows only names, so two that are the same would send the officer to the wrong door.
+pub fn save(edit db: State, id: Str, details: Details) {
+  Details { name, home, phone } = details
+  namesake = db.villagers.all()
+    .to_list()
+    .first_where(((other_id, other)) => { other_id != id and is_same_name(other.name, name) })
+
+  if namesake is some((_, other)) {
+    fail calls.invalid(
+      "{other.name} is already in the register. If this is someone else, add a word that tells them apart.",
+      field: "name",
+    )
   }
 
-  entries.sorted_by(entry => entry.name[..])
+  db.villagers.put(id, Villager { name })
+  db.contacts.put(id, Private(id, Contact { home, phone }))
 }

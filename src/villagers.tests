@@ -1,3 +1,4 @@
+import test_tabs { css }
 import server/scenarios { anonymous }
 import ./account { joined, signed_in }
 import ./main { play }
@@ -7,5 +8,40 @@ test "a new server's register is empty, and only an officer can read it" with sc
     expect signed_in("admin").send(Server.villagers.list()).is_empty()
     expect joined("ann").send(Server.villagers.list()) fails e and e.kind is :forbidden
     expect anonymous().send(Server.villagers.list()) fails e and e.kind is :signed_out
+  })
+}
+
+test "an officer adds, edits and removes a villager" with scenarios, test_tabs {
+  play(() => {
+    tab = signed_in("admin").open_tab("/villagers")
+    expect tab.is_visible("Nobody is in the register yet.")
+    tab.click("Add a villager")
+    tab.type("Name", "Amina")
+    tab.type("Where to find them", "By the mill")
+    tab.click("Add")
+
+    tab.click("Edit Amina")
+    tab.type("Phone", "0712")
+    tab.click("Save")
+    expect tab.texts(css("tbody td")) == ["Amina", "By the mill", "0712", "Edit"]
+
+    tab.click("Edit Amina")
+    tab.click("Remove…")
+    tab.click("Remove")
+    expect tab.is_visible("Nobody is in the register yet.")
+  })
+}
+
+test "no two villagers have the same name, however it's typed" with scenarios {
+  play(() => {
+    officer = signed_in("admin")
+    _ = officer.send(Server.villagers.add(Details { name: "Amina Juma" }))
+    bo = Details { name: "Bo" }
+    bo_id = officer.send(Server.villagers.add(bo))
+    twin = Details { name: " amina  JUMA" }
+    expect officer.send(Server.villagers.add(twin)) fails e
+      and e.message.starts_with("Amina Juma is already")
+    expect officer.send(Server.villagers.update(bo_id, Edit.of(bo, twin))) fails e
+      and e.field == "name"
   })
 }

@@ -1,13 +1,55 @@
 // The officers' register of villagers.
-import ../../src/villagers
+import icons { Icon }
+import extra/data_table
+import ../../src/villagers { Entry }
 import ./layout { Shell }
+import ./villager_forms { NewVillagerDialog, VillagerDialog }
 
 view VillagersScreen() at "/villagers" in Shell {
   live entries = await Server.villagers.list()
+  var is_adding = false
+  var editing_id: Text? = none
 
   <title>"Villagers"</title>
-  <h1>"Villagers"</h1>
-  <ul class="list">
-    for entry in @entries { <li>{entry.name}</li> }
-  </ul>
+  <header>
+    <hgroup>
+      <h1>"Villagers"</h1>
+      <p>"Only officers can see this register."</p>
+    </hgroup>
+    <button class="primary" on.click={@is_adding = true}>
+      <Icon name={icons.plus}/>
+      "Add a villager"
+    </button>
+  </header>
+  <Register entries={@entries} on.choose={@editing_id = value}/>
+  if @is_adding { <NewVillagerDialog on.close={@is_adding = false}/> }
+  if @entries.first_where(entry => entry.id == @editing_id) is some(entry) {
+    <VillagerDialog entry={entry} on.close={@editing_id = none}/>
+  }
+}
+
+view Register(entries: List<Entry>, on.choose: Text) {
+  live columns = [
+    data_table.column("details.name", "Name"),
+    data_table.column("details.home", "Where to find them", cell_class: "wrap"),
+    data_table.column("details.phone", "Phone", sortable: false),
+    data_table.actions_column("Actions", width: 80),
+  ]
+  live table = data_table.table(entries, entry => entry.id, @columns)
+
+  <data_table.DataTable table={@table} label="Villagers" empty="Nobody is in the register yet.">
+    view cell(entry, field) {
+      if field == "actions" {
+        <button
+          class="ghost small"
+          aria-label="Edit {entry.details.name}"
+          on.click={on.choose(entry.id)}
+        >
+          "Edit"
+        </button>
+      } else {
+        "{@table.cell_text(entry, field)}"
+      }
+    }
+  </data_table.DataTable>
 }
