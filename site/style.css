@@ -15,3 +15,6 @@ fieldset[name=code] { display: contents }
 .short-form { max-width: 30rem }
 .account-link { --gap: .5rem; color: inherit; text-decoration: none }
 .apart { margin-inline-end: auto }
+.large-icon { width: 2.5rem; height: 2.5rem; color: var(--primary-text) }
+.newcomer { flex-wrap: wrap }
+.newcomer form { align-items: end }

@@ -1,9 +1,27 @@
 // Who may see and do what. Queries and mutations get their rows from these functions, and don't
 // test the user themselves.
 import calls
-import server/backend { Staff }
+import server/backend { Staff, User }
 import server/private_rows
+import ./roles { Role }
 import ./state { Contact, State, Villager }
+
+// Someone who may see the village. Only this file can make one, so a query can't skip the test. An
+// officer needn't be a villager.
+pub check Viewer { pub readonly villager_id: Text?, pub readonly is_officer: Bool }
+
+pub fn viewer(db: State, user: User) -> Viewer {
+  claim succeeds == (db.matches.row(user.id) is not none or user.role >= Role.staff.rank())
+
+  villager_id = db.matches.get(user.id)?.villager_id
+  is_officer = user.role >= Role.staff.rank()
+  if villager_id is none and not is_officer {
+    fail calls.forbidden("The officer hasn't matched your account to the register yet.")
+      .with_code("newcomer")
+  }
+
+  Viewer { villager_id, is_officer }
+}
 
 // The whole register, by id.
 pub fn register(db: State, _officer: Staff) -> Map<Text, Villager> { db.villagers.all().to_map() }

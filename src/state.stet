@@ -19,14 +19,32 @@ pub type Phone = Text where it.char_count() <= 30, "Keep the number to 30 charac
 // How an officer finds a villager. Either part may be blank.
 pub data Contact { home: Directions, phone: Phone }
 
+// An officer has recognized an account's owner as this villager.
+pub data Match { villager_id: Text }
+pub data MatchIndexes { villager: store.Index<Text> }
+
+pub MatchIndexes is store.Indexes<Text, Match> {
+  fn add_keys(edit self, _account_id: Text, row: Match) { @villager.add_unique(row.villager_id) }
+}
+
 pub type State {
   // The name that each account gave, by account id.
   pub names: store.Table<Text, UserName> = store.Table(),
   pub villagers: store.Table<Text, Villager> = store.Table(),         // by id
   pub contacts: store.Table<Text, Private<Contact>> = store.Table(),  // by villager id
+  // by account
+  pub matches: store.Table<Text, Match, store.InMemory, MatchIndexes> = store.Table(),
 }
 
 pub State is store.Tables
+
+pub fn State.villager_name(self, id: Str) -> Text {
+  @villagers.get(id)?.name else panic("nobody is removed while a row names them")
+}
+
+pub fn State.account_of(self, villager_id: Str) -> Text? {
+  @matches.find(it => it.villager, villager_id).map(found => found.0)
+}
 
 pub const database = saved_state.Database<State>.new()
 
@@ -48,7 +66,7 @@ pub State is saved_state.Stored {
 
   // This runs after every change. If a rule is broken, nothing is saved.
   fn rules(before: State, after: State, edit tx: saved_state.Tx) {
-    State { names, villagers, contacts } = after
+    State { names, villagers, contacts, matches } = after
     is_officer = tx.role >= Role.staff.rank()
 
     only_own_name = names.all_changes(before.names, (account_id, _, _) => account_id == tx.user_id)
@@ -57,5 +75,8 @@ pub State is saved_state.Stored {
     same_register = villagers.all_changes(before.villagers, (_, _, _) => false)
       and contacts.all_changes(before.contacts, (_, _, _) => false)
     tx.guard_rule("only an officer can change the register", is_officer or same_register)
+
+    same_matches = matches.all_changes(before.matches, (_, _, _) => false)
+    tx.guard_rule("only an officer can say who an account belongs to", is_officer or same_matches)
   }
 }

@@ -31,3 +31,10 @@ test "only an officer can change the register" {
   contact = Private("amina", Contact { home: "Far away", phone: "" })
   expect broken_by("ann", db => db.contacts.put("amina", contact)) == rule
 }
+
+test "only an officer can say who an account belongs to" {
+  as_amina = Match { villager_id: "amina" }
+  expect broken_by("officer", db => db.matches.put("ann", as_amina)) is none
+  expect broken_by("ann", db => db.matches.put("ann", as_amina))
+    == "only an officer can say who an account belongs to"
+}

@@ -6,18 +6,22 @@ import server/backend { Staff, Tx }
 import server/private_rows { Private }
 import ./access
 import ./spelling { is_same_name }
-import ./state { Contact, Directions, Phone, State, UserName, Villager }
+import ./state { Contact, database, Directions, Phone, State, UserName, Villager }
 
 pub data Details { name: UserName, home: Directions = "", phone: Phone = "" }
-pub data Entry { key id: Text, details: Details }
+
+// `email` is that of their account, if they have one.
+pub data Entry { key id: Text, details: Details, email: Text? }
 
 pub Details is fields.Fields
 pub Entry is fields.Fields
 
-export query list(officer: Staff, db: State) -> List<Entry> {
+export query list(officer: Staff) -> List<Entry> {
+  db = database.state()  // A query that takes `db` can't read the accounts.
   entries = access.register(db, officer)
     .keys()
-    .map(id => Entry { id, details: details_of(db, officer, id) })
+    .map(id => Entry { id, details: details_of(db, officer, id), email: email_of(db, id) })
+
   entries.sorted_by(entry => unicode.name_key(entry.details.name))
 }
 
@@ -39,6 +43,7 @@ export mutation remove(officer: Staff, edit db: State, seen: Seen<(Text, Details
   seen.check_unchanged((id, details_of(db, officer, id)))
   db.villagers.remove(id)
   db.contacts.remove(id)
+  if db.account_of(id) is some(account_id) { db.matches.remove(account_id) }
 }
 
 fn details_of(db: State, officer: Staff, id: Str) -> Details {
@@ -46,6 +51,8 @@ fn details_of(db: State, officer: Staff, id: Str) -> Details {
   Contact { home, phone } = access.contact(db, officer, id)
   Details { name: villager.name, home, phone }
 }
+
+fn email_of(db: State, id: Str) -> Text? { database.members().get(try db.account_of(id))?.name }
 
 // A roster shows only names, so two that are the same would send the officer to the wrong door.
 pub fn save(edit db: State, id: Str, details: Details) {

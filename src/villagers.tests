@@ -23,7 +23,7 @@ test "an officer adds, edits and removes a villager" with scenarios, test_tabs {
     tab.click("Edit Amina")
     tab.type("Phone", "0712")
     tab.click("Save")
-    expect tab.texts(css("tbody td")) == ["Amina", "By the mill", "0712", "Edit"]
+    expect tab.texts(css("tbody td")) == ["Amina", "By the mill", "0712", "None", "Edit"]
 
     tab.click("Edit Amina")
     tab.click("Remove…")

@@ -4,6 +4,7 @@ import calls { CallError }
 import site
 import ./layout { Layout }
 import ./account_screen
+import ./newcomers { WaitingRoom }
 import ./people_screen
 import ./reset_screens
 import ./sign_in { SignInForm }
@@ -18,6 +19,8 @@ view ErrorPage(error: CallError) at else in Layout {
   // If a session has just ended, the layout is already offering a sign-in.
   if error.kind is :signed_out and not Server.session_ended {
     <main class="flow narrow"><SignInForm/></main>
+  } else if error.code == "newcomer" {
+    <WaitingRoom/>
   } else {
     <main class="flow narrow">
       <h1>{error.message}</h1>

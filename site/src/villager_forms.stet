@@ -2,6 +2,7 @@
 import calls
 import editing { Draft }
 import widgets/dialog
+import ../../src/matching
 import ../../src/villagers { Details, Entry }
 import ./layout { Field }
 
@@ -49,6 +50,18 @@ pub view VillagerDialog(entry: Entry, on.close) {
     >
       <h2>{entry.details.name}</h2>
       <VillagerFields details={edit @draft}/>
+      if entry.email is some(email) {
+        <p class="row">
+          <span class="muted">"Signs in as {email}"</span>
+          <button
+            type="button"
+            class="small end"
+            on.click={await Server.matching.unmatch(entry.id, email)}
+          >
+            "That isn't them"
+          </button>
+        </p>
+      }
       <footer>
         <button type="button" class="ghost danger apart" on.click={await remove()}>
           "Remove…"

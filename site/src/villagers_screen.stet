@@ -1,12 +1,15 @@
 // The officers' register of villagers.
 import icons { Icon }
 import extra/data_table
+import ../../src/matching
 import ../../src/villagers { Entry }
 import ./layout { Shell }
+import ./newcomers { Newcomers }
 import ./villager_forms { NewVillagerDialog, VillagerDialog }
 
 view VillagersScreen() at "/villagers" in Shell {
   live entries = await Server.villagers.list()
+  live newcomers = await Server.matching.newcomers()
   var is_adding = false
   var editing_id: Text? = none
 
@@ -21,6 +24,7 @@ view VillagersScreen() at "/villagers" in Shell {
       "Add a villager"
     </button>
   </header>
+  if not @newcomers.is_empty() { <Newcomers newcomers={@newcomers} entries={@entries}/> }
   <Register entries={@entries} on.choose={@editing_id = value}/>
   if @is_adding { <NewVillagerDialog on.close={@is_adding = false}/> }
   if @entries.first_where(entry => entry.id == @editing_id) is some(entry) {
@@ -33,6 +37,7 @@ view Register(entries: List<Entry>, on.choose: Text) {
     data_table.column("details.name", "Name"),
     data_table.column("details.home", "Where to find them", cell_class: "wrap"),
     data_table.column("details.phone", "Phone", sortable: false),
+    data_table.column("email", "Account"),
     data_table.actions_column("Actions", width: 80),
   ]
   live table = data_table.table(entries, entry => entry.id, @columns)
@@ -47,6 +52,8 @@ view Register(entries: List<Entry>, on.choose: Text) {
         >
           "Edit"
         </button>
+      } else if field == "email" and entry.email is none {
+        <span class="muted">"None"</span>
       } else {
         "{@table.cell_text(entry, field)}"
       }

@@ -1,0 +1,71 @@
+import test_tabs { css }
+import server/scenarios { TestClient, becomes_true }
+import ./account { joined, signed_in }
+import ./main { play }
+import ./people { invited }
+
+// Has someone join, and has the officer match them to this villager.
+pub fn joined_as(officer: TestClient, name: Str, villager_id: Str) -> TestClient {
+  client = joined(name)
+  officer.send(Server.matching.recognize(waiting_id(officer, name), villager_id))
+  client
+}
+
+fn waiting_id(officer: TestClient, name: Str) -> Text {
+  waiting = officer.send(Server.matching.newcomers())
+  copy (waiting.first_where(it => it.name == name) else panic("not waiting")).account_id
+}
+
+test "a newcomer waits until the officer finds them in the register" with scenarios, test_tabs {
+  play(() => {
+    officer = signed_in("admin")
+    _ = officer.send(Server.villagers.add(Details { name: "Amina Juma" }))
+    phone = joined("mina").open_tab("/")
+    expect phone.is_visible("Nearly there")
+
+    desk = officer.open_tab("/villagers")
+    desk.type("Who is mina?", "Amina Juma")
+    desk.click("Match mina@example.com")
+    expect becomes_true(15s, () => phone.is_visible("Amina Juma"))
+    expect not desk.is_visible("Waiting to be matched")
+    expect desk.has_text(css("tbody"), "mina@example.com")
+
+    desk.click("Edit Amina Juma")
+    desk.click("That isn't them")
+    expect becomes_true(15s, () => phone.is_visible("Nearly there"))
+  })
+}
+
+test "a newcomer who isn't in the register can be added to it" with scenarios, test_tabs {
+  play(() => {
+    bo = joined("bo")
+    desk = signed_in("admin").open_tab("/villagers")
+    desk.click("Add bo@example.com as new")
+    expect desk.texts(css("tbody td")) == ["bo", "", "", "bo@example.com", "Edit"]
+    expect bo.send(Server.matching.me()).villager_id is not none
+  })
+}
+
+test "nobody matches themselves, and a villager has one account" with scenarios {
+  play(() => {
+    (officer, mal) = (signed_in("admin"), joined("mal"))
+    amina = officer.send(Server.villagers.add(Details { name: "Amina" }))
+    as_amina = Server.matching.recognize(waiting_id(officer, "mal"), amina)
+    expect mal.send(as_amina) fails e and e.kind is :forbidden
+
+    _ = joined_as(officer, "amina", amina)
+    expect officer.send(as_amina) fails e and e.message == "Amina already has an account."
+    expect officer.send(Server.matching.unmatch(amina, "mal@example.com")) fails e
+      and e.message == "They've just been matched to another account."
+    expect mal.send(Server.matching.me()) fails e and e.code == "newcomer"
+  })
+}
+
+test "officers and disabled accounts aren't listed as waiting" with scenarios {
+  play(() => {
+    (officer, _, (_, left_id), _) =
+      (signed_in("admin"), invited("clerk", :staff), invited("left"), joined("bo"))
+    officer.send(Server.people.set_disabled(left_id, true))
+    expect officer.send(Server.matching.newcomers()).map(it => it.name) == ["bo"]
+  })
+}
