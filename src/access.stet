@@ -5,6 +5,7 @@ import server/backend { Staff, User }
 import server/private_rows
 import ./roles { Role }
 import ./state { Contact, State, Villager }
+import ./survey { Plot }
 
 // Someone who may see the village. Only this file can make one, so a query can't skip the test. An
 // officer needn't be a villager.
@@ -21,6 +22,16 @@ pub fn viewer(db: State, user: User) -> Viewer {
   }
 
   Viewer { villager_id, is_officer }
+}
+
+// ## The village, which every viewer may see
+
+pub fn plots(db: State, _viewer: Viewer) -> List<Plot> { db.plots.all().values() }
+
+// ## What's only for officers
+
+pub fn plot(db: State, _officer: Staff, id: Str) -> Plot {
+  db.plots.get(id) else fail calls.not_found("That plot has been removed.")
 }
 
 // The whole register, by id.

@@ -14,6 +14,7 @@ test "each route keeps users apart" with scenarios {
   access_test.run(play, set_up_users, [
     :shared("/_calls/account/join"),
     :shared("/_calls/reset/*"),
+    :shared("/_calls/plots/list"),
   ])
 }
 
@@ -74,6 +75,7 @@ fn set_up_users(name: Str) -> Customer {
     staff_only: [
       "/_calls/people/*",
       "/_calls/villagers/*",
+      "/_calls/plots/* except /_calls/plots/list",
       "/_calls/matching/* except /_calls/matching/me",
     ],
     refused: [(signed_out, "/_calls/account/my_name"), (clerk, only_for_admins)],

@@ -5,6 +5,7 @@ import server/private_rows { Private }
 import server/saved_state
 import server/store
 import ./roles { Role }
+import ./survey { Plot }
 
 // A form shows the message that follows each `where`.
 pub type UserName = Text
@@ -34,6 +35,7 @@ pub type State {
   pub contacts: store.Table<Text, Private<Contact>> = store.Table(),  // by villager id
   // by account
   pub matches: store.Table<Text, Match, store.InMemory, MatchIndexes> = store.Table(),
+  pub plots: store.Table<Text, Plot> = store.Table(),  // by id
 }
 
 pub State is store.Tables
@@ -44,6 +46,10 @@ pub fn State.villager_name(self, id: Str) -> Text {
 
 pub fn State.account_of(self, villager_id: Str) -> Text? {
   @matches.find(it => it.villager, villager_id).map(found => found.0)
+}
+
+pub fn State.plots_held_by(self, villager_id: Str) -> List<Plot> {
+  @plots.all().values().filter(plot => plot.holder_id == villager_id)
 }
 
 pub const database = saved_state.Database<State>.new()
@@ -66,7 +72,7 @@ pub State is saved_state.Stored {
 
   // This runs after every change. If a rule is broken, nothing is saved.
   fn rules(before: State, after: State, edit tx: saved_state.Tx) {
-    State { names, villagers, contacts, matches } = after
+    State { names, villagers, contacts, matches, plots } = after
     is_officer = tx.role >= Role.staff.rank()
 
     only_own_name = names.all_changes(before.names, (account_id, _, _) => account_id == tx.user_id)
@@ -78,5 +84,27 @@ pub State is saved_state.Stored {
 
     same_matches = matches.all_changes(before.matches, (_, _, _) => false)
     tx.guard_rule("only an officer can say who an account belongs to", is_officer or same_matches)
+
+    same_land = plots.all_changes(before.plots, (_, _, _) => false)
+    tx.guard_rule("only an officer can record land", is_officer or same_land)
+  }
+
+  // These run after every change too, and on all the rows when a new release starts.
+  fn invariants(before: State, after: State, edit checks: saved_state.Checks) {
+    State { villagers, plots, .. } = after
+
+    are_apart = plots.all_changes(before.plots, (_, _, new_plot) => {
+      plot = new_plot else return true
+      plots.all().values().all(other => other.id == plot.id or not other.area.overlaps(plot.area))
+    })
+
+    checks.guard_rule("no two plots overlap", are_apart)
+
+    has_holder = plots.all_new_values(before.plots, plot => plot.holder_id, id => villagers.has(id))
+    holders_stay = villagers.all_changes(before.villagers, (id, _, villager) => {
+      villager is not none or after.plots_held_by(id).is_empty()
+    })
+
+    checks.guard_rule("a plot's holder is in the register", has_holder and holders_stay)
   }
 }

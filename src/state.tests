@@ -1,9 +1,20 @@
 // These tests break each rule in `State.rules` on purpose. The mutations never do, so nothing else
 // would notice if a rule were weakened or removed.
 
+import ./plots { area }
+
+const well = Plot {
+  id: "well",
+  name: "Well",
+  holder_id: "amina",
+  crop: :maize,
+  area: area(0, 0, 2, 2),
+}
+
 fn sample_state() -> State {
   var sample = State {}
   sample.villagers.insert("amina", Villager { name: "Amina" })
+  sample.plots.insert("well", well)
   sample
 }
 
@@ -37,4 +48,23 @@ test "only an officer can say who an account belongs to" {
   expect broken_by("officer", db => db.matches.put("ann", as_amina)) is none
   expect broken_by("ann", db => db.matches.put("ann", as_amina))
     == "only an officer can say who an account belongs to"
+}
+
+test "only an officer can record land" {
+  larger = Plot { ..well, area: area(0, 0, 3, 3) }
+  expect broken_by("officer", db => db.plots.put("well", larger)) is none
+  expect broken_by("ann", db => db.plots.put("well", larger)) == "only an officer can record land"
+}
+
+test "no two plots overlap" {
+  beside = Plot { ..well, id: "hill", area: area(0, 8, 2, 9) }
+  expect broken_by("officer", db => db.plots.put("hill", beside)) is none
+  across = Plot { ..beside, area: area(1, 1, 3, 3) }
+  expect broken_by("officer", db => db.plots.put("hill", across)) == "no two plots overlap"
+}
+
+test "a plot's holder is in the register" {
+  rule = "a plot's holder is in the register"
+  expect broken_by("officer", db => db.plots.put("well", Plot { ..well, holder_id: "x" })) == rule
+  expect broken_by("officer", db => db.villagers.remove("amina")) == rule
 }

@@ -40,7 +40,12 @@ export mutation update(officer: Staff, edit db: State, id: Text, change: Edit<De
 
 export mutation remove(officer: Staff, edit db: State, seen: Seen<(Text, Details)>) {
   id = seen.value.0
-  seen.check_unchanged((id, details_of(db, officer, id)))
+  details = details_of(db, officer, id)
+  seen.check_unchanged((id, details))
+  if db.plots_held_by(id).first() is some(plot) {
+    fail calls.invalid("{details.name} holds {plot.name}, so has to stay in the register.")
+  }
+
   db.villagers.remove(id)
   db.contacts.remove(id)
   if db.account_of(id) is some(account_id) { db.matches.remove(account_id) }

@@ -1,0 +1,80 @@
+// The village's plots, which every villager can see and officers record.
+import calls { Edit, Seen }
+import fields
+import unicode
+import server/backend { Staff, Tx, User }
+import ../share/land { Area, Crop }
+import ./access
+import ./access { Viewer }
+import ./spelling { is_same_name }
+import ./state { State }
+import ./survey { Plot }
+
+pub type PlotName = survey.PlotName
+
+// A plot as a map shows it.
+pub data Patch {
+  key id: Text,
+  name: PlotName,
+  holder_id: Text,
+  holder: Text,
+  crop: Crop,
+  area: Area,
+  is_mine: Bool,
+}
+
+pub Patch is fields.Fields
+
+// What an officer enters. The holder is none until they've picked one.
+pub data Details { name: PlotName, holder_id: Text?, crop: Crop = :maize, area: Area }
+
+export query list(user: User, db: State) -> List<Patch> {
+  viewer = access.viewer(db, user)
+  patches = access.plots(db, viewer).map(plot => patch(db, viewer, plot))
+  patches.sorted_by(it => unicode.name_key(it.name))
+}
+
+pub fn patch(db: State, viewer: Viewer, plot: Plot) -> Patch {
+  Plot { id, name, holder_id, crop, area } = plot
+  holder = db.villager_name(holder_id)
+  Patch { id, name, holder_id, holder, crop, area, is_mine: holder_id == viewer.villager_id }
+}
+
+// Returns the new plot's id.
+export mutation record(officer: Staff, edit db: State, edit tx: Tx, details: Details) -> Text {
+  id = tx.new_id()
+  db.plots.put(id, checked(db, officer, id, details))
+  id
+}
+
+export mutation update(officer: Staff, edit db: State, id: Text, change: Edit<Details>) -> Details {
+  details = change.over(details_of(access.plot(db, officer, id)))
+  db.plots.put(id, checked(db, officer, id, details))
+  details
+}
+
+export mutation remove(officer: Staff, edit db: State, seen: Seen<(Text, Details)>) {
+  id = seen.value.0
+  seen.check_unchanged((id, details_of(access.plot(db, officer, id))))
+  db.plots.remove(id)
+}
+
+fn details_of(plot: Plot) -> Details {
+  Details { name: plot.name, holder_id: plot.holder_id, crop: plot.crop, area: plot.area }
+}
+
+// The plot that these details describe, if it fits among the others.
+fn checked(db: State, officer: Staff, id: Str, details: Details) -> Plot {
+  Details { name, crop, area, .. } = details
+  holder_id = details.holder_id else fail calls.invalid("Choose who holds it.", field: "holder_id")
+  _ = access.villager(db, officer, holder_id)
+  for other in db.plots.all().values() {
+    if other.id == id { continue }
+    if other.area.overlaps(area) { fail calls.invalid("That land is part of {other.name}.") }
+    if is_same_name(other.name, name) {
+      fail calls.invalid("There's already a plot called {other.name}.", field: "name")
+    }
+  }
+
+  Plot { id, name, holder_id, crop, area }
+}
