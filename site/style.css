@@ -18,3 +18,25 @@ fieldset[name=code] { display: contents }
 .large-icon { width: 2.5rem; height: 2.5rem; color: var(--primary-text) }
 .newcomer { flex-wrap: wrap }
 .newcomer form { align-items: end }
+
+/* Maps. They stay sunny in dark mode, so their colors don't come from the palette. */
+.patterns { position: absolute; width: 0; height: 0 }
+.map { display: block; width: 100%; border-radius: var(--radius); user-select: none }
+.bush { fill: #f3ecc6 }
+.land { stroke: #fffaea; stroke-width: 3; stroke-linejoin: round }
+.crop-maize { fill: url(#maize) }
+.crop-sunflowers { fill: url(#sunflowers) }
+.crop-beans { fill: url(#beans) }
+.crop-millet { fill: url(#millet) }
+.crop-orchard { fill: url(#orchard) }
+.crop-homestead { fill: url(#homestead) }
+.map text { text-anchor: middle; dominant-baseline: central }
+.land-name { font: 600 12px var(--font-heading); fill: #4a2c0c; stroke: #fffaea; stroke-width: 3; stroke-linejoin: round; paint-order: stroke }
+.map .mine { fill: none; stroke: #1d5fc4; stroke-width: 4; stroke-linejoin: round }
+.sun { pointer-events: none }
+
+.village { display: grid; gap: 1.5rem; align-items: start }
+.village > * { min-width: 0 }
+.village-map { aspect-ratio: 7 / 5; height: auto; border-radius: var(--radius) }
+.plot-table { max-height: 29rem }
+@media (width >= 60rem) { .village { grid-template-columns: 2fr 1fr } }

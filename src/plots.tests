@@ -1,3 +1,4 @@
+import test_tabs { css }
 import server/scenarios { TestClient }
 import ./account { joined, signed_in }
 import ./main { play }
@@ -59,5 +60,20 @@ test "a villager who holds land stays in the register" with scenarios {
     seen = Seen.of((ann, officer.send(Server.villagers.list())[0].details))
     expect officer.send(Server.villagers.remove(seen)) fails e
       and e.message == "Ann holds Well, so has to stay in the register."
+  })
+}
+
+test "the village's map and table show each plot, and mark the viewer's own"
+    with scenarios, test_tabs {
+  play(() => {
+    officer = signed_in("admin")
+    (ann, bo) = (add_villager(officer, "Ann"), add_villager(officer, "Bo"))
+    _ = add_plot(officer, "Well", ann, area(0, 0, 2, 2))
+    _ = add_plot(officer, "Hill", bo, area(2, 0, 4, 2))
+    tab = joined_as(officer, "ann", ann).open_tab("/village")
+    expect tab.texts(css("tbody td")).filter(it => it != "") == ["Hill", "Bo", "Well", "Ann"]
+    expect tab.is_visible("2 plots recorded. You hold Well, outlined in blue.")
+    expect tab.attribute(css(".mine"), "points")
+      == tab.attribute(css(".land:nth-of-type(2)"), "points")
   })
 }

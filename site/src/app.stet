@@ -8,6 +8,7 @@ import ./newcomers { WaitingRoom }
 import ./people_screen
 import ./reset_screens
 import ./sign_in { SignInForm }
+import ./village_screen
 import ./villagers_screen
 import ./walks_screen
 

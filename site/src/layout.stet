@@ -5,6 +5,7 @@ import router
 import widgets/dialog
 import widgets/toasts
 import ../../src/account
+import ./patchwork { CropPatterns }
 import ./sign_in { SignInAgain }
 
 // Goes around every screen.
@@ -14,6 +15,7 @@ pub view Layout(children: view()) {
 
   // An invisible screen keeps its typing and its scroll position.
   <div class.signed-out={Server.session_ended}>children()</div>
+  <CropPatterns/>
   <dialog.ConfirmDialog/>
   <toasts.ToastList/>
 
@@ -38,6 +40,10 @@ pub view Shell(children: view()) in Layout {
         <a href="/" aria-current={current_on(["", "walks"])}>
           <Icon name={icons.footprints}/>
           "Walks"
+        </a>
+        <a href="/village" aria-current={current_on(["village"])}>
+          <Icon name={icons.map}/>
+          "Village"
         </a>
         if @is_officer {
           <a href="/villagers" aria-current={current_on(["villagers"])}>

@@ -1,0 +1,81 @@
+// Turns the map's grid into a drawing. Each corner of a square is nudged a little, always the same
+// way, so that fields look hand-drawn and neighbors still meet exactly.
+import ../../share/land
+import ../../share/land { Area, Edge }
+
+// The width of a square, in the drawing's units.
+pub const unit = 40.0
+
+pub data Spot { x: F64, y: F64 }
+
+// The part of the drawing that a map shows.
+pub data Frame { left: F64, top: F64, width: F64, height: F64 }
+
+// A number from -1 to 1 that looks random, and is the same each time.
+pub fn noise(x: Int, y: Int) -> F64 {
+  F64((x * x * 31 + y * y * 17 + x * y * 13 + x * 7 + y * 3).floor_mod(41)) / 20.0 - 1.0
+}
+
+pub fn corner(x: Int, y: Int) -> Spot {
+  (across, down) = (F64(x), F64(y))
+  Spot {
+    x: unit * across + 7.0 * (down * 0.55 + across * 0.3).sin() + 1.8 * noise(x, y),
+    y: unit * down + 7.0 * (across * 0.5 - down * 0.25).cos() + 1.8 * noise(y + 5, x),
+  }
+}
+
+fn midway(a: Spot, b: Spot) -> Spot { Spot { x: (a.x + b.x) / 2.0, y: (a.y + b.y) / 2.0 } }
+
+// The middle of a block of squares, or of a line if the block has no width or no height.
+fn middle(left: Int, top: Int, right: Int, bottom: Int) -> Spot {
+  (x, y) = (left + right, top + bottom)
+  midway(corner(x / 2, y / 2), corner((x + 1) / 2, (y + 1) / 2))
+}
+
+pub fn center(area: Area) -> Spot { middle(area.left, area.top, area.right, area.bottom) }
+pub fn midpoint(edge: Edge) -> Spot { middle(edge.from.x, edge.from.y, edge.to.x, edge.to.y) }
+
+// An area's corners, as a <polygon> takes them.
+pub fn outline(area: Area) -> Text {
+  var spots = List<Spot>()
+  for x in area.left..area.right { spots.push(corner(x, area.top)) }
+  for y in area.top..area.bottom { spots.push(corner(area.right, y)) }
+  for x in reverse area.left..area.right { spots.push(corner(x + 1, area.bottom)) }
+  for y in reverse area.top..area.bottom { spots.push(corner(area.left, y + 1)) }
+  points(spots)
+}
+
+// The same for a <polyline> along an edge.
+pub fn line(edge: Edge) -> Text {
+  var spots = List<Spot>()
+  for x in edge.from.x..=edge.to.x {
+    for y in edge.from.y..=edge.to.y { spots.push(corner(x, y)) }
+  }
+
+  points(spots)
+}
+
+fn points(spots: [Spot]) -> Text {
+  spots.map(spot => "{spot.x.to_fixed(1)},{spot.y.to_fixed(1)}").join(" ")
+}
+
+// Every square of the map, row by row.
+pub fn squares() -> List<Area> {
+  var all = List<Area>()
+  for y in 0..land.rows {
+    for x in 0..land.columns {
+      all.push(Area { left: x, top: y, right: x + 1, bottom: y + 1 })
+    }
+  }
+
+  all
+}
+
+pub const whole_village = Frame {
+  left: -0.5 * unit,
+  top: -0.5 * unit,
+  width: F64(land.columns + 1) * unit,
+  height: F64(land.rows + 1) * unit,
+}
+
+pub fn Frame.view_box(self) -> Text { "{@left} {@top} {@width} {@height}" }
