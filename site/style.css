@@ -3,7 +3,7 @@
 /* The page is the color of dry earth, which leaves green to mean that a place is covered. */
 @palette { color: #b4530a; gray: warm }
 
-:root { --radius: 12px; --font-heading: "Iowan Old Style", Charter, Georgia, serif }
+:root { --radius: 10px; --font-size: 15px; --font-heading: "Iowan Old Style", Charter, Georgia, serif }
 
 .sign-in { width: 100%; max-width: 24rem; margin-inline: auto }
 .signed-out { visibility: hidden }
@@ -17,7 +17,8 @@ fieldset[name=code] { display: contents }
 .apart { margin-inline-end: auto }
 .large-icon { width: 2.5rem; height: 2.5rem; color: var(--primary-text) }
 .newcomer { flex-wrap: wrap }
-.newcomer form { align-items: end }
+.newcomer form { flex: 0 1 32rem }
+.newcomer form > button { align-self: end }
 
 /* Maps. They stay sunny in dark mode, so their colors don't come from the palette. */
 .patterns { position: absolute; width: 0; height: 0 }
@@ -38,5 +39,5 @@ fieldset[name=code] { display: contents }
 .village { display: grid; gap: 1.5rem; align-items: start }
 .village > * { min-width: 0 }
 .village-map { aspect-ratio: 7 / 5; height: auto; border-radius: var(--radius) }
-.plot-table { max-height: 29rem }
+.plot-table { max-height: 30.5rem }
 @media (width >= 60rem) { .village { grid-template-columns: 2fr 1fr } }

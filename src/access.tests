@@ -74,6 +74,7 @@ fn set_up_users(name: Str) -> Customer {
     staff: [copy admin, copy clerk],  // They may see every user's data.
     staff_only: [
       "/_calls/people/*",
+      "/_calls/sample/*",
       "/_calls/villagers/*",
       "/_calls/plots/* except /_calls/plots/list",
       "/_calls/matching/* except /_calls/matching/me",

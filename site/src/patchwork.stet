@@ -45,8 +45,8 @@ pub view CropPatterns() {
         patternUnits="userSpaceOnUse"
         patternTransform="rotate(50)"
       >
-        <rect width="8" height="8" fill="#f7e5ae"/>
-        <path d="M4 0v8" stroke="#e6cb82" stroke-width="1.6"/>
+        <rect width="8" height="8" fill="#f1d89c"/>
+        <path d="M4 0v8" stroke="#dfbc6e" stroke-width="1.6"/>
       </pattern>
       <pattern
         id="orchard"
