@@ -10,7 +10,9 @@ pub type X = Int where 0 <= it <= columns
 pub type Y = Int where 0 <= it <= rows
 
 pub data Point { x: X, y: Y }
-pub data Area { left: X, top: Y, right: X, bottom: Y } where left < right and top < bottom
+
+pub data Area { left: X, top: Y, right: X, bottom: Y }
+  where left < right and top < bottom, "West has to be less than east, and north less than south."
 
 pub table Direction | label: Str {
   north             | "North"

@@ -41,3 +41,9 @@ fieldset[name=code] { display: contents }
 .village-map { aspect-ratio: 7 / 5; height: auto; border-radius: var(--radius) }
 .plot-table { max-height: 30.5rem }
 @media (width >= 60rem) { .village { grid-template-columns: 2fr 1fr } }
+
+.square { fill: transparent; stroke: #7a5a1e22; cursor: crosshair }
+.square:hover { fill: #1d5fc433 }
+.chosen { stroke: #1d5fc4; stroke-width: 4; stroke-linejoin: round }
+.chosen.clashing { stroke: #c42b1d; fill-opacity: .6 }
+.edges { display: grid; grid-template-columns: 1fr 1fr; gap: .75rem }

@@ -40,6 +40,10 @@ pub fn patch(db: State, viewer: Viewer, plot: Plot) -> Patch {
   Patch { id, name, holder_id, holder, crop, area, is_mine: holder_id == viewer.villager_id }
 }
 
+export query details(officer: Staff, db: State, id: Text) -> Details {
+  details_of(access.plot(db, officer, id))
+}
+
 // Returns the new plot's id.
 export mutation record(officer: Staff, edit db: State, edit tx: Tx, details: Details) -> Text {
   id = tx.new_id()

@@ -1,4 +1,4 @@
-import test_tabs { css }
+import test_tabs { BrowserTab, css }
 import server/scenarios { TestClient }
 import ./account { joined, signed_in }
 import ./main { play }
@@ -76,4 +76,43 @@ test "the village's map and table show each plot, and mark the viewer's own"
     expect tab.attribute(css(".mine"), "points")
       == tab.attribute(css(".land:nth-of-type(2)"), "points")
   })
+}
+
+test "an officer records a plot by tapping two corners, passes it on and removes it"
+    with scenarios, test_tabs {
+  play(() => {
+    officer = signed_in("admin")
+    (ann, _) = (add_villager(officer, "Ann"), add_villager(officer, "Bo"))
+    _ = add_plot(officer, "Well", ann, area(0, 0, 2, 2))
+    tab = officer.open_tab("/village")
+    tab.click("Record a plot")
+    tap_square(tab, 1, 1)
+    expect tab.is_visible("That land is part of Well.")
+    for (x, y) in [(1, 1), (5, 1), (2, 3)] { tap_square(tab, x, y) }
+    tab.type("Name", "Hill")
+    tab.type("Holder", "Ann")
+    tab.click("Save")
+    expect officer.send(Server.plots.list())[0].area == area(2, 1, 6, 4)
+
+    tab.click("Hill")
+    expect tab.value("Holder") == "Ann"
+    tab.type("Holder", "Bo")
+    tab.type("East", "1")
+    tab.click("Save")
+    expect tab.has_text(css("form"), "West has to be less than east")
+    tab.type("East", "7")
+    tab.click("Save")
+    hill = copy officer.send(Server.plots.list())[0]
+    expect hill.holder == "Bo" and hill.area.right == 7
+
+    tab.click("Hill")
+    tab.click("Remove this plot")
+    tab.click("Remove")
+    expect tab.address() == "/village" and tab.is_visible("1 plot recorded.")
+  })
+}
+
+// The squares follow the one polygon that shows the chosen land, once there is any.
+fn tap_square(tab: BrowserTab, x: Int, y: Int) {
+  tab.click(css(".square:nth-of-type({tab.count(css(".chosen")) + y * 20 + x + 1})"))
 }

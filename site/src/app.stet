@@ -6,6 +6,7 @@ import ./layout { Layout }
 import ./account_screen
 import ./newcomers { WaitingRoom }
 import ./people_screen
+import ./plot_screens
 import ./reset_screens
 import ./sign_in { SignInForm }
 import ./village_screen
