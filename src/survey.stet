@@ -1,7 +1,56 @@
-// Plots, as the registry records them.
-import ../share/land { Area, Crop }
+// Plots, and how each villager stands to one through the land that they hold.
+must only panic explicitly
+
+import ../share/land { Area, Crop, Edge }
 
 pub type PlotName = Text
   where not it.is_blank() and it.char_count() <= 40, "Enter a name of up to 40 characters."
 
 pub data Plot { id: Text, name: PlotName, holder_id: Text, crop: Crop, area: Area }
+
+// A plot, and the others that touch it. Each walk keeps one, so a past walk still shows the land
+// as it was that day.
+pub data Survey { plot: Plot, around: List<Plot> }
+
+pub fn Survey.of(plot: Plot, village: [Plot]) -> Survey {
+  claim result.plot == plot
+  claim every other in result.around { village.has(other) and other.id != plot.id }
+  claim every other in village {
+    if other.id != plot.id { result.around.has(other) == plot.area.touches(other.area) }
+  }
+
+  Survey {
+    plot,
+    around: village.filter(other => other.id != plot.id and plot.area.touches(other.area)),
+  }
+}
+
+// Someone who holds several plots has the first of these that applies.
+pub type Standing = holder | neighbor | at_corner | independent
+
+pub fn Survey.standing(self, villager_id: Str) -> Standing {
+  spec holds_it = @plot.holder_id == villager_id
+  claim (result is :holder) == holds_it
+  claim (result is :neighbor)
+    == (not holds_it and any other in @around {
+      other.holder_id == villager_id and @plot.area.shared_edge(other.area) is not none
+    })
+
+  claim (result is :independent)
+    == (not holds_it and every other in @around { other.holder_id != villager_id })
+
+  if @plot.holder_id == villager_id { return :holder }
+  if @around.any(other => other.holder_id == villager_id and @is_side(other)) { return :neighbor }
+  if @around.any(other => other.holder_id == villager_id) { :at_corner } else { :independent }
+}
+
+pub fn Survey.is_side(self, other: Plot) -> Bool { @plot.area.shared_edge(other.area) is not none }
+
+pub data Side { edge: Edge, beyond: Plot }
+
+// The sides in the order that they're walked.
+pub fn Survey.sides(self) -> List<Side> {
+  sides =
+    @around.filter_map(beyond => Side { edge: try @plot.area.shared_edge(beyond.area), beyond })
+  sides.sorted_by(side => side.edge.walking_order())
+}

@@ -1,0 +1,140 @@
+// Who has which place on one walk. Nothing here knows about accounts or times.
+must only panic explicitly
+
+import server/store
+import ./survey { Plot, Standing, Survey }
+
+pub type Role = holder | neighbor | witness | onlooker
+pub type OnlookerLimit = Int where 0 <= it <= 12, "Choose a number from 0 to 12."
+
+pub table fits(standing: Standing, role: Role) -> Bool {
+  :holder                    | :holder   => true
+  :neighbor                  | :neighbor => true
+  :independent               | :witness  => true
+  :at_corner or :independent | :onlooker => true
+  _                          | _         => false
+}
+
+// `places` is by villager id, so nobody has two. The claims are proved of every roster that the
+// code makes, and tested of each one that's read from the disk.
+pub type Roster {
+  pub readonly survey: Survey,
+  pub readonly onlooker_limit: OnlookerLimit,
+  pub readonly places: Map<Text, Role> = Map(),
+}
+  claim @places.all((villager_id, role) => fits(@survey.standing(villager_id), role))
+  claim @places.count((_, role) => role == :witness) <= 1
+  claim @places.count((_, role) => role == :onlooker) <= @onlooker_limit
+
+pub Roster is store.Row
+
+pub fn Roster.new(survey: Survey, onlooker_limit: OnlookerLimit) -> Roster {
+  Roster { survey, onlooker_limit }
+}
+
+pub fn Roster.count(self, role: Role) -> Int { @places.count((_, taken) => taken == role) }
+
+pub fn Roster.is_ready(self) -> Bool {
+  claim result
+    == (@places.get(@survey.plot.holder_id) == some(Role.holder)
+      and (every other in @survey.around {
+        if @survey.is_side(other) { @places.has(other.holder_id) }
+      })
+      and any _, role in @places { role == :witness })
+
+  @covers(@survey.plot)
+    and @survey.around.all(other => @covers(other) or not @survey.is_side(other))
+    and @count(:witness) == 1
+}
+
+// Whether this plot's holder is coming.
+pub fn Roster.covers(self, plot: Plot) -> Bool { @places.has(plot.holder_id) }
+
+pub type Refusal = wrong_role(Standing) | witness_taken | onlookers_full
+
+// Returns why someone can't have this role, or none if they can. The page offers roles by this too.
+pub fn Roster.refusal(self, villager_id: Str, role: Role) -> Refusal? {
+  standing = @survey.standing(villager_id)
+  if not fits(standing, role) { return :wrong_role(standing) }
+  if @places.get(villager_id) == role { return none }
+  match role {
+    :witness if @count(:witness) >= 1 => :witness_taken
+    :onlooker if @count(:onlooker) >= @onlooker_limit => :onlookers_full
+    else => none
+  }
+}
+
+// Gives someone a role, in place of any that they had.
+pub fn Roster.with_place(self, villager_id: Str, role: Role) -> Roster fails Refusal {
+  spec has_room = match role {
+    :holder | :neighbor => true
+    :witness => every _, taken in @places { taken != :witness }
+    :onlooker => @count(:onlooker) < @onlooker_limit
+  }
+
+  claim succeeds
+    == (fits(@survey.standing(villager_id), role)
+      and (has_room or @places.get(villager_id) == role))
+  claim if succeeds {
+    result.places.get(villager_id) == role and result.is_same_but_for(self, villager_id)
+  }
+
+  if @refusal(villager_id, role) is some(refusal) { fail refusal }
+  var places = @places
+  places[villager_id] = role
+  Roster { ..self, places }
+}
+
+pub fn Roster.without(self, villager_id: Str) -> Roster {
+  claim not result.places.has(villager_id) and result.is_same_but_for(self, villager_id)
+  claim if @places.get(villager_id) is some(:holder | :neighbor | :witness) {
+    not result.is_ready()
+  }
+
+  var places = @places
+  _ = places.swap_remove(villager_id)
+  Roster { ..self, places }
+}
+
+// Returns none if more onlookers than that have already signed up.
+pub fn Roster.with_limit(self, onlooker_limit: OnlookerLimit) -> Roster? {
+  if @count(:onlooker) > onlooker_limit { none } else { Roster { ..self, onlooker_limit } }
+}
+
+// The same roster after land has been redrawn or has changed hands.
+pub fn Roster.resurveyed(self, survey: Survey) -> Roster {
+  claim result.survey == survey and result.onlooker_limit == @onlooker_limit
+  claim every id, role in @places { result.places.has(id) == fits(survey.standing(id), role) }
+  claim every id, role in result.places { @places.get(id) == role }
+
+  var places = @places
+  places.retain((id, role) => fits(survey.standing(id), role))
+  Roster { ..self, survey, places }
+}
+
+// Whether the two differ in nothing but this villager's place.
+pub fn Roster.is_same_but_for(self, other: Roster, villager_id: Str) -> Bool {
+  @survey == other.survey
+    and @onlooker_limit == other.onlooker_limit
+    and @places.all((id, role) => id == villager_id or other.places.get(id) == role)
+    and other.places.all((id, role) => id == villager_id or @places.get(id) == role)
+}
+
+// The harm that the rules are there to prevent, in terms of the village's plots and not of roles.
+pub proof fn witness_is_independent(roster: Roster, plot: Plot, village: [Plot], witness_id: Str) {
+  require roster.survey == Survey.of(plot, village)
+  require roster.places.get(witness_id) == some(Role.witness)
+  claim plot.holder_id != witness_id
+  claim every other in village {
+    if other.id != plot.id and other.holder_id == witness_id { not plot.area.touches(other.area) }
+  }
+}
+
+// The officer never sets out for a ready walk that a neighbor hasn't said yes to.
+pub proof fn no_neighbor_is_missing(roster: Roster, plot: Plot, village: [Plot], other: Plot) {
+  require roster.survey == Survey.of(plot, village) and roster.is_ready()
+  require village.has(other)
+    and other.id != plot.id
+    and plot.area.shared_edge(other.area) is not none
+  claim roster.places.get(other.holder_id) is some(:holder | :neighbor)
+}
