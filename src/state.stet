@@ -5,7 +5,8 @@ import server/private_rows { Private }
 import server/saved_state
 import server/store
 import ./roles { Role }
-import ./survey { Plot }
+import ./survey { Plot, Survey }
+import ./walk { Walk, WalkIndexes }
 
 // A form shows the message that follows each `where`.
 pub type UserName = Text
@@ -35,7 +36,8 @@ pub type State {
   pub contacts: store.Table<Text, Private<Contact>> = store.Table(),  // by villager id
   // by account
   pub matches: store.Table<Text, Match, store.InMemory, MatchIndexes> = store.Table(),
-  pub plots: store.Table<Text, Plot> = store.Table(),  // by id
+  pub plots: store.Table<Text, Plot> = store.Table(),                               // by id
+  pub walks: store.Table<Text, Walk, store.InMemory, WalkIndexes> = store.Table(),  // by id
 }
 
 pub State is store.Tables
@@ -50,6 +52,29 @@ pub fn State.account_of(self, villager_id: Str) -> Text? {
 
 pub fn State.plots_held_by(self, villager_id: Str) -> List<Plot> {
   @plots.all().values().filter(plot => plot.holder_id == villager_id)
+}
+
+pub fn State.survey_of(self, plot: Plot) -> Survey { Survey.of(plot, @plots.all().values()) }
+
+fn State.is_current(self, survey: Survey) -> Bool {
+  @plots.get(survey.plot.id) is some(plot) and survey == @survey_of(plot)
+}
+
+// The walks that aren't over, by id, with the soonest first.
+pub fn State.open_walks(self, now: Moment) -> Map<Text, Walk> {
+  @walks.all_by(it => it.ends).after(now).to_map()
+}
+
+pub fn State.walks_naming(self, villager_id: Str) -> List<Walk> {
+  @walks.all().values().filter(walk => walk.villager_ids().has(villager_id))
+}
+
+pub fn State.walk_during(self, starts: Moment, ends: Moment, except_id: Str = "") -> Walk? {
+  for id, walk in @open_walks(starts) {
+    if id != except_id and walk.overlaps(starts, ends) { return walk }
+  }
+
+  none
 }
 
 pub const database = saved_state.Database<State>.new()
@@ -72,7 +97,7 @@ pub State is saved_state.Stored {
 
   // This runs after every change. If a rule is broken, nothing is saved.
   fn rules(before: State, after: State, edit tx: saved_state.Tx) {
-    State { names, villagers, contacts, matches, plots } = after
+    State { names, villagers, contacts, matches, plots, walks } = after
     is_officer = tx.role >= Role.staff.rank()
 
     only_own_name = names.all_changes(before.names, (account_id, _, _) => account_id == tx.user_id)
@@ -87,11 +112,37 @@ pub State is saved_state.Stored {
 
     same_land = plots.all_changes(before.plots, (_, _, _) => false)
     tx.guard_rule("only an officer can record land", is_officer or same_land)
+
+    only_own_place = walks.all_changes(before.walks, (_, old_walk, new_walk) => {
+      (some(was), some(walk), some(me)) =
+        (old_walk, new_walk, before.matches.get(tx.user_id)) else return false
+      walk.is_same_but_for(was, me.villager_id)
+    })
+
+    tx.guard_rule(
+      "only an officer can change a walk, or someone else's place on it",
+      is_officer or only_own_place,
+    )
+
+    past_is_fixed = walks.all_old_rows(before.walks, walk => not walk.is_over(tx.now))
+    tx.guard_rule("a walk that's over never changes", past_is_fixed)
+
+    saved_walks_are_current = walks.all_new_values(
+      before.walks,
+      walk => walk.roster.survey,
+      survey => after.is_current(survey),
+    )
+    others_are_current =
+      same_land or after.open_walks(tx.now).all((_, walk) => after.is_current(walk.roster.survey))
+    tx.guard_rule(
+      "a walk goes by the land as it's recorded now",
+      saved_walks_are_current and others_are_current,
+    )
   }
 
   // These run after every change too, and on all the rows when a new release starts.
   fn invariants(before: State, after: State, edit checks: saved_state.Checks) {
-    State { villagers, plots, .. } = after
+    State { villagers, plots, walks, .. } = after
 
     are_apart = plots.all_changes(before.plots, (_, _, new_plot) => {
       plot = new_plot else return true
@@ -106,5 +157,23 @@ pub State is saved_state.Stored {
     })
 
     checks.guard_rule("a plot's holder is in the register", has_holder and holders_stay)
+
+    are_known = walks.all_new_values(
+      before.walks,
+      walk => walk.villager_ids(),
+      ids => ids.all(id => villagers.has(id)),
+    )
+    walkers_stay = villagers.all_changes(before.villagers, (id, _, villager) => {
+      villager is not none or after.walks_naming(id).is_empty()
+    })
+
+    checks.guard_rule("everyone on a walk is in the register", are_known and walkers_stay)
+
+    are_in_turn = walks.all_changes(before.walks, (id, _, new_walk) => {
+      walk = new_walk else return true
+      after.walk_during(walk.starts, walk.ends, except_id: id) is none
+    })
+
+    checks.guard_rule("no two walks overlap", are_in_turn)
   }
 }

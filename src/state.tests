@@ -2,6 +2,7 @@
 // would notice if a rule were weakened or removed.
 
 import ./plots { area }
+import ./roster { Roster }
 
 const well = Plot {
   id: "well",
@@ -11,11 +12,32 @@ const well = Plot {
   area: area(0, 0, 2, 2),
 }
 
+// Amina holds Well, and is coming to its walk, which starts in an hour. Bo and Cy hold nothing. The
+// account "bo" is matched to Bo, and "ann" to nobody.
 fn sample_state() -> State {
   var sample = State {}
-  sample.villagers.insert("amina", Villager { name: "Amina" })
+  for id in ["amina", "bo", "cy"] { sample.villagers.insert(id, Villager { name: id }) }
+  sample.matches.insert("bo", Match { villager_id: "bo" })
   sample.plots.insert("well", well)
+  sample.walks.insert("soon", walk_at(1h))
+  sample.walks.insert("past", walk_at(-1h))
   sample
+}
+
+fn walk_at(from_now: Duration) -> Walk {
+  starts = Moment.epoch() + from_now
+  roster = Roster(Survey.of(well, []), 1).with_place("amina", :holder) catch _ { never }
+  Walk { starts, ends: starts + 1h, meeting_place: "Gate", roster }
+}
+
+fn add_witness(edit db: State, walk_id: Str, villager_id: Str) {
+  _ = db.walks.update(walk_id, walk => {
+    walk.roster = walk.roster.with_place(villager_id, :witness) catch _ { never }
+  })
+}
+
+fn take_off(edit db: State, villager_id: Str) {
+  _ = db.walks.update("soon", walk => { walk.roster = walk.roster.without(villager_id) })
 }
 
 // Returns the name of the rule that this edit breaks, if any. Only "officer" is an officer.
@@ -51,20 +73,66 @@ test "only an officer can say who an account belongs to" {
 }
 
 test "only an officer can record land" {
-  larger = Plot { ..well, area: area(0, 0, 3, 3) }
-  expect broken_by("officer", db => db.plots.put("well", larger)) is none
-  expect broken_by("ann", db => db.plots.put("well", larger)) == "only an officer can record land"
+  hill = Plot { ..well, id: "hill", area: area(5, 5, 6, 6) }
+  expect broken_by("officer", db => db.plots.put("hill", hill)) is none
+  expect broken_by("ann", db => db.plots.put("hill", hill)) == "only an officer can record land"
 }
 
 test "no two plots overlap" {
   beside = Plot { ..well, id: "hill", area: area(0, 8, 2, 9) }
   expect broken_by("officer", db => db.plots.put("hill", beside)) is none
-  across = Plot { ..beside, area: area(1, 1, 3, 3) }
-  expect broken_by("officer", db => db.plots.put("hill", across)) == "no two plots overlap"
+  expect broken_by("officer", db => {
+    db.plots.put("hill", beside)
+    db.plots.put("across", Plot { ..beside, id: "across", area: area(1, 7, 3, 9) })
+  }) == "no two plots overlap"
 }
 
 test "a plot's holder is in the register" {
   rule = "a plot's holder is in the register"
-  expect broken_by("officer", db => db.plots.put("well", Plot { ..well, holder_id: "x" })) == rule
+  expect broken_by("officer", db => db.plots.put("x", Plot {
+    ..well,
+    id: "x",
+    holder_id: "x",
+    area: area(5, 5, 6, 6),
+  })) == rule
+
   expect broken_by("officer", db => db.villagers.remove("amina")) == rule
+}
+
+test "only an officer can change a walk, or someone else's place on it" {
+  rule = "only an officer can change a walk, or someone else's place on it"
+  expect broken_by(each("bo", "officer"), db => add_witness(edit db, "soon", "bo")) is none
+  expect broken_by("officer", db => take_off(edit db, "amina")) is none
+  expect broken_by("bo", db => take_off(edit db, "amina")) == rule
+  expect broken_by("bo", db => add_witness(edit db, "soon", "cy")) == rule
+  expect broken_by("ann", db => add_witness(edit db, "soon", "bo")) == rule
+  expect broken_by("bo", db => db.walks.remove("soon")) == rule
+  expect broken_by("bo", db => db.walks.put(each("soon", "new"), walk_at(5h))) == rule
+}
+
+test "a walk that's over never changes" {
+  rule = "a walk that's over never changes"
+  expect broken_by(each("bo", "officer"), db => add_witness(edit db, "past", "bo")) == rule
+  expect broken_by("officer", db => db.walks.remove("past")) == rule
+}
+
+test "a walk goes by the land as it's recorded now" {
+  rule = "a walk goes by the land as it's recorded now"
+  next_door = Plot { ..well, id: "hill", holder_id: "bo", area: area(2, 0, 4, 2) }
+  expect broken_by("officer", db => db.plots.put("hill", next_door)) == rule
+  expect broken_by("officer", db => db.plots.remove("well")) == rule
+  made_up = Roster(Survey.of(well, [next_door]), 1)
+  expect broken_by("officer", db => db.walks.put("new", Walk { ..walk_at(5h), roster: made_up }))
+    == rule
+}
+
+test "everyone on a walk is in the register" {
+  rule = "everyone on a walk is in the register"
+  expect broken_by("officer", db => add_witness(edit db, "soon", "nobody")) == rule
+}
+
+test "no two walks overlap" {
+  expect broken_by("officer", db => db.walks.put("new", walk_at(each(0h, 2h)))) is none
+  expect broken_by("officer", db => db.walks.put("new", walk_at(each(1m, 1h, 119m))))
+    == "no two walks overlap"
 }
