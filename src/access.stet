@@ -3,9 +3,11 @@
 import calls
 import server/backend { Staff, User }
 import server/private_rows
+import server/store
 import ./roles { Role }
 import ./state { Contact, State, Villager }
 import ./survey { Plot }
+import ./walk { Walk }
 
 // Someone who may see the village. Only this file can make one, so a query can't skip the test. An
 // officer needn't be a villager.
@@ -24,9 +26,38 @@ pub fn viewer(db: State, user: User) -> Viewer {
   Viewer { villager_id, is_officer }
 }
 
+pub fn officer(_officer: Staff) -> Viewer { Viewer { villager_id: none, is_officer: true } }
+
 // ## The village, which every viewer may see
 
 pub fn plots(db: State, _viewer: Viewer) -> List<Plot> { db.plots.all().values() }
+
+pub fn walk(db: State, _viewer: Viewer, id: Str) -> Walk {
+  db.walks.get(id) else fail calls.not_found("That walk has been canceled.")
+}
+
+// A walk that can still be changed.
+pub fn open_walk(db: State, viewer: Viewer, id: Str, now: Moment) -> Walk {
+  found = walk(db, viewer, id)
+  if found.is_over(now) {
+    fail calls.invalid("That walk is over, so it can't be changed.")
+  }
+
+  found
+}
+
+pub fn open_walks(db: State, _viewer: Viewer, now: Moment) -> Map<Text, Walk> { db.open_walks(now) }
+
+pub fn past_walks(
+  db: State,
+  _viewer: Viewer,
+  now: Moment,
+  cursor: Str,
+  limit: Int,
+) -> store.Page<(Text, Walk)> {
+  latest_first = db.walks.all_by(it => it.ends).through(now).reversed()
+  latest_first.page(cursor, limit, (id, found) => some((copy id, copy found)))
+}
 
 // ## What's only for officers
 

@@ -15,6 +15,7 @@ test "each route keeps users apart" with scenarios {
     :shared("/_calls/account/join"),
     :shared("/_calls/reset/*"),
     :shared("/_calls/plots/list"),
+    :shared("/_calls/walks/*"),
   ])
 }
 
@@ -75,6 +76,7 @@ fn set_up_users(name: Str) -> Customer {
     staff_only: [
       "/_calls/people/*",
       "/_calls/sample/*",
+      "/_calls/scheduling/*",
       "/_calls/villagers/*",
       "/_calls/plots/* except /_calls/plots/list",
       "/_calls/matching/* except /_calls/matching/me",

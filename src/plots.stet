@@ -6,6 +6,7 @@ import server/backend { Staff, Tx, User }
 import ../share/land { Area, Crop }
 import ./access
 import ./access { Viewer }
+import ./scheduling
 import ./spelling { is_same_name }
 import ./state { State }
 import ./survey { Plot }
@@ -48,19 +49,28 @@ export query details(officer: Staff, db: State, id: Text) -> Details {
 export mutation record(officer: Staff, edit db: State, edit tx: Tx, details: Details) -> Text {
   id = tx.new_id()
   db.plots.put(id, checked(db, officer, id, details))
+  scheduling.resurvey(edit db, tx)
   id
 }
 
-export mutation update(officer: Staff, edit db: State, id: Text, change: Edit<Details>) -> Details {
+export mutation update(
+  officer: Staff,
+  edit db: State,
+  edit tx: Tx,
+  id: Text,
+  change: Edit<Details>,
+) -> Details {
   details = change.over(details_of(access.plot(db, officer, id)))
   db.plots.put(id, checked(db, officer, id, details))
+  scheduling.resurvey(edit db, tx)
   details
 }
 
-export mutation remove(officer: Staff, edit db: State, seen: Seen<(Text, Details)>) {
+export mutation remove(officer: Staff, edit db: State, edit tx: Tx, seen: Seen<(Text, Details)>) {
   id = seen.value.0
   seen.check_unchanged((id, details_of(access.plot(db, officer, id))))
   db.plots.remove(id)
+  scheduling.resurvey(edit db, tx)
 }
 
 fn details_of(plot: Plot) -> Details {

@@ -8,8 +8,10 @@ import ./people
 import ./plots
 import ./reset
 import ./sample
+import ./scheduling
 import ./state { database }
 import ./villagers
+import ./walks
 
 // To keep one user from filling the server, add `calls_per_tenant` (`stet doc OVERLOAD`).
 pub fn config() -> http.Config {
@@ -26,7 +28,9 @@ pub fn add(edit router: backend.Router) {
   plots.add_routes(edit router)
   reset.add_routes(edit router)
   sample.add_routes(edit router)
+  scheduling.add_routes(edit router)
   villagers.add_routes(edit router)
+  walks.add_routes(edit router)
   backend.add_sign_out(edit router, database)
   router.background(() => account_mail.send_codes(database))
   router.background(() => account_mail.send_links(database))

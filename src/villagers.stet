@@ -46,6 +46,12 @@ export mutation remove(officer: Staff, edit db: State, seen: Seen<(Text, Details
     fail calls.invalid("{details.name} holds {plot.name}, so has to stay in the register.")
   }
 
+  if db.walks_naming(id).first() is some(walk) {
+    fail calls.invalid(
+      "The walk of {walk.plot_name()} names {details.name}, who has to stay in the register."
+    )
+  }
+
   db.villagers.remove(id)
   db.contacts.remove(id)
   if db.account_of(id) is some(account_id) { db.matches.remove(account_id) }

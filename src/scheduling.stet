@@ -1,0 +1,118 @@
+// Officers schedule, change and cancel walks.
+import calls { Edit, Seen }
+import time
+import server/backend { ServerZone, Staff, Tx }
+import ./access
+import ./roster { OnlookerLimit, Roster }
+import ./state { State }
+import ./village_time
+import ./walk { MeetingPlace, Walk }
+
+pub type Minutes = Int where 15 <= it <= 480, "A walk takes from 15 to 480 minutes."
+
+pub data Plan {
+  day: time.Date,
+  at: time.TimeOfDay,
+  minutes: Minutes = 60,
+  meeting_place: MeetingPlace,
+  onlooker_limit: OnlookerLimit = 3,
+}
+
+export query plan(officer: Staff, db: State, zone: ServerZone, id: Text) -> Plan {
+  plan_of(zone, access.walk(db, access.officer(officer), id))
+}
+
+// Returns the new walk's id.
+export mutation schedule(
+  officer: Staff,
+  edit db: State,
+  edit tx: Tx,
+  zone: ServerZone,
+  plot_id: Text,
+  plan: Plan,
+) -> Text {
+  roster = Roster(db.survey_of(access.plot(db, officer, plot_id)), plan.onlooker_limit)
+  id = tx.new_id()
+  db.walks.insert(id, new_walk(db, tx.now, zone, id, plan, roster))
+  id
+}
+
+export mutation update(
+  officer: Staff,
+  edit db: State,
+  edit tx: Tx,
+  zone: ServerZone,
+  id: Text,
+  change: Edit<Plan>,
+) -> Plan {
+  walk = access.open_walk(db, access.officer(officer), id, tx.now)
+  was = plan_of(zone, walk)
+  plan = change.over(was)
+  if (plan.day, plan.at, plan.minutes) != (was.day, was.at, was.minutes) {
+    // People said yes to the old time, so the walk mustn't look ready for the new one.
+    db.walks.put(
+      id,
+      new_walk(db, tx.now, zone, id, plan, Roster(walk.roster.survey, plan.onlooker_limit)),
+    )
+    return plan
+  }
+
+  roster = walk.roster.with_limit(plan.onlooker_limit) else fail calls.invalid(
+    "That's fewer than the {walk.roster.count(:onlooker)} who have signed up. Take someone off first.",
+    field: "onlooker_limit",
+  )
+
+  db.walks.put(id, Walk { ..walk, meeting_place: plan.meeting_place, roster })
+  plan
+}
+
+export mutation cancel(
+  officer: Staff,
+  edit db: State,
+  edit tx: Tx,
+  zone: ServerZone,
+  seen: Seen<(Text, Plan)>,
+) {
+  id = seen.value.0
+  walk = access.open_walk(db, access.officer(officer), id, tx.now)
+  seen.check_unchanged((id, plan_of(zone, walk)))
+  db.walks.remove(id)
+}
+
+fn plan_of(zone: ServerZone, walk: Walk) -> Plan {
+  when = village_time.when(zone, walk.starts, walk.ends)
+  Plan {
+    day: when.day,
+    at: when.from,
+    minutes: (walk.ends - walk.starts).ms() / 60_000,
+    meeting_place: walk.meeting_place,
+    onlooker_limit: walk.roster.onlooker_limit,
+  }
+}
+
+// The walk that a plan describes, if its time is still to come and is free.
+fn new_walk(db: State, now: Moment, zone: ServerZone, id: Str, plan: Plan, roster: Roster) -> Walk {
+  starts = village_time.moment(zone, plan.day, plan.at)
+  ends = starts + 1m * plan.minutes
+  if starts <= now {
+    fail calls.invalid("That time has already passed.", field: "day")
+  }
+
+  if db.walk_during(starts, ends, except_id: id) is some(other) {
+    hours = "{zone.format("%H:%M", other.starts)} to {zone.format("%H:%M", other.ends)}"
+    fail calls.invalid("{other.plot_name()} is being walked from {hours}.", field: "at")
+  }
+
+  Walk { starts, ends, meeting_place: plan.meeting_place, roster }
+}
+
+// Brings the walks that aren't over up to date with the land.
+pub fn resurvey(edit db: State, tx: Tx) {
+  for id, walk in db.open_walks(tx.now) {
+    plot = db.plots.get(walk.roster.survey.plot.id)
+      else fail calls.invalid("{walk.plot_name()} has a walk to come. Cancel that first.")
+    survey = db.survey_of(plot)
+    if survey == walk.roster.survey { continue }
+    db.walks.put(id, Walk { ..walk, roster: walk.roster.resurveyed(survey) })
+  }
+}

@@ -1,0 +1,69 @@
+import server/scenarios { TestClient, wait }
+import ./main { play }
+import ./sample { sample_officer }
+import ./walks
+import ./plots
+
+// A scene starts on March 1, just after 09:00.
+pub fn plan_for(day: Int, hour: Int, onlooker_limit: OnlookerLimit = 2) -> Plan {
+  Plan {
+    day: time.Date.of(2027, 3, day) else never,
+    at: time.TimeOfDay.of(hour, 0, 0) else never,
+    meeting_place: "The gate",
+    onlooker_limit,
+  }
+}
+
+pub fn schedule_on(officer: TestClient, plot_id: Str, day: Int, hour: Int = 8) -> Text {
+  officer.send(Server.scheduling.schedule(plot_id, plan_for(day, hour)))
+}
+
+test "a walk is scheduled for a time that's still to come, and is free" with scenarios {
+  play(() => {
+    officer = sample_officer()
+    expect schedule_on(officer, "old_well", 1, hour: 9) fails e
+      and e.message == "That time has already passed."
+    id = schedule_on(officer, "old_well", 20)
+    expect officer.send(Server.scheduling.plan(id)) == plan_for(20, 8)
+
+    long = Plan { ..plan_for(20, 7), minutes: 61 }
+    expect officer.send(Server.scheduling.schedule("reed_bed", long)) fails e
+      and e.message == "Old Well is being walked from 08:00 to 09:00."
+    for hour in [7, 9] { _ = schedule_on(officer, "reed_bed", 20, hour: hour) }
+    _ = officer.send(Server.scheduling.update(id, Edit.of(plan_for(20, 8), Plan {
+      ..plan_for(20, 8),
+      minutes: 30,
+    })))
+  })
+}
+
+test "a walk moves to the past when it ends, and then can't be changed or canceled" with scenarios {
+  play(() => {
+    officer = sample_officer()
+    (id, plan) = (schedule_on(officer, "old_well", 1, hour: 10), plan_for(1, 10))
+    wait(90m)
+    expect officer.send(Server.walks.upcoming()).sheets[0].id == id
+    wait(30m)
+    expect officer.send(Server.walks.upcoming()).sheets.all(sheet => sheet.id != id)
+    expect officer.send(Server.walks.past(none)).sheets[0].id == id
+    over = "That walk is over, so it can't be changed."
+    expect officer.send(Server.scheduling.update(id, Edit.of(plan, plan_for(20, 8)))) fails e
+      and e.message == over
+    expect officer.send(Server.scheduling.cancel(Seen.of((id, plan)))) fails e and e.message == over
+  })
+}
+
+test "a plot can't be removed until its walk is canceled" with scenarios {
+  play(() => {
+    officer = sample_officer()
+    id = schedule_on(officer, "far_field", 20)
+    removal =
+      Server.plots.remove(Seen.of(("far_field", officer.send(Server.plots.details("far_field")))))
+    expect officer.send(removal) fails e
+      and e.message == "Far Field has a walk to come. Cancel that first."
+    officer.send(Server.scheduling.cancel(Seen.of((id, plan_for(20, 8)))))
+    officer.send(removal)
+    expect officer.send(Server.walks.one(id)) fails e
+      and e.message == "That walk has been canceled."
+  })
+}

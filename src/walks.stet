@@ -1,0 +1,120 @@
+// The walks, as their screens show them.
+import time
+import server/backend { Now, ServerZone, User }
+import ../share/land { Edge }
+import ./access
+import ./access { Viewer }
+import ./plots { Patch }
+import ./roster { Role, Roster }
+import ./state { State }
+import ./survey { Standing }
+import ./village_time { When }
+import ./walk { Walk }
+
+// What someone agrees to when they sign up.
+pub data Appointment { walk_id: Text, starts: Moment, ends: Moment }
+
+pub data Side { edge: Edge, beyond: Patch, is_covered: Bool }
+pub data Attendee { key id: Text, name: Text, is_me: Bool }
+
+// Where the viewer stands. `offers` has the other roles that they could take now.
+pub data Options { standing: Standing, role: Role?, offers: List<Role> }
+
+// Everything about one walk. `mine` is none for an officer who isn't a villager.
+pub data Sheet {
+  key id: Text,
+  appointment: Appointment,
+  when: When,
+  meeting_place: Text,
+  is_over: Bool,
+  is_ready: Bool,
+  plot: Patch,
+  is_holder_coming: Bool,
+  sides: List<Side>,
+  has_open_boundary: Bool,  // Some of the boundary has no recorded plot beyond it.
+  witness: Attendee?,
+  onlookers: List<Attendee>,
+  onlooker_limit: Int,
+  mine: Options?,
+}
+
+pub data Diary { today: time.Date, sheets: List<Sheet> }
+
+// `next` is what to pass as `before` for the following page, if there is one.
+pub data History { sheets: List<Sheet>, next: Text? }
+
+const page_size = 24
+
+export query upcoming(user: User, db: State, now: Now, zone: ServerZone) -> Diary {
+  viewer = access.viewer(db, user)
+  var sheets = List<Sheet>()
+  for id, walk in access.open_walks(db, viewer, now) {
+    sheets.push(sheet(db, viewer, now, zone, id, walk))
+  }
+
+  Diary { today: zone.to_local(now).date, sheets }
+}
+
+// Gives the latest first.
+export query past(user: User, db: State, now: Now, zone: ServerZone, before: Text?) -> History {
+  viewer = access.viewer(db, user)
+  page = access.past_walks(db, viewer, now, before else "", page_size)
+  History {
+    sheets: page.items.map(((id, walk)) => sheet(db, viewer, now, zone, id, walk)),
+    next: page.next,
+  }
+}
+
+export query one(user: User, db: State, now: Now, zone: ServerZone, id: Text) -> Sheet {
+  viewer = access.viewer(db, user)
+  sheet(db, viewer, now, zone, id, access.walk(db, viewer, id))
+}
+
+pub fn appointment(walk_id: Str, walk: Walk) -> Appointment {
+  Appointment { walk_id, starts: walk.starts, ends: walk.ends }
+}
+
+fn sheet(db: State, viewer: Viewer, now: Moment, zone: ServerZone, id: Str, walk: Walk) -> Sheet {
+  claim result.is_ready == walk.roster.is_ready()
+
+  roster = walk.roster
+  plot = roster.survey.plot
+  sides = roster.survey.sides().map(side => Side {
+    edge: side.edge,
+    beyond: plots.patch(db, viewer, side.beyond),
+    is_covered: roster.covers(side.beyond),
+  })
+
+  Sheet {
+    id,
+    appointment: appointment(id, walk),
+    when: village_time.when(zone, walk.starts, walk.ends),
+    meeting_place: walk.meeting_place,
+    is_over: walk.is_over(now),
+    is_ready: roster.is_ready(),
+    plot: plots.patch(db, viewer, plot),
+    is_holder_coming: roster.covers(plot),
+    has_open_boundary: sides.sum(side => side.edge.length()) < plot.area.perimeter(),
+    sides,
+    witness: attendees(db, viewer, roster, :witness).first(),
+    onlookers: attendees(db, viewer, roster, :onlooker),
+    onlooker_limit: roster.onlooker_limit,
+    mine: viewer.villager_id.map(me => options(walk, me, now)),
+  }
+}
+
+fn attendees(db: State, viewer: Viewer, roster: Roster, role: Role) -> List<Attendee> {
+  ids = roster.places.keys().filter(id => roster.places.get(id) == role)
+  found =
+    ids.map(id => Attendee { id, name: db.villager_name(id), is_me: id == viewer.villager_id })
+  found.sorted_by(attendee => attendee.name[..])
+}
+
+fn options(walk: Walk, villager_id: Str, now: Moment) -> Options {
+  role = walk.roster.places.get(villager_id)
+  offers = Role.all.filter(other => {
+    other != role and not walk.is_over(now) and walk.roster.refusal(villager_id, other) is none
+  })
+
+  Options { standing: walk.roster.survey.standing(villager_id), role, offers }
+}
