@@ -1,7 +1,7 @@
 // Who may see and do what. Queries and mutations get their rows from these functions, and don't
 // test the user themselves.
 import calls
-import server/backend { Staff, User }
+import server/backend { Staff, Tx, User }
 import server/private_rows
 import server/store
 import ./roles { Role }
@@ -27,6 +27,12 @@ pub fn viewer(db: State, user: User) -> Viewer {
 }
 
 pub fn officer(_officer: Staff) -> Viewer { Viewer { villager_id: none, is_officer: true } }
+
+// The villager that a change is being made by.
+pub fn own_villager_id(db: State, tx: Tx) -> Text {
+  db.matches.get(tx.user_id)?.villager_id
+    else fail calls.forbidden("Only a villager in the register can have a place on a walk.")
+}
 
 // ## The village, which every viewer may see
 

@@ -1,11 +1,16 @@
+import calls { Edit, Seen }
 import server/access_test { Customer }
-import server/scenarios { anonymous }
+import server/scenarios { TestClient, anonymous }
 import server/two_worlds
 import ./account { joined, signed_in }
 import ./main { play }
 import ./matching { joined_as }
 import ./people { invited }
+import ./places { signing_up }
+import ./plots { add_plot, add_villager, area }
+import ./scheduling { plan_for, schedule_on }
 import ./villagers { Details }
+import ./walks
 
 // This fails if a user can see or change what's another's, or use what's only for staff. It finds
 // each export by itself. What the app is meant to share is listed here.
@@ -16,43 +21,43 @@ test "each route keeps users apart" with scenarios {
     :shared("/_calls/reset/*"),
     :shared("/_calls/plots/list"),
     :shared("/_calls/walks/*"),
+    // A walk is the whole village's. These two can only reach the caller's own place on it.
+    :shared_input("/_calls/places/sign_up /_calls/places/withdraw", "walk_id"),
   ])
 }
 
 // The test above lets a `:shared` route send anything. This one plays a scene twice, changing only
-// a secret, and fails if any route then sends an outsider something different. Copy it for each
-// thing that your app hides, such as a private title or a bid.
+// a secret, and fails if any route then sends an outsider something different.
 test "only staff can tell what a member's email address is" with scenarios {
   set_time_limit(5m)
   two_worlds.run(play, worlds => {
-    (admin, (bo, _)) = (signed_in("admin"), invited("bo"))
+    admin = signed_in("admin")
+    bo = with_a_booking(admin, "bo")
     _ = worlds.secretly_either(
       owner: admin,
       outsiders: [bo, anonymous()],
       () => admin.post_call(Server.people.invite("Ann", "ann@example.com", :member)),
       () => admin.post_call(Server.people.invite("Ann", "amy@example.com", :member)),
     )
+    try_the_rest(admin, bo)
   })
 }
 
 test "only an officer can tell where a villager lives, or their phone number" with scenarios {
   set_time_limit(5m)
   two_worlds.run(play, worlds => {
-    (officer, (bo, _)) = (signed_in("admin"), invited("bo"))
+    officer = signed_in("admin")
+    bo = with_a_booking(officer, "bo")
+    (ann, was) = (add_villager(officer, "Ann"), Details { name: "Ann", home: "Ann's house" })
+    at_mill = Details { name: "Ann", home: "Mill", phone: "1" }
+    at_ford = Details { name: "Ann", home: "Ford", phone: "2" }
     _ = worlds.secretly_either(
       owner: officer,
       outsiders: [bo, anonymous()],
-      () => officer.post_call(Server.villagers.add(Details {
-        name: "Ann",
-        home: "Mill",
-        phone: "1",
-      })),
-      () => officer.post_call(Server.villagers.add(Details {
-        name: "Ann",
-        home: "Well",
-        phone: "2",
-      })),
+      () => officer.post_call(Server.villagers.update(ann, Edit.of(was, at_mill))),
+      () => officer.post_call(Server.villagers.update(ann, Edit.of(was, at_ford))),
     )
+    try_the_rest(officer, bo)
   })
 }
 
@@ -66,15 +71,16 @@ const only_for_admins = """
 // prints a line to add here, and a release waits for that.
 fn set_up_users(name: Str) -> Customer {
   (signed_out, admin) = (joined("old-{name}"), signed_in("admin"))
-  user = joined_as(admin, name, admin.send(Server.villagers.add(Details { name: "{name}" })))
   expect signed_out.post("/_calls/sign_out", "").status() == 204
   ((clerk, _), (leaver, leaver_id)) =
     (invited("clerk-{name}", :staff), invited("left-{name}", :staff))
+  user = with_a_booking(admin, name)
   Customer {
     people: [user],
     staff: [copy admin, copy clerk],  // They may see every user's data.
     staff_only: [
       "/_calls/people/*",
+      "/_calls/places/* except /_calls/places/sign_up /_calls/places/withdraw",
       "/_calls/sample/*",
       "/_calls/scheduling/*",
       "/_calls/villagers/*",
@@ -83,5 +89,38 @@ fn set_up_users(name: Str) -> Customer {
     ],
     refused: [(signed_out, "/_calls/account/my_name"), (clerk, only_for_admins)],
     leavers: [(leaver, admin.new_call(Server.people.set_disabled(leaver_id, true)))],
+  }
+}
+
+// Each customer holds a plot, and has left and rejoined its walk.
+fn with_a_booking(officer: TestClient, name: Str) -> TestClient {
+  (id, nth) = (add_villager(officer, name), officer.send(Server.plots.list()).size)
+  plot_id = add_plot(officer, "Plot {nth}", id, area(nth, 0, nth + 1, 1))
+  called_off = schedule_on(officer, plot_id, 10)
+  officer.send(Server.scheduling.cancel(Seen.of((called_off, plan_for(10, 8)))))
+  walk_id = schedule_on(officer, plot_id, 20 + nth)
+  user = joined_as(officer, name, id)
+  user.send(Server.places.withdraw(walk_id, :holder))
+  user.send(signing_up(user, walk_id, :holder))
+  user
+}
+
+// `two_worlds` can't make up the arguments of these calls by itself.
+fn try_the_rest(officer: TestClient, outsider: TestClient) {
+  sheet = copy officer.send(Server.walks.upcoming()).sheets[0]
+  (walk_id, plot_id, holder_id) = (sheet.id, sheet.plot.id, sheet.plot.holder_id)
+  (seen, plan) = (Seen.of(sheet.appointment), plan_for(20, 8))
+  plot = officer.send(Server.plots.details(plot_id))
+  for client in [copy outsider, anonymous()] {
+    _ = client.post_call(Server.places.sign_up(seen, :witness))
+    _ = client.post_call(Server.places.withdraw(walk_id, :witness))
+    _ = client.post_call(Server.places.sign_up_for(seen, :holder, holder_id))
+    _ = client.post_call(Server.places.take_off(walk_id, holder_id, :holder))
+    _ = client.post_call(Server.plots.record(plot))
+    _ = client.post_call(Server.plots.update(plot_id, Edit.of(plot, plot)))
+    _ = client.post_call(Server.plots.remove(Seen.of((plot_id, plot))))
+    _ = client.post_call(Server.scheduling.schedule(plot_id, plan))
+    _ = client.post_call(Server.scheduling.update(walk_id, Edit.of(plan, plan)))
+    _ = client.post_call(Server.scheduling.cancel(Seen.of((walk_id, plan))))
   }
 }

@@ -5,6 +5,7 @@ import ./account
 import ./account_mail
 import ./matching
 import ./people
+import ./places
 import ./plots
 import ./reset
 import ./sample
@@ -25,6 +26,7 @@ pub fn add(edit router: backend.Router) {
   account.add_routes(edit router)
   matching.add_routes(edit router)
   people.add_routes(edit router)
+  places.add_routes(edit router)
   plots.add_routes(edit router)
   reset.add_routes(edit router)
   sample.add_routes(edit router)

@@ -1,0 +1,265 @@
+import calls { Edit, ExportCall }
+import tasks
+import server/scenarios { TestClient, anonymous, kill, start, wait }
+import ./account { joined }
+import ./main { play }
+import ./matching { joined_as }
+import ./plots
+import ./sample { sample_officer }
+import ./scheduling { Plan, plan_for, schedule_on }
+import ./walks { Sheet }
+
+with scenarios
+
+// Gives one of the sample's villagers an account.
+pub fn resident(officer: TestClient, id: Str) -> TestClient { joined_as(officer, id, id) }
+
+pub fn sheet_of(client: TestClient, walk_id: Str) -> Sheet {
+  client.send(Server.walks.one(walk_id))
+}
+
+pub fn signing_up(client: TestClient, walk_id: Str, role: Role) -> ExportCall<()> {
+  Server.places.sign_up(Seen.of(sheet_of(client, walk_id).appointment), role)
+}
+
+pub fn book(officer: TestClient, walk_id: Str, villager_id: Str, role: Role) {
+  seen = Seen.of(sheet_of(officer, walk_id).appointment)
+  officer.send(Server.places.sign_up_for(seen, role, villager_id))
+}
+
+// Schedules a walk of Long Acre, and signs up everyone that it needs. Musa's land meets it at a
+// corner, and Halima holds two of its sides.
+pub fn ready_walk(officer: TestClient) -> Text {
+  id = schedule_on(officer, "long_acre", 20)
+  book(officer, id, "grace", :holder)
+  for neighbor in ["baraka", "faraji", "neema", "halima", "amina"] {
+    book(officer, id, neighbor, :neighbor)
+  }
+
+  book(officer, id, "simon", :witness)
+  id
+}
+
+test "the server accepts just the roles that it offers, which go by the land that's held" {
+  play(() => {
+    officer = sample_officer()
+    id = schedule_on(officer, "long_acre", 20)
+    expected: [(Str, List<Role>)] = [
+      ("grace", [:holder]),
+      ("halima", [:neighbor]),
+      ("musa", [:onlooker]),
+      ("kesi", [:witness, :onlooker]),
+      ("simon", [:witness, :onlooker]),
+    ]
+
+    for (name, roles) in expected {
+      client = resident(officer, name)
+      expect sheet_of(client, id).mine?.offers == roles
+      for role in Role.all {
+        expect (client.send(signing_up(client, id, role)) fails _) != roles.has(role)
+        client.send(Server.places.withdraw(id, role))
+      }
+    }
+  })
+}
+
+test "not even the officer can make a holder or a neighbor the witness" {
+  play(() => {
+    officer = sample_officer()
+    id = schedule_on(officer, "long_acre", 20)
+    for name in ["grace", "halima", "musa"] {
+      expect book(officer, id, name, :witness) fails e
+        and e.message == "Nobody can witness for a plot that they hold or border."
+    }
+
+    expect officer.send(Server.places.candidates(id, :witness)).map(it => it.id).join(" ")
+      == "chausiku daudi eshe imani jabari kesi lulu omari pendo rehema simon tumaini zawadi"
+  })
+}
+
+test "a withdrawal reopens a ready walk, and that outlasts a restart" {
+  play(() => {
+    officer = sample_officer()
+    (id, halima) = (ready_walk(officer), resident(officer, "halima"))
+    expect sheet_of(officer, id).is_ready
+    halima.send(Server.places.withdraw(id, :neighbor))
+    kill()
+    start([])
+    sheet = sheet_of(officer, id)
+    expect not sheet.is_ready
+    expect sheet.sides.filter(side => not side.is_covered).map(side => side.beyond.id)
+      == ["weavers_rest", "three_stones"]
+    halima.send(signing_up(halima, id, :neighbor))
+    expect sheet_of(officer, id).is_ready
+  })
+}
+
+test "four people race for the last place, one gets it, and all keep their other bookings" {
+  play(() => {
+    officer = sample_officer()
+    (wanted, other) = (
+      schedule_on(officer, "long_acre", 20),
+      officer.send(Server.scheduling.schedule("long_acre", plan_for(21, 8, onlooker_limit: 4))),
+    )
+    book(officer, wanted, "musa", :onlooker)
+    racers = ["rehema", "simon", "tumaini", "zawadi"].map(name => resident(officer, name))
+    for racer in racers { racer.send(signing_up(racer, other, :onlooker)) }
+    call = signing_up(officer, wanted, each(Role.witness, Role.onlooker))
+    simulate(only: [], () => {
+      replies = tasks.map_index(racers.size, i => racers[i].post_call(call))
+      expect replies.count(reply => reply.status() == 200) == 1
+      expect replies.count(reply => reply.contains("No other booking has changed.")) == 3
+      for i, racer in racers {
+        expect (sheet_of(racer, wanted).mine?.role is not none) == (replies[i].status() == 200)
+        expect sheet_of(racer, other).mine?.role == Role.onlooker
+      }
+    })
+  })
+}
+
+test "an onlooker who is too late to witness is still an onlooker" {
+  play(() => {
+    officer = sample_officer()
+    (id, kesi) = (ready_walk(officer), resident(officer, "kesi"))
+    kesi.send(signing_up(kesi, id, :onlooker))
+    expect kesi.send(signing_up(kesi, id, :witness)) fails e
+      and e.message.starts_with("Someone else has just")
+    expect sheet_of(kesi, id).mine?.role == Role.onlooker
+  })
+}
+
+test "only the officer can remove or sign up someone else" {
+  play(() => {
+    officer = sample_officer()
+    id = ready_walk(officer)
+    seen = Seen.of(sheet_of(officer, id).appointment)
+    removal = Server.places.take_off(id, "simon", :witness)
+    for other in [resident(officer, "grace"), joined("mal")] {
+      expect other.send(removal) fails e and e.kind is :forbidden
+      expect other.send(Server.places.sign_up_for(seen, :onlooker, "kesi")) fails e
+        and e.kind is :forbidden
+    }
+
+    expect anonymous().send(removal) fails e and e.kind is :signed_out
+    expect joined("new").send(Server.places.sign_up(seen, :onlooker)) fails e
+      and e.code == "newcomer"
+    expect officer.send(Server.places.sign_up(seen, :onlooker)) fails e and e.kind is :forbidden
+    officer.send(removal)
+    expect sheet_of(officer, id).witness is none
+  })
+}
+
+test "a screen that's out of date can't take away a newer place" {
+  play(() => {
+    officer = sample_officer()
+    id = ready_walk(officer)
+    expect officer.send(Server.places.take_off(id, "simon", :onlooker)) fails e
+      and e.message == "That place has just changed to witness, so it was kept."
+    expect book(officer, id, "simon", :onlooker) fails e and e.message.contains("is the witness")
+    expect sheet_of(officer, id).is_ready
+  })
+}
+
+test "moving a walk clears its roster, and nobody signs up for the old time" {
+  play(() => {
+    officer = sample_officer()
+    (id, grace) = (ready_walk(officer), resident(officer, "grace"))
+    for_old_time = signing_up(grace, id, :holder)
+    elsewhere = Plan { ..plan_for(20, 8), meeting_place: "The well" }
+    _ = officer.send(Server.scheduling.update(id, Edit.of(plan_for(20, 8), elsewhere)))
+    expect sheet_of(grace, id).is_ready
+
+    _ = officer.send(
+      Server.scheduling.update(id, Edit.of(elsewhere, each(plan_for(21, 8), plan_for(20, 9), Plan {
+        ..elsewhere,
+        minutes: 90,
+      })))
+    )
+    expect grace.send(for_old_time) fails e and e.message.starts_with("That walk has been moved.")
+    sheet = sheet_of(grace, id)
+    expect not sheet.is_holder_coming and sheet.witness is none and not sheet.is_ready
+  })
+}
+
+test "the places for onlookers can't be cut below those that are taken" {
+  play(() => {
+    officer = sample_officer()
+    id = schedule_on(officer, "long_acre", 20)
+    book(officer, id, "kesi", :onlooker)
+    expect officer.send(
+      Server.scheduling.update(id, Edit.of(plan_for(20, 8), plan_for(20, 8, onlooker_limit: 0)))
+    ) fails e and e.field == "onlooker_limit"
+    _ = officer.send(
+      Server.scheduling.update(id, Edit.of(plan_for(20, 8), plan_for(20, 8, onlooker_limit: 1)))
+    )
+    expect book(officer, id, "simon", :onlooker) fails e and e.message.starts_with("The last place")
+  })
+}
+
+test "once a walk is over, nobody joins or leaves it, and it keeps the land as it was" {
+  play(() => {
+    officer = sample_officer()
+    (id, grace) = (schedule_on(officer, "long_acre", 1, hour: 10), resident(officer, "grace"))
+    book(officer, id, "simon", :witness)
+    wait(2h)
+    expect sheet_of(grace, id).mine?.offers.is_empty() == true
+    for call in [signing_up(grace, id, :holder), Server.places.withdraw(id, :holder)] {
+      expect grace.send(call) fails e and e.message == "That walk is over, so it can't be changed."
+    }
+
+    expect officer.send(Server.places.take_off(id, "simon", :witness)) fails e
+      and e.kind is :invalid
+    sell(officer, "long_acre", "simon")
+    expect sheet_of(grace, id).plot.holder == "Grace Achieng"
+  })
+}
+
+pub fn sell(officer: TestClient, plot_id: Str, buyer_id: Str) {
+  was = officer.send(Server.plots.details(plot_id))
+  _ = officer.send(Server.plots.update(plot_id, Edit.of(was, plots.Details {
+    ..was,
+    holder_id: buyer_id,
+  })))
+}
+
+test "a witness who comes to hold land next door is released, and the walk reopens" {
+  play(() => {
+    officer = sample_officer()
+    id = ready_walk(officer)
+    sell(officer, "far_field", "simon")
+    expect sheet_of(officer, id).is_ready
+    sell(officer, each("windy_hill", "stony_ridge", "long_acre"), "simon")
+    expect sheet_of(officer, id).witness is none and not sheet_of(officer, id).is_ready
+  })
+}
+
+test "a plot that's recorded next door gives a ready walk another side" {
+  play(() => {
+    officer = sample_officer()
+    id = schedule_on(officer, "beehive_strip", 20)
+    for (name, role) in [
+      ("imani", Role.holder),
+      ("faraji", :neighbor),
+      ("neema", :neighbor),
+      ("simon", :witness),
+    ] {
+      book(officer, id, name, role)
+    }
+
+    expect sheet_of(officer, id).is_ready and sheet_of(officer, id).has_open_boundary
+    _ = plots.add_plot(officer, "New Ground", "zawadi", plots.area(19, 7, 20, 10))
+    expect sheet_of(officer, id).sides.size == 3 and not sheet_of(officer, id).is_ready
+  })
+}
+
+test "a sign-up that's sent again after a crash or a failing disk takes one place" {
+  play(() => {
+    officer = sample_officer()
+    (id, kesi) = (schedule_on(officer, "long_acre", 20), resident(officer, "kesi"))
+    (same_call, call) =
+      (kesi.with_header("idempotency-key", "once"), signing_up(kesi, id, :onlooker))
+    _ = simulate(() => same_call.post_call(call))
+    same_call.send(call)
+    expect sheet_of(officer, id).onlookers.map(it => it.id) == ["kesi"]
+  })
+}
