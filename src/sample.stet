@@ -1,14 +1,18 @@
 // Fills an empty register with the sample village.
 import calls
-import server/backend { Staff }
+import time
+import server/backend { ServerZone, Staff, Tx }
 import ../share/land { Area }
-import ./sample_village { Parcel, Resident }
+import ./roster { Refusal, Role, Roster }
+import ./sample_village { Outing, outings, Parcel, Resident }
 import ./state { State }
-import ./survey { Plot }
+import ./survey { Plot, Survey }
+import ./village_time
 import ./villagers { Details }
+import ./walk { Walk }
 
 // The sample's rows have their tables' names as ids, such as "amina" and "old_well".
-export mutation load(_: Staff, edit db: State) {
+export mutation load(_: Staff, edit db: State, edit tx: Tx, zone: ServerZone) {
   if db.villagers.size() > 0 {
     fail calls.invalid("The sample can only be loaded while the register is empty.")
   }
@@ -19,6 +23,19 @@ export mutation load(_: Staff, edit db: State) {
   }
 
   for parcel in Parcel.all { db.plots.put(parcel.name, plot_of(parcel)) }
+
+  today = zone.to_local(tx.now).date
+  for outing in outings {
+    day = today.plus_days(outing.days) else never
+    starts = village_time.moment(zone, day, time.TimeOfDay.of(outing.hour, 0, 0) else never)
+    roster = roster_of(db, outing) catch _ { panic("the sample follows the rules") }
+    db.walks.put(outing.parcel.name, Walk {
+      starts,
+      ends: starts + 90m,
+      meeting_place: outing.meeting_place,
+      roster,
+    })
+  }
 }
 
 fn plot_of(parcel: Parcel) -> Plot {
@@ -29,5 +46,28 @@ fn plot_of(parcel: Parcel) -> Plot {
     holder_id: parcel.holder.name,
     crop: parcel.crop,
     area: Area { left, top, right, bottom },
+  }
+}
+
+fn roster_of(db: State, outing: Outing) -> Roster {
+  survey = db.survey_of(plot_of(outing.parcel))
+  var roster = Roster(survey, 3)
+  for resident in Resident.all {
+    if role_of(resident, outing, survey) is some(role) {
+      roster = roster.with_place(resident.name, role)
+    }
+  }
+
+  roster
+}
+
+fn role_of(resident: Resident, outing: Outing, survey: Survey) -> Role? {
+  match survey.standing(resident.name) {
+    _ if outing.missing.has(resident) => none
+    _ if outing.witness == resident => :witness
+    _ if outing.onlookers.has(resident) => :onlooker
+    :holder => :holder
+    :neighbor => :neighbor
+    else => none
   }
 }

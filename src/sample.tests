@@ -3,6 +3,7 @@ import server/scenarios { TestClient }
 import ./account { signed_in }
 import ./main { play }
 import ./plots
+import ./walks
 
 // Signs the officer in, and has her load the sample.
 pub fn sample_officer() -> TestClient {
@@ -19,6 +20,16 @@ test "the officer loads the sample from the first screen, and only once" with sc
     expect not tab.is_visible("Load the sample village")
     expect officer.send(Server.plots.list()).size == 18
     expect officer.send(Server.villagers.list()).size == 20
+    expect officer.send(Server.walks.upcoming()).sheets.map(it => "{it.id} {it.is_ready}") == [
+      "old_well false",
+      "mango_grove true",
+      "three_stones false",
+      "long_acre false",
+      "lower_terrace false",
+      "windy_hill false",
+    ]
+    expect officer.send(Server.walks.past(none)).sheets.map(it => it.id)
+      == ["goat_path", "reed_bed"]
     expect officer.send(Server.sample.load()) fails e and e.message.contains("register is empty")
   })
 }

@@ -45,3 +45,67 @@ pub table Parcel | title: Str      | holder: Resident | crop: Crop  | edges: (In
   market_garden  | "Market Garden" | :lulu            | :maize      | (8, 11, 13, 13)
   far_field      | "Far Field"     | :omari           | :beans      | (13, 11, 17, 13)
 }
+
+// A walk is `days` from today. Its holder and neighbors have signed up, unless they're `missing`.
+pub data Outing {
+  parcel: Parcel,
+  days: Int,
+  hour: Int,
+  meeting_place: Str,
+  missing: List<Resident> = [],
+  witness: Resident? = none,
+  onlookers: List<Resident> = [],
+}
+
+pub const outings: List<Outing> = [
+  Outing { parcel: :reed_bed, days: -4, hour: 8, meeting_place: "The footbridge", witness: :simon },
+  Outing {
+    parcel: :goat_path,
+    days: -2,
+    hour: 8,
+    meeting_place: "Jabari's goat pen",
+    missing: [:eshe],
+    witness: :rehema,
+  },
+  Outing {
+    parcel: :old_well,
+    days: 1,
+    hour: 8,
+    meeting_place: "The well",
+    missing: [:grace, :daudi],
+    witness: :simon,
+    onlookers: [:zawadi, :kesi],
+  },
+  Outing {
+    parcel: :mango_grove,
+    days: 1,
+    hour: 10,
+    meeting_place: "The big mango tree",
+    witness: :rehema,
+    onlookers: [:tumaini],
+  },
+  Outing {
+    parcel: :three_stones,
+    days: 1,
+    hour: 15,
+    meeting_place: "The middle stone",
+    missing: [:lulu],
+  },
+  Outing {
+    parcel: :long_acre,
+    days: 2,
+    hour: 8,
+    meeting_place: "The chapel steps",
+    missing: [:grace, :baraka, :faraji],
+    witness: :tumaini,
+    onlookers: [:musa, :omari, :zawadi],
+  },
+  Outing { parcel: :lower_terrace, days: 3, hour: 9, meeting_place: "The top of the terrace path" },
+  Outing {
+    parcel: :windy_hill,
+    days: 5,
+    hour: 8,
+    meeting_place: "Faraji's gate",
+    missing: [:musa, :imani, :grace],
+  },
+]
