@@ -47,3 +47,26 @@ fieldset[name=code] { display: contents }
 .chosen { stroke: #1d5fc4; stroke-width: 4; stroke-linejoin: round }
 .chosen.clashing { stroke: #c42b1d; fill-opacity: .6 }
 .edges { display: grid; grid-template-columns: 1fr 1fr; gap: .75rem }
+
+.haze { fill: #fbf3d5; opacity: .62 }
+.boundary { fill: none; stroke: #8a7350; stroke-linejoin: round }
+.casing, .edge { fill: none; stroke-linecap: round; stroke-linejoin: round }
+.casing { stroke: #fffdf5 }
+.edge { stroke: #c9381f; transition: stroke .6s, stroke-width .6s }
+.edge.covered { stroke: #1e9a48 }
+.stake { fill: #fffdf5; stroke: #5b4021 }
+.tag { font: 600 10px var(--font-sans); color: #a82a14 }
+.tag rect { fill: #fffdf5; stroke: #c9381f; stroke-width: 1.2; transition: fill .6s, stroke .6s }
+.tag path { fill: none; stroke: currentColor; stroke-width: 1.4; stroke-linecap: round; stroke-linejoin: round }
+.tag text { fill: currentColor }
+.tag.covered { color: #fff }
+.tag.covered rect { fill: #17793a; stroke: #fffdf5 }
+
+/* Walks */
+.walk-cards { display: grid; grid-template-columns: repeat(auto-fill, minmax(min(19rem, 100%), 1fr)); gap: 1.25rem; padding: 0; list-style: none }
+.walk-card { display: flex; flex-direction: column; margin: 0; padding: 0; overflow: hidden }
+.walk-card .map { border-radius: 0 }
+.walk-card > .stack { --gap: .4rem; flex: 1; padding: 1rem }
+.walk-card h3 { font: 700 1.25rem var(--font-heading); overflow-wrap: anywhere }
+.walk-card h3 a { color: inherit; text-decoration: none }
+.walk-card h3 a:hover { text-decoration: underline }

@@ -80,9 +80,9 @@ pub fn Roster.with_place(self, villager_id: Str, role: Role) -> Roster fails Ref
   }
 
   if @refusal(villager_id, role) is some(refusal) { fail refusal }
-  var places = @places
+  var places = copy @places
   places[villager_id] = role
-  Roster { ..self, places }
+  Roster { ..copy self, places }
 }
 
 pub fn Roster.without(self, villager_id: Str) -> Roster {

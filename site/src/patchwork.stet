@@ -94,7 +94,7 @@ pub view Sun(frame: Frame) {
   live scale = frame.width / 100.0
 
   <g class="sun" transform="translate({frame.left + frame.width} {frame.top}) scale({@scale})">
-    <circle r="15" fill="#ffe9a0" opacity=".45"/>
+    <circle r="13" fill="#fff6cf" opacity=".85"/>
     <circle r="9.5" fill="none" stroke="#ffb81f" stroke-width="3" stroke-dasharray=".9 2.83"/>
     <circle r="6.8" fill="#ffc933"/>
   </g>

@@ -1,0 +1,38 @@
+// How walks are put into words.
+import locale
+import time
+import ../../src/walks { Sheet }
+
+pub fn day(date: time.Date) -> Text {
+  "{locale.date(date, :weekday)}, {locale.date(date, :month_and_day)}"
+}
+
+pub fn hours(sheet: Sheet) -> Text {
+  "{locale.time(sheet.when.from)} – {locale.time(sheet.when.to)}"
+}
+
+pub fn first_name(name: Str) -> Text { name.words().list().first() else name }
+
+// The holder and the neighbors who haven't signed up, each named once.
+pub fn missing_names(sheet: Sheet) -> List<Text> {
+  var names: List<Text> = if sheet.is_holder_coming { [] } else { [sheet.plot.holder] }
+  for side in sheet.sides {
+    if not side.is_covered and not names.has(side.beyond.holder) { names.push(side.beyond.holder) }
+  }
+
+  names
+}
+
+pub fn progress(sheet: Sheet) -> Text {
+  if sheet.is_ready {
+    return if sheet.is_over {
+      "Everyone needed had signed up."
+    } else {
+      "Everyone needed is coming."
+    }
+  }
+
+  var missing = missing_names(sheet)
+  if sheet.witness is none { missing.push("a witness") }
+  "{if sheet.is_over { "It was missing" } else { "Waiting for" }} {locale.list(missing)}."
+}
