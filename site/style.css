@@ -70,3 +70,7 @@ fieldset[name=code] { display: contents }
 .walk-card h3 { font: 700 1.25rem var(--font-heading); overflow-wrap: anywhere }
 .walk-card h3 a { color: inherit; text-decoration: none }
 .walk-card h3 a:hover { text-decoration: underline }
+.walk-card.needs-me { border-color: var(--primary); box-shadow: 0 0 0 1px var(--primary) }
+.walk-card .my-place { padding: .8rem 1rem 1rem; border-top: 1px solid var(--border); background: color-mix(in srgb, #ffc933 9%, transparent) }
+.my-place { --gap: .5rem }
+.going { display: flex; gap: .4rem; align-items: center; font-weight: 600 }

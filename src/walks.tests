@@ -1,7 +1,7 @@
 import test_tabs { BrowserTab, css }
-import server/scenarios { becomes_true }
+import server/scenarios { becomes_true, wait }
 import ./main { play }
-import ./places { book }
+import ./places { book, resident, sheet_of }
 import ./sample { sample_officer }
 
 with scenarios, test_tabs
@@ -59,5 +59,62 @@ test "an edge turns green on the officer's screen when its neighbor signs up" {
     expect becomes_true(10s, () => edges(tab, 1, ".edge:not(.covered)") == ["East: Grace Achieng"])
     book(officer, "old_well", "grace", :neighbor)
     expect becomes_true(10s, () => tab.texts(css(".walk-card .badge"))[0] == "Ready")
+  })
+}
+
+test "a villager is offered what fits their land, signs up and withdraws" {
+  play(() => {
+    tab = resident(sample_officer(), "musa").open_tab("/")
+    expect tab.is_visible("Windy Hill can't be walked without you.")
+    expect tab.texts(css("[role=tab]")) == ["All (6)", "Mine (2)", "Not ready (5)"]
+    expect tab.texts(css(".my-place button")) == [
+      "Look on", "Look on", "Be the witness", "Look on", "Withdraw", "Be the witness", "Look on",
+      "Come as a neighbor",
+    ]
+
+    tab.click("Mine (2)")
+    tab.click("Come as a neighbor: Windy Hill")
+    expect tab.texts(css(".going"))
+      == ["You're coming as an onlooker.", "You're coming as a neighbor."]
+    expect tab.count(css(".alert")) == 0
+
+    tab.click("Withdraw: Windy Hill")
+    tab.click("Keep it")
+    expect tab.count(css(".going")) == 2
+    tab.click("Withdraw: Windy Hill")
+    tab.click("Give it up")
+    tab.click("Withdraw: Long Acre")
+    expect tab.texts(css(".walk-card h3")) == ["Windy Hill"] and tab.count(css(".going")) == 0
+  })
+}
+
+test "of two people who both see the last place, the slower is told and keeps their bookings" {
+  play(() => {
+    officer = sample_officer()
+    (omari, musa) =
+      (resident(officer, "omari").open_tab("/"), resident(officer, "musa").open_tab("/"))
+
+    // Omari's page would hide the button once Musa had the place. So he clicks first, on a slow
+    // connection, and Musa's request overtakes his.
+    omari.set_network(:late_request(2s))
+    omari.click("Look on: Old Well")
+    musa.click("Look on: Old Well")
+    told = "The last place for an onlooker has gone. No other booking has changed."
+    expect becomes_true(10s, () => omari.is_visible(told))
+    expect becomes_true(10s, () => omari.is_visible("Every place that you could take is filled."))
+    expect omari.is_enabled("Withdraw: Long Acre") and musa.is_enabled("Withdraw: Old Well")
+    expect omari.count(css(".going")) == 1
+  })
+}
+
+test "a sign-up is saved once, whatever the network does" {
+  play(() => {
+    officer = sample_officer()
+    tab = resident(officer, "kesi").open_tab("/")
+    tab.set_network(each(:lost_request(1), :lost_reply(1), :repeat(5s)))
+    tab.click("Be the witness: Windy Hill")
+    wait(45s)
+    expect tab.is_visible("You're coming as the witness.")
+    expect sheet_of(officer, "windy_hill").witness?.name == "Kesi Ndege"
   })
 }

@@ -2,11 +2,12 @@
 import icons { Icon }
 import ../../src/plots { Patch }
 import ../../src/walks { Sheet }
+import ./my_place { MyPlace, needs_me }
 import ./walk_map { WalkMap }
 import ./wording
 
 pub view WalkCard(sheet: Sheet, village: List<Patch>) {
-  <li class="card walk-card">
+  <li class="card walk-card" class.needs-me={needs_me(sheet)}>
     <a href="/walks/{sheet.id}" tabindex="-1"><WalkMap sheet={sheet} village={village}/></a>
     <div class="stack">
       <div class="row">
@@ -16,6 +17,7 @@ pub view WalkCard(sheet: Sheet, village: List<Patch>) {
       <p class="muted">"{wording.day(sheet.when.day)} · {wording.hours(sheet)}"</p>
       <p class="progress">{wording.progress(sheet)}</p>
     </div>
+    if sheet.mine is some(mine) and not sheet.is_over { <MyPlace sheet={sheet} mine={mine}/> }
   </li>
 }
 

@@ -1,15 +1,34 @@
 // The first screen has the walks to come, and another has those that are over.
+import locale
+import widgets/tabs
 import ../../src/matching
 import ../../src/plots { Patch }
 import ../../src/walks { Sheet }
 import ./first_steps { FirstSteps }
 import ./layout { Shell }
+import ./my_place { needs_me }
 import ./walk_card { WalkCard }
 
-view WalksScreen() at "/" in Shell {
+table Filter | label: Str | if_empty: Str {
+  every_walk | "All" | "No walks are scheduled."
+  mine | "Mine" | "No walk needs you, and you haven't signed up for any."
+  not_ready | "Not ready" | "No walk is waiting for anyone."
+}
+
+fn Filter.keeps(self, sheet: Sheet) -> Bool {
+  match self {
+    :every_walk => true
+    :mine => needs_me(sheet) or sheet.mine?.role is not none
+    :not_ready => not sheet.is_ready
+  }
+}
+
+view WalksScreen(edit show: Filter = :every_walk) at "/" in Shell {
   live me = await Server.matching.me()
   live village = await Server.plots.list()
   live diary = await Server.walks.upcoming()
+  live filters = Filter.all.filter(filter => filter != :mine or @me.villager_id is not none)
+  live waiting_for_me = @diary.sheets.filter(needs_me).map(sheet => Text(sheet.plot.name))
 
   <header>
     <hgroup>
@@ -21,7 +40,15 @@ view WalksScreen() at "/" in Shell {
   if @me.is_officer and @village.is_empty() {
     <FirstSteps/>
   } else {
-    <WalkCards sheets={@diary.sheets} village={@village} empty="No walks are scheduled."/>
+    if not @waiting_for_me.is_empty() {
+      <p class="alert warning">"{locale.list(@waiting_for_me)} can't be walked without you."</p>
+    }
+    <tabs.Tabs id="walks" aria-label="Which walks" items={@filters} selected={@show} on.select={@show = value}>
+      view label(filter) { "{filter.label} ({@diary.sheets.count(sheet => filter.keeps(sheet))})" }
+    </tabs.Tabs>
+    <tabs.Panel id="walks">
+      <WalkCards sheets={@diary.sheets.filter(sheet => @show.keeps(sheet))} village={@village} empty={@show.if_empty}/>
+    </tabs.Panel>
   }
 }
 

@@ -1,6 +1,7 @@
 // How walks are put into words.
 import locale
 import time
+import ../../src/roster { Role }
 import ../../src/walks { Sheet }
 
 pub fn day(date: time.Date) -> Text {
@@ -9,6 +10,13 @@ pub fn day(date: time.Date) -> Text {
 
 pub fn hours(sheet: Sheet) -> Text {
   "{locale.time(sheet.when.from)} – {locale.time(sheet.when.to)}"
+}
+
+pub table role(taken: Role) -> Str {
+  :holder => "the holder"
+  :neighbor => "a neighbor"
+  :witness => "the witness"
+  :onlooker => "an onlooker"
 }
 
 pub fn first_name(name: Str) -> Text { name.words().list().first() else name }
