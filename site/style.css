@@ -14,6 +14,7 @@
 fieldset[name=code] { display: contents }
 .short-form { max-width: 30rem }
 .account-link { --gap: .5rem; color: inherit; text-decoration: none }
+.alert { max-width: none }
 .apart { margin-inline-end: auto }
 .large-icon { width: 2.5rem; height: 2.5rem; color: var(--primary-text) }
 .newcomer { flex-wrap: wrap }
@@ -36,7 +37,7 @@ fieldset[name=code] { display: contents }
 .map .mine { fill: none; stroke: #1d5fc4; stroke-width: 4; stroke-linejoin: round }
 .sun { pointer-events: none }
 
-.village { display: grid; gap: 1.5rem; align-items: start }
+.village { display: grid; max-width: none; gap: 1.5rem; align-items: start }
 .village > * { min-width: 0 }
 .village-map { aspect-ratio: 7 / 5; height: auto; border-radius: var(--radius) }
 .plot-table { max-height: 30.5rem }
@@ -74,3 +75,18 @@ fieldset[name=code] { display: contents }
 .walk-card .my-place { padding: .8rem 1rem 1rem; border-top: 1px solid var(--border); background: color-mix(in srgb, #ffc933 9%, transparent) }
 .my-place { --gap: .5rem }
 .going { display: flex; gap: .4rem; align-items: center; font-weight: 600 }
+
+.facts { column-gap: 1.25rem }
+.facts span, .legend span { display: inline-flex; gap: .4rem; align-items: center }
+.walk { display: grid; gap: 1.5rem 2rem; align-items: start }
+.walk > * { min-width: 0 }
+@media (width >= 52rem) { .walk { grid-template-columns: 6fr 5fr } }
+.legend { column-gap: 1.25rem; font-size: .875rem }
+.legend span::before { content: ""; flex: none; width: 1.5rem; border-top: 2px solid #8a7350 }
+.legend .covered::before { border-top: 5px solid #1e9a48 }
+.legend .waiting::before { border-top: 4px dotted #c9381f }
+.mark { display: grid; flex: none; place-items: center; width: 1.9rem; height: 1.9rem; border: 1.5px dashed; border-radius: 50%; color: light-dark(#b5301a, #ff9583) }
+.covered > .mark { border: 0; background: #17793a; color: #fff }
+.roster li { column-gap: .75rem }
+.roster li > div { flex: 1 }
+.roster .whereabouts { color: var(--primary-text) }

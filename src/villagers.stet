@@ -25,6 +25,8 @@ export query list(officer: Staff) -> List<Entry> {
   entries.sorted_by(entry => unicode.name_key(entry.details.name))
 }
 
+export query details(officer: Staff, db: State, id: Text) -> Details { details_of(db, officer, id) }
+
 // Returns the new villager's id.
 export mutation add(_: Staff, edit db: State, edit tx: Tx, details: Details) -> Text {
   id = tx.new_id()

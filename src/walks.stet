@@ -15,7 +15,7 @@ import ./walk { Walk }
 pub data Appointment { walk_id: Text, starts: Moment, ends: Moment }
 
 pub data Side { edge: Edge, beyond: Patch, is_covered: Bool }
-pub data Attendee { key id: Text, name: Text, is_me: Bool }
+pub data Attendee { key id: Text, name: Text }
 
 // Where the viewer stands. `offers` has the other roles that they could take now.
 pub data Options { standing: Standing, role: Role?, offers: List<Role> }
@@ -96,17 +96,16 @@ fn sheet(db: State, viewer: Viewer, now: Moment, zone: ServerZone, id: Str, walk
     is_holder_coming: roster.covers(plot),
     has_open_boundary: sides.sum(side => side.edge.length()) < plot.area.perimeter(),
     sides,
-    witness: attendees(db, viewer, roster, :witness).first(),
-    onlookers: attendees(db, viewer, roster, :onlooker),
+    witness: attendees(db, roster, :witness).first(),
+    onlookers: attendees(db, roster, :onlooker),
     onlooker_limit: roster.onlooker_limit,
     mine: viewer.villager_id.map(me => options(walk, me, now)),
   }
 }
 
-fn attendees(db: State, viewer: Viewer, roster: Roster, role: Role) -> List<Attendee> {
+fn attendees(db: State, roster: Roster, role: Role) -> List<Attendee> {
   ids = roster.places.keys().filter(id => roster.places.get(id) == role)
-  found =
-    ids.map(id => Attendee { id, name: db.villager_name(id), is_me: id == viewer.villager_id })
+  found = ids.map(id => Attendee { id, name: db.villager_name(id) })
   found.sorted_by(attendee => attendee.name[..])
 }
 

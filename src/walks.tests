@@ -118,3 +118,55 @@ test "a sign-up is saved once, whatever the network does" {
     expect sheet_of(officer, "windy_hill").witness?.name == "Kesi Ndege"
   })
 }
+
+test "a walk's screen lists each person once, with every side that they hold" {
+  play(() => {
+    tab = resident(sample_officer(), "kesi").open_tab("/walks/three_stones")
+    expect tab.texts(css(".needed .name")) == [
+      "Halima Said", "Amina Juma", "Grace Achieng", "Lulu Hassan", "Pendo Massawe", "Daudi Kimaro",
+    ]
+    expect tab.texts(css(".needed .note")) == [
+      "Holder · East: Weaver's Rest",
+      "North: Old Well",
+      "East: Long Acre",
+      "South: Market Garden",
+      "West: Lower Terrace",
+      "West: Mill Yard",
+    ]
+    expect tab.texts(css(".needed li:not(.covered) .name")) == ["Lulu Hassan"]
+    expect tab.texts(css(".facts span")).map(it => it.replace("\u{202f}", " "))
+      == ["Tuesday, Mar 2", "3:00 PM – 4:30 PM", "The middle stone"]
+    expect tab.is_visible("0 of 3 places taken") and tab.count(css(".legend span")) == 2
+
+    // A villager gets none of the officer's buttons, and isn't told where anyone lives.
+    expect tab.count(css(".roster button")) == 0 and not tab.received_text().contains("Her stall")
+    tab.visit("/walks/lower_terrace")
+    expect tab.is_visible("No plot recorded beyond, so nobody is needed")
+  })
+}
+
+test "the officer fills a walk's places at the door, and takes someone off" {
+  play(() => {
+    tab = sample_officer().open_tab("/walks/three_stones")
+    expect tab.is_visible("Her stall at the market · 0700 555 112")
+    tab.click("Sign up Lulu Hassan")
+    tab.click("Find a witness: Three Stones")
+    tab.type("Who is coming?", "Simon Kariuki")
+    tab.click("Sign them up")
+    expect tab.is_visible("Ready") and tab.is_visible("Everyone needed is coming.")
+
+    tab.click("Add an onlooker: Three Stones")
+    tab.type("Who is coming?", "Kesi Ndege")
+    tab.click("Sign them up")
+    expect tab.texts(css(".onlookers .name")) == ["Kesi Ndege"]
+      and tab.is_visible("1 of 3 places taken")
+
+    tab.click("Take off Halima Said")
+    tab.click("Take off")
+    expect tab.is_visible("Not ready") and tab.is_visible("Waiting for Halima Said.")
+    expect tab.count(css(".edge:not(.covered)")) == 1
+
+    tab.visit("/walks/goat_path")
+    expect tab.is_visible("Over") and tab.count(css("main button")) == 0
+  })
+}

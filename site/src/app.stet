@@ -11,6 +11,7 @@ import ./reset_screens
 import ./sign_in { SignInForm }
 import ./village_screen
 import ./villagers_screen
+import ./walk_screen
 import ./walks_screen
 
 const config = site.Config {}

@@ -19,8 +19,8 @@ pub view AreaPicker(area: Area?, crop: Crop, others: List<Patch>, on.pick: Area)
 
   <div class="stack">
     <svg class="map" viewBox={whole_village.view_box()} role="img" aria-label="Where the plot lies">
-      <Bush frame={whole_village}/>
       <g opacity=".7">
+        <Bush frame={whole_village}/>
         for other in others { <Land patch={other}/> <LandName patch={other}/> }
       </g>
       if area is some(chosen) {

@@ -24,7 +24,9 @@ pub view MyPlace(sheet: Sheet, mine: Options) {
 
   <div class="stack my-place" tabindex="-1">
     if mine.role is some(role) {
-      <p class="success going"><Icon name={icons.circle_check}/>"You're coming as {wording.role(role)}."</p>
+      <p class="success going">
+        <Icon name={icons.circle_check}/>"You're coming as {wording.role(role)}."
+      </p>
     } else {
       <p>{invitation(sheet, mine)}</p>
     }
@@ -41,7 +43,6 @@ pub view MyPlace(sheet: Sheet, mine: Options) {
       }
       if mine.role is some(role) {
         <button
-          class="ghost"
           aria-label="Withdraw: {sheet.plot.name}"
           on.click={if await is_sure() { await Server.places.withdraw(sheet.id, role) }}
         >
@@ -53,12 +54,12 @@ pub view MyPlace(sheet: Sheet, mine: Options) {
 }
 
 table offer(role: Role, is_switch: Bool) -> Str {
-  :holder | _ => "Come as the holder"
-  :neighbor | _ => "Come as a neighbor"
-  :witness | false => "Be the witness"
-  :witness | true => "Witness instead"
+  :holder   | _     => "Come as the holder"
+  :neighbor | _     => "Come as a neighbor"
+  :witness  | false => "Be the witness"
+  :witness  | true  => "Witness instead"
   :onlooker | false => "Look on"
-  :onlooker | true => "Look on instead"
+  :onlooker | true  => "Look on instead"
 }
 
 // Says why they're offered what they are.
@@ -66,7 +67,8 @@ fn invitation(sheet: Sheet, mine: Options) -> Text {
   match mine.standing {
     :holder => "This is your plot, so the walk needs you."
     :neighbor => "Your land is along its side, so the walk needs you."
-    :at_corner if mine.offers.is_empty() => "Your land meets it at a corner, so you can't witness. There's no room to look on."
+    :at_corner if mine.offers.is_empty() =>
+      "Your land meets it at a corner, so you can't witness. There's no room to look on."
     :at_corner => "Your land meets it at a corner, so you can't witness."
     :independent if mine.offers.is_empty() => "Every place that you could take is filled."
     :independent if sheet.witness is none => "You hold no land here, so you could be its witness."

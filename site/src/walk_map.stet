@@ -94,16 +94,18 @@ view Tag(label: Str, is_covered: Bool, at: Spot, scale: F64) {
     <rect x={-@width / 2.0} y="-9" width={@width} height="18" rx="9"/>
     <g transform="translate({10.0 - @width / 2.0} 0)">
       // A tick, or a door to knock on.
-      <path d={if is_covered { "M-3.2 0l2.4 2.6 4-5" } else { "M-3 4v-5a3 3 0 0 1 6 0v5zM1 1v.1" }}/>
+      <path
+        d={if is_covered { "M-3.2 0l2.4 2.6 4-5" } else { "M-3 4v-5a3 3 0 0 1 6 0v5zM1 1v.1" }}
+      />
     </g>
     <text x="5.5">{label}</text>
   </g>
 }
 
-// The plot fills the middle half of its frame, which leaves room for the tags around it.
+// The plot fills less than half of its frame, which leaves room for the tags around it.
 fn frame_around(area: Area) -> Frame {
   squares = max(3, max(area.right - area.left, area.bottom - area.top))
-  width = 2.15 * F64(squares) * sketch.unit
+  width = 2.35 * F64(squares) * sketch.unit
   (middle, height) = (sketch.center(area), width * 0.78)
   Frame { left: middle.x - width / 2.0, top: middle.y - height / 2.0, width, height }
 }

@@ -9,10 +9,10 @@ import ./layout { Shell }
 import ./my_place { needs_me }
 import ./walk_card { WalkCard }
 
-table Filter | label: Str | if_empty: Str {
-  every_walk | "All" | "No walks are scheduled."
-  mine | "Mine" | "No walk needs you, and you haven't signed up for any."
-  not_ready | "Not ready" | "No walk is waiting for anyone."
+table Filter | label: Str  | if_empty: Str {
+  every_walk | "All"       | "No walks are scheduled."
+  mine       | "Mine"      | "No walk needs you, and you haven't signed up for any."
+  not_ready  | "Not ready" | "No walk is waiting for anyone."
 }
 
 fn Filter.keeps(self, sheet: Sheet) -> Bool {
@@ -43,11 +43,23 @@ view WalksScreen(edit show: Filter = :every_walk) at "/" in Shell {
     if not @waiting_for_me.is_empty() {
       <p class="alert warning">"{locale.list(@waiting_for_me)} can't be walked without you."</p>
     }
-    <tabs.Tabs id="walks" aria-label="Which walks" items={@filters} selected={@show} on.select={@show = value}>
-      view label(filter) { "{filter.label} ({@diary.sheets.count(sheet => filter.keeps(sheet))})" }
+    <tabs.Tabs
+      id="walks"
+      aria-label="Which walks"
+      items={@filters}
+      selected={@show}
+      on.select={@show = value}
+    >
+      view label(filter) {
+        "{filter.label} ({@diary.sheets.count(sheet => filter.keeps(sheet))})"
+      }
     </tabs.Tabs>
     <tabs.Panel id="walks">
-      <WalkCards sheets={@diary.sheets.filter(sheet => @show.keeps(sheet))} village={@village} empty={@show.if_empty}/>
+      <WalkCards
+        sheets={@diary.sheets.filter(sheet => @show.keeps(sheet))}
+        village={@village}
+        empty={@show.if_empty}
+      />
     </tabs.Panel>
   }
 }

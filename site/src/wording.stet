@@ -13,9 +13,9 @@ pub fn hours(sheet: Sheet) -> Text {
 }
 
 pub table role(taken: Role) -> Str {
-  :holder => "the holder"
+  :holder   => "the holder"
   :neighbor => "a neighbor"
-  :witness => "the witness"
+  :witness  => "the witness"
   :onlooker => "an onlooker"
 }
 

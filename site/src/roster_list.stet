@@ -1,0 +1,165 @@
+// A walk's places, in the order that the officer needs them. She can fill or empty each one.
+import calls
+import icons { Icon }
+import widgets/combobox { Option }
+import widgets/dialog
+import ../../src/places
+import ../../src/plots { Patch }
+import ../../src/roster { Role }
+import ../../src/villagers
+import ../../src/walks { Sheet }
+import ./picker { Picker }
+
+// One line of the roster. `is_coming` is false for a holder or a neighbor who hasn't signed up.
+data Place { villager_id: Text, name: Text, role: Role, note: Text, is_coming: Bool = true }
+
+pub view RosterList(sheet: Sheet, may_manage: Bool) {
+  <h2>"Needed"</h2>
+  <ul class="list roster needed" tabindex="-1">
+    for place in needed_places(sheet) key place.villager_id {
+      <PlaceRow sheet={sheet} place={place} may_manage={may_manage}/>
+    }
+    if sheet.witness is none {
+      <li>
+        <span class="mark"><Icon name={icons.eye}/></span>
+        <div>"No witness" <small>"Anyone whose land doesn't touch the plot"</small></div>
+        if may_manage {
+          <FillPlace sheet={sheet} role={:witness} label="Find a witness"/>
+        }
+      </li>
+    }
+  </ul>
+
+  <div class="row">
+    <h2>"Onlookers"</h2>
+    <span class="muted">
+      "{sheet.onlookers.size} of {sheet.onlooker_limit.with_noun("place", "places")} taken"
+    </span>
+    if may_manage and sheet.onlookers.size < sheet.onlooker_limit {
+      <span class="end"><FillPlace sheet={sheet} role={:onlooker} label="Add an onlooker"/></span>
+    }
+  </div>
+  <ul class="list roster onlookers" tabindex="-1">
+    for onlooker in sheet.onlookers {
+      place = Place { villager_id: onlooker.id, name: onlooker.name, role: :onlooker, note: "" }
+      <PlaceRow sheet={sheet} place={place} may_manage={may_manage}/>
+    }
+  </ul>
+}
+
+// Someone who holds several of the sides has one line for them all.
+fn needed_places(sheet: Sheet) -> List<Place> {
+  var found = Map<Text, Place>()
+  found[sheet.plot.holder_id] = place_for(sheet.plot, :holder, "Holder", sheet.is_holder_coming)
+  for side in sheet.sides {
+    note = "{side.edge.direction.label}: {side.beyond.name}"
+    if edit found.get(side.beyond.holder_id) is some(place) {
+      place.note += " · {note}"
+    } else {
+      found[side.beyond.holder_id] = place_for(side.beyond, :neighbor, note, side.is_covered)
+    }
+  }
+
+  if sheet.witness is some(witness) {
+    found[witness.id] = Place {
+      villager_id: witness.id,
+      name: witness.name,
+      role: :witness,
+      note: "Witness",
+    }
+  }
+
+  found.values()
+}
+
+fn place_for(plot: Patch, role: Role, note: Str, is_coming: Bool) -> Place {
+  Place { villager_id: plot.holder_id, name: plot.holder, role, note, is_coming }
+}
+
+view PlaceRow(sheet: Sheet, place: Place, may_manage: Bool) {
+  live decision = calls.deciding_on(sheet.appointment)
+
+  fn take_off() {
+    (villager_id, role) = (copy place.villager_id, place.role)
+    if await dialog.confirm(
+      "Take {place.name} off this walk?",
+      accept: "Take off",
+      is_destructive: true,
+    ) {
+      await Server.places.take_off(sheet.id, villager_id, role)
+    }
+  }
+
+  <li tabindex="-1" class.covered={place.is_coming}>
+    <span
+      class="mark"
+      role="img"
+      aria-label={if place.is_coming { "Signed up" } else { "Not signed up" }}
+    >
+      <Icon name={if place.is_coming { icons.check } else { icons.door_closed }}/>
+    </span>
+    <div>
+      <span class="name">{place.name}</span>
+      if not place.note.is_empty() { <small class="note">{place.note}</small> }
+      if may_manage and not place.is_coming { <Whereabouts villager_id={place.villager_id}/> }
+    </div>
+    if may_manage and place.is_coming {
+      <button class="ghost small" aria-label="Take off {place.name}" on.click={await take_off()}>
+        "Take off"
+      </button>
+    } else if may_manage {
+      <button
+        class="small"
+        aria-label="Sign up {place.name}"
+        on.click={await Server.places.sign_up_for(@decision.seen, place.role, place.villager_id)}
+      >
+        "Sign up"
+      </button>
+    }
+  </li>
+}
+
+view Whereabouts(villager_id: Text) {
+  live details = Server.villagers.details(villager_id)
+
+  if @details is some(found) {
+    <small class="whereabouts">
+      {[Text(found.home), found.phone].filter(part => not part.is_blank()).join(" · ")}
+    </small>
+  }
+}
+
+// A button that asks who should have a place that several people could take.
+pub view FillPlace(sheet: Sheet, role: Role, label: Str) {
+  var is_open = false
+
+  <button class="small" aria-label="{label}: {sheet.plot.name}" on.click={@is_open = true}>
+    {label}
+  </button>
+  if @is_open {
+    <CandidateDialog sheet={sheet} role={role} title={label} on.close={@is_open = false}/>
+  }
+}
+
+view CandidateDialog(sheet: Sheet, role: Role, title: Str, on.close) {
+  live decision = calls.deciding_on(sheet.appointment)
+  live candidates = Server.places.candidates(sheet.id, role)
+  live options = (@candidates else []).map(it => Option { value: it.id, label: it.name })
+
+  <dialog.Dialog aria-label={title} on.close={on.close()}>
+    <form
+      on.submit={
+        await Server.places.sign_up_for(@decision.seen, role, form)
+        await on.close()
+      }
+    >
+      <h2>"{title} for {sheet.plot.name}"</h2>
+      <p class="muted">"Only those whose land allows it are listed. Ask them first."</p>
+      <Picker label="Who is coming?" name="villager_id" options={@options}/>
+      <footer>
+        <button type="button" on.click={on.close()}>"Cancel"</button>
+        <button class="primary">"Sign them up"</button>
+      </footer>
+    </form>
+  </dialog.Dialog>
+}

@@ -1,0 +1,51 @@
+// One walk: its map, and who is coming.
+import icons { Icon }
+import ../../src/matching
+import ../../src/plots
+import ../../src/walks { Sheet }
+import ./layout { Shell }
+import ./my_place { MyPlace }
+import ./roster_list { RosterList }
+import ./walk_card { Status }
+import ./walk_map { WalkMap }
+import ./wording
+
+view WalkScreen(id: Text) at "/walks/{id}" in Shell {
+  live me = await Server.matching.me()
+  live village = await Server.plots.list()
+  live sheet = await Server.walks.one(id)
+  live may_manage = @me.is_officer and not @sheet.is_over
+
+  <title>"The walk of {@sheet.plot.name}"</title>
+  <header>
+    <hgroup>
+      <div class="row"><h1>{@sheet.plot.name}</h1><Status sheet={@sheet}/></div>
+      <p class="row facts">
+        <span><Icon name={icons.calendar}/>{wording.day(@sheet.when.day)}</span>
+        <span><Icon name={icons.clock}/>{wording.hours(@sheet)}</span>
+        <span><Icon name={icons.map_pin}/>{@sheet.meeting_place}</span>
+      </p>
+    </hgroup>
+  </header>
+  <div class="walk">
+    <div class="stack">
+      <p role="status" class="alert" class.success={@sheet.is_ready}>{wording.progress(@sheet)}</p>
+      <WalkMap sheet={@sheet} village={@village}/>
+      <Legend sheet={@sheet}/>
+    </div>
+    <div class="stack">
+      if @sheet.mine is some(mine) and not @sheet.is_over {
+        <div class="card"><MyPlace sheet={@sheet} mine={mine}/></div>
+      }
+      <RosterList sheet={@sheet} may_manage={@may_manage}/>
+    </div>
+  </div>
+}
+
+view Legend(sheet: Sheet) {
+  <p class="row muted legend">
+    <span class="covered">"Signed up"</span>
+    <span class="waiting">"Not signed up"</span>
+    if sheet.has_open_boundary { <span>"No plot recorded beyond, so nobody is needed"</span> }
+  </p>
+}
