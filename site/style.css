@@ -47,7 +47,7 @@ fieldset[name=code] { display: contents }
 .square:hover { fill: #1d5fc433 }
 .chosen { stroke: #1d5fc4; stroke-width: 4; stroke-linejoin: round }
 .chosen.clashing { stroke: #c42b1d; fill-opacity: .6 }
-.edges { display: grid; grid-template-columns: 1fr 1fr; gap: .75rem }
+.pairs { display: grid; grid-template-columns: 1fr 1fr; gap: .75rem }
 
 .haze { fill: #fbf3d5; opacity: .62 }
 .boundary { fill: none; stroke: #8a7350; stroke-linejoin: round }

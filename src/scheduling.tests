@@ -1,3 +1,4 @@
+import test_tabs { css }
 import server/scenarios { TestClient, wait }
 import ./main { play }
 import ./sample { sample_officer }
@@ -65,5 +66,46 @@ test "a plot can't be removed until its walk is canceled" with scenarios {
     officer.send(removal)
     expect officer.send(Server.walks.one(id)) fails e
       and e.message == "That walk has been canceled."
+  })
+}
+
+test "the officer schedules a walk, is told of a clash, and cancels it" with scenarios, test_tabs {
+  play(() => {
+    officer = sample_officer()
+    tab = officer.open_tab("/")
+    tab.click("Schedule a walk")
+    tab.type("Plot", "Far Field")
+    tab.type("Where to meet", "The shed")
+    tab.click("Schedule")
+    expect tab.is_visible("Old Well is being walked from 08:00 to 09:30.")
+    tab.type("Day", "2027-03-20")
+    tab.click("Schedule")
+    expect tab.texts(css("h1")) == ["Far Field"] and tab.is_visible("Saturday, Mar 20")
+    expect tab.is_visible(
+      "Waiting for Omari Bakari, Halima Said, Neema Shayo, Lulu Hassan, and a witness."
+    )
+
+    tab.click("Change")
+    tab.click("Cancel the walk")
+    tab.click("Cancel it")
+    expect tab.address() == "/" and tab.is_visible("All (6)")
+  })
+}
+
+test "the officer is warned before a new time clears the roster" with scenarios, test_tabs {
+  play(() => {
+    tab = sample_officer().open_tab("/walks/mango_grove")
+    warning = "A new time clears the roster, and everyone has to sign up again."
+    tab.click("Change")
+    tab.type("Onlookers", "5")
+    expect not tab.is_visible(warning)
+    tab.click("Save")
+    expect tab.is_visible("Ready") and tab.is_visible("1 of 5 places taken")
+
+    tab.click("Change")
+    tab.type("Starts at", "12:00")
+    expect tab.is_visible(warning)
+    tab.click("Save")
+    expect tab.is_visible("Not ready") and tab.count(css(".roster .covered")) == 0
   })
 }

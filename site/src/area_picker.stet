@@ -56,7 +56,7 @@ fn spanning(a: Area, b: Area) -> Area {
 }
 
 pub view EdgeFields(edit area: Draft<Area>) {
-  <fieldset class="edges">
+  <fieldset class="pairs">
     <legend>"Its edges, in squares from the north-west"</legend>
     <Field label="West" type="number" min="0" max={land.columns} value={edit @area.left} required/>
     <Field label="East" type="number" min="0" max={land.columns} value={edit @area.right} required/>

@@ -5,6 +5,7 @@ import ../../src/plots
 import ../../src/walks { Sheet }
 import ./layout { Shell }
 import ./my_place { MyPlace }
+import ./plan_forms { ChangeWalkDialog }
 import ./roster_list { RosterList }
 import ./walk_card { Status }
 import ./walk_map { WalkMap }
@@ -15,6 +16,7 @@ view WalkScreen(id: Text) at "/walks/{id}" in Shell {
   live village = await Server.plots.list()
   live sheet = await Server.walks.one(id)
   live may_manage = @me.is_officer and not @sheet.is_over
+  var is_changing = false
 
   <title>"The walk of {@sheet.plot.name}"</title>
   <header>
@@ -26,7 +28,9 @@ view WalkScreen(id: Text) at "/walks/{id}" in Shell {
         <span><Icon name={icons.map_pin}/>{@sheet.meeting_place}</span>
       </p>
     </hgroup>
+    if @may_manage { <button on.click={@is_changing = true}><Icon name={icons.pencil}/>"Change"</button> }
   </header>
+  if @is_changing { <ChangeWalkDialog walk_id={id} on.close={@is_changing = false}/> }
   <div class="walk">
     <div class="stack">
       <p role="status" class="alert" class.success={@sheet.is_ready}>{wording.progress(@sheet)}</p>

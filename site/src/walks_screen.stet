@@ -1,4 +1,5 @@
 // The first screen has the walks to come, and another has those that are over.
+import icons { Icon }
 import locale
 import widgets/tabs
 import ../../src/matching
@@ -7,6 +8,7 @@ import ../../src/walks { Sheet }
 import ./first_steps { FirstSteps }
 import ./layout { Shell }
 import ./my_place { needs_me }
+import ./plan_forms { NewWalkDialog }
 import ./walk_card { WalkCard }
 
 table Filter | label: Str  | if_empty: Str {
@@ -27,6 +29,7 @@ view WalksScreen(edit show: Filter = :every_walk) at "/" in Shell {
   live me = await Server.matching.me()
   live village = await Server.plots.list()
   live diary = await Server.walks.upcoming()
+  var is_scheduling = false
   live filters = Filter.all.filter(filter => filter != :mine or @me.villager_id is not none)
   live waiting_for_me = @diary.sheets.filter(needs_me).map(sheet => Text(sheet.plot.name))
 
@@ -35,8 +38,14 @@ view WalksScreen(edit show: Filter = :every_walk) at "/" in Shell {
       <h1>"Walks to come"</h1>
       <p>"An edge turns green when the neighbor along it signs up."</p>
     </hgroup>
-    <a class="button ghost" href="/past">"Past walks"</a>
+    <div class="row">
+      <a class="button" href="/past">"Past walks"</a>
+      if @me.is_officer and not @village.is_empty() {
+        <button class="primary" on.click={@is_scheduling = true}><Icon name={icons.plus}/>"Schedule a walk"</button>
+      }
+    </div>
   </header>
+  if @is_scheduling { <NewWalkDialog village={@village} today={@diary.today} on.close={@is_scheduling = false}/> }
   if @me.is_officer and @village.is_empty() {
     <FirstSteps/>
   } else {
@@ -71,7 +80,7 @@ view PastWalksScreen(before: Text? = none) at "/past" in Shell {
   <title>"Past walks"</title>
   <header>
     <h1>"Past walks"</h1>
-    <a class="button ghost" href="/">"Walks to come"</a>
+    <a class="button" href="/">"Walks to come"</a>
   </header>
   <WalkCards sheets={@history.sheets} village={@village} empty="No walk is over yet."/>
   if @history.next is some(next) { <a href="/past?before={next}">"Earlier walks"</a> }
