@@ -64,7 +64,7 @@ fieldset[name=code] { display: contents }
 .tag.covered rect { fill: #17793a; stroke: #fffdf5 }
 
 /* Walks */
-.walk-cards { display: grid; grid-template-columns: repeat(auto-fill, minmax(min(19rem, 100%), 1fr)); gap: 1.25rem; padding: 0; list-style: none }
+.cards { display: grid; grid-template-columns: repeat(auto-fill, minmax(min(19rem, 100%), 1fr)); gap: 1.25rem; padding: 0; list-style: none }
 .walk-card { display: flex; flex-direction: column; margin: 0; padding: 0; overflow: hidden }
 .walk-card .map { border-radius: 0 }
 .walk-card > .stack { --gap: .4rem; flex: 1; padding: 1rem }
@@ -90,3 +90,6 @@ fieldset[name=code] { display: contents }
 .roster li { column-gap: .75rem }
 .roster li > div { flex: 1 }
 .roster .whereabouts { color: var(--primary-text) }
+
+.door { margin: 0; align-content: start; break-inside: avoid }
+.door .facts { --gap: .25rem }

@@ -79,6 +79,7 @@ fn set_up_users(name: Str) -> Customer {
     people: [user],
     staff: [copy admin, copy clerk],  // They may see every user's data.
     staff_only: [
+      "/_calls/doors/*",
       "/_calls/people/*",
       "/_calls/places/* except /_calls/places/sign_up /_calls/places/withdraw",
       "/_calls/sample/*",

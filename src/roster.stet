@@ -50,6 +50,17 @@ pub fn Roster.is_ready(self) -> Bool {
 // Whether this plot's holder is coming.
 pub fn Roster.covers(self, plot: Plot) -> Bool { @places.has(plot.holder_id) }
 
+// The holder and the neighbors who haven't signed up, by id, with the role that each would take.
+pub fn Roster.awaited(self) -> Map<Text, Role> {
+  needed = [@survey.plot] + @survey.sides().map(side => side.beyond)
+  Map.of(needed.filter(plot => not @covers(plot)), plot => {
+    (
+      copy plot.holder_id,
+      if plot.holder_id == @survey.plot.holder_id { Role.holder } else { Role.neighbor },
+    )
+  })
+}
+
 pub type Refusal = wrong_role(Standing) | witness_taken | onlookers_full
 
 // Returns why someone can't have this role, or none if they can. The page offers roles by this too.

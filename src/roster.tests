@@ -72,3 +72,8 @@ test "a witness who buys the plot next door loses their place, and so does its s
   roster = roster_of(everyone_needed).resurveyed(Survey.of(sold[0], sold))
   expect roster.places.keys() == ["hal", "ned"]
 }
+
+test "each person who's awaited is listed once, in the role that fits them" {
+  awaited = roster_of([("eve", :neighbor)]).awaited()
+  expect awaited.map((id, role) => "{id} {role.name}") == ["hal holder", "ned neighbor"]
+}

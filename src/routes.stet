@@ -3,6 +3,7 @@ import server/backend
 import server/http
 import ./account
 import ./account_mail
+import ./doors
 import ./matching
 import ./people
 import ./places
@@ -24,6 +25,7 @@ pub fn config() -> http.Config {
 // A file's add_routes serves its queries and mutations.
 pub fn add(edit router: backend.Router) {
   account.add_routes(edit router)
+  doors.add_routes(edit router)
   matching.add_routes(edit router)
   people.add_routes(edit router)
   places.add_routes(edit router)

@@ -4,6 +4,7 @@ import calls { CallError }
 import site
 import ./layout { Layout }
 import ./account_screen
+import ./doors_screen
 import ./newcomers { WaitingRoom }
 import ./people_screen
 import ./plot_screens

@@ -37,10 +37,16 @@ pub view Shell(children: view()) in Layout {
     <header>
       <a class="brand" href="/"><Icon name={icons.land_plot}/>"Boundary Walks"</a>
       <nav>
-        <a href="/" aria-current={current_on(["", "walks"])}>
+        <a href="/" aria-current={current_on(["", "walks", "past"])}>
           <Icon name={icons.footprints}/>
           "Walks"
         </a>
+        if @is_officer {
+          <a href="/doors" aria-current={current_on(["doors"])}>
+            <Icon name={icons.door_closed}/>
+            "Doors"
+          </a>
+        }
         <a href="/village" aria-current={current_on(["village"])}>
           <Icon name={icons.map}/>
           "Village"

@@ -15,6 +15,7 @@ pub view NewWalkDialog(village: List<Patch>, today: time.Date, on.close) {
     plan.day.set(today.plus_days(1) else today)
     plan.at.set(time.TimeOfDay { hour: 8, minute: 0, second: 0, ms: 0 })
   })
+
   live options = village.map(plot => Option { value: plot.id, label: plot.name })
 
   <dialog.Dialog aria-label="Schedule a walk" on.close={on.close()}>
@@ -41,7 +42,9 @@ pub view ChangeWalkDialog(walk_id: Text, on.close) {
   live saved = Server.scheduling.plan(walk_id)
 
   <dialog.Dialog aria-label="Change this walk" on.close={on.close()}>
-    if @saved is some(plan) { <ChangeForm walk_id={walk_id} saved={plan} on.close={on.close()}/> }
+    if @saved is some(plan) {
+      <ChangeForm walk_id={walk_id} saved={plan} on.close={on.close()}/>
+    }
   </dialog.Dialog>
 }
 
@@ -53,7 +56,13 @@ view ChangeForm(walk_id: Text, saved: Plan, on.close) {
     or @draft.minutes.value() != saved.minutes
 
   fn cancel_walk() {
-    is_sure = await dialog.confirm("Cancel this walk?", detail: "Its roster will be lost.", accept: "Cancel it", decline: "Keep it", is_destructive: true)
+    is_sure = await dialog.confirm(
+      "Cancel this walk?",
+      detail: "Its roster will be lost.",
+      accept: "Cancel it",
+      decline: "Keep it",
+      is_destructive: true,
+    )
     if not is_sure { return }
     await Server.scheduling.cancel(@decision.seen)
     router.replace("/")
@@ -70,10 +79,14 @@ view ChangeForm(walk_id: Text, saved: Plan, on.close) {
     <h2>"Change this walk"</h2>
     <PlanFields plan={edit @draft}/>
     if @is_moved {
-      <p class="alert warning" role="status">"A new time clears the roster, and everyone has to sign up again."</p>
+      <p class="alert warning" role="status">
+        "A new time clears the roster, and everyone has to sign up again."
+      </p>
     }
     <footer>
-      <button type="button" class="ghost danger apart" on.click={await cancel_walk()}>"Cancel the walk"</button>
+      <button type="button" class="ghost danger apart" on.click={await cancel_walk()}>
+        "Cancel the walk"
+      </button>
       <button type="button" on.click={on.close()}>"Close"</button>
       <button class="primary">"Save"</button>
     </footer>

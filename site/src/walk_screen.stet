@@ -28,9 +28,13 @@ view WalkScreen(id: Text) at "/walks/{id}" in Shell {
         <span><Icon name={icons.map_pin}/>{@sheet.meeting_place}</span>
       </p>
     </hgroup>
-    if @may_manage { <button on.click={@is_changing = true}><Icon name={icons.pencil}/>"Change"</button> }
+    if @may_manage {
+      <button on.click={@is_changing = true}><Icon name={icons.pencil}/>"Change"</button>
+    }
   </header>
-  if @is_changing { <ChangeWalkDialog walk_id={id} on.close={@is_changing = false}/> }
+  if @is_changing {
+    <ChangeWalkDialog walk_id={id} on.close={@is_changing = false}/>
+  }
   <div class="walk">
     <div class="stack">
       <p role="status" class="alert" class.success={@sheet.is_ready}>{wording.progress(@sheet)}</p>

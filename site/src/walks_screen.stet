@@ -41,11 +41,15 @@ view WalksScreen(edit show: Filter = :every_walk) at "/" in Shell {
     <div class="row">
       <a class="button" href="/past">"Past walks"</a>
       if @me.is_officer and not @village.is_empty() {
-        <button class="primary" on.click={@is_scheduling = true}><Icon name={icons.plus}/>"Schedule a walk"</button>
+        <button class="primary" on.click={@is_scheduling = true}>
+          <Icon name={icons.plus}/>"Schedule a walk"
+        </button>
       }
     </div>
   </header>
-  if @is_scheduling { <NewWalkDialog village={@village} today={@diary.today} on.close={@is_scheduling = false}/> }
+  if @is_scheduling {
+    <NewWalkDialog village={@village} today={@diary.today} on.close={@is_scheduling = false}/>
+  }
   if @me.is_officer and @village.is_empty() {
     <FirstSteps/>
   } else {
@@ -88,7 +92,7 @@ view PastWalksScreen(before: Text? = none) at "/past" in Shell {
 
 view WalkCards(sheets: List<Sheet>, village: List<Patch>, empty: Str) {
   if sheets.is_empty() { <p class="empty">{empty}</p> }
-  <ul class="walk-cards">
+  <ul class="cards">
     for sheet in sheets { <WalkCard sheet={sheet} village={village}/> }
   </ul>
 }

@@ -2,11 +2,14 @@
 import locale
 import time
 import ../../src/roster { Role }
+import ../../src/village_time { When }
 import ../../src/walks { Sheet }
 
 pub fn day(date: time.Date) -> Text {
   "{locale.date(date, :weekday)}, {locale.date(date, :month_and_day)}"
 }
+
+pub fn start(when: When) -> Text { "{day(when.day)} at {locale.time(when.from)}" }
 
 pub fn hours(sheet: Sheet) -> Text {
   "{locale.time(sheet.when.from)} – {locale.time(sheet.when.to)}"

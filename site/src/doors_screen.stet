@@ -1,0 +1,96 @@
+// The officer's round, with one card for each door however many walks are waiting behind it.
+import avatar { Avatar }
+import calls
+import icons { Icon }
+import ../../src/doors { Door, Errand }
+import ../../src/places
+import ../../src/walks { Sheet }
+import ./layout { Shell }
+import ./roster_list { FillPlace }
+import ./wording
+
+view DoorsScreen() at "/doors" in Shell {
+  live round = await Server.doors.list()
+  live diary = await Server.walks.upcoming()
+  live unwitnessed = @diary.sheets.filter(sheet => sheet.witness is none)
+
+  <title>"Doors to knock on"</title>
+  <header>
+    <hgroup>
+      <h1>"Doors to knock on"</h1>
+      <p>"Those who are needed soonest come first. Sign them up once they've said yes."</p>
+    </hgroup>
+  </header>
+  <dl class="stats">
+    <div>
+      <dt>"Walks ready"</dt>
+      <dd>"{@diary.sheets.count(sheet => sheet.is_ready)} of {@diary.sheets.size}"</dd>
+    </div>
+    <div><dt>"Doors"</dt><dd>"{@round.size}"</dd></div>
+    <div><dt>"Witnesses to find"</dt><dd>"{@unwitnessed.size}"</dd></div>
+  </dl>
+  if @round.is_empty() {
+    <p class="empty">"No walk is waiting for a holder or a neighbor."</p>
+  }
+  <ul class="cards" tabindex="-1">
+    for door in @round { <DoorCard door={door}/> }
+  </ul>
+  if not @unwitnessed.is_empty() { <Unwitnessed sheets={@unwitnessed}/> }
+}
+
+view DoorCard(door: Door) {
+  <li class="card stack door">
+    <div class="row"><Avatar name={door.name}/><h2>{door.name}</h2></div>
+    <p class="stack facts muted">
+      if not door.home.is_blank() { <span><Icon name={icons.house}/>{door.home}</span> }
+      if not door.phone.is_blank() {
+        <span>
+          <Icon name={icons.phone}/><a href="tel:{door.phone.replace(" ", "")}">{door.phone}</a>
+        </span>
+      }
+    </p>
+    <ul class="list">
+      for errand in door.errands key errand.appointment.walk_id {
+        <ErrandRow door={door} errand={errand}/>
+      }
+    </ul>
+  </li>
+}
+
+view ErrandRow(door: Door, errand: Errand) {
+  live decision = calls.deciding_on(errand.appointment)
+
+  <li>
+    <div>
+      <span class="errand">
+        <a href="/walks/{errand.appointment.walk_id}">{errand.plot_name}</a>
+        ", as {wording.role(errand.role)}"
+      </span>
+      <small>{wording.start(errand.when)}</small>
+    </div>
+    <button
+      class="small"
+      aria-label="Sign up {door.name} for {errand.plot_name}"
+      on.click={await Server.places.sign_up_for(@decision.seen, errand.role, door.villager_id)}
+    >
+      "Sign up"
+    </button>
+  </li>
+}
+
+view Unwitnessed(sheets: List<Sheet>) {
+  <section>
+    <h2>"Walks with no witness"</h2>
+    <ul class="list unwitnessed">
+      for sheet in sheets {
+        <li>
+          <div>
+            <a href="/walks/{sheet.id}">{sheet.plot.name}</a>
+            <small>{wording.start(sheet.when)}</small>
+          </div>
+          <FillPlace sheet={sheet} role={:witness} label="Find a witness"/>
+        </li>
+      }
+    </ul>
+  </section>
+}
