@@ -37,7 +37,7 @@ The brief is silent on these, so each has an answer for now.
 - A walk is scheduled for the future, lasts 15 minutes to 8 hours, and has 0 to 12 places for onlookers. Those can't be cut below the number who have signed up.
 - Changing a walk's day, time or length clears its roster, since people agreed to the old time.
 - When land is redrawn or changes hands, any place that no longer fits is released.
-- A villager gets a message in the app when an officer signs them up or takes them off, when their place is released, and when a walk that they're on is moved, canceled or given a new meeting place. No mail is sent.
+- A villager who has an account gets a message in the app when an officer signs them up or takes them off, when their place is released, and when a walk that they're on is moved, canceled or given a new meeting place. No mail is sent.
 - Times are the village's, whatever zone a phone is set to.
 - The map is a sketch of 20 by 14 squares, and a plot is a block of them. It records who is next to whom, and not measurements.
 - No two villagers have the same name, and nor do two plots.

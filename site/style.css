@@ -93,3 +93,6 @@ fieldset[name=code] { display: contents }
 
 .door { margin: 0; align-content: start; break-inside: avoid }
 .door .facts { --gap: .25rem }
+.news { padding-block: .25rem; border-color: var(--primary) }
+.news li { flex-wrap: nowrap }
+.news p { flex: 1; max-width: none }

@@ -5,7 +5,7 @@ import server/backend { Staff, Tx, User }
 import server/private_rows
 import server/store
 import ./roles { Role }
-import ./state { Contact, State, Villager }
+import ./state { Contact, Message, State, Villager }
 import ./survey { Plot }
 import ./walk { Walk }
 
@@ -63,6 +63,18 @@ pub fn past_walks(
 ) -> store.Page<(Text, Walk)> {
   latest_first = db.walks.all_by(it => it.ends).through(now).reversed()
   latest_first.page(cursor, limit, (id, found) => some((copy id, copy found)))
+}
+
+// ## What's only for one villager
+
+// Their messages with their ids, oldest first.
+pub fn own_messages(db: State, viewer: Viewer) -> List<(Text, Message)> {
+  villager_id = viewer.villager_id else return []
+  reader = private_rows.read_as(villager_id)
+  db.messages.all()
+    .under(villager_id)
+    .to_list()
+    .filter_map(((key, stored)) => { (copy key.1, copy try stored.read(reader)) })
 }
 
 // ## What's only for officers

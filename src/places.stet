@@ -3,6 +3,7 @@
 import calls { Seen }
 import server/backend { Staff, Tx, User }
 import ./access
+import ./news
 import ./roster { Refusal, Role }
 import ./state { State }
 import ./walk { Walk }
@@ -63,7 +64,9 @@ export mutation sign_up_for(
     fail calls.invalid("{villager.name} is the witness. Take them off first.")
   }
 
+  if walk.roster.places.get(villager_id) == role { return }
   seat(edit db, walk_id, walk, villager_id, role)
+  news.tell(edit db, edit tx, [villager_id], :signed_up(role), walk)
 }
 
 export mutation take_off(
@@ -75,7 +78,9 @@ export mutation take_off(
   role: Role,
 ) {
   walk = access.open_walk(db, access.officer(officer), walk_id, tx.now)
+  if not walk.roster.places.has(villager_id) { return }
   unseat(edit db, walk_id, walk, villager_id, role)
+  news.tell(edit db, edit tx, [villager_id], :taken_off, walk)
 }
 
 // ## What both share

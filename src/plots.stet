@@ -49,7 +49,7 @@ export query details(officer: Staff, db: State, id: Text) -> Details {
 export mutation record(officer: Staff, edit db: State, edit tx: Tx, details: Details) -> Text {
   id = tx.new_id()
   db.plots.put(id, checked(db, officer, id, details))
-  scheduling.resurvey(edit db, tx)
+  scheduling.resurvey(edit db, edit tx)
   id
 }
 
@@ -62,7 +62,7 @@ export mutation update(
 ) -> Details {
   details = change.over(details_of(access.plot(db, officer, id)))
   db.plots.put(id, checked(db, officer, id, details))
-  scheduling.resurvey(edit db, tx)
+  scheduling.resurvey(edit db, edit tx)
   details
 }
 
@@ -70,7 +70,7 @@ export mutation remove(officer: Staff, edit db: State, edit tx: Tx, seen: Seen<(
   id = seen.value.0
   seen.check_unchanged((id, details_of(access.plot(db, officer, id))))
   db.plots.remove(id)
-  scheduling.resurvey(edit db, tx)
+  scheduling.resurvey(edit db, edit tx)
 }
 
 fn details_of(plot: Plot) -> Details {

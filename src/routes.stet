@@ -5,6 +5,7 @@ import ./account
 import ./account_mail
 import ./doors
 import ./matching
+import ./news
 import ./people
 import ./places
 import ./plots
@@ -27,6 +28,7 @@ pub fn add(edit router: backend.Router) {
   account.add_routes(edit router)
   doors.add_routes(edit router)
   matching.add_routes(edit router)
+  news.add_routes(edit router)
   people.add_routes(edit router)
   places.add_routes(edit router)
   plots.add_routes(edit router)

@@ -3,8 +3,9 @@ import calls { Edit, Seen }
 import time
 import server/backend { ServerZone, Staff, Tx }
 import ./access
+import ./news
 import ./roster { OnlookerLimit, Roster }
-import ./state { State }
+import ./state { Event, State }
 import ./village_time
 import ./walk { MeetingPlace, Walk }
 
@@ -48,22 +49,34 @@ export mutation update(
   walk = access.open_walk(db, access.officer(officer), id, tx.now)
   was = plan_of(zone, walk)
   plan = change.over(was)
-  if (plan.day, plan.at, plan.minutes) != (was.day, was.at, was.minutes) {
+  is_moved = (plan.day, plan.at, plan.minutes) != (was.day, was.at, was.minutes)
+  changed = if is_moved {
     // People said yes to the old time, so the walk mustn't look ready for the new one.
-    db.walks.put(
-      id,
-      new_walk(db, tx.now, zone, id, plan, Roster(walk.roster.survey, plan.onlooker_limit)),
-    )
-    return plan
+    new_walk(db, tx.now, zone, id, plan, Roster(walk.roster.survey, plan.onlooker_limit))
+  } else {
+    Walk {
+      ..walk,
+      meeting_place: plan.meeting_place,
+      roster: limited(walk.roster, plan.onlooker_limit),
+    }
   }
 
-  roster = walk.roster.with_limit(plan.onlooker_limit) else fail calls.invalid(
-    "That's fewer than the {walk.roster.count(:onlooker)} who have signed up. Take someone off first.",
+  if is_moved or plan.meeting_place != was.meeting_place {
+    event: Event = if is_moved { :moved } else { :new_meeting_place }
+    news.tell(edit db, edit tx, walk.roster.places.keys(), event, changed)
+  }
+
+  db.walks.put(id, changed)
+  plan
+}
+
+fn limited(roster: Roster, limit: OnlookerLimit) -> Roster {
+  if roster.with_limit(limit) is some(changed) { return changed }
+  taken = roster.count(:onlooker)
+  fail calls.invalid(
+    "That's fewer than the {taken} signed up. Take someone off first.",
     field: "onlooker_limit",
   )
-
-  db.walks.put(id, Walk { ..walk, meeting_place: plan.meeting_place, roster })
-  plan
 }
 
 export mutation cancel(
@@ -77,6 +90,7 @@ export mutation cancel(
   walk = access.open_walk(db, access.officer(officer), id, tx.now)
   seen.check_unchanged((id, plan_of(zone, walk)))
   db.walks.remove(id)
+  news.tell(edit db, edit tx, walk.roster.places.keys(), :canceled, walk)
 }
 
 fn plan_of(zone: ServerZone, walk: Walk) -> Plan {
@@ -107,12 +121,15 @@ fn new_walk(db: State, now: Moment, zone: ServerZone, id: Str, plan: Plan, roste
 }
 
 // Brings the walks that aren't over up to date with the land.
-pub fn resurvey(edit db: State, tx: Tx) {
+pub fn resurvey(edit db: State, edit tx: Tx) {
   for id, walk in db.open_walks(tx.now) {
     plot = db.plots.get(walk.roster.survey.plot.id)
       else fail calls.invalid("{walk.plot_name()} has a walk to come. Cancel that first.")
     survey = db.survey_of(plot)
     if survey == walk.roster.survey { continue }
-    db.walks.put(id, Walk { ..walk, roster: walk.roster.resurveyed(survey) })
+    roster = walk.roster.resurveyed(survey)
+    released = walk.roster.places.keys().filter(villager_id => not roster.places.has(villager_id))
+    news.tell(edit db, edit tx, released, :released, walk)
+    db.walks.put(id, Walk { ..walk, roster })
   }
 }

@@ -5,6 +5,7 @@ import server/private_rows { Private }
 import server/saved_state
 import server/store
 import ./roles { Role }
+import ./roster
 import ./survey { Plot, Survey }
 import ./walk { Walk, WalkIndexes }
 
@@ -29,6 +30,23 @@ pub MatchIndexes is store.Indexes<Text, Match> {
   fn add_keys(edit self, _account_id: Text, row: Match) { @villager.add_unique(row.villager_id) }
 }
 
+pub type Event =
+  | signed_up(roster.Role)
+  | taken_off
+  | released
+  | moved
+  | new_meeting_place
+  | canceled
+
+// It has what it needs of the walk, which may since have been changed or canceled.
+pub data Message {
+  event: Event,
+  plot_name: Text,
+  starts: Moment,
+  ends: Moment,
+  meeting_place: Text,
+}
+
 pub type State {
   // The name that each account gave, by account id.
   pub names: store.Table<Text, UserName> = store.Table(),
@@ -38,6 +56,8 @@ pub type State {
   pub matches: store.Table<Text, Match, store.InMemory, MatchIndexes> = store.Table(),
   pub plots: store.Table<Text, Plot> = store.Table(),                               // by id
   pub walks: store.Table<Text, Walk, store.InMemory, WalkIndexes> = store.Table(),  // by id
+  // By villager id, and then the message's.
+  pub messages: store.Table<(Text, Text), Private<Message>> = store.Table(),
 }
 
 pub State is store.Tables
@@ -97,7 +117,7 @@ pub State is saved_state.Stored {
 
   // This runs after every change. If a rule is broken, nothing is saved.
   fn rules(before: State, after: State, edit tx: saved_state.Tx) {
-    State { names, villagers, contacts, matches, plots, walks } = after
+    State { names, villagers, contacts, matches, plots, walks, messages } = after
     is_officer = tx.role >= Role.staff.rank()
 
     only_own_name = names.all_changes(before.names, (account_id, _, _) => account_id == tx.user_id)
@@ -123,6 +143,12 @@ pub State is saved_state.Stored {
       "only an officer can change a walk, or someone else's place on it",
       is_officer or only_own_place,
     )
+
+    only_dismissals = messages.all_changes(before.messages, (key, _, message) => {
+      message is none and before.matches.get(tx.user_id)?.villager_id == key.0
+    })
+
+    tx.guard_rule("a villager can only dismiss their own messages", is_officer or only_dismissals)
 
     past_is_fixed = walks.all_old_rows(before.walks, walk => not walk.is_over(tx.now))
     tx.guard_rule("a walk that's over never changes", past_is_fixed)

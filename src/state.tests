@@ -21,7 +21,13 @@ fn sample_state() -> State {
   sample.plots.insert("well", well)
   sample.walks.insert("soon", walk_at(1h))
   sample.walks.insert("past", walk_at(-1h))
+  for id in ["bo", "cy"] { sample.messages.insert((id, "1"), message_for(id)) }
   sample
+}
+
+fn message_for(villager_id: Str) -> Private<Message> {
+  Walk { starts, ends, meeting_place, .. } = walk_at(1h)
+  Private(villager_id, Message { event: :moved, plot_name: "Well", starts, ends, meeting_place })
 }
 
 fn walk_at(from_now: Duration) -> Walk {
@@ -135,4 +141,11 @@ test "no two walks overlap" {
   expect broken_by("officer", db => db.walks.put("new", walk_at(each(0h, 2h)))) is none
   expect broken_by("officer", db => db.walks.put("new", walk_at(each(1m, 1h, 119m))))
     == "no two walks overlap"
+}
+
+test "a villager can only dismiss their own messages" {
+  rule = "a villager can only dismiss their own messages"
+  expect broken_by("bo", db => db.messages.remove(("bo", "1"))) is none
+  expect broken_by("bo", db => db.messages.remove(("cy", "1"))) == rule
+  expect broken_by("bo", db => db.messages.put(("bo", "2"), message_for("bo"))) == rule
 }

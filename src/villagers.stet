@@ -56,6 +56,7 @@ export mutation remove(officer: Staff, edit db: State, seen: Seen<(Text, Details
 
   db.villagers.remove(id)
   db.contacts.remove(id)
+  for key in db.messages.all().under(id).keys() { db.messages.remove(key) }
   if db.account_of(id) is some(account_id) { db.matches.remove(account_id) }
 }
 

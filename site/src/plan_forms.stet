@@ -58,7 +58,7 @@ view ChangeForm(walk_id: Text, saved: Plan, on.close) {
   fn cancel_walk() {
     is_sure = await dialog.confirm(
       "Cancel this walk?",
-      detail: "Its roster will be lost.",
+      detail: "Those who have signed up get a message, if they have an account.",
       accept: "Cancel it",
       decline: "Keep it",
       is_destructive: true,

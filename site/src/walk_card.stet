@@ -14,7 +14,7 @@ pub view WalkCard(sheet: Sheet, village: List<Patch>) {
         <h3><a href="/walks/{sheet.id}">{sheet.plot.name}</a></h3>
         <span class="end"><Status sheet={sheet}/></span>
       </div>
-      <p class="muted">"{wording.day(sheet.when.day)} · {wording.hours(sheet)}"</p>
+      <p class="muted">"{wording.day(sheet.when.day)} · {wording.hours(sheet.when)}"</p>
       <p class="progress">{wording.progress(sheet)}</p>
     </div>
     if sheet.mine is some(mine) and not sheet.is_over { <MyPlace sheet={sheet} mine={mine}/> }

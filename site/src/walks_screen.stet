@@ -3,11 +3,13 @@ import icons { Icon }
 import locale
 import widgets/tabs
 import ../../src/matching
+import ../../src/news
 import ../../src/plots { Patch }
 import ../../src/walks { Sheet }
 import ./first_steps { FirstSteps }
 import ./layout { Shell }
 import ./my_place { needs_me }
+import ./news_list { NewsList }
 import ./plan_forms { NewWalkDialog }
 import ./walk_card { WalkCard }
 
@@ -29,6 +31,7 @@ view WalksScreen(edit show: Filter = :every_walk) at "/" in Shell {
   live me = await Server.matching.me()
   live village = await Server.plots.list()
   live diary = await Server.walks.upcoming()
+  live messages = await Server.news.mine()
   var is_scheduling = false
   live filters = Filter.all.filter(filter => filter != :mine or @me.villager_id is not none)
   live waiting_for_me = @diary.sheets.filter(needs_me).map(sheet => Text(sheet.plot.name))
@@ -50,6 +53,7 @@ view WalksScreen(edit show: Filter = :every_walk) at "/" in Shell {
   if @is_scheduling {
     <NewWalkDialog village={@village} today={@diary.today} on.close={@is_scheduling = false}/>
   }
+  if not @messages.is_empty() { <NewsList items={@messages}/> }
   if @me.is_officer and @village.is_empty() {
     <FirstSteps/>
   } else {

@@ -11,9 +11,7 @@ pub fn day(date: time.Date) -> Text {
 
 pub fn start(when: When) -> Text { "{day(when.day)} at {locale.time(when.from)}" }
 
-pub fn hours(sheet: Sheet) -> Text {
-  "{locale.time(sheet.when.from)} – {locale.time(sheet.when.to)}"
-}
+pub fn hours(when: When) -> Text { "{locale.time(when.from)} – {locale.time(when.to)}" }
 
 pub table role(taken: Role) -> Str {
   :holder   => "the holder"

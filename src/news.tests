@@ -1,0 +1,66 @@
+import calls { Edit, Seen }
+import test_tabs { BrowserTab, css }
+import server/scenarios { TestClient, becomes_true }
+import ./main { play }
+import ./places { book, ready_walk, resident, sell, signing_up }
+import ./sample { sample_officer }
+import ./scheduling { Plan, plan_for }
+
+with scenarios
+
+fn events(client: TestClient) -> List<Event> {
+  client.send(Server.news.mine()).map(item => item.event)
+}
+
+test "a villager is told of what the officer does to their place, in plain words" with test_tabs {
+  play(() => {
+    officer = sample_officer()
+    simon = resident(officer, "simon")
+    id = ready_walk(officer)
+    elsewhere = Plan { ..plan_for(20, 8), meeting_place: "The well" }
+    _ = officer.send(Server.scheduling.update(id, Edit.of(plan_for(20, 8), elsewhere)))
+    _ = officer.send(Server.scheduling.update(id, Edit.of(elsewhere, plan_for(21, 9))))
+    simon.send(signing_up(simon, id, :witness))
+    officer.send(Server.scheduling.cancel(Seen.of((id, plan_for(21, 9)))))
+    sell(officer, "mill_yard", "simon")
+    officer.send(Server.places.take_off("old_well", "simon", :witness))  // He's already off.
+
+    tab = simon.open_tab("/")
+    expect shown(tab) == [
+      "The land records changed, so you no longer have your place at Old Well on Tuesday, Mar 2 at 8:00 AM.",
+      "The walk of Long Acre on Sunday, Mar 21 at 9:00 AM is canceled.",
+      "Long Acre is now on Sunday, Mar 21, 9:00 AM – 10:00 AM. Sign up again if you can come.",
+      "There's a new meeting place for Long Acre on Saturday, Mar 20 at 8:00 AM: The well.",
+      "The officer signed you up as the witness for Long Acre on Saturday, Mar 20 at 8:00 AM.",
+    ]
+
+    tab.click(css(".news li:first-child button"))
+    expect shown(tab).size == 4 and shown(tab)[0].contains("canceled")
+  })
+}
+
+fn shown(tab: BrowserTab) -> List<Text> {
+  tab.texts(css(".news p")).map(it => it.replace("\u{202f}", " "))
+}
+
+test "only the person concerned is told, and nobody else can dismiss it" {
+  play(() => {
+    officer = sample_officer()
+    (amina, kesi) = (resident(officer, "amina"), resident(officer, "kesi"))
+    book(officer, "old_well", "kesi", :onlooker)  // She already is one.
+    officer.send(Server.places.take_off("old_well", "kesi", :onlooker))
+    sell(officer, "mill_yard", "simon")
+    expect events(kesi) == [:taken_off] and events(amina).is_empty() and events(officer).is_empty()
+
+    amina.send(Server.news.dismiss(kesi.send(Server.news.mine())[0].id))
+    expect events(kesi) == [:taken_off]
+  })
+}
+
+test "someone who joins later finds no old messages" {
+  play(() => {
+    officer = sample_officer()
+    book(officer, "old_well", "grace", :neighbor)
+    expect events(resident(officer, "grace")).is_empty()
+  })
+}
