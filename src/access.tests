@@ -6,11 +6,13 @@ import ./account { joined, signed_in }
 import ./main { play }
 import ./matching { joined_as }
 import ./people { invited }
-import ./places { signing_up }
+import ./places { book, signing_up }
 import ./plots { add_plot, add_villager, area }
 import ./scheduling { plan_for, schedule_on }
 import ./villagers { Details }
 import ./walks
+import ./reset
+import ./sample
 
 // This fails if a user can see or change what's another's, or use what's only for staff. It finds
 // each export by itself. What the app is meant to share is listed here.
@@ -75,6 +77,9 @@ fn set_up_users(name: Str) -> Customer {
   ((clerk, _), (leaver, leaver_id)) =
     (invited("clerk-{name}", :staff), invited("left-{name}", :staff))
   user = with_a_booking(admin, name)
+  spare = Details { name: "spare-{name}" }
+  admin.send(Server.villagers.remove(Seen.of((admin.send(Server.villagers.add(spare)), spare))))
+  joined("new-{name}").send(Server.account.change_password("a-password", "another-password"))
   Customer {
     people: [user],
     staff: [copy admin, copy clerk],  // They may see every user's data.
@@ -93,14 +98,15 @@ fn set_up_users(name: Str) -> Customer {
   }
 }
 
-// Each customer holds a plot, and has left and rejoined its walk.
+// Each customer holds a plot, has a message about its walk, and has left and rejoined that.
 fn with_a_booking(officer: TestClient, name: Str) -> TestClient {
   (id, nth) = (add_villager(officer, name), officer.send(Server.plots.list()).size)
-  plot_id = add_plot(officer, "Plot {nth}", id, area(nth, 0, nth + 1, 1))
+  plot_id = add_plot(officer, "{name} farm", id, area(nth, 0, nth + 1, 1))
   called_off = schedule_on(officer, plot_id, 10)
   officer.send(Server.scheduling.cancel(Seen.of((called_off, plan_for(10, 8)))))
   walk_id = schedule_on(officer, plot_id, 20 + nth)
   user = joined_as(officer, name, id)
+  book(officer, walk_id, id, :holder)
   user.send(Server.places.withdraw(walk_id, :holder))
   user.send(signing_up(user, walk_id, :holder))
   user
@@ -117,6 +123,9 @@ fn try_the_rest(officer: TestClient, outsider: TestClient) {
     _ = client.post_call(Server.places.withdraw(walk_id, :witness))
     _ = client.post_call(Server.places.sign_up_for(seen, :holder, holder_id))
     _ = client.post_call(Server.places.take_off(walk_id, holder_id, :holder))
+    _ = client.post_call(Server.people.set_role(holder_id, :staff))
+    _ = client.post_call(Server.reset.set_password("a-guess", "another-password"))
+    _ = client.post_call(Server.sample.load())
     _ = client.post_call(Server.plots.record(plot))
     _ = client.post_call(Server.plots.update(plot_id, Edit.of(plot, plot)))
     _ = client.post_call(Server.plots.remove(Seen.of((plot_id, plot))))

@@ -22,14 +22,14 @@ export mutation load(_: Staff, edit db: State, edit tx: Tx, zone: ServerZone) {
     villagers.save(edit db, resident.name, details)
   }
 
-  for parcel in Parcel.all { db.plots.put(parcel.name, plot_of(parcel)) }
+  for parcel in Parcel.all { db.plots.insert(parcel.name, plot_of(parcel)) }
 
   today = zone.to_local(tx.now).date
   for outing in outings {
     day = today.plus_days(outing.days) else never
     starts = village_time.moment(zone, day, time.TimeOfDay.of(outing.hour, 0, 0) else never)
     roster = roster_of(db, outing) catch _ { panic("the sample follows the rules") }
-    db.walks.put(outing.parcel.name, Walk {
+    db.walks.insert(outing.parcel.name, Walk {
       starts,
       ends: starts + 90m,
       meeting_place: outing.meeting_place,

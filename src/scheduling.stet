@@ -122,7 +122,8 @@ fn new_walk(db: State, now: Moment, zone: ServerZone, id: Str, plan: Plan, roste
 
 // Brings the walks that aren't over up to date with the land.
 pub fn resurvey(edit db: State, edit tx: Tx) {
-  for id, walk in db.open_walks(tx.now) {
+  for id, walk in db.walks.all().to_map() {
+    if walk.is_over(tx.now) { continue }
     plot = db.plots.get(walk.roster.survey.plot.id)
       else fail calls.invalid("{walk.plot_name()} has a walk to come. Cancel that first.")
     survey = db.survey_of(plot)

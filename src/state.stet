@@ -1,5 +1,7 @@
-// What the server saves, and the rules that it follows. Rows are held in memory, and each change is
-// synced to a log on disk before the reply is sent.
+// What the server saves. Rows are held in memory, and each change is synced to a log on disk before
+// the reply is sent. state_rules.stet has the rules that every change follows.
+part state_rules
+
 import server/members
 import server/private_rows { Private }
 import server/saved_state
@@ -48,16 +50,17 @@ pub data Message {
 }
 
 pub type State {
-  // The name that each account gave, by account id.
+  // These two are by account id. `names` has the name that each account gave when it joined.
   pub names: store.Table<Text, UserName> = store.Table(),
-  pub villagers: store.Table<Text, Villager> = store.Table(),         // by id
-  pub contacts: store.Table<Text, Private<Contact>> = store.Table(),  // by villager id
-  // by account
   pub matches: store.Table<Text, Match, store.InMemory, MatchIndexes> = store.Table(),
-  pub plots: store.Table<Text, Plot> = store.Table(),                               // by id
-  pub walks: store.Table<Text, Walk, store.InMemory, WalkIndexes> = store.Table(),  // by id
-  // By villager id, and then the message's.
+
+  // These three are by villager id, and a message also has an id of its own.
+  pub villagers: store.Table<Text, Villager> = store.Table(),
+  pub contacts: store.Table<Text, Private<Contact>> = store.Table(),
   pub messages: store.Table<(Text, Text), Private<Message>> = store.Table(),
+
+  pub plots: store.Table<Text, Plot> = store.Table(),
+  pub walks: store.Table<Text, Walk, store.InMemory, WalkIndexes> = store.Table(),
 }
 
 pub State is store.Tables
@@ -75,10 +78,6 @@ pub fn State.plots_held_by(self, villager_id: Str) -> List<Plot> {
 }
 
 pub fn State.survey_of(self, plot: Plot) -> Survey { Survey.of(plot, @plots.all().values()) }
-
-fn State.is_current(self, survey: Survey) -> Bool {
-  @plots.get(survey.plot.id) is some(plot) and survey == @survey_of(plot)
-}
 
 // The walks that aren't over, by id, with the soonest first.
 pub fn State.open_walks(self, now: Moment) -> Map<Text, Walk> {
@@ -104,102 +103,7 @@ pub const store_options: saved_state.Options = saved_state.Options {
   members: members.Options {
     token_transport: :cookie,
     names: :confirmed_emails,
-    // So that an admin who leaves can be removed by another. Any admin can then demote or disable
-    // the rest, so say that in your README.
+    // This lets a lead officer who leaves be removed by another.
     top_role: Role.admin.rank(),
   },
-}
-
-pub State is saved_state.Stored {
-  keeps_members = true
-  keeps_jobs = true
-  staff_role = Role.staff.rank()  // The lowest rank for an export that takes `Staff`.
-
-  // This runs after every change. If a rule is broken, nothing is saved.
-  fn rules(before: State, after: State, edit tx: saved_state.Tx) {
-    State { names, villagers, contacts, matches, plots, walks, messages } = after
-    is_officer = tx.role >= Role.staff.rank()
-
-    only_own_name = names.all_changes(before.names, (account_id, _, _) => account_id == tx.user_id)
-    tx.guard_rule("only an officer can set someone else's name", is_officer or only_own_name)
-
-    same_register = villagers.all_changes(before.villagers, (_, _, _) => false)
-      and contacts.all_changes(before.contacts, (_, _, _) => false)
-    tx.guard_rule("only an officer can change the register", is_officer or same_register)
-
-    same_matches = matches.all_changes(before.matches, (_, _, _) => false)
-    tx.guard_rule("only an officer can say who an account belongs to", is_officer or same_matches)
-
-    same_land = plots.all_changes(before.plots, (_, _, _) => false)
-    tx.guard_rule("only an officer can record land", is_officer or same_land)
-
-    only_own_place = walks.all_changes(before.walks, (_, old_walk, new_walk) => {
-      (some(was), some(walk), some(me)) =
-        (old_walk, new_walk, before.matches.get(tx.user_id)) else return false
-      walk.is_same_but_for(was, me.villager_id)
-    })
-
-    tx.guard_rule(
-      "only an officer can change a walk, or someone else's place on it",
-      is_officer or only_own_place,
-    )
-
-    only_dismissals = messages.all_changes(before.messages, (key, _, message) => {
-      message is none and before.matches.get(tx.user_id)?.villager_id == key.0
-    })
-
-    tx.guard_rule("a villager can only dismiss their own messages", is_officer or only_dismissals)
-
-    past_is_fixed = walks.all_old_rows(before.walks, walk => not walk.is_over(tx.now))
-    tx.guard_rule("a walk that's over never changes", past_is_fixed)
-
-    saved_walks_are_current = walks.all_new_values(
-      before.walks,
-      walk => walk.roster.survey,
-      survey => after.is_current(survey),
-    )
-    others_are_current =
-      same_land or after.open_walks(tx.now).all((_, walk) => after.is_current(walk.roster.survey))
-    tx.guard_rule(
-      "a walk goes by the land as it's recorded now",
-      saved_walks_are_current and others_are_current,
-    )
-  }
-
-  // These run after every change too, and on all the rows when a new release starts.
-  fn invariants(before: State, after: State, edit checks: saved_state.Checks) {
-    State { villagers, plots, walks, .. } = after
-
-    are_apart = plots.all_changes(before.plots, (_, _, new_plot) => {
-      plot = new_plot else return true
-      plots.all().values().all(other => other.id == plot.id or not other.area.overlaps(plot.area))
-    })
-
-    checks.guard_rule("no two plots overlap", are_apart)
-
-    has_holder = plots.all_new_values(before.plots, plot => plot.holder_id, id => villagers.has(id))
-    holders_stay = villagers.all_changes(before.villagers, (id, _, villager) => {
-      villager is not none or after.plots_held_by(id).is_empty()
-    })
-
-    checks.guard_rule("a plot's holder is in the register", has_holder and holders_stay)
-
-    are_known = walks.all_new_values(
-      before.walks,
-      walk => walk.villager_ids(),
-      ids => ids.all(id => villagers.has(id)),
-    )
-    walkers_stay = villagers.all_changes(before.villagers, (id, _, villager) => {
-      villager is not none or after.walks_naming(id).is_empty()
-    })
-
-    checks.guard_rule("everyone on a walk is in the register", are_known and walkers_stay)
-
-    are_in_turn = walks.all_changes(before.walks, (id, _, new_walk) => {
-      walk = new_walk else return true
-      after.walk_during(walk.starts, walk.ends, except_id: id) is none
-    })
-
-    checks.guard_rule("no two walks overlap", are_in_turn)
-  }
 }

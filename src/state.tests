@@ -149,3 +149,9 @@ test "a villager can only dismiss their own messages" {
   expect broken_by("bo", db => db.messages.remove(("cy", "1"))) == rule
   expect broken_by("bo", db => db.messages.put(("bo", "2"), message_for("bo"))) == rule
 }
+
+test "a plot is saved under its own id" {
+  hill = Plot { ..well, id: "hill", area: area(5, 5, 6, 6) }
+  expect broken_by("officer", db => db.plots.put("ridge", hill))
+    == "a plot is saved under its own id"
+}

@@ -31,7 +31,13 @@ pub view AreaPicker(area: Area?, crop: Crop, others: List<Patch>, on.pick: Area)
         />
       }
       for i, square in sketch.squares() key i {
-        <polygon class="square" points={sketch.outline(square)} on.click={tap(square)}/>
+        // EdgeFields does the same from the keyboard.
+        <polygon
+          class="square"
+          role="presentation"
+          points={sketch.outline(square)}
+          on.click={tap(square)}
+        />
       }
     </svg>
     <p role="status" class.danger={@in_the_way is not none}>

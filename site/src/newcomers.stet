@@ -44,6 +44,7 @@ pub view Newcomers(newcomers: List<Newcomer>, entries: List<Entry>) {
 view NewcomerRow(newcomer: Newcomer, options: List<Option>) {
   <li class="newcomer">
     <div>{newcomer.name} <small>{newcomer.email}</small></div>
+    // allow(unchecked-edit): This only adds a match, and the server refuses to replace one.
     <form class="row" on.submit={await Server.matching.recognize(newcomer.account_id, form)}>
       <Picker label="Who is {newcomer.name}?" name="villager_id" options={options}/>
       <button aria-label="Match {newcomer.email}">"Match"</button>

@@ -1,0 +1,111 @@
+// These run after every change, and nothing is saved if one is broken. Those that say `proved
+// require` are also proved of every mutation. The rules for one walk's places are in roster.stet.
+part of state
+
+pub State is saved_state.Stored {
+  keeps_members = true
+  keeps_jobs = true
+  staff_role = Role.staff.rank()  // The lowest rank for an export that takes `Staff`.
+
+  fn rules(before: State, after: State, edit tx: saved_state.Tx) {
+    State { names, matches, villagers, contacts, messages, plots, walks } = after
+    is_officer = tx.role >= Role.staff.rank()
+    me = before.matches.get(tx.user_id)?.villager_id
+
+    only_own_name = names.all_changes(before.names, (account_id, _, _) => account_id == tx.user_id)
+    kept_names =
+      tx.keeps_rule("only an officer can set someone else's name", is_officer or only_own_name)
+    proved require kept_names
+
+    same_register = villagers.all_changes(before.villagers, (_, _, _) => false)
+      and contacts.all_changes(before.contacts, (_, _, _) => false)
+    kept_register =
+      tx.keeps_rule("only an officer can change the register", is_officer or same_register)
+    proved require kept_register
+
+    same_matches = matches.all_changes(before.matches, (_, _, _) => false)
+    kept_matches =
+      tx.keeps_rule("only an officer can say who an account belongs to", is_officer or same_matches)
+    proved require kept_matches
+
+    same_land = plots.all_changes(before.plots, (_, _, _) => false)
+    kept_land = tx.keeps_rule("only an officer can record land", is_officer or same_land)
+    proved require kept_land
+
+    only_own_place = walks.all_changes(before.walks, (_, old_walk, new_walk) => {
+      old_walk is some(was)
+        and new_walk is some(walk)
+        and me is some(id)
+        and walk.is_same_but_for(was, id)
+    })
+
+    kept_places = tx.keeps_rule(
+      "only an officer can change a walk, or someone else's place on it",
+      is_officer or only_own_place,
+    )
+    proved require kept_places
+
+    only_dismissals =
+      messages.all_changes(before.messages, (key, _, message) => message is none and me == key.0)
+    kept_messages =
+      tx.keeps_rule("a villager can only dismiss their own messages", is_officer or only_dismissals)
+    proved require kept_messages
+
+    past_is_fixed = walks.all_old_rows(before.walks, walk => tx.now < walk.ends)
+    kept_past = tx.keeps_rule("a walk that's over never changes", past_is_fixed)
+    proved require kept_past
+
+    are_current = walks.all_new_values(
+      before.walks,
+      walk => walk.roster.survey,
+      survey => after.is_current(survey),
+    )
+    stay_current =
+      same_land or after.open_walks(tx.now).all((_, walk) => after.is_current(walk.roster.survey))
+    tx.guard_rule("a walk goes by the land as it's recorded now", are_current and stay_current)
+  }
+
+  // These are also tested on all the rows when a new release starts.
+  fn invariants(before: State, after: State, edit checks: saved_state.Checks) {
+    State { villagers, plots, walks, .. } = after
+
+    ids_agree = plots.all_changes(before.plots, (id, _, plot) => plot is none or plot?.id == id)
+    checks.guard_rule("a plot is saved under its own id", ids_agree)
+
+    are_apart = plots.all_changes(before.plots, (id, _, new_plot) => {
+      plot = new_plot else return true
+      plots.all().values().all(other => other.id == id or not other.area.overlaps(plot.area))
+    })
+
+    checks.guard_rule("no two plots overlap", are_apart)
+
+    has_holder = plots.all_new_values(before.plots, plot => plot.holder_id, id => villagers.has(id))
+    holders_stay = villagers.all_changes(before.villagers, (id, _, villager) => {
+      villager is not none or after.plots_held_by(id).is_empty()
+    })
+
+    checks.guard_rule("a plot's holder is in the register", has_holder and holders_stay)
+
+    are_known = walks.all_new_values(
+      before.walks,
+      walk => walk.villager_ids(),
+      ids => ids.all(id => villagers.has(id)),
+    )
+    walkers_stay = villagers.all_changes(before.villagers, (id, _, villager) => {
+      villager is not none or after.walks_naming(id).is_empty()
+    })
+
+    checks.guard_rule("everyone on a walk is in the register", are_known and walkers_stay)
+
+    are_in_turn = walks.all_changes(before.walks, (id, _, new_walk) => {
+      walk = new_walk else return true
+      after.walk_during(walk.starts, walk.ends, except_id: id) is none
+    })
+
+    checks.guard_rule("no two walks overlap", are_in_turn)
+  }
+}
+
+fn State.is_current(self, survey: Survey) -> Bool {
+  @plots.get(survey.plot.id) is some(plot) and survey == @survey_of(plot)
+}
