@@ -96,3 +96,10 @@ fieldset[name=code] { display: contents }
 .news { padding-block: .25rem; border-color: var(--primary) }
 .news li { flex-wrap: nowrap }
 .news p { flex: 1; max-width: none }
+
+/* The visitor's screen */
+.welcome { display: grid; gap: 2rem 4rem; place-content: center; align-items: center; min-height: 100dvh; padding: 1.25rem }
+@media (width >= 52rem) { .welcome { grid-template-columns: minmax(0, 34rem) 24rem } }
+.tagline { font: 700 1.75rem/1.2 var(--font-heading) }
+@media (prefers-reduced-motion: no-preference) { .joining { animation: join .7s backwards } }
+@keyframes join { from { stroke: #fffdf5; stroke-width: 3 } }

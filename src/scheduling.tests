@@ -1,6 +1,7 @@
 import test_tabs { css }
 import server/scenarios { TestClient, wait }
 import ./main { play }
+import ./places { resident }
 import ./sample { sample_officer }
 import ./walks
 import ./plots
@@ -107,5 +108,30 @@ test "the officer is warned before a new time clears the roster" with scenarios,
     expect tab.is_visible(warning)
     tab.click("Save")
     expect tab.is_visible("Not ready") and tab.count(css(".roster .covered")) == 0
+  })
+}
+
+test "a villager isn't offered the officer's tools, and is refused them" with scenarios, test_tabs {
+  play(() => {
+    officer = sample_officer()
+    (amina, id, plan) =
+      (resident(officer, "amina"), schedule_on(officer, "old_well", 20), plan_for(20, 8))
+    tab = amina.open_tab("/")
+    expect tab.texts(css("nav a")) == ["Walks", "Village"] and not tab.is_visible("Schedule a walk")
+    tab.visit("/walks/{id}")
+    expect not tab.is_visible("Change")
+    tab.visit(each("/doors", "/villagers", "/village/new"))
+    expect tab.is_visible("Go to the walks")
+
+    plot = officer.send(Server.plots.details("old_well"))
+    replies = [
+      amina.post_call(Server.scheduling.schedule("old_well", plan_for(21, 8))),
+      amina.post_call(Server.scheduling.update(id, Edit.of(plan, plan))),
+      amina.post_call(Server.scheduling.cancel(Seen.of((id, plan)))),
+      amina.post_call(Server.plots.record(plot)),
+      amina.post_call(Server.plots.update("old_well", Edit.of(plot, plot))),
+    ]
+
+    expect replies.all(reply => reply.status() == 403)
   })
 }

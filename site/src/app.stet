@@ -9,11 +9,11 @@ import ./newcomers { WaitingRoom }
 import ./people_screen
 import ./plot_screens
 import ./reset_screens
-import ./sign_in { SignInForm }
 import ./village_screen
 import ./villagers_screen
 import ./walk_screen
 import ./walks_screen
+import ./welcome { Welcome }
 
 const config = site.Config {}
 
@@ -22,7 +22,7 @@ const config = site.Config {}
 view ErrorPage(error: CallError) at else in Layout {
   // If a session has just ended, the layout is already offering a sign-in.
   if error.kind is :signed_out and not Server.session_ended {
-    <main class="flow narrow"><SignInForm/></main>
+    <Welcome/>
   } else if error.code == "newcomer" {
     <WaitingRoom/>
   } else {

@@ -21,7 +21,9 @@ pub view AreaPicker(area: Area?, crop: Crop, others: List<Patch>, on.pick: Area)
     <svg class="map" viewBox={whole_village.view_box()} role="img" aria-label="Where the plot lies">
       <g opacity=".7">
         <Bush frame={whole_village}/>
-        for other in others { <Land patch={other}/> <LandName patch={other}/> }
+        for other in others {
+          <Land crop={other.crop} area={other.area}/> <LandName patch={other}/>
+        }
       </g>
       if area is some(chosen) {
         <polygon

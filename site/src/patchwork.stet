@@ -1,5 +1,5 @@
 // The pieces that every map is made of.
-import ../../share/land { Area }
+import ../../share/land { Area, Crop }
 import ../../src/plots { Patch }
 import ./sketch
 import ./sketch { Frame }
@@ -85,8 +85,8 @@ view Tree(square: Area) {
   </g>
 }
 
-pub view Land(patch: Patch) {
-  <polygon class="land crop-{patch.crop.name}" points={sketch.outline(patch.area)}/>
+pub view Land(crop: Crop, area: Area) {
+  <polygon class="land crop-{crop.name}" points={sketch.outline(area)}/>
 }
 
 // It shines in the north-east corner, and is the same size on the screen whatever the scale.

@@ -39,7 +39,7 @@ view VillageScreen() at "/village" in Shell {
 view VillageMap(patches: List<Patch>) {
   <svg class="map" viewBox={whole_village.view_box()} role="img" aria-label="The village's plots">
     <Bush frame={whole_village}/>
-    for patch in patches { <Land patch={patch}/> }
+    for patch in patches { <Land crop={patch.crop} area={patch.area}/> }
     for patch in patches if patch.is_mine {
       <polygon class="mine" points={sketch.outline(patch.area)}/>
     }

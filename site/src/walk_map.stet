@@ -23,10 +23,12 @@ pub view WalkMap(sheet: Sheet, village: List<Patch>) {
     aria-label="Map of {sheet.plot.name}. {wording.progress(sheet)}"
   >
     <Bush frame={@frame}/>
-    for patch in village { <Land patch={patch}/> }
+    for patch in village { <Land crop={patch.crop} area={patch.area}/> }
     <rect class="haze" x={@frame.left} y={@frame.top} width={@frame.width} height={@frame.height}/>
-    for side in sheet.sides key side.beyond.id { <Land patch={side.beyond}/> }
-    <Land patch={sheet.plot}/>
+    for side in sheet.sides key side.beyond.id {
+      <Land crop={side.beyond.crop} area={side.beyond.area}/>
+    }
+    <Land crop={sheet.plot.crop} area={sheet.plot.area}/>
     <polygon class="boundary" points={sketch.outline(sheet.plot.area)} stroke-width={2.0 * @scale}/>
     for side in sheet.sides key side.beyond.id { <SideLine side={side} scale={@scale}/> }
     for side in sheet.sides key side.beyond.id { <Stakes side={side} scale={@scale}/> }
