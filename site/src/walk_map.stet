@@ -3,6 +3,8 @@
 import ../../share/land { Area }
 import ../../src/plots { Patch }
 import ../../src/walks { Sheet, Side }
+import ./name_tags
+import ./name_tags { short_name, tag_width }
 import ./patchwork { Bush, Land, Sun }
 import ./sketch
 import ./sketch { Frame, Spot }
@@ -15,6 +17,8 @@ const usual_width = 320.0
 pub view WalkMap(sheet: Sheet, village: List<Patch>) {
   live frame = frame_around(sheet.plot.area)
   live scale = @frame.width / usual_width
+  live spots =
+    name_tags.spots(sheet.sides.map(side => (side.edge, short_name(side.beyond.holder))), @scale)
 
   <svg
     class="map walk-map"
@@ -37,7 +41,7 @@ pub view WalkMap(sheet: Sheet, village: List<Patch>) {
       <Tag
         label={short_name(side.beyond.holder)}
         is_covered={side.is_covered}
-        at={tag_spot(side, i, @scale)}
+        at={@spots[i]}
         scale={@scale}
       />
     }
@@ -110,37 +114,4 @@ fn frame_around(area: Area) -> Frame {
   width = 2.35 * F64(squares) * sketch.unit
   (middle, height) = (sketch.center(area), width * 0.78)
   Frame { left: middle.x - width / 2.0, top: middle.y - height / 2.0, width, height }
-}
-
-fn short_name(name: Str) -> Text {
-  first = wording.first_name(name)
-  if first.char_count() <= 9 { first } else { "{first.first_bytes(8)}…" }
-}
-
-// An estimate, since a drawing can't measure its text.
-fn tag_width(label: Str) -> F64 {
-  var width = 25.0
-  for letter in label.chars {
-    width += match letter {
-      'i' | 'j' | 'l' | 'r' | 't' | 'f' | 'I' | ' ' | ':' => 3.6
-      'm' | 'w' | 'M' | 'W' => 9.2
-      else => 6.4
-    }
-  }
-
-  width
-}
-
-// A tag is just outside its side. Every other one is further out if the side is too short for it.
-fn tag_spot(side: Side, index: Int, scale: F64) -> Spot {
-  at = sketch.midpoint(side.edge)
-  width = tag_width(short_name(side.beyond.holder)) * scale
-  is_crowded = F64(side.edge.length()) * sketch.unit < width and index % 2 == 1
-  (across, down) = (width / 2.0 + 8.0 * scale, (if is_crowded { 38.0 } else { 18.0 }) * scale)
-  match side.edge.direction {
-    :north => Spot { ..at, y: at.y - down }
-    :east => Spot { ..at, x: at.x + across }
-    :south => Spot { ..at, y: at.y + down }
-    :west => Spot { ..at, x: at.x - across }
-  }
 }
