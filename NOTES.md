@@ -41,5 +41,5 @@ The brief is silent on these, so each has an answer for now.
 - Times are the village's, whatever zone a phone is set to.
 - The map is a sketch of 20 by 14 squares, and a plot is a block of them. It records who is next to whom, and not measurements.
 - No two villagers have the same name, and nor do two plots.
-- A plot can't be removed while it has a walk to come. A villager can't be removed once a plot or a walk names them.
+- A plot can't be removed while it has a walk to come. A villager can't be removed while a plot or a walk names them.
 - The sample village can only be loaded while the register is empty.

@@ -15,10 +15,12 @@ fieldset[name=code] { display: contents }
 .short-form { max-width: 30rem }
 .account-link { --gap: .5rem; color: inherit; text-decoration: none }
 .alert { max-width: none }
+input[role=combobox] { width: 100% }
 .apart { margin-inline-end: auto }
 .large-icon { width: 2.5rem; height: 2.5rem; color: var(--primary-text) }
 .newcomer { flex-wrap: wrap }
 .newcomer form { flex: 0 1 32rem }
+.newcomer form > div { flex: 1 1 14rem }
 .newcomer form > button { align-self: end }
 
 /* Maps. They stay sunny in dark mode, so their colors don't come from the palette. */
@@ -34,6 +36,7 @@ fieldset[name=code] { display: contents }
 .crop-homestead { fill: url(#homestead) }
 .map text { text-anchor: middle; dominant-baseline: central }
 .land-name { font: 600 12px var(--font-heading); fill: #4a2c0c; stroke: #fffaea; stroke-width: 3; stroke-linejoin: round; paint-order: stroke }
+@media (width < 40rem) { .land-name { font-size: 18px } }
 .map .mine { fill: none; stroke: #1d5fc4; stroke-width: 4; stroke-linejoin: round }
 .sun { pointer-events: none }
 
@@ -89,9 +92,11 @@ fieldset[name=code] { display: contents }
 .covered > .mark { border: 0; background: #17793a; color: #fff }
 .roster li { column-gap: .75rem }
 .roster li > div { flex: 1 }
+.roster small { white-space: normal }
 .roster .whereabouts { color: var(--primary-text) }
 
-.door { margin: 0; align-content: start; break-inside: avoid }
+.round-figures { grid-template-columns: repeat(3, 1fr); align-items: start }
+.door { --gap: .6rem; margin: 0; align-content: start; break-inside: avoid }
 .door .facts { --gap: .25rem }
 .news { padding-block: .25rem; border-color: var(--primary) }
 .news li { flex-wrap: nowrap }

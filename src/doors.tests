@@ -20,6 +20,7 @@ test "the round has each missing person once, with the soonest first" {
 
     tab.click("Sign up Grace Achieng for Old Well")
     tab.click("Sign up Daudi Kimaro for Old Well")
+    expect tab.is_visible("Daudi Kimaro is coming to Old Well.")
     expect tab.texts(css(".stats dd")) == ["2 of 6", "6", "3"]
     expect tab.texts(css(".door h2"))[..2] == ["Lulu Hassan", "Grace Achieng"]
   })

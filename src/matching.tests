@@ -23,7 +23,8 @@ test "a newcomer waits until the officer finds them in the register" with scenar
     phone = joined("mina").open_tab("/")
     expect phone.is_visible("Nearly there")
 
-    desk = officer.open_tab("/villagers")
+    desk = officer.open_tab("/")
+    desk.click("1 new account is waiting to be matched")
     desk.type("Who is mina?", "Amina Juma")
     desk.click("Match mina@example.com")
     expect becomes_true(15s, () => phone.is_visible("Amina Juma"))

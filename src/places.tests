@@ -8,6 +8,7 @@ import ./plots
 import ./sample { sample_officer }
 import ./scheduling { Plan, plan_for, schedule_on }
 import ./walks { Sheet }
+import ./villagers
 
 with scenarios
 
@@ -230,6 +231,21 @@ test "a witness who comes to hold land next door is released, and the walk reope
     expect sheet_of(officer, id).is_ready
     sell(officer, each("windy_hill", "stony_ridge", "long_acre"), "simon")
     expect sheet_of(officer, id).witness is none and not sheet_of(officer, id).is_ready
+  })
+}
+
+test "someone who holds no land stays in the register while a walk names them" {
+  play(() => {
+    officer = sample_officer()
+    details = officer.send(Server.villagers.details("zawadi"))
+    removal = Server.villagers.remove(Seen.of(("zawadi", details)))
+    expect officer.send(removal) fails e
+      and e.message.ends_with("names Zawadi Temba, who has to stay in the register.")
+    for id in ["old_well", "long_acre"] {
+      officer.send(Server.places.take_off(id, "zawadi", :onlooker))
+    }
+
+    officer.send(removal)
   })
 }
 

@@ -2,6 +2,7 @@
 import avatar { Avatar }
 import calls
 import icons { Icon }
+import widgets/toasts
 import ../../src/doors { Door, Errand }
 import ../../src/places
 import ../../src/walks { Sheet }
@@ -21,13 +22,13 @@ view DoorsScreen() at "/doors" in Shell {
       <p>"Those who are needed soonest come first. Sign them up once they've said yes."</p>
     </hgroup>
   </header>
-  <dl class="stats">
+  <dl class="stats round-figures">
     <div>
       <dt>"Walks ready"</dt>
       <dd>"{@diary.sheets.count(sheet => sheet.is_ready)} of {@diary.sheets.size}"</dd>
     </div>
     <div><dt>"Doors"</dt><dd>"{@round.size}"</dd></div>
-    <div><dt>"Witnesses to find"</dt><dd>"{@unwitnessed.size}"</dd></div>
+    <div><dt>"No witness"</dt><dd>"{@unwitnessed.size}"</dd></div>
   </dl>
   if @round.is_empty() {
     <p class="empty">"No walk is waiting for a holder or a neighbor."</p>
@@ -60,6 +61,13 @@ view DoorCard(door: Door) {
 view ErrandRow(door: Door, errand: Errand) {
   live decision = calls.deciding_on(errand.appointment)
 
+  // The row goes once this is saved, so a toast says which it was.
+  fn sign_up() {
+    done = "{door.name} is coming to {errand.plot_name}."
+    await Server.places.sign_up_for(@decision.seen, errand.role, door.villager_id)
+    toasts.show(done, kind: :success)
+  }
+
   <li>
     <div>
       <span class="errand">
@@ -71,7 +79,7 @@ view ErrandRow(door: Door, errand: Errand) {
     <button
       class="small"
       aria-label="Sign up {door.name} for {errand.plot_name}"
-      on.click={await Server.places.sign_up_for(@decision.seen, errand.role, door.villager_id)}
+      on.click={await sign_up()}
     >
       "Sign up"
     </button>

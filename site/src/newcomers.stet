@@ -59,3 +59,17 @@ view NewcomerRow(newcomer: Newcomer, options: List<Option>) {
     </form>
   </li>
 }
+
+// Tells an officer, on her first screen, that someone is waiting.
+pub view NewcomersAlert() {
+  live waiting = Server.matching.newcomers()
+  live count = @waiting?.size else 0
+
+  if @count > 0 {
+    <p class="alert">
+      <a href="/villagers">
+        "{@count.with_noun("new account is", "new accounts are")} waiting to be matched"
+      </a>
+    </p>
+  }
+}

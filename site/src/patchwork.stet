@@ -106,7 +106,7 @@ pub view LandName(patch: Patch) {
   live words = patch.name.words().list().map(word => Text(word))
 
   for i, word in @words key i {
-    <text class="land-name" x={@at.x} y={@at.y + 13.0 * (F64(i) - F64(@words.size - 1) / 2.0)}>
+    <text class="land-name" x={@at.x} y={@at.y} dy="{F64(i) - F64(@words.size - 1) / 2.0}em">
       {word}
     </text>
   }

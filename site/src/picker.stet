@@ -2,7 +2,7 @@ import text_search
 import widgets/combobox { Option }
 
 // A form's field for choosing a villager or a plot by typing part of its name.
-pub view Picker(label: Str, name: HtmlName, options: List<Option>, initial: Option? = none) {
+pub view Picker(label: Str, name: HtmlName, options: List<Option>) {
   var typed = ""
   live found = options.filter(option => text_search.contains(option.label, @typed))
 
@@ -12,7 +12,6 @@ pub view Picker(label: Str, name: HtmlName, options: List<Option>, initial: Opti
       <combobox.SearchableSelect
         name={name}
         options={@found}
-        initial={initial}
         placeholder="Type or choose a name"
         required
         on.search={@typed = value}

@@ -47,7 +47,10 @@ view PlotScreen(id: Text) at "/village/plots/{id}" in Shell {
 
   <title>{@saved.name}</title>
   <header>
-    <h1>{@saved.name}</h1>
+    <hgroup>
+      <h1>{@saved.name}</h1>
+      <p>"A new holder or new edges can release places on walks to come, and reopen them."</p>
+    </hgroup>
     <button class="ghost danger" on.click={await remove()}>"Remove this plot"</button>
   </header>
   <form

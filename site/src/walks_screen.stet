@@ -9,6 +9,7 @@ import ../../src/walks { Sheet }
 import ./first_steps { FirstSteps }
 import ./layout { Shell }
 import ./my_place { needs_me }
+import ./newcomers { NewcomersAlert }
 import ./news_list { NewsList }
 import ./plan_forms { NewWalkDialog }
 import ./walk_card { WalkCard }
@@ -53,6 +54,7 @@ view WalksScreen(edit show: Filter = :every_walk) at "/" in Shell {
   if @is_scheduling {
     <NewWalkDialog village={@village} today={@diary.today} on.close={@is_scheduling = false}/>
   }
+  if @me.is_officer { <NewcomersAlert/> }
   if not @messages.is_empty() { <NewsList items={@messages}/> }
   if @me.is_officer and @village.is_empty() {
     <FirstSteps/>
