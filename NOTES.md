@@ -34,7 +34,7 @@ The brief is silent on these, so each has an answer for now.
 - One sign-up covers every side that a person holds. That includes a holder who also holds the plot next door.
 - An onlooker can become the witness, or the other way round, in one step.
 - Places can be taken and given up until the walk ends, so a missing witness can be replaced on the spot.
-- A walk is scheduled for the future, lasts 15 minutes to 8 hours, and has 0 to 12 places for onlookers. Those can't be cut below the number who have signed up.
+- A walk is scheduled for the next two years, lasts 15 minutes to 8 hours, and has 0 to 12 places for onlookers. Those can't be cut below the number who have signed up.
 - Changing a walk's day, time or length clears its roster, since people agreed to the old time.
 - When land is redrawn or changes hands, any place that no longer fits is released.
 - A villager who has an account gets a message in the app when an officer signs them up or takes them off, when their place is released, and when a walk that they're on is moved, canceled or given a new meeting place. No mail is sent.

@@ -43,6 +43,8 @@ input[role=combobox] { width: 100% }
 .village { display: grid; max-width: none; gap: 1.5rem; align-items: start }
 .village > * { min-width: 0 }
 .village-map { aspect-ratio: 7 / 5; height: auto; border-radius: var(--radius) }
+/* On a phone, the zoom buttons need room under the map. */
+@media (width < 40rem) { .village-map { aspect-ratio: 1; background: #f3ecc6 } }
 .plot-table { max-height: 30.5rem }
 @media (width >= 60rem) { .village { grid-template-columns: 2fr 1fr } }
 

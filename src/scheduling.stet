@@ -11,6 +11,9 @@ import ./walk { MeetingPlace, Walk }
 
 pub type Minutes = Int where 15 <= it <= 480, "A walk takes from 15 to 480 minutes."
 
+// The lists leave out the year, so a walk with a mistyped one would look as if it were soon.
+const two_years = 24h * 731
+
 pub data Plan {
   day: time.Date,
   at: time.TimeOfDay,
@@ -110,6 +113,10 @@ fn new_walk(db: State, now: Moment, zone: ServerZone, id: Str, plan: Plan, roste
   ends = starts + 1m * plan.minutes
   if starts <= now {
     fail calls.invalid("That time has already passed.", field: "day")
+  }
+
+  if starts > now + two_years {
+    fail calls.invalid("That's over two years away. Check the year.", field: "day")
   }
 
   if db.walk_during(starts, ends, except_id: id) is some(other) {

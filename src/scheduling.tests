@@ -81,7 +81,7 @@ test "the officer schedules a walk, is told of a clash, and cancels it" with sce
     expect tab.is_visible("Old Well is being walked from 08:00 to 09:30.")
     tab.type("Day", "2027-03-20")
     tab.click("Schedule")
-    expect tab.texts(css("h1")) == ["Far Field"] and tab.is_visible("Saturday, Mar 20")
+    expect tab.texts(css("h1")) == ["Far Field"] and tab.is_visible("Saturday, March 20, 2027")
     expect tab.is_visible(
       "Waiting for Omari Bakari, Halima Said, Neema Shayo, Lulu Hassan, and a witness."
     )
@@ -133,5 +133,29 @@ test "a villager isn't offered the officer's tools, and is refused them" with sc
     ]
 
     expect replies.all(reply => reply.status() == 403)
+  })
+}
+
+test "a mistyped year is refused" with scenarios {
+  play(() => {
+    officer = sample_officer()
+    last_day = time.Date.of(each(2029, 9999), 12, 31) else never
+    plan = Plan { ..plan_for(20, 23), day: last_day, minutes: 480 }
+    expect officer.send(Server.scheduling.schedule("old_well", plan)) fails e
+      and e.message.ends_with("Check the year.")
+    expect officer.send(Server.walks.upcoming()).sheets.size == 6
+  })
+}
+
+test "the second page of past walks starts where the first one ends" with scenarios {
+  play(() => {
+    officer = sample_officer()
+    ids = List.filled_by(20, hour => schedule_on(officer, "old_well", 10, hour: hour))
+    wait(240h)
+    first = officer.send(Server.walks.past(none))
+    expect first.sheets.size == 24 and first.sheets[0].id == ids[19]
+    second = officer.send(Server.walks.past(first.next))
+    expect second.sheets.map(it => it.id) == ["mango_grove", "old_well", "goat_path", "reed_bed"]
+      and second.next is none
   })
 }

@@ -135,7 +135,7 @@ test "a walk's screen lists each person once, with every side that they hold" {
     ]
     expect tab.texts(css(".needed li:not(.covered) .name")) == ["Lulu Hassan"]
     expect tab.texts(css(".facts span")).map(it => it.replace("\u{202f}", " "))
-      == ["Tuesday, Mar 2", "3:00 PM – 4:30 PM", "The middle stone"]
+      == ["Tuesday, March 2, 2027", "3:00 PM – 4:30 PM", "The middle stone"]
     expect tab.is_visible("0 of 3 places taken") and tab.count(css(".legend span")) == 2
 
     // A villager gets none of the officer's buttons, and isn't told where anyone lives.

@@ -1,5 +1,6 @@
 // One walk: its map, and who is coming.
 import icons { Icon }
+import locale
 import ../../src/matching
 import ../../src/plots
 import ../../src/walks { Sheet }
@@ -23,7 +24,7 @@ view WalkScreen(id: Text) at "/walks/{id}" in Shell {
     <hgroup>
       <div class="row"><h1>{@sheet.plot.name}</h1><Status sheet={@sheet}/></div>
       <p class="row facts">
-        <span><Icon name={icons.calendar}/>{wording.day(@sheet.when.day)}</span>
+        <span><Icon name={icons.calendar}/>{locale.date(@sheet.when.day, :full)}</span>
         <span><Icon name={icons.clock}/>{wording.hours(@sheet.when)}</span>
         <span><Icon name={icons.map_pin}/>{@sheet.meeting_place}</span>
       </p>
