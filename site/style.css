@@ -45,6 +45,7 @@ input[role=combobox] { width: 100% }
 .village-map { aspect-ratio: 7 / 5; height: auto; border-radius: var(--radius) }
 /* On a phone, the zoom buttons need room under the map. */
 @media (width < 40rem) { .village-map { aspect-ratio: 1; background: #f3ecc6 } }
+.village-map .map { overflow: visible }
 .plot-table { max-height: 30.5rem }
 @media (width >= 60rem) { .village { grid-template-columns: 2fr 1fr } }
 

@@ -279,3 +279,15 @@ test "a sign-up that's sent again after a crash or a failing disk takes one plac
     expect sheet_of(officer, id).onlookers.map(it => it.id) == ["kesi"]
   })
 }
+
+test "the officer is offered an onlooker as the witness, but nobody on the walk as an onlooker" {
+  play(() => {
+    officer = sample_officer()
+    id = schedule_on(officer, "long_acre", 20)
+    book(officer, id, "kesi", :onlooker)
+    expect officer.send(Server.places.candidates(id, :witness)).any(it => it.id == "kesi")
+    book(officer, id, "simon", :witness)
+    expect officer.send(Server.places.candidates(id, :onlooker)).map(it => it.id).join(" ")
+      == "chausiku daudi eshe imani jabari lulu musa omari pendo rehema tumaini zawadi"
+  })
+}

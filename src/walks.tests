@@ -25,6 +25,8 @@ test "the list says which walks are ready, and who the others are waiting for" {
       == ["Old Well", "Mango Grove", "Three Stones", "Long Acre", "Lower Terrace", "Windy Hill"]
     expect tab.texts(css(".walk-card .badge"))
       == ["Not ready", "Ready", "Not ready", "Not ready", "Not ready", "Not ready"]
+    expect tab.texts(css(".walk-card .muted")).map(it => it.replace("\u{202f}", " "))[2..4]
+      == ["Tuesday, Mar 2 · 3:00 PM – 4:30 PM", "Wednesday, Mar 3 · 8:00 AM – 9:30 AM"]
     expect tab.texts(css(".progress")) == [
       "Waiting for Grace Achieng and Daudi Kimaro.",
       "Everyone needed is coming.",
@@ -168,5 +170,25 @@ test "the officer fills a walk's places at the door, and takes someone off" {
 
     tab.visit("/walks/goat_path")
     expect tab.is_visible("Over") and tab.count(css("main button")) == 0
+  })
+}
+
+test "a missing neighbor's edge and name are drawn on their side of the plot" {
+  play(() => {
+    tab = sample_officer().open_tab("/walks/old_well")
+    plot = tab.bounding_box(css(".boundary"))
+    (right, bottom) = (plot.x + plot.width, plot.y + plot.height)
+    [east, south] = tab.bounding_boxes(css(".edge:not(.covered)")) else panic("two are missing")
+
+    // Grace has all of the east side, and Daudi the west quarter of the south side.
+    expect (east.x + east.width - right).abs() < 20.0 and east.width < plot.width / 5.0
+    expect (east.height - plot.height).abs() < plot.height / 5.0
+    expect (south.y + south.height - bottom).abs() < 20.0 and south.height < plot.height / 5.0
+    expect south.x + south.width < plot.x + plot.width / 2.0
+
+    (grace, daudi) =
+      (tab.bounding_box(css(".tag", text: "Grace")), tab.bounding_box(css(".tag", text: "Daudi")))
+    expect grace.x > east.x and plot.y < grace.y < bottom
+    expect daudi.y > south.y and daudi.x < south.x + south.width
   })
 }
