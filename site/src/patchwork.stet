@@ -69,7 +69,8 @@ pub view CropPatterns() {
 
 // The bush that the plots are cut from. Its trees are under them, so only open land has any.
 pub view Bush(frame: Frame) {
-  live trees = sketch.squares().filter(square => sketch.noise(square.left + 3, square.top) > 0.45)
+  live trees = sketch.squares()
+    .filter(square => frame.shows(square) and sketch.noise(square.left + 3, square.top) > 0.45)
 
   <rect class="bush" x={frame.left} y={frame.top} width={frame.width} height={frame.height}/>
   for i, square in @trees key i { <Tree square={square}/> }

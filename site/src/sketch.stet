@@ -79,3 +79,12 @@ pub const whole_village = Frame {
 }
 
 pub fn Frame.view_box(self) -> Text { "{@left} {@top} {@width} {@height}" }
+
+// Whether any of an area may be in the frame. A list of walks has many maps, so each draws no more
+// than that. The margin allows for the nudges.
+pub fn Frame.shows(self, area: Area) -> Bool {
+  F64(area.right + 1) * unit > @left
+    and F64(area.left - 1) * unit < @left + @width
+    and F64(area.bottom + 1) * unit > @top
+    and F64(area.top - 1) * unit < @top + @height
+}

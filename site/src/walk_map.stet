@@ -27,7 +27,7 @@ pub view WalkMap(sheet: Sheet, village: List<Patch>) {
     aria-label="Map of {sheet.plot.name}. {wording.progress(sheet)}"
   >
     <Bush frame={@frame}/>
-    for patch in village { <Land crop={patch.crop} area={patch.area}/> }
+    for patch in village if @frame.shows(patch.area) { <Land crop={patch.crop} area={patch.area}/> }
     <rect class="haze" x={@frame.left} y={@frame.top} width={@frame.width} height={@frame.height}/>
     for side in sheet.sides key side.beyond.id {
       <Land crop={side.beyond.crop} area={side.beyond.area}/>
