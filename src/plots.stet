@@ -7,7 +7,7 @@ import ../share/land { Area, Crop }
 import ./access
 import ./access { Viewer }
 import ./scheduling
-import ./spelling { is_same_name }
+import ./spelling { is_invisible, is_same_name }
 import ./state { State }
 import ./survey { Plot }
 
@@ -80,6 +80,10 @@ fn details_of(plot: Plot) -> Details {
 // The plot that these details describe, if it fits among the others.
 fn checked(db: State, officer: Staff, id: Str, details: Details) -> Plot {
   Details { name, crop, area, .. } = details
+  if is_invisible(name) {
+    fail calls.invalid("Enter a name that can be read.", field: "name")
+  }
+
   holder_id = details.holder_id else fail calls.invalid("Choose who holds it.", field: "holder_id")
   _ = access.villager(db, officer, holder_id)
   for other in db.plots.all().values() {

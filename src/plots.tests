@@ -37,7 +37,10 @@ test "a plot needs land, a name and a holder of its own" with scenarios {
     well = add_plot(officer, "Well", ann, area(0, 0, 2, 2))
     expect add_plot(officer, "Hill", ann, area(1, 1, 3, 3)) fails e
       and e.message == "That land is part of Well."
-    expect add_plot(officer, "well ", ann, area(5, 5, 6, 6)) fails e and e.field == "name"
+    for name in ["well ", "Well\u{200b}", "\u{ad}"] {
+      expect add_plot(officer, name, ann, area(5, 5, 6, 6)) fails e and e.field == "name"
+    }
+
     expect add_plot(officer, "Hill", "nobody", area(5, 5, 6, 6)) fails e and e.kind is :not_found
 
     // A plot isn't in its own way.

@@ -38,10 +38,17 @@ test "no two villagers have the same name, however it's typed" with scenarios {
     _ = officer.send(Server.villagers.add(Details { name: "Amina Juma" }))
     bo = Details { name: "Bo" }
     bo_id = officer.send(Server.villagers.add(bo))
-    twin = Details { name: " amina  JUMA" }
+    twin = Details { name: each(" amina  JUMA", "Amina\u{a0}Juma", "Amina Juma\u{200b}") }
     expect officer.send(Server.villagers.add(twin)) fails e
       and e.message.starts_with("Amina Juma is already")
     expect officer.send(Server.villagers.update(bo_id, Edit.of(bo, twin))) fails e
       and e.field == "name"
+  })
+}
+
+test "a name that would show as nothing is refused" with scenarios {
+  play(() => {
+    nameless = Details { name: each("\u{2800}", "\u{202a}\u{202c}") }
+    expect signed_in("admin").send(Server.villagers.add(nameless)) fails e and e.field == "name"
   })
 }

@@ -1,0 +1,44 @@
+test is_same_name {
+  "Amina Juma", " amina  JUMA"         => true
+  "Amina Juma", "Amina\u{a0}Juma"      => true
+  "Amina Juma", "Amina Juma\u{200b}"   => true
+  "Amina Juma", "Amina \u{200b} Juma"  => true
+  "Amina Juma", "\u{202a}Ami\u{ad}na\u{2800}Juma\u{7f}\u{202c}" => true
+  "Zoé", "Zoe\u{200d}\u{301}"          => true
+  "Safia", "Sa\u{fb01}a"               => true
+  "Ng'ang'a", "Ng\u{2019}ang\u{2019}a" => true
+  "Mary-Ann", "Mary\u{2011}Ann"        => true
+  "Amina Juma", "Aminajuma"            => false
+  "Amina Juma", "Amina Juma 2"         => false
+  "Zoé", "Zoe"                         => false
+  "አሚና", "ጁማ"                          => false
+}
+
+test is_invisible {
+  "\u{a0}"            => true
+  "\u{200b} \u{3164}" => true
+  "\u{200b}A"         => false
+}
+
+// Every character that Unicode gives this property.
+fn having(property: Str) -> List<Char> {
+  bounds = unicode.property_ranges(property) else panic("no such property")
+  var found = List<Char>()
+  for pair in bounds.chunks(2) {
+    for code in pair[0]..=pair[1] { found.push(Char.of(code) else continue) }
+  }
+
+  found
+}
+
+test "no kind of space, and no invisible character, makes a new name" {
+  (spaces, unseen) = (having("White_Space"), having("Default_Ignorable_Code_Point"))
+  expect spaces.size == 25 and unseen.size > 4000
+  for space in spaces {
+    expect is_same_name("Amina Juma", "{space}Amina{space}Juma{space}")
+  }
+
+  for mark in unseen {
+    expect is_same_name("Amina Juma", "{mark}Am{mark}ina {mark} Juma{mark}")
+  }
+}
