@@ -123,10 +123,14 @@ pub fn Roster.resurveyed(self, survey: Survey) -> Roster {
   Roster { ..self, survey, places }
 }
 
-// Whether the two differ in nothing but this villager's place.
+// Whether the two differ in nothing but this villager's place. It compares whole rosters, so a
+// field that's added later is covered too.
 pub fn Roster.is_same_but_for(self, other: Roster, villager_id: Str) -> Bool {
-  @survey == other.survey
-    and @onlooker_limit == other.onlooker_limit
+  claim if result {
+    every id: Text { id == villager_id or @places.get(id) == other.places.get(id) }
+  }
+
+  Roster { ..self, places: Map() } == Roster { ..other, places: Map() }
     and @places.all((id, role) => id == villager_id or other.places.get(id) == role)
     and other.places.all((id, role) => id == villager_id or @places.get(id) == role)
 }

@@ -155,3 +155,24 @@ test "a plot is saved under its own id" {
   expect broken_by("officer", db => db.plots.put("ridge", hill))
     == "a plot is saved under its own id"
 }
+
+type Tampering = earlier | longer | elsewhere | more_onlookers | other_land
+
+test "a villager can't change anything else about a walk along with their own place" {
+  tampering = each(Tampering.all)
+  broken = broken_by("bo", db => {
+    add_witness(edit db, "soon", "bo")
+    _ = db.walks.update("soon", walk => {
+      match tampering {
+        :earlier => walk.starts -= 1m
+        :longer => walk.ends += 1m
+        :elsewhere => walk.meeting_place = "Mill"
+        :more_onlookers => walk.roster = walk.roster.with_limit(2) else never
+        :other_land =>
+          walk.roster = walk.roster.resurveyed(Survey.of(Plot { ..well, crop: :beans }, []))
+      }
+    })
+  })
+
+  expect broken == "only an officer can change a walk, or someone else's place on it"
+}

@@ -29,10 +29,9 @@ pub fn Walk.villager_ids(self) -> List<Text> {
   [survey.plot.holder_id] + survey.around.map(plot => plot.holder_id) + places.keys()
 }
 
-// Whether the two differ in nothing but this villager's place.
+// Whether the two differ in nothing but this villager's place. It compares whole walks, so a field
+// that's added later is covered too.
 pub fn Walk.is_same_but_for(self, other: Walk, villager_id: Str) -> Bool {
-  @starts == other.starts
-    and @ends == other.ends
-    and @meeting_place == other.meeting_place
+  Walk { ..self, roster: other.roster } == other
     and @roster.is_same_but_for(other.roster, villager_id)
 }
