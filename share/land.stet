@@ -66,6 +66,10 @@ spec fn Area.has_point(self, point: Point) -> Bool {
   @left <= point.x <= @right and @top <= point.y <= @bottom
 }
 
+spec fn Edge.has_point(self, point: Point) -> Bool {
+  @from.x <= point.x <= @to.x and @from.y <= point.y <= @to.y
+}
+
 // The stretch of this area's boundary that has `other` on its far side. A corner isn't one.
 pub fn Area.shared_edge(self, other: Area) -> Edge? {
   // No neighbor is missed, if they have a square next to one of this area's.
@@ -81,6 +85,22 @@ pub fn Area.shared_edge(self, other: Area) -> Edge? {
   claim if result is some(edge) {
     edge.from != edge.to
       and every end in [edge.from, edge.to] { @has_point(end) and other.has_point(end) }
+  }
+
+  // It's the whole of what the two have in common, and it's on the side that it names.
+  claim if result is some(edge) {
+    every point: Point {
+      edge.has_point(point) == (@has_point(point) and other.has_point(point))
+    }
+  }
+
+  claim if result is some(edge) {
+    match edge.direction {
+      :north => other.bottom == @top
+      :east => other.left == @right
+      :south => other.top == @bottom
+      :west => other.right == @left
+    }
   }
 
   if not @touches(other) or @overlaps(other) { return none }

@@ -13,8 +13,13 @@ import ./walk { Walk }
 // officer needn't be a villager.
 pub check Viewer { pub readonly villager_id: Text?, pub readonly is_officer: Bool }
 
+pub spec fn may_see_village(db: State, user: User) -> Bool {
+  db.matches.row(user.id) is not none or user.role >= Role.staff.rank()
+}
+
 pub fn viewer(db: State, user: User) -> Viewer {
-  claim succeeds == (db.matches.row(user.id) is not none or user.role >= Role.staff.rank())
+  claim succeeds == may_see_village(db, user)
+  claim if succeeds { result.villager_id == db.matches.row(user.id)?.villager_id }
 
   villager_id = db.matches.get(user.id)?.villager_id
   is_officer = user.role >= Role.staff.rank()

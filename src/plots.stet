@@ -26,16 +26,24 @@ pub data Patch {
 
 pub Patch is fields.Fields
 
+pub spec fn Patch.shows(self, plot: Plot) -> Bool {
+  @id == plot.id and @name == plot.name and @holder_id == plot.holder_id and @area == plot.area
+}
+
 // What an officer enters. The holder is none until they've picked one.
 pub data Details { name: PlotName, holder_id: Text?, crop: Crop = :maize, area: Area }
 
 export query list(user: User, db: State) -> List<Patch> {
+  claim succeeds == access.may_see_village(db, user)
+
   viewer = access.viewer(db, user)
   patches = access.plots(db, viewer).map(plot => patch(db, viewer, plot))
   patches.sorted_by(it => unicode.name_key(it.name))
 }
 
 pub fn patch(db: State, viewer: Viewer, plot: Plot) -> Patch {
+  claim result.shows(plot) and db.villagers.row(plot.holder_id)?.name == result.holder
+
   Plot { id, name, holder_id, crop, area } = plot
   holder = db.villager_name(holder_id)
   Patch { id, name, holder_id, holder, crop, area, is_mine: holder_id == viewer.villager_id }

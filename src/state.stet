@@ -81,6 +81,14 @@ pub fn State.survey_of(self, plot: Plot) -> Survey { Survey.of(plot, @plots.all(
 
 // The walks that aren't over, by id, with the soonest first.
 pub fn State.open_walks(self, now: Moment) -> Map<Text, Walk> {
+  claim every id, walk in result {
+    @walks.row(id) is some(saved) and identical(saved, walk) and now < walk.ends
+  }
+
+  claim every id: Text {
+    if @walks.row(id) is some(walk) and now < walk.ends { result.has(id) }
+  }
+
   @walks.all_by(it => it.ends).after(now).to_map()
 }
 

@@ -50,6 +50,18 @@ pub data Side { edge: Edge, beyond: Plot }
 
 // The sides in the order that they're walked.
 pub fn Survey.sides(self) -> List<Side> {
+  // Each plot along the boundary is there once, with the stretch that it shares, and no other is.
+  claim result.size == @around.count(other => @is_side(other))
+  claim every other in @around {
+    if @is_side(other) {
+      any side in result { side.beyond == other }
+    }
+  }
+
+  claim every side in result {
+    @around.has(side.beyond) and @plot.area.shared_edge(side.beyond.area) == side.edge
+  }
+
   sides =
     @around.filter_map(beyond => Side { edge: try @plot.area.shared_edge(beyond.area), beyond })
   sides.sorted_by(side => side.edge.walking_order())

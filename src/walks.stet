@@ -7,7 +7,7 @@ import ./access { Viewer }
 import ./plots { Patch }
 import ./roster { Role, Roster }
 import ./state { State }
-import ./survey { Standing }
+import ./survey { Standing, Survey }
 import ./village_time { When }
 import ./walk { Walk }
 
@@ -38,6 +38,32 @@ pub data Sheet {
   mine: Options?,
 }
 
+// What the officer can rely on when she reads a sheet.
+pub spec fn Sheet.shows(self, walk_id: Str, walk: Walk) -> Bool {
+  Roster { survey, places, .. } = walk.roster
+  @id == walk_id
+    and @plot.shows(survey.plot)
+    and @is_holder_coming == places.has(survey.plot.holder_id)
+    and @has_sides_of(survey)
+    and (every side in @sides { side.is_covered == places.has(side.beyond.holder_id) })
+    and (every id, role in places { (role == :witness) == (@witness?.id == id) })
+    and (if @witness is some(witness) { places.has(witness.id) })
+    and @is_ready == walk.roster.is_ready()
+}
+
+spec fn Sheet.has_sides_of(self, survey: Survey) -> Bool {
+  @sides.size == survey.around.count(other => survey.is_side(other))
+    and (every other in survey.around {
+      if survey.is_side(other) {
+        any side in @sides { side.beyond.shows(other) }
+      }
+    })
+    and every side in @sides {
+      survey.plot.area.shared_edge(side.beyond.area) == side.edge
+        and any other in survey.around { side.beyond.shows(other) }
+    }
+}
+
 pub data Diary { today: time.Date, sheets: List<Sheet> }
 
 // `next` is what to pass as `before` for the following page, if there is one.
@@ -46,6 +72,21 @@ pub data History { sheets: List<Sheet>, next: Text? }
 const page_size = 24
 
 export query upcoming(user: User, db: State, now: Now, zone: ServerZone) -> Diary {
+  claim succeeds == access.may_see_village(db, user)
+  claim if succeeds {
+    every shown in result.sheets {
+      db.walks.row(shown.id) is some(walk) and now < walk.ends and shown.shows(shown.id, walk)
+    }
+  }
+
+  claim if succeeds {
+    every id: Text {
+      if db.walks.row(id) is some(walk) and now < walk.ends {
+        any shown in result.sheets { shown.id == id }
+      }
+    }
+  }
+
   viewer = access.viewer(db, user)
   var sheets = List<Sheet>()
   for id, walk in access.open_walks(db, viewer, now) {
@@ -57,6 +98,13 @@ export query upcoming(user: User, db: State, now: Now, zone: ServerZone) -> Diar
 
 // Gives the latest first.
 export query past(user: User, db: State, now: Now, zone: ServerZone, before: Text?) -> History {
+  claim if succeeds { access.may_see_village(db, user) }
+  claim if succeeds {
+    every shown in result.sheets {
+      db.walks.row(shown.id) is some(walk) and shown.shows(shown.id, walk)
+    }
+  }
+
   viewer = access.viewer(db, user)
   page = access.past_walks(db, viewer, now, before else "", page_size)
   History {
@@ -66,6 +114,9 @@ export query past(user: User, db: State, now: Now, zone: ServerZone, before: Tex
 }
 
 export query one(user: User, db: State, now: Now, zone: ServerZone, id: Text) -> Sheet {
+  claim succeeds == (access.may_see_village(db, user) and db.walks.row(id) is not none)
+  claim if succeeds { db.walks.row(id) is some(walk) and result.shows(id, walk) }
+
   viewer = access.viewer(db, user)
   sheet(db, viewer, now, zone, id, access.walk(db, viewer, id))
 }
@@ -75,7 +126,13 @@ pub fn appointment(walk_id: Str, walk: Walk) -> Appointment {
 }
 
 fn sheet(db: State, viewer: Viewer, now: Moment, zone: ServerZone, id: Str, walk: Walk) -> Sheet {
-  claim result.is_ready == walk.roster.is_ready()
+  claim result.shows(id, walk)
+
+  // The badge never disagrees with the map beside it.
+  claim result.is_ready
+    == (result.is_holder_coming
+      and result.sides.all(side => side.is_covered)
+      and result.witness is not none)
 
   roster = walk.roster
   plot = roster.survey.plot
@@ -104,6 +161,13 @@ fn sheet(db: State, viewer: Viewer, now: Moment, zone: ServerZone, id: Str, walk
 }
 
 fn attendees(db: State, roster: Roster, role: Role) -> List<Attendee> {
+  claim every attendee in result { roster.places.get(attendee.id) == role }
+  claim every id, taken in roster.places {
+    if taken == role {
+      any attendee in result { attendee.id == id }
+    }
+  }
+
   ids = roster.places.keys().filter(id => roster.places.get(id) == role)
   found = ids.map(id => Attendee { id, name: db.villager_name(id) })
   found.sorted_by(attendee => attendee.name[..])
