@@ -50,8 +50,19 @@ pub fn Roster.is_ready(self) -> Bool {
 // Whether this plot's holder is coming.
 pub fn Roster.covers(self, plot: Plot) -> Bool { @places.has(plot.holder_id) }
 
+// Whether the walk can't do without this villager, and they haven't signed up.
+pub spec fn Roster.is_missing(self, villager_id: Str) -> Bool {
+  @survey.standing(villager_id) is :holder | :neighbor and not @places.has(villager_id)
+}
+
 // The holder and the neighbors who haven't signed up, by id, with the role that each would take.
 pub fn Roster.awaited(self) -> Map<Text, Role> {
+  claim every id: Text { result.has(id) == @is_missing(id) }
+
+  // Nobody is asked for a role that they'd be refused, and only a witness is left to find.
+  claim every id, role in result { @refusal(id, role) is none }
+  claim @is_ready() == (result.is_empty() and @count(:witness) == 1)
+
   needed = [@survey.plot] + @survey.sides().map(side => side.beyond)
   Map.of(needed.filter(plot => not @covers(plot)), plot => {
     (
