@@ -115,7 +115,7 @@ spec fn Door.is_worth_a_knock(self, db: State, now: Moment) -> Bool {
   not @errands.is_empty() and every errand in @errands {
     is_waiting(db, now, errand.appointment.walk_id, @villager_id)
       and db.walks.row(errand.appointment.walk_id) is some(walk)
-      and walk.roster.refusal(@villager_id, errand.role) is none
+      and walk.roster.admits(@villager_id, errand.role)
   }
 }
 

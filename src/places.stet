@@ -36,6 +36,11 @@ pub data Candidate { id: Text, name: Text }
 
 // Who an officer could sign up for this role.
 export query candidates(officer: Staff, db: State, walk_id: Text, role: Role) -> List<Candidate> {
+  claim if succeeds {
+    db.walks.row(walk_id) is some(walk)
+      and every candidate in result { walk.roster.admits(candidate.id, role) }
+  }
+
   roster = access.walk(db, access.officer(officer), walk_id).roster
   var found = List<Candidate>()
   for id, villager in access.register(db, officer) {

@@ -15,6 +15,22 @@ pub table fits(standing: Standing, role: Role) -> Bool {
   _                          | _         => false
 }
 
+// The same rule in terms of the land itself. Claims use this and not the table, so that a slip in
+// the table is caught.
+pub spec fn land_allows(survey: Survey, villager_id: Str, role: Role) -> Bool {
+  holds_it = survey.plot.holder_id == villager_id
+  has_a_side = any other in survey.around {
+    other.holder_id == villager_id and survey.plot.area.shared_edge(other.area) is not none
+  }
+
+  match role {
+    :holder => holds_it
+    :neighbor => has_a_side and not holds_it
+    :witness => not holds_it and every other in survey.around { other.holder_id != villager_id }
+    :onlooker => not holds_it and not has_a_side
+  }
+}
+
 // `places` is by villager id, so nobody has two. The claims are proved of every roster that the
 // code makes, and tested of each one that's read from the disk.
 pub type Roster {
@@ -60,7 +76,7 @@ pub fn Roster.awaited(self) -> Map<Text, Role> {
   claim every id: Text { result.has(id) == @is_missing(id) }
 
   // Nobody is asked for a role that they'd be refused, and only a witness is left to find.
-  claim every id, role in result { @refusal(id, role) is none }
+  claim every id, role in result { @admits(id, role) }
   claim @is_ready() == (result.is_empty() and @count(:witness) == 1)
 
   needed = [@survey.plot] + @survey.sides().map(side => side.beyond)
@@ -74,8 +90,29 @@ pub fn Roster.awaited(self) -> Map<Text, Role> {
 
 pub type Refusal = wrong_role(Standing) | witness_taken | onlookers_full
 
+// Whether this villager can have this role. Someone who already has it can ask for it again.
+pub spec fn Roster.admits(self, villager_id: Str, role: Role) -> Bool {
+  has_room = match role {
+    :holder | :neighbor => true
+    :witness => every _, taken in @places { taken != :witness }
+    :onlooker => @places.count((_, taken) => taken == :onlooker) < @onlooker_limit
+  }
+
+  land_allows(@survey, villager_id, role) and (has_room or @places.get(villager_id) == role)
+}
+
 // Returns why someone can't have this role, or none if they can. The page offers roles by this too.
 pub fn Roster.refusal(self, villager_id: Str, role: Role) -> Refusal? {
+  claim (result is none) == @admits(villager_id, role)
+
+  // Nobody is told that a place has gone when it's their land that rules it out, or the reverse.
+  claim match result {
+    none => true
+    some(:wrong_role(_)) => not land_allows(@survey, villager_id, role)
+    some(:witness_taken) => role is :witness and land_allows(@survey, villager_id, role)
+    some(:onlookers_full) => role is :onlooker and land_allows(@survey, villager_id, role)
+  }
+
   standing = @survey.standing(villager_id)
   if not fits(standing, role) { return :wrong_role(standing) }
   if @places.get(villager_id) == role { return none }
@@ -88,15 +125,7 @@ pub fn Roster.refusal(self, villager_id: Str, role: Role) -> Refusal? {
 
 // Gives someone a role, in place of any that they had.
 pub fn Roster.with_place(self, villager_id: Str, role: Role) -> Roster fails Refusal {
-  spec has_room = match role {
-    :holder | :neighbor => true
-    :witness => every _, taken in @places { taken != :witness }
-    :onlooker => @count(:onlooker) < @onlooker_limit
-  }
-
-  claim succeeds
-    == (fits(@survey.standing(villager_id), role)
-      and (has_room or @places.get(villager_id) == role))
+  claim succeeds == @admits(villager_id, role)
   claim if succeeds {
     result.places.get(villager_id) == role and result.is_same_but_for(self, villager_id)
   }
@@ -126,7 +155,7 @@ pub fn Roster.with_limit(self, onlooker_limit: OnlookerLimit) -> Roster? {
 // The same roster after land has been redrawn or has changed hands.
 pub fn Roster.resurveyed(self, survey: Survey) -> Roster {
   claim result.survey == survey and result.onlooker_limit == @onlooker_limit
-  claim every id, role in @places { result.places.has(id) == fits(survey.standing(id), role) }
+  claim every id, role in @places { result.places.has(id) == land_allows(survey, id, role) }
   claim every id, role in result.places { @places.get(id) == role }
 
   var places = @places

@@ -38,32 +38,6 @@ pub data Sheet {
   mine: Options?,
 }
 
-// What the officer can rely on when she reads a sheet.
-pub spec fn Sheet.shows(self, walk_id: Str, walk: Walk) -> Bool {
-  Roster { survey, places, .. } = walk.roster
-  @id == walk_id
-    and @plot.shows(survey.plot)
-    and @is_holder_coming == places.has(survey.plot.holder_id)
-    and @has_sides_of(survey)
-    and (every side in @sides { side.is_covered == places.has(side.beyond.holder_id) })
-    and (every id, role in places { (role == :witness) == (@witness?.id == id) })
-    and (if @witness is some(witness) { places.has(witness.id) })
-    and @is_ready == walk.roster.is_ready()
-}
-
-spec fn Sheet.has_sides_of(self, survey: Survey) -> Bool {
-  @sides.size == survey.around.count(other => survey.is_side(other))
-    and (every other in survey.around {
-      if survey.is_side(other) {
-        any side in @sides { side.beyond.shows(other) }
-      }
-    })
-    and every side in @sides {
-      survey.plot.area.shared_edge(side.beyond.area) == side.edge
-        and any other in survey.around { side.beyond.shows(other) }
-    }
-}
-
 pub data Diary { today: time.Date, sheets: List<Sheet> }
 
 // `next` is what to pass as `before` for the following page, if there is one.
@@ -75,7 +49,7 @@ export query upcoming(user: User, db: State, now: Now, zone: ServerZone) -> Diar
   claim succeeds == access.may_see_village(db, user)
   claim if succeeds {
     every shown in result.sheets {
-      db.walks.row(shown.id) is some(walk) and now < walk.ends and shown.shows(shown.id, walk)
+      db.walks.row(shown.id) is some(walk) and now < walk.ends and shown.is_true(db, user, now)
     }
   }
 
@@ -100,9 +74,7 @@ export query upcoming(user: User, db: State, now: Now, zone: ServerZone) -> Diar
 export query past(user: User, db: State, now: Now, zone: ServerZone, before: Text?) -> History {
   claim if succeeds { access.may_see_village(db, user) }
   claim if succeeds {
-    every shown in result.sheets {
-      db.walks.row(shown.id) is some(walk) and shown.shows(shown.id, walk)
-    }
+    every shown in result.sheets { shown.is_true(db, user, now) }
   }
 
   viewer = access.viewer(db, user)
@@ -115,7 +87,7 @@ export query past(user: User, db: State, now: Now, zone: ServerZone, before: Tex
 
 export query one(user: User, db: State, now: Now, zone: ServerZone, id: Text) -> Sheet {
   claim succeeds == (access.may_see_village(db, user) and db.walks.row(id) is not none)
-  claim if succeeds { db.walks.row(id) is some(walk) and result.shows(id, walk) }
+  claim if succeeds { result.id == id and result.is_true(db, user, now) }
 
   viewer = access.viewer(db, user)
   sheet(db, viewer, now, zone, id, access.walk(db, viewer, id))
@@ -126,7 +98,7 @@ pub fn appointment(walk_id: Str, walk: Walk) -> Appointment {
 }
 
 fn sheet(db: State, viewer: Viewer, now: Moment, zone: ServerZone, id: Str, walk: Walk) -> Sheet {
-  claim result.shows(id, walk)
+  claim result.id == id and result.shows(walk) and result.is_for(viewer.villager_id, walk, now)
 
   // The badge never disagrees with the map beside it.
   claim result.is_ready
@@ -180,4 +152,46 @@ fn options(walk: Walk, villager_id: Str, now: Moment) -> Options {
   })
 
   Options { standing: walk.roster.survey.standing(villager_id), role, offers }
+}
+
+// ## What the claims mean
+
+// What the officer can rely on when she reads a sheet.
+spec fn Sheet.shows(self, walk: Walk) -> Bool {
+  Roster { survey, places, .. } = walk.roster
+  @plot.shows(survey.plot)
+    and @is_holder_coming == places.has(survey.plot.holder_id)
+    and @has_sides_of(survey)
+    and (every side in @sides { side.is_covered == places.has(side.beyond.holder_id) })
+    and (every id, role in places { (role == :witness) == (@witness?.id == id) })
+    and (if @witness is some(witness) { places.has(witness.id) })
+    and @is_ready == walk.roster.is_ready()
+}
+
+// The viewer is offered every role that they could take, and no other.
+spec fn Sheet.is_for(self, viewer_id: Text?, walk: Walk, now: Moment) -> Bool {
+  me = viewer_id else return @mine is none
+  @mine is some(mine) and mine.role == walk.roster.places.get(me) and every role: Role {
+    mine.offers.has(role)
+      == (now < walk.ends and role != mine.role and walk.roster.admits(me, role))
+  }
+}
+
+spec fn Sheet.is_true(self, db: State, user: User, now: Moment) -> Bool {
+  db.walks.row(@id) is some(walk)
+    and @shows(walk)
+    and @is_for(db.matches.row(user.id)?.villager_id, walk, now)
+}
+
+spec fn Sheet.has_sides_of(self, survey: Survey) -> Bool {
+  @sides.size == survey.around.count(other => survey.is_side(other))
+    and (every other in survey.around {
+      if survey.is_side(other) {
+        any side in @sides { side.beyond.shows(other) }
+      }
+    })
+    and every side in @sides {
+      survey.plot.area.shared_edge(side.beyond.area) == side.edge
+        and any other in survey.around { side.beyond.shows(other) }
+    }
 }
