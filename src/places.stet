@@ -18,6 +18,17 @@ export mutation sign_up(
   seen: Seen<Appointment>,
   role: Role,
 ) {
+  spec me = (old db).matches.row((old tx).user_id)?.villager_id
+  claim succeeds
+    == (access.may_see_village(old db, user)
+      and me is some(id)
+      and is_bookable(old db, (old tx).now, seen.value, id, role))
+  claim if fails {
+    identical(db, old db)
+  } else {
+    me is some(id) and was_seated(old db, db, seen.value.walk_id, id, role)
+  }
+
   viewer = access.viewer(db, user)
   walk_id = seen.value.walk_id
   walk = access.open_walk(db, viewer, walk_id, tx.now)
@@ -26,6 +37,17 @@ export mutation sign_up(
 }
 
 export mutation withdraw(user: User, edit db: State, edit tx: Tx, walk_id: Text, role: Role) {
+  spec me = (old db).matches.row((old tx).user_id)?.villager_id
+  claim succeeds
+    == (access.may_see_village(old db, user)
+      and me is some(id)
+      and is_leavable(old db, (old tx).now, walk_id, id, role))
+  claim if fails {
+    identical(db, old db)
+  } else {
+    me is some(id) and was_unseated(old db, db, walk_id, id)
+  }
+
   walk = access.open_walk(db, access.viewer(db, user), walk_id, tx.now)
   unseat(edit db, walk_id, walk, access.own_villager_id(db, tx), role)
 }
@@ -61,6 +83,18 @@ export mutation sign_up_for(
   role: Role,
   villager_id: Text,
 ) {
+  spec held = (old db).walks.row(seen.value.walk_id)?.roster.places.get(villager_id)
+  spec is_demotion = held == some(Role.witness) and role is :onlooker
+  claim succeeds
+    == ((old db).villagers.row(villager_id) is not none
+      and not is_demotion
+      and is_bookable(old db, (old tx).now, seen.value, villager_id, role))
+  claim if fails {
+    identical(db, old db)
+  } else {
+    was_seated(old db, db, seen.value.walk_id, villager_id, role)
+  }
+
   walk_id = seen.value.walk_id
   walk = access.open_walk(db, access.officer(officer), walk_id, tx.now)
   villager = access.villager(db, officer, villager_id)
@@ -82,6 +116,9 @@ export mutation take_off(
   villager_id: Text,
   role: Role,
 ) {
+  claim succeeds == is_leavable(old db, (old tx).now, walk_id, villager_id, role)
+  claim if fails { identical(db, old db) } else { was_unseated(old db, db, walk_id, villager_id) }
+
   walk = access.open_walk(db, access.officer(officer), walk_id, tx.now)
   if not walk.roster.places.has(villager_id) { return }
   unseat(edit db, walk_id, walk, villager_id, role)
@@ -127,4 +164,55 @@ table explained(refusal: Refusal, wanted: Role) -> Str {
   :wrong_role(:holder) | _         => "The plot's holder can only come as the holder."
   :wrong_role(_)       | :neighbor => "Only someone with land along a side can come as a neighbor."
   :wrong_role(_)       | :onlooker => "Someone with land along a side can only come as a neighbor."
+}
+
+// ## What the claims mean
+
+spec fn is_bookable(
+  db: State,
+  now: Moment,
+  seen: Appointment,
+  villager_id: Str,
+  role: Role,
+) -> Bool {
+  db.walks.row(seen.walk_id) is some(walk)
+    and now < walk.ends
+    and seen.starts == walk.starts
+    and seen.ends == walk.ends
+    and walk.roster.admits(villager_id, role)
+}
+
+spec fn is_leavable(db: State, now: Moment, walk_id: Str, villager_id: Str, role: Role) -> Bool {
+  db.walks.row(walk_id) is some(walk)
+    and now < walk.ends
+    and if walk.roster.places.get(villager_id) is some(held) { held == role }
+}
+
+spec fn was_seated(
+  before: State,
+  after: State,
+  walk_id: Str,
+  villager_id: Str,
+  role: Role,
+) -> Bool {
+  differ_in_one_place(before, after, walk_id, villager_id)
+    and after.walks.row(walk_id) is some(walk)
+    and walk.roster.places.get(villager_id) == role
+}
+
+// The walk reopens unless they were only looking on.
+spec fn was_unseated(before: State, after: State, walk_id: Str, villager_id: Str) -> Bool {
+  differ_in_one_place(before, after, walk_id, villager_id)
+    and before.walks.row(walk_id) is some(was)
+    and after.walks.row(walk_id) is some(walk)
+    and not walk.roster.places.has(villager_id)
+    and walk.roster.is_ready()
+      == (was.roster.is_ready() and was.roster.places.get(villager_id) is none | some(:onlooker))
+}
+
+spec fn differ_in_one_place(before: State, after: State, walk_id: Str, villager_id: Str) -> Bool {
+  after.walks.differs_only_at(before.walks, walk_id)
+    and before.walks.row(walk_id) is some(was)
+    and after.walks.row(walk_id) is some(walk)
+    and walk.is_same_but_for(was, villager_id)
 }

@@ -149,6 +149,9 @@ pub fn Roster.without(self, villager_id: Str) -> Roster {
 
 // Returns none if more onlookers than that have already signed up.
 pub fn Roster.with_limit(self, onlooker_limit: OnlookerLimit) -> Roster? {
+  claim (result is none) == (@places.count((_, role) => role == :onlooker) > onlooker_limit)
+  claim if result is some(changed) { identical(changed, Roster { ..self, onlooker_limit }) }
+
   if @count(:onlooker) > onlooker_limit { none } else { Roster { ..self, onlooker_limit } }
 }
 
