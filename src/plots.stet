@@ -55,6 +55,9 @@ export query details(officer: Staff, db: State, id: Text) -> Details {
 
 // Returns the new plot's id.
 export mutation record(officer: Staff, edit db: State, edit tx: Tx, details: Details) -> Text {
+  claim if succeeds { is_recorded(db, result, details) }
+  claim if succeeds { scheduling.keeps_what_fits(old db, db) }
+
   id = tx.new_id()
   db.plots.put(id, checked(db, officer, id, details))
   scheduling.resurvey(edit db, edit tx)
@@ -68,6 +71,9 @@ export mutation update(
   id: Text,
   change: Edit<Details>,
 ) -> Details {
+  claim if succeeds { is_recorded(db, id, result) }
+  claim if succeeds { scheduling.keeps_what_fits(old db, db) }
+
   details = change.over(details_of(access.plot(db, officer, id)))
   db.plots.put(id, checked(db, officer, id, details))
   scheduling.resurvey(edit db, edit tx)
@@ -75,10 +81,20 @@ export mutation update(
 }
 
 export mutation remove(officer: Staff, edit db: State, edit tx: Tx, seen: Seen<(Text, Details)>) {
+  claim if succeeds { db.plots.row(seen.value.0) is none }
+  claim if succeeds { scheduling.keeps_what_fits(old db, db) }
+
   id = seen.value.0
   seen.check_unchanged((id, details_of(access.plot(db, officer, id))))
   db.plots.remove(id)
   scheduling.resurvey(edit db, edit tx)
+}
+
+spec fn is_recorded(db: State, id: Str, details: Details) -> Bool {
+  db.plots.row(id) is some(plot)
+    and plot.name == details.name
+    and plot.holder_id == details.holder_id
+    and plot.area == details.area
 }
 
 fn details_of(plot: Plot) -> Details {

@@ -4,7 +4,7 @@ import time
 import server/backend { ServerZone, Staff, Tx }
 import ./access
 import ./news
-import ./roster { OnlookerLimit, Roster }
+import ./roster { land_allows, OnlookerLimit, Roster }
 import ./state { Event, State }
 import ./village_time
 import ./walk { MeetingPlace, Walk }
@@ -22,6 +22,10 @@ pub data Plan {
   onlooker_limit: OnlookerLimit = 3,
 }
 
+spec fn Plan.has_time_of(self, other: Plan) -> Bool {
+  @day == other.day and @at == other.at and @minutes == other.minutes
+}
+
 export query plan(officer: Staff, db: State, zone: ServerZone, id: Text) -> Plan {
   plan_of(zone, access.walk(db, access.officer(officer), id))
 }
@@ -35,6 +39,15 @@ export mutation schedule(
   plot_id: Text,
   plan: Plan,
 ) -> Text {
+  claim if succeeds {
+    db.walks.differs_only_at(old db.walks, result)
+      and old db.walks.row(result) is none
+      and db.walks.row(result) is some(walk)
+      and db.plots.row(plot_id) == walk.roster.survey.plot
+      and walk.roster.places.is_empty()
+      and walk.roster.onlooker_limit == plan.onlooker_limit
+  }
+
   roster = Roster(db.survey_of(access.plot(db, officer, plot_id)), plan.onlooker_limit)
   id = tx.new_id()
   db.walks.insert(id, new_walk(db, tx.now, zone, id, plan, roster))
@@ -49,6 +62,23 @@ export mutation update(
   id: Text,
   change: Edit<Plan>,
 ) -> Plan {
+  // People keep their places if the time is the same, and otherwise nobody does.
+  claim if succeeds {
+    db.walks.differs_only_at(old db.walks, id)
+      and old db.walks.row(id) is some(before)
+      and db.walks.row(id) is some(after)
+      and after.roster.survey == before.roster.survey
+      and after.roster.onlooker_limit == result.onlooker_limit
+      and after.meeting_place == result.meeting_place
+      and if result.has_time_of(plan_of(zone, before)) {
+        after.starts == before.starts
+          and after.ends == before.ends
+          and after.roster.places == before.roster.places
+      } else {
+        after.roster.places.is_empty()
+      }
+  }
+
   walk = access.open_walk(db, access.officer(officer), id, tx.now)
   was = plan_of(zone, walk)
   plan = change.over(was)
@@ -89,6 +119,10 @@ export mutation cancel(
   zone: ServerZone,
   seen: Seen<(Text, Plan)>,
 ) {
+  claim if succeeds {
+    db.walks.differs_only_at(old db.walks, seen.value.0) and db.walks.row(seen.value.0) is none
+  }
+
   id = seen.value.0
   walk = access.open_walk(db, access.officer(officer), id, tx.now)
   seen.check_unchanged((id, plan_of(zone, walk)))
@@ -129,6 +163,8 @@ fn new_walk(db: State, now: Moment, zone: ServerZone, id: Str, plan: Plan, roste
 
 // Brings the walks that aren't over up to date with the land.
 pub fn resurvey(edit db: State, edit tx: Tx) {
+  claim if succeeds { keeps_what_fits(old db, db) }
+
   for id, walk in db.walks.all().to_map() {
     if walk.is_over(tx.now) { continue }
     plot = db.plots.get(walk.roster.survey.plot.id)
@@ -140,4 +176,24 @@ pub fn resurvey(edit db: State, edit tx: Tx) {
     news.tell(edit db, edit tx, released, :released, walk)
     db.walks.put(id, Walk { ..walk, roster })
   }
+}
+
+// A change to the land costs people just the places that it no longer allows, and moves no walk.
+pub spec fn keeps_what_fits(before: State, after: State) -> Bool {
+  every id: Text {
+    match (before.walks.row(id), after.walks.row(id)) {
+      (none, none) => true
+      (some(was), some(walk)) => identical(walk, was) or is_resurveyed(was, walk)
+      else => false
+    }
+  }
+}
+
+spec fn is_resurveyed(was: Walk, walk: Walk) -> Bool {
+  identical(walk, Walk { ..was, roster: walk.roster })
+    and walk.roster.onlooker_limit == was.roster.onlooker_limit
+    and (every id, role in walk.roster.places { was.roster.places.get(id) == role })
+    and every id, role in was.roster.places {
+      walk.roster.places.has(id) == land_allows(walk.roster.survey, id, role)
+    }
 }
