@@ -5,6 +5,7 @@ import server/backend { ServerZone, Staff, Tx }
 import ../share/land { Area }
 import ./roster { Refusal, Role, Roster }
 import ./sample_village { Outing, outings, Parcel, Resident }
+import ./scheduling
 import ./state { State }
 import ./survey { Plot, Survey }
 import ./village_time
@@ -13,6 +14,8 @@ import ./walk { Walk }
 
 // The sample's rows have their tables' names as ids, such as "amina" and "old_well".
 export mutation load(_: Staff, edit db: State, edit tx: Tx, zone: ServerZone) {
+  claim if succeeds and (old db).is_valid() { db.is_valid() and db.follows_land(tx.now) }
+
   if db.villagers.size() > 0 {
     fail calls.invalid("The sample can only be loaded while the register is empty.")
   }
@@ -36,6 +39,9 @@ export mutation load(_: Staff, edit db: State, edit tx: Tx, zone: ServerZone) {
       roster,
     })
   }
+
+  // This changes nothing here, but is how a proof knows that the walks go by the land.
+  scheduling.resurvey(edit db, edit tx)
 }
 
 fn plot_of(parcel: Parcel) -> Plot {

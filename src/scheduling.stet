@@ -164,6 +164,7 @@ fn new_walk(db: State, now: Moment, zone: ServerZone, id: Str, plan: Plan, roste
 // Brings the walks that aren't over up to date with the land.
 pub fn resurvey(edit db: State, edit tx: Tx) {
   claim if succeeds { keeps_what_fits(old db, db) }
+  claim if succeeds and db.is_valid() { db.follows_land(tx.now) }
 
   for id, walk in db.walks.all().to_map() {
     if walk.is_over(tx.now) { continue }

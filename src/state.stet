@@ -1,6 +1,7 @@
 // What the server saves. Rows are held in memory, and each change is synced to a log on disk before
 // the reply is sent. state_rules.stet has the rules that every change follows.
 part state_rules
+part state_proofs
 
 import server/members
 import server/private_rows { Private }
@@ -77,7 +78,12 @@ pub fn State.plots_held_by(self, villager_id: Str) -> List<Plot> {
   @plots.all().values().filter(plot => plot.holder_id == villager_id)
 }
 
-pub fn State.survey_of(self, plot: Plot) -> Survey { Survey.of(plot, @plots.all().values()) }
+pub fn State.survey_of(self, plot: Plot) -> Survey {
+  claim result.plot == plot
+  claim if @is_valid() and @plots.row(plot.id) == plot { @has_land_of(result) }
+
+  Survey.of(plot, @plots.all().values())
+}
 
 // The walks that aren't over, by id, with the soonest first.
 pub fn State.open_walks(self, now: Moment) -> Map<Text, Walk> {

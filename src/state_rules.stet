@@ -63,6 +63,14 @@ pub State is saved_state.Stored {
     stay_current =
       same_land or after.open_walks(tx.now).all((_, walk) => after.is_current(walk.roster.survey))
     tx.guard_rule("a walk goes by the land as it's recorded now", are_current and stay_current)
+
+    // No mutation needs that guard to stop it. The `if` leaves out the tests that break a rule.
+    if not tx.skips_proof {
+      proved require if before.is_valid() { after.is_valid() }
+      proved require if before.is_valid() and before.follows_land(tx.now) {
+        after.follows_land(tx.now)
+      }
+    }
   }
 
   // These are also tested on all the rows when a new release starts.
