@@ -59,7 +59,7 @@ export mutation record(officer: Staff, edit db: State, edit tx: Tx, details: Det
   claim if succeeds { scheduling.keeps_what_fits(old db, db) }
 
   id = tx.new_id()
-  db.plots.put(id, checked(db, officer, id, details))
+  save(edit db, officer, id, details)
   scheduling.resurvey(edit db, edit tx)
   id
 }
@@ -75,7 +75,7 @@ export mutation update(
   claim if succeeds { scheduling.keeps_what_fits(old db, db) }
 
   details = change.over(details_of(access.plot(db, officer, id)))
-  db.plots.put(id, checked(db, officer, id, details))
+  save(edit db, officer, id, details)
   scheduling.resurvey(edit db, edit tx)
   details
 }
@@ -101,8 +101,10 @@ fn details_of(plot: Plot) -> Details {
   Details { name: plot.name, holder_id: plot.holder_id, crop: plot.crop, area: plot.area }
 }
 
-// The plot that these details describe, if it fits among the others.
-fn checked(db: State, officer: Staff, id: Str, details: Details) -> Plot {
+// Refuses a plot that doesn't fit among the others. The caller has to resurvey the walks.
+pub fn save(edit db: State, officer: Staff, id: Str, details: Details) {
+  claim if (old db).is_valid() { db.is_valid() }
+
   Details { name, crop, area, .. } = details
   if is_invisible(name) {
     fail calls.invalid("Enter a name that can be read.", field: "name")
@@ -118,5 +120,5 @@ fn checked(db: State, officer: Staff, id: Str, details: Details) -> Plot {
     }
   }
 
-  Plot { id, name, holder_id, crop, area }
+  db.plots.put(id, Plot { id, name, holder_id, crop, area })
 }

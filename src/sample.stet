@@ -3,6 +3,7 @@ import calls
 import time
 import server/backend { ServerZone, Staff, Tx }
 import ../share/land { Area }
+import ./plots
 import ./roster { Refusal, Role, Roster }
 import ./sample_village { Outing, outings, Parcel, Resident }
 import ./scheduling
@@ -13,7 +14,7 @@ import ./villagers { Details }
 import ./walk { Walk }
 
 // The sample's rows have their tables' names as ids, such as "amina" and "old_well".
-export mutation load(_: Staff, edit db: State, edit tx: Tx, zone: ServerZone) {
+export mutation load(officer: Staff, edit db: State, edit tx: Tx, zone: ServerZone) {
   claim if succeeds and (old db).is_valid() { db.is_valid() and db.follows_land(tx.now) }
 
   if db.villagers.size() > 0 {
@@ -25,16 +26,24 @@ export mutation load(_: Staff, edit db: State, edit tx: Tx, zone: ServerZone) {
     villagers.save(edit db, resident.name, details)
   }
 
-  for parcel in Parcel.all { db.plots.insert(parcel.name, plot_of(parcel)) }
+  for parcel in Parcel.all {
+    Plot { id, name, holder_id, crop, area } = plot_of(parcel)
+    plots.save(edit db, officer, id, plots.Details { name, holder_id, crop, area })
+  }
 
   today = zone.to_local(tx.now).date
   for outing in outings {
     day = today.plus_days(outing.days) else never
     starts = village_time.moment(zone, day, time.TimeOfDay.of(outing.hour, 0, 0) else never)
     roster = roster_of(db, outing) catch _ { panic("the sample follows the rules") }
+    ends = starts + 90m
+    if db.walk_during(starts, ends, except_id: outing.parcel.name) is not none {
+      panic("the sample's walks don't overlap")
+    }
+
     db.walks.insert(outing.parcel.name, Walk {
       starts,
-      ends: starts + 90m,
+      ends,
       meeting_place: outing.meeting_place,
       roster,
     })

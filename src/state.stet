@@ -103,6 +103,12 @@ pub fn State.walks_naming(self, villager_id: Str) -> List<Walk> {
 }
 
 pub fn State.walk_during(self, starts: Moment, ends: Moment, except_id: Str = "") -> Walk? {
+  claim (result is none) == every id: Text {
+    if id != except_id and @walks.row(id) is some(walk) {
+      walk.ends <= starts or ends <= walk.starts
+    }
+  }
+
   for id, walk in @open_walks(starts) {
     if id != except_id and walk.overlaps(starts, ends) { return walk }
   }

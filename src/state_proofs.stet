@@ -2,9 +2,26 @@
 // village starts out so, and `State.rules` proves that each change keeps it so.
 part of state
 
+// Whether the plots are under their own ids, and don't overlap.
 pub spec fn State.is_valid(self) -> Bool {
-  every id: Text {
+  @has_plots_apart() and every id: Text {
     if @plots.row(id) is some(plot) { plot.id == id }
+  }
+}
+
+spec fn State.has_plots_apart(self) -> Bool {
+  every id: Text, other_id: Text {
+    if id != other_id and @plots.row(id) is some(plot) and @plots.row(other_id) is some(other) {
+      not plot.area.overlaps(other.area)
+    }
+  }
+}
+
+spec fn State.has_walks_in_turn(self) -> Bool {
+  every id: Text, other_id: Text {
+    if id != other_id and @walks.row(id) is some(walk) and @walks.row(other_id) is some(other) {
+      walk.ends <= other.starts or other.ends <= walk.starts
+    }
   }
 }
 
@@ -30,7 +47,7 @@ pub spec fn State.has_land_of(self, survey: Survey) -> Bool {
 }
 
 pub proof fn a_new_village_is_valid(now: Moment) {
-  claim State {}.is_valid() and State {}.follows_land(now)
+  claim State {}.is_valid() and State {}.has_walks_in_turn() and State {}.follows_land(now)
 }
 
 pub proof fn it_lasts_until_the_next_change(db: State, now: Moment, later: Moment) {

@@ -64,9 +64,11 @@ pub State is saved_state.Stored {
       same_land or after.open_walks(tx.now).all((_, walk) => after.is_current(walk.roster.survey))
     tx.guard_rule("a walk goes by the land as it's recorded now", are_current and stay_current)
 
-    // No mutation needs that guard to stop it. The `if` leaves out the tests that break a rule.
+    // No mutation needs that guard to stop it, or those in `invariants` on ids and overlaps. The
+    // `if` leaves out the tests that break a rule on purpose.
     if not tx.skips_proof {
       proved require if before.is_valid() { after.is_valid() }
+      proved require if before.has_walks_in_turn() { after.has_walks_in_turn() }
       proved require if before.is_valid() and before.follows_land(tx.now) {
         after.follows_land(tx.now)
       }
@@ -92,7 +94,9 @@ pub State is saved_state.Stored {
       villager is not none or after.plots_held_by(id).is_empty()
     })
 
-    checks.guard_rule("a plot's holder is in the register", has_holder and holders_stay)
+    kept_holders =
+      checks.keeps_rule("a plot's holder is in the register", has_holder and holders_stay)
+    proved require kept_holders
 
     are_known = walks.all_new_values(
       before.walks,
