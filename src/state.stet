@@ -9,6 +9,7 @@ import server/saved_state
 import server/store
 import ./roles { Role }
 import ./roster
+import ./spelling { is_same_name }
 import ./survey { Plot, Survey }
 import ./walk { Walk, WalkIndexes }
 

@@ -79,17 +79,17 @@ test "only an officer can say who an account belongs to" {
 }
 
 test "only an officer can record land" {
-  hill = Plot { ..well, id: "hill", area: area(5, 5, 6, 6) }
+  hill = Plot { ..well, id: "hill", name: "Hill", area: area(5, 5, 6, 6) }
   expect broken_by("officer", db => db.plots.put("hill", hill)) is none
   expect broken_by("ann", db => db.plots.put("hill", hill)) == "only an officer can record land"
 }
 
 test "no two plots overlap" {
-  beside = Plot { ..well, id: "hill", area: area(0, 8, 2, 9) }
+  beside = Plot { ..well, id: "hill", name: "Hill", area: area(0, 8, 2, 9) }
   expect broken_by("officer", db => db.plots.put("hill", beside)) is none
   expect broken_by("officer", db => {
     db.plots.put("hill", beside)
-    db.plots.put("across", Plot { ..beside, id: "across", area: area(1, 7, 3, 9) })
+    db.plots.put("across", Plot { ..beside, id: "across", name: "Across", area: area(1, 7, 3, 9) })
   }) == "no two plots overlap"
 }
 
@@ -98,6 +98,7 @@ test "a plot's holder is in the register" {
   expect broken_by("officer", db => db.plots.put("x", Plot {
     ..well,
     id: "x",
+    name: "X",
     holder_id: "x",
     area: area(5, 5, 6, 6),
   })) == rule
@@ -124,7 +125,7 @@ test "a walk that's over never changes" {
 
 test "a walk goes by the land as it's recorded now" {
   rule = "a walk goes by the land as it's recorded now"
-  next_door = Plot { ..well, id: "hill", holder_id: "bo", area: area(2, 0, 4, 2) }
+  next_door = Plot { ..well, id: "hill", name: "Hill", holder_id: "bo", area: area(2, 0, 4, 2) }
   expect broken_by("officer", db => db.plots.put("hill", next_door)) == rule
   expect broken_by("officer", db => db.plots.remove("well")) == rule
   made_up = Roster(Survey.of(well, [next_door]), 1)
@@ -151,7 +152,7 @@ test "a villager can only dismiss their own messages" {
 }
 
 test "a plot is saved under its own id" {
-  hill = Plot { ..well, id: "hill", area: area(5, 5, 6, 6) }
+  hill = Plot { ..well, id: "hill", name: "Hill", area: area(5, 5, 6, 6) }
   expect broken_by("officer", db => db.plots.put("ridge", hill))
     == "a plot is saved under its own id"
 }
@@ -175,4 +176,13 @@ test "a villager can't change anything else about a walk along with their own pl
   })
 
   expect broken == "only an officer can change a walk, or someone else's place on it"
+}
+
+test "no two villagers have the same name, and nor do two plots" {
+  rule = "no two villagers have the same name, and nor do two plots"
+  twin = Villager { name: "Amina\u{200b}" }
+  expect broken_by("officer", db => db.villagers.put("amina", twin)) is none
+  expect broken_by("officer", db => db.villagers.put(each("bo", "new"), twin)) == rule
+  second_well = Plot { ..well, id: "hill", name: "WELL", area: area(5, 5, 6, 6) }
+  expect broken_by("officer", db => db.plots.put("hill", second_well)) == rule
 }

@@ -55,6 +55,19 @@ pub State is saved_state.Stored {
     kept_past = tx.keeps_rule("a walk that's over never changes", past_is_fixed)
     proved require kept_past
 
+    // This isn't an invariant, since an earlier release may have saved two names that read alike.
+    people_differ = villagers.all_new_values(
+      before.villagers,
+      it => it.name,
+      name => after.villagers_called(name) == 1,
+    )
+    plots_differ =
+      plots.all_new_values(before.plots, it => it.name, name => after.plots_called(name) == 1)
+    tx.guard_rule(
+      "no two villagers have the same name, and nor do two plots",
+      people_differ and plots_differ,
+    )
+
     are_current = walks.all_new_values(
       before.walks,
       walk => walk.roster.survey,
@@ -120,4 +133,12 @@ pub State is saved_state.Stored {
 
 fn State.is_current(self, survey: Survey) -> Bool {
   @plots.get(survey.plot.id) is some(plot) and survey == @survey_of(plot)
+}
+
+fn State.villagers_called(self, name: Str) -> Int {
+  @villagers.all().values().count(villager => is_same_name(villager.name, name))
+}
+
+fn State.plots_called(self, name: Str) -> Int {
+  @plots.all().values().count(plot => is_same_name(plot.name, name))
 }
