@@ -1,0 +1,304 @@
+// Plays drawn histories of land, walks and places on the real server and on model.tests. After each
+// step they have to agree on whether it was accepted, and on all that anyone is then shown.
+import calls { Edit, ExportCall, Seen }
+import random
+import server/scenarios { TestClient, kill, start, wait }
+import ../share/land { Area }
+import ./account { signed_in }
+import ./main { play }
+import ./matching { joined_as }
+import ./model { Field, Model, Outing, Person, Square }
+import ./places { sheet_of, signing_up }
+import ./plots { add_villager, area, Details }
+import ./roster { Role }
+import ./scheduling { Plan, plan_for }
+import ./walks { Sheet, Side }
+import ./doors
+import ./news
+
+// `ids` and `phones` are in the order of Person.
+data Scene {
+  officer: TestClient,
+  ids: List<Text>,
+  phones: List<TestClient>,
+  model: Model = Model {},
+}
+
+test "the server agrees with a plain model through a drawn history" (seed: u32) with scenarios {
+  set_time_limit(5m)
+  play(() => {
+    var rng = random.new(seed), scene = new_scene()
+    for _ in 0..8 { scene.draw(edit rng, none) }
+    for _ in 0..60 {
+      scene.take_a_step(edit rng)
+      scene.compare()
+    }
+  })
+}
+
+fn new_scene() -> Scene {
+  officer = signed_in("admin")
+  ids = Person.all.map(person => add_villager(officer, person.name))
+  phones = Person.all.map(person => joined_as(officer, person.name, ids[Int(person)]))
+  Scene { officer, ids, phones }
+}
+
+// ## The steps
+
+fn Scene.take_a_step(edit self, edit rng: random.Rng) {
+  if @model.land.is_empty() { return @draw(edit rng, none) }
+  field_id = copy @model.land.keys()[rng.below(@model.land.size)]
+  if @model.outings.all(outing => not @model.is_open(outing)) {
+    return @schedule(edit rng, field_id)
+  }
+
+  // The newest walks are the likeliest to be open.
+  nth = @model.outings.size - 1 - rng.below(min(3, @model.outings.size))
+  (person, role, by_officer) = (any_person(edit rng), Role.all[rng.below(4)], rng.below(2) == 0)
+  match rng.below(24) {
+    0 | 1 => @draw(edit rng, none)
+    2 | 3 => @draw(edit rng, field_id)
+    4..=6 => @sell(field_id, person)
+    7 => @remove(field_id)
+    8 => @schedule(edit rng, field_id)
+    9 => @replan(nth, @model.hour + 1 + rng.below(4), rng.below(3))
+    10 => @replan(nth, @model.outings[nth].starts, rng.below(3))
+    11 => @cancel(nth)
+    12..=14 => @sign_up(nth, person, role, by_officer)
+    15..=18 => @gather(nth, by_officer)
+    19 | 20 => @leave(nth, person, @model.outings[nth].places.get(person) else role, by_officer)
+    21 => @leave(nth, person, role, by_officer)
+    22 => {
+      wait(2h)
+      @model.hour += 2
+    }
+    else => {
+      kill()
+      start([])
+    }
+  }
+}
+
+fn any_person(edit rng: random.Rng) -> Person { Person.all[rng.below(Person.all.size)] }
+
+// Makes the call, which has to be accepted exactly if the model says so.
+fn attempt<T: Owned>(client: TestClient, call: ExportCall<T>, should_work: Bool) -> T? {
+  answer = client.send(call) catch refusal {
+    expect not should_work and refusal.kind is :invalid
+    return none
+  }
+
+  expect should_work
+  answer
+}
+
+// Records a new field, or redraws one. They're crowded into a corner, so that many of them meet.
+fn Scene.draw(edit self, edit rng: random.Rng, redrawn_id: Text?) {
+  (left, top) = (rng.below(4), rng.below(4))
+  block = area(left, top, left + 1 + rng.below(2), top + 1 + rng.below(2))
+  field = Field {
+    name: "Field {rng.below(1 << 40)}",
+    holder: any_person(edit rng),
+    squares: squares_of(block),
+  }
+
+  details = Details { name: field.name, holder_id: @ids[Int(field.holder)], area: block }
+  fits = @model.is_unclaimed(field.squares, redrawn_id else "")
+  if redrawn_id is some(id) {
+    change = Edit.of(@officer.send(Server.plots.details(id)), details)
+    if attempt(@officer, Server.plots.update(id, change), fits) is not none {
+      @model.land[id] = field
+    }
+  } else if attempt(@officer, Server.plots.record(details), fits) is some(id) {
+    @model.land[id] = field
+  }
+
+  @model.release_misfits()
+}
+
+fn squares_of(block: Area) -> List<Square> {
+  var squares = List<Square>()
+  for x in block.left..block.right {
+    for y in block.top..block.bottom { squares.push((x, y)) }
+  }
+
+  squares
+}
+
+fn Scene.sell(edit self, id: Text, buyer: Person) {
+  places.sell(@officer, id, @ids[Int(buyer)])
+  @model.land[id].holder = buyer
+  @model.release_misfits()
+}
+
+fn Scene.remove(edit self, id: Text) {
+  has_walk = @model.outings.any(outing => outing.field_id == id and @model.is_open(outing))
+  seen = Seen.of((id, @officer.send(Server.plots.details(id))))
+  if attempt(@officer, Server.plots.remove(seen), not has_walk) is none { return }
+  _ = @model.land.swap_remove(id)
+  @model.release_misfits()
+}
+
+// Every walk lasts two hours, so that some of them clash.
+fn plan_at(starts: Int, onlooker_limit: Int) -> Plan {
+  Plan { ..plan_for(1 + starts / 24, starts % 24, onlooker_limit: onlooker_limit), minutes: 120 }
+}
+
+fn Scene.schedule(edit self, edit rng: random.Rng, field_id: Text) {
+  (starts, onlooker_limit) = (@model.hour + rng.below(7), rng.below(3))
+  call = Server.scheduling.schedule(field_id, plan_at(starts, onlooker_limit))
+  id = attempt(@officer, call, starts > @model.hour and @model.is_free(starts, starts + 2))
+    else return
+  @model.outings.push(Outing {
+    id,
+    field_id,
+    starts,
+    ends: starts + 2,
+    onlooker_limit,
+    land: @model.land,
+  })
+}
+
+fn Scene.replan(edit self, nth: Int, starts: Int, onlooker_limit: Int) {
+  was = copy @model.outings[nth]
+  is_moved = starts != was.starts
+  fits = if is_moved {
+    @model.is_free(starts, starts + 2, except_id: was.id)
+  } else {
+    was.coming_as(:onlooker).size <= onlooker_limit
+  }
+
+  change = Edit.of(plan_at(was.starts, was.onlooker_limit), plan_at(starts, onlooker_limit))
+  if attempt(@officer, Server.scheduling.update(was.id, change), @model.is_open(was) and fits)
+      is none {
+    return
+  }
+
+  @model.outings[nth] = Outing { ..was, starts, ends: starts + 2, onlooker_limit }
+  if is_moved {
+    @model.tell_everyone_on(nth, :moved)
+    @model.outings[nth].places.clear()
+  }
+}
+
+fn Scene.cancel(edit self, nth: Int) {
+  outing = copy @model.outings[nth]
+  seen = Seen.of((outing.id, plan_at(outing.starts, outing.onlooker_limit)))
+  if attempt(@officer, Server.scheduling.cancel(seen), @model.is_open(outing)) is none { return }
+  @model.tell_everyone_on(nth, :canceled)
+  _ = @model.outings.remove(nth)
+}
+
+fn Scene.sign_up(edit self, nth: Int, person: Person, role: Role, by_officer: Bool) {
+  outing = copy @model.outings[nth]
+  held = outing.places.get(person)
+  fits = @model.is_open(outing) and outing.has_room_for(person, role)
+  if by_officer {
+    seen = Seen.of(sheet_of(@officer, outing.id).appointment)
+    is_demotion = held == Role.witness and role is :onlooker
+    call = Server.places.sign_up_for(seen, role, @ids[Int(person)])
+    if attempt(@officer, call, fits and not is_demotion) is none { return }
+    if held != role { @model.told.push((person, :signed_up(role))) }
+  } else if attempt(@phones[Int(person)], signing_up(@officer, outing.id, role), fits) is none {
+    return
+  }
+
+  @model.outings[nth].places[person] = role
+}
+
+// Everyone asks for the most useful place that's left, since single steps seldom fill a walk.
+fn Scene.gather(edit self, nth: Int, by_officer: Bool) {
+  for person in Person.all {
+    if Role.all.first_where(role => @model.outings[nth].has_room_for(person, role)) is some(role) {
+      @sign_up(nth, person, role, by_officer)
+    }
+  }
+}
+
+fn Scene.leave(edit self, nth: Int, person: Person, role: Role, by_officer: Bool) {
+  outing = copy @model.outings[nth]
+  held = outing.places.get(person)
+  fits = @model.is_open(outing) and (held is none or held == role)
+  outcome = if by_officer {
+    attempt(@officer, Server.places.take_off(outing.id, @ids[Int(person)], role), fits)
+  } else {
+    attempt(@phones[Int(person)], Server.places.withdraw(outing.id, role), fits)
+  }
+
+  if outcome is none or held is none { return }
+  _ = @model.outings[nth].places.swap_remove(person)
+  if by_officer { @model.told.push((person, :taken_off)) }
+}
+
+// ## What's compared
+
+fn Scene.compare(self) {
+  in_order = @model.outings.sorted_by(outing => outing.starts)
+  open = in_order.filter(outing => @model.is_open(outing))
+  over = in_order.filter(outing => not @model.is_open(outing)).reversed()
+  compare_sheets(@officer.send(Server.walks.upcoming()).sheets, open)
+  compare_sheets(@officer.send(Server.walks.past(none)).sheets, over)
+
+  round = @officer.send(Server.doors.list())
+  expect round.size == Person.all.count(person => open.any(outing => outing.missing().has(person)))
+  for person in Person.all {
+    errands = round.filter(door => door.name == person.name).flat_map(door => copy door.errands)
+    waiting = open.filter(outing => outing.missing().has(person))
+    expect errands.map(errand => (copy errand.appointment.walk_id, some(errand.role)))
+      == waiting.map(outing => (copy outing.id, outing.needed_as(person)))
+    @compare_phone(person, open)
+  }
+}
+
+fn Scene.compare_phone(self, person: Person, open: [Outing]) {
+  phone = @phones[Int(person)]
+  sheets = phone.send(Server.walks.upcoming()).sheets
+  compare_sheets(sheets, open)
+  for i, outing in open {
+    held = outing.places.get(person)
+    offers = Role.all.filter(role => role != held and outing.has_room_for(person, role))
+    expect sheets[i].mine is some(mine) and mine.role == held and mine.offers == offers
+  }
+
+  expect phone.send(Server.news.mine()).reversed().map(item => item.event)
+    == @model.told.filter(it => it.0 == person).map(it => it.1)
+}
+
+fn compare_sheets(sheets: [Sheet], outings: [Outing]) {
+  expect sheets.map(sheet => copy sheet.id) == outings.map(outing => copy outing.id)
+  for i, outing in outings {
+    sheet = sheets[i]
+    expect sheet.is_ready == outing.is_ready() and sheet.onlooker_limit == outing.onlooker_limit
+    expect sheet.plot.holder == outing.field().holder.name
+    expect sheet.is_holder_coming == outing.places.has(outing.field().holder)
+    expect sheet.witness?.name == outing.coming_as(:witness).first().map(it => Text(it.name))
+    expect sheet.onlookers.map(it => copy it.name)
+      == outing.coming_as(:onlooker).map(it => Text(it.name))
+    expect sheet.has_open_boundary == outing.boundary().any(pace => pace.beyond is none)
+    expect sheet.sides.flat_map(side => paces_of(side)).sorted() == bounded_paces(outing).sorted()
+  }
+}
+
+// A direction, the square that's inside, who is beyond it, and whether it's green.
+type Stretch = (Text, Square, Text, Bool)
+
+fn bounded_paces(outing: Outing) -> List<Stretch> {
+  outing.boundary().filter_map(pace => {
+    holder = outing.land[try pace.beyond].holder
+    (copy pace.direction, pace.inside, Text(holder.name), outing.places.has(holder))
+  })
+}
+
+fn paces_of(side: Side) -> List<Stretch> {
+  (from, to) = (side.edge.from, side.edge.to)
+  inside = match side.edge.direction {
+    :north => area(from.x, from.y, to.x, to.y + 1)
+    :east => area(from.x - 1, from.y, to.x, to.y)
+    :south => area(from.x, from.y - 1, to.x, to.y)
+    :west => area(from.x, from.y, to.x + 1, to.y)
+  }
+
+  squares_of(inside).map(
+    square => (Text(side.edge.direction.name), square, copy side.beyond.holder, side.is_covered)
+  )
+}

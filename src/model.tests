@@ -1,0 +1,105 @@
+// A plain model of the village, written from NOTES.md. It goes square by square, and shares none of
+// the server's code. history.tests compares the two.
+import ./roster { Role }
+import ./state { Event }
+
+pub type Person = ann | bo | cy | di | ed
+pub type Square = (Int, Int)
+
+pub data Field { name: Text, holder: Person, squares: List<Square> }
+
+// Times are in hours from the start of the scene's first day. `land` is the whole village, as it
+// is now or as it was when the walk ended.
+pub data Outing {
+  id: Text,
+  field_id: Text,
+  starts: Int,
+  ends: Int,
+  onlooker_limit: Int,
+  land: Map<Text, Field>,
+  places: Map<Person, Role> = Map(),
+}
+
+pub data Model {
+  hour: Int = 9,
+  land: Map<Text, Field> = Map(),
+  outings: List<Outing> = [],
+  told: List<(Person, Event)> = [],
+}
+
+const directions: [(Str, Int, Int)] = [("north", 0, -1), ("east", 1, 0), ("south", 0, 1), ("west", -1, 0)]
+
+// One square's width of the boundary. `beyond` is the id of the field on its far side, if any.
+pub data Pace { direction: Text, inside: Square, beyond: Text? }
+
+pub fn Outing.field(self) -> Field { @land.get(@field_id) else never }
+
+pub fn Outing.boundary(self) -> List<Pace> {
+  var paces = List<Pace>()
+  for (x, y) in @field().squares {
+    for (direction, dx, dy) in directions {
+      beyond = @land.keys().first_where(id => @land[id].squares.has((x + dx, y + dy)))
+      if beyond != @field_id { paces.push(Pace { direction, inside: (x, y), beyond }) }
+    }
+  }
+
+  paces
+}
+
+pub fn Outing.needed_as(self, person: Person) -> Role? {
+  if @field().holder == person { return :holder }
+  if @boundary().any(pace => pace.beyond is some(id) and @land[id].holder == person) { :neighbor } else { none }
+}
+
+fn Outing.allows(self, person: Person, role: Role) -> Bool {
+  if @needed_as(person) is some(needed) { return role == needed }
+  theirs = @land.values().filter(field => field.holder == person).flat_map(field => copy field.squares)
+  is_close = theirs.any(a => @field().squares.any(b => (a.0 - b.0).abs() <= 1 and (a.1 - b.1).abs() <= 1))
+  role is :onlooker or (role is :witness and not is_close)
+}
+
+pub fn Outing.coming_as(self, role: Role) -> List<Person> {
+  Person.all.filter(person => @places.get(person) == role)
+}
+
+pub fn Outing.has_room_for(self, person: Person, role: Role) -> Bool {
+  others = @coming_as(role).count(other => other != person)
+  @allows(person, role) and match role {
+    :witness => others == 0
+    :onlooker => others < @onlooker_limit
+    else => true
+  }
+}
+
+pub fn Outing.missing(self) -> List<Person> {
+  Person.all.filter(person => @needed_as(person) is not none and not @places.has(person))
+}
+
+pub fn Outing.is_ready(self) -> Bool { @missing().is_empty() and @coming_as(:witness).size == 1 }
+
+pub fn Model.is_open(self, outing: Outing) -> Bool { @hour < outing.ends }
+
+pub fn Model.is_free(self, starts: Int, ends: Int, except_id: Str = "") -> Bool {
+  @outings.all(other => other.id == except_id or other.ends <= starts or ends <= other.starts)
+}
+
+pub fn Model.is_unclaimed(self, squares: [Square], except_id: Str) -> Bool {
+  @land.all((id, field) => id == except_id or not field.squares.any(square => squares.has(square)))
+}
+
+pub fn Model.tell_everyone_on(edit self, nth: Int, event: Event) {
+  for person in @outings[nth].places.keys() { @told.push((person, event)) }
+}
+
+// Call this after any change to the land.
+pub fn Model.release_misfits(edit self) {
+  for edit outing in @outings {
+    if outing.ends <= @hour { continue }
+    outing.land = @land
+    for person, role in copy outing.places {
+      if outing.allows(person, role) { continue }
+      _ = outing.places.swap_remove(person)
+      @told.push((person, :released))
+    }
+  }
+}
