@@ -1,8 +1,8 @@
 import calls { Edit, Seen }
 import server/access_test { Customer }
-import server/scenarios { TestClient, anonymous }
+import server/scenarios { TestClient, anonymous, checkpoint }
 import server/two_worlds
-import ./account { joined, signed_in }
+import ./account { joined, mailed_code, signed_in }
 import ./main { play }
 import ./matching { joined_as }
 import ./people { invited }
@@ -118,13 +118,14 @@ fn try_the_rest(officer: TestClient, outsider: TestClient) {
   (walk_id, plot_id, holder_id) = (sheet.id, sheet.plot.id, sheet.plot.holder_id)
   (seen, plan) = (Seen.of(sheet.appointment), plan_for(20, 8))
   plot = officer.send(Server.plots.details(plot_id))
-  for client in [copy outsider, anonymous()] {
+  for nth, client in [copy outsider, anonymous()] {
     _ = client.post_call(Server.places.sign_up(seen, :witness))
     _ = client.post_call(Server.places.withdraw(walk_id, :witness))
     _ = client.post_call(Server.places.sign_up_for(seen, :holder, holder_id))
     _ = client.post_call(Server.places.take_off(walk_id, holder_id, :holder))
     _ = client.post_call(Server.people.set_role(holder_id, :staff))
     _ = client.post_call(Server.reset.set_password("a-guess", "another-password"))
+    reset_a_password(client, "forgetful-{nth}")
     _ = client.post_call(Server.sample.load())
     _ = client.post_call(Server.plots.record(plot))
     _ = client.post_call(Server.plots.update(plot_id, Edit.of(plot, plot)))
@@ -133,4 +134,12 @@ fn try_the_rest(officer: TestClient, outsider: TestClient) {
     _ = client.post_call(Server.scheduling.update(walk_id, Edit.of(plan, plan)))
     _ = client.post_call(Server.scheduling.cancel(Seen.of((walk_id, plan))))
   }
+}
+
+// Only a real code gets past the route's first test, to where it has the whole store.
+fn reset_a_password(client: TestClient, name: Str) {
+  _ = joined(name)
+  since = checkpoint()
+  client.send(Server.reset.send_link("{name}@example.com"))
+  client.send(Server.reset.set_password(mailed_code(name, since), "another-password"))
 }
