@@ -74,6 +74,10 @@ pub fn past_walks(
 
 // Their messages with their ids, oldest first.
 pub fn own_messages(db: State, viewer: Viewer) -> List<(Text, Message)> {
+  claim every found in result {
+    viewer.villager_id is some(me) and db.messages.row((me, found.0))?.owner == me
+  }
+
   villager_id = viewer.villager_id else return []
   reader = private_rows.read_as(villager_id)
   db.messages.all()

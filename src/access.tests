@@ -12,7 +12,9 @@ import ./scheduling { plan_for, schedule_on }
 import ./villagers { Details }
 import ./walks
 import ./reset
+import ./roster
 import ./sample
+import ./news
 
 // This fails if a user can see or change what's another's, or use what's only for staff. It finds
 // each export by itself. What the app is meant to share is listed here.
@@ -63,6 +65,26 @@ test "only an officer can tell where a villager lives, or their phone number" wi
   })
 }
 
+test "not even an officer can tell whether a villager has dismissed a message" with scenarios {
+  set_time_limit(5m)
+  two_worlds.run(
+    play,
+    worlds => {
+      officer = signed_in("admin")
+      (bo, ann) = (with_a_booking(officer, "bo"), with_a_booking(officer, "ann"))
+      message_id = copy ann.send(Server.news.mine())[0].id
+      _ = worlds.secretly(
+        owner: ann,
+        outsiders: [bo, officer, anonymous()],
+        () => ann.post_call(Server.news.dismiss(message_id)),
+      )
+      officer.send(Server.people.set_role(invited("clerk").1, :staff))
+      try_the_rest(officer, bo)
+    },
+    except: ["POST /_calls/sample/load"],
+  )  // It can't work here. `try_the_rest` compares its refusal.
+}
+
 // List what a lower role may use after `except`, so that a route that's added later is refused too.
 const only_for_admins = """
   /_calls/people/* except /_calls/people/list /_calls/people/invite /_calls/people/withdraw
@@ -77,6 +99,7 @@ fn set_up_users(name: Str) -> Customer {
   ((clerk, _), (leaver, leaver_id)) =
     (invited("clerk-{name}", :staff), invited("left-{name}", :staff))
   user = with_a_booking(admin, name)
+  take_the_other_roles(admin, user, name)
   spare = Details { name: "spare-{name}" }
   admin.send(Server.villagers.remove(Seen.of((admin.send(Server.villagers.add(spare)), spare))))
   joined("new-{name}").send(Server.account.change_password("a-password", "another-password"))
@@ -110,6 +133,21 @@ fn with_a_booking(officer: TestClient, name: Str) -> TestClient {
   user.send(Server.places.withdraw(walk_id, :holder))
   user.send(signing_up(user, walk_id, :holder))
   user
+}
+
+// The customer is signed up for each role that isn't the holder's, and leaves and rejoins.
+fn take_the_other_roles(officer: TestClient, user: TestClient, name: Str) {
+  own = user.send(Server.plots.list()).first_where(plot => plot.is_mine) else never
+  (id, farm) = (own.holder_id, own.area)
+  landlord = add_villager(officer, "landlord-{name}")
+  for (role, top) in [(roster.Role.neighbor, 1), (:witness, 5), (:onlooker, 7)] {
+    plot_id =
+      add_plot(officer, "{name} {role.name}", landlord, area(farm.left, top, farm.right, top + 1))
+    walk_id = schedule_on(officer, plot_id, 20 + farm.left, hour: 10 + top)
+    book(officer, walk_id, id, role)
+    user.send(Server.places.withdraw(walk_id, role))
+    user.send(signing_up(user, walk_id, role))
+  }
 }
 
 // `two_worlds` can't make up the arguments of these calls by itself.
