@@ -81,8 +81,9 @@ test "not even an officer can tell whether a villager has dismissed a message" w
       officer.send(Server.people.set_role(invited("clerk").1, :staff))
       try_the_rest(officer, bo)
     },
+    // This can't work once there are villagers. `try_the_rest` compares its refusal.
     except: ["POST /_calls/sample/load"],
-  )  // It can't work here. `try_the_rest` compares its refusal.
+  )
 }
 
 // List what a lower role may use after `except`, so that a route that's added later is refused too.

@@ -27,7 +27,9 @@ pub data Model {
   told: List<(Person, Event)> = [],
 }
 
-const directions: [(Str, Int, Int)] = [("north", 0, -1), ("east", 1, 0), ("south", 0, 1), ("west", -1, 0)]
+const directions: [(Str, Int, Int)] = [
+  ("north", 0, -1), ("east", 1, 0), ("south", 0, 1), ("west", -1, 0),
+]
 
 // One square's width of the boundary. `beyond` is the id of the field on its far side, if any.
 pub data Pace { direction: Text, inside: Square, beyond: Text? }
@@ -48,13 +50,19 @@ pub fn Outing.boundary(self) -> List<Pace> {
 
 pub fn Outing.needed_as(self, person: Person) -> Role? {
   if @field().holder == person { return :holder }
-  if @boundary().any(pace => pace.beyond is some(id) and @land[id].holder == person) { :neighbor } else { none }
+  if @boundary().any(pace => pace.beyond is some(id) and @land[id].holder == person) {
+    :neighbor
+  } else {
+    none
+  }
 }
 
 fn Outing.allows(self, person: Person, role: Role) -> Bool {
   if @needed_as(person) is some(needed) { return role == needed }
-  theirs = @land.values().filter(field => field.holder == person).flat_map(field => copy field.squares)
-  is_close = theirs.any(a => @field().squares.any(b => (a.0 - b.0).abs() <= 1 and (a.1 - b.1).abs() <= 1))
+  theirs =
+    @land.values().filter(field => field.holder == person).flat_map(field => copy field.squares)
+  is_close =
+    theirs.any(a => @field().squares.any(b => (a.0 - b.0).abs() <= 1 and (a.1 - b.1).abs() <= 1))
   role is :onlooker or (role is :witness and not is_close)
 }
 

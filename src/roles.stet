@@ -12,6 +12,9 @@ pub table Role.rank(self) -> Int {
   :admin  => 5
 }
 
+// The rules on who may do what go by rank, so they'd all still hold if a villager had an officer's.
+claim Role.member.rank() == 0 and Role.member.rank() < Role.staff.rank() < Role.admin.rank()
+
 pub fn with_rank(rank: Int) -> Role {
   Role.all.filter(role => role.rank() <= rank).max_by(role => role.rank()) else :member
 }
