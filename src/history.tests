@@ -1,5 +1,6 @@
 // Plays drawn histories of land, walks and places on the real server and on model.tests. After each
-// step they have to agree on whether it was accepted, and on all that anyone is then shown.
+// step they have to agree on whether it was accepted, and on the sheets, offers, doors and
+// messages.
 import calls { Edit, ExportCall, Seen }
 import random
 import server/scenarios { TestClient, kill, start, wait }
