@@ -109,6 +109,19 @@ test "of two people who both see the last place, the slower is told and keeps th
   })
 }
 
+test "a late request to look on doesn't cost a walk the witness that it has since found" {
+  play(() => {
+    officer = sample_officer()
+    tab = resident(officer, "zawadi").open_tab("/walks/lower_terrace")
+    tab.set_network(:late_request(2s))
+    tab.click("Look on: Lower Terrace")
+    book(officer, "lower_terrace", "zawadi", :witness)
+    wait(10s)
+    expect sheet_of(officer, "lower_terrace").is_ready
+    expect tab.is_visible("That place has just changed to witness, so it was kept.")
+  })
+}
+
 test "a sign-up is saved once, whatever the network does" {
   play(() => {
     officer = sample_officer()
