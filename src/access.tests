@@ -158,7 +158,7 @@ fn try_the_rest(officer: TestClient, outsider: TestClient) {
   (seen, plan) = (Seen.of(sheet.appointment), plan_for(20, 8))
   plot = officer.send(Server.plots.details(plot_id))
   for nth, client in [copy outsider, anonymous()] {
-    _ = client.post_call(Server.places.sign_up(seen, :witness))
+    _ = client.post_call(Server.places.sign_up(seen, :witness, none))
     _ = client.post_call(Server.places.withdraw(walk_id, :witness))
     _ = client.post_call(Server.places.sign_up_for(seen, :holder, holder_id))
     _ = client.post_call(Server.places.take_off(walk_id, holder_id, :holder))

@@ -9,7 +9,7 @@ import ./account { signed_in }
 import ./main { play }
 import ./matching { joined_as }
 import ./model { Field, Model, Outing, Person, Square }
-import ./places { sheet_of, signing_up }
+import ./places { sheet_of }
 import ./plots { add_villager, area, Details }
 import ./roster { Role }
 import ./scheduling { Plan, plan_for }
@@ -65,7 +65,8 @@ fn Scene.take_a_step(edit self, edit rng: random.Rng) {
     9 => @replan(nth, @model.hour + 1 + rng.below(4), rng.below(3))
     10 => @replan(nth, @model.outings[nth].starts, rng.below(3))
     11 => @cancel(nth)
-    12..=14 => @sign_up(nth, person, role, by_officer)
+    12 | 13 => @sign_up(nth, person, role, by_officer, @model.outings[nth].places.get(person))
+    14 => @sign_up(nth, person, role, by_officer, Role.all.get(rng.below(6)))  // from an old screen
     15..=18 => @gather(nth, by_officer)
     19 | 20 => @leave(nth, person, @model.outings[nth].places.get(person) else role, by_officer)
     21 => @leave(nth, person, role, by_officer)
@@ -190,18 +191,21 @@ fn Scene.cancel(edit self, nth: Int) {
   _ = @model.outings.remove(nth)
 }
 
-fn Scene.sign_up(edit self, nth: Int, person: Person, role: Role, by_officer: Bool) {
+// `shown` is the role that their own screen says they have.
+fn Scene.sign_up(edit self, nth: Int, person: Person, role: Role, by_officer: Bool, shown: Role?) {
   outing = copy @model.outings[nth]
   held = outing.places.get(person)
   fits = @model.is_open(outing) and outing.has_room_for(person, role)
+  seen = Seen.of(sheet_of(@officer, outing.id).appointment)
   if by_officer {
-    seen = Seen.of(sheet_of(@officer, outing.id).appointment)
     is_demotion = held == Role.witness and role is :onlooker
     call = Server.places.sign_up_for(seen, role, @ids[Int(person)])
     if attempt(@officer, call, fits and not is_demotion) is none { return }
     if held != role { @model.told.push((person, :signed_up(role))) }
-  } else if attempt(@phones[Int(person)], signing_up(@officer, outing.id, role), fits) is none {
-    return
+  } else {
+    is_unaware = held is not none and held != role and held != shown
+    call = Server.places.sign_up(seen, role, shown)
+    if attempt(@phones[Int(person)], call, fits and not is_unaware) is none { return }
   }
 
   @model.outings[nth].places[person] = role
@@ -211,7 +215,7 @@ fn Scene.sign_up(edit self, nth: Int, person: Person, role: Role, by_officer: Bo
 fn Scene.gather(edit self, nth: Int, by_officer: Bool) {
   for person in Person.all {
     if Role.all.first_where(role => @model.outings[nth].has_room_for(person, role)) is some(role) {
-      @sign_up(nth, person, role, by_officer)
+      @sign_up(nth, person, role, by_officer, @model.outings[nth].places.get(person))
     }
   }
 }

@@ -11,22 +11,32 @@ import ./walks { Appointment }
 
 // ## A villager's own place
 
+// `instead_of` is the role that their screen showed them as having, if any.
 export mutation sign_up(
   user: User,
   edit db: State,
   edit tx: Tx,
   seen: Seen<Appointment>,
   role: Role,
+  instead_of: Role?,
 ) {
   spec me = (old db).matches.row((old tx).user_id)?.villager_id
   claim succeeds
     == (access.may_see_village(old db, user)
       and me is some(id)
-      and is_bookable(old db, (old tx).now, seen.value, id, role))
+      and is_bookable(old db, (old tx).now, seen.value, id, role)
+      and [none, some(role), instead_of].has(place_of(old db, seen.value.walk_id, id)))
   claim if fails {
     identical(db, old db)
   } else {
     me is some(id) and was_seated(old db, db, seen.value.walk_id, id, role)
+  }
+
+  // Nobody loses a place that they didn't choose to give up.
+  claim every walk_id: Text, id: Text {
+    if place_of(old db, walk_id, id) is some(had) and place_of(db, walk_id, id) != had {
+      me == id and walk_id == seen.value.walk_id and instead_of == had
+    }
   }
 
   viewer = access.viewer(db, user)
@@ -83,7 +93,7 @@ export mutation sign_up_for(
   role: Role,
   villager_id: Text,
 ) {
-  spec held = (old db).walks.row(seen.value.walk_id)?.roster.places.get(villager_id)
+  spec held = place_of(old db, seen.value.walk_id, villager_id)
   spec is_demotion = held == some(Role.witness) and role is :onlooker
   claim succeeds
     == ((old db).villagers.row(villager_id) is not none
@@ -93,6 +103,12 @@ export mutation sign_up_for(
     identical(db, old db)
   } else {
     was_seated(old db, db, seen.value.walk_id, villager_id, role)
+  }
+
+  // No walk loses anyone that it needs.
+  claim every walk_id: Text, id: Text {
+    had = place_of(old db, walk_id, id)
+    if had is some(:holder | :neighbor | :witness) { place_of(db, walk_id, id) == had }
   }
 
   walk_id = seen.value.walk_id
@@ -167,6 +183,10 @@ table explained(refusal: Refusal, wanted: Role) -> Str {
 }
 
 // ## What the claims mean
+
+pub spec fn place_of(db: State, walk_id: Str, villager_id: Str) -> Role? {
+  db.walks.row(walk_id)?.roster.places.get(villager_id)
+}
 
 spec fn is_bookable(
   db: State,

@@ -20,7 +20,8 @@ pub fn sheet_of(client: TestClient, walk_id: Str) -> Sheet {
 }
 
 pub fn signing_up(client: TestClient, walk_id: Str, role: Role) -> ExportCall<()> {
-  Server.places.sign_up(Seen.of(sheet_of(client, walk_id).appointment), role)
+  sheet = sheet_of(client, walk_id)
+  Server.places.sign_up(Seen.of(sheet.appointment), role, sheet.mine?.role)
 }
 
 pub fn book(officer: TestClient, walk_id: Str, villager_id: Str, role: Role) {
@@ -142,9 +143,10 @@ test "only the officer can remove or sign up someone else" {
     }
 
     expect anonymous().send(removal) fails e and e.kind is :signed_out
-    expect joined("new").send(Server.places.sign_up(seen, :onlooker)) fails e
+    expect joined("new").send(Server.places.sign_up(seen, :onlooker, none)) fails e
       and e.code == "newcomer"
-    expect officer.send(Server.places.sign_up(seen, :onlooker)) fails e and e.kind is :forbidden
+    expect officer.send(Server.places.sign_up(seen, :onlooker, none)) fails e
+      and e.kind is :forbidden
     officer.send(removal)
     expect sheet_of(officer, id).witness is none
   })

@@ -22,6 +22,13 @@ pub view MyPlace(sheet: Sheet, mine: Options) {
     )
   }
 
+  fn sign_up(role: Role) {
+    instead_of = copy mine.role
+    if await is_sure() {
+      await Server.places.sign_up(@decision.seen, role, instead_of)
+    }
+  }
+
   <div class="stack my-place" tabindex="-1">
     if mine.role is some(role) {
       <p class="success going">
@@ -36,7 +43,7 @@ pub view MyPlace(sheet: Sheet, mine: Options) {
         <button
           class.primary={role is :holder | :neighbor}
           aria-label="{label}: {sheet.plot.name}"
-          on.click={if await is_sure() { await Server.places.sign_up(@decision.seen, role) }}
+          on.click={await sign_up(role)}
         >
           {label}
         </button>
