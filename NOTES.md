@@ -32,7 +32,7 @@ The brief is silent on these, so each has an answer for now.
 
 ## Other rules that a user would notice
 - One sign-up covers every side that a person holds. That includes a holder who also holds the plot next door.
-- An onlooker can become the witness, or the other way round, in one step.
+- An onlooker can become the witness, or the other way round, in one step. If their place has changed since their screen showed it, it's kept, and they're told.
 - Places can be taken and given up until the walk ends, so a missing witness can be replaced on the spot.
 - A walk is scheduled for the next two years, lasts 15 minutes to 8 hours, and has 0 to 12 places for onlookers. Those can't be cut below the number who have signed up.
 - Changing a walk's day, time or length clears its roster, since people agreed to the old time.

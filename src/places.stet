@@ -43,7 +43,9 @@ export mutation sign_up(
   walk_id = seen.value.walk_id
   walk = access.open_walk(db, viewer, walk_id, tx.now)
   check_same_time(seen, walk)
-  seat(edit db, walk_id, walk, access.own_villager_id(db, tx), role)
+  villager_id = access.own_villager_id(db, tx)
+  if walk.roster.places.get(villager_id) != role { check_same_place(walk, villager_id, instead_of) }
+  seat(edit db, walk_id, walk, villager_id, role)
 }
 
 export mutation withdraw(user: User, edit db: State, edit tx: Tx, walk_id: Text, role: Role) {
@@ -150,6 +152,13 @@ fn check_same_time(seen: Seen<Appointment>, walk: Walk) {
   )
 }
 
+// An old screen can't give up a place that it didn't show.
+fn check_same_place(walk: Walk, villager_id: Str, shown: Role?) {
+  if walk.roster.places.get(villager_id) is some(held) and held != shown {
+    fail calls.invalid("That place has just changed to {held.name}, so it was kept.")
+  }
+}
+
 fn seat(edit db: State, walk_id: Str, walk: Walk, villager_id: Str, role: Role) {
   // A refusal changes nothing, and a sign-up changes no other walk.
   claim if fails { identical(db, old db) }
@@ -162,13 +171,10 @@ fn seat(edit db: State, walk_id: Str, walk: Walk, villager_id: Str, role: Role) 
   db.walks.put(walk_id, Walk { ..walk, roster })
 }
 
-// `role` is the one that was on the screen, so an old screen can't give up a newer place.
+// `role` is the one that was on the screen.
 fn unseat(edit db: State, walk_id: Str, walk: Walk, villager_id: Str, role: Role) {
-  held = walk.roster.places.get(villager_id) else return
-  if held != role {
-    fail calls.invalid("That place has just changed to {held.name}, so it was kept.")
-  }
-
+  if not walk.roster.places.has(villager_id) { return }
+  check_same_place(walk, villager_id, role)
   db.walks.put(walk_id, Walk { ..walk, roster: walk.roster.without(villager_id) })
 }
 

@@ -122,6 +122,17 @@ test "a late request to look on doesn't cost a walk the witness that it has sinc
   })
 }
 
+test "a witness who chooses to look on instead is asked first, and can change back" {
+  play(() => {
+    tab = resident(sample_officer(), "rehema").open_tab("/walks/mango_grove")
+    tab.click("Look on instead: Mango Grove")
+    tab.click("Give it up")
+    expect tab.is_visible("You're coming as an onlooker.") and tab.is_visible("Not ready")
+    tab.click("Witness instead: Mango Grove")
+    expect tab.is_visible("You're coming as the witness.") and tab.is_visible("Ready")
+  })
+}
+
 test "a sign-up is saved once, whatever the network does" {
   play(() => {
     officer = sample_officer()
