@@ -3,6 +3,9 @@ import server/scenarios { TestClient, becomes_true }
 import ./account { joined, signed_in }
 import ./main { play }
 import ./people { invited }
+import ./places { ready_walk, sheet_of, signing_up }
+import ./sample { sample_officer }
+import ./roster
 
 // Has someone join, and has the officer match them to this villager.
 pub fn joined_as(officer: TestClient, name: Str, villager_id: Str) -> TestClient {
@@ -59,6 +62,22 @@ test "nobody matches themselves, and a villager has one account" with scenarios 
     expect officer.send(Server.matching.unmatch(amina, "mal@example.com")) fails e
       and e.message == "They've just been matched to another account."
     expect mal.send(Server.matching.me()) fails e and e.code == "newcomer"
+  })
+}
+
+test "a holder who was matched to the wrong name doesn't stay her own walk's witness"
+    with scenarios {
+  play(() => {
+    officer = sample_officer()
+    id = ready_walk(officer)
+    officer.send(Server.places.take_off(id, "simon", :witness))
+    grace = joined_as(officer, "grace", "simon")
+    grace.send(signing_up(grace, id, :witness))
+
+    officer.send(Server.matching.unmatch("simon", "grace@example.com"))
+    officer.send(Server.matching.recognize(waiting_id(officer, "grace"), "grace"))
+    sheet = sheet_of(grace, id)
+    expect sheet.mine?.role == roster.Role.holder and sheet.witness is none and not sheet.is_ready
   })
 }
 
