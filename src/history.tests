@@ -7,7 +7,7 @@ import server/scenarios { TestClient, kill, start, wait }
 import ../share/land { Area }
 import ./account { signed_in }
 import ./main { play }
-import ./matching { joined_as }
+import ./matching { joined_as, waiting_id }
 import ./model { Field, Model, Outing, Person, Square }
 import ./places { sheet_of }
 import ./plots { add_villager, area, Details }
@@ -56,7 +56,7 @@ fn Scene.take_a_step(edit self, edit rng: random.Rng) {
   // The newest walks are the likeliest to be open.
   nth = @model.outings.size - 1 - rng.below(min(3, @model.outings.size))
   (person, role, by_officer) = (any_person(edit rng), Role.all[rng.below(4)], rng.below(2) == 0)
-  match rng.below(24) {
+  match rng.below(25) {
     0 | 1 => @draw(edit rng, none)
     2 | 3 => @draw(edit rng, field_id)
     4..=6 => @sell(field_id, person)
@@ -70,7 +70,8 @@ fn Scene.take_a_step(edit self, edit rng: random.Rng) {
     15..=18 => @gather(nth, by_officer)
     19 | 20 => @leave(nth, person, @model.outings[nth].places.get(person) else role, by_officer)
     21 => @leave(nth, person, role, by_officer)
-    22 => {
+    22 => @rematch(person)
+    23 => {
       wait(2h)
       @model.hour += 2
     }
@@ -233,6 +234,14 @@ fn Scene.leave(edit self, nth: Int, person: Person, role: Role, by_officer: Bool
   if outcome is none or held is none { return }
   _ = @model.outings[nth].places.swap_remove(person)
   if by_officer { @model.told.push((person, :taken_off)) }
+}
+
+// The officer undoes their match, and then makes it again so that their phone can go on.
+fn Scene.rematch(edit self, person: Person) {
+  id = @ids[Int(person)]
+  @officer.send(Server.matching.unmatch(id, "{person.name}@example.com"))
+  @officer.send(Server.matching.recognize(waiting_id(@officer, person.name), id))
+  @model.start_afresh(person)
 }
 
 // ## What's compared

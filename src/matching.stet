@@ -4,6 +4,7 @@ import calls
 import server/backend { Staff, Tx, User }
 import ./access
 import ./account
+import ./places { place_of }
 import ./roles { Role }
 import ./state { database, Match, State }
 import ./villagers { Details }
@@ -52,6 +53,20 @@ export mutation add_as_new(_: Staff, edit db: State, edit tx: Tx, account_id: Te
 // The villager keeps their places. `email` is the one that the officer saw, so a screen that's out
 // of date can't undo a newer match.
 export mutation unmatch(_: Staff, edit db: State, edit tx: Tx, villager_id: Text, email: Text) {
+  // No walk to come still counts on what the account said.
+  claim every account_id: Text, walk_id: Text {
+    if succeeds
+        and (old db).matches.row(account_id)?.villager_id == villager_id
+        and db.walks.row(walk_id) is some(walk)
+        and tx.now < walk.ends {
+      not walk.roster.places.has(villager_id)
+    }
+  }
+
+  claim every walk_id: Text, id: Text {
+    if id != villager_id { place_of(db, walk_id, id) == place_of(old db, walk_id, id) }
+  }
+
   account_id = db.account_of(villager_id) else return
   if tx.members.get(account_id)?.name != email {
     fail calls.invalid("They've just been matched to another account.")

@@ -14,7 +14,7 @@ pub fn joined_as(officer: TestClient, name: Str, villager_id: Str) -> TestClient
   client
 }
 
-fn waiting_id(officer: TestClient, name: Str) -> Text {
+pub fn waiting_id(officer: TestClient, name: Str) -> Text {
   waiting = officer.send(Server.matching.newcomers())
   copy (waiting.first_where(it => it.name == name) else panic("not waiting")).account_id
 }

@@ -99,6 +99,13 @@ pub fn Model.tell_everyone_on(edit self, nth: Int, event: Event) {
   for person in @outings[nth].places.keys() { @told.push((person, event)) }
 }
 
+pub fn Model.start_afresh(edit self, person: Person) {
+  @told.retain(it => it.0 != person)
+  for edit outing in @outings {
+    if @hour < outing.ends { _ = outing.places.swap_remove(person) }
+  }
+}
+
 // Call this after any change to the land.
 pub fn Model.release_misfits(edit self) {
   for edit outing in @outings {

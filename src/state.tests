@@ -78,6 +78,22 @@ test "only an officer can say who an account belongs to" {
     == "only an officer can say who an account belongs to"
 }
 
+test "an account that loses its match leaves no places behind" {
+  expect broken_by("officer", db => db.matches.remove("bo")) is none
+  is_rematched = each(false, true)
+  broken = broken_by("officer", db => {
+    db.names.put("bo", "Bo")
+    add_witness(edit db, "soon", "bo")
+    if is_rematched {
+      db.matches.put("bo", Match { villager_id: "cy" })
+    } else {
+      db.matches.remove("bo")
+    }
+  })
+
+  expect broken == "an account that loses its match leaves no places behind"
+}
+
 test "only an officer can record land" {
   hill = Plot { ..well, id: "hill", name: "Hill", area: area(5, 5, 6, 6) }
   expect broken_by("officer", db => db.plots.put("hill", hill)) is none

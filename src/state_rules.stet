@@ -28,6 +28,16 @@ pub State is saved_state.Stored {
       tx.keeps_rule("only an officer can say who an account belongs to", is_officer or same_matches)
     proved require kept_matches
 
+    // A deleted invitation loses its row in `names` too, and its account has never signed in.
+    leaves_no_places = matches.all_changes(before.matches, (account_id, old_match, new_match) => {
+      was = old_match else return true
+      new_match == was
+        or not names.has(account_id)
+        or after.open_walks(tx.now).all((_, walk) => not walk.roster.places.has(was.villager_id))
+    })
+
+    tx.guard_rule("an account that loses its match leaves no places behind", leaves_no_places)
+
     same_land = plots.all_changes(before.plots, (_, _, _) => false)
     kept_land = tx.keeps_rule("only an officer can record land", is_officer or same_land)
     proved require kept_land
