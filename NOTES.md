@@ -24,6 +24,7 @@ The brief is silent on these, so each has an answer for now.
 - A walk shows as ready exactly when the holder, every side and the witness are covered. If any of them withdraws, it reopens.
 - If two people go for the last place, one gets it and the other is told. Being refused never costs anyone a place that they had, on that walk or another.
 - Only an officer can remove someone else.
+- No walk counts on the word of an account that was matched to the wrong name. Undoing a match takes that villager off every walk that isn't over, and clears their messages.
 - Until a walk is over, it goes by the land as it's recorded now. Once it's over, it never changes.
 - No two walks overlap, so nobody is expected in two places at once.
 

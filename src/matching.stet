@@ -4,6 +4,8 @@ import calls
 import server/backend { Staff, Tx, User }
 import ./access
 import ./account
+import ./news
+import ./places
 import ./places { place_of }
 import ./roles { Role }
 import ./state { database, Match, State }
@@ -50,8 +52,8 @@ export mutation add_as_new(_: Staff, edit db: State, edit tx: Tx, account_id: Te
   db.matches.insert(account_id, Match { villager_id })
 }
 
-// The villager keeps their places. `email` is the one that the officer saw, so a screen that's out
-// of date can't undo a newer match.
+// Someone else may have taken the villager's places in their name, so those are released. `email`
+// is the one that the officer saw, so a screen that's out of date can't undo a newer match.
 export mutation unmatch(_: Staff, edit db: State, edit tx: Tx, villager_id: Text, email: Text) {
   // No walk to come still counts on what the account said.
   claim every account_id: Text, walk_id: Text {
@@ -73,6 +75,8 @@ export mutation unmatch(_: Staff, edit db: State, edit tx: Tx, villager_id: Text
   }
 
   db.matches.remove(account_id)
+  places.release_all(edit db, tx.now, villager_id)
+  news.forget(edit db, villager_id)
 }
 
 fn check_unmatched(db: State, account_id: Str) {

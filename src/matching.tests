@@ -36,6 +36,7 @@ test "a newcomer waits until the officer finds them in the register" with scenar
 
     desk.click("Edit Amina Juma")
     desk.click("That isn't them")
+    desk.click("Undo the match")
     expect becomes_true(15s, () => phone.is_visible("Nearly there"))
   })
 }
@@ -78,6 +79,17 @@ test "a holder who was matched to the wrong name doesn't stay her own walk's wit
     officer.send(Server.matching.recognize(waiting_id(officer, "grace"), "grace"))
     sheet = sheet_of(grace, id)
     expect sheet.mine?.role == roster.Role.holder and sheet.witness is none and not sheet.is_ready
+  })
+}
+
+test "deleting an invitation keeps the places that the officer gave its villager" with scenarios {
+  play(() => {
+    officer = sample_officer()
+    officer.send(Server.people.invite("simon", "simon@example.com", :member))
+    account_id = waiting_id(officer, "simon")
+    officer.send(Server.matching.recognize(account_id, "simon"))
+    officer.send(Server.people.withdraw(account_id))
+    expect sheet_of(officer, "old_well").witness?.id == "simon"
   })
 }
 

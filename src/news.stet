@@ -34,3 +34,8 @@ pub fn tell(edit db: State, edit tx: Tx, villager_ids: [Text], event: Event, wal
     db.messages.insert((villager_id, tx.new_id()), Private(villager_id, message))
   }
 }
+
+// For a villager who no longer has an account.
+pub fn forget(edit db: State, villager_id: Str) {
+  for key in db.messages.all().under(villager_id).keys() { db.messages.remove(key) }
+}

@@ -143,6 +143,26 @@ export mutation take_off(
   news.tell(edit db, edit tx, [villager_id], :taken_off, walk)
 }
 
+// Takes someone off every walk that isn't over.
+pub fn release_all(edit db: State, now: Moment, villager_id: Str) {
+  claim every id: Text {
+    match ((old db).walks.row(id), db.walks.row(id)) {
+      (none, none) => true
+      (some(was), some(walk)) => if was.is_over(now) or not was.roster.places.has(villager_id) {
+        identical(walk, was)
+      } else {
+        walk.is_same_but_for(was, villager_id) and not walk.roster.places.has(villager_id)
+      }
+      else => false
+    }
+  }
+
+  for id, walk in db.walks.all().to_map() {
+    if walk.is_over(now) or not walk.roster.places.has(villager_id) { continue }
+    db.walks.put(id, Walk { ..walk, roster: walk.roster.without(villager_id) })
+  }
+}
+
 // ## What both share
 
 fn check_same_time(seen: Seen<Appointment>, walk: Walk) {

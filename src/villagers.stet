@@ -5,6 +5,7 @@ import unicode
 import server/backend { Staff, Tx }
 import server/private_rows { Private }
 import ./access
+import ./news
 import ./spelling { is_invisible, is_same_name }
 import ./state { Contact, database, Directions, Phone, State, UserName, Villager }
 
@@ -56,7 +57,7 @@ export mutation remove(officer: Staff, edit db: State, seen: Seen<(Text, Details
 
   db.villagers.remove(id)
   db.contacts.remove(id)
-  for key in db.messages.all().under(id).keys() { db.messages.remove(key) }
+  news.forget(edit db, id)
   if db.account_of(id) is some(account_id) { db.matches.remove(account_id) }
 }
 

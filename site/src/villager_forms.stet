@@ -39,6 +39,17 @@ pub view VillagerDialog(entry: Entry, on.close) {
     }
   }
 
+  fn unmatch(shown_email: Str) {
+    (id, email) = (copy entry.id, Text(shown_email))
+    is_sure = await dialog.confirm(
+      "Is {email} someone else's account?",
+      detail: "{entry.details.name} will be taken off every walk to come, and has to be asked again.",
+      accept: "Undo the match",
+      is_destructive: true,
+    )
+    if is_sure { await Server.matching.unmatch(id, email) }
+  }
+
   <dialog.Dialog aria-label="Edit a villager" on.close={on.close()}>
     <form
       edits={edit @draft}
@@ -53,11 +64,7 @@ pub view VillagerDialog(entry: Entry, on.close) {
       if entry.email is some(email) {
         <p class="row">
           <span class="muted">"Signs in as {email}"</span>
-          <button
-            type="button"
-            class="small end"
-            on.click={await Server.matching.unmatch(entry.id, email)}
-          >
+          <button type="button" class="small end" on.click={await unmatch(email)}>
             "That isn't them"
           </button>
         </p>
