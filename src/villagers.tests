@@ -52,3 +52,12 @@ test "a name that would show as nothing is refused" with scenarios {
     expect signed_in("admin").send(Server.villagers.add(nameless)) fails e and e.field == "name"
   })
 }
+
+test "a name that's spelled backwards and turned round by a hidden mark is refused" with scenarios {
+  play(() => {
+    officer = signed_in("admin")
+    _ = officer.send(Server.villagers.add(Details { name: "Amina Juma" }))
+    twin = Details { name: "\u{202e}amuJ animA" }  // A page shows this as Amina Juma.
+    expect officer.send(Server.villagers.add(twin)) fails e and e.field == "name"
+  })
+}
