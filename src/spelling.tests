@@ -21,7 +21,7 @@ test is_invisible {
 }
 
 // Every character that Unicode gives this property.
-fn having(property: Str) -> List<Char> {
+pub fn having(property: Str) -> List<Char> {
   bounds = unicode.property_ranges(property) else panic("no such property")
   var found = List<Char>()
   for pair in bounds.chunks(2) {

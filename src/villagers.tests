@@ -2,6 +2,9 @@ import test_tabs { css }
 import server/scenarios { anonymous }
 import ./account { joined, signed_in }
 import ./main { play }
+import ./plots { add_plot, add_villager, area }
+import ./spelling { having }
+import ./people
 
 test "a new server's register is empty, and only an officer can read it" with scenarios {
   play(() => {
@@ -59,5 +62,33 @@ test "a name that's spelled backwards and turned round by a hidden mark is refus
     _ = officer.send(Server.villagers.add(Details { name: "Amina Juma" }))
     twin = Details { name: "\u{202e}amuJ animA" }  // A page shows this as Amina Juma.
     expect officer.send(Server.villagers.add(twin)) fails e and e.field == "name"
+  })
+}
+
+test "wherever a name is entered, it can't have a mark that changes its order" with scenarios {
+  play(() => {
+    (officer, marks) = (signed_in("admin"), having("Bidi_Control"))
+    ann = add_villager(officer, "Ann")
+    expect marks.size == 12
+    turned = ['\u{202b}', '\u{202d}', '\u{202e}', '\u{2067}'].map(mark => "{mark}Bo Cy")
+    for name in turned + marks.map(mark => "Bo{mark} Cy") {
+      replies = [
+        officer.post_call(Server.villagers.add(Details { name })),
+        officer.post_call(Server.plots.record(plots.Details {
+          name,
+          holder_id: ann,
+          area: area(0, 0, 1, 1),
+        })),
+        officer.post_call(Server.people.invite(name, "bo@example.com", :member)),
+        anonymous().post_call(Server.account.join(name, "bo@example.com", "a-password", none)),
+      ]
+
+      expect replies.all(reply => reply.status() == 400 and reply.text_at("field") == "name")
+    }
+
+    // Phones put these around a name that's copied, and they change nothing.
+    for name in ["\u{202a}Di\u{202c}", "\u{2068}Ed\u{2069}", "\u{200e}Flo", "أمينة جمعة"] {
+      expect add_villager(officer, name) succeeds
+    }
   })
 }
