@@ -7,7 +7,7 @@ import ../share/land { Area, Crop }
 import ./access
 import ./access { Viewer }
 import ./scheduling
-import ./spelling { is_invisible, is_same_name }
+import ./spelling { check_readable, is_same_name }
 import ./state { State }
 import ./survey { Plot }
 
@@ -106,10 +106,7 @@ pub fn save(edit db: State, officer: Staff, id: Str, details: Details) {
   claim if (old db).is_valid() { db.is_valid() }
 
   Details { name, crop, area, .. } = details
-  if is_invisible(name) {
-    fail calls.invalid("Enter a name that can be read.", field: "name")
-  }
-
+  check_readable(name)
   holder_id = details.holder_id else fail calls.invalid("Choose who holds it.", field: "holder_id")
   _ = access.villager(db, officer, holder_id)
   for other in db.plots.all().values() {

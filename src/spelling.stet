@@ -1,11 +1,37 @@
 // Names are compared by how they read on a page, since they're often pasted from a message or a
 // document along with characters that can't be seen.
+import calls
 import unicode
 
 pub fn is_same_name(a: Str, b: Str) -> Bool { key(a) == key(b) }
 
-// Whether a page would show nothing for this name.
-pub fn is_invisible(name: Str) -> Bool { key(name).is_empty() }
+// Refuses a name that a page wouldn't show as it's spelled.
+pub fn check_readable(name: Str) {
+  if is_invisible(name) {
+    fail calls.invalid("Enter a name that can be read.", field: "name")
+  }
+
+  if may_be_reordered(name) {
+    fail calls.invalid(
+      "That name has a hidden mark that can change the order of its letters. Type it afresh.",
+      field: "name",
+    )
+  }
+}
+
+fn is_invisible(name: Str) -> Bool { key(name).is_empty() }
+
+// Phones put left-to-right marks around text that's copied, and there they do no harm.
+fn may_be_reordered(name: Str) -> Bool {
+  inner = unicode.trim_where(name, letter => {
+    letter is ' ' | '\u{200e}' | '\u{202a}' | '\u{202c}' | '\u{2066}' | '\u{2068}' | '\u{2069}'
+  })
+
+  inner.chars.any(letter => {
+    letter is '\u{61c}' | '\u{200e}' | '\u{200f}' | '\u{202a}'..='\u{202e}'
+      | '\u{2066}'..='\u{2069}'
+  })
+}
 
 fn key(name: Str) -> Text {
   var shown = ""

@@ -6,7 +6,7 @@ import server/backend { Staff, Tx }
 import server/private_rows { Private }
 import ./access
 import ./news
-import ./spelling { is_invisible, is_same_name }
+import ./spelling { check_readable, is_same_name }
 import ./state { Contact, database, Directions, Phone, State, UserName, Villager }
 
 pub data Details { name: UserName, home: Directions = "", phone: Phone = "" }
@@ -72,10 +72,7 @@ fn email_of(db: State, id: Str) -> Text? { database.members().get(try db.account
 // A roster shows only names, so two that are the same would send the officer to the wrong door.
 pub fn save(edit db: State, id: Str, details: Details) {
   Details { name, home, phone } = details
-  if is_invisible(name) {
-    fail calls.invalid("Enter a name that can be read.", field: "name")
-  }
-
+  check_readable(name)
   namesake = db.villagers.all()
     .to_list()
     .first_where(((other_id, other)) => { other_id != id and is_same_name(other.name, name) })
