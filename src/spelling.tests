@@ -7,6 +7,9 @@ test is_same_name {
   "Zoé", "Zoe\u{200d}\u{301}"          => true
   "Safia", "Sa\u{fb01}a"               => true
   "Ng'ang'a", "Ng\u{2019}ang\u{2019}a" => true
+  "Ng'ang'a", "Ng\u{b4}ang\u{b4}a"     => true
+  "Ng'ang'a", "Ng`ang`a"               => true
+  "Mary-Ann", "Mary\u{2014}Ann"        => true
   "Mary-Ann", "Mary\u{2011}Ann"        => true
   "Amina Juma", "Aminajuma"            => false
   "Amina Juma", "Amina Juma 2"         => false
