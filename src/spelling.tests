@@ -45,3 +45,13 @@ test "no kind of space, and no invisible character, makes a new name" {
     expect is_same_name("Amina Juma", "{mark}Am{mark}ina {mark} Juma{mark}")
   }
 }
+
+// Unicode lists its dashes, but not what people type for an apostrophe.
+test "no style of dash or apostrophe makes a new name" {
+  dashes = having("Dash")
+  expect dashes.size >= 30
+  for dash in dashes { expect is_same_name("Mary-Ann", "Mary{dash}Ann") }
+  for mark in "`\u{b4}\u{2b9}\u{2bb}\u{2bc}\u{2bd}\u{2018}\u{2019}\u{201b}\u{2032}\u{a78b}\u{a78c}\u{ff07}\u{ff40}".chars {
+    expect is_same_name("Ng'ang'a", "Ng{mark}ang{mark}a")
+  }
+}
