@@ -35,7 +35,9 @@ fn may_be_reordered(name: Str) -> Bool {
 
 fn key(name: Str) -> Text {
   var shown = ""
-  for letter in unicode.nfkd(name).chars {
+
+  // An acute accent that's typed for an apostrophe would come apart into a space and a mark.
+  for letter in unicode.nfkd(name.replace("\u{b4}", "'")).chars {
     if as_read(letter) is some(plain) { shown.push_char(plain) }
   }
 
@@ -46,7 +48,10 @@ fn key(name: Str) -> Text {
 fn as_read(letter: Char) -> Char? {
   match letter {
     '\u{2018}' | '\u{2019}' | '\u{2bc}' => '\''  // Phones curl the apostrophes in Ng'ang'a.
-    '\u{2010}'..='\u{2013}' | '\u{2212}' => '-'
+    '`' | '\u{2b9}' | '\u{2bb}' | '\u{2bd}' | '\u{201b}' | '\u{2032}' | '\u{a78b}' | '\u{a78c}' =>
+      '\''
+    '\u{2053}' | '\u{2212}' => '-'
+    _ if unicode.category(letter) is :dash_punctuation => '-'
     '\u{2800}' => ' '  // a blank Braille cell
     _ if letter.is_space() => ' '
     '\u{0}'..='\u{1f}' | '\u{7f}'..='\u{9f}' => none
