@@ -11,3 +11,10 @@ test "the tags of two short sides don't cover each other, whichever comes first"
     spots(neighbors.map(it => (plot.shared_edge(it) else never, Text("Chausiku"))), 1.0) else never
   expect first.y - second.y >= 18.0
 }
+
+test short_name {
+  "Mwanaisha Juma"     => "Mwanaisha"
+  "Abdulrahman Said"   => "Abdulrah…"
+  "Александра Петрова" => "Александ…"
+  "ወልደገብርኤልማርያም ጁማ"    => "ወልደገብርኤል…"
+}
