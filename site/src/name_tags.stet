@@ -6,7 +6,7 @@ import ./wording
 
 pub fn short_name(name: Str) -> Text {
   first = wording.first_name(name)
-  if first.char_count() <= 9 { first } else { "{first.first_bytes(8)}…" }
+  if first.char_count() <= 9 { first } else { "{first.first_chars(8)}…" }
 }
 
 // An estimate, since a drawing can't measure its text.
