@@ -147,6 +147,19 @@ test "a mistyped year is refused" with scenarios {
   })
 }
 
+test "a walk next year doesn't look as if it were tomorrow" with scenarios, test_tabs {
+  play(() => {
+    officer = sample_officer()
+    plan = Plan { ..plan_for(2, 8), day: time.Date.of(2028, 3, 2) else never }
+    _ = officer.send(Server.scheduling.schedule("far_field", plan))
+    tab = officer.open_tab("/")
+    expect tab.has_text(css(".walk-card:last-child .muted"), "Mar 2, 2028")
+    tab.visit("/doors")
+    expect tab.has_text(css(".door:last-child small"), "Mar 2, 2028")
+    expect tab.has_text(css(".unwitnessed li:last-child small"), "Mar 2, 2028")
+  })
+}
+
 test "the second page of past walks starts where the first one ends" with scenarios {
   play(() => {
     officer = sample_officer()
