@@ -11,7 +11,7 @@ import ./walk { MeetingPlace, Walk }
 
 pub type Minutes = Int where 15 <= it <= 480, "A walk takes from 15 to 480 minutes."
 
-// The lists leave out the year, so a walk with a mistyped one would look as if it were soon.
+// A walk that's further off than this probably has a mistyped year.
 const two_years = 24h * 731
 
 pub data Plan {

@@ -5,8 +5,9 @@ import ../../src/roster { Role }
 import ../../src/village_time { When }
 import ../../src/walks { Sheet }
 
+// It has the year, since a walk can be two years away.
 pub fn day(date: time.Date) -> Text {
-  "{locale.date(date, :weekday)}, {locale.date(date, :month_and_day)}"
+  "{locale.date(date, :short_weekday)}, {locale.date(date, :medium)}"
 }
 
 pub fn start(when: When) -> Text { "{day(when.day)} at {locale.time(when.from)}" }
