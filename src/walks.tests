@@ -1,8 +1,11 @@
 import test_tabs { BrowserTab, css }
 import server/scenarios { becomes_true, wait }
+import ./account { signed_in }
 import ./main { play }
 import ./places { book, resident, sheet_of }
+import ./plots { add_plot, add_villager, area }
 import ./sample { sample_officer }
+import ./scheduling { schedule_on }
 
 with scenarios, test_tabs
 
@@ -214,5 +217,31 @@ test "a missing neighbor's edge and name are drawn on their side of the plot" {
       (tab.bounding_box(css(".tag", text: "Grace")), tab.bounding_box(css(".tag", text: "Daudi")))
     expect grace.x > east.x and plot.y < grace.y < bottom
     expect daudi.y > south.y and daudi.x < south.x + south.width
+  })
+}
+
+test "on a plot with many short sides, no tag hides the one neighbor who is missing" {
+  play(() => {
+    officer = signed_in("admin")
+    commons = add_plot(officer, "Commons", add_villager(officer, "Mzee"), area(4, 3, 12, 9))
+    names = ["Chausiku", "Mwanaisha", "Baraka", "Tumaini", "Zawadi", "Muhammad", "Rehema", "Kesi"]
+    ids = names.map(name => add_villager(officer, name))
+    for i, id in ids {
+      _ = add_plot(officer, "Strip {i}", id, area(4 + i, 1, 5 + i, 3))
+    }
+
+    walk_id = schedule_on(officer, commons, 20)
+    for i, id in ids {
+      if names[i] != "Tumaini" { book(officer, walk_id, id, :neighbor) }
+    }
+
+    tab = officer.open_tab("/walks/{walk_id}")
+    missing = tab.bounding_box(css(".tag", text: "Tumaini"))
+    for other in tab.bounding_boxes(css(".tag.covered")) {
+      expect other.x + other.width <= missing.x
+        or missing.x + missing.width <= other.x
+        or other.y + other.height <= missing.y
+        or missing.y + missing.height <= other.y
+    }
   })
 }
