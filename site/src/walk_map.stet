@@ -109,7 +109,7 @@ view Tag(label: Str, is_covered: Bool, at: Spot, scale: F64) {
 }
 
 // The plot fills less than half of its frame, which leaves room for the tags around it.
-fn frame_around(area: Area) -> Frame {
+pub fn frame_around(area: Area) -> Frame {
   squares = max(3, max(area.right - area.left, area.bottom - area.top))
   width = 2.35 * F64(squares) * sketch.unit
   (middle, height) = (sketch.center(area), width * 0.78)
