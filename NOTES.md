@@ -41,6 +41,7 @@ The brief is silent on these, so each has an answer for now.
 - A villager who has an account gets a message in the app when an officer signs them up or takes them off, when their place is released, and when a walk that they're on is moved, canceled or given a new meeting place. No mail is sent.
 - Times are the village's, whatever zone a phone is set to.
 - The map is a sketch of 20 by 14 squares, and a plot is a block of them. It records who is next to whom, and not measurements.
+- A side has no name tag on a walk's map if there's no room near it. Those who are missing get the room first, and the sentence beside the map names them all.
 - No two villagers have the same name, and nor do two plots. Case, spacing, invisible characters, ligatures and the style of an apostrophe or a hyphen don't make a name different. Accents do, and so does a letter from another alphabet that only looks the same. A name is refused, for an account too, if it would show as nothing or has a hidden mark that can change the order of its letters.
 - A plot can't be removed while it has a walk to come. A villager can't be removed while a plot or a walk names them.
 - The sample village can only be loaded while the register is empty.

@@ -59,6 +59,7 @@ test "an edge turns green on the officer's screen when its neighbor signs up" {
     expect tab.texts(css(".walk-card:nth-child(4) .tag:not(.covered)"))
       == ["Baraka", "Faraji", "Grace"]
     expect tab.texts(css(".walk-card:nth-child(5) .tag:not(.covered)")) == ["No witness"]
+    expect tab.count(css(".tag")) == tab.count(css(".edge")) + 6 * 2  // with holders and witnesses
 
     book(officer, "old_well", "daudi", :neighbor)
     expect becomes_true(10s, () => edges(tab, 1, ".edge:not(.covered)") == ["East: Grace Achieng"])

@@ -1,8 +1,17 @@
 // The size and the place of the name tags on a walk's map.
-import ../../share/land { Edge }
+import ../../share/land { Area, Direction, Edge }
 import ./sketch
-import ./sketch { Spot }
+import ./sketch { Frame, Spot }
 import ./wording
+
+pub data Label { text: Text, is_covered: Bool }
+pub data Tag { label: Label, at: Spot }
+
+// Tags are sized for a map of this width, and scaled for any other.
+const usual_width = 320.0
+const tag_height = 18.0
+
+pub fn scale_in(frame: Frame) -> F64 { frame.width / usual_width }
 
 pub fn short_name(name: Str) -> Text {
   first = wording.first_name(name)
@@ -23,30 +32,68 @@ pub fn tag_width(label: Str) -> F64 {
   width
 }
 
-// Where each side's tag goes, given the sides and their labels in the order that they're walked. A
-// tag is just outside its side, or a row further out if it would cover the one before.
-pub fn spots(sides: [(Edge, Text)], scale: F64) -> List<Spot> {
-  var placed = List<Spot>()
-  var last_width = 0.0
-  for (edge, label) in sides {
-    width = tag_width(label) * scale
-    var spot = beside(edge, width, scale)
-    if placed.last() is some(last)
-        and (spot.x - last.x).abs() < (width + last_width) / 2.0
-        and (spot.y - last.y).abs() < 18.0 * scale {
-      spot.y = last.y + 20.0 * scale * (if edge.direction is :north | :west { -1.0 } else { 1.0 })
-    }
-
-    placed.push(spot)
-    last_width = width
+// The sides' tags in their order, and then the holder's and the witness's. Those who are missing
+// get first pick of the room, and a side with none left near it has no tag.
+pub fn arranged(plot: Area, holder: Label, witness: Label, sides: [(Edge, Label)]) -> List<Tag> {
+  frame = sketch.frame_around(plot)
+  scale = scale_in(frame)
+  corner = Spot {
+    x: frame.left + (7.0 + tag_width(witness.text) / 2.0) * scale,
+    y: frame.top + frame.height - 13.0 * scale,
   }
 
-  placed
+  fixed: List<Tag> = [
+    Tag { label: holder, at: sketch.center(plot) },
+    Tag { label: witness, at: corner },
+  ]
+  var taken = copy fixed, placed = List<Tag?>.filled(sides.size, none)
+  for is_covered in [false, true] {
+    for i, (edge, label) in sides {
+      if label.is_covered != is_covered { continue }
+      tag = choices(edge, label, frame)
+          .first_where(choice => { taken.all(other => not choice.covers(other, scale)) })
+        else continue
+      taken.push(tag)
+      placed[i] = tag
+    }
+  }
+
+  placed.filter_map(tag => copy tag) + fixed
 }
 
-fn beside(edge: Edge, width: F64, scale: F64) -> Spot {
+fn Tag.covers(self, other: Tag, scale: F64) -> Bool {
+  reach = (tag_width(@label.text) + tag_width(other.label.text)) / 2.0
+  (@at.x - other.at.x).abs() < reach * scale
+    and (@at.y - other.at.y).abs() < (tag_height + 1.0) * scale
+}
+
+// Where on the map a side's tag may go, starting from just outside that side.
+fn choices(edge: Edge, label: Label, frame: Frame) -> List<Tag> {
+  scale = scale_in(frame)
+  (half_width, half_height) = (tag_width(label.text) * scale / 2.0, tag_height * scale / 2.0)
+  best = beside(edge, half_width, scale)
+  x = best.x.clamp(frame.left + half_width, frame.left + frame.width - half_width)
+  var found = List<Tag>()
+  for shift in shifts(edge.direction) {
+    y = best.y + F64(shift) * scale
+    if frame.top + half_height <= y <= frame.top + frame.height - half_height {
+      found.push(Tag { label, at: Spot { x, y } })
+    }
+  }
+
+  found
+}
+
+// How far down a tag may move. To the north and the south, that's mostly away from the plot.
+table shifts(direction: Direction) -> List<Int> {
+  :north         => [0, -5, -10, -15, -20, -25, -30, -35, -40, 4, 8]
+  :south         => [0, 5, 10, 15, 20, 25, 30, 35, 40, -4, -8]
+  :east or :west => [0, 5, -5, 10, -10, 15, -15, 20, -20, 25, -25]
+}
+
+fn beside(edge: Edge, half_width: F64, scale: F64) -> Spot {
   at = sketch.midpoint(edge)
-  (across, down) = (width / 2.0 + 8.0 * scale, 18.0 * scale)
+  (across, down) = (half_width + 8.0 * scale, tag_height * scale)
   match edge.direction {
     :north => Spot { ..at, y: at.y - down }
     :east => Spot { ..at, x: at.x + across }

@@ -1,6 +1,6 @@
 import random
-import ../../share/land { Area }
-import ./walk_map { frame_around }
+
+const no_witness = Label { text: "No witness", is_covered: false }
 
 test "the tags of two short sides don't cover each other, whichever comes first" {
   plot = Area { left: 4, top: 4, right: 7, bottom: 7 }
@@ -9,9 +9,10 @@ test "the tags of two short sides don't cover each other, whichever comes first"
     Area { left: 4, top: 3, right: split, bottom: 4 },
     Area { left: split, top: 3, right: 7, bottom: 4 },
   ]
-  [first, second] =
-    spots(neighbors.map(it => (plot.shared_edge(it) else never, Text("Chausiku"))), 1.0) else never
-  expect first.y - second.y >= 18.0
+  label = Label { text: "Chausiku", is_covered: false }
+  sides = neighbors.map(it => (plot.shared_edge(it) else never, copy label))
+  [first, second, _, _] = arranged(plot, label, no_witness, sides) else never
+  expect first.at.y - second.at.y >= 18.0
 }
 
 test short_name {
@@ -55,17 +56,35 @@ fn strips(edit rng: random.Rng, from: Int, to: Int) -> List<(Int, Int)> {
 
 const labels: [Str] = ["Bo", "Kesi", "Baraka", "Chausiku", "Mwanaisha", "Muhammad…"]
 
-test "whatever the land, no tag covers another" (seed: u32) {
+fn drawn_label(edit rng: random.Rng, is_covered: Bool) -> Label {
+  Label { text: labels[rng.below(labels.size)], is_covered }
+}
+
+test "whatever the land, no tag covers another or leaves the map" (seed: u32) {
   var rng = random.new(seed)
   (plot, edges) = drawn_land(edit rng)
-  sides = edges.map(edge => (edge, Text(labels[rng.below(labels.size)])))
-  scale = frame_around(plot).width / 320.0
-  placed = spots(sides, scale)
-  for i, at in placed {
-    for j in 0..i {
-      reach = (tag_width(sides[i].1) + tag_width(sides[j].1)) / 2.0
-      expect (at.x - placed[j].x).abs() >= reach * scale
-        or (at.y - placed[j].y).abs() >= 18.0 * scale
+  sides = edges.map(edge => (edge, drawn_label(edit rng, seed % 2 == 0 and edge.length() > 1)))
+  frame = sketch.frame_around(plot)
+  scale = scale_in(frame)
+  tags = arranged(plot, drawn_label(edit rng, true), no_witness, sides)
+  for i, tag in tags {
+    (at, width) = (tag.at, tag_width(tag.label.text) * scale)
+    expect frame.left - 0.01 <= at.x - width / 2.0
+      and at.x + width / 2.0 <= frame.left + frame.width + 0.01
+    expect frame.top <= at.y - 9.0 * scale and at.y + 9.0 * scale <= frame.top + frame.height
+    for other in tags[..i] {
+      expect (at.x - other.at.x).abs() >= (width + tag_width(other.label.text) * scale) / 2.0 - 0.01
+        or (at.y - other.at.y).abs() >= 18.0 * scale
     }
   }
+}
+
+test "whatever the land, the last neighbor who is missing has a tag" (seed: u32) {
+  var rng = random.new(seed)
+  (plot, edges) = drawn_land(edit rng)
+  missing = edges[rng.below(edges.size)]
+  sides = edges.map(edge => (edge, drawn_label(edit rng, edge != missing)))
+  witness = Label { text: "Witness: Muhammad…", is_covered: true }
+  tags = arranged(plot, drawn_label(edit rng, true), witness, sides)
+  expect tags.count(tag => not tag.label.is_covered) == 1
 }

@@ -88,3 +88,11 @@ pub fn Frame.shows(self, area: Area) -> Bool {
     and F64(area.bottom + 1) * unit > @top
     and F64(area.top - 1) * unit < @top + @height
 }
+
+// The plot fills less than half of its frame, which leaves room for the tags around it.
+pub fn frame_around(area: Area) -> Frame {
+  squares = max(3, max(area.right - area.left, area.bottom - area.top))
+  width = 2.35 * F64(squares) * unit
+  (middle, height) = (center(area), width * 0.78)
+  Frame { left: middle.x - width / 2.0, top: middle.y - height / 2.0, width, height }
+}

@@ -1,24 +1,17 @@
 // A walk's own map. Each side is green once its neighbor has signed up. Until then it's red and
 // dashed, so that it can be told apart without its color.
-import ../../share/land { Area }
 import ../../src/plots { Patch }
 import ../../src/walks { Sheet, Side }
 import ./name_tags
-import ./name_tags { short_name, tag_width }
+import ./name_tags { Label, Tag, short_name, tag_width }
 import ./patchwork { Bush, Land, Sun }
 import ./sketch
-import ./sketch { Frame, Spot }
 import ./wording
-
-// Name tags are sized for a map of this width, and scaled for any other.
-const usual_width = 320.0
 
 // `village` is only the backdrop. The plots that matter are drawn over it, as the walk has them.
 pub view WalkMap(sheet: Sheet, village: List<Patch>) {
-  live frame = frame_around(sheet.plot.area)
-  live scale = @frame.width / usual_width
-  live spots =
-    name_tags.spots(sheet.sides.map(side => (side.edge, short_name(side.beyond.holder))), @scale)
+  live frame = sketch.frame_around(sheet.plot.area)
+  live scale = name_tags.scale_in(@frame)
 
   <svg
     class="map walk-map"
@@ -37,21 +30,7 @@ pub view WalkMap(sheet: Sheet, village: List<Patch>) {
     for side in sheet.sides key side.beyond.id { <SideLine side={side} scale={@scale}/> }
     for side in sheet.sides key side.beyond.id { <Stakes side={side} scale={@scale}/> }
     <Sun frame={@frame}/>
-    for i, side in sheet.sides key side.beyond.id {
-      <Tag
-        label={short_name(side.beyond.holder)}
-        is_covered={side.is_covered}
-        at={@spots[i]}
-        scale={@scale}
-      />
-    }
-    <Tag
-      label={short_name(sheet.plot.holder)}
-      is_covered={sheet.is_holder_coming}
-      at={sketch.center(sheet.plot.area)}
-      scale={@scale}
-    />
-    <WitnessTag sheet={sheet} frame={@frame} scale={@scale}/>
+    for i, tag in tags_of(sheet) key i { <NameTag tag={tag} scale={@scale}/> }
   </svg>
 }
 
@@ -78,40 +57,30 @@ view Stakes(side: Side, scale: F64) {
   }
 }
 
-view WitnessTag(sheet: Sheet, frame: Frame, scale: F64) {
-  live label = if sheet.witness is some(witness) {
-    "Witness: {short_name(witness.name)}"
-  } else {
-    "No witness"
-  }
-
-  live at = Spot {
-    x: frame.left + (7.0 + tag_width(@label) / 2.0) * scale,
-    y: frame.top + frame.height - 16.0 * scale,
-  }
-
-  <Tag label={@label} is_covered={sheet.witness is not none} at={@at} scale={scale}/>
+fn tags_of(sheet: Sheet) -> List<Tag> {
+  witness = sheet.witness.map(it => "Witness: {short_name(it.name)}")
+  name_tags.arranged(
+    sheet.plot.area,
+    Label { text: short_name(sheet.plot.holder), is_covered: sheet.is_holder_coming },
+    Label { text: witness else "No witness", is_covered: sheet.witness is not none },
+    sheet.sides.map(side => {
+      (side.edge, Label { text: short_name(side.beyond.holder), is_covered: side.is_covered })
+    }),
+  )
 }
 
-view Tag(label: Str, is_covered: Bool, at: Spot, scale: F64) {
-  live width = tag_width(label)
+view NameTag(tag: Tag, scale: F64) {
+  live width = tag_width(tag.label.text)
+  live is_covered = tag.label.is_covered
 
-  <g class="tag" class.covered={is_covered} transform="translate({at.x} {at.y}) scale({scale})">
+  <g class="tag" class.covered={@is_covered} transform="translate({tag.at.x} {tag.at.y}) scale({scale})">
     <rect x={-@width / 2.0} y="-9" width={@width} height="18" rx="9"/>
     <g transform="translate({10.0 - @width / 2.0} 0)">
       // A tick, or a door to knock on.
       <path
-        d={if is_covered { "M-3.2 0l2.4 2.6 4-5" } else { "M-3 4v-5a3 3 0 0 1 6 0v5zM1 1v.1" }}
+        d={if @is_covered { "M-3.2 0l2.4 2.6 4-5" } else { "M-3 4v-5a3 3 0 0 1 6 0v5zM1 1v.1" }}
       />
     </g>
-    <text x="5.5">{label}</text>
+    <text x="5.5">{tag.label.text}</text>
   </g>
-}
-
-// The plot fills less than half of its frame, which leaves room for the tags around it.
-pub fn frame_around(area: Area) -> Frame {
-  squares = max(3, max(area.right - area.left, area.bottom - area.top))
-  width = 2.35 * F64(squares) * sketch.unit
-  (middle, height) = (sketch.center(area), width * 0.78)
-  Frame { left: middle.x - width / 2.0, top: middle.y - height / 2.0, width, height }
 }
