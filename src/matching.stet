@@ -34,6 +34,13 @@ export query newcomers(_: Staff) -> List<Newcomer> {
 }
 
 export mutation recognize(officer: Staff, edit db: State, account_id: Text, villager_id: Text) {
+  // The account gets the name that the officer chose, and nobody loses theirs.
+  claim if succeeds {
+    old db.matches.row(account_id) is none
+      and db.matches.row(account_id)?.villager_id == villager_id
+      and db.matches.differs_only_at(old db.matches, account_id)
+  }
+
   check_unmatched(db, account_id)
   villager = access.villager(db, officer, villager_id)
   if db.account_of(villager_id) is not none {

@@ -55,7 +55,7 @@ export query details(officer: Staff, db: State, id: Text) -> Details {
 
 // Returns the new plot's id.
 export mutation record(officer: Staff, edit db: State, edit tx: Tx, details: Details) -> Text {
-  claim if succeeds { is_recorded(db, result, details) }
+  claim if succeeds { is_recorded(old db, db, result, details) }
   claim if succeeds { scheduling.keeps_what_fits(old db, db) }
 
   id = tx.new_id()
@@ -71,7 +71,7 @@ export mutation update(
   id: Text,
   change: Edit<Details>,
 ) -> Details {
-  claim if succeeds { is_recorded(db, id, result) }
+  claim if succeeds { is_recorded(old db, db, id, result) }
   claim if succeeds { scheduling.keeps_what_fits(old db, db) }
 
   details = change.over(details_of(access.plot(db, officer, id)))
@@ -81,7 +81,10 @@ export mutation update(
 }
 
 export mutation remove(officer: Staff, edit db: State, edit tx: Tx, seen: Seen<(Text, Details)>) {
-  claim if succeeds { db.plots.row(seen.value.0) is none }
+  claim if succeeds {
+    db.plots.row(seen.value.0) is none and db.plots.differs_only_at(old db.plots, seen.value.0)
+  }
+
   claim if succeeds { scheduling.keeps_what_fits(old db, db) }
 
   id = seen.value.0
@@ -90,8 +93,9 @@ export mutation remove(officer: Staff, edit db: State, edit tx: Tx, seen: Seen<(
   scheduling.resurvey(edit db, edit tx)
 }
 
-spec fn is_recorded(db: State, id: Str, details: Details) -> Bool {
-  db.plots.row(id) is some(plot)
+spec fn is_recorded(before: State, after: State, id: Str, details: Details) -> Bool {
+  after.plots.differs_only_at(before.plots, id)
+    and after.plots.row(id) is some(plot)
     and plot.name == details.name
     and plot.holder_id == details.holder_id
     and plot.area == details.area

@@ -99,6 +99,7 @@ pub fn appointment(walk_id: Str, walk: Walk) -> Appointment {
 
 fn sheet(db: State, viewer: Viewer, now: Moment, zone: ServerZone, id: Str, walk: Walk) -> Sheet {
   claim result.id == id and result.shows(walk) and result.is_for(viewer.villager_id, walk, now)
+  claim result.is_over == (walk.ends <= now)
 
   // The badge never disagrees with the map beside it.
   claim result.is_ready
@@ -166,6 +167,8 @@ spec fn Sheet.shows(self, walk: Walk) -> Bool {
     and (every id, role in places { (role == :witness) == (@witness?.id == id) })
     and (if @witness is some(witness) { places.has(witness.id) })
     and @is_ready == walk.roster.is_ready()
+    and @appointment == Appointment { walk_id: @id, starts: walk.starts, ends: walk.ends }
+    and @meeting_place == walk.meeting_place
 }
 
 // The viewer is offered every role that they could take, and no other.
@@ -180,6 +183,7 @@ spec fn Sheet.is_for(self, viewer_id: Text?, walk: Walk, now: Moment) -> Bool {
 spec fn Sheet.is_true(self, db: State, user: User, now: Moment) -> Bool {
   db.walks.row(@id) is some(walk)
     and @shows(walk)
+    and @is_over == (walk.ends <= now)
     and @is_for(db.matches.row(user.id)?.villager_id, walk, now)
 }
 

@@ -73,7 +73,11 @@ view NameTag(tag: Tag, scale: F64) {
   live width = tag_width(tag.label.text)
   live is_covered = tag.label.is_covered
 
-  <g class="tag" class.covered={@is_covered} transform="translate({tag.at.x} {tag.at.y}) scale({scale})">
+  <g
+    class="tag"
+    class.covered={@is_covered}
+    transform="translate({tag.at.x} {tag.at.y}) scale({scale})"
+  >
     <rect x={-@width / 2.0} y="-9" width={@width} height="18" rx="9"/>
     <g transform="translate({10.0 - @width / 2.0} 0)">
       // A tick, or a door to knock on.
