@@ -125,11 +125,11 @@ fn set_up_users(name: Str) -> Customer {
 // Each customer holds a plot, has a message about its walk, and has left and rejoined that.
 fn with_a_booking(officer: TestClient, name: Str) -> TestClient {
   (id, nth) = (add_villager(officer, name), officer.send(Server.plots.list()).size)
+  user = joined_as(officer, name, id)
   plot_id = add_plot(officer, "{name} farm", id, area(nth, 0, nth + 1, 1))
   called_off = schedule_on(officer, plot_id, 10)
   officer.send(Server.scheduling.cancel(Seen.of((called_off, plan_for(10, 8)))))
   walk_id = schedule_on(officer, plot_id, 20 + nth)
-  user = joined_as(officer, name, id)
   book(officer, walk_id, id, :holder)
   user.send(Server.places.withdraw(walk_id, :holder))
   user.send(signing_up(user, walk_id, :holder))

@@ -1,7 +1,7 @@
 import calls { Edit, ExportCall }
 import tasks
 import server/scenarios { TestClient, anonymous, kill, start, wait }
-import ./account { joined }
+import ./account { joined, signed_in }
 import ./main { play }
 import ./matching { joined_as }
 import ./plots
@@ -115,6 +115,30 @@ test "four people race for the last place, one gets it, and all keep their other
         expect (sheet_of(racer, wanted).mine?.role is not none) == (replies[i].status() == 200)
         expect sheet_of(racer, other).mine?.role == Role.onlooker
       }
+    })
+  })
+}
+
+// It's short, so that many more orders are tried than in the race above.
+test "of two people who go for the last place at once, exactly one gets it" {
+  play(() => {
+    officer = signed_in("admin")
+    plot_id =
+      plots.add_plot(officer, "Well", plots.add_villager(officer, "Ann"), plots.area(0, 0, 1, 1))
+    id = officer.send(Server.scheduling.schedule(plot_id, plan_for(20, 8, onlooker_limit: 1)))
+    (bo, cy) = (
+      joined_as(officer, "bo", plots.add_villager(officer, "Bo")),
+      plots.add_villager(officer, "Cy"),
+    )
+    (seen, role) = (Seen.of(sheet_of(bo, id).appointment), each(Role.witness, Role.onlooker))
+    both = [
+      bo.new_call(Server.places.sign_up(seen, role, none)),
+      officer.new_call(Server.places.sign_up_for(seen, role, cy)),
+    ]
+    simulate(only: [], () => {
+      replies = tasks.map_index(2, i => both[i].send())
+      expect replies.count(reply => reply.status() == 200) == 1
+      expect replies.count(reply => reply.contains("No other booking has changed.")) == 1
     })
   })
 }
