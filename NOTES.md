@@ -7,12 +7,19 @@ The brief is silent on these, so each has an answer for now.
 2. **Who stands for a stretch of boundary that has no recorded plot beyond it?** Nobody. The walk can be ready without one, and its page says that there is such a stretch. If a plot is recorded there later, the walk gains a side and reopens.
 3. **May the officer sign someone up?** Yes, since many villagers have no phone and will say yes at the door. The same rules decide which role they can have.
 4. **Can a plot have joint holders, or a holder send a proxy?** No. A plot has one holder, who has to come.
+5. **When a match is undone, should places that an officer gave be kept?** They go with the rest, since nothing records who took a place. So a villager who only moves to a new account has to sign up again.
+6. **Should disabling an account release its places?** It doesn't, so a walk can show as ready with someone who has left, until an officer takes them off or undoes the match.
+7. **Who tells a villager with no account that a walk is canceled, moved or meets elsewhere?** Nobody. The officer has to note who is on it before she changes it. The round of doors could list them.
+8. **Should a walk stay over if the server's clock is set back?** It reopens with the land as it was, until any plot is next saved. Meanwhile its witness may hold land next door. Making the end final would instead let a clock that ran ahead end real walks for good.
+9. **Should a letter from another alphabet that only looks the same make a name different?** It does, so a newcomer can give a name that looks like Amina's, and "Add as new" accepts it. Refusing mixed alphabets would refuse some real spellings too.
+10. **Should names that an earlier release saved have to meet today's rules?** Only when their row is next edited. Until a look-alike is renamed, neither of the pair can be given a new phone number or holder.
+11. **Can an officer also be a villager?** Only if her account was matched before she was appointed, since officers aren't listed as waiting. She can still sign her own name up, as she would anyone's.
 
 ## Rules that must always hold
 
 ### Who may see and do what
 - A **visitor** can only sign in or create an account.
-- A **newcomer** has an account, and sees nothing of the village until an officer has matched it to a name in the register. Nobody chooses their own name there, and a name has at most one account.
+- A **newcomer** has an account, and sees nothing of the village until an officer has matched it to a name in the register. Only an officer chooses that name, or adds the one that they gave, and a name has at most one account.
 - A **villager** sees the map, the walks and who is coming. They can take, change or give up their own place, and read their own messages.
 - An **officer** keeps the register, records plots, schedules walks, and signs people up or takes them off. Only officers see where someone lives, their phone number or their email address.
 - A **lead officer** is an officer who can also appoint officers.
@@ -36,12 +43,12 @@ The brief is silent on these, so each has an answer for now.
 - An onlooker can become the witness, or the other way round, in one step. If their place has changed since their screen showed it, it's kept, and they're told.
 - Places can be taken and given up until the walk ends, so a missing witness can be replaced on the spot.
 - A walk is scheduled for the next two years, lasts 15 minutes to 8 hours, and has 0 to 12 places for onlookers. Those can't be cut below the number who have signed up.
-- Changing a walk's day, time or length clears its roster, since people agreed to the old time.
+- Changing a walk's day, time or length clears its roster, since people agreed to the old time. The start has to be still to come, so a walk that's under way can't be lengthened.
 - When land is redrawn or changes hands, any place that no longer fits is released.
 - A villager who has an account gets a message in the app when an officer signs them up or takes them off, when their place is released, and when a walk that they're on is moved, canceled or given a new meeting place. No mail is sent.
 - Times are the village's, whatever zone a phone is set to.
 - The map is a sketch of 20 by 14 squares, and a plot is a block of them. It records who is next to whom, and not measurements.
 - A side has no name tag on a walk's map if there's no room near it. Those who are missing get the room first, and the sentence beside the map names them all.
-- No two villagers have the same name, and nor do two plots. Case, spacing, invisible characters, ligatures and the style of an apostrophe or a hyphen don't make a name different. Accents do, and so does a letter from another alphabet that only looks the same. A name is refused, for an account too, if it would show as nothing or has a hidden mark that can change the order of its letters.
+- No two villagers have the same name, and nor do two plots. Case, spacing, invisible characters, ligatures and the style of an apostrophe or a hyphen don't make a name different. Accents do. A name is refused, for an account too, if it would show as nothing or has a hidden mark that can change the order of its letters.
 - A plot can't be removed while it has a walk to come. A villager can't be removed while a plot or a walk names them.
 - The sample village can only be loaded while the register is empty.
