@@ -2,9 +2,12 @@ import test_tabs { open_tab }
 import server/scenarios { TestClient, anonymous, checkpoint }
 import ./account { mailed_code, signed_in }
 import ./main { play }
+import ./doors
 import ./people
+import ./places { resident, sheet_of, signing_up }
 import ./reset
 import ./roles { Role }
+import ./sample { sample_officer }
 
 // Returns someone whom the admin has invited, and their account's id.
 pub fn invited(name: Str, role: Role = :member) -> (TestClient, Text) {
@@ -14,7 +17,7 @@ pub fn invited(name: Str, role: Role = :member) -> (TestClient, Text) {
   (signed_in(name), id_of(admin, name))
 }
 
-fn id_of(staff: TestClient, name: Str) -> Text {
+pub fn id_of(staff: TestClient, name: Str) -> Text {
   everyone = staff.send(Server.people.list())
   copy (everyone.first_where(it => it.email == "{name}@example.com") else panic("not listed")).id
 }
@@ -56,5 +59,32 @@ test "an admin can disable another, even the first, but not themselves" with sce
     ann.send(Server.people.set_disabled(id_of(ann, "admin"), true))
     expect first.send(Server.people.list()) fails e and e.kind is :signed_out
     expect ann.send(Server.people.set_disabled(ann_id, true)) fails e and e.kind is :forbidden
+  })
+}
+
+test "disabling an account reopens its walks, and enabling it gives no place back" with scenarios {
+  play(() => {
+    officer = sample_officer()
+    (grace, daudi) = (resident(officer, "grace"), resident(officer, "daudi"))
+    grace.send(signing_up(grace, "old_well", :neighbor))
+    daudi.send(signing_up(daudi, "old_well", :neighbor))
+    expect ["old_well", "mango_grove"].all(id => sheet_of(officer, id).is_ready)
+    reed_bed = sheet_of(officer, "reed_bed")
+
+    officer.send(Server.people.set_disabled(id_of(officer, "daudi"), true))
+    expect ["old_well", "mango_grove"].all(id => not sheet_of(officer, id).is_ready)
+    his_walks: List<Text> = ["old_well", "mango_grove", "three_stones", "lower_terrace"]
+    door = officer.send(Server.doors.list()).first_where(it => it.villager_id == "daudi")
+    expect door?.errands.map(it => it.appointment.walk_id) == his_walks
+    expect sheet_of(officer, "reed_bed") == reed_bed
+
+    officer.send(Server.people.set_disabled(id_of(officer, "daudi"), false))
+    returned = signed_in("daudi")
+    expect sheet_of(returned, "reed_bed").mine?.role is some(:neighbor)
+    for id in his_walks {
+      expect sheet_of(returned, id).mine is some(mine)
+        and mine.role is none
+        and mine.offers == [:neighbor]
+    }
   })
 }
