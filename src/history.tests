@@ -1,6 +1,6 @@
-// Plays drawn histories of land, walks and places on the real server and on model.tests. After each
-// step they have to agree on whether it was accepted, and on the sheets, offers, doors and
-// messages.
+// Plays drawn histories of land, walks, places and accounts on the real server and on model.tests.
+// After each step they have to agree on whether it was accepted, and on the sheets, offers, doors
+// and messages.
 import calls { Edit, ExportCall, Seen }
 import random
 import server/scenarios { TestClient, kill, start, wait }
@@ -9,6 +9,7 @@ import ./account { signed_in }
 import ./main { play }
 import ./matching { joined_as, waiting_id }
 import ./model { Field, Model, Outing, Person, Square }
+import ./people { id_of }
 import ./places { sheet_of }
 import ./plots { add_villager, area, Details }
 import ./roster { Role }
@@ -56,7 +57,7 @@ fn Scene.take_a_step(edit self, edit rng: random.Rng) {
   // The newest walks are the likeliest to be open.
   nth = @model.outings.size - 1 - rng.below(min(3, @model.outings.size))
   (person, role, by_officer) = (any_person(edit rng), Role.all[rng.below(4)], rng.below(2) == 0)
-  match rng.below(25) {
+  match rng.below(28) {
     0 | 1 => @draw(edit rng, none)
     2 | 3 => @draw(edit rng, field_id)
     4..=6 => @sell(field_id, person)
@@ -71,7 +72,9 @@ fn Scene.take_a_step(edit self, edit rng: random.Rng) {
     19 | 20 => @leave(nth, person, @model.outings[nth].places.get(person) else role, by_officer)
     21 => @leave(nth, person, role, by_officer)
     22 => @rematch(person)
-    23 => {
+    23 | 24 => @disable(person)
+    25 => @enable(Person.all.first_where(it => @model.disabled.has(it)) else person)
+    26 => {
       wait(2h)
       @model.hour += 2
     }
@@ -198,7 +201,7 @@ fn Scene.sign_up(edit self, nth: Int, person: Person, role: Role, by_officer: Bo
   held = outing.places.get(person)
   fits = @model.is_open(outing) and outing.has_room_for(person, role)
   seen = Seen.of(sheet_of(@officer, outing.id).appointment)
-  if by_officer {
+  if by_officer or not @model.can_sign_in(person) {
     is_demotion = held == Role.witness and role is :onlooker
     call = Server.places.sign_up_for(seen, role, @ids[Int(person)])
     if attempt(@officer, call, fits and not is_demotion) is none { return }
@@ -225,7 +228,8 @@ fn Scene.leave(edit self, nth: Int, person: Person, role: Role, by_officer: Bool
   outing = copy @model.outings[nth]
   held = outing.places.get(person)
   fits = @model.is_open(outing) and (held is none or held == role)
-  outcome = if by_officer {
+  is_taken_off = by_officer or not @model.can_sign_in(person)
+  outcome = if is_taken_off {
     attempt(@officer, Server.places.take_off(outing.id, @ids[Int(person)], role), fits)
   } else {
     attempt(@phones[Int(person)], Server.places.withdraw(outing.id, role), fits)
@@ -233,15 +237,26 @@ fn Scene.leave(edit self, nth: Int, person: Person, role: Role, by_officer: Bool
 
   if outcome is none or held is none { return }
   _ = @model.outings[nth].places.swap_remove(person)
-  if by_officer { @model.told.push((person, :taken_off)) }
+  if is_taken_off { @model.told.push((person, :taken_off)) }
 }
 
 // The officer undoes their match, and then makes it again so that their phone can go on.
 fn Scene.rematch(edit self, person: Person) {
-  id = @ids[Int(person)]
+  id = copy @ids[Int(person)]
+  @enable(person)
   @officer.send(Server.matching.unmatch(id, "{person.name}@example.com"))
   @officer.send(Server.matching.recognize(waiting_id(@officer, person.name), id))
   @model.start_afresh(person)
+}
+
+fn Scene.disable(edit self, person: Person) {
+  @officer.send(Server.people.set_disabled(id_of(@officer, person.name), true))
+  @model.disable(person)
+}
+
+fn Scene.enable(edit self, person: Person) {
+  @officer.send(Server.people.set_disabled(id_of(@officer, person.name), false))
+  if @model.disabled.swap_remove(person) { @phones[Int(person)] = signed_in(person.name) }
 }
 
 // ## What's compared
@@ -260,7 +275,7 @@ fn Scene.compare(self) {
     waiting = open.filter(outing => outing.missing().has(person))
     expect errands.map(errand => (copy errand.appointment.walk_id, some(errand.role)))
       == waiting.map(outing => (copy outing.id, outing.needed_as(person)))
-    @compare_phone(person, open)
+    if @model.can_sign_in(person) { @compare_phone(person, open) }
   }
 }
 

@@ -25,6 +25,7 @@ pub data Model {
   land: Map<Text, Field> = Map(),
   outings: List<Outing> = [],
   told: List<(Person, Event)> = [],
+  disabled: Set<Person> = Set(),
 }
 
 const directions: [(Str, Int, Int)] = [
@@ -101,6 +102,18 @@ pub fn Model.tell_everyone_on(edit self, nth: Int, event: Event) {
 
 pub fn Model.start_afresh(edit self, person: Person) {
   @told.retain(it => it.0 != person)
+  @take_off_open_walks(person)
+}
+
+pub fn Model.can_sign_in(self, person: Person) -> Bool { not @disabled.has(person) }
+
+pub fn Model.disable(edit self, person: Person) {
+  if @disabled.has(person) { return }
+  @disabled.add(person)
+  @take_off_open_walks(person)
+}
+
+fn Model.take_off_open_walks(edit self, person: Person) {
   for edit outing in @outings {
     if @hour < outing.ends { _ = outing.places.swap_remove(person) }
   }

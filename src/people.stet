@@ -10,6 +10,7 @@ import server/password_reset
 import ./account
 import ./account { UserName }
 import ./account_mail
+import ./places { place_of }
 import ./roles
 import ./roles { Role }
 import ./spelling
@@ -85,11 +86,27 @@ export mutation set_role(staff: Staff, edit _db: State, edit tx: Tx, id: Text, r
 // For someone who has left. They're signed out and can't sign in, and their rows stay.
 export mutation set_disabled(
   staff: Staff,
-  edit _db: State,
+  edit db: State,
   edit tx: Tx,
   id: Text,
   is_disabled: Bool,
 ) {
+  spec leaves = is_disabled and (old tx).members.get(id)?.disabled != true
+  spec theirs = (old db).matches.row(id)?.villager_id
+
+  // No walk to come counts on someone who has just left. Every other place stays as it was.
+  claim every walk_id: Text, villager_id: Text {
+    is_to_come = (old db).walks.row(walk_id) is some(walk) and (old tx).now < walk.ends
+    is_lost = leaves and theirs == villager_id and is_to_come
+    if succeeds {
+      place_of(db, walk_id, villager_id)
+        == if is_lost { none } else { place_of(old db, walk_id, villager_id) }
+    }
+  }
+
+  claim db.matches.contents() == (old db).matches.contents()
+  claim if not leaves { identical(db, old db) }
+
   if is_disabled {
     members.disable(edit tx, id, members.as_staff(staff), database)
   } else {
