@@ -8,7 +8,6 @@ The brief is silent on these, so each has an answer for now.
 3. **May the officer sign someone up?** Yes, since many villagers have no phone and will say yes at the door. The same rules decide which role they can have.
 4. **Can a plot have joint holders, or a holder send a proxy?** No. A plot has one holder, who has to come.
 5. **When a match is undone, should places that an officer gave be kept?** They go with the rest, since nothing records who took a place. So a villager who only moves to a new account has to sign up again.
-6. **Should disabling an account release its places?** It doesn't, so a walk can show as ready with someone who has left, until an officer takes them off or undoes the match.
 7. **Who tells a villager with no account that a walk is canceled, moved or meets elsewhere?** Nobody. The officer has to note who is on it before she changes it. The round of doors could list them.
 8. **Should a walk stay over if the server's clock is set back?** It reopens with the land as it was, until any plot is next saved. Meanwhile its witness may hold land next door. Making the end final would instead let a clock that ran ahead end real walks for good.
 9. **Should a letter from another alphabet that only looks the same make a name different?** It does, so a newcomer can give a name that looks like Amina's, and "Add as new" accepts it. Refusing mixed alphabets would refuse some real spellings too.
@@ -32,6 +31,7 @@ The brief is silent on these, so each has an answer for now.
 - If two people go for the last place, one gets it and the other is told. Being refused never costs anyone a place that they had, on that walk or another.
 - Only an officer can remove someone else.
 - No walk counts on the word of an account that was matched to the wrong name. Undoing a match takes that villager off every walk that isn't over, and clears their messages.
+- No walk to come counts on a place that was taken before that person's account was disabled. Disabling a matched account takes its villager off every walk that isn't over, whoever gave the place.
 - Until a walk is over, it goes by the land as it's recorded now. Once it's over, it never changes.
 - No two walks overlap, so nobody is expected in two places at once.
 
@@ -45,6 +45,7 @@ The brief is silent on these, so each has an answer for now.
 - A walk is scheduled for the next two years, lasts 15 minutes to 8 hours, and has 0 to 12 places for onlookers. Those can't be cut below the number who have signed up.
 - Changing a walk's day, time or length clears its roster, since people agreed to the old time. The start has to be still to come, so a walk that's under way can't be lengthened.
 - When land is redrawn or changes hands, any place that no longer fits is released.
+- The page asks before it disables a matched account. The match stays, and an officer can still sign that villager up. Enabling the account gives no place back, and disabling one that's already disabled changes nothing.
 - A villager who has an account gets a message in the app when an officer signs them up or takes them off, when their place is released, and when a walk that they're on is moved, canceled or given a new meeting place. No mail is sent.
 - Times are the village's, whatever zone a phone is set to.
 - The map is a sketch of 20 by 14 squares, and a plot is a block of them. It records who is next to whom, and not measurements.

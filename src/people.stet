@@ -28,10 +28,12 @@ pub fn add_first_admin() {
   )
 }
 
+// `villager_name` is the name in the register that the account is matched to, if any.
 pub data Person {
   key id: Text,
   name: Text,
   email: Text,
+  villager_name: Text?,
   role: Role,
   is_invited: Bool,
   is_disabled: Bool,
@@ -39,10 +41,12 @@ pub data Person {
 }
 
 export query list(staff: Staff) -> List<Person> {
+  db = database.state()
   database.members().list().items.map(member => Person {
     id: member.id,
-    name: account.name_of(database.state(), member.id),
+    name: account.name_of(db, member.id),
     email: member.name,
+    villager_name: db.matches.get(member.id).map(it => db.villager_name(it.villager_id)),
     role: roles.with_rank(member.role),
     is_invited: member.invited,
     is_disabled: member.disabled,
@@ -83,7 +87,8 @@ export mutation set_role(staff: Staff, edit _db: State, edit tx: Tx, id: Text, r
   members.set_role(edit tx, id, role.rank(), members.as_staff(staff), database)
 }
 
-// For someone who has left. They're signed out and can't sign in, and their rows stay.
+// For someone who has left. They're signed out and can't sign in, and their places are released. An
+// officer may then sign them up again, so a second Disable releases nothing.
 export mutation set_disabled(
   staff: Staff,
   edit db: State,
@@ -108,7 +113,11 @@ export mutation set_disabled(
   claim if not leaves { identical(db, old db) }
 
   if is_disabled {
+    was_disabled = tx.members.get(id)?.disabled == true
     members.disable(edit tx, id, members.as_staff(staff), database)
+    if not was_disabled and db.matches.get(id) is some(matched) {
+      places.release_all(edit db, tx.now, matched.villager_id)
+    }
   } else {
     members.enable(edit tx, id, members.as_staff(staff), database)
   }

@@ -1,13 +1,17 @@
-import test_tabs { open_tab }
+import tasks
+import test_tabs { css }
 import server/scenarios { TestClient, anonymous, checkpoint }
 import ./account { mailed_code, signed_in }
 import ./main { play }
 import ./doors
+import ./matching { joined_as }
 import ./people
-import ./places { resident, sheet_of, signing_up }
+import ./places { book, resident, sheet_of, signing_up }
+import ./plots { add_plot, add_villager, area }
 import ./reset
 import ./roles { Role }
 import ./sample { sample_officer }
+import ./scheduling { schedule_on }
 
 // Returns someone whom the admin has invited, and their account's id.
 pub fn invited(name: Str, role: Role = :member) -> (TestClient, Text) {
@@ -86,5 +90,55 @@ test "disabling an account reopens its walks, and enabling it gives no place bac
         and mine.role is none
         and mine.offers == [:neighbor]
     }
+  })
+}
+
+test "the officer is asked before a Disable takes someone off their walks"
+    with scenarios, test_tabs {
+  play(() => {
+    officer = sample_officer()
+    (_, tab) = (resident(officer, "daudi"), officer.open_tab("/people"))
+    tab.click("Disable daudi@example.com")
+    expect tab.has_text(css("dialog"), "Daudi Kimaro will be taken off every walk that isn't over.")
+    tab.click("Cancel")
+    expect sheet_of(officer, "mango_grove").is_ready
+
+    tab.click("Disable daudi@example.com")
+    tab.click("Disable the account")
+    expect not sheet_of(officer, "mango_grove").is_ready
+    tab.click("Enable daudi@example.com")
+    expect signed_in("daudi").send(Server.account.my_name()) == "Daudi Kimaro"
+  })
+}
+
+test "a second Disable keeps a place that the officer has given since the first" with scenarios {
+  play(() => {
+    officer = sample_officer()
+    _ = resident(officer, "daudi")
+    disabling = Server.people.set_disabled(id_of(officer, "daudi"), true)
+    officer.send(disabling)
+    book(officer, "mango_grove", "daudi", :neighbor)
+    expect sheet_of(officer, "mango_grove").is_ready
+    officer.send(disabling)
+    expect sheet_of(officer, "mango_grove").is_ready
+  })
+}
+
+test "someone who signs up just as their account is disabled is left with no place" with scenarios {
+  play(() => {
+    officer = signed_in("admin")
+    ann_id = add_villager(officer, "Ann")
+    walk_id = schedule_on(officer, add_plot(officer, "Well", ann_id, area(0, 0, 1, 1)), 20)
+    ann = joined_as(officer, "ann", ann_id)
+    both = [
+      ann.new_call(signing_up(ann, walk_id, :holder)),
+      officer.new_call(Server.people.set_disabled(id_of(officer, "ann"), true)),
+    ]
+    simulate(only: [], () => {
+      replies = tasks.map_index(2, i => both[i].send())
+      expect replies[0].status() is 200 | 401 and replies[1].status() == 200
+    })
+
+    expect not sheet_of(officer, walk_id).is_holder_coming
   })
 }

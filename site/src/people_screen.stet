@@ -1,4 +1,5 @@
 // The staff's list of accounts. For anyone else the query is refused, and they get the error page.
+import widgets/dialog
 import ../../src/account
 import ../../src/people { Person }
 import ../../src/roles { Role }
@@ -45,6 +46,20 @@ view PeopleScreen() at "/people" in Shell {
 }
 
 view PersonRow(person: Person, is_admin: Bool) {
+  fn set_disabled(is_disabled: Bool) {
+    if is_disabled and person.villager_name is some(name) {
+      is_sure = await dialog.confirm(
+        "Disable {person.email}?",
+        detail: "{name} will be taken off every walk that isn't over. Enabling the account won't give those places back.",
+        accept: "Disable the account",
+        is_destructive: true,
+      )
+      if not is_sure { return }
+    }
+
+    await Server.people.set_disabled(person.id, is_disabled)
+  }
+
   <li tabindex="-1">
     <div>
       "{person.name} ({person.email})"
@@ -65,7 +80,7 @@ view PersonRow(person: Person, is_admin: Bool) {
       verb = if person.is_disabled { "Enable" } else { "Disable" }
       <button
         aria-label="{verb} {person.email}"
-        on.click={await Server.people.set_disabled(person.id, not person.is_disabled)}
+        on.click={await set_disabled(not person.is_disabled)}
       >
         {verb}
       </button>
