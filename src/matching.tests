@@ -101,3 +101,12 @@ test "officers and disabled accounts aren't listed as waiting" with scenarios {
     expect officer.send(Server.matching.newcomers()).map(it => it.name) == ["bo"]
   })
 }
+
+test "an old screen can't match a disabled account to someone who has places" with scenarios {
+  play(() => {
+    (officer, (_, account_id)) = (sample_officer(), invited("daudi"))
+    officer.send(Server.people.set_disabled(account_id, true))
+    expect officer.send(Server.matching.recognize(account_id, "daudi")) fails e
+      and e.message == "That account has been disabled."
+  })
+}
