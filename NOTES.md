@@ -13,6 +13,7 @@ The brief is silent on these, so each has an answer for now.
 9. **Should a letter from another alphabet that only looks the same make a name different?** It does, so a newcomer can give a name that looks like Amina's, and "Add as new" accepts it. Refusing mixed alphabets would refuse some real spellings too.
 10. **Should names that an earlier release saved have to meet today's rules?** Only when their row is next edited. Until a look-alike is renamed, neither of the pair can be given a new phone number or holder.
 11. **Can an officer also be a villager?** Only if her account was matched before she was appointed, since officers aren't listed as waiting. She can still sign her own name up, as she would anyone's.
+12. **Should an account that an earlier release disabled lose its places too?** It does, once, when this release first starts. Nothing recorded when a place was taken, so any that an officer gave after that Disable goes with the rest, and the person has to be asked again.
 
 ## Rules that must always hold
 
@@ -46,6 +47,7 @@ The brief is silent on these, so each has an answer for now.
 - Changing a walk's day, time or length clears its roster, since people agreed to the old time. The start has to be still to come, so a walk that's under way can't be lengthened.
 - When land is redrawn or changes hands, any place that no longer fits is released.
 - The page asks before it disables a matched account. The match stays, and an officer can still sign that villager up. Enabling the account gives no place back, and disabling one that's already disabled changes nothing.
+- A disabled account can't be matched to someone who is already in the register.
 - A villager who has an account gets a message in the app when an officer signs them up or takes them off, when their place is released, and when a walk that they're on is moved, canceled or given a new meeting place. No mail is sent.
 - Times are the village's, whatever zone a phone is set to.
 - The map is a sketch of 20 by 14 squares, and a plot is a block of them. It records who is next to whom, and not measurements.

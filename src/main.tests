@@ -6,7 +6,9 @@ import ./account { joined }  // so that stet eval has it
 pub fn play(scene: fn()) { scenarios.run(main, settings: scene_settings(), scene) }
 
 // The same on an earlier release, until the scene calls `start(["BUILD=new"])`.
-pub fn play_upgrade(scene: fn()) { scenarios.run(either_build, settings: scene_settings(), scene) }
+pub fn play_upgrade(scene: fn()) {
+  scenarios.run(either_build, settings: scene_settings(), scene)
+}
 
 fn either_build() -> u8 {
   if Env.get("BUILD") == "new" { return main() }

@@ -33,7 +33,13 @@ export query newcomers(_: Staff) -> List<Newcomer> {
   })
 }
 
-export mutation recognize(officer: Staff, edit db: State, account_id: Text, villager_id: Text) {
+export mutation recognize(
+  officer: Staff,
+  edit db: State,
+  edit tx: Tx,
+  account_id: Text,
+  villager_id: Text,
+) {
   // The account gets the name that the officer chose, and nobody loses theirs.
   claim if succeeds {
     old db.matches.row(account_id) is none
@@ -41,10 +47,17 @@ export mutation recognize(officer: Staff, edit db: State, account_id: Text, vill
       and db.matches.differs_only_at(old db.matches, account_id)
   }
 
+  claim if (old tx).members.get(account_id)?.disabled == true { fails }
+
   check_unmatched(db, account_id)
   villager = access.villager(db, officer, villager_id)
   if db.account_of(villager_id) is not none {
     fail calls.invalid("{villager.name} already has an account.")
+  }
+
+  // The villager would keep places that disabling their account has to release.
+  if tx.members.get(account_id)?.disabled == true {
+    fail calls.invalid("That account has been disabled.")
   }
 
   db.matches.insert(account_id, Match { villager_id })

@@ -63,6 +63,9 @@ pub type State {
 
   pub plots: store.Table<Text, Plot> = store.Table(),
   pub walks: store.Table<Text, Walk, store.InMemory, WalkIndexes> = store.Table(),
+
+  // Whether `people.release_earlier_leavers` has run.
+  pub are_leavers_released: Bool = false,
 }
 
 pub State is store.Tables
