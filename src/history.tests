@@ -8,7 +8,7 @@ import ../share/land { Area }
 import ./account { signed_in }
 import ./main { play }
 import ./matching { joined_as, waiting_id }
-import ./model { Field, Model, Outing, Person, Square }
+import ./model { Field, Model, Outing, Person, phone_owners, Square }
 import ./people { id_of }
 import ./places { sheet_of }
 import ./plots { add_villager, area, Details }
@@ -41,7 +41,9 @@ test "the server agrees with a plain model through a drawn history" (seed: u32) 
 fn new_scene() -> Scene {
   officer = signed_in("admin")
   ids = Person.all.map(person => add_villager(officer, person.name))
-  phones = Person.all.map(person => joined_as(officer, person.name, ids[Int(person)]))
+  phones = phone_owners.map(person => joined_as(officer, person.name, ids[Int(person)]))
+  officer.send(Server.people.invite("flo", "flo@example.com", :member))
+  officer.send(Server.matching.recognize(waiting_id(officer, "flo"), ids[Int(Person.flo)]))
   Scene { officer, ids, phones }
 }
 
@@ -71,6 +73,7 @@ fn Scene.take_a_step(edit self, edit rng: random.Rng) {
     15..=18 => @gather(nth, by_officer)
     19 | 20 => @leave(nth, person, @model.outings[nth].places.get(person) else role, by_officer)
     21 => @leave(nth, person, role, by_officer)
+    22..=25 if person is :gus => {}
     22 => @rematch(person)
     23 | 24 => @disable(person)
     25 => @enable(Person.all.first_where(it => @model.disabled.has(it)) else person)
@@ -256,7 +259,9 @@ fn Scene.disable(edit self, person: Person) {
 
 fn Scene.enable(edit self, person: Person) {
   @officer.send(Server.people.set_disabled(id_of(@officer, person.name), false))
-  if @model.disabled.swap_remove(person) { @phones[Int(person)] = signed_in(person.name) }
+  if @model.disabled.swap_remove(person) and phone_owners.has(person) {
+    @phones[Int(person)] = signed_in(person.name)
+  }
 }
 
 // ## What's compared

@@ -3,8 +3,11 @@
 import ./roster { Role }
 import ./state { Event }
 
-pub type Person = ann | bo | cy | di | ed
+pub type Person = ann | bo | cy | di | ed | flo | gus
 pub type Square = (Int, Int)
+
+// Flo never accepts her invitation, and Gus has no account.
+pub const phone_owners: List<Person> = [:ann, :bo, :cy, :di, :ed]
 
 pub data Field { name: Text, holder: Person, squares: List<Square> }
 
@@ -105,7 +108,7 @@ pub fn Model.start_afresh(edit self, person: Person) {
   @take_off_open_walks(person)
 }
 
-pub fn Model.can_sign_in(self, person: Person) -> Bool { not @disabled.has(person) }
+pub fn Model.can_sign_in(self, person: Person) -> Bool { phone_owners.has(person) and not @disabled.has(person) }
 
 pub fn Model.disable(edit self, person: Person) {
   if @disabled.has(person) { return }

@@ -11,7 +11,7 @@ import ./roles { Role }
 import ./roster
 import ./spelling { is_same_name }
 import ./survey { Plot, Survey }
-import ./walk { Walk, WalkIndexes }
+import ./walk { Meeting, Walk, WalkIndexes }
 
 // A form shows the message that follows each `where`.
 pub type UserName = Text
@@ -51,6 +51,21 @@ pub data Message {
   meeting_place: Text,
 }
 
+// An officer has to tell someone that a walk isn't as they expect. What's true now is read from the
+// walk itself, and `plot_name` is for one that's canceled.
+pub data Notice {
+  expected: Meeting,
+  plot_name: Text,
+  revision: Text,  // This is new each time that the walk is moved, canceled or meets elsewhere.
+  is_released: Bool = false,  // A change to the land cost them their place.
+}
+
+pub data NoticeIndexes { ends: store.Index<Moment> }
+
+pub NoticeIndexes is store.Indexes<(Text, Text), Notice> {
+  fn add_keys(edit self, _key: (Text, Text), notice: Notice) { @ends.add(notice.expected.ends) }
+}
+
 pub type State {
   // These two are by account id. `names` has the name that each account gave when it joined.
   pub names: store.Table<Text, UserName> = store.Table(),
@@ -64,6 +79,9 @@ pub type State {
   pub plots: store.Table<Text, Plot> = store.Table(),
   pub walks: store.Table<Text, Walk, store.InMemory, WalkIndexes> = store.Table(),
 
+  // By walk id and villager id.
+  pub notices: store.Table<(Text, Text), Notice, store.InMemory, NoticeIndexes> = store.Table(),
+
   // Whether `people.release_earlier_leavers` has run.
   pub are_leavers_released: Bool = false,
 }
@@ -76,6 +94,18 @@ pub fn State.villager_name(self, id: Str) -> Text {
 
 pub fn State.account_of(self, villager_id: Str) -> Text? {
   @matches.find(it => it.villager, villager_id).map(found => found.0)
+}
+
+pub fn State.can_sign_in(self, accounts: members.Members, villager_id: Str) -> Bool {
+  @account_of(villager_id) is some(id)
+    and accounts.get(id) is some(account)
+    and not account.disabled
+    and not account.invited
+}
+
+// Whether they're on the officers' list of people to tell about this walk.
+pub fn State.is_to_be_told(self, now: Moment, walk_id: Str, villager_id: Str) -> Bool {
+  @notices.get((walk_id, villager_id)) is some(notice) and now < notice.expected.ends
 }
 
 pub fn State.plots_held_by(self, villager_id: Str) -> List<Plot> {

@@ -21,7 +21,11 @@ fn sample_state() -> State {
   sample.plots.insert("well", well)
   sample.walks.insert("soon", walk_at(1h))
   sample.walks.insert("past", walk_at(-1h))
-  for id in ["bo", "cy"] { sample.messages.insert((id, "1"), message_for(id)) }
+  for id in ["bo", "cy"] {
+    sample.messages.insert((id, "1"), message_for(id))
+    sample.notices.insert(("soon", id), notice_of(walk_at(3h)))
+  }
+
   sample
 }
 
@@ -206,4 +210,45 @@ test "no two villagers have the same name, and nor do two plots" {
   expect broken_by("officer", db => db.villagers.put(each("bo", "new"), twin)) == rule
   second_well = Plot { ..well, id: "hill", name: "WELL", area: area(5, 5, 6, 6) }
   expect broken_by("officer", db => db.plots.put("hill", second_well)) == rule
+}
+
+fn notice_of(walk: Walk) -> Notice {
+  Notice { expected: walk.meeting(), plot_name: "Well", revision: "1" }
+}
+
+test "nobody on a walk is left unaware of a change to it" {
+  rule = "nobody on a walk is left unaware of a change to it"
+  changed = each(walk_at(5h), Walk { ..walk_at(1h), meeting_place: "Mill" })
+  expect broken_by("officer", db => db.walks.put("soon", changed)) == rule
+  expect broken_by("officer", db => db.walks.remove("soon")) == rule
+  expect broken_by("officer", db => {
+    db.walks.put("soon", changed)
+    db.notices.put(("soon", "amina"), notice_of(walk_at(1h)))
+  }) is none
+
+  // She has no account to read the message with, and the notice has run out.
+  expect broken_by("officer", db => {
+    db.walks.put("soon", changed)
+    db.messages.put(("amina", "1"), message_for("amina"))
+    db.notices.put(("soon", "amina"), notice_of(walk_at(-1h)))
+  }) == rule
+
+  sold = Plot { ..well, holder_id: "bo" }
+  expect broken_by("officer", db => {
+    db.plots.put("well", sold)
+    db.walks.put("soon", Walk { ..walk_at(1h), roster: Roster(Survey.of(sold, []), 1) })
+  }) == rule
+}
+
+test "only an officer can change who is to be told" {
+  rule = "only an officer can change who is to be told"
+  expect broken_by(each("bo", "officer"), db => db.notices.remove(("soon", "bo"))) is none
+  expect broken_by("bo", db => db.notices.remove(("soon", "cy"))) == rule
+  expect broken_by("bo", db => db.notices.put(("soon", "bo"), notice_of(walk_at(5h)))) == rule
+}
+
+test "everyone to be told is in the register" {
+  rule = "everyone to be told is in the register"
+  expect broken_by("officer", db => db.villagers.remove("cy")) == rule
+  expect broken_by("officer", db => db.notices.put(("soon", "x"), notice_of(walk_at(1h)))) == rule
 }

@@ -8,8 +8,18 @@ pub State is saved_state.Stored {
   staff_role = Role.staff.rank()  // The lowest rank for an export that takes `Staff`.
 
   fn rules(before: State, after: State, edit tx: saved_state.Tx) {
-    State { names, matches, villagers, contacts, messages, plots, walks, are_leavers_released } =
-      after
+    State {
+      names,
+      matches,
+      villagers,
+      contacts,
+      messages,
+      plots,
+      walks,
+      notices,
+      are_leavers_released,
+    } = after
+
     is_officer = tx.role >= Role.staff.rank()
     me = before.matches.get(tx.user_id)?.villager_id
 
@@ -70,9 +80,28 @@ pub State is saved_state.Stored {
       tx.keeps_rule("a villager can only dismiss their own messages", is_officer or only_dismissals)
     proved require kept_messages
 
+    // Signing up clears one's own notice.
+    only_own_notice =
+      notices.all_changes(before.notices, (key, _, notice) => notice is none and me == key.1)
+    kept_notices =
+      tx.keeps_rule("only an officer can change who is to be told", is_officer or only_own_notice)
+    proved require kept_notices
+
     past_is_fixed = walks.all_old_rows(before.walks, walk => tx.now < walk.ends)
     kept_past = tx.keeps_rule("a walk that's over never changes", past_is_fixed)
     proved require kept_past
+
+    all_will_hear = walks.all_changes(before.walks, (walk_id, old_walk, new_walk) => {
+      was = old_walk else return true
+      was.roster.places.all((id, _) => {
+        not is_news_to(id, was, new_walk)
+          or after.is_to_be_told(tx.now, walk_id, id)
+          or (after.can_sign_in(tx.members, id)
+            and messages.count_under(id) > before.messages.count_under(id))
+      })
+    })
+
+    tx.guard_rule("nobody on a walk is left unaware of a change to it", all_will_hear)
 
     // This isn't an invariant, since an earlier release may have saved two names that read alike.
     people_differ = villagers.all_new_values(
@@ -109,7 +138,7 @@ pub State is saved_state.Stored {
 
   // These are also tested on all the rows when a new release starts.
   fn invariants(before: State, after: State, edit checks: saved_state.Checks) {
-    State { villagers, plots, walks, .. } = after
+    State { villagers, plots, walks, notices, .. } = after
 
     ids_agree = plots.all_changes(before.plots, (id, _, plot) => plot is none or plot?.id == id)
     checks.guard_rule("a plot is saved under its own id", ids_agree)
@@ -141,6 +170,16 @@ pub State is saved_state.Stored {
 
     checks.guard_rule("everyone on a walk is in the register", are_known and walkers_stay)
 
+    can_be_found = notices.all_changes(
+      before.notices,
+      (key, _, notice) => notice is none or villagers.has(key.1),
+    )
+    untold_stay = villagers.all_changes(before.villagers, (id, _, villager) => {
+      villager is not none or notices.all().keys().all(key => key.1 != id)
+    })
+
+    checks.guard_rule("everyone to be told is in the register", can_be_found and untold_stay)
+
     are_in_turn = walks.all_changes(before.walks, (id, _, new_walk) => {
       walk = new_walk else return true
       after.walk_during(walk.starts, walk.ends, except_id: id) is none
@@ -148,6 +187,15 @@ pub State is saved_state.Stored {
 
     checks.guard_rule("no two walks overlap", are_in_turn)
   }
+}
+
+// Whether a change to a walk is one that this villager, who was on it, has to hear of.
+fn is_news_to(villager_id: Str, was: Walk, changed: Walk?) -> Bool {
+  walk = changed else return true
+  walk.starts != was.starts
+    or walk.ends != was.ends
+    or walk.meeting_place != was.meeting_place
+    or (walk.roster.survey != was.roster.survey and not walk.roster.places.has(villager_id))
 }
 
 fn State.is_current(self, survey: Survey) -> Bool {

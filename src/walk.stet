@@ -14,6 +14,13 @@ pub WalkIndexes is store.Indexes<Text, Walk> {
   fn add_keys(edit self, _id: Text, walk: Walk) { @ends.add(walk.ends) }
 }
 
+// When and where people expect a walk to be.
+pub data Meeting { starts: Moment, ends: Moment, place: Text }
+
+pub fn Walk.meeting(self) -> Meeting {
+  Meeting { starts: @starts, ends: @ends, place: @meeting_place }
+}
+
 pub fn Walk.is_over(self, now: Moment) -> Bool { @ends <= now }
 
 pub fn Walk.plot_name(self) -> Text { @roster.survey.plot.name }
