@@ -8,7 +8,6 @@ The brief is silent on these, so each has an answer for now.
 3. **May the officer sign someone up?** Yes, since many villagers have no phone and will say yes at the door. The same rules decide which role they can have.
 4. **Can a plot have joint holders, or a holder send a proxy?** No. A plot has one holder, who has to come.
 5. **When a match is undone, should places that an officer gave be kept?** They go with the rest, since nothing records who took a place. So a villager who only moves to a new account has to sign up again.
-7. **Who tells a villager with no account that a walk is canceled, moved or meets elsewhere?** Nobody. The officer has to note who is on it before she changes it. The round of doors could list them.
 8. **Should a walk stay over if the server's clock is set back?** It reopens with the land as it was, until any plot is next saved. Meanwhile its witness may hold land next door. Making the end final would instead let a clock that ran ahead end real walks for good.
 9. **Should a letter from another alphabet that only looks the same make a name different?** It does, so a newcomer can give a name that looks like Amina's, and "Add as new" accepts it. Refusing mixed alphabets would refuse some real spellings too.
 10. **Should names that an earlier release saved have to meet today's rules?** Only when their row is next edited. Until a look-alike is renamed, neither of the pair can be given a new phone number or holder.
@@ -21,7 +20,7 @@ The brief is silent on these, so each has an answer for now.
 - A **visitor** can only sign in or create an account.
 - A **newcomer** has an account, and sees nothing of the village until an officer has matched it to a name in the register. Only an officer chooses that name, or adds the one that they gave, and a name has at most one account.
 - A **villager** sees the map, the walks and who is coming. They can take, change or give up their own place, and read their own messages.
-- An **officer** keeps the register, records plots, schedules walks, and signs people up or takes them off. Only officers see where someone lives, their phone number or their email address.
+- An **officer** keeps the register, records plots, schedules walks, and signs people up or takes them off. Only officers see where someone lives, their phone number or their email address, and only they can see the people to tell or press Told.
 - A **lead officer** is an officer who can also appoint officers.
 
 ### Walks
@@ -33,6 +32,7 @@ The brief is silent on these, so each has an answer for now.
 - Only an officer can remove someone else.
 - No walk counts on the word of an account that was matched to the wrong name. Undoing a match takes that villager off every walk that isn't over, and clears their messages.
 - No walk to come counts on a place that was taken before that person's account was disabled. Disabling a matched account takes its villager off every walk that isn't over, whoever gave the place.
+- Whoever is on a walk when it's canceled, moved or given a new meeting place either gets a message that they can read, or is on the officers' list to tell. So is anyone whose place a change to the land releases.
 - Until a walk is over, it goes by the land as it's recorded now. Once it's over, it never changes.
 - No two walks overlap, so nobody is expected in two places at once.
 
@@ -49,6 +49,9 @@ The brief is silent on these, so each has an answer for now.
 - The page asks before it disables a matched account. The match stays, and an officer can still sign that villager up. Enabling the account gives no place back, and disabling one that's already disabled changes nothing.
 - A disabled account can't be matched to someone who is already in the register.
 - A villager who has an account gets a message in the app when an officer signs them up or takes them off, when their place is released, and when a walk that they're on is moved, canceled or given a new meeting place. No mail is sent.
+- The Doors page lists **People to tell**. Someone gets an entry when a walk that they're on is canceled, moved or given a new meeting place, or the land releases their place, unless they can sign in. A disabled account or an unaccepted invitation can't. Nothing else makes an entry.
+- A person has one entry for each walk. It keeps the time and meeting place that they expect, and says what's true now, even if they're no longer on the walk or it has been changed back. Those expected soonest come first, and then by name.
+- An entry goes when an officer presses Told, when that person is newly signed up for that walk or leaves the register, or when the time that they expect has ended.
 - Times are the village's, whatever zone a phone is set to.
 - The map is a sketch of 20 by 14 squares, and a plot is a block of them. It records who is next to whom, and not measurements.
 - A side has no name tag on a walk's map if there's no room near it. Those who are missing get the room first, and the sentence beside the map names them all.

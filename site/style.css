@@ -100,7 +100,12 @@ input[role=combobox] { width: 100% }
 
 .round-figures { grid-template-columns: repeat(3, 1fr); align-items: start }
 .door { --gap: .6rem; margin: 0; align-content: start; break-inside: avoid }
-.door .facts { --gap: .25rem }
+.contact { --gap: .25rem }
+.to-tell.is-urgent { border-color: var(--primary) }
+.to-tell li { flex-wrap: wrap; gap: .5rem 1.25rem; align-items: start; overflow-wrap: anywhere }
+.to-tell li > .stack { --gap: .25rem }
+.to-tell .who { flex: 1 1 14rem }
+.to-tell .what { flex: 2 1 20rem }
 .news { padding-block: .25rem; border-color: var(--primary) }
 .news li { flex-wrap: nowrap }
 .news p { flex: 1; max-width: none }

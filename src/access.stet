@@ -5,7 +5,7 @@ import server/backend { Staff, Tx, User }
 import server/private_rows
 import server/store
 import ./roles { Role }
-import ./state { Contact, Message, State, Villager }
+import ./state { Contact, Message, Notice, State, Villager }
 import ./survey { Plot }
 import ./walk { Walk }
 
@@ -97,6 +97,11 @@ pub fn register(db: State, _officer: Staff) -> Map<Text, Villager> { db.villager
 
 pub fn villager(db: State, _officer: Staff, id: Str) -> Villager {
   db.villagers.get(id) else fail calls.not_found("That person is no longer in the register.")
+}
+
+// Those whose expected time hasn't ended, by walk id and villager id.
+pub fn notices(db: State, _officer: Staff, now: Moment) -> List<((Text, Text), Notice)> {
+  db.notices.all_by(it => it.ends).after(now).to_list()
 }
 
 // Only the server can make a Staff, and it does so only for an officer's request.

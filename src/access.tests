@@ -113,6 +113,7 @@ fn set_up_users(name: Str) -> Customer {
       "/_calls/places/* except /_calls/places/sign_up /_calls/places/withdraw",
       "/_calls/sample/*",
       "/_calls/scheduling/*",
+      "/_calls/untold/*",
       "/_calls/villagers/*",
       "/_calls/plots/* except /_calls/plots/list",
       "/_calls/matching/* except /_calls/matching/me",

@@ -108,7 +108,9 @@ pub fn Model.start_afresh(edit self, person: Person) {
   @take_off_open_walks(person)
 }
 
-pub fn Model.can_sign_in(self, person: Person) -> Bool { phone_owners.has(person) and not @disabled.has(person) }
+pub fn Model.can_sign_in(self, person: Person) -> Bool {
+  phone_owners.has(person) and not @disabled.has(person)
+}
 
 pub fn Model.disable(edit self, person: Person) {
   if @disabled.has(person) { return }

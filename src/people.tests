@@ -12,6 +12,7 @@ import ./reset
 import ./roles { Role }
 import ./sample { sample_officer }
 import ./scheduling { schedule_on }
+import ./untold { cancel, to_tell }
 
 // Returns someone whom the admin has invited, and their account's id.
 pub fn invited(name: Str, role: Role = :member) -> (TestClient, Text) {
@@ -80,7 +81,7 @@ test "disabling an account reopens its walks, and enabling it gives no place bac
     his_walks: List<Text> = ["old_well", "mango_grove", "three_stones", "lower_terrace"]
     door = officer.send(Server.doors.list()).first_where(it => it.villager_id == "daudi")
     expect door?.errands.map(it => it.appointment.walk_id) == his_walks
-    expect sheet_of(officer, "reed_bed") == reed_bed
+    expect sheet_of(officer, "reed_bed") == reed_bed and to_tell(officer) == ""
 
     officer.send(Server.people.set_disabled(id_of(officer, "daudi"), false))
     returned = signed_in("daudi")
@@ -121,6 +122,9 @@ test "a second Disable keeps a place that the officer has given since the first"
     expect sheet_of(officer, "mango_grove").is_ready
     officer.send(disabling)
     expect sheet_of(officer, "mango_grove").is_ready
+
+    cancel(officer, "mango_grove")
+    expect to_tell(officer) == "amina baraka chausiku daudi eshe jabari kesi rehema tumaini"
   })
 }
 

@@ -189,6 +189,9 @@ fn seat(edit db: State, walk_id: Str, walk: Walk, villager_id: Str, role: Role) 
   }
 
   db.walks.put(walk_id, Walk { ..walk, roster })
+
+  // Someone who is new to a walk has just said yes to it as it is now.
+  if not walk.roster.places.has(villager_id) { db.notices.remove((walk_id, villager_id)) }
 }
 
 // `role` is the one that was on the screen.

@@ -13,6 +13,7 @@ import ./reset
 import ./sample
 import ./scheduling
 import ./state { database }
+import ./untold
 import ./villagers
 import ./walks
 
@@ -35,6 +36,7 @@ pub fn add(edit router: backend.Router) {
   reset.add_routes(edit router)
   sample.add_routes(edit router)
   scheduling.add_routes(edit router)
+  untold.add_routes(edit router)
   villagers.add_routes(edit router)
   walks.add_routes(edit router)
   backend.add_sign_out(edit router, database)

@@ -6,6 +6,7 @@ import ./access
 import ./news
 import ./roster { land_allows, OnlookerLimit, Roster }
 import ./state { Event, State }
+import ./untold
 import ./village_time
 import ./walk { MeetingPlace, Walk }
 
@@ -97,6 +98,7 @@ export mutation update(
   if is_moved or plan.meeting_place != was.meeting_place {
     event: Event = if is_moved { :moved } else { :new_meeting_place }
     news.tell(edit db, edit tx, walk.roster.places.keys(), event, changed)
+    untold.note_change(edit db, edit tx, id, walk)
   }
 
   db.walks.put(id, changed)
@@ -128,6 +130,7 @@ export mutation cancel(
   seen.check_unchanged((id, plan_of(zone, walk)))
   db.walks.remove(id)
   news.tell(edit db, edit tx, walk.roster.places.keys(), :canceled, walk)
+  untold.note_change(edit db, edit tx, id, walk)
 }
 
 fn plan_of(zone: ServerZone, walk: Walk) -> Plan {
@@ -175,6 +178,7 @@ pub fn resurvey(edit db: State, edit tx: Tx) {
     roster = walk.roster.resurveyed(survey)
     released = walk.roster.places.keys().filter(villager_id => not roster.places.has(villager_id))
     news.tell(edit db, edit tx, released, :released, walk)
+    untold.note_release(edit db, edit tx, id, walk, released)
     db.walks.put(id, Walk { ..walk, roster })
   }
 }

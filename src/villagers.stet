@@ -8,6 +8,7 @@ import ./access
 import ./news
 import ./spelling { check_readable, is_same_name }
 import ./state { Contact, database, Directions, Phone, State, UserName, Villager }
+import ./untold
 
 pub data Details { name: UserName, home: Directions = "", phone: Phone = "" }
 
@@ -58,6 +59,7 @@ export mutation remove(officer: Staff, edit db: State, seen: Seen<(Text, Details
   db.villagers.remove(id)
   db.contacts.remove(id)
   news.forget(edit db, id)
+  untold.forget(edit db, id)
   if db.account_of(id) is some(account_id) { db.matches.remove(account_id) }
 }
 

@@ -1,16 +1,19 @@
 // The officer's round, with one card for each door however many walks are waiting behind it.
 import avatar { Avatar }
 import calls
-import icons { Icon }
 import widgets/toasts
 import ../../src/doors { Door, Errand }
 import ../../src/places
+import ../../src/untold
 import ../../src/walks { Sheet }
+import ./contact_lines { ContactLines }
 import ./layout { Shell }
+import ./people_to_tell { PeopleToTell }
 import ./roster_list { FillPlace }
 import ./wording
 
 view DoorsScreen() at "/doors" in Shell {
+  live to_tell = await Server.untold.list()
   live round = await Server.doors.list()
   live diary = await Server.walks.upcoming()
   live unwitnessed = @diary.sheets.filter(sheet => sheet.witness is none)
@@ -22,6 +25,7 @@ view DoorsScreen() at "/doors" in Shell {
       <p>"Those who are needed soonest come first. Sign them up once they've said yes."</p>
     </hgroup>
   </header>
+  <PeopleToTell entries={@to_tell}/>
   <dl class="stats round-figures">
     <div>
       <dt>"Walks ready"</dt>
@@ -42,14 +46,7 @@ view DoorsScreen() at "/doors" in Shell {
 view DoorCard(door: Door) {
   <li class="card stack door">
     <div class="row"><Avatar name={door.name}/><h2>{door.name}</h2></div>
-    <p class="stack facts muted">
-      if not door.home.is_blank() { <span><Icon name={icons.house}/>{door.home}</span> }
-      if not door.phone.is_blank() {
-        <span>
-          <Icon name={icons.phone}/><a href="tel:{door.phone.replace(" ", "")}">{door.phone}</a>
-        </span>
-      }
-    </p>
+    <ContactLines home={door.home} phone={door.phone}/>
     <ul class="list">
       for errand in door.errands key errand.appointment.walk_id {
         <ErrandRow door={door} errand={errand}/>

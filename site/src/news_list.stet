@@ -27,7 +27,7 @@ fn sentence(item: Item) -> Text {
     :signed_up(role) => "The officer signed you up as {wording.role(role)} for {walk}."
     :taken_off => "The officer took you off {walk}."
     :released => "The land records changed, so you no longer have your place at {walk}."
-    :moved => "{item.plot_name} is now on {wording.day(item.when.day)}, {wording.hours(item.when)}. Sign up again if you can come."
+    :moved => "{item.plot_name} is now on {wording.day_and_hours(item.when)}. Sign up again if you can come."
     :new_meeting_place => "There's a new meeting place for {walk}: {item.meeting_place}."
     :canceled => "The walk of {walk} is canceled."
   }

@@ -58,7 +58,7 @@ view ChangeForm(walk_id: Text, saved: Plan, on.close) {
   fn cancel_walk() {
     is_sure = await dialog.confirm(
       "Cancel this walk?",
-      detail: "Those who have signed up get a message, if they have an account.",
+      detail: "Those who have signed up get a message. Any who can't sign in are listed under Doors, for you to tell.",
       accept: "Cancel it",
       decline: "Keep it",
       is_destructive: true,

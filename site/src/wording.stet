@@ -14,6 +14,8 @@ pub fn start(when: When) -> Text { "{day(when.day)} at {locale.time(when.from)}"
 
 pub fn hours(when: When) -> Text { "{locale.time(when.from)} – {locale.time(when.to)}" }
 
+pub fn day_and_hours(when: When) -> Text { "{day(when.day)}, {hours(when)}" }
+
 pub table role(taken: Role) -> Str {
   :holder   => "the holder"
   :neighbor => "a neighbor"

@@ -1,0 +1,106 @@
+// The people whom an officer has to tell of a change to a walk, since no message can reach them.
+import unicode
+import server/backend { Now, ServerZone, Staff, Tx }
+import ./access
+import ./state { Contact, Notice, State }
+import ./village_time { When }
+import ./walk { Meeting, Walk }
+
+// ## The officers' list
+
+pub data Arrangement { when: When, meeting_place: Text }
+
+// Which entry it is, and how far it has been brought up to date.
+pub data Edition { walk_id: Text, villager_id: Text, revision: Text, has_place: Bool }
+
+// `actual` is none if the walk is canceled.
+pub data Entry {
+  edition: Edition,
+  name: Text,
+  home: Text,
+  phone: Text,
+  plot_name: Text,
+  expected: Arrangement,
+  actual: Arrangement?,
+  is_released: Bool,
+  is_over: Bool,  // The walk was brought forward, and has already ended.
+}
+
+// Those who are expected soonest come first, and then it goes by name.
+export query list(officer: Staff, db: State, now: Now, zone: ServerZone) -> List<Entry> {
+  in_order = access.notices(db, officer, now).sorted_by(((key, notice)) => {
+    (notice.expected.starts, unicode.name_key(db.villager_name(key.1)))
+  })
+
+  in_order.map(((key, notice)) => entry(db, officer, now, zone, key, notice))
+}
+
+fn entry(
+  db: State,
+  officer: Staff,
+  now: Moment,
+  zone: ServerZone,
+  key: (Text, Text),
+  notice: Notice,
+) -> Entry {
+  (walk_id, villager_id) = key
+  Contact { home, phone } = access.contact(db, officer, villager_id)
+  walk = db.walks.get(walk_id)
+  has_place = walk?.roster.places.has(villager_id) == true
+  Entry {
+    edition: Edition { walk_id, villager_id, revision: notice.revision, has_place },
+    name: db.villager_name(villager_id),
+    home,
+    phone,
+    plot_name: walk?.plot_name() else notice.plot_name,
+    expected: arrangement(zone, notice.expected),
+    actual: walk.map(it => arrangement(zone, it.meeting())),
+    is_released: notice.is_released,
+    is_over: walk?.is_over(now) == true,
+  }
+}
+
+fn arrangement(zone: ServerZone, meeting: Meeting) -> Arrangement {
+  Arrangement {
+    when: village_time.when(zone, meeting.starts, meeting.ends),
+    meeting_place: meeting.place,
+  }
+}
+
+// ## Keeping it up to date
+
+// For a walk that's canceled, moved or given a new meeting place. `was` is the walk before that.
+pub fn note_change(edit db: State, edit tx: Tx, walk_id: Str, was: Walk) {
+  revision = tx.new_id()
+  for key, notice in db.notices.all().under(walk_id).to_map() {
+    db.notices.put(key, Notice { ..notice, plot_name: was.plot_name(), revision })
+  }
+
+  for villager_id, _ in was.roster.places { add(edit db, tx, walk_id, was, villager_id, revision) }
+}
+
+// For those who lose their places on a walk to a change in the land.
+pub fn note_release(edit db: State, edit tx: Tx, walk_id: Str, was: Walk, villager_ids: [Text]) {
+  for villager_id in villager_ids {
+    revision = tx.new_id()
+    add(edit db, tx, walk_id, was, villager_id, revision)
+    _ = db.notices.update((walk_id, villager_id), notice => { notice.is_released = true })
+  }
+}
+
+// Someone who hasn't been told of an earlier change still expects what they did before that.
+fn add(edit db: State, tx: Tx, walk_id: Str, was: Walk, villager_id: Str, revision: Str) {
+  if db.can_sign_in(tx.members, villager_id) or db.is_to_be_told(tx.now, walk_id, villager_id) {
+    return
+  }
+
+  notice = Notice { expected: was.meeting(), plot_name: was.plot_name(), revision }
+  db.notices.put((walk_id, villager_id), notice)
+}
+
+// For someone who leaves the register.
+pub fn forget(edit db: State, villager_id: Str) {
+  for key in db.notices.all().keys() {
+    if key.1 == villager_id { db.notices.remove(key) }
+  }
+}
