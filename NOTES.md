@@ -49,9 +49,9 @@ The brief is silent on these, so each has an answer for now.
 - The page asks before it disables a matched account. The match stays, and an officer can still sign that villager up. Enabling the account gives no place back, and disabling one that's already disabled changes nothing.
 - A disabled account can't be matched to someone who is already in the register.
 - A villager who has an account gets a message in the app when an officer signs them up or takes them off, when their place is released, and when a walk that they're on is moved, canceled or given a new meeting place. No mail is sent.
-- The Doors page lists **People to tell**. Someone gets an entry when a walk that they're on is canceled, moved or given a new meeting place, or the land releases their place, unless they can sign in. A disabled account or an unaccepted invitation can't. Nothing else makes an entry.
+- The Doors page lists **People to tell**, and the menu counts the entries beside Doors. Someone gets an entry when a walk that they're on is canceled, moved or given a new meeting place, or the land releases their place, unless they can sign in. A disabled account or an unaccepted invitation can't. Nothing else makes an entry.
 - A person has one entry for each walk. It keeps the time and meeting place that they expect, and says what's true now, even if they're no longer on the walk or it has been changed back. Those expected soonest come first, and then by name.
-- An entry goes when an officer presses Told, when that person is newly signed up for that walk or leaves the register, or when the time that they expect has ended.
+- An entry goes when an officer presses Told, when that person is newly signed up for that walk or leaves the register, or when the time that they expect has ended. Told changes no place, and is refused if its screen didn't show the latest change, or the entry has already gone.
 - Times are the village's, whatever zone a phone is set to.
 - The map is a sketch of 20 by 14 squares, and a plot is a block of them. It records who is next to whom, and not measurements.
 - A side has no name tag on a walk's map if there's no room near it. Those who are missing get the room first, and the sentence beside the map names them all.

@@ -104,6 +104,11 @@ pub fn notices(db: State, _officer: Staff, now: Moment) -> List<((Text, Text), N
   db.notices.all_by(it => it.ends).after(now).to_list()
 }
 
+pub fn notice(db: State, _officer: Staff, now: Moment, key: (Text, Text)) -> Notice {
+  if db.notices.get(key) is some(found) and now < found.expected.ends { return found }
+  fail calls.not_found("They're no longer on the list. Check that the walk hasn't changed again.")
+}
+
 // Only the server can make a Staff, and it does so only for an officer's request.
 pub fn contact(db: State, _officer: Staff, villager_id: Str) -> Contact {
   stored = db.contacts.get(villager_id) else panic("every villager is saved with a contact")

@@ -9,6 +9,7 @@ import ./people { invited }
 import ./places { book, signing_up }
 import ./plots { add_plot, add_villager, area }
 import ./scheduling { plan_for, schedule_on }
+import ./untold { cancel, telling }
 import ./villagers { Details }
 import ./walks
 import ./reset
@@ -65,6 +66,17 @@ test "only an officer can tell where a villager lives, or their phone number" wi
   })
 }
 
+test "only an officer can tell who is to be told" with scenarios {
+  set_time_limit(5m)
+  two_worlds.run(play, worlds => {
+    officer = signed_in("admin")
+    bo = with_a_booking(officer, "bo")
+    told = telling(officer, left_to_tell(officer, "Ann"))
+    _ = worlds.secretly(owner: officer, outsiders: [bo, anonymous()], () => officer.post_call(told))
+    try_the_rest(officer, bo)
+  })
+}
+
 test "not even an officer can tell whether a villager has dismissed a message" with scenarios {
   set_time_limit(5m)
   two_worlds.run(
@@ -101,6 +113,7 @@ fn set_up_users(name: Str) -> Customer {
     (invited("clerk-{name}", :staff), invited("left-{name}", :staff))
   user = with_a_booking(admin, name)
   take_the_other_roles(admin, user, name)
+  admin.send(telling(admin, left_to_tell(admin, "untold-{name}")))
   spare = Details { name: "spare-{name}" }
   admin.send(Server.villagers.remove(Seen.of((admin.send(Server.villagers.add(spare)), spare))))
   joined("new-{name}").send(Server.account.change_password("a-password", "another-password"))
@@ -135,6 +148,15 @@ fn with_a_booking(officer: TestClient, name: Str) -> TestClient {
   user.send(Server.places.withdraw(walk_id, :holder))
   user.send(signing_up(user, walk_id, :holder))
   user
+}
+
+// Adds a villager with no account, whose walk is then canceled, and returns their id.
+fn left_to_tell(officer: TestClient, name: Str) -> Text {
+  id = add_villager(officer, name)
+  walk_id = schedule_on(officer, officer.send(Server.plots.list())[0].id, 10)
+  book(officer, walk_id, id, :witness)
+  cancel(officer, walk_id)
+  id
 }
 
 // The customer is signed up for each role that isn't the holder's, and leaves and rejoins.

@@ -1,4 +1,5 @@
 // The people whom an officer has to tell of a change to a walk, since no message can reach them.
+import calls { Seen }
 import unicode
 import server/backend { Now, ServerZone, Staff, Tx }
 import ./access
@@ -35,6 +36,26 @@ export query list(officer: Staff, db: State, now: Now, zone: ServerZone) -> List
   in_order.map(((key, notice)) => entry(db, officer, now, zone, key, notice))
 }
 
+export query count(officer: Staff, db: State, now: Now) -> Int {
+  access.notices(db, officer, now).size
+}
+
+// An entry that has gone is refused too, since its walk may have changed again before it went.
+export mutation mark_told(officer: Staff, edit db: State, edit tx: Tx, seen: Seen<Edition>) {
+  key = (seen.value.walk_id, seen.value.villager_id)
+  seen.check_unchanged(
+    edition(db, key, access.notice(db, officer, tx.now, key)),
+    message: "That walk has changed again. Tell them what's true now.",
+  )
+  db.notices.remove(key)
+}
+
+fn edition(db: State, key: (Text, Text), notice: Notice) -> Edition {
+  (walk_id, villager_id) = key
+  has_place = db.walks.get(walk_id)?.roster.places.has(villager_id) == true
+  Edition { walk_id, villager_id, revision: notice.revision, has_place }
+}
+
 fn entry(
   db: State,
   officer: Staff,
@@ -46,9 +67,8 @@ fn entry(
   (walk_id, villager_id) = key
   Contact { home, phone } = access.contact(db, officer, villager_id)
   walk = db.walks.get(walk_id)
-  has_place = walk?.roster.places.has(villager_id) == true
   Entry {
-    edition: Edition { walk_id, villager_id, revision: notice.revision, has_place },
+    edition: edition(db, key, notice),
     name: db.villager_name(villager_id),
     home,
     phone,

@@ -1,10 +1,15 @@
-import calls { Edit, Seen }
+import calls { Edit, ExportCall }
+import tasks
 import test_tabs { BrowserTab, css }
-import server/scenarios { TestClient, kill, start, wait }
+import time
+import server/scenarios { TestClient, becomes_true, kill, start, wait }
+import ./account { signed_in }
 import ./main { play }
-import ./places { book, resident, sell }
+import ./people { invited }
+import ./places { book, resident, sell, sheet_of, signing_up }
+import ./plots { add_plot, add_villager, area }
 import ./sample { sample_officer }
-import ./scheduling { Plan }
+import ./scheduling { Plan, schedule_on }
 import ./villagers
 import ./news
 
@@ -23,6 +28,21 @@ fn replan(officer: TestClient, walk_id: Str, change: fn(Plan) -> Plan) {
 // The villagers on the list, by id.
 pub fn to_tell(officer: TestClient) -> Text {
   officer.send(Server.untold.list()).map(it => it.edition.villager_id).join(" ")
+}
+
+// The Told that a screen which is opened now would send for their first entry.
+pub fn telling(officer: TestClient, villager_id: Str) -> ExportCall<()> {
+  entries = officer.send(Server.untold.list())
+  theirs = entries.first_where(it => it.edition.villager_id == villager_id) else panic("not listed")
+  Server.untold.mark_told(Seen.of(theirs.edition))
+}
+
+fn meet_at(officer: TestClient, walk_id: Str, meeting_place: Str) {
+  replan(officer, walk_id, plan => Plan { ..plan, meeting_place })
+}
+
+fn move_to(officer: TestClient, walk_id: Str, hour: Int) {
+  replan(officer, walk_id, plan => Plan { ..plan, at: time.TimeOfDay.of(hour, 0, 0) else never })
 }
 
 fn shown(tab: BrowserTab, selector: Str) -> List<Text> {
@@ -53,6 +73,8 @@ test "a canceled walk lists those on it who can't read a message" with test_tabs
     start([])
     expect officer.send(Server.untold.list()) == entries
     expect amina.send(Server.untold.list()) fails e and e.kind is :forbidden
+    expect amina.send(Server.untold.count()) fails e and e.kind is :forbidden
+    expect amina.send(telling(officer, "kesi")) fails e and e.kind is :forbidden
 
     tab = officer.open_tab("/doors")
     expect shown(tab, "h3") == [
@@ -96,5 +118,125 @@ test "someone who leaves the register leaves the list" {
     seen = Seen.of((Text("zawadi"), officer.send(Server.villagers.details("zawadi"))))
     officer.send(Server.villagers.remove(seen))
     expect officer.send(Server.untold.list()) == others
+  })
+}
+
+test "an entry keeps what its person expects, until they're told or sign up again" with test_tabs {
+  play(() => {
+    officer = sample_officer()
+    tab = officer.open_tab("/")
+    expect tab.count(css("nav .badge")) == 0
+    move_to(officer, "three_stones", 16)
+    expect to_tell(officer) == "amina daudi grace halima pendo"
+    expect becomes_true(10s, () => tab.texts(css("nav .badge")) == ["5 to tell"])
+
+    tab.visit("/doors")
+    expect shown(tab, ".actual")[0]
+      == "It's been moved to Tue, Mar 2, 2027, 4:00 PM – 5:30 PM. They're no longer signed up."
+    tab.click("Sign up Halima Said for Three Stones")
+    tab.click("Told Amina Juma about Three Stones")
+    expect to_tell(officer) == "daudi grace pendo" and tab.texts(css("nav .badge")) == ["3 to tell"]
+    expect tab.is_enabled("Sign up Amina Juma for Three Stones")
+
+    cancel(officer, "three_stones")
+    tab.reload()
+    expect shown(tab, "h3") == ["Daudi Kimaro", "Grace Achieng", "Pendo Massawe", "Halima Said"]
+    expect shown(tab, ".expected")
+      == List<Text>.filled(3, "Expects Tue, Mar 2, 2027, 3:00 PM – 4:30 PM, at The middle stone.")
+        + ["Expects Tue, Mar 2, 2027, 4:00 PM – 5:30 PM, at The middle stone."]
+    expect shown(tab, ".actual") == List.filled(4, "It's canceled.")
+  })
+}
+
+test "Told is refused from a screen that missed a change, and entries go as their time ends"
+    with test_tabs {
+  play(() => {
+    (officer, (clerk, _)) = (sample_officer(), invited("clerk", :staff))
+    meet_at(officer, "lower_terrace", "The mill")
+    sheet = sheet_of(officer, "lower_terrace")
+    expect sheet.is_holder_coming and sheet.sides.all(side => side.is_covered)
+
+    tab = officer.open_tab("/doors")
+    tab.set_network(:late_request(2s))
+    tab.click("Told Pendo Massawe about Lower Terrace")
+    meet_at(clerk, "lower_terrace", "The school")
+    wait(10s)
+    expect tab.is_visible("That walk has changed again. Tell them what's true now.")
+    expect shown(tab, "li:last-child .what p") == [
+      "Expects Thu, Mar 4, 2027, 9:00 AM – 10:30 AM, at The top of the terrace path.",
+      "The meeting place is now The school. They keep their place.",
+    ]
+
+    tab.close()
+    wait(sheet.appointment.ends - Clock.now() - 1s)
+    expect to_tell(officer) == "daudi halima kesi lulu pendo"
+    wait(1s)
+    expect to_tell(officer) == "" and officer.send(Server.untold.count()) == 0
+  })
+}
+
+test "Told is refused after a change that was undone, a lost place, or another Told"
+    with test_tabs {
+  play(() => {
+    officer = sample_officer()
+    meet_at(officer, "old_well", "The mill")
+    stale = telling(officer, "amina")
+    meet_at(officer, "old_well", "The well")
+    expect shown(officer.open_tab("/doors"), ".actual")[0]
+      == "It was changed, and then changed back. They keep their place."
+    meet_at(officer, "old_well", "The mill")
+    expect officer.send(stale) fails e and e.code == "changed_elsewhere"
+
+    with_her_place = telling(officer, "amina")
+    officer.send(Server.places.take_off("old_well", "amina", :holder))
+    expect officer.send(with_her_place) fails e and e.code == "changed_elsewhere"
+    officer.send(telling(officer, "amina"))
+    expect officer.send(stale) fails e and e.kind is :not_found
+  })
+}
+
+test "an entry outlasts a walk that was brought forward" with test_tabs {
+  play(() => {
+    officer = sample_officer()
+    move_to(officer, "three_stones", 12)
+    wait(29h)
+    expect shown(officer.open_tab("/doors"), ".actual")[0]
+      .starts_with("It's been moved to Tue, Mar 2, 2027, 12:00 PM – 1:30 PM. It's already over.")
+    officer.send(telling(officer, "amina"))
+    expect to_tell(officer) == "daudi grace halima pendo"
+  })
+}
+
+test "getting an account or changing roles keeps an entry, and a new sign-up clears it" {
+  play(() => {
+    officer = sample_officer()
+    book(officer, "windy_hill", "simon", :onlooker)
+    meet_at(officer, "windy_hill", "The mill")
+    simon = resident(officer, "simon")
+    simon.send(signing_up(simon, "windy_hill", :onlooker))
+    book(officer, "windy_hill", "simon", :witness)
+    simon.send(Server.places.withdraw("windy_hill", :witness))
+    expect to_tell(officer) == "faraji neema simon"
+    simon.send(signing_up(simon, "windy_hill", :onlooker))
+    expect to_tell(officer) == "faraji neema"
+  })
+}
+
+test "whether Told or another officer's Cancel comes first, the person is left to be told" {
+  play(() => {
+    (officer, (clerk, _)) = (signed_in("admin"), invited("clerk", :staff))
+    ann = add_villager(officer, "Ann")
+    walk_id = schedule_on(officer, add_plot(officer, "Well", ann, area(0, 0, 1, 1)), 20)
+    book(officer, walk_id, ann, :holder)
+    meet_at(officer, walk_id, "The mill")
+    seen = Seen.of((walk_id, officer.send(Server.scheduling.plan(walk_id))))
+    both = [officer.new_call(telling(officer, ann)), clerk.new_call(Server.scheduling.cancel(seen))]
+    simulate(only: [], () => {
+      replies = tasks.map_index(2, i => both[i].send())
+      expects = if replies[0].status() == 200 { "The mill" } else { "The gate" }
+      expect officer.send(Server.untold.list()) is [left]
+        and left.actual is none
+        and left.expected.meeting_place == expects
+    })
   })
 }

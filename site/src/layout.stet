@@ -5,6 +5,7 @@ import router
 import widgets/dialog
 import widgets/toasts
 import ../../src/account
+import ../../src/untold
 import ./patchwork { CropPatterns }
 import ./sign_in { SignInAgain }
 
@@ -45,6 +46,7 @@ pub view Shell(children: view()) in Layout {
           <a href="/doors" aria-current={current_on(["doors"])}>
             <Icon name={icons.door_closed}/>
             "Doors"
+            <ToTellCount/>
           </a>
         }
         <a href="/village" aria-current={current_on(["village"])}>
@@ -68,6 +70,14 @@ pub view Shell(children: view()) in Layout {
     </header>
     <main class="flow">children()</main>
   </div>
+}
+
+view ToTellCount() {
+  live count = Server.untold.count()
+
+  if @count is some(count) and count > 0 {
+    <span class="badge primary">"{count}"<span class="sr-only">" to tell"</span></span>
+  }
 }
 
 // Marks a link as the current one while the path begins with one of these segments.

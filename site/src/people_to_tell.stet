@@ -1,4 +1,6 @@
 // Those who haven't heard that a walk has changed, with what to tell each of them.
+import calls
+import widgets/toasts
 import ../../src/untold { Entry }
 import ./contact_lines { ContactLines }
 import ./wording
@@ -24,6 +26,15 @@ pub view PeopleToTell(entries: List<Entry>) {
 }
 
 view EntryRow(entry: Entry) {
+  live decision = calls.deciding_on(entry.edition)
+
+  // The row goes once this is saved, so a toast says which it was.
+  fn mark_told() {
+    done = "{entry.name} has been told about {entry.plot_name}."
+    await Server.untold.mark_told(@decision.seen)
+    toasts.show(done, kind: :success)
+  }
+
   <li>
     <div class="stack who">
       <h3>{entry.name}</h3>
@@ -42,6 +53,13 @@ view EntryRow(entry: Entry) {
       </p>
       <p class="actual">{what_is_true(entry)}</p>
     </div>
+    <button
+      class="small"
+      aria-label="Told {entry.name} about {entry.plot_name}"
+      on.click={await mark_told()}
+    >
+      "Told"
+    </button>
   </li>
 }
 
