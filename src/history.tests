@@ -1,6 +1,6 @@
 // Plays drawn histories of land, walks, places and accounts on the real server and on model.tests.
-// After each step they have to agree on whether it was accepted, and on the sheets, offers, doors
-// and messages.
+// After each step they have to agree on whether it was accepted, and on the sheets, offers, doors,
+// messages and people to tell.
 import calls { Edit, ExportCall, Seen }
 import random
 import server/scenarios { TestClient, kill, start, wait }
@@ -17,6 +17,7 @@ import ./scheduling { Plan, plan_for }
 import ./walks { Sheet, Side }
 import ./doors
 import ./news
+import ./untold
 
 // `ids` and `phones` are in the order of Person.
 data Scene {
@@ -59,27 +60,29 @@ fn Scene.take_a_step(edit self, edit rng: random.Rng) {
   // The newest walks are the likeliest to be open.
   nth = @model.outings.size - 1 - rng.below(min(3, @model.outings.size))
   (person, role, by_officer) = (any_person(edit rng), Role.all[rng.below(4)], rng.below(2) == 0)
-  match rng.below(28) {
+  spot = ["The gate", "The mill", "The ford"][rng.below(3)]
+  match rng.below(31) {
     0 | 1 => @draw(edit rng, none)
     2 | 3 => @draw(edit rng, field_id)
     4..=6 => @sell(field_id, person)
     7 => @remove(field_id)
     8 => @schedule(edit rng, field_id)
-    9 => @replan(nth, @model.hour + 1 + rng.below(4), rng.below(3))
-    10 => @replan(nth, @model.outings[nth].starts, rng.below(3))
-    11 => @cancel(nth)
-    12 | 13 => @sign_up(nth, person, role, by_officer, @model.outings[nth].places.get(person))
-    14 => @sign_up(nth, person, role, by_officer, Role.all.get(rng.below(6)))  // from an old screen
-    15..=18 => @gather(nth, by_officer)
-    19 | 20 => @leave(nth, person, @model.outings[nth].places.get(person) else role, by_officer)
-    21 => @leave(nth, person, role, by_officer)
-    22..=25 if person is :gus => {}
-    22 => @rematch(person)
-    23 | 24 => @disable(person)
-    25 => @enable(Person.all.first_where(it => @model.disabled.has(it)) else person)
-    26 => {
+    9 => @replan(nth, @model.hour + 1 + rng.below(4), rng.below(3), spot)
+    10 | 11 => @replan(nth, @model.outings[nth].starts, rng.below(3), spot)
+    12 => @cancel(nth)
+    13 | 14 => @sign_up(nth, person, role, by_officer, @model.outings[nth].places.get(person))
+    15 => @sign_up(nth, person, role, by_officer, Role.all.get(rng.below(6)))  // from an old screen
+    16..=19 => @gather(nth, by_officer)
+    20 | 21 => @leave(nth, person, @model.outings[nth].places.get(person) else role, by_officer)
+    22 => @leave(nth, person, role, by_officer)
+    23..=26 if person is :gus => {}
+    23 => @rematch(person)
+    24 | 25 => @disable(person)
+    26 => @enable(Person.all.first_where(it => @model.disabled.has(it)) else person)
+    27 | 28 => @mark_told(edit rng)
+    29 => {
       wait(2h)
-      @model.hour += 2
+      @model.let_pass(2)
     }
     else => {
       kill()
@@ -149,8 +152,12 @@ fn Scene.remove(edit self, id: Text) {
 }
 
 // Every walk lasts two hours, so that some of them clash.
-fn plan_at(starts: Int, onlooker_limit: Int) -> Plan {
-  Plan { ..plan_for(1 + starts / 24, starts % 24, onlooker_limit: onlooker_limit), minutes: 120 }
+fn plan_at(starts: Int, onlooker_limit: Int, meeting_place: Str = "The gate") -> Plan {
+  Plan {
+    ..plan_for(1 + starts / 24, starts % 24, onlooker_limit: onlooker_limit),
+    minutes: 120,
+    meeting_place,
+  }
 }
 
 fn Scene.schedule(edit self, edit rng: random.Rng, field_id: Text) {
@@ -168,7 +175,7 @@ fn Scene.schedule(edit self, edit rng: random.Rng, field_id: Text) {
   })
 }
 
-fn Scene.replan(edit self, nth: Int, starts: Int, onlooker_limit: Int) {
+fn Scene.replan(edit self, nth: Int, starts: Int, onlooker_limit: Int, meeting_place: Str) {
   was = copy @model.outings[nth]
   is_moved = starts != was.starts
   fits = if is_moved {
@@ -177,22 +184,34 @@ fn Scene.replan(edit self, nth: Int, starts: Int, onlooker_limit: Int) {
     was.coming_as(:onlooker).size <= onlooker_limit
   }
 
-  change = Edit.of(plan_at(was.starts, was.onlooker_limit), plan_at(starts, onlooker_limit))
+  change = Edit.of(
+    plan_at(was.starts, was.onlooker_limit, was.meeting_place),
+    plan_at(starts, onlooker_limit, meeting_place),
+  )
   if attempt(@officer, Server.scheduling.update(was.id, change), @model.is_open(was) and fits)
       is none {
     return
   }
 
-  @model.outings[nth] = Outing { ..was, starts, ends: starts + 2, onlooker_limit }
   if is_moved {
     @model.tell_everyone_on(nth, :moved)
     @model.outings[nth].places.clear()
+  } else if meeting_place != was.meeting_place {
+    @model.tell_everyone_on(nth, :new_meeting_place)
+  }
+
+  @model.outings[nth] = Outing {
+    ..@model.outings[nth],
+    starts,
+    ends: starts + 2,
+    onlooker_limit,
+    meeting_place,
   }
 }
 
 fn Scene.cancel(edit self, nth: Int) {
   outing = copy @model.outings[nth]
-  seen = Seen.of((outing.id, plan_at(outing.starts, outing.onlooker_limit)))
+  seen = Seen.of((outing.id, plan_at(outing.starts, outing.onlooker_limit, outing.meeting_place)))
   if attempt(@officer, Server.scheduling.cancel(seen), @model.is_open(outing)) is none { return }
   @model.tell_everyone_on(nth, :canceled)
   _ = @model.outings.remove(nth)
@@ -216,6 +235,7 @@ fn Scene.sign_up(edit self, nth: Int, person: Person, role: Role, by_officer: Bo
   }
 
   @model.outings[nth].places[person] = role
+  if held is none { @model.strike_off(person, outing.id) }
 }
 
 // Everyone asks for the most useful place that's left, since single steps seldom fill a walk.
@@ -264,6 +284,14 @@ fn Scene.enable(edit self, person: Person) {
   }
 }
 
+fn Scene.mark_told(edit self, edit rng: random.Rng) {
+  entries = @officer.send(Server.untold.list())
+  if entries.is_empty() { return }
+  entry = entries[rng.below(entries.size)]
+  @officer.send(Server.untold.mark_told(Seen.of(entry.edition)))
+  @model.strike_off(Person.from_name(entry.name) else never, entry.edition.walk_id)
+}
+
 // ## What's compared
 
 fn Scene.compare(self) {
@@ -272,6 +300,7 @@ fn Scene.compare(self) {
   over = in_order.filter(outing => not @model.is_open(outing)).reversed()
   compare_sheets(@officer.send(Server.walks.upcoming()).sheets, open)
   compare_sheets(@officer.send(Server.walks.past(none)).sheets, over)
+  @compare_untold()
 
   round = @officer.send(Server.doors.list())
   expect round.size == Person.all.count(person => open.any(outing => outing.missing().has(person)))
@@ -282,6 +311,29 @@ fn Scene.compare(self) {
       == waiting.map(outing => (copy outing.id, outing.needed_as(person)))
     if @model.can_sign_in(person) { @compare_phone(person, open) }
   }
+}
+
+fn Scene.compare_untold(self) {
+  entries = @officer.send(Server.untold.list())
+  in_order = @model.untold.sorted_by(it => (it.starts, it.person.name))
+  expect entries.map(it => copy it.name) == in_order.map(it => Text(it.person.name))
+  expect @officer.send(Server.untold.count()) == in_order.size
+  for i, entry in entries {
+    id = entry.edition.walk_id
+    wanted = in_order.first_where(it => it.person.name == entry.name and it.outing_id == id)
+      else panic("the model has no such entry")
+    expect wanted.starts == in_order[i].starts and entry.home == "{entry.name}'s house"
+    expect start_and_place(entry.expected) == (wanted.starts, wanted.meeting_place)
+
+    outing = @model.outings.first_where(it => it.id == id)
+    expect entry.actual.map(it => start_and_place(it))
+      == outing.map(it => (it.starts, copy it.meeting_place))
+    expect entry.edition.has_place == (outing?.places.has(wanted.person) == true)
+  }
+}
+
+fn start_and_place(shown: untold.Arrangement) -> (Int, Text) {
+  ((Int(shown.when.day.day) - 1) * 24 + Int(shown.when.from.hour), shown.meeting_place)
 }
 
 fn Scene.compare_phone(self, person: Person, open: [Outing]) {

@@ -21,13 +21,18 @@ pub data Outing {
   onlooker_limit: Int,
   land: Map<Text, Field>,
   places: Map<Person, Role> = Map(),
+  meeting_place: Text = "The gate",
 }
+
+// An entry among the people to tell, with the start and the meeting place that they expect.
+pub data Untold { person: Person, outing_id: Text, starts: Int, ends: Int, meeting_place: Text }
 
 pub data Model {
   hour: Int = 9,
   land: Map<Text, Field> = Map(),
   outings: List<Outing> = [],
   told: List<(Person, Event)> = [],
+  untold: List<Untold> = [],
   disabled: Set<Person> = Set(),
 }
 
@@ -100,7 +105,27 @@ pub fn Model.is_unclaimed(self, squares: [Square], except_id: Str) -> Bool {
 }
 
 pub fn Model.tell_everyone_on(edit self, nth: Int, event: Event) {
-  for person in @outings[nth].places.keys() { @told.push((person, event)) }
+  for person in @outings[nth].places.keys() { @tell(nth, person, event) }
+}
+
+// Call this before the walk's time or meeting place is changed.
+fn Model.tell(edit self, nth: Int, person: Person, event: Event) {
+  @told.push((person, event))
+  Outing { id, starts, ends, meeting_place, .. } = @outings[nth]
+  is_listed = @untold.any(it => it.person == person and it.outing_id == id)
+  if not is_listed and not @can_sign_in(person) {
+    @untold.push(Untold { person, outing_id: id, starts, ends, meeting_place })
+  }
+}
+
+pub fn Model.strike_off(edit self, person: Person, outing_id: Str) {
+  @untold.retain(it => it.person != person or it.outing_id != outing_id)
+}
+
+pub fn Model.let_pass(edit self, hours: Int) {
+  hour = @hour + hours
+  @hour = hour
+  @untold.retain(it => hour < it.ends)
 }
 
 pub fn Model.start_afresh(edit self, person: Person) {
@@ -126,13 +151,13 @@ fn Model.take_off_open_walks(edit self, person: Person) {
 
 // Call this after any change to the land.
 pub fn Model.release_misfits(edit self) {
-  for edit outing in @outings {
-    if outing.ends <= @hour { continue }
-    outing.land = @land
-    for person, role in copy outing.places {
-      if outing.allows(person, role) { continue }
-      _ = outing.places.swap_remove(person)
-      @told.push((person, :released))
+  for nth in 0..@outings.size {
+    if @outings[nth].ends <= @hour { continue }
+    @outings[nth].land = @land
+    for person, role in copy @outings[nth].places {
+      if @outings[nth].allows(person, role) { continue }
+      _ = @outings[nth].places.swap_remove(person)
+      @tell(nth, person, :released)
     }
   }
 }
