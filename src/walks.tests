@@ -1,5 +1,5 @@
 import test_tabs { BrowserTab, css }
-import server/scenarios { becomes_true, wait }
+import server/scenarios { TestClient, becomes_true, wait }
 import ./account { signed_in }
 import ./main { play }
 import ./places { book, resident, sheet_of }
@@ -244,5 +244,52 @@ test "on a plot with many short sides, no tag hides the one neighbor who is miss
         or other.y + other.height <= missing.y
         or missing.y + missing.height <= other.y
     }
+  })
+}
+
+// Schedules a walk of Mama Amina's plot, which has four narrow plots along its north.
+fn crowded_walk(officer: TestClient) -> Text {
+  commons = add_plot(officer, "Commons", add_villager(officer, "Mama Amina"), area(4, 5, 12, 7))
+  for i, (name, land) in [
+    ("Mama Grace", area(4, 3, 5, 5)),
+    ("Mama Neema", area(5, 3, 6, 5)),
+    ("Bartholomew Ochieng", area(6, 3, 7, 5)),
+    ("Bartholomea Wanjiru", area(7, 3, 8, 5)),
+    ("Александра Петрова", area(8, 3, 12, 5)),
+    ("John Otieno", area(4, 7, 8, 9)),
+    ("John Mwangi", area(8, 7, 12, 9)),
+    ("Kesi Ndege", area(12, 5, 14, 7)),
+  ] {
+    _ = add_plot(officer, "Plot {i}", add_villager(officer, name), land)
+  }
+
+  schedule_on(officer, commons, 20)
+}
+
+test "people who share a first name have tags that tell them apart, and others keep theirs short" {
+  play(() => {
+    officer = signed_in("admin")
+    expect officer.open_tab("/walks/{crowded_walk(officer)}").texts(css(".tag")) == [
+      "Mama Grace", "Mama Neema", "Bartholomew", "Bartholomea", "Александ…", "Kesi", "John Mwangi",
+      "John Otieno", "Mama Amina", "No witness",
+    ]
+  })
+}
+
+test "someone with two sides isn't their own namesake, but the witness can be a neighbor's" {
+  play(() => {
+    officer = sample_officer()
+    officer.send(Server.places.take_off("old_well", "simon", :witness))
+    book(officer, "old_well", add_villager(officer, "Grace Moraa"), :witness)
+    expect officer.open_tab("/walks/old_well").texts(css(".tag")) == [
+      "Baraka",
+      "Baraka",
+      "Grace Achieng",
+      "Halima",
+      "Daudi",
+      "Chausiku",
+      "Amina",
+      "Witness: Grace Moraa",
+    ]
   })
 }
