@@ -2,9 +2,9 @@
 import calls
 import server/backend { Password, Session, User }
 import ../share/joining { anyone_may_join }
+import ../share/spelling
 import ./account_mail
 import ./roles { Role }
-import ./spelling
 import ./state { database, State }
 
 pub type UserName = state.UserName

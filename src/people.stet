@@ -8,13 +8,13 @@ import server/backend { After, Staff, Tx }
 import server/members
 import server/password_reset
 import server/rules
+import ../share/spelling
 import ./account
 import ./account { UserName }
 import ./account_mail
 import ./places { place_of }
 import ./roles
 import ./roles { Role }
-import ./spelling
 import ./state { database, State }
 
 // If the role went to whoever joined first, a stranger could take over a new server. If no admin

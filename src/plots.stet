@@ -4,10 +4,10 @@ import fields
 import unicode
 import server/backend { Staff, Tx, User }
 import ../share/land { Area, Crop }
+import ../share/spelling { check_readable, is_same_name }
 import ./access
 import ./access { Viewer }
 import ./scheduling
-import ./spelling { check_readable, is_same_name }
 import ./state { State }
 import ./survey { Plot }
 

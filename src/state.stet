@@ -7,9 +7,9 @@ import server/members
 import server/private_rows { Private }
 import server/saved_state
 import server/store
+import ../share/spelling { is_same_name }
 import ./roles { Role }
 import ./roster
-import ./spelling { is_same_name }
 import ./survey { Plot, Survey }
 import ./walk { Meeting, Walk, WalkIndexes }
 

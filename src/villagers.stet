@@ -4,9 +4,9 @@ import fields
 import unicode
 import server/backend { Staff, Tx }
 import server/private_rows { Private }
+import ../share/spelling { check_readable, is_same_name }
 import ./access
 import ./news
-import ./spelling { check_readable, is_same_name }
 import ./state { Contact, database, Directions, Phone, State, UserName, Villager }
 import ./untold
 

@@ -2,7 +2,6 @@
 import ../../share/land { Area, Direction, Edge }
 import ./sketch
 import ./sketch { Frame, Spot }
-import ./wording
 
 pub data Label { text: Text, is_covered: Bool }
 pub data Tag { label: Label, at: Spot }
@@ -12,11 +11,6 @@ const usual_width = 320.0
 const tag_height = 18.0
 
 pub fn scale_in(frame: Frame) -> F64 { frame.width / usual_width }
-
-pub fn short_name(name: Str) -> Text {
-  first = wording.first_name(name)
-  if first.char_count() <= 9 { first } else { "{first.first_chars(8)}…" }
-}
 
 // An estimate, since a drawing can't measure its text.
 pub fn tag_width(label: Str) -> F64 {

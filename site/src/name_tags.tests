@@ -15,13 +15,6 @@ test "the tags of two short sides don't cover each other, whichever comes first"
   expect first.at.y - second.at.y >= 18.0
 }
 
-test short_name {
-  "Mwanaisha Juma"     => "Mwanaisha"
-  "Abdulrahman Said"   => "Abdulrah…"
-  "Александра Петрова" => "Александ…"
-  "ወልደገብርኤልማርያም ጁማ"    => "ወልደገብርኤል…"
-}
-
 // A plot, and the edges that strips of 1 to 3 squares make all around it.
 fn drawn_land(edit rng: random.Rng) -> (Area, List<Edge>) {
   (left, top) = (1 + rng.below(6), 1 + rng.below(4))

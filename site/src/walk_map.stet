@@ -3,8 +3,9 @@
 import ../../src/plots { Patch }
 import ../../src/walks { Sheet, Side }
 import ./name_tags
-import ./name_tags { Label, Tag, short_name, tag_width }
+import ./name_tags { Label, Tag, tag_width }
 import ./patchwork { Bush, Land, Sun }
+import ./short_names
 import ./sketch
 import ./wording
 
@@ -58,15 +59,24 @@ view Stakes(side: Side, scale: F64) {
 }
 
 fn tags_of(sheet: Sheet) -> List<Tag> {
-  witness = sheet.witness.map(it => "Witness: {short_name(it.name)}")
+  called = short_names.shortened(names_on(sheet))
+  witness = sheet.witness.map(it => "Witness: {called[it.id]}")
   name_tags.arranged(
     sheet.plot.area,
-    Label { text: short_name(sheet.plot.holder), is_covered: sheet.is_holder_coming },
+    Label { text: called[sheet.plot.holder_id], is_covered: sheet.is_holder_coming },
     Label { text: witness else "No witness", is_covered: sheet.witness is not none },
     sheet.sides.map(side => {
-      (side.edge, Label { text: short_name(side.beyond.holder), is_covered: side.is_covered })
+      (side.edge, Label { text: called[side.beyond.holder_id], is_covered: side.is_covered })
     }),
   )
+}
+
+// By villager id, so that someone with two sides is there once.
+fn names_on(sheet: Sheet) -> Map<Text, Text> {
+  var names = Map.of(sheet.sides, side => (copy side.beyond.holder_id, copy side.beyond.holder))
+  names[sheet.plot.holder_id] = sheet.plot.holder
+  if sheet.witness is some(witness) { names[witness.id] = witness.name }
+  names
 }
 
 view NameTag(tag: Tag, scale: F64) {
