@@ -33,7 +33,8 @@ fn may_be_reordered(name: Str) -> Bool {
   })
 }
 
-fn key(name: Str) -> Text {
+// Two names that read the same have the same key.
+pub fn key(name: Str) -> Text {
   var shown = ""
 
   // An acute accent that's typed for an apostrophe would come apart into a space and a mark.

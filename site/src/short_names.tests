@@ -8,6 +8,19 @@ test short_name {
   "ወልደገብርኤልማርያም ጁማ"    => "ወልደገብርኤል…"
 }
 
+fn tags_for(names: Str) -> Text {
+  shortened(Map.of(names.split('/').list(), name => (Text(name), Text(name)))).values().join("/")
+}
+
+test tags_for {
+  "Mama Grace/Mama"                                         => "Mama Grace/Mama"
+  "Mama Grace Achieng/Mama Grace"                           => "Mama Grace Achieng/Mama Grace"
+  "Mama Wanjiku wa Kamau/Mama Wanjiku wa Njoroge"           => "Mama … Kamau/Mama … Njoroge"
+  "Bartholomew Ochieng Jr/Bartholomew Wanyonyi"             => "Bartholomew Ochieng/Bartholomew Wanyonyi"
+  "Александра Константинова/Александра Петрова"             => "Александ… Констант…/Александра Петрова"
+  "Rakoto Andrianampoinimerina/Rakoto Andrianampoinimerino" => "Rakoto (1)/Rakoto (2)"
+}
+
 // Many of these read alike, or do once they're cut short.
 const words: [Str] = [
   "Mama",
