@@ -293,3 +293,21 @@ test "someone with two sides isn't their own namesake, but the witness can be a 
     ]
   })
 }
+
+test "each of four narrow sides has a line from it to its own tag" {
+  play(() => {
+    officer = signed_in("admin")
+    tab = officer.open_tab("/walks/{crowded_walk(officer)}")
+    (sides, tags) = (tab.bounding_boxes(css(".edge")), tab.bounding_boxes(css(".tag")))
+    for i in 0..4 {
+      (side, tag) = (sides[i], tags[i])
+      expect tab.bounding_boxes(css(".pointer")).any(line => {
+        (x, bottom) = (line.x + line.width / 2.0, line.y + line.height)
+        (x - side.x - side.width / 2.0).abs() < side.width / 4.0
+          and (bottom - side.y - side.height / 2.0).abs() < tag.height / 2.0
+          and tag.x < x < tag.x + tag.width
+          and (line.y - tag.y - tag.height).abs() < tag.height / 4.0
+      })
+    }
+  })
+}
