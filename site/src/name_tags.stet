@@ -1,10 +1,12 @@
 // The size and the place of the name tags on a walk's map.
 import ../../share/land { Area, Direction, Edge }
 import ./sketch
-import ./sketch { Frame, Spot }
+import ./sketch { Frame, Segment, Spot }
 
 pub data Label { text: Text, is_covered: Bool }
-pub data Tag { label: Label, at: Spot }
+
+// `pointer` runs from a side to its tag, unless that's right beside it.
+pub data Tag { label: Label, at: Spot, pointer: Segment? = none }
 
 // Tags are sized for a map of this width, and scaled for any other.
 const usual_width = 320.0

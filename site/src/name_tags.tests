@@ -47,7 +47,16 @@ fn strips(edit rng: random.Rng, from: Int, to: Int) -> List<(Int, Int)> {
   found
 }
 
-const labels: [Str] = ["Bo", "Kesi", "Baraka", "Chausiku", "Mwanaisha", "Muhammad…"]
+const labels: [Str] = [
+  "Bo",
+  "Kesi",
+  "Baraka",
+  "Chausiku",
+  "Mwanaisha",
+  "Muhammad…",
+  "Mama Grace",
+  "Bartholomew Wanyonyi",
+]
 
 fn drawn_label(edit rng: random.Rng, is_covered: Bool) -> Label {
   Label { text: labels[rng.below(labels.size)], is_covered }
@@ -80,4 +89,73 @@ test "whatever the land, the last neighbor who is missing has a tag" (seed: u32)
   witness = Label { text: "Witness: Muhammad…", is_covered: true }
   tags = arranged(plot, drawn_label(edit rng, true), witness, sides)
   expect tags.count(tag => not tag.label.is_covered) == 1
+}
+
+// ## Each tag shows whose side it is. These go point by point, and share no geometry with the code.
+
+fn spots_between(from: Spot, to: Spot) -> List<Spot> {
+  List.filled_by(41, i => {
+    part = F64(i) / 40.0
+    Spot { x: from.x + (to.x - from.x) * part, y: from.y + (to.y - from.y) * part }
+  })
+}
+
+fn spots_on(edge: Edge) -> List<Spot> {
+  var corners = List<Spot>()
+  for x in edge.from.x..=edge.to.x {
+    for y in edge.from.y..=edge.to.y { corners.push(sketch.corner(x, y)) }
+  }
+
+  List.filled_by(corners.size - 1, i => i).flat_map(i => spots_between(corners[i], corners[i + 1]))
+}
+
+// How far a spot is outside a tag's rounded outline, which is 18 high.
+fn outside(tag: Tag, spot: Spot, scale: F64) -> F64 {
+  across = max(0.0, (spot.x - tag.at.x).abs() / scale - tag_width(tag.label.text) / 2.0 + 9.0)
+  across.hypot((spot.y - tag.at.y) / scale) - 9.0
+}
+
+// It's close to the side, and its middle is level with some of it.
+fn is_right_beside(tag: Tag, edge: Edge, scale: F64) -> Bool {
+  spots = spots_on(edge)
+  spots.any(spot => outside(tag, spot, scale) <= 12.0) and spots.any(spot => {
+    offset = if edge.direction is :north | :south { spot.x - tag.at.x } else { spot.y - tag.at.y }
+    offset.abs() < 1.0
+  })
+}
+
+// The sides' labels have to differ, so that their tags can be found.
+fn check_joined(plot: Area, holder: Label, sides: [(Edge, Label)]) -> List<Tag> {
+  scale = scale_in(sketch.frame_around(plot))
+  tags = arranged(plot, holder, no_witness, sides)
+  for (edge, label) in sides {
+    tag = tags.first_where(it => it.label == label) else continue
+    Segment { from, to } = tag.pointer else {
+      expect is_right_beside(tag, edge, scale)
+      continue
+    }
+
+    along = spots_on(edge)
+    expect along[5..along.size - 5].any(spot => (spot.x - from.x).hypot(spot.y - from.y) < 1.0)
+    expect outside(tag, to, scale).abs() < 0.1 and outside(tag, from, scale) >= 4.0
+
+    // It can't be taken for another tag's. The holder's tag may lie right over a thin plot's side.
+    for other in tags {
+      if other.label == label or other.label == holder { continue }
+      expect spots_between(from, to).all(spot => outside(other, spot, scale) > 0.0)
+    }
+  }
+
+  tags
+}
+
+test "whatever the land, each side's tag is right beside it or joined to it" (seed: u32) {
+  var rng = random.new(seed)
+  (plot, edges) = drawn_land(edit rng)
+  sides = List.filled_by(edges.size, i => {
+    label = drawn_label(edit rng, rng.below(2) == 0)
+    (edges[i], Label { ..label, text: "{label.text}{i}" })
+  })
+
+  _ = check_joined(plot, drawn_label(edit rng, true), sides)
 }

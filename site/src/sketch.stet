@@ -7,6 +7,7 @@ import ../../share/land { Area, Edge }
 pub const unit = 40.0
 
 pub data Spot { x: F64, y: F64 }
+pub data Segment { from: Spot, to: Spot }
 
 // The part of the drawing that a map shows.
 pub data Frame { left: F64, top: F64, width: F64, height: F64 }
