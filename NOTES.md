@@ -55,6 +55,7 @@ The brief is silent on these, so each has an answer for now.
 - Times are the village's, whatever zone a phone is set to.
 - The map is a sketch of 20 by 14 squares, and a plot is a block of them. It records who is next to whom, and not measurements.
 - No two people on one map have tags that read the same, counting the witness. A tag has a first name, cut short after nine letters. Those who would share one get more of their names, or a number if the part that differs won't fit.
+- A tag that isn't right beside its side, or is beside another side too, is joined to its own by a line.
 - A side has no name tag on a walk's map if there's no room near it. Those who are missing get the room first, and the sentence beside the map names them all.
 - No two villagers have the same name, and nor do two plots. Case, spacing, invisible characters, ligatures and the style of an apostrophe or a hyphen don't make a name different. Accents do. A name is refused, for an account too, if it would show as nothing or has a hidden mark that can change the order of its letters.
 - A plot can't be removed while it has a walk to come. A villager can't be removed while a plot or a walk names them.

@@ -62,6 +62,7 @@ input[role=combobox] { width: 100% }
 .edge { stroke: #c9381f; transition: stroke .6s, stroke-width .6s }
 .edge.covered { stroke: #1e9a48 }
 .stake { fill: #fffdf5; stroke: #5b4021 }
+.pointer { fill: #3a2408; stroke: #3a2408; stroke-linecap: round }
 .tag { font: 600 10px var(--font-sans); color: #a82a14 }
 .tag rect { fill: #fffdf5; stroke: #c9381f; stroke-width: 1.2; transition: fill .6s, stroke .6s }
 .tag path { fill: none; stroke: currentColor; stroke-width: 1.4; stroke-linecap: round; stroke-linejoin: round }

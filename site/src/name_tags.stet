@@ -11,6 +11,7 @@ pub data Tag { label: Label, at: Spot, pointer: Segment? = none }
 // Tags are sized for a map of this width, and scaled for any other.
 const usual_width = 320.0
 const tag_height = 18.0
+const row_height = 25.0  // This allows for sides that are drawn a little askew.
 
 pub fn scale_in(frame: Frame) -> F64 { frame.width / usual_width }
 
@@ -28,72 +29,157 @@ pub fn tag_width(label: Str) -> F64 {
   width
 }
 
-// The sides' tags in their order, and then the holder's and the witness's. Those who are missing
-// get first pick of the room, and a side with none left near it has no tag.
+// A side that wants a tag. `at` is the spot on it that the tag stands by or points to.
+data Anchor { label: Label, direction: Direction, at: Spot }
+
+// What every side's tag has to fit around.
+data Board { frame: Frame, holder: Tag, witness: Tag, anchors: List<Anchor> }
+
+// The sides' tags in their order, and then the holder's and the witness's. If room is short, those
+// who are missing get first pick, and a side with none left near it has no tag.
 pub fn arranged(plot: Area, holder: Label, witness: Label, sides: [(Edge, Label)]) -> List<Tag> {
+  board = Board(plot, holder, witness, sides)
+  all = List.filled_by(sides.size, i => i)
+  missing = all.filter(i => not sides[i].1.is_covered)
+  coming = all.filter(i => sides[i].1.is_covered)
+
+  // Going round in order fits the most, and doesn't move a tag when someone signs up.
+  var placed = board.with_tags(Map(), all)
+  if missing.any(i => not placed.has(i)) {
+    placed = board.with_tags(board.with_tags(Map(), missing), coming)
+  }
+
+  all.filter_map(i => copy placed.get(i)) + [board.holder, board.witness]
+}
+
+fn Board.new(plot: Area, holder: Label, witness: Label, sides: [(Edge, Label)]) -> Board {
   frame = sketch.frame_around(plot)
   scale = scale_in(frame)
+  middle = Tag { label: holder, at: sketch.center(plot) }
   corner = Spot {
     x: frame.left + (7.0 + tag_width(witness.text) / 2.0) * scale,
     y: frame.top + frame.height - 13.0 * scale,
   }
 
-  fixed: List<Tag> = [
-    Tag { label: holder, at: sketch.center(plot) },
-    Tag { label: witness, at: corner },
-  ]
-  var taken = copy fixed, placed = List<Tag?>.filled(sides.size, none)
-  for is_covered in [false, true] {
-    for i, (edge, label) in sides {
-      if label.is_covered != is_covered { continue }
-      tag = choices(edge, label, frame)
-          .first_where(choice => { taken.all(other => not choice.covers(other, scale)) })
-        else continue
-      taken.push(tag)
+  // On a small plot, the holder's tag can hide the middle of a side.
+  anchors = sides.map(((edge, label)) => {
+    spots = [0.5, 0.8, 0.2].map(part => sketch.spot_on(edge, part))
+    at = spots.first_where(spot => middle.gap_to(spot, scale) > 0.0) else spots[0]
+    Anchor { label, direction: edge.direction, at }
+  })
+
+  Board { frame, holder: middle, witness: Tag { label: witness, at: corner }, anchors }
+}
+
+// Gives these sides their turns, in order. Both go by the sides' positions.
+fn Board.with_tags(self, take placed: Map<Int, Tag>, turns: [Int]) -> Map<Int, Tag> {
+  for turn, i in turns {
+    waiting = turns[turn + 1..].map(later => copy @anchors[later])
+    if @best_tag(@anchors[i], placed.values() + [@witness], waiting) is some(tag) {
       placed[i] = tag
     }
   }
 
-  placed.filter_map(tag => copy tag) + fixed
+  placed
+}
+
+// The nearest of the free places that are least in the way of the sides still waiting.
+fn Board.best_tag(self, anchor: Anchor, taken: [Tag], waiting: [Anchor]) -> Tag? {
+  scale = scale_in(@frame)
+  var best: Tag? = none, least = (true, Int.max_value())
+  for (out, along) in (if anchor.direction is :north | :south { row_moves } else { column_moves }) {
+    tag = @moved(anchor, out, along) else continue
+
+    // Each side that it stands in front of needs a row between it and the plot.
+    fronted = waiting.count(other => tag.fronts(other, anchor, scale))
+    hindrance = (F64(fronted) * row_height > max(out, 0.0), Int(fronted))
+    if hindrance >= least { continue }
+    if tag.covers(@holder, scale) or taken.any(other => tag.clashes(other, scale)) { continue }
+    if fronted == 0 { return tag }
+    best = tag
+    least = hindrance
+  }
+
+  best
+}
+
+// How a tag may move from just outside its side, with the best first: away from the plot, and along
+// the side. To the north and the south, a tag stays in line with its side, so it slides by a part
+// of its own width. Its last resort is inside the plot, as when the witness's tag is in the way.
+const slides = [0.0, 0.25, 0.5, 0.75, 1.0]
+
+const row_moves =
+  moves(List.filled_by(17, i => F64(i) * 5.0) + [-4.0, -8.0], slides) + moves([-40.0], slides)
+
+const column_moves = moves([0.0, 8.0, 32.0], List.filled_by(25, i => F64(i) * 2.0))
+
+fn moves(outward: [F64], sideways: [F64]) -> List<(F64, F64)> {
+  both_ways = sideways + sideways[1..].map(along => -along)
+  all = outward.flat_map(out => both_ways.map(along => (out, along)))
+  all.sorted_by(((out, along)) => out.abs() + along.abs())
+}
+
+// Returns none if that's off the map, or is askew and too close for its pointer to be seen.
+fn Board.moved(self, anchor: Anchor, out: F64, along: F64) -> Tag? {
+  (Anchor { label, direction, at }, scale) = (anchor, scale_in(@frame))
+  (half_width, radius) = (tag_width(label.text) * scale / 2.0, tag_height * scale / 2.0)
+  (away, slide) = ((9.0 + out) * scale, along * (half_width - 5.0 * scale))
+  (x, y) = match direction {
+    :north => (at.x + slide, at.y - away - radius)
+    :east => (at.x + away + half_width, at.y + along * scale)
+    :south => (at.x + slide, at.y + away + radius)
+    :west => (at.x - away - half_width, at.y + along * scale)
+  }
+
+  Frame { left, top, width, height } = @frame
+  if y < top + radius or y > top + height - radius { return none }
+  tag = Tag { label, at: Spot { x: x.clamp(left + half_width, left + width - half_width), y } }
+  gap = tag.gap_to(at, scale)
+  askew = (if direction is :north | :south { tag.at.x - at.x } else { y - at.y }).abs() / scale
+  if gap <= 10.0 and askew <= 4.5 and not @anchors.any(other => tag.fronts(other, anchor, scale)) {
+    return tag
+  }
+
+  if gap < 6.0 { return none }
+  to = Segment { from: at, to: tag.spine(scale).nearest_to(at) }.at(gap / (gap + tag_height / 2.0))
+  Tag { ..tag, pointer: Segment { from: at, to } }
+}
+
+// ## A tag's shape, which is all that's within half its height of a level line, its spine
+
+fn Tag.spine(self, scale: F64) -> Segment {
+  reach = (tag_width(@label.text) - tag_height) * scale / 2.0
+  Segment { from: Spot { ..@at, x: @at.x - reach }, to: Spot { ..@at, x: @at.x + reach } }
+}
+
+fn Tag.gap_to(self, spot: Spot, scale: F64) -> F64 {
+  spot.distance_to(@spine(scale).nearest_to(spot)) / scale - tag_height / 2.0
+}
+
+// Whether the tag of `own` is straight out from another side.
+fn Tag.fronts(self, other: Anchor, own: Anchor, scale: F64) -> Bool {
+  if other.direction != own.direction or other.at == own.at { return false }
+  if own.direction is :north | :south {
+    (other.at.x - @at.x).abs() < (tag_width(@label.text) / 2.0 + 4.0) * scale
+  } else {
+    (other.at.y - @at.y).abs() < (tag_height / 2.0 + 2.0) * scale
+  }
 }
 
 fn Tag.covers(self, other: Tag, scale: F64) -> Bool {
-  reach = (tag_width(@label.text) + tag_width(other.label.text)) / 2.0
-  (@at.x - other.at.x).abs() < reach * scale
-    and (@at.y - other.at.y).abs() < (tag_height + 1.0) * scale
+  (@at.y - other.at.y).abs() < (tag_height + 1.0) * scale
+    and (@at.x - other.at.x).abs()
+      < (tag_width(@label.text) + tag_width(other.label.text)) * scale / 2.0
 }
 
-// Where on the map a side's tag may go, starting from just outside that side.
-fn choices(edge: Edge, label: Label, frame: Frame) -> List<Tag> {
-  scale = scale_in(frame)
-  (half_width, half_height) = (tag_width(label.text) * scale / 2.0, tag_height * scale / 2.0)
-  best = beside(edge, half_width, scale)
-  x = best.x.clamp(frame.left + half_width, frame.left + frame.width - half_width)
-  var found = List<Tag>()
-  for shift in shifts(edge.direction) {
-    y = best.y + F64(shift) * scale
-    if frame.top + half_height <= y <= frame.top + frame.height - half_height {
-      found.push(Tag { label, at: Spot { x, y } })
-    }
-  }
-
-  found
+fn Tag.clashes(self, other: Tag, scale: F64) -> Bool {
+  @covers(other, scale)
+    or (@pointer is some(line) and other.is_in_the_way(line, scale))
+    or (other.pointer is some(line) and @is_in_the_way(line, scale))
 }
 
-// How far down a tag may move. To the north and the south, that's mostly away from the plot.
-table shifts(direction: Direction) -> List<Int> {
-  :north         => [0, -5, -10, -15, -20, -25, -30, -35, -40, 4, 8]
-  :south         => [0, 5, 10, 15, 20, 25, 30, 35, 40, -4, -8]
-  :east or :west => [0, 5, -5, 10, -10, 15, -15, 20, -20, 25, -25]
-}
-
-fn beside(edge: Edge, half_width: F64, scale: F64) -> Spot {
-  at = sketch.midpoint(edge)
-  (across, down) = (half_width + 8.0 * scale, tag_height * scale)
-  match edge.direction {
-    :north => Spot { ..at, y: at.y - down }
-    :east => Spot { ..at, x: at.x + across }
-    :south => Spot { ..at, y: at.y + down }
-    :west => Spot { ..at, x: at.x - across }
-  }
+// Whether this tag, or its pointer, is on or right by another's pointer.
+fn Tag.is_in_the_way(self, line: Segment, scale: F64) -> Bool {
+  @spine(scale).distance_to(line) < (tag_height / 2.0 + 1.0) * scale
+    or (@pointer is some(own) and own.distance_to(line) < 2.0 * scale)
 }

@@ -12,7 +12,8 @@ test "the tags of two short sides don't cover each other, whichever comes first"
   label = Label { text: "Chausiku", is_covered: false }
   sides = neighbors.map(it => (plot.shared_edge(it) else never, copy label))
   [first, second, _, _] = arranged(plot, label, no_witness, sides) else never
-  expect first.at.y - second.at.y >= 18.0
+  width = tag_width(label.text) * scale_in(sketch.frame_around(plot))
+  expect (first.at.y - second.at.y).abs() >= 18.0 or second.at.x - first.at.x >= width
 }
 
 // A plot, and the edges that strips of 1 to 3 squares make all around it.
@@ -91,6 +92,18 @@ test "whatever the land, the last neighbor who is missing has a tag" (seed: u32)
   expect tags.count(tag => not tag.label.is_covered) == 1
 }
 
+test "a missing neighbor has a tag even where the witness's leaves no room outside the plot" {
+  plot = Area { left: 6, top: 3, right: 12, bottom: 9 }
+  sides = [6, 7].map(left => {
+    edge = plot.shared_edge(Area { left, top: 9, right: left + 1, bottom: 10 }) else never
+    (edge, Label { text: "Kesi {left}", is_covered: left == 7 })
+  })
+
+  witness = Label { text: "Witness: Bartholomew Wanyonyi", is_covered: true }
+  tags = arranged(plot, Label { text: "Bo", is_covered: true }, witness, sides)
+  expect tags[0].label.text == "Kesi 6" and tags[0].pointer is not none
+}
+
 // ## Each tag shows whose side it is. These go point by point, and share no geometry with the code.
 
 fn spots_between(from: Spot, to: Spot) -> List<Spot> {
@@ -158,4 +171,29 @@ test "whatever the land, each side's tag is right beside it or joined to it" (se
   })
 
   _ = check_joined(plot, drawn_label(edit rng, true), sides)
+}
+
+test "with four narrow sides in a row, everyone has a tag, wherever the plot lies" {
+  (x, y) = (each(0..12), each(1..12))
+  plot = Area { left: x, top: y, right: x + 8, bottom: y + 2 }
+  around = [
+    ("Mama Grace", 0, -1, 1, 0),
+    ("Mama Neema", 1, -1, 2, 0),
+    ("Bartholomew", 2, -1, 3, 0),
+    ("Bartholomea", 3, -1, 4, 0),
+    ("Александ…", 4, -1, 8, 0),
+    ("Kesi", 8, 0, 9, 2),
+    ("John Mwangi", 4, 2, 8, 3),
+    ("John Otieno", 0, 2, 4, 3),
+  ]
+
+  for missing in 0..8 {
+    sides = List.filled_by(8, i => {
+      (text, left, top, right, bottom) = around[i]
+      beyond = Area { left: x + left, top: y + top, right: x + right, bottom: y + bottom }
+      (plot.shared_edge(beyond) else never, Label { text, is_covered: i != missing })
+    })
+
+    expect check_joined(plot, Label { text: "Mama Amina", is_covered: false }, sides).size == 10
+  }
 }

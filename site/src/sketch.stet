@@ -9,6 +9,35 @@ pub const unit = 40.0
 pub data Spot { x: F64, y: F64 }
 pub data Segment { from: Spot, to: Spot }
 
+pub fn Spot.distance_to(self, other: Spot) -> F64 { (@x - other.x).hypot(@y - other.y) }
+
+pub fn Segment.at(self, part: F64) -> Spot {
+  Spot { x: @from.x + (@to.x - @from.x) * part, y: @from.y + (@to.y - @from.y) * part }
+}
+
+pub fn Segment.nearest_to(self, spot: Spot) -> Spot {
+  (across, down) = (@to.x - @from.x, @to.y - @from.y)
+  along = (spot.x - @from.x) * across + (spot.y - @from.y) * down
+  @at((along / (across * across + down * down)).clamp(0.0, 1.0))
+}
+
+pub fn Segment.distance_to(self, other: Segment) -> F64 {
+  if @parts_the_ends_of(other) and other.parts_the_ends_of(self) { return 0.0 }
+  min(@distance_to_an_end_of(other), other.distance_to_an_end_of(self))
+}
+
+fn Segment.distance_to_an_end_of(self, other: Segment) -> F64 {
+  min(other.from.distance_to(@nearest_to(other.from)), other.to.distance_to(@nearest_to(other.to)))
+}
+
+fn Segment.parts_the_ends_of(self, other: Segment) -> Bool {
+  @has_on_its_right(other.from) != @has_on_its_right(other.to)
+}
+
+fn Segment.has_on_its_right(self, spot: Spot) -> Bool {
+  (@to.x - @from.x) * (spot.y - @from.y) > (@to.y - @from.y) * (spot.x - @from.x)
+}
+
 // The part of the drawing that a map shows.
 pub data Frame { left: F64, top: F64, width: F64, height: F64 }
 
@@ -34,7 +63,13 @@ fn middle(left: Int, top: Int, right: Int, bottom: Int) -> Spot {
 }
 
 pub fn center(area: Area) -> Spot { middle(area.left, area.top, area.right, area.bottom) }
-pub fn midpoint(edge: Edge) -> Spot { middle(edge.from.x, edge.from.y, edge.to.x, edge.to.y) }
+
+// `part` is how much of the way along it, from 0 to just under 1.
+pub fn spot_on(edge: Edge, part: F64) -> Spot {
+  (spots, squares) = (corners_on(edge), part * F64(edge.length()))
+  whole = squares.floor().to_int() else never
+  Segment { from: spots[whole], to: spots[whole + 1] }.at(squares - F64(whole))
+}
 
 // An area's corners, as a <polygon> takes them.
 pub fn outline(area: Area) -> Text {
@@ -47,13 +82,15 @@ pub fn outline(area: Area) -> Text {
 }
 
 // The same for a <polyline> along an edge.
-pub fn line(edge: Edge) -> Text {
+pub fn line(edge: Edge) -> Text { points(corners_on(edge)) }
+
+fn corners_on(edge: Edge) -> List<Spot> {
   var spots = List<Spot>()
   for x in edge.from.x..=edge.to.x {
     for y in edge.from.y..=edge.to.y { spots.push(corner(x, y)) }
   }
 
-  points(spots)
+  spots
 }
 
 fn points(spots: [Spot]) -> Text {

@@ -7,12 +7,14 @@ import ./name_tags { Label, Tag, tag_width }
 import ./patchwork { Bush, Land, Sun }
 import ./short_names
 import ./sketch
+import ./sketch { Segment }
 import ./wording
 
 // `village` is only the backdrop. The plots that matter are drawn over it, as the walk has them.
 pub view WalkMap(sheet: Sheet, village: List<Patch>) {
   live frame = sketch.frame_around(sheet.plot.area)
   live scale = name_tags.scale_in(@frame)
+  live tags = tags_of(sheet)
 
   <svg
     class="map walk-map"
@@ -31,7 +33,10 @@ pub view WalkMap(sheet: Sheet, village: List<Patch>) {
     for side in sheet.sides key side.beyond.id { <SideLine side={side} scale={@scale}/> }
     for side in sheet.sides key side.beyond.id { <Stakes side={side} scale={@scale}/> }
     <Sun frame={@frame}/>
-    for i, tag in tags_of(sheet) key i { <NameTag tag={tag} scale={@scale}/> }
+    for i, tag in @tags key i { <NameTag tag={tag} scale={@scale}/> }
+    for i, line in @tags.filter_map(tag => tag.pointer) key i {
+      <Pointer line={line} scale={@scale}/>
+    }
   </svg>
 }
 
@@ -96,5 +101,13 @@ view NameTag(tag: Tag, scale: F64) {
       />
     </g>
     <text x="5.5">{tag.label.text}</text>
+  </g>
+}
+
+// It's drawn over the tags, since the holder's can hide the whole of a thin plot's side.
+view Pointer(line: Segment, scale: F64) {
+  <g class="pointer" stroke-width={1.3 * scale}>
+    <line x1={line.from.x} y1={line.from.y} x2={line.to.x} y2={line.to.y}/>
+    <circle cx={line.from.x} cy={line.from.y} r={1.6 * scale}/>
   </g>
 }
