@@ -101,6 +101,16 @@ pub fn villager(db: State, _officer: Staff, id: Str) -> Villager {
 
 // Those whose expected time hasn't ended, by walk id and villager id.
 pub fn notices(db: State, _officer: Staff, now: Moment) -> List<((Text, Text), Notice)> {
+  claim every found in result {
+    db.notices.row(found.0) == found.1 and now < found.1.expected.ends
+  }
+
+  claim every key: (Text, Text) {
+    if db.notices.row(key) is some(saved) and now < saved.expected.ends {
+      any found in result { found.0 == key }
+    }
+  }
+
   db.notices.all_by(it => it.ends).after(now).to_list()
 }
 

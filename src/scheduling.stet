@@ -80,6 +80,14 @@ export mutation update(
       }
   }
 
+  claim if succeeds and old db.walks.row(id) is some(before) {
+    if result.has_time_of(plan_of(zone, before)) and result.meeting_place == before.meeting_place {
+      identical(db.notices, old db.notices)
+    } else {
+      untold.is_noted(old db, db, old tx, id, before)
+    }
+  }
+
   walk = access.open_walk(db, access.officer(officer), id, tx.now)
   was = plan_of(zone, walk)
   plan = change.over(was)
@@ -123,6 +131,11 @@ export mutation cancel(
 ) {
   claim if succeeds {
     db.walks.differs_only_at(old db.walks, seen.value.0) and db.walks.row(seen.value.0) is none
+  }
+
+  claim if succeeds {
+    old db.walks.row(seen.value.0) is some(before)
+      and untold.is_noted(old db, db, old tx, seen.value.0, before)
   }
 
   id = seen.value.0
