@@ -6,7 +6,7 @@ import ./sketch { Frame, Segment, Spot }
 pub data Label { text: Text, is_covered: Bool }
 
 // `pointer` runs from a side to its tag, unless that's right beside it.
-pub data Tag { label: Label, at: Spot, pointer: Segment? = none }
+pub data Tag { label: Label, width: F64, at: Spot, pointer: Segment? = none }
 
 // Tags are sized for a map of this width, and scaled for any other.
 const usual_width = 320.0
@@ -16,7 +16,7 @@ const row_height = 25.0  // This allows for sides that are drawn a little askew.
 pub fn scale_in(frame: Frame) -> F64 { frame.width / usual_width }
 
 // An estimate, since a drawing can't measure its text.
-pub fn tag_width(label: Str) -> F64 {
+fn tag_width(label: Str) -> F64 {
   var width = 25.0
   for letter in label.chars {
     width += match letter {
@@ -30,7 +30,7 @@ pub fn tag_width(label: Str) -> F64 {
 }
 
 // A side that wants a tag. `at` is the spot on it that the tag stands by or points to.
-data Anchor { label: Label, direction: Direction, at: Spot }
+data Anchor { label: Label, width: F64, direction: Direction, at: Spot }
 
 // What every side's tag has to fit around.
 data Board { frame: Frame, holder: Tag, witness: Tag, anchors: List<Anchor> }
@@ -55,7 +55,7 @@ pub fn arranged(plot: Area, holder: Label, witness: Label, sides: [(Edge, Label)
 fn Board.new(plot: Area, holder: Label, witness: Label, sides: [(Edge, Label)]) -> Board {
   frame = sketch.frame_around(plot)
   scale = scale_in(frame)
-  middle = Tag { label: holder, at: sketch.center(plot) }
+  middle = Tag { label: holder, width: tag_width(holder.text), at: sketch.center(plot) }
   corner = Spot {
     x: frame.left + (7.0 + tag_width(witness.text) / 2.0) * scale,
     y: frame.top + frame.height - 13.0 * scale,
@@ -65,16 +65,23 @@ fn Board.new(plot: Area, holder: Label, witness: Label, sides: [(Edge, Label)]) 
   anchors = sides.map(((edge, label)) => {
     spots = [0.5, 0.8, 0.2].map(part => sketch.spot_on(edge, part))
     at = spots.first_where(spot => middle.gap_to(spot, scale) > 0.0) else spots[0]
-    Anchor { label, direction: edge.direction, at }
+    Anchor { label, width: tag_width(label.text), direction: edge.direction, at }
   })
 
-  Board { frame, holder: middle, witness: Tag { label: witness, at: corner }, anchors }
+  Board {
+    frame,
+    holder: middle,
+    witness: Tag { label: witness, width: tag_width(witness.text), at: corner },
+    anchors,
+  }
 }
 
 // Gives these sides their turns, in order. Both go by the sides' positions.
 fn Board.with_tags(self, take placed: Map<Int, Tag>, turns: [Int]) -> Map<Int, Tag> {
   for turn, i in turns {
-    waiting = turns[turn + 1..].map(later => copy @anchors[later])
+    waiting = turns[turn + 1..]
+      .filter(later => @anchors[later].direction == @anchors[i].direction)
+      .map(later => copy @anchors[later])
     if @best_tag(@anchors[i], placed.values() + [@witness], waiting) is some(tag) {
       placed[i] = tag
     }
@@ -121,8 +128,8 @@ fn moves(outward: [F64], sideways: [F64]) -> List<(F64, F64)> {
 
 // Returns none if that's off the map, or is askew and too close for its pointer to be seen.
 fn Board.moved(self, anchor: Anchor, out: F64, along: F64) -> Tag? {
-  (Anchor { label, direction, at }, scale) = (anchor, scale_in(@frame))
-  (half_width, radius) = (tag_width(label.text) * scale / 2.0, tag_height * scale / 2.0)
+  (Anchor { label, direction, at, .. }, scale) = (anchor, scale_in(@frame))
+  (half_width, radius) = (anchor.width * scale / 2.0, tag_height * scale / 2.0)
   (away, slide) = ((9.0 + out) * scale, along * (half_width - 5.0 * scale))
   (x, y) = match direction {
     :north => (at.x + slide, at.y - away - radius)
@@ -133,7 +140,12 @@ fn Board.moved(self, anchor: Anchor, out: F64, along: F64) -> Tag? {
 
   Frame { left, top, width, height } = @frame
   if y < top + radius or y > top + height - radius { return none }
-  tag = Tag { label, at: Spot { x: x.clamp(left + half_width, left + width - half_width), y } }
+  tag = Tag {
+    label,
+    width: anchor.width,
+    at: Spot { x: x.clamp(left + half_width, left + width - half_width), y },
+  }
+
   gap = tag.gap_to(at, scale)
   askew = (if direction is :north | :south { tag.at.x - at.x } else { y - at.y }).abs() / scale
   if gap <= 10.0 and askew <= 4.5 and not @anchors.any(other => tag.fronts(other, anchor, scale)) {
@@ -148,7 +160,7 @@ fn Board.moved(self, anchor: Anchor, out: F64, along: F64) -> Tag? {
 // ## A tag's shape, which is all that's within half its height of a level line, its spine
 
 fn Tag.spine(self, scale: F64) -> Segment {
-  reach = (tag_width(@label.text) - tag_height) * scale / 2.0
+  reach = (@width - tag_height) * scale / 2.0
   Segment { from: Spot { ..@at, x: @at.x - reach }, to: Spot { ..@at, x: @at.x + reach } }
 }
 
@@ -160,7 +172,7 @@ fn Tag.gap_to(self, spot: Spot, scale: F64) -> F64 {
 fn Tag.fronts(self, other: Anchor, own: Anchor, scale: F64) -> Bool {
   if other.direction != own.direction or other.at == own.at { return false }
   if own.direction is :north | :south {
-    (other.at.x - @at.x).abs() < (tag_width(@label.text) / 2.0 + 4.0) * scale
+    (other.at.x - @at.x).abs() < (@width / 2.0 + 4.0) * scale
   } else {
     (other.at.y - @at.y).abs() < (tag_height / 2.0 + 2.0) * scale
   }
@@ -168,8 +180,7 @@ fn Tag.fronts(self, other: Anchor, own: Anchor, scale: F64) -> Bool {
 
 fn Tag.covers(self, other: Tag, scale: F64) -> Bool {
   (@at.y - other.at.y).abs() < (tag_height + 1.0) * scale
-    and (@at.x - other.at.x).abs()
-      < (tag_width(@label.text) + tag_width(other.label.text)) * scale / 2.0
+    and (@at.x - other.at.x).abs() < (@width + other.width) * scale / 2.0
 }
 
 fn Tag.clashes(self, other: Tag, scale: F64) -> Bool {
@@ -180,6 +191,6 @@ fn Tag.clashes(self, other: Tag, scale: F64) -> Bool {
 
 // Whether this tag, or its pointer, is on or right by another's pointer.
 fn Tag.is_in_the_way(self, line: Segment, scale: F64) -> Bool {
-  @spine(scale).distance_to(line) < (tag_height / 2.0 + 1.0) * scale
-    or (@pointer is some(own) and own.distance_to(line) < 2.0 * scale)
+  @spine(scale).comes_within((tag_height / 2.0 + 1.0) * scale, line)
+    or (@pointer is some(own) and own.comes_within(2.0 * scale, line))
 }

@@ -21,9 +21,16 @@ pub fn Segment.nearest_to(self, spot: Spot) -> Spot {
   @at((along / (across * across + down * down)).clamp(0.0, 1.0))
 }
 
-pub fn Segment.distance_to(self, other: Segment) -> F64 {
-  if @parts_the_ends_of(other) and other.parts_the_ends_of(self) { return 0.0 }
-  min(@distance_to_an_end_of(other), other.distance_to_an_end_of(self))
+pub fn Segment.comes_within(self, gap: F64, other: Segment) -> Bool {
+  if @ends_before(other, gap) or other.ends_before(self, gap) { return false }
+  (@parts_the_ends_of(other) and other.parts_the_ends_of(self))
+    or min(@distance_to_an_end_of(other), other.distance_to_an_end_of(self)) < gap
+}
+
+// Whether all of it is to the west of the other, or to the north. That rules out most pairs quickly.
+fn Segment.ends_before(self, other: Segment, gap: F64) -> Bool {
+  max(@from.x, @to.x) + gap <= min(other.from.x, other.to.x)
+    or max(@from.y, @to.y) + gap <= min(other.from.y, other.to.y)
 }
 
 fn Segment.distance_to_an_end_of(self, other: Segment) -> F64 {

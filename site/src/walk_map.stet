@@ -3,7 +3,7 @@
 import ../../src/plots { Patch }
 import ../../src/walks { Sheet, Side }
 import ./name_tags
-import ./name_tags { Label, Tag, tag_width }
+import ./name_tags { Label, Tag }
 import ./patchwork { Bush, Land, Sun }
 import ./short_names
 import ./sketch
@@ -85,7 +85,6 @@ fn names_on(sheet: Sheet) -> Map<Text, Text> {
 }
 
 view NameTag(tag: Tag, scale: F64) {
-  live width = tag_width(tag.label.text)
   live is_covered = tag.label.is_covered
 
   <g
@@ -93,8 +92,8 @@ view NameTag(tag: Tag, scale: F64) {
     class.covered={@is_covered}
     transform="translate({tag.at.x} {tag.at.y}) scale({scale})"
   >
-    <rect x={-@width / 2.0} y="-9" width={@width} height="18" rx="9"/>
-    <g transform="translate({10.0 - @width / 2.0} 0)">
+    <rect x={-tag.width / 2.0} y="-9" width={tag.width} height="18" rx="9"/>
+    <g transform="translate({10.0 - tag.width / 2.0} 0)">
       // A tick, or a door to knock on.
       <path
         d={if @is_covered { "M-3.2 0l2.4 2.6 4-5" } else { "M-3 4v-5a3 3 0 0 1 6 0v5zM1 1v.1" }}
