@@ -1,18 +1,12 @@
 # Notes
 
 ## Open questions
-The brief is silent on these, so each has an answer for now.
+Neither the brief nor a ticket settles these, so each has an answer for now.
 
-1. **Does a plot that meets another only at a corner border it?** Its holder has a stake in the corner mark, so they can't witness. They share no side, so the walk doesn't wait for them, and they may look on.
-2. **Who stands for a stretch of boundary that has no recorded plot beyond it?** Nobody. The walk can be ready without one, and its page says that there is such a stretch. If a plot is recorded there later, the walk gains a side and reopens.
-3. **May the officer sign someone up?** Yes, since many villagers have no phone and will say yes at the door. The same rules decide which role they can have.
-4. **Can a plot have joint holders, or a holder send a proxy?** No. A plot has one holder, who has to come.
-5. **When a match is undone, should places that an officer gave be kept?** They go with the rest, since nothing records who took a place. So a villager who only moves to a new account has to sign up again.
-8. **Should a walk stay over if the server's clock is set back?** It reopens with the land as it was, until any plot is next saved. Meanwhile its witness may hold land next door. Making the end final would instead let a clock that ran ahead end real walks for good.
-9. **Should a letter from another alphabet that only looks the same make a name different?** It does, so a newcomer can give a name that looks like Amina's, and "Add as new" accepts it. Refusing mixed alphabets would refuse some real spellings too.
-10. **Should names that an earlier release saved have to meet today's rules?** Only when their row is next edited. Until a look-alike is renamed, neither of the pair can be given a new phone number or holder.
-11. **Can an officer also be a villager?** Only if her account was matched before she was appointed, since officers aren't listed as waiting. She can still sign her own name up, as she would anyone's.
-12. **Should an account that an earlier release disabled lose its places too?** It does, once, when this release first starts. Nothing recorded when a place was taken, so any that an officer gave after that Disable goes with the rest, and the person has to be asked again.
+1. **Should an account that an earlier release disabled lose its places too?** It does, once, when this release first starts. Nothing recorded when a place was taken, so any that an officer gave after that Disable goes with the rest, and the person has to be asked again.
+2. **Is a change of role a new sign-up?** No. An onlooker who becomes the witness stays among the people to tell, since they may not have heard of the new meeting place.
+3. **What if someone hasn't read a message when their account is disabled, or its match is undone?** They aren't added to the people to tell, since only a change to a walk or the land makes an entry. So they may never hear of it.
+4. **Should someone whose account is enabled again be told that their places went?** They get no message, and keep their old ones, which may say that they were signed up. Their walks show the truth.
 
 ## Rules that must always hold
 
@@ -40,9 +34,16 @@ The brief is silent on these, so each has an answer for now.
 - No two plots overlap, and every plot's holder is in the register.
 
 ## Other rules that a user would notice
+- Someone whose plot meets the walked one only at a corner can't witness. The walk doesn't wait for them, and they may look on.
+- Nobody stands for a stretch of boundary with no recorded plot beyond it. The walk can be ready, and its page says that there is such a stretch. If a plot is recorded there later, the walk gains a side and reopens.
+- When an officer signs someone up, the same rules decide which role they can have.
+- A plot has one holder, who has to come. There are no joint holders or proxies.
+- Undoing a match also releases the places that an officer gave. So a villager who only moves to a new account has to sign up again.
+- An officer is also a villager only if her account was matched before she was appointed. She can still sign her own name up, as she would anyone's.
 - One sign-up covers every side that a person holds. That includes a holder who also holds the plot next door.
 - An onlooker can become the witness, or the other way round, in one step. If their place has changed since their screen showed it, it's kept, and they're told.
 - Places can be taken and given up until the walk ends, so a missing witness can be replaced on the spot.
+- If the server's clock is set back past a walk's end, that walk reopens with the land as it was, until any plot is next saved.
 - A walk is scheduled for the next two years, lasts 15 minutes to 8 hours, and has 0 to 12 places for onlookers. Those can't be cut below the number who have signed up.
 - Changing a walk's day, time or length clears its roster, since people agreed to the old time. The start has to be still to come, so a walk that's under way can't be lengthened.
 - When land is redrawn or changes hands, any place that no longer fits is released.
@@ -57,6 +58,7 @@ The brief is silent on these, so each has an answer for now.
 - No two people on one map have tags that read the same, counting the witness. A tag has a first name, cut short after nine letters. Those who would share one get more of their names, or a number if the part that differs won't fit.
 - A tag that isn't right beside its side, or is beside another side too, is joined to its own by a line.
 - A side has no name tag on a walk's map if there's no room near it. Those who are missing get the room first, and the sentence beside the map names them all.
-- No two villagers have the same name, and nor do two plots. Case, spacing, invisible characters, ligatures and the style of an apostrophe or a hyphen don't make a name different. Accents do. A name is refused, for an account too, if it would show as nothing or has a hidden mark that can change the order of its letters.
+- No two villagers have the same name, and nor do two plots. Case, spacing, invisible characters, ligatures and the style of an apostrophe or a hyphen don't make a name different. Accents do, and so does a letter from another alphabet that only looks the same. A name is refused, for an account too, if it would show as nothing or has a hidden mark that can change the order of its letters.
+- A name that an earlier release saved has to meet those rules only when its row is next edited.
 - A plot can't be removed while it has a walk to come. A villager can't be removed while a plot or a walk names them.
 - The sample village can only be loaded while the register is empty.

@@ -25,7 +25,7 @@ export mutation dismiss(edit db: State, edit tx: Tx, id: Text) {
 }
 
 // `walk` is the walk as it is after the event. Someone with no account couldn't read a message, and
-// would find a heap of stale ones if they ever joined.
+// would find a heap of stale ones if they ever joined. untold.stet lists them for the officers.
 pub fn tell(edit db: State, edit tx: Tx, villager_ids: [Text], event: Event, walk: Walk) {
   Walk { starts, ends, meeting_place, .. } = walk
   for villager_id in villager_ids {
