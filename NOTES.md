@@ -3,18 +3,18 @@
 ## Open questions
 Neither the brief nor a ticket settles these, so each has an answer for now.
 
-1. **Should an account that an earlier release disabled lose its places too?** It does, once, when this release first starts. Nothing recorded when a place was taken, so any that an officer gave after that Disable goes with the rest, and the person has to be asked again.
-2. **Is a change of role a new sign-up?** No. An onlooker who becomes the witness stays among the people to tell, since they may not have heard of the new meeting place.
-3. **What if someone hasn't read a message when their account is disabled, or its match is undone?** They aren't added to the people to tell, since only a change to a walk or the land makes an entry. So they may never hear of it.
-4. **Should someone whose account is enabled again be told that their places went?** They get no message, and keep their old ones, which may say that they were signed up. Their walks show the truth.
+1. **Does a dispute outlast its side?** No. If two plots stop sharing a boundary, or one is removed, neither has that side today, and no walk could ever agree it. So it no longer counts, and the plot may then be settled. The dispute stays on its walk's page, and counts again if the two plots meet again.
+2. **Has the witness who signed up missed the walk, if they came but someone else witnessed?** Yes, since an outcome only says who witnessed. Case 3 has this for someone who didn't come.
+3. **Has a holder "walked it" if they and a witness came, but every side was marked not walked?** Yes. That matters when a plot is redrawn on a stretch with no neighbor, since its sides stay agreed and there's nothing else to mark.
 
 ## Rules that must always hold
 
 ### Who may see and do what
 - A **visitor** can only sign in or create an account.
 - A **newcomer** has an account, and sees nothing of the village until an officer has matched it to a name in the register. Only an officer chooses that name, or adds the one that they gave, and a name has at most one account.
-- A **villager** sees the map, the walks and who is coming. They can take, change or give up their own place, and read their own messages.
+- A **villager** sees the map, the walks, who is coming, who came, each side's result and where each plot stands. They can take, change or give up their own place, and read their own messages.
 - An **officer** keeps the register, records plots, schedules walks, and signs people up or takes them off. Only officers see where someone lives, their phone number or their email address, and only they can see the people to tell or press Told.
+- Only an officer can record an outcome. Only officers see its notes, its earlier versions, who saved each, and the counts of misses.
 - A **lead officer** is an officer who can also appoint officers.
 
 ### Walks
@@ -23,12 +23,25 @@ Neither the brief nor a ticket settles these, so each has an answer for now.
 - A walk has at most one witness, and never more onlookers than it has places for. A person has at most one place on it.
 - A walk shows as ready exactly when the holder, every side and the witness are covered. If any of them withdraws, it reopens.
 - If two people go for the last place, one gets it and the other is told. Being refused never costs anyone a place that they had, on that walk or another.
-- Only an officer can remove someone else.
+- Only an officer can remove someone else, or change their place. There's no exception.
 - No walk counts on the word of an account that was matched to the wrong name. Undoing a match takes that villager off every walk that isn't over, and clears their messages.
 - No walk to come counts on a place that was taken before that person's account was disabled. Disabling a matched account takes its villager off every walk that isn't over, whoever gave the place.
 - Whoever is on a walk when it's canceled, moved or given a new meeting place either gets a message that they can read, or is on the officers' list to tell. So is anyone whose place a change to the land releases.
 - Until a walk is over, it goes by the land as it's recorded now. Once it's over, it never changes.
 - No two walks overlap, so nobody is expected in two places at once.
+
+### Outcomes
+- An outcome is for a walk that's over, and goes by the land as it was that day. Its witness is anyone whom that land allowed to witness, signed up or not.
+- **Agreed** needs the holder, that neighbor and a witness to have come. **Disputed** needs the holder or that neighbor, and a note of up to 300 characters.
+- Recording an outcome never changes a walk. No version is ever altered or lost, and only the latest counts. A save from a screen that didn't show the latest is refused.
+- Nobody whom a version names can leave the register.
+- No plot shows as settled unless today's holders on both sides of each of its boundaries came and agreed it before an independent witness, and nobody has disputed it since.
+
+### Where things stand today
+"Later" goes by the walks' times, whenever their outcomes were saved. Not walked changes nothing.
+- A side is **disputed**, for both plots, if a walk of either disputed it and no later walk of either agreed it, even if the land has changed since.
+- It's **agreed**, for one plot, if a walk of that plot agreed it, no later walk of either disputed it, and both plots have the holders and share the stretch that they did that day. Otherwise it's **open**.
+- A plot is **disputed** if any side is. It's **settled** if every side that it has today is agreed, and its present holder has walked it, as it's now drawn, with a witness. Otherwise it's **open**.
 
 ### Land
 - No two plots overlap, and every plot's holder is in the register.
@@ -43,16 +56,23 @@ Neither the brief nor a ticket settles these, so each has an answer for now.
 - One sign-up covers every side that a person holds. That includes a holder who also holds the plot next door.
 - An onlooker can become the witness, or the other way round, in one step. If their place has changed since their screen showed it, it's kept, and they're told.
 - Places can be taken and given up until the walk ends, so a missing witness can be replaced on the spot.
-- If the server's clock is set back past a walk's end, that walk reopens with the land as it was, until any plot is next saved.
+- If the server's clock is set back past a walk's end, that walk reopens with the land as it was, until any plot is next saved. If it has an outcome, it can't be canceled or moved, and the land around it can't be changed until it has ended again.
 - A walk is scheduled for the next two years, lasts 15 minutes to 8 hours, and has 0 to 12 places for onlookers. Those can't be cut below the number who have signed up.
 - Changing a walk's day, time or length clears its roster, since people agreed to the old time. The start has to be still to come, so a walk that's under way can't be lengthened.
 - When land is redrawn or changes hands, any place that no longer fits is released.
-- The page asks before it disables a matched account. The match stays, and an officer can still sign that villager up. Enabling the account gives no place back, and disabling one that's already disabled changes nothing.
+- The page asks before it disables a matched account. The match stays, and an officer can still sign that villager up. Disabling one that's already disabled changes nothing.
+- Enabling an account gives no place back, and no message that its places went. It keeps its old messages, which may say that they were signed up.
 - A disabled account can't be matched to someone who is already in the register.
 - A villager who has an account gets a message in the app when an officer signs them up or takes them off, when their place is released, and when a walk that they're on is moved, canceled or given a new meeting place. No mail is sent.
-- The Doors page lists **People to tell**, and the menu counts the entries beside Doors. Someone gets an entry when a walk that they're on is canceled, moved or given a new meeting place, or the land releases their place, unless they can sign in. A disabled account or an unaccepted invitation can't. Nothing else makes an entry.
+- The Doors page lists **People to tell**, and the menu counts the entries beside Doors. Someone gets an entry when a walk that they're on is canceled, moved or given a new meeting place, or the land releases their place, unless they can sign in. A disabled account or an unaccepted invitation can't. Nothing else makes an entry, so someone who hasn't read a message when their account is disabled, or its match is undone, isn't listed.
 - A person has one entry for each walk. It keeps the time and meeting place that they expect, and says what's true now, even if they're no longer on the walk or it has been changed back. Those expected soonest come first, and then by name.
 - An entry goes when an officer presses Told, when that person is newly signed up for that walk or leaves the register, or when the time that they expect has ended. Told changes no place, and is refused if its screen didn't show the latest change, or the entry has already gone.
+- A change of role isn't a new sign-up, so an onlooker who becomes the witness stays among the people to tell.
+- An outcome's form starts with nobody there and no side walked, whoever had signed up. A note is only kept for a side that's disputed.
+- A version keeps the name and email address that its officer had when she saved it. That doesn't keep her in the register.
+- The walk that decided a side is the latest that disputed it, or the latest whose agreement still counts. An open side has none.
+- The Village page gives officers **Awaiting an outcome**, which is the walks that are over and have none, oldest first. It also gives them **Needs a walk**: by name, the plots that aren't settled, and have no walk to come or awaiting an outcome.
+- A miss is having a place as holder, neighbor or witness, and not coming to a walk that took place. Officers see the count beside each name on the roster of a walk to come.
 - Times are the village's, whatever zone a phone is set to.
 - The map is a sketch of 20 by 14 squares, and a plot is a block of them. It records who is next to whom, and not measurements.
 - No two people on one map have tags that read the same, counting the witness. A tag has a first name, cut short after nine letters. Those who would share one get more of their names, or a number if the part that differs won't fit.
@@ -60,5 +80,5 @@ Neither the brief nor a ticket settles these, so each has an answer for now.
 - A side has no name tag on a walk's map if there's no room near it. Those who are missing get the room first, and the sentence beside the map names them all.
 - No two villagers have the same name, and nor do two plots. Case, spacing, invisible characters, ligatures and the style of an apostrophe or a hyphen don't make a name different. Accents do, and so does a letter from another alphabet that only looks the same. A name is refused, for an account too, if it would show as nothing or has a hidden mark that can change the order of its letters.
 - A name that an earlier release saved has to meet those rules only when its row is next edited.
-- A plot can't be removed while it has a walk to come. A villager can't be removed while a plot or a walk names them.
+- A plot can't be removed while it has a walk to come. A villager can't be removed while a plot, a walk or any version of an outcome names them.
 - The sample village can only be loaded while the register is empty.
