@@ -7,7 +7,6 @@
 import server/backend { After, Staff, Tx }
 import server/members
 import server/password_reset
-import server/rules
 import ../share/spelling
 import ./account
 import ./account { UserName }
@@ -27,21 +26,6 @@ pub fn add_first_admin() {
     Role.admin.rank(),
     (draft, admin) => { draft.state.names.insert(admin.id, "Field officer") },
   )
-}
-
-// An earlier release let a disabled account keep its places. This only acts at the first start,
-// since any place that such a villager has after that was given by an officer.
-pub fn release_earlier_leavers() {
-  database.change(rules.no_caller(), (db, tx) => {
-    if db.are_leavers_released { return }
-    for account_id, matched in db.matches.all().to_map() {
-      if tx.members.get(account_id)?.disabled == true {
-        places.release_all(edit db, tx.now, matched.villager_id)
-      }
-    }
-
-    db.are_leavers_released = true
-  })
 }
 
 // `villager_name` is the name in the register that the account is matched to, if any.

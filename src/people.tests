@@ -1,8 +1,8 @@
 import tasks
 import test_tabs { css }
-import server/scenarios { TestClient, anonymous, checkpoint, kill, start }
+import server/scenarios { TestClient, anonymous, checkpoint }
 import ./account { mailed_code, signed_in }
-import ./main { play, play_upgrade }
+import ./main { play }
 import ./doors
 import ./matching { joined_as }
 import ./people
@@ -144,25 +144,5 @@ test "someone who signs up just as their account is disabled is left with no pla
     })
 
     expect not sheet_of(officer, walk_id).is_holder_coming
-  })
-}
-
-test "an account that an earlier release disabled loses its places at the upgrade, and only then"
-    with scenarios {
-  play_upgrade(() => {
-    // This leaves the rows that Disable used to leave.
-    officer = sample_officer()
-    (_, _) = (resident(officer, "amina"), resident(officer, "daudi"))
-    officer.send(Server.people.set_disabled(id_of(officer, "daudi"), true))
-    book(officer, "mango_grove", "daudi", :neighbor)
-
-    kill()
-    start(["BUILD=new"])
-    expect not sheet_of(officer, "mango_grove").is_ready and sheet_of(officer, "reed_bed").is_ready
-
-    book(officer, "mango_grove", "daudi", :neighbor)
-    kill()
-    start(["BUILD=new"])
-    expect sheet_of(officer, "mango_grove").is_ready
   })
 }

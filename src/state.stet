@@ -81,12 +81,9 @@ pub type State {
 
   // By walk id and villager id.
   pub notices: store.Table<(Text, Text), Notice, store.InMemory, NoticeIndexes> = store.Table(),
-
-  // Whether `people.release_earlier_leavers` has run.
-  pub are_leavers_released: Bool = false,
 }
 
-pub State is store.Tables
+pub State is store.Tables { removed = ["are_leavers_released"] }
 
 pub fn State.villager_name(self, id: Str) -> Text {
   @villagers.get(id)?.name else panic("nobody is removed while a row names them")

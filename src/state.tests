@@ -15,7 +15,7 @@ const well = Plot {
 // Amina holds Well, and is coming to its walk, which starts in an hour. Bo and Cy hold nothing. The
 // account "bo" is matched to Bo, and "ann" to nobody.
 fn sample_state() -> State {
-  var sample = State { are_leavers_released: true }
+  var sample = State {}
   for id in ["amina", "bo", "cy"] { sample.villagers.insert(id, Villager { name: id }) }
   sample.matches.insert("bo", Match { villager_id: "bo" })
   sample.plots.insert("well", well)
@@ -135,11 +135,6 @@ test "only an officer can change a walk, or someone else's place on it" {
   expect broken_by("ann", db => add_witness(edit db, "soon", "bo")) == rule
   expect broken_by("bo", db => db.walks.remove("soon")) == rule
   expect broken_by("bo", db => db.walks.put(each("soon", "new"), walk_at(5h))) == rule
-}
-
-test "there's only one first start" {
-  expect broken_by(each("bo", "officer"), db => { db.are_leavers_released = false })
-    == "there's only one first start"
 }
 
 test "a walk that's over never changes" {

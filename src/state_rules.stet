@@ -8,17 +8,7 @@ pub State is saved_state.Stored {
   staff_role = Role.staff.rank()  // The lowest rank for an export that takes `Staff`.
 
   fn rules(before: State, after: State, edit tx: saved_state.Tx) {
-    State {
-      names,
-      matches,
-      villagers,
-      contacts,
-      messages,
-      plots,
-      walks,
-      notices,
-      are_leavers_released,
-    } = after
+    State { names, matches, villagers, contacts, messages, plots, walks, notices } = after
 
     is_officer = tx.role >= Role.staff.rank()
     me = before.matches.get(tx.user_id)?.villager_id
@@ -60,17 +50,9 @@ pub State is saved_state.Stored {
         and walk.is_same_but_for(was, id)
     })
 
-    // The first start finishes what an officer began, before it serves any request.
-    is_first_start = are_leavers_released and not before.are_leavers_released
-    kept_once = tx.keeps_rule(
-      "there's only one first start",
-      are_leavers_released or not before.are_leavers_released,
-    )
-    proved require kept_once
-
     kept_places = tx.keeps_rule(
       "only an officer can change a walk, or someone else's place on it",
-      is_officer or only_own_place or is_first_start,
+      is_officer or only_own_place,
     )
     proved require kept_places
 
