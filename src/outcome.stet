@@ -1,0 +1,108 @@
+// What happened on one walk, by the land as it was that day. Nothing here knows about accounts.
+must only panic explicitly
+
+import server/store
+import ./roster { land_allows }
+import ./survey { Plot, Survey }
+
+pub type Verdict = agreed | disputed | not_walked
+
+// What an officer enters for a walk that took place. `came` has the holder and the neighbors who
+// did, and a side goes by the plot that's beyond it.
+pub data Report { came: List<Text>, witness_id: Text?, sides: List<SideReport> }
+pub data SideReport { key plot_id: Text, verdict: Verdict, note: Text = "" }
+
+pub const longest_note = 300
+
+// All of an outcome that villagers may see. It has its walk's land and time, so that the claims
+// can be tested of each one that's read from the disk.
+pub type Outcome {
+  pub readonly survey: Survey,
+  pub readonly starts: Moment,
+  pub readonly took_place: Bool,
+  pub readonly came: Set<Text> = Set(),
+  pub readonly witness_id: Text? = none,
+  pub readonly verdicts: Map<Text, Verdict> = Map(),
+}
+  claim @took_place or (@came.size == 0 and @witness_id is none and @verdicts.is_empty())
+  claim if @witness_id is some(id) { @survey.standing(id) is :independent }
+  claim @survey.around.all(other => match @verdicts.get(other.id) {
+    some(:agreed) =>
+      @came.has(@survey.plot.holder_id) and @came.has(other.holder_id) and @witness_id is not none
+    some(:disputed) => @came.has(@survey.plot.holder_id) or @came.has(other.holder_id)
+    else => true
+  })
+
+pub Outcome is store.Row
+
+// What a side would need for its verdict.
+pub type Lack = holder | neighbor | witness | either | note | shorter_note
+
+pub type Refusal = other_land | not_independent | lacks(Plot, Lack)
+
+// `report` is none if the walk didn't take place.
+pub fn Outcome.new(survey: Survey, starts: Moment, report: Report?) -> Outcome fails Refusal {
+  said = report else return Outcome { survey, starts, took_place: false }
+  if not said.is_about(survey) { fail Refusal.other_land }
+  if said.witness_id is some(id) and survey.standing(id) is not :independent {
+    fail Refusal.not_independent
+  }
+
+  for other in survey.around {
+    for side in said.sides {
+      if side.plot_id == other.id and said.lack(side, survey.plot, other) is some(lack) {
+        fail Refusal.lacks(other, lack)
+      }
+    }
+  }
+
+  Outcome {
+    survey,
+    starts,
+    took_place: true,
+    came: Set.of(said.came),
+    witness_id: said.witness_id,
+    verdicts: Map.of(said.sides, side => (copy side.plot_id, side.verdict)),
+  }
+}
+
+// Whether it has each of this land's sides once, and no other side and nobody else.
+fn Report.is_about(self, survey: Survey) -> Bool {
+  @came.all(id => survey.standing(id) is :holder | :neighbor)
+    and @sides.all(side => {
+      survey.around.any(other => other.id == side.plot_id and survey.is_side(other))
+    })
+    and survey.around.all(other => {
+      not survey.is_side(other) or @sides.count(side => side.plot_id == other.id) == 1
+    })
+}
+
+fn Report.lack(self, side: SideReport, plot: Plot, beyond: Plot) -> Lack? {
+  (has_holder, has_neighbor) = (@came.has(plot.holder_id), @came.has(beyond.holder_id))
+  match side.verdict {
+    :agreed if not has_holder => :holder
+    :agreed if not has_neighbor => :neighbor
+    :agreed if @witness_id is none => :witness
+    :disputed if not has_holder and not has_neighbor => :either
+    :disputed if side.note.is_blank() => :note
+    :disputed if side.note.char_count() > longest_note => :shorter_note
+    else => none
+  }
+}
+
+// By the id of the plot beyond. Only a disputed side has one.
+pub fn Report.notes(self) -> Map<Text, Text> {
+  disputed = @sides.filter(side => side.verdict is :disputed)
+  Map.of(disputed, side => (copy side.plot_id, copy side.note))
+}
+
+pub fn Outcome.was_there(self, villager_id: Str) -> Bool {
+  @came.has(villager_id) or @witness_id == villager_id
+}
+
+// Everyone whom it names, whether or not they came.
+pub fn Outcome.villager_ids(self) -> List<Text> {
+  var ids = [@survey.plot.holder_id] + @survey.around.map(plot => plot.holder_id)
+  if @witness_id is some(id) { ids.push(id) }
+  ids
+}
