@@ -4,8 +4,9 @@ import calls
 import server/backend { Staff, Tx, User }
 import server/private_rows
 import server/store
+import ./outcome { Outcome }
 import ./roles { Role }
-import ./state { Contact, Message, Notice, State, Villager }
+import ./state { Contact, Message, Notice, Paperwork, State, Version, Villager }
 import ./survey { Plot }
 import ./walk { Walk }
 
@@ -55,6 +56,16 @@ pub fn open_walk(db: State, viewer: Viewer, id: Str, now: Moment) -> Walk {
   }
 
   found
+}
+
+pub fn past_walk(db: State, viewer: Viewer, id: Str, now: Moment) -> Walk {
+  found = walk(db, viewer, id)
+  if not found.is_over(now) { fail calls.invalid("That walk isn't over yet.") }
+  found
+}
+
+pub fn outcome(db: State, _viewer: Viewer, walk_id: Str) -> Outcome? {
+  db.outcomes.get(walk_id)?.outcome
 }
 
 pub fn open_walks(db: State, _viewer: Viewer, now: Moment) -> Map<Text, Walk> { db.open_walks(now) }
@@ -123,4 +134,14 @@ pub fn notice(db: State, _officer: Staff, now: Moment, key: (Text, Text)) -> Not
 pub fn contact(db: State, _officer: Staff, villager_id: Str) -> Contact {
   stored = db.contacts.get(villager_id) else panic("every villager is saved with a contact")
   copy (stored.read(private_rows.read_as(stored.owner)) else never)
+}
+
+// Every version of a walk's outcome, with the latest first.
+pub fn versions(db: State, _officer: Staff, walk_id: Str) -> List<Version> {
+  latest = db.outcomes.get(walk_id) else return []
+  [latest] + db.corrected.all().under(walk_id).reversed().values()
+}
+
+pub fn paperwork(_officer: Staff, version: Version) -> Paperwork {
+  copy (version.paperwork.read(private_rows.read_as(version.paperwork.owner)) else never)
 }

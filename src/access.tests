@@ -1,12 +1,14 @@
 import calls { Edit, Seen }
 import server/access_test { Customer }
-import server/scenarios { TestClient, anonymous, checkpoint }
+import server/scenarios { TestClient, anonymous, checkpoint, wait }
 import server/two_worlds
 import ./account { joined, mailed_code, signed_in }
 import ./main { play }
 import ./matching { joined_as }
+import ./outcome { Verdict }
+import ./outcomes { enter, recording, report }
 import ./people { invited }
-import ./places { book, signing_up }
+import ./places { book, sell, signing_up }
 import ./plots { add_plot, add_villager, area }
 import ./scheduling { plan_for, schedule_on }
 import ./untold { cancel, telling }
@@ -77,6 +79,27 @@ test "only an officer can tell who is to be told" with scenarios {
   })
 }
 
+test "only an officer can tell what a disputed side's note says" with scenarios {
+  set_time_limit(5m)
+  two_worlds.run(play, worlds => {
+    officer = signed_in("admin")
+    (bo, _) = (with_a_booking(officer, "bo"), with_a_booking(officer, "cy"))
+    walk_id = walked_now(officer)
+    sheet = bo.send(Server.walks.one(walk_id))
+    [fence, ditch] = ["The fence", "The ditch"].map(note => {
+      recording(officer, walk_id, report(sheet, sheet.plot.holder_id, none, [:disputed], note))
+    }) else never
+
+    _ = worlds.secretly_either(
+      owner: officer,
+      outsiders: [bo, anonymous()],
+      () => officer.post_call(fence),
+      () => officer.post_call(ditch),
+    )
+    try_the_rest(officer, bo)
+  })
+}
+
 test "not even an officer can tell whether a villager has dismissed a message" with scenarios {
   set_time_limit(5m)
   two_worlds.run(
@@ -114,6 +137,8 @@ fn set_up_users(name: Str) -> Customer {
   user = with_a_booking(admin, name)
   take_the_other_roles(admin, user, name)
   admin.send(telling(admin, left_to_tell(admin, "untold-{name}")))
+  record_an_outcome(admin)
+  sell_and_remove_a_plot(admin)
   spare = Details { name: "spare-{name}" }
   admin.send(Server.villagers.remove(Seen.of((admin.send(Server.villagers.add(spare)), spare))))
   joined("new-{name}").send(Server.account.change_password("a-password", "another-password"))
@@ -122,6 +147,7 @@ fn set_up_users(name: Str) -> Customer {
     staff: [copy admin, copy clerk],  // They may see every user's data.
     staff_only: [
       "/_calls/doors/*",
+      "/_calls/outcomes/*",
       "/_calls/people/*",
       "/_calls/places/* except /_calls/places/sign_up /_calls/places/withdraw",
       "/_calls/sample/*",
@@ -148,6 +174,30 @@ fn with_a_booking(officer: TestClient, name: Str) -> TestClient {
   user.send(Server.places.withdraw(walk_id, :holder))
   user.send(signing_up(user, walk_id, :holder))
   user
+}
+
+// Schedules a walk of the first plot for later today, waits until it's over, and returns its id.
+fn walked_now(officer: TestClient) -> Text {
+  hour = 10 + 2 * officer.send(Server.walks.past(none)).sheets.size
+  walk_id = schedule_on(officer, officer.send(Server.plots.list())[0].id, 1, hour: hour)
+  wait(2h)
+  walk_id
+}
+
+fn record_an_outcome(officer: TestClient) {
+  sheet = officer.send(Server.walks.one(walked_now(officer)))
+  disputed = sheet.sides.map(_ => Verdict.disputed)
+  witness_id = add_villager(officer, "witness-{sheet.id}")
+  came = "{sheet.plot.holder_id} {sheet.sides[0].beyond.holder_id}"
+  enter(officer, sheet.id, came, witness_id, disputed, "The fence")
+  officer.send(recording(officer, sheet.id, none))
+}
+
+fn sell_and_remove_a_plot(officer: TestClient) {
+  holder_id = copy officer.send(Server.plots.list())[0].holder_id
+  id = add_plot(officer, "Spare", holder_id, area(10, 10, 11, 11))
+  sell(officer, id, add_villager(officer, "buyer-{id}"))
+  officer.send(Server.plots.remove(Seen.of((id, officer.send(Server.plots.details(id))))))
 }
 
 // Adds a villager with no account, whose walk is then canceled, and returns their id.
@@ -188,6 +238,7 @@ fn try_the_rest(officer: TestClient, outsider: TestClient) {
     _ = client.post_call(Server.people.set_role(holder_id, :staff))
     _ = client.post_call(Server.reset.set_password("a-guess", "another-password"))
     reset_a_password(client, "forgetful-{nth}")
+    _ = client.post_call(recording(officer, walk_id, none))
     _ = client.post_call(Server.sample.load())
     _ = client.post_call(Server.plots.record(plot))
     _ = client.post_call(Server.plots.update(plot_id, Edit.of(plot, plot)))

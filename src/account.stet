@@ -12,10 +12,12 @@ pub type UserName = state.UserName
 pub fn name_of(db: State, user_id: Str) -> Text { db.names.get(user_id) else "" }
 
 // Once an account is matched, it goes by the name in the register.
-export query my_name(user: User, db: State) -> Text {
-  matched = db.matches.get(user.id) else return name_of(db, user.id)
+pub fn known_as(db: State, user_id: Str) -> Text {
+  matched = db.matches.get(user_id) else return name_of(db, user_id)
   db.villager_name(matched.villager_id)
 }
+
+export query my_name(user: User, db: State) -> Text { known_as(db, user.id) }
 
 export query is_staff(user: User) -> Bool { user.role >= Role.staff.rank() }
 export query is_admin(user: User) -> Bool { user.role >= Role.admin.rank() }

@@ -19,7 +19,7 @@ import ./routes
 import ./state { database }
 
 // Nothing else can look inside a private row.
-claim never uses private_rows.read_as except [access.contact, access.own_messages]
+claim never uses private_rows.read_as except [access.contact, access.own_messages, access.paperwork]
 
 // Nothing else can disable an account, and so leave its places behind.
 claim never uses members.disable except [people.set_disabled]

@@ -2,8 +2,8 @@
 must only panic explicitly
 
 import server/store
-import ./roster { land_allows }
 import ./survey { Plot, Survey }
+import ./walk { Walk }
 
 pub type Verdict = agreed | disputed | not_walked
 
@@ -94,6 +94,10 @@ fn Report.lack(self, side: SideReport, plot: Plot, beyond: Plot) -> Lack? {
 pub fn Report.notes(self) -> Map<Text, Text> {
   disputed = @sides.filter(side => side.verdict is :disputed)
   Map.of(disputed, side => (copy side.plot_id, copy side.note))
+}
+
+pub fn Outcome.is_of(self, walk: Walk) -> Bool {
+  @survey == walk.roster.survey and @starts == walk.starts
 }
 
 pub fn Outcome.was_there(self, villager_id: Str) -> Bool {

@@ -6,6 +6,7 @@ import ./account_mail
 import ./doors
 import ./matching
 import ./news
+import ./outcomes
 import ./people
 import ./places
 import ./plots
@@ -30,6 +31,7 @@ pub fn add(edit router: backend.Router) {
   doors.add_routes(edit router)
   matching.add_routes(edit router)
   news.add_routes(edit router)
+  outcomes.add_routes(edit router)
   people.add_routes(edit router)
   places.add_routes(edit router)
   plots.add_routes(edit router)

@@ -8,6 +8,7 @@ import server/private_rows { Private }
 import server/saved_state
 import server/store
 import ../share/spelling { is_same_name }
+import ./outcome { Outcome }
 import ./roles { Role }
 import ./roster
 import ./survey { Plot, Survey }
@@ -66,6 +67,17 @@ pub NoticeIndexes is store.Indexes<(Text, Text), Notice> {
   fn add_keys(edit self, _key: (Text, Text), notice: Notice) { @ends.add(notice.expected.ends) }
 }
 
+// The part of a version that only officers see. `notes` is by the id of the plot beyond.
+pub data Paperwork {
+  notes: Map<Text, Text>,
+  officer_name: Text,
+  officer_email: Text,
+  saved_at: Moment,
+}
+
+// One saving of a walk's outcome. They're numbered from 1.
+pub data Version { number: Int, outcome: Outcome, paperwork: Private<Paperwork> }
+
 pub type State {
   // These two are by account id. `names` has the name that each account gave when it joined.
   pub names: store.Table<Text, UserName> = store.Table(),
@@ -81,6 +93,10 @@ pub type State {
 
   // By walk id and villager id.
   pub notices: store.Table<(Text, Text), Notice, store.InMemory, NoticeIndexes> = store.Table(),
+
+  // The latest versions by walk id, and those that they replaced by walk id and number.
+  pub outcomes: store.Table<Text, Version> = store.Table(),
+  pub corrected: store.Table<(Text, Int), Version> = store.Table(),
 }
 
 pub State is store.Tables { removed = ["are_leavers_released"] }
@@ -131,6 +147,11 @@ pub fn State.open_walks(self, now: Moment) -> Map<Text, Walk> {
 
 pub fn State.walks_naming(self, villager_id: Str) -> List<Walk> {
   @walks.all().values().filter(walk => walk.villager_ids().has(villager_id))
+}
+
+pub fn State.version_naming(self, villager_id: Str) -> Version? {
+  versions = @outcomes.all().values() + @corrected.all().values()
+  versions.first_where(version => version.outcome.villager_ids().has(villager_id))
 }
 
 pub fn State.walk_during(self, starts: Moment, ends: Moment, except_id: Str = "") -> Walk? {

@@ -1,6 +1,7 @@
 // These tests break each rule in `State.rules` on purpose. The mutations never do, so nothing else
 // would notice if a rule were weakened or removed.
 
+import ./outcome { Report }
 import ./plots { area }
 import ./roster { Roster }
 
@@ -26,7 +27,22 @@ fn sample_state() -> State {
     sample.notices.insert(("soon", id), notice_of(walk_at(3h)))
   }
 
+  // Di witnessed an earlier walk by the first version of its outcome, and Ed by the second.
+  for id in ["di", "ed"] { sample.villagers.insert(id, Villager { name: id }) }
+  sample.walks.insert("done", walk_at(-3h))
+  sample.corrected.insert(("done", 1), version_of(walk_at(-3h), 1, "di"))
+  sample.outcomes.insert("done", version_of(walk_at(-3h), 2, "ed"))
   sample
+}
+
+fn version_of(walk: Walk, number: Int, witness_id: Text? = none) -> Version {
+  report = Report { came: [], witness_id, sides: [] }
+  paperwork = Paperwork { notes: Map(), officer_name: "", officer_email: "", saved_at: walk.ends }
+  Version {
+    number,
+    outcome: Outcome(walk.roster.survey, walk.starts, report) catch _ { never },
+    paperwork: Private("", paperwork),
+  }
 }
 
 fn message_for(villager_id: Str) -> Private<Message> {
@@ -246,4 +262,62 @@ test "everyone to be told is in the register" {
   rule = "everyone to be told is in the register"
   expect broken_by("officer", db => db.villagers.remove("cy")) == rule
   expect broken_by("officer", db => db.notices.put(("soon", "x"), notice_of(walk_at(1h)))) == rule
+}
+
+test "only an officer can record an outcome" {
+  rule = "only an officer can record an outcome"
+  first = version_of(walk_at(-1h), 1)
+  expect broken_by("officer", db => db.outcomes.put("past", first)) is none
+  expect broken_by("bo", db => db.outcomes.put("past", first)) == rule
+  expect broken_by("bo", db => db.corrected.put(("past", 1), first)) == rule
+}
+
+test "an outcome never changes a walk" {
+  expect broken_by("officer", db => {
+    db.outcomes.put("past", version_of(walk_at(-1h), 1))
+    add_witness(edit db, "soon", "bo")
+  }) == "an outcome never changes a walk"
+}
+
+test "no version of an outcome is altered or lost" {
+  rule = "no version of an outcome is altered or lost"
+  (second, third) = (version_of(walk_at(-3h), 2, "ed"), version_of(walk_at(-3h), 3))
+  ending = each("corrected", "same number", "removed")
+  expect broken_by("officer", db => {
+    db.corrected.put(("done", 2), second)
+    match ending {
+      "corrected" => db.outcomes.put("done", third)
+      "same number" => db.outcomes.put("done", Version { ..third, number: 2 })
+      else => db.outcomes.remove("done")
+    }
+  }) == if ending == "corrected" { none } else { some(Text(rule)) }
+
+  expect broken_by("officer", db => db.outcomes.put("done", third)) == rule
+  expect broken_by("officer", db => db.corrected.remove(("done", 1))) == rule
+  expect broken_by("officer", db => db.corrected.put(("done", 1), second)) == rule
+}
+
+test "an outcome has the land and time of a walk that's over" {
+  sold = Walk { ..walk_at(-1h), roster: Roster(Survey.of(Plot { ..well, holder_id: "bo" }, []), 1) }
+  (id, walk) = each(("soon", walk_at(1h)), ("gone", sold), ("past", walk_at(-2h)), ("past", sold))
+  expect broken_by("officer", db => db.outcomes.put(id, version_of(walk, 1)))
+    == "an outcome has the land and time of a walk that's over"
+}
+
+test "a walk that has an outcome keeps its land and its time, even if the clock is set back" {
+  before = sample_state()
+  var after = copy before
+  var tx = saved_state.fake_tx("officer", Moment.epoch() - 4h, Role.staff.rank())
+  if each(true, false) { after.walks.remove("done") } else { after.walks.put("done", walk_at(9h)) }
+  saved_state.run_rules(before, after, edit tx)
+  expect tx.broken_rule.map(rule => "{rule.text()}")
+    == "That would change a walk that has an outcome. Check the server's clock."
+}
+
+test "everyone whom an outcome has named is in the register" {
+  rule = "everyone whom an outcome has named is in the register"
+  by_nobody = version_of(walk_at(-1h), 1, "nobody")
+  expect broken_by("officer", db => db.villagers.remove(each("di", "ed"))) == rule
+  expect broken_by("officer", db => db.outcomes.put("past", by_nobody)) == rule
+  expect broken_by("officer", db => db.corrected.put(("past", 1), by_nobody)) == rule
 }

@@ -8,7 +8,18 @@ pub State is saved_state.Stored {
   staff_role = Role.staff.rank()  // The lowest rank for an export that takes `Staff`.
 
   fn rules(before: State, after: State, edit tx: saved_state.Tx) {
-    State { names, matches, villagers, contacts, messages, plots, walks, notices } = after
+    State {
+      names,
+      matches,
+      villagers,
+      contacts,
+      messages,
+      plots,
+      walks,
+      notices,
+      outcomes,
+      corrected,
+    } = after
 
     is_officer = tx.role >= Role.staff.rank()
     me = before.matches.get(tx.user_id)?.villager_id
@@ -73,6 +84,48 @@ pub State is saved_state.Stored {
     kept_past = tx.keeps_rule("a walk that's over never changes", past_is_fixed)
     proved require kept_past
 
+    same_outcomes = outcomes.all_changes(before.outcomes, (_, _, _) => false)
+      and corrected.all_changes(before.corrected, (_, _, _) => false)
+    kept_outcomes =
+      tx.keeps_rule("only an officer can record an outcome", is_officer or same_outcomes)
+    proved require kept_outcomes
+
+    same_walks = walks.all_changes(before.walks, (_, _, _) => false)
+    kept_walks = tx.keeps_rule("an outcome never changes a walk", same_outcomes or same_walks)
+    proved require kept_walks
+
+    none_is_lost = corrected.all_old_rows(before.corrected, _ => false)
+      and outcomes.all_changes(before.outcomes, (walk_id, old_version, new_version) => {
+        was = old_version else return true
+        corrected.get((walk_id, was.number)) == was
+          and new_version is some(version)
+          and version.number > was.number
+      })
+
+    kept_versions = tx.keeps_rule("no version of an outcome is altered or lost", none_is_lost)
+    proved require kept_versions
+
+    are_of_past_walks = outcomes.all_changes(before.outcomes, (walk_id, _, new_version) => {
+      version = new_version else return true
+      walks.get(walk_id) is some(walk) and walk.is_over(tx.now) and version.outcome.is_of(walk)
+    })
+
+    kept_to_the_day =
+      tx.keeps_rule("an outcome has the land and time of a walk that's over", are_of_past_walks)
+    proved require kept_to_the_day
+
+    // This can only fail if a clock that's set back has reopened the walk.
+    still_fit = walks.all_changes(before.walks, (walk_id, _, new_walk) => {
+      version = outcomes.get(walk_id) else return true
+      new_walk is some(walk) and version.outcome.is_of(walk)
+    })
+
+    tx.guard_rule(
+      "a walk that has an outcome keeps its land and its time",
+      still_fit,
+      message: "That would change a walk that has an outcome. Check the server's clock.",
+    )
+
     all_will_hear = walks.all_changes(before.walks, (walk_id, old_walk, new_walk) => {
       was = old_walk else return true
       was.roster.places.all((id, _) => {
@@ -120,7 +173,7 @@ pub State is saved_state.Stored {
 
   // These are also tested on all the rows when a new release starts.
   fn invariants(before: State, after: State, edit checks: saved_state.Checks) {
-    State { villagers, plots, walks, notices, .. } = after
+    State { villagers, plots, walks, notices, outcomes, corrected, .. } = after
 
     ids_agree = plots.all_changes(before.plots, (id, _, plot) => plot is none or plot?.id == id)
     checks.guard_rule("a plot is saved under its own id", ids_agree)
@@ -161,6 +214,25 @@ pub State is saved_state.Stored {
     })
 
     checks.guard_rule("everyone to be told is in the register", can_be_found and untold_stay)
+
+    are_listed = outcomes.all_new_values(
+      before.outcomes,
+      version => version.outcome.villager_ids(),
+      ids => ids.all(id => villagers.has(id)),
+    )
+    were_listed = corrected.all_new_values(
+      before.corrected,
+      version => version.outcome.villager_ids(),
+      ids => ids.all(id => villagers.has(id)),
+    )
+    named_stay = villagers.all_changes(before.villagers, (id, _, villager) => {
+      villager is not none or after.version_naming(id) is none
+    })
+
+    checks.guard_rule(
+      "everyone whom an outcome has named is in the register",
+      are_listed and were_listed and named_stay,
+    )
 
     are_in_turn = walks.all_changes(before.walks, (id, _, new_walk) => {
       walk = new_walk else return true

@@ -56,6 +56,13 @@ export mutation remove(officer: Staff, edit db: State, seen: Seen<(Text, Details
     )
   }
 
+  if db.version_naming(id) is some(version) {
+    plot = version.outcome.survey.plot
+    fail calls.invalid(
+      "An outcome of {plot.name} names {details.name}, who has to stay in the register."
+    )
+  }
+
   db.villagers.remove(id)
   db.contacts.remove(id)
   news.forget(edit db, id)

@@ -4,6 +4,7 @@ import server/backend { Now, ServerZone, User }
 import ../share/land { Edge }
 import ./access
 import ./access { Viewer }
+import ./outcome { Outcome, Verdict }
 import ./plots { Patch }
 import ./roster { Role, Roster }
 import ./state { State }
@@ -19,6 +20,14 @@ pub data Attendee { key id: Text, name: Text }
 
 // Where the viewer stands. `offers` has the other roles that they could take now.
 pub data Options { standing: Standing, role: Role?, offers: List<Role> }
+
+// An outcome, without its notes. `verdicts` is by the id of the plot beyond each side.
+pub data Summary {
+  took_place: Bool,
+  came: Set<Text>,
+  witness: Attendee?,
+  verdicts: Map<Text, Verdict>,
+}
 
 // Everything about one walk. `mine` is none for an officer who isn't a villager.
 pub data Sheet {
@@ -36,6 +45,7 @@ pub data Sheet {
   onlookers: List<Attendee>,
   onlooker_limit: Int,
   mine: Options?,
+  outcome: Summary?,
 }
 
 pub data Diary { today: time.Date, sheets: List<Sheet> }
@@ -130,6 +140,16 @@ fn sheet(db: State, viewer: Viewer, now: Moment, zone: ServerZone, id: Str, walk
     onlookers: attendees(db, roster, :onlooker),
     onlooker_limit: roster.onlooker_limit,
     mine: viewer.villager_id.map(me => options(walk, me, now)),
+    outcome: access.outcome(db, viewer, id).map(outcome => summary(db, outcome)),
+  }
+}
+
+pub fn summary(db: State, outcome: Outcome) -> Summary {
+  Summary {
+    took_place: outcome.took_place,
+    came: outcome.came,
+    witness: outcome.witness_id.map(id => Attendee { id, name: db.villager_name(id) }),
+    verdicts: outcome.verdicts,
   }
 }
 

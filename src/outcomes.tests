@@ -1,0 +1,162 @@
+import calls { ExportCall }
+import tasks
+import server/scenarios { TestClient, kill, start, wait }
+import ./main { play }
+import ./outcome { SideReport, Verdict }
+import ./people { invited }
+import ./places { resident, sell, sheet_of }
+import ./sample { sample_officer }
+import ./villagers
+import ./walks { Sheet }
+
+with scenarios
+
+// `came` has ids with spaces between, and `verdicts` go clockwise from the north-west corner.
+pub fn report(
+  sheet: Sheet,
+  came: Str,
+  witness_id: Text?,
+  verdicts: [Verdict],
+  note: Str = "",
+) -> Report {
+  Report {
+    came: came.words().list().map(id => Text(id)),
+    witness_id,
+    sides: List.filled_by(verdicts.size, i => {
+      SideReport { plot_id: sheet.sides[i].beyond.id, verdict: verdicts[i], note }
+    }),
+  }
+}
+
+// What a screen that's opened now would send.
+pub fn recording(officer: TestClient, walk_id: Str, said: Report?) -> ExportCall<()> {
+  number = officer.send(Server.outcomes.versions(walk_id)).size
+  Server.outcomes.record(Seen.of(Edition { walk_id, number }), said)
+}
+
+pub fn enter(
+  officer: TestClient,
+  walk_id: Str,
+  came: Str,
+  witness_id: Text?,
+  verdicts: [Verdict],
+  note: Str = "",
+) {
+  said = report(sheet_of(officer, walk_id), came, witness_id, verdicts, note)
+  officer.send(recording(officer, walk_id, said))
+}
+
+// Reed Bed's sides are with Jabari, Chausiku, Daudi and Pendo.
+pub fn settle_reed_bed(officer: TestClient) {
+  enter(officer, "reed_bed", "kesi jabari chausiku daudi pendo", "simon", [Verdict.agreed; 4])
+}
+
+// Goat Path's are with Eshe, Chausiku and Kesi.
+pub fn goat_path_without_eshe(officer: TestClient) {
+  enter(officer, "goat_path", "jabari chausiku kesi", "rehema", [:not_walked, :agreed, :agreed])
+}
+
+pub fn goat_path_with_eshe(officer: TestClient, witness_id: Text?) {
+  enter(officer, "goat_path", "jabari eshe chausiku kesi", witness_id, [Verdict.agreed; 3])
+}
+
+pub fn dispute_the_fence(officer: TestClient) {
+  verdicts: List<Verdict> = [:not_walked, :agreed, :disputed]
+  enter(officer, "goat_path", "jabari chausiku kesi", "rehema", verdicts, "The fence was moved")
+}
+
+pub fn remove_villager(officer: TestClient, id: Str) {
+  seen = Seen.of((Text(id), officer.send(Server.villagers.details(id))))
+  officer.send(Server.villagers.remove(seen))
+}
+
+test "only an officer records an outcome, and only once the walk is over" {
+  play(() => {
+    officer = sample_officer()
+    expect resident(officer, "kesi").send(recording(officer, "reed_bed", none)) fails e
+      and e.kind is :forbidden
+    wait(24h)  // Old Well is now under way.
+    expect officer.send(recording(officer, "old_well", none)) fails e
+      and e.message == "That walk isn't over yet."
+    expect ["reed_bed", "old_well"].all(id => sheet_of(officer, id).outcome is none)
+    wait(30m)
+    officer.send(recording(officer, "old_well", none))
+    expect sheet_of(officer, "old_well").outcome?.took_place == false
+  })
+}
+
+test "a correction keeps the first version and the roster, and an old screen can't make one" {
+  play(() => {
+    (officer, (clerk, _)) = (sample_officer(), invited("clerk", :staff))
+    before = sheet_of(officer, "goat_path")
+    expect enter(
+      officer,
+      "goat_path",
+      "jabari chausiku kesi",
+      "rehema",
+      [Verdict.agreed; 3],
+    ) fails e and e.message == "The side with Acacia Top can't be agreed unless Eshe Wanjiru came."
+    goat_path_without_eshe(officer)
+    from_an_old_screen = recording(officer, "goat_path", none)
+    wait(1h)
+    goat_path_with_eshe(clerk, "rehema")
+    expect officer.send(from_an_old_screen) fails e and e.code == "changed_elsewhere"
+
+    kill()
+    start([])
+    sheet = sheet_of(officer, "goat_path")
+    versions = officer.send(Server.outcomes.versions("goat_path"))
+    expect Sheet { ..sheet, outcome: none } == before and sheet.outcome == versions[0].summary
+    expect versions.map(it => "{it.number} {it.officer_name} {it.saved_at.time.hour}")
+      == ["2 clerk 10", "1 Field officer 9"]
+    expect versions.map(it => it.summary.came.has("eshe")) == [true, false]
+    expect versions.map(it => it.summary.verdicts["acacia_top"]) == [:agreed, :not_walked]
+  })
+}
+
+test "the witness goes by the land as it was that day, and has to be in the register" {
+  play(() => {
+    officer = sample_officer()
+    sell(officer, "acacia_top", "omari")
+    for nth in 0..3 {
+      var verdicts = [Verdict.not_walked; 3]
+      verdicts[nth] = :agreed
+      expect enter(officer, "goat_path", "jabari eshe chausiku kesi", none, verdicts) fails e
+        and e.message.ends_with("can't be agreed without a witness.")
+    }
+
+    for id in ["eshe", "kesi"] {
+      expect goat_path_with_eshe(officer, id) fails e
+        and e.message == "Nobody can witness for a plot that they held or bordered that day."
+    }
+
+    expect goat_path_with_eshe(officer, "nobody") fails e and e.kind is :not_found
+    offered = officer.send(Server.outcomes.witnesses("goat_path"))
+    expect offered.size == 16 and offered.any(it => it.id == "omari")
+    goat_path_with_eshe(officer, "omari")
+  })
+}
+
+test "a witness whom only an earlier version names stays in the register" {
+  play(() => {
+    officer = sample_officer()
+    juma = officer.send(Server.villagers.add(villagers.Details { name: "Juma" }))
+    goat_path_with_eshe(officer, juma)
+    if each(false, true) { goat_path_with_eshe(officer, "rehema") }
+    expect remove_villager(officer, juma) fails e
+      and e.message == "An outcome of Goat Path names Juma, who has to stay in the register."
+  })
+}
+
+test "of two officers who save at once, one is refused, and the other's version is kept" {
+  play(() => {
+    officers = [sample_officer(), invited("clerk", :staff).0]
+    both = officers.map(officer => officer.new_call(recording(officer, "reed_bed", none)))
+    simulate(only: [], () => {
+      statuses = tasks.map_index(2, i => both[i].send().status())
+      expect statuses.count(it => it == 200) == 1
+      expect officers[0].send(Server.outcomes.versions("reed_bed")).map(it => copy it.officer_name)
+        == [if statuses[0] == 200 { "Field officer" } else { "clerk" }]
+    })
+  })
+}
