@@ -60,7 +60,9 @@ input[role=combobox] { width: 100% }
 .casing, .edge { fill: none; stroke-linecap: round; stroke-linejoin: round }
 .casing { stroke: #fffdf5 }
 .edge { stroke: #c9381f; transition: stroke .6s, stroke-width .6s }
-.edge.covered { stroke: #1e9a48 }
+.edge.covered, .edge.agreed { stroke: #1e9a48 }
+.edge.disputed { stroke: #a3120a; stroke-linecap: butt }
+.edge.not_walked { stroke: #5b5142 }
 .stake { fill: #fffdf5; stroke: #5b4021 }
 .pointer { fill: #3a2408; stroke: #3a2408; stroke-linecap: round }
 .tag { font: 600 10px var(--font-sans); color: #a82a14 }
@@ -90,14 +92,25 @@ input[role=combobox] { width: 100% }
 @media (width >= 52rem) { .walk { grid-template-columns: 6fr 5fr } }
 .legend { column-gap: 1.25rem; font-size: .875rem }
 .legend span::before { content: ""; flex: none; width: 1.5rem; border-top: 2px solid #8a7350 }
-.legend .covered::before { border-top: 5px solid #1e9a48 }
+.legend .covered::before, .legend .agreed::before { border-top: 5px solid #1e9a48 }
 .legend .waiting::before { border-top: 4px dotted #c9381f }
+.legend .disputed::before { height: .7rem; border: 0; background: repeating-linear-gradient(90deg, #c9381f 0 4px, transparent 4px 7px) }
+.legend .not_walked::before { border-top: 3px dotted #8a7f6d }
 .mark { display: grid; flex: none; place-items: center; width: 1.9rem; height: 1.9rem; border: 1.5px dashed; border-radius: 50%; color: light-dark(#b5301a, #ff9583) }
 .covered > .mark { border: 0; background: #17793a; color: #fff }
 .roster li { column-gap: .75rem }
 .roster li > div { flex: 1 }
 .roster small { white-space: normal }
 .roster .whereabouts { color: var(--primary-text) }
+
+/* Outcomes */
+.sides li { flex-wrap: nowrap; align-items: start; overflow-wrap: anywhere }
+.sides li > div { flex: 1 }
+.sides small { white-space: normal }
+.sides .badge { flex: none }
+.side-note { margin-top: .35rem; padding-inline-start: .6rem; border-inline-start: 3px solid var(--border); white-space: pre-line }
+.attendance { display: grid; grid-template-columns: auto 1fr; gap: .35rem 1rem; overflow-wrap: anywhere }
+.attendance dd { margin: 0 }
 
 .round-figures { grid-template-columns: repeat(3, 1fr); align-items: start }
 .door { --gap: .6rem; margin: 0; align-content: start; break-inside: avoid }

@@ -1,5 +1,6 @@
 import calls { ExportCall }
 import tasks
+import test_tabs { css }
 import server/scenarios { TestClient, kill, start, wait }
 import ./main { play }
 import ./outcome { SideReport, Verdict }
@@ -158,5 +159,38 @@ test "of two officers who save at once, one is refused, and the other's version 
       expect officers[0].send(Server.outcomes.versions("reed_bed")).map(it => copy it.officer_name)
         == [if statuses[0] == 200 { "Field officer" } else { "clerk" }]
     })
+  })
+}
+
+// ## The walk's page
+
+test "a villager sees who came and each side's result, and is never sent a note" with test_tabs {
+  play(() => {
+    officer = sample_officer()
+    verdicts: List<Verdict> = [:agreed, :not_walked, :disputed]
+    enter(officer, "goat_path", "jabari eshe kesi", "omari", verdicts, "The fence was moved")
+    tab = resident(officer, "kesi").open_tab("/walks/goat_path")
+    expect tab.is_visible("1 of 3 sides agreed that day, and 1 disputed.")
+    expect tab.texts(css(".side")) == ["North: Acacia Top", "East: Mango Grove", "South: Reed Bed"]
+    expect tab.texts(css(".sides .badge")) == ["Agreed", "Not walked", "Disputed"]
+    expect tab.texts(css(".attendance dd"))
+      == ["Jabari Mwangi, Eshe Wanjiru, and Kesi Ndege", "Chausiku Mrema", "Omari Bakari"]
+
+    expect Verdict.all.map(it => tab.name_of(css(".edge.{it.name}"))) == [
+      "North: Eshe Wanjiru. Agreed",
+      "South: Kesi Ndege. Disputed",
+      "East: Chausiku Mrema. Not walked",
+    ]
+    expect tab.texts(css(".tag.covered")) == ["Eshe", "Kesi", "Jabari", "Witness: Omari"]
+    expect tab.texts(css(".tag:not(.covered)")) == ["Chausiku"]
+    expect tab.texts(css(".needed li:not(.covered) .name")) == ["Eshe Wanjiru"]
+    expect tab.count(css("main button")) == 0
+
+    officer.send(recording(officer, "reed_bed", none))
+    tab.visit("/past")
+    expect tab.texts(css(".progress"))
+      == ["1 of 3 sides agreed that day, and 1 disputed.", "It didn't take place."]
+    expect tab.count(css(".walk-card:nth-child(2) .edge.not_walked")) == 4
+    expect not tab.received_text().contains("fence")
   })
 }

@@ -9,12 +9,13 @@ import ../../src/roster { Role }
 import ../../src/villagers
 import ../../src/walks { Sheet }
 import ./picker { Picker }
+import ./wording
 
 // One line of the roster. `is_coming` is false for a holder or a neighbor who hasn't signed up.
 data Place { villager_id: Text, name: Text, role: Role, note: Text, is_coming: Bool = true }
 
 pub view RosterList(sheet: Sheet, may_manage: Bool) {
-  <h2>"Needed"</h2>
+  <h2>{if sheet.outcome is none { "Needed" } else { "Who had signed up" }}</h2>
   <ul class="list roster needed" tabindex="-1">
     for place in needed_places(sheet) key place.villager_id {
       <PlaceRow sheet={sheet} place={place} may_manage={may_manage}/>
@@ -52,7 +53,7 @@ fn needed_places(sheet: Sheet) -> List<Place> {
   var found = Map<Text, Place>()
   found[sheet.plot.holder_id] = place_for(sheet.plot, :holder, "Holder", sheet.is_holder_coming)
   for side in sheet.sides {
-    note = "{side.edge.direction.label}: {side.beyond.name}"
+    note = wording.side(side.edge, side.beyond)
     if edit found.get(side.beyond.holder_id) is some(place) {
       place.note += " · {note}"
     } else {

@@ -1,7 +1,8 @@
 // A walk's own map. Each side is green once its neighbor has signed up. Until then it's red and
-// dashed, so that it can be told apart without its color.
+// dashed, so that it can be told apart without its color. Once there's an outcome, it shows that.
+import ../../src/outcome { Verdict }
 import ../../src/plots { Patch }
-import ../../src/walks { Sheet, Side }
+import ../../src/walks { Attendee, Sheet, Side }
 import ./name_tags
 import ./name_tags { Label, Tag }
 import ./patchwork { Bush, Land, Sun }
@@ -30,10 +31,17 @@ pub view WalkMap(sheet: Sheet, village: List<Patch>) {
     }
     <Land crop={sheet.plot.crop} area={sheet.plot.area}/>
     <polygon class="boundary" points={sketch.outline(sheet.plot.area)} stroke-width={2.0 * @scale}/>
-    for side in sheet.sides key side.beyond.id { <SideLine side={side} scale={@scale}/> }
+    for side in sheet.sides key side.beyond.id {
+      if sheet.outcome is some(summary) {
+        verdict = summary.verdicts.get(side.beyond.id) else :not_walked
+        <VerdictLine side={side} verdict={verdict} scale={@scale}/>
+      } else {
+        <SideLine side={side} scale={@scale}/>
+      }
+    }
     for side in sheet.sides key side.beyond.id { <Stakes side={side} scale={@scale}/> }
     <Sun frame={@frame}/>
-    for i, tag in @tags key i { <NameTag tag={tag} scale={@scale}/> }
+    for i, tag in @tags key i { <NameTag tag={tag} scale={@scale} has_outcome={sheet.outcome is not none}/> }
     for i, line in @tags.filter_map(tag => tag.pointer) key i {
       <Pointer line={line} scale={@scale}/>
     }
@@ -55,6 +63,27 @@ view SideLine(side: Side, scale: F64) {
   </polyline>
 }
 
+// An agreed side is solid, a disputed one is barred, and one that wasn't walked is finely dotted.
+view VerdictLine(side: Side, verdict: Verdict, scale: F64) {
+  live points = sketch.line(side.edge)
+
+  <polyline class="casing" points={@points} stroke-width={9.0 * scale}/>
+  <polyline
+    class="edge {verdict.name}"
+    points={@points}
+    stroke-width={scale * match verdict { :agreed => 6.0; :disputed => 11.0; :not_walked => 2.5 }}
+    stroke-dasharray={
+      match verdict {
+        :agreed => "none"
+        :disputed => "{3.5 * scale} {2.5 * scale}"
+        :not_walked => "0 {5.0 * scale}"
+      }
+    }
+  >
+    <title>"{side.edge.direction.label}: {side.beyond.holder}. {wording.verdict(verdict)}"</title>
+  </polyline>
+}
+
 // They show where one side ends and the next begins.
 view Stakes(side: Side, scale: F64) {
   for i, end in [side.edge.from, side.edge.to] key i {
@@ -63,28 +92,33 @@ view Stakes(side: Side, scale: F64) {
   }
 }
 
+// A tag is green if its person has signed up, or once there's an outcome, if they came.
 fn tags_of(sheet: Sheet) -> List<Tag> {
-  called = short_names.shortened(names_on(sheet))
-  witness = sheet.witness.map(it => "Witness: {called[it.id]}")
+  if sheet.outcome?.took_place == false { return [] }
+  witness = if sheet.outcome is some(summary) { summary.witness } else { sheet.witness }
+  called = short_names.shortened(names_on(sheet, witness))
+  witnessed = witness.map(it => "Witness: {called[it.id]}")
   name_tags.arranged(
     sheet.plot.area,
-    Label { text: called[sheet.plot.holder_id], is_covered: sheet.is_holder_coming },
-    Label { text: witness else "No witness", is_covered: sheet.witness is not none },
-    sheet.sides.map(side => {
-      (side.edge, Label { text: called[side.beyond.holder_id], is_covered: side.is_covered })
-    }),
+    label(sheet, called, sheet.plot.holder_id, sheet.is_holder_coming),
+    Label { text: witnessed else "No witness", is_covered: witness is not none },
+    sheet.sides.map(side => (side.edge, label(sheet, called, side.beyond.holder_id, side.is_covered))),
   )
 }
 
+fn label(sheet: Sheet, called: Map<Text, Text>, id: Str, is_signed_up: Bool) -> Label {
+  Label { text: called[id], is_covered: sheet.outcome?.came.has(id) else is_signed_up }
+}
+
 // By villager id, so that someone with two sides is there once.
-fn names_on(sheet: Sheet) -> Map<Text, Text> {
+fn names_on(sheet: Sheet, witness: Attendee?) -> Map<Text, Text> {
   var names = Map.of(sheet.sides, side => (copy side.beyond.holder_id, copy side.beyond.holder))
   names[sheet.plot.holder_id] = sheet.plot.holder
-  if sheet.witness is some(witness) { names[witness.id] = witness.name }
+  if witness is some(it) { names[it.id] = it.name }
   names
 }
 
-view NameTag(tag: Tag, scale: F64) {
+view NameTag(tag: Tag, scale: F64, has_outcome: Bool) {
   live is_covered = tag.label.is_covered
 
   <g
@@ -94,13 +128,16 @@ view NameTag(tag: Tag, scale: F64) {
   >
     <rect x={-tag.width / 2.0} y="-9" width={tag.width} height="18" rx="9"/>
     <g transform="translate({10.0 - tag.width / 2.0} 0)">
-      // A tick, or a door to knock on.
-      <path
-        d={if @is_covered { "M-3.2 0l2.4 2.6 4-5" } else { "M-3 4v-5a3 3 0 0 1 6 0v5zM1 1v.1" }}
-      />
+      <path d={sign(@is_covered, has_outcome)}/>
     </g>
     <text x="5.5">{tag.label.text}</text>
   </g>
+}
+
+table sign(is_covered: Bool, has_outcome: Bool) -> Str {
+  true  | _     => "M-3.2 0l2.4 2.6 4-5"  // a tick
+  false | false => "M-3 4v-5a3 3 0 0 1 6 0v5zM1 1v.1"  // a door to knock on
+  false | true  => "M-2.6-2.6l5.2 5.2m0-5.2l-5.2 5.2"  // a cross
 }
 
 // It's drawn over the tags, since the holder's can hide the whole of a thin plot's side.

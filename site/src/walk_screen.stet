@@ -2,8 +2,10 @@
 import icons { Icon }
 import locale
 import ../../src/matching
+import ../../src/outcome { Verdict }
 import ../../src/plots
 import ../../src/walks { Sheet }
+import ./findings { Findings }
 import ./layout { Shell }
 import ./my_place { MyPlace }
 import ./plan_forms { ChangeWalkDialog }
@@ -38,13 +40,19 @@ view WalkScreen(id: Text) at "/walks/{id}" in Shell {
   }
   <div class="walk">
     <div class="stack">
-      <p role="status" class="alert" class.success={@sheet.is_ready}>{wording.progress(@sheet)}</p>
+      <p role="status" class="alert" class.success={@sheet.is_ready and @sheet.outcome is none}>{wording.progress(@sheet)}</p>
       <WalkMap sheet={@sheet} village={@village}/>
       <Legend sheet={@sheet}/>
     </div>
     <div class="stack">
       if @sheet.mine is some(mine) and not @sheet.is_over {
         <div class="card"><MyPlace sheet={@sheet} mine={mine}/></div>
+      }
+      if @sheet.outcome is some(summary) {
+        <div class="card stack outcome">
+          <h2>"Outcome"</h2>
+          <Findings sheet={@sheet} summary={summary}/>
+        </div>
       }
       <RosterList sheet={@sheet} may_manage={@may_manage}/>
     </div>
@@ -53,8 +61,12 @@ view WalkScreen(id: Text) at "/walks/{id}" in Shell {
 
 view Legend(sheet: Sheet) {
   <p class="row muted legend">
-    <span class="covered">"Signed up"</span>
-    <span class="waiting">"Not signed up"</span>
+    if sheet.outcome is none {
+      <span class="covered">"Signed up"</span>
+      <span class="waiting">"Not signed up"</span>
+    } else {
+      for verdict in Verdict.all { <span class={verdict.name}>{wording.verdict(verdict)}</span> }
+    }
     if sheet.has_open_boundary { <span>"No plot recorded beyond, so nobody is needed"</span> }
   </p>
 }

@@ -1,9 +1,12 @@
 // How walks are put into words.
 import locale
 import time
+import ../../share/land { Edge }
+import ../../src/outcome { Verdict }
+import ../../src/plots { Patch }
 import ../../src/roster { Role }
 import ../../src/village_time { When }
-import ../../src/walks { Sheet }
+import ../../src/walks { Sheet, Summary }
 
 // It has the year, since a walk can be two years away.
 pub fn day(date: time.Date) -> Text {
@@ -23,6 +26,24 @@ pub table role(taken: Role) -> Str {
   :onlooker => "an onlooker"
 }
 
+pub table verdict(given: Verdict) -> Str {
+  :agreed     => "Agreed"
+  :disputed   => "Disputed"
+  :not_walked => "Not walked"
+}
+
+pub fn side(edge: Edge, beyond: Patch) -> Text { "{edge.direction.label}: {beyond.name}" }
+
+pub fn sides_agreed(agreed: Int, sides: Int) -> Text {
+  "{agreed} of {sides.with_noun("side", "sides")} agreed"
+}
+
+// The holder and then the neighbors, by villager id, so that someone with two sides is there once.
+pub fn needed_names(sheet: Sheet) -> Map<Text, Text> {
+  plots = [sheet.plot] + sheet.sides.map(it => copy it.beyond)
+  Map.of(plots, plot => (copy plot.holder_id, copy plot.holder))
+}
+
 pub fn first_name(name: Str) -> Text { name.words().list().first() else name }
 
 // The holder and the neighbors who haven't signed up, each named once.
@@ -36,6 +57,7 @@ pub fn missing_names(sheet: Sheet) -> List<Text> {
 }
 
 pub fn progress(sheet: Sheet) -> Text {
+  if sheet.outcome is some(summary) { return results(summary) }
   if sheet.is_ready {
     return if sheet.is_over {
       "Everyone needed had signed up."
@@ -47,4 +69,13 @@ pub fn progress(sheet: Sheet) -> Text {
   var missing = missing_names(sheet)
   if sheet.witness is none { missing.push("a witness") }
   "{if sheet.is_over { "It was missing" } else { "Waiting for" }} {locale.list(missing)}."
+}
+
+fn results(summary: Summary) -> Text {
+  if not summary.took_place { return "It didn't take place." }
+  verdicts = summary.verdicts.values()
+  if verdicts.is_empty() { return "It took place, and had no side to agree." }
+  agreed = sides_agreed(verdicts.count(it => it is :agreed), verdicts.size)
+  disputed = verdicts.count(it => it is :disputed)
+  "{agreed} that day{if disputed > 0 { ", and {disputed} disputed" } else { "" }}."
 }
