@@ -109,8 +109,12 @@ input[role=combobox] { width: 100% }
 .sides small { white-space: normal }
 .sides .badge { flex: none }
 .side-note { margin-top: .35rem; padding-inline-start: .6rem; border-inline-start: 3px solid var(--border); white-space: pre-line }
-.attendance { display: grid; grid-template-columns: auto 1fr; gap: .35rem 1rem; overflow-wrap: anywhere }
+.attendance { display: grid; grid-template-columns: auto 1fr; gap: .35rem 1rem; align-items: baseline; overflow-wrap: anywhere }
 .attendance dd { margin: 0 }
+.saved-by { font-size: .875rem; overflow-wrap: anywhere }
+.outcome-form { padding-top: 1rem; border-top: 1px solid var(--border) }
+.outcome-form .row { column-gap: 1rem }
+.outcome-form fieldset { min-width: 0; overflow-wrap: anywhere }
 
 .round-figures { grid-template-columns: repeat(3, 1fr); align-items: start }
 .door { --gap: .6rem; margin: 0; align-content: start; break-inside: avoid }

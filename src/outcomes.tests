@@ -1,7 +1,7 @@
 import calls { ExportCall }
 import tasks
 import test_tabs { css }
-import server/scenarios { TestClient, kill, start, wait }
+import server/scenarios { TestClient, becomes_true, kill, start, wait }
 import ./main { play }
 import ./outcome { SideReport, Verdict }
 import ./people { invited }
@@ -192,5 +192,87 @@ test "a villager sees who came and each side's result, and is never sent a note"
       == ["1 of 3 sides agreed that day, and 1 disputed.", "It didn't take place."]
     expect tab.count(css(".walk-card:nth-child(2) .edge.not_walked")) == 4
     expect not tab.received_text().contains("fence")
+  })
+}
+
+test "an officer records an outcome on a phone, corrects it, and sees each version" with test_tabs {
+  play(() => {
+    officer = sample_officer()
+    tab = officer.open_tab("/walks/goat_path")
+    tab.resize(390, 800)
+    tab.click("Record the outcome")
+    for name in ["Jabari Mwangi", "Chausiku Mrema", "Kesi Ndege"] {
+      tab.click(css("label", text: name))
+    }
+
+    tab.type(css("[role=combobox]"), "Rehema Ali")
+    for choice in ["Agreed: Acacia Top", "Agreed: Mango Grove", "Disputed: Reed Bed"] {
+      tab.click(choice)
+    }
+
+    tab.click("Save")
+    expect tab.is_visible("The side with Acacia Top can't be agreed unless Eshe Wanjiru came.")
+    tab.click("Not walked: Acacia Top")
+    tab.click("Save")
+    expect tab.is_visible("The side with Reed Bed needs a note that says what's disputed.")
+    tab.type(css("textarea"), "The fence was moved")
+    tab.click("Save")
+    expect tab.texts(css(".sides .badge")) == ["Not walked", "Agreed", "Disputed"]
+    expect tab.texts(css(".side-note")) == ["The fence was moved"] and tab.count(css("form")) == 0
+
+    // A correction starts from the latest version, and can say that nobody witnessed.
+    wait(2h)
+    tab.click("Correct the outcome")
+    expect tab.value(css("[role=combobox]")) == "Rehema Ali"
+    tab.type(css("[role=combobox]"), "")
+    tab.click("Not walked: Mango Grove")
+    tab.click("Save")
+    expect tab.texts(css(".outcome > .attendance dd"))
+      == ["Jabari Mwangi, Chausiku Mrema, and Kesi Ndege", "Eshe Wanjiru", "Nobody"]
+
+    tab.click("Correct the outcome")
+    tab.click("It didn't take place")
+    tab.click("Record it")
+    expect tab.is_visible("The walk didn't take place.")
+    by = "saved by Field officer (admin@example.com) on Mon, Mar 1, 2027 at"
+    expect tab.texts(css(".saved-by")).map(it => it.replace("\u{202f}", " "))
+      == ["Version 3, {by} 11:00 AM", "Version 2, {by} 11:00 AM", "Version 1, {by} 9:00 AM"]
+    tab.click(css(".earlier:last-of-type summary"))
+    expect tab.texts(css(".earlier[open] .badge")) == ["Not walked", "Agreed", "Disputed"]
+    expect tab.texts(css(".earlier[open] .side-note")) == ["The fence was moved"]
+  })
+}
+
+test "an officer whose form is open when another saves is stopped, and shown that" with test_tabs {
+  play(() => {
+    officer = sample_officer()
+    tab = officer.open_tab("/walks/goat_path")
+    tab.click("Record the outcome")
+    tab.click(css("label", text: "Jabari Mwangi"))
+    if each(true, false) {
+      dispute_the_fence(officer)
+      expect becomes_true(10s, () => tab.count(css(".side-note")) == 1)
+      tab.click("Save")
+    } else {
+      tab.set_network(:late_request(2s))
+      tab.click("Save")
+      dispute_the_fence(officer)
+    }
+
+    wait(10s)
+    expect officer.send(Server.outcomes.versions("goat_path")).size == 1
+    expect tab.texts(css(".side-note")) == ["The fence was moved"] and tab.count(css("form")) == 1
+  })
+}
+
+test "an outcome is saved once, whatever the network does" with test_tabs {
+  play(() => {
+    officer = sample_officer()
+    tab = officer.open_tab("/walks/goat_path")
+    tab.click("Record the outcome")
+    tab.set_network(each(:lost_request(1), :lost_reply(1), :repeat(5s)))
+    tab.click("Save")
+    wait(45s)
+    expect tab.count(css(".saved-by")) == 1 and tab.is_visible("Correct the outcome")
   })
 }

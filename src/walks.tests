@@ -197,7 +197,7 @@ test "the officer fills a walk's places at the door, and takes someone off" {
     expect tab.count(css(".edge:not(.covered)")) == 1
 
     tab.visit("/walks/goat_path")
-    expect tab.is_visible("Over") and tab.count(css("main button")) == 0
+    expect tab.is_visible("Over") and tab.texts(css("main button")) == ["Record the outcome"]
   })
 }
 

@@ -8,6 +8,7 @@ import ../../src/walks { Sheet }
 import ./findings { Findings }
 import ./layout { Shell }
 import ./my_place { MyPlace }
+import ./outcome_desk { OutcomeDesk }
 import ./plan_forms { ChangeWalkDialog }
 import ./roster_list { RosterList }
 import ./walk_card { Status }
@@ -48,7 +49,9 @@ view WalkScreen(id: Text) at "/walks/{id}" in Shell {
       if @sheet.mine is some(mine) and not @sheet.is_over {
         <div class="card"><MyPlace sheet={@sheet} mine={mine}/></div>
       }
-      if @sheet.outcome is some(summary) {
+      if @me.is_officer and @sheet.is_over {
+        <OutcomeDesk sheet={@sheet}/>
+      } else if @sheet.outcome is some(summary) {
         <div class="card stack outcome">
           <h2>"Outcome"</h2>
           <Findings sheet={@sheet} summary={summary}/>
