@@ -68,6 +68,11 @@ pub fn outcome(db: State, _viewer: Viewer, walk_id: Str) -> Outcome? {
   db.outcomes.get(walk_id)?.outcome
 }
 
+// The latest version of each, by walk id.
+pub fn outcomes(db: State, _viewer: Viewer) -> Map<Text, Outcome> {
+  Map.of(db.outcomes.all().to_list(), ((id, version)) => (copy id, copy version.outcome))
+}
+
 pub fn open_walks(db: State, _viewer: Viewer, now: Moment) -> Map<Text, Walk> { db.open_walks(now) }
 
 pub fn past_walks(

@@ -27,6 +27,7 @@ test "each route keeps users apart" with scenarios {
     :shared("/_calls/account/join"),
     :shared("/_calls/reset/*"),
     :shared("/_calls/plots/list"),
+    :shared("/_calls/standings/*"),
     :shared("/_calls/walks/*"),
     // A walk is the whole village's. These two can only reach the caller's own place on it.
     :shared_input("/_calls/places/sign_up /_calls/places/withdraw", "walk_id"),

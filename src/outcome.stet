@@ -100,6 +100,23 @@ pub fn Outcome.is_of(self, walk: Walk) -> Bool {
   @survey == walk.roster.survey and @starts == walk.starts
 }
 
+// Its verdict on the side between two plots, whichever of them was walked.
+pub fn Outcome.verdict_between(self, one_id: Str, other_id: Str) -> Verdict {
+  if @survey.plot.id == one_id { return @verdicts.get(other_id) else :not_walked }
+  if @survey.plot.id == other_id { return @verdicts.get(one_id) else :not_walked }
+  :not_walked
+}
+
+// Whether it's of `plot`, and the two have the holders and share the stretch that they did then.
+pub fn Outcome.still_has(self, plot: Plot, beyond: Plot) -> Bool {
+  then = @survey.plot
+  then.id == plot.id and then.holder_id == plot.holder_id and @survey.around.any(other => {
+    other.id == beyond.id
+      and other.holder_id == beyond.holder_id
+      and then.area.shared_edge(other.area) == plot.area.shared_edge(beyond.area)
+  })
+}
+
 pub fn Outcome.was_there(self, villager_id: Str) -> Bool {
   @came.has(villager_id) or @witness_id == villager_id
 }

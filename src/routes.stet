@@ -13,6 +13,7 @@ import ./plots
 import ./reset
 import ./sample
 import ./scheduling
+import ./standings
 import ./state { database }
 import ./untold
 import ./villagers
@@ -38,6 +39,7 @@ pub fn add(edit router: backend.Router) {
   reset.add_routes(edit router)
   sample.add_routes(edit router)
   scheduling.add_routes(edit router)
+  standings.add_routes(edit router)
   untold.add_routes(edit router)
   villagers.add_routes(edit router)
   walks.add_routes(edit router)

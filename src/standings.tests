@@ -1,0 +1,163 @@
+import calls { Edit, Seen }
+import server/scenarios { TestClient, kill, start, wait }
+import ../share/land { Area }
+import ./account { joined, signed_in }
+import ./main { play }
+import ./outcome { Verdict }
+import ./outcomes {
+  dispute_the_fence, enter, goat_path_with_eshe, goat_path_without_eshe, recording, remove_villager,
+  settle_reed_bed,
+}
+import ./places { resident, sell }
+import ./plots { add_plot, add_villager, area, Details }
+import ./sample { sample_officer }
+import ./scheduling { schedule_on }
+
+with scenarios
+
+// Such as "open 2/3". The village's table and the plot's own page have to agree on it.
+pub fn standing(client: TestClient, plot_id: Str) -> Text {
+  Dossier { tally, boundaries, .. } = client.send(Server.standings.one(plot_id))
+  expect client.send(Server.standings.list()).has(tally)
+  expect boundaries.size == tally.sides
+  expect boundaries.count(it => it.ruling is :agreed(_)) == tally.agreed
+  "{tally.status.name} {tally.agreed}/{tally.sides}"
+}
+
+fn change_plot(officer: TestClient, plot_id: Str, change: fn(Details) -> Details) {
+  was = officer.send(Server.plots.details(plot_id))
+  _ = officer.send(Server.plots.update(plot_id, Edit.of(was, change(was))))
+}
+
+fn redraw(officer: TestClient, plot_id: Str, block: Area) {
+  change_plot(officer, plot_id, was => Details { ..was, area: block })
+}
+
+// Schedules a walk for the first day, and waits until it's over. Hours have to go up by two.
+fn walk_today(officer: TestClient, plot_id: Str, hour: Int = 10) -> Text {
+  id = schedule_on(officer, plot_id, 1, hour: hour)
+  wait(2h)
+  id
+}
+
+test "no plot is settled at first, and a walk settles only its own, through a restart" {
+  play(() => {
+    officer = sample_officer()
+    at_first = officer.send(Server.standings.list())
+    expect at_first.size == 18 and at_first.all(it => it.status is :open and it.agreed == 0)
+    settle_reed_bed(officer)
+    kill()
+    start([])
+    expect standing(resident(officer, "kesi"), "reed_bed") == "settled 4/4"
+    expect officer.send(Server.standings.list()).count(it => it.status is :open and it.agreed == 0)
+      == 17
+    expect joined("mal").send(Server.standings.list()) fails e and e.code == "newcomer"
+  })
+}
+
+test "only the latest version counts" {
+  play(() => {
+    officer = sample_officer()
+    goat_path_without_eshe(officer)
+    expect standing(officer, "goat_path") == "open 2/3"
+    goat_path_with_eshe(officer, "rehema")
+    expect standing(officer, "goat_path") == "settled 3/3"
+    officer.send(recording(officer, "goat_path", none))
+    expect standing(officer, "goat_path") == "open 0/3"
+  })
+}
+
+test "a side that was agreed with someone who has since sold is open" {
+  play(() => {
+    officer = sample_officer()
+    sell(officer, "acacia_top", "omari")
+    goat_path_with_eshe(officer, "omari")
+    expect standing(officer, "goat_path") == "open 2/3"
+  })
+}
+
+test "a dispute is both plots', whenever it was saved, until a later walk agrees the side" {
+  play(() => {
+    (officer, is_saved_first) = (sample_officer(), each(true, false))
+    if is_saved_first { dispute_the_fence(officer) }
+    settle_reed_bed(officer)
+    if not is_saved_first { dispute_the_fence(officer) }
+    expect standing(officer, "reed_bed") == "disputed 3/4"
+    expect standing(officer, "goat_path") == "disputed 1/3"
+
+    sell(officer, "goat_path", "tumaini")
+    expect standing(officer, "reed_bed") == "disputed 3/4"
+    expect standing(officer, "goat_path") == "disputed 0/3"
+
+    verdicts: List<Verdict> = [:agreed, :not_walked, :not_walked, :not_walked]
+    enter(officer, walk_today(officer, "reed_bed"), "kesi tumaini", "simon", verdicts)
+    expect standing(officer, "reed_bed") == "settled 4/4"
+    expect standing(officer, "goat_path") == "open 0/3"
+  })
+}
+
+test "the neighbor's walk ends a dispute, but brings back no agreement from before that" {
+  play(() => {
+    officer = sample_officer()
+    settle_reed_bed(officer)
+    dispute_the_fence(officer)
+    verdicts: List<Verdict> = [:not_walked, :not_walked, :agreed]
+    enter(officer, walk_today(officer, "goat_path"), "jabari kesi", "simon", verdicts)
+    expect standing(officer, "reed_bed") == "open 3/4"
+    expect standing(officer, "goat_path") == "open 2/3"
+  })
+}
+
+test "a dispute outlasts a redrawing, but only counts while the two plots share a side" {
+  play(() => {
+    officer = sample_officer()
+    settle_reed_bed(officer)
+    dispute_the_fence(officer)
+    redraw(officer, "goat_path", area(1, 4, 4, 6))
+    expect standing(officer, "reed_bed") == "settled 3/3"
+    redraw(officer, "goat_path", area(2, 4, 4, 7))
+    expect standing(officer, "reed_bed") == "disputed 3/4"
+  })
+}
+
+test "a plot stays settled just while its holders, its sides and its shape are as they were" {
+  play(() => {
+    officer = sample_officer()
+    settle_reed_bed(officer)
+    change_plot(officer, "reed_bed", was => Details { ..was, name: "Rush Bed", crop: :beans })
+    expect standing(officer, "reed_bed") == "settled 4/4"
+    sell(officer, "mill_yard", "omari")
+    expect standing(officer, "reed_bed") == "open 3/4"
+    sell(officer, "mill_yard", "daudi")
+    expect standing(officer, "reed_bed") == "settled 4/4"
+
+    redraw(officer, "reed_bed", area(0, 7, 4, 10))
+    expect standing(officer, "reed_bed") == "open 4/4"
+    redraw(officer, "reed_bed", area(1, 7, 4, 10))
+    _ = add_plot(officer, "West Strip", "zawadi", area(0, 7, 1, 10))
+    expect standing(officer, "reed_bed") == "open 4/5"
+    redraw(officer, "goat_path", area(2, 4, 4, 7))
+    expect standing(officer, "reed_bed") == "open 3/5"
+  })
+}
+
+test "a plot with no sides is settled once its holder has walked it with a witness" {
+  play(() => {
+    officer = signed_in("admin")
+    [amina, simon, rehema] =
+      ["Amina", "Simon", "Rehema"].map(name => add_villager(officer, name)) else never
+    well = add_plot(officer, "Well", amina, area(0, 0, 2, 2))
+    expect standing(officer, well) == "open 0/0"
+    walk_id = walk_today(officer, well)
+    enter(officer, walk_id, amina, none, [])
+    expect standing(officer, well) == "open 0/0"
+    for witness in [simon, rehema] {
+      enter(officer, walk_id, amina, witness, [])
+      expect standing(officer, well) == "settled 0/0"
+    }
+
+    expect remove_villager(officer, simon) fails e and e.message.contains("has to stay")
+    enter(officer, walk_id, "", rehema, [])
+    expect standing(officer, well) == "open 0/0"
+  })
+}
