@@ -38,6 +38,17 @@ input[role=combobox] { width: 100% }
 .land-name { font: 600 12px var(--font-heading); fill: #4a2c0c; stroke: #fffaea; stroke-width: 3; stroke-linejoin: round; paint-order: stroke }
 @media (width < 40rem) { .land-name { font-size: 18px } }
 .map .mine { fill: none; stroke: #1d5fc4; stroke-width: 4; stroke-linejoin: round }
+.wash { stroke: #fffaea; stroke-width: 3; stroke-linejoin: round }
+.wash.settled { fill: #4cb56a; fill-opacity: .62 }
+.wash.disputed { fill: #d63b2a; fill-opacity: .55 }
+.sign { stroke: #fffdf5; stroke-width: 1.5; stroke-linecap: round; stroke-linejoin: round }
+.sign path { fill: none; stroke-width: 3 }
+.sign.settled { fill: #17793a }
+.sign.disputed { fill: #a3120a }
+.sign.open { fill: #fffdf5; stroke: #7a6340; stroke-width: 2 }
+.signs { column-gap: 1.25rem; font-size: .875rem }
+.signs span { display: inline-flex; gap: .3rem; align-items: center }
+.signs svg { width: 1.5rem; height: 1.5rem }
 .sun { pointer-events: none }
 
 .village { display: grid; max-width: none; gap: 1.5rem; align-items: start }
@@ -46,8 +57,9 @@ input[role=combobox] { width: 100% }
 /* On a phone, the zoom buttons need room under the map. */
 @media (width < 40rem) { .village-map { aspect-ratio: 1; background: #f3ecc6 } }
 .village-map .map { overflow: visible }
-.plot-table { max-height: 30.5rem }
-@media (width >= 60rem) { .village { grid-template-columns: 2fr 1fr } }
+.plot-table { max-height: 32rem }
+.sides-agreed { display: block; color: var(--muted-foreground) }
+@media (width >= 60rem) { .village { grid-template-columns: 2fr 1fr } .village.standings { grid-template-columns: 3fr 2fr } }
 
 .square { fill: transparent; stroke: #7a5a1e22; cursor: crosshair }
 .square:hover { fill: #1d5fc433 }
@@ -108,6 +120,7 @@ input[role=combobox] { width: 100% }
 .sides li > div { flex: 1 }
 .sides small { white-space: normal }
 .sides .badge { flex: none }
+.boundaries { max-width: 40rem }
 .side-note { margin-top: .35rem; padding-inline-start: .6rem; border-inline-start: 3px solid var(--border); white-space: pre-line }
 .attendance { display: grid; grid-template-columns: auto 1fr; gap: .35rem 1rem; align-items: baseline; overflow-wrap: anywhere }
 .attendance dd { margin: 0 }

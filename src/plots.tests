@@ -74,7 +74,8 @@ test "the village's map and table show each plot, and mark the viewer's own"
     _ = add_plot(officer, "Well", ann, area(0, 0, 2, 2))
     _ = add_plot(officer, "Hill", bo, area(2, 0, 4, 2))
     tab = joined_as(officer, "ann", ann).open_tab("/village")
-    expect tab.texts(css("tbody td")).filter(it => it != "") == ["Hill", "Bo", "Well", "Ann"]
+    expect tab.texts(css("tbody td")).filter(it => it != "")
+      == ["Hill", "Bo", "Open 0 of 1 side agreed", "Well", "Ann", "Open 0 of 1 side agreed"]
     expect tab.is_visible("2 plots recorded. You hold Well, outlined in blue.")
     expect tab.attribute(css(".mine"), "points")
       == tab.attribute(css(".land:nth-of-type(2)"), "points")
@@ -98,6 +99,7 @@ test "an officer records a plot by tapping two corners, passes it on and removes
     expect officer.send(Server.plots.list())[0].area == area(2, 1, 6, 4)
 
     tab.click("Hill")
+    tab.click("Edit")
     expect tab.value("Holder") == "Ann"
     tab.type("Holder", "Bo")
     tab.type("East", "1")
@@ -109,6 +111,7 @@ test "an officer records a plot by tapping two corners, passes it on and removes
     expect hill.holder == "Bo" and hill.area.right == 7
 
     tab.click("Hill")
+    tab.click("Edit")
     tab.click("Remove this plot")
     tab.click("Remove")
     expect tab.address() == "/village" and tab.is_visible("1 plot recorded.")

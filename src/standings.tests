@@ -1,5 +1,6 @@
 import calls { Edit, Seen }
-import server/scenarios { TestClient, kill, start, wait }
+import test_tabs { css }
+import server/scenarios { TestClient, becomes_true, kill, start, wait }
 import ../share/land { Area }
 import ./account { joined, signed_in }
 import ./main { play }
@@ -159,5 +160,56 @@ test "a plot with no sides is settled once its holder has walked it with a witne
     expect remove_villager(officer, simon) fails e and e.message.contains("has to stay")
     enter(officer, walk_id, "", rehema, [])
     expect standing(officer, well) == "open 0/0"
+  })
+}
+
+// ## The screens
+
+test "the village's page counts the settled plots, and marks each on its map and in its table"
+    with test_tabs {
+  play(() => {
+    officer = sample_officer()
+    tab = resident(officer, "kesi").open_tab("/village")
+    expect tab.is_visible("0 of 18 plots settled.") and tab.count(css(".map .sign.open")) == 18
+    settle_reed_bed(officer)
+    expect becomes_true(10s, () => tab.is_visible("1 of 18 plots settled."))
+    expect tab.count(css(".map .sign.settled")) == 1
+    expect tab.attribute(css(".wash.settled"), "points") == tab.attribute(css(".mine"), "points")
+
+    dispute_the_fence(officer)
+    expect becomes_true(10s, () => tab.is_visible("0 of 18 plots settled."))
+    expect Status.all.map(it => tab.count(css(".map .sign.{it.name}"))) == [16, 0, 2]
+    tab.type(css("[type=search]"), "disputed")
+    wait(1s)
+    expect tab.texts(css("tbody td")).filter(it => it != "") == [
+      "Goat Path", "Jabari Mwangi", "Disputed 1 of 3 sides agreed",
+      "Reed Bed", "Kesi Ndege", "Disputed 3 of 4 sides agreed",
+    ]
+  })
+}
+
+test "a villager opens a plot, and sees each side's neighbor and the walk that decided it"
+    with test_tabs {
+  play(() => {
+    officer = sample_officer()
+    settle_reed_bed(officer)
+    dispute_the_fence(officer)
+    sell(officer, "mill_yard", "omari")
+    tab = resident(officer, "kesi").open_tab("/village/plots/reed_bed")
+    expect tab.is_visible("Held by Kesi Ndege. 2 of 4 sides agreed.") and not tab.is_visible("Edit")
+    expect tab.texts(css(".side"))
+      == ["North: Goat Path", "East: Mango Grove", "East: Mill Yard", "South: Lower Terrace"]
+    expect tab.texts(css(".side + small"))
+      == ["Jabari Mwangi", "Chausiku Mrema", "Omari Bakari", "Pendo Massawe"]
+    expect tab.texts(css("main .badge")) == ["Disputed", "Disputed", "Agreed", "Open", "Agreed"]
+    (thursday, saturday) = ("the walk on Thu, Feb 25, 2027", "the walk on Sat, Feb 27, 2027")
+    expect tab.texts(css(".decider a")) == [saturday, thursday, thursday]
+    expect tab.count(css(".alert")) == 0
+
+    tab.click(saturday)
+    expect tab.address() == "/walks/goat_path" and not tab.received_text().contains("fence")
+    tab.visit("/village")
+    tab.click("Acacia Top")
+    expect tab.is_visible("Its present holder hasn't walked it, as it's now drawn, with a witness.")
   })
 }

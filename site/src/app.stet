@@ -9,6 +9,7 @@ import ./newcomers { WaitingRoom }
 import ./people_screen
 import ./plot_screens
 import ./reset_screens
+import ./standing_screen
 import ./village_screen
 import ./villagers_screen
 import ./walk_screen

@@ -1,8 +1,7 @@
 // One version of a walk's outcome: each side's result, and who came.
-import icons { Icon }
 import locale
-import ../../src/outcome { Verdict }
 import ../../src/walks { Sheet, Summary }
+import ./standing_marks { Badge }
 import ./wording
 
 // `notes` is by the id of the plot beyond, and only officers have any.
@@ -17,13 +16,18 @@ pub view Findings(sheet: Sheet, summary: Summary, notes: Map<Text, Text> = Map()
   }
   <ul class="list sides">
     for side in sheet.sides key side.beyond.id {
+      verdict = summary.verdicts[side.beyond.id]
       <li>
         <div>
           <span class="side">{wording.side(side.edge, side.beyond)}</span>
           <small>{side.beyond.holder}</small>
           if notes.get(side.beyond.id) is some(note) { <p class="side-note">{note}</p> }
         </div>
-        <VerdictBadge verdict={summary.verdicts[side.beyond.id]}/>
+        <Badge
+          text={wording.verdict(verdict)}
+          is_good={verdict is :agreed}
+          is_bad={verdict is :disputed}
+        />
       </li>
     }
   </ul>
@@ -37,12 +41,4 @@ pub view Findings(sheet: Sheet, summary: Summary, notes: Map<Text, Text> = Map()
     <dt>"Witness"</dt>
     <dd>{summary.witness?.name else "Nobody"}</dd>
   </dl>
-}
-
-view VerdictBadge(verdict: Verdict) {
-  <span class="badge" class.success={verdict is :agreed} class.danger={verdict is :disputed}>
-    if verdict is :agreed { <Icon name={icons.check}/> }
-    if verdict is :disputed { <Icon name={icons.triangle_alert}/> }
-    {wording.verdict(verdict)}
-  </span>
 }

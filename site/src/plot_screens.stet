@@ -31,7 +31,7 @@ view NewPlotScreen() at "/village/new" in Shell {
   </form>
 }
 
-view PlotScreen(id: Text) at "/village/plots/{id}" in Shell {
+view PlotScreen(id: Text) at "/village/plots/{id}/edit" in Shell {
   live saved = await Server.plots.details(id)
   live patches = await Server.plots.list()
   live register = await Server.villagers.list()

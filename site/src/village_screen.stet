@@ -4,15 +4,19 @@ import locale
 import extra/data_table
 import extra/zoomable { Zoomable }
 import ../../src/matching
-import ../../src/plots { Patch }
+import ../../src/standings { Tally }
 import ./layout { Shell }
 import ./patchwork { Bush, Land, LandName, Sun }
 import ./sketch
 import ./sketch { whole_village }
+import ./standing_marks { MapSign, SignLegend, StatusBadge }
+import ./wording
 
 view VillageScreen() at "/village" in Shell {
-  live patches = await Server.plots.list()
+  live tallies = await Server.standings.list()
   live me = await Server.matching.me()
+  live patches = @tallies.map(tally => copy tally.patch)
+  live settled = @tallies.count(tally => tally.status is :settled)
   live mine = @patches.filter(patch => patch.is_mine).map(patch => Text(patch.name))
 
   <title>"The village"</title>
@@ -28,29 +32,43 @@ view VillageScreen() at "/village" in Shell {
       <a class="button primary" href="/village/new"><Icon name={icons.plus}/>"Record a plot"</a>
     }
   </header>
-  <div class="village">
-    <Zoomable label="Map of the village" class="village-map">
-      <VillageMap patches={@patches}/>
-    </Zoomable>
-    <PlotTable patches={@patches} may_edit={@me.is_officer}/>
+  <div class="village standings">
+    <div class="stack">
+      <p role="status" class="alert">"{@settled} of {@patches.size.with_noun("plot", "plots")} settled."</p>
+      <Zoomable label="Map of the village" class="village-map">
+        <VillageMap tallies={@tallies}/>
+      </Zoomable>
+      <SignLegend/>
+    </div>
+    <PlotTable tallies={@tallies}/>
   </div>
 }
 
-view VillageMap(patches: List<Patch>) {
+view VillageMap(tallies: List<Tally>) {
+  live patches = tallies.map(tally => copy tally.patch)
+
   <svg class="map" viewBox={whole_village.view_box()} role="img" aria-label="The village's plots">
     <Bush frame={whole_village}/>
-    for patch in patches { <Land crop={patch.crop} area={patch.area}/> }
-    for patch in patches if patch.is_mine {
+    for patch in @patches { <Land crop={patch.crop} area={patch.area}/> }
+    for tally in tallies if tally.status is not :open key tally.patch.id {
+      <polygon class="wash {tally.status.name}" points={sketch.outline(tally.patch.area)}/>
+    }
+    for patch in @patches if patch.is_mine {
       <polygon class="mine" points={sketch.outline(patch.area)}/>
     }
     <Sun frame={whole_village}/>
-    for patch in patches { <LandName patch={patch}/> }
+    for patch in @patches { <LandName patch={patch}/> }
+    for tally in tallies key tally.patch.id { <MapSign area={tally.patch.area} status={tally.status}/> }
   </svg>
 }
 
-view PlotTable(patches: List<Patch>, may_edit: Bool) {
-  live columns = [data_table.column("name", "Plot"), data_table.column("holder", "Holder")]
-  live table = data_table.table(patches, patch => patch.id, @columns, is_paged: false)
+view PlotTable(tallies: List<Tally>) {
+  live columns = [
+    data_table.column("patch.name", "Plot"),
+    data_table.column("patch.holder", "Holder"),
+    data_table.column("status", "Standing"),
+  ]
+  live table = data_table.table(tallies, tally => tally.patch.id, @columns, is_paged: false)
 
   <div class="stack">
     <data_table.Search table={@table}/>
@@ -61,11 +79,15 @@ view PlotTable(patches: List<Patch>, may_edit: Bool) {
       cards={false}
       class="plot-table"
     >
-      view cell(patch, field) {
-        if field == "name" and may_edit {
-          <a class="row-link" href="/village/plots/{patch.id}">{patch.name}</a>
-        } else {
-          "{@table.cell_text(patch, field)}"
+      view cell(tally, field) {
+        match field {
+          "patch.name" =>
+            <a class="row-link" href="/village/plots/{tally.patch.id}">{tally.patch.name}</a>
+          "status" => {
+            <StatusBadge status={tally.status}/>
+            <small class="sides-agreed">{wording.sides_agreed(tally.agreed, tally.sides)}</small>
+          }
+          else => "{@table.cell_text(tally, field)}"
         }
       }
     </data_table.Table>
