@@ -141,6 +141,11 @@ pub fn contact(db: State, _officer: Staff, villager_id: Str) -> Contact {
   copy (stored.read(private_rows.read_as(stored.owner)) else never)
 }
 
+// The walks that are to come or await an outcome, with their ids.
+pub fn unfinished_walks(db: State, _officer: Staff, now: Moment) -> List<(Text, Walk)> {
+  db.walks.all().to_list().filter(((id, found)) => not found.is_over(now) or not db.outcomes.has(id))
+}
+
 // Every version of a walk's outcome, with the latest first.
 pub fn versions(db: State, _officer: Staff, walk_id: Str) -> List<Version> {
   latest = db.outcomes.get(walk_id) else return []

@@ -147,6 +147,7 @@ fn set_up_users(name: Str) -> Customer {
     people: [user],
     staff: [copy admin, copy clerk],  // They may see every user's data.
     staff_only: [
+      "/_calls/backlog/*",
       "/_calls/doors/*",
       "/_calls/outcomes/*",
       "/_calls/people/*",

@@ -3,6 +3,7 @@ import server/backend
 import server/http
 import ./account
 import ./account_mail
+import ./backlog
 import ./doors
 import ./matching
 import ./news
@@ -29,6 +30,7 @@ pub fn config() -> http.Config {
 // A file's add_routes serves its queries and mutations.
 pub fn add(edit router: backend.Router) {
   account.add_routes(edit router)
+  backlog.add_routes(edit router)
   doors.add_routes(edit router)
   matching.add_routes(edit router)
   news.add_routes(edit router)

@@ -10,7 +10,13 @@ import ../../src/scheduling { Plan }
 import ./layout { Field }
 import ./picker { Picker }
 
-pub view NewWalkDialog(village: List<Patch>, today: time.Date, on.close) {
+// The officer picks a plot from `village`, unless one is `chosen` already.
+pub view NewWalkDialog(
+  today: time.Date,
+  village: List<Patch> = [],
+  chosen: Patch? = none,
+  on.close,
+) {
   var draft = Draft<Plan>.blank().preset((edit plan) => {
     plan.day.set(today.plus_days(1) else today)
     plan.at.set(time.TimeOfDay { hour: 8, minute: 0, second: 0, ms: 0 })
@@ -27,8 +33,13 @@ pub view NewWalkDialog(village: List<Patch>, today: time.Date, on.close) {
         router.push("/walks/{id}")
       }
     >
-      <h2>"Schedule a walk"</h2>
-      <Picker label="Plot" name="plot_id" options={@options}/>
+      if chosen is some(plot) {
+        <h2>"Schedule a walk of {plot.name}"</h2>
+        <input type="hidden" name="plot_id" value={plot.id}/>
+      } else {
+        <h2>"Schedule a walk"</h2>
+        <Picker label="Plot" name="plot_id" options={@options}/>
+      }
       <PlanFields plan={edit @draft}/>
       <footer>
         <button type="button" on.click={on.close()}>"Close"</button>

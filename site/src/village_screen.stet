@@ -5,6 +5,7 @@ import extra/data_table
 import extra/zoomable { Zoomable }
 import ../../src/matching
 import ../../src/standings { Tally }
+import ./backlog_lists { BacklogLists }
 import ./layout { Shell }
 import ./patchwork { Bush, Land, LandName, Sun }
 import ./sketch
@@ -42,6 +43,7 @@ view VillageScreen() at "/village" in Shell {
     </div>
     <PlotTable tallies={@tallies}/>
   </div>
+  if @me.is_officer { <BacklogLists/> }
 }
 
 view VillageMap(tallies: List<Tally>) {
