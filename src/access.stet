@@ -146,6 +146,11 @@ pub fn unfinished_walks(db: State, _officer: Staff, now: Moment) -> List<(Text, 
   db.walks.all().to_list().filter(((id, found)) => not found.is_over(now) or not db.outcomes.has(id))
 }
 
+// Each walk that has an outcome, with the latest version of that.
+pub fn recorded_walks(db: State, _officer: Staff) -> List<(Walk, Outcome)> {
+  db.walks.all().to_list().filter_map(((id, found)) => (copy found, try db.outcomes.get(id)?.outcome))
+}
+
 // Every version of a walk's outcome, with the latest first.
 pub fn versions(db: State, _officer: Staff, walk_id: Str) -> List<Version> {
   latest = db.outcomes.get(walk_id) else return []

@@ -149,6 +149,7 @@ fn set_up_users(name: Str) -> Customer {
     staff_only: [
       "/_calls/backlog/*",
       "/_calls/doors/*",
+      "/_calls/misses/*",
       "/_calls/outcomes/*",
       "/_calls/people/*",
       "/_calls/places/* except /_calls/places/sign_up /_calls/places/withdraw",

@@ -6,6 +6,7 @@ import ./account_mail
 import ./backlog
 import ./doors
 import ./matching
+import ./misses
 import ./news
 import ./outcomes
 import ./people
@@ -33,6 +34,7 @@ pub fn add(edit router: backend.Router) {
   backlog.add_routes(edit router)
   doors.add_routes(edit router)
   matching.add_routes(edit router)
+  misses.add_routes(edit router)
   news.add_routes(edit router)
   outcomes.add_routes(edit router)
   people.add_routes(edit router)

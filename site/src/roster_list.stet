@@ -3,6 +3,7 @@ import calls
 import icons { Icon }
 import widgets/combobox { Option }
 import widgets/dialog
+import ../../src/misses
 import ../../src/places
 import ../../src/plots { Patch }
 import ../../src/roster { Role }
@@ -14,11 +15,18 @@ import ./wording
 // One line of the roster. `is_coming` is false for a holder or a neighbor who hasn't signed up.
 data Place { villager_id: Text, name: Text, role: Role, note: Text, is_coming: Bool = true }
 
-pub view RosterList(sheet: Sheet, may_manage: Bool) {
+// Only an officer may ask for the misses, which are by villager id.
+pub view ManagedRosterList(sheet: Sheet) {
+  live counts = Server.misses.on_walk(sheet.id)
+
+  <RosterList sheet={sheet} may_manage missed={@counts else Map()}/>
+}
+
+pub view RosterList(sheet: Sheet, may_manage: Bool = false, missed: Map<Text, Int> = Map()) {
   <h2>{if sheet.outcome is none { "Needed" } else { "Who had signed up" }}</h2>
   <ul class="list roster needed" tabindex="-1">
     for place in needed_places(sheet) key place.villager_id {
-      <PlaceRow sheet={sheet} place={place} may_manage={may_manage}/>
+      <PlaceRow sheet={sheet} place={place} may_manage={may_manage} missed={missed}/>
     }
     if sheet.witness is none {
       <li>
@@ -43,7 +51,7 @@ pub view RosterList(sheet: Sheet, may_manage: Bool) {
   <ul class="list roster onlookers" tabindex="-1">
     for onlooker in sheet.onlookers {
       place = Place { villager_id: onlooker.id, name: onlooker.name, role: :onlooker, note: "" }
-      <PlaceRow sheet={sheet} place={place} may_manage={may_manage}/>
+      <PlaceRow sheet={sheet} place={place} may_manage={may_manage} missed={missed}/>
     }
   </ul>
 }
@@ -77,7 +85,7 @@ fn place_for(plot: Patch, role: Role, note: Str, is_coming: Bool) -> Place {
   Place { villager_id: plot.holder_id, name: plot.holder, role, note, is_coming }
 }
 
-view PlaceRow(sheet: Sheet, place: Place, may_manage: Bool) {
+view PlaceRow(sheet: Sheet, place: Place, may_manage: Bool, missed: Map<Text, Int>) {
   live decision = calls.deciding_on(sheet.appointment)
 
   fn take_off() {
@@ -100,7 +108,12 @@ view PlaceRow(sheet: Sheet, place: Place, may_manage: Bool) {
       <Icon name={if place.is_coming { icons.check } else { icons.door_closed }}/>
     </span>
     <div>
-      <span class="name">{place.name}</span>
+      <span class="who">
+        <span class="name">{place.name}</span>
+        if missed.get(place.villager_id) is some(count) and count > 0 {
+          " " <span class="badge warning misses">"Missed {count.with_noun("walk", "walks")}"</span>
+        }
+      </span>
       if not place.note.is_empty() { <small class="note">{place.note}</small> }
       if may_manage and not place.is_coming { <Whereabouts villager_id={place.villager_id}/> }
     </div>

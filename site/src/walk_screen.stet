@@ -10,7 +10,7 @@ import ./layout { Shell }
 import ./my_place { MyPlace }
 import ./outcome_desk { OutcomeDesk }
 import ./plan_forms { ChangeWalkDialog }
-import ./roster_list { RosterList }
+import ./roster_list { ManagedRosterList, RosterList }
 import ./walk_card { Status }
 import ./walk_map { WalkMap }
 import ./wording
@@ -57,7 +57,7 @@ view WalkScreen(id: Text) at "/walks/{id}" in Shell {
           <Findings sheet={@sheet} summary={summary}/>
         </div>
       }
-      <RosterList sheet={@sheet} may_manage={@may_manage}/>
+      if @may_manage { <ManagedRosterList sheet={@sheet}/> } else { <RosterList sheet={@sheet}/> }
     </div>
   </div>
 }
