@@ -46,6 +46,7 @@ input[role=combobox] { width: 100% }
 .sign.settled { fill: #17793a }
 .sign.disputed { fill: #a3120a }
 .sign.open { fill: #fffdf5; stroke: #7a6340; stroke-width: 2 }
+@media (width < 40rem) { .map .sign { scale: 1.35 } }
 .signs { column-gap: 1.25rem; font-size: .875rem }
 .signs span { display: inline-flex; gap: .3rem; align-items: center }
 .signs svg { width: 1.5rem; height: 1.5rem }
@@ -59,7 +60,7 @@ input[role=combobox] { width: 100% }
 .village-map .map { overflow: visible }
 .plot-table { max-height: 32rem }
 .sides-agreed { display: block; color: var(--muted-foreground) }
-@media (width >= 60rem) { .village { grid-template-columns: 2fr 1fr } .village.standings { grid-template-columns: 3fr 2fr } }
+@media (width >= 60rem) { .village { grid-template-columns: 2fr 1fr } .village.standings { grid-template-columns: 2fr minmax(23rem, 1fr) } }
 
 .square { fill: transparent; stroke: #7a5a1e22; cursor: crosshair }
 .square:hover { fill: #1d5fc433 }

@@ -66,9 +66,9 @@ view VillageMap(tallies: List<Tally>) {
 
 view PlotTable(tallies: List<Tally>) {
   live columns = [
-    data_table.column("patch.name", "Plot"),
-    data_table.column("patch.holder", "Holder"),
-    data_table.column("status", "Standing"),
+    data_table.column("patch.name", "Plot", width: 100, cell_class: "wrap"),
+    data_table.column("patch.holder", "Holder", width: 100, cell_class: "wrap"),
+    data_table.column("status", "Standing", width: 145),
   ]
   live table = data_table.table(tallies, tally => tally.patch.id, @columns, is_paged: false)
 
