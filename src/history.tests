@@ -1,6 +1,6 @@
-// Plays drawn histories of land, walks, places and accounts on the real server and on model.tests.
-// After each step they have to agree on whether it was accepted, and on the sheets, offers, doors,
-// messages and people to tell.
+// Plays drawn histories of land, walks, places, accounts and outcomes on the real server and on
+// model.tests. After each step they have to agree on whether it was accepted, and on the sheets,
+// offers, doors, messages, people to tell and standings.
 import calls { Edit, ExportCall, Seen }
 import random
 import server/scenarios { TestClient, kill, start, wait }
@@ -8,15 +8,20 @@ import ../share/land { Area }
 import ./account { signed_in }
 import ./main { play }
 import ./matching { joined_as, waiting_id }
-import ./model { Field, Model, Outing, Person, phone_owners, Square }
+import ./model { Account, Field, Model, Outing, Person, phone_owners, Square }
+import ./outcome { Report, SideReport, Verdict }
+import ./outcomes { Edition }
 import ./people { id_of }
 import ./places { sheet_of }
 import ./plots { add_villager, area, Details }
 import ./roster { Role }
 import ./scheduling { Plan, plan_for }
-import ./walks { Sheet, Side }
+import ./walks { Sheet, Side, Summary }
+import ./backlog
 import ./doors
+import ./misses
 import ./news
+import ./standings
 import ./untold
 
 // `ids` and `phones` are in the order of Person.
@@ -36,6 +41,21 @@ test "the server agrees with a plain model through a drawn history" (seed: u32) 
       scene.take_a_step(edit rng)
       scene.compare()
     }
+  })
+}
+
+// Few walks end in a history like that, so this one is mostly of those that do.
+test "they also agree through a history of many outcomes" (seed: u32) with scenarios {
+  set_time_limit(5m)
+  play(() => {
+    var rng = random.new(seed), scene = new_scene()
+    for _ in 0..6 { scene.draw(edit rng, none) }
+    for _ in 0..40 {
+      scene.take_a_step_toward_settling(edit rng)
+      scene.compare_standings()
+    }
+
+    scene.compare()
   })
 }
 
@@ -61,7 +81,7 @@ fn Scene.take_a_step(edit self, edit rng: random.Rng) {
   nth = @model.outings.size - 1 - rng.below(min(3, @model.outings.size))
   (person, role, by_officer) = (any_person(edit rng), Role.all[rng.below(4)], rng.below(2) == 0)
   spot = ["The gate", "The mill", "The ford"][rng.below(3)]
-  match rng.below(31) {
+  match rng.below(33) {
     0 | 1 => @draw(edit rng, none)
     2 | 3 => @draw(edit rng, field_id)
     4..=6 => @sell(field_id, person)
@@ -80,15 +100,35 @@ fn Scene.take_a_step(edit self, edit rng: random.Rng) {
     24 | 25 => @disable(person)
     26 => @enable(Person.all.first_where(it => @model.disabled.has(it)) else person)
     27 | 28 => @mark_told(edit rng)
-    29 => {
-      wait(2h)
-      @model.let_pass(2)
-    }
+    29 => @let_pass(2)
+    30 | 31 => @record(edit rng, rng.below(@model.outings.size))
     else => {
       kill()
       start([])
     }
   }
+}
+
+fn Scene.take_a_step_toward_settling(edit self, edit rng: random.Rng) {
+  field_id = copy @model.land.keys()[rng.below(@model.land.size)]
+  match rng.below(12) {
+    0 => @draw(edit rng, if rng.below(3) == 0 { none } else { field_id })
+    1 => @sell(field_id, any_person(edit rng))
+    2 if @model.land.size > 3 => @remove(field_id)
+    3..=6 if not @model.outings.is_empty() => @record(edit rng, rng.below(@model.outings.size))
+    else => {
+      @schedule(edit rng, field_id)
+      nth = @model.outings.find_last_where(it => @model.is_open(it)) else return
+      if rng.below(2) == 0 { @gather(nth, true) }
+      @let_pass(@model.outings[nth].ends - @model.hour)
+      if rng.below(5) > 0 { @record(edit rng, nth) }
+    }
+  }
+}
+
+fn Scene.let_pass(edit self, hours: Int) {
+  wait(1h * hours)
+  @model.let_pass(hours)
 }
 
 fn any_person(edit rng: random.Rng) -> Person { Person.all[rng.below(Person.all.size)] }
@@ -292,6 +332,60 @@ fn Scene.mark_told(edit self, edit rng: random.Rng) {
   @model.strike_off(Person.from_name(entry.name) else never, entry.edition.walk_id)
 }
 
+// Most who were needed came, and most sides are agreed, or else few plots would ever be settled.
+fn any_account(edit rng: random.Rng, outing: Outing) -> Account {
+  if rng.below(10) == 0 { return Account { took_place: false } }
+  var account = Account { note: if rng.below(8) == 0 { "" } else { "The fence" } }
+  for person in Person.all {
+    if outing.needed_as(person) is not none and rng.below(10) > 0 { account.came.push(person) }
+  }
+
+  account.witness = match rng.below(10) {
+    0 => none
+    1 => any_person(edit rng)
+    else => Person.all.last_where(it => outing.accepts(Account { witness: it }))
+  }
+
+  for id in outing.neighbors() {
+    account.verdicts[id] = Verdict.all.get(rng.below(6)) else :agreed
+  }
+
+  account
+}
+
+fn Scene.record(edit self, edit rng: random.Rng, nth: Int) {
+  outing = copy @model.outings[nth]
+  account = any_account(edit rng, outing)
+  report = Report {
+    came: account.came.map(person => copy @ids[Int(person)]),
+    witness_id: account.witness.map(person => copy @ids[Int(person)]),
+    sides: account.verdicts.map((plot_id, verdict) => {
+      SideReport { plot_id, verdict, note: account.note }
+    }),
+  }
+
+  seen = Seen.of(Edition { walk_id: outing.id, number: outing.accounts.size })
+  call = Server.outcomes.record(seen, if account.took_place { report } else { none })
+  if attempt(@officer, call, not @model.is_open(outing) and outing.accepts(account)) is none {
+    return
+  }
+
+  @model.outings[nth].accounts.push(account)
+  versions = @officer.send(Server.outcomes.versions(outing.id)).reversed()
+  expect versions.map(it => @account_in(it.summary))
+    == @model.outings[nth].accounts.map(it => Account { ..it, note: "" })
+  expect sheet_of(@officer, outing.id).outcome == versions.last()?.summary
+}
+
+fn Scene.account_in(self, summary: Summary) -> Account {
+  Account {
+    took_place: summary.took_place,
+    came: Person.all.filter(person => summary.came.has(@ids[Int(person)])),
+    witness: Person.all.first_where(person => summary.witness?.name == person.name),
+    verdicts: summary.verdicts,
+  }
+}
+
 // ## What's compared
 
 fn Scene.compare(self) {
@@ -301,6 +395,7 @@ fn Scene.compare(self) {
   compare_sheets(@officer.send(Server.walks.upcoming()).sheets, open)
   compare_sheets(@officer.send(Server.walks.past(none)).sheets, over)
   @compare_untold()
+  @compare_standings()
 
   round = @officer.send(Server.doors.list())
   expect round.size == Person.all.count(person => open.any(outing => outing.missing().has(person)))
@@ -310,6 +405,44 @@ fn Scene.compare(self) {
     expect errands.map(errand => (copy errand.appointment.walk_id, some(errand.role)))
       == waiting.map(outing => (copy outing.id, outing.needed_as(person)))
     if @model.can_sign_in(person) { @compare_phone(person, open) }
+  }
+}
+
+fn Scene.compare_standings(self) {
+  by_name = @model.land.keys().sorted_by(id => @model.land[id].name[..])
+  tallies = @officer.send(Server.standings.list())
+  expect tallies.map(it => "{it.patch.id} {it.status.name}")
+    == by_name.map(id => "{id} {@model.status(id)}")
+  for tally in tallies {
+    id = tally.patch.id
+    rulings = Map.of(@model.today(id).neighbors(), it => (copy it, @model.ruling(id, it)))
+    expect (tally.agreed, tally.sides)
+      == (rulings.count((_, it) => it.starts_with("agreed")), rulings.size)
+    boundaries = @officer.send(Server.standings.one(id)).boundaries
+    expect rulings == Map.of(
+      boundaries,
+      it => (
+        copy it.beyond.id,
+        match it.ruling {
+          :open => Text("open")
+          :agreed(walk) => "agreed {walk.walk_id}"
+          :disputed(walk) => "disputed {walk.walk_id}"
+        },
+      ),
+    )
+  }
+
+  lists = @officer.send(Server.backlog.list())
+  unrecorded = @model.outings.filter(it => not @model.is_open(it) and it.accounts.is_empty())
+  expect lists.unrecorded.map(it => copy it.walk_id)
+    == unrecorded.sorted_by(it => it.starts).map(it => copy it.id)
+  expect lists.to_walk.map(it => copy it.patch.id) == by_name.filter(id => @model.needs_a_walk(id))
+
+  newest = @model.outings.last() else return
+  counts = @officer.send(Server.misses.on_walk(newest.id))
+  for person in Person.all {
+    if newest.needed_as(person) is none and not newest.places.has(person) { continue }
+    expect counts.get(@ids[Int(person)]) == @model.misses(person)
   }
 }
 

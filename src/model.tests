@@ -1,5 +1,6 @@
 // A plain model of the village, written from NOTES.md. It goes square by square, and shares none of
 // the server's code. history.tests compares the two.
+import ./outcome { Verdict }
 import ./roster { Role }
 import ./state { Event }
 
@@ -22,6 +23,16 @@ pub data Outing {
   land: Map<Text, Field>,
   places: Map<Person, Role> = Map(),
   meeting_place: Text = "The gate",
+  accounts: List<Account> = [],
+}
+
+// One version of an outcome. `verdicts` is by the id of the field beyond.
+pub data Account {
+  took_place: Bool = true,
+  came: List<Person> = [],
+  witness: Person? = none,
+  verdicts: Map<Text, Verdict> = Map(),
+  note: Text = "",
 }
 
 // An entry among the people to tell, with the start and the meeting place that they expect.
@@ -160,4 +171,87 @@ pub fn Model.release_misfits(edit self) {
       @tell(nth, person, :released)
     }
   }
+}
+
+// ## Outcomes, and where things stand
+
+pub fn Outing.neighbors(self) -> List<Text> {
+  paces = @boundary()
+  @land.keys().filter(id => paces.any(pace => pace.beyond == id))
+}
+
+pub fn Outing.accepts(self, account: Account) -> Bool {
+  has_holder = account.came.has(@field().holder)
+  (account.witness is none or @allows(account.witness else never, :witness))
+    and account.verdicts.all((id, verdict) => {
+      has_neighbor = account.came.has(@land[id].holder)
+      match verdict {
+        :agreed => has_holder and has_neighbor and account.witness is not none
+        :disputed => (has_holder or has_neighbor) and account.note != ""
+        :not_walked => true
+      }
+    })
+}
+
+// A field as a walk that was held today would have it.
+pub fn Model.today(self, field_id: Str) -> Outing {
+  Outing { id: "", field_id, starts: @hour, ends: @hour, onlooker_limit: 0, land: @land }
+}
+
+// The walks of either field that gave their side this verdict, with the latest last.
+fn Model.giving(self, verdict: Verdict, one: Str, other: Str) -> List<Outing> {
+  @outings.sorted_by(it => it.starts).filter(it => {
+    verdicts = it.accounts.last()?.verdicts else Map()
+    (it.field_id == one and verdicts.get(other) == verdict)
+      or (it.field_id == other and verdicts.get(one) == verdict)
+  })
+}
+
+// Such as "agreed" and then the id of the walk that decided it.
+pub fn Model.ruling(self, field_id: Str, beyond: Str) -> Text {
+  (agreeing, disputing) = (@giving(:agreed, field_id, beyond), @giving(:disputed, field_id, beyond))
+  if disputing.last_where(it => agreeing.all(other => other.starts < it.starts)) is some(walk) {
+    return "disputed {walk.id}"
+  }
+
+  stretch = @today(field_id).boundary().filter(pace => pace.beyond == beyond)
+  holding = agreeing.last_where(it => {
+    it.field_id == field_id
+      and disputing.all(other => other.starts < it.starts)
+      and [field_id, beyond].all(id => it.land[id].holder == @land[id].holder)
+      and it.boundary().filter(pace => pace.beyond == beyond) == stretch
+  })
+
+  if holding is some(walk) { "agreed {walk.id}" } else { "open" }
+}
+
+pub fn Model.status(self, field_id: Str) -> Text {
+  rulings = @today(field_id).neighbors().map(beyond => @ruling(field_id, beyond))
+  if rulings.any(it => it.starts_with("disputed")) { return "disputed" }
+  Field { holder, squares, .. } = @land[field_id]
+  is_walked = @outings.any(it => {
+    it.field_id == field_id
+      and (it.field().holder, it.field().squares) == (holder, squares)
+      and it.accounts.last() is some(account)
+      and account.came.has(holder)
+      and account.witness is not none
+  })
+
+  if is_walked and rulings.all(it => it.starts_with("agreed")) { "settled" } else { "open" }
+}
+
+pub fn Model.needs_a_walk(self, field_id: Str) -> Bool {
+  @status(field_id) != "settled"
+    and not @outings.any(it => it.field_id == field_id and (@is_open(it) or it.accounts.is_empty()))
+}
+
+pub fn Model.misses(self, person: Person) -> Int {
+  @outings.count(it => {
+    it.places.has(person)
+      and it.places.get(person) != Role.onlooker
+      and it.accounts.last() is some(account)
+      and account.took_place
+      and not account.came.has(person)
+      and account.witness != person
+  })
 }
