@@ -68,10 +68,7 @@ pub fn outcome(db: State, _viewer: Viewer, walk_id: Str) -> Outcome? {
   db.outcomes.get(walk_id)?.outcome
 }
 
-// The latest version of each, by walk id.
-pub fn outcomes(db: State, _viewer: Viewer) -> Map<Text, Outcome> {
-  Map.of(db.outcomes.all().to_list(), ((id, version)) => (copy id, copy version.outcome))
-}
+pub fn outcomes(db: State, _viewer: Viewer) -> Map<Text, Outcome> { db.latest_outcomes() }
 
 pub fn open_walks(db: State, _viewer: Viewer, now: Moment) -> Map<Text, Walk> { db.open_walks(now) }
 
@@ -141,14 +138,31 @@ pub fn contact(db: State, _officer: Staff, villager_id: Str) -> Contact {
   copy (stored.read(private_rows.read_as(stored.owner)) else never)
 }
 
-// The walks that are to come or await an outcome, with their ids.
-pub fn unfinished_walks(db: State, _officer: Staff, now: Moment) -> List<(Text, Walk)> {
-  db.walks.all().to_list().filter(((id, found)) => not found.is_over(now) or not db.outcomes.has(id))
+// The walks that are over and have no outcome, by id, with the oldest first.
+pub fn unrecorded_walks(db: State, _officer: Staff, now: Moment) -> Map<Text, Walk> {
+  claim every id, found in result {
+    db.walks.row(id) is some(saved)
+      and identical(saved, found)
+      and found.ends <= now
+      and db.outcomes.row(id) is none
+  }
+
+  claim every id: Text {
+    if db.walks.row(id) is some(found) and found.ends <= now and db.outcomes.row(id) is none {
+      result.has(id)
+    }
+  }
+
+  var over = db.walks.all_by(it => it.ends).through(now).to_map()
+  over.retain((id, _) => not db.outcomes.has(id))
+  over
 }
 
 // Each walk that has an outcome, with the latest version of that.
 pub fn recorded_walks(db: State, _officer: Staff) -> List<(Walk, Outcome)> {
-  db.walks.all().to_list().filter_map(((id, found)) => (copy found, try db.outcomes.get(id)?.outcome))
+  db.walks.all()
+    .to_list()
+    .filter_map(((id, found)) => (copy found, try db.outcomes.get(id)?.outcome))
 }
 
 // Every version of a walk's outcome, with the latest first.

@@ -7,7 +7,7 @@ import ./sample { sample_officer }
 
 with scenarios
 
-fn unrecorded(officer: TestClient) -> List<Text> {
+fn awaiting(officer: TestClient) -> List<Text> {
   officer.send(Server.backlog.list()).unrecorded.map(it => copy it.plot_name)
 }
 
@@ -23,13 +23,13 @@ const never_scheduled: List<Text> = [
 test "two walks await an outcome at first, and ten plots need a walk" {
   play(() => {
     officer = sample_officer()
-    expect unrecorded(officer) == ["Reed Bed", "Goat Path"] and to_walk(officer) == never_scheduled
+    expect awaiting(officer) == ["Reed Bed", "Goat Path"] and to_walk(officer) == never_scheduled
     settle_reed_bed(officer)
     kill()
     start([])
-    expect unrecorded(officer) == ["Goat Path"] and to_walk(officer) == never_scheduled
+    expect awaiting(officer) == ["Goat Path"] and to_walk(officer) == never_scheduled
     wait(25h)
-    expect unrecorded(officer) == ["Goat Path", "Old Well"] and to_walk(officer) == never_scheduled
+    expect awaiting(officer) == ["Goat Path", "Old Well"] and to_walk(officer) == never_scheduled
   })
 }
 
@@ -43,7 +43,7 @@ test "a settled plot needs a walk again after a sale, a dispute or a correction"
       else => officer.send(recording(officer, "reed_bed", none))
     }
 
-    expect to_walk(officer).has("Reed Bed") and not unrecorded(officer).has("Reed Bed")
+    expect to_walk(officer).has("Reed Bed") and not awaiting(officer).has("Reed Bed")
   })
 }
 

@@ -2,6 +2,7 @@
 must only panic explicitly
 
 import server/store
+import ./roster { land_allows }
 import ./survey { Plot, Survey }
 import ./walk { Walk }
 
@@ -42,6 +43,11 @@ pub type Refusal = other_land | not_independent | lacks(Plot, Lack)
 
 // `report` is none if the walk didn't take place.
 pub fn Outcome.new(survey: Survey, starts: Moment, report: Report?) -> Outcome fails Refusal {
+  claim succeeds == if report is some(given) { given.is_allowed(survey) }
+  claim if succeeds {
+    result.survey == survey and result.starts == starts and result.says(report)
+  }
+
   said = report else return Outcome { survey, starts, took_place: false }
   if not said.is_about(survey) { fail Refusal.other_land }
   if said.witness_id is some(id) and survey.standing(id) is not :independent {
@@ -49,11 +55,7 @@ pub fn Outcome.new(survey: Survey, starts: Moment, report: Report?) -> Outcome f
   }
 
   for other in survey.around {
-    for side in said.sides {
-      if side.plot_id == other.id and said.lack(side, survey.plot, other) is some(lack) {
-        fail Refusal.lacks(other, lack)
-      }
-    }
+    if said.lack_along(survey.plot, other) is some(lack) { fail Refusal.lacks(other, lack) }
   }
 
   Outcome {
@@ -75,6 +77,16 @@ fn Report.is_about(self, survey: Survey) -> Bool {
     and survey.around.all(other => {
       not survey.is_side(other) or @sides.count(side => side.plot_id == other.id) == 1
     })
+}
+
+fn Report.lack_along(self, plot: Plot, beyond: Plot) -> Lack? {
+  claim (result is none) == @holds_up(plot, beyond)
+
+  for side in @sides {
+    if side.plot_id == beyond.id and @lack(side, plot, beyond) is some(lack) { return lack }
+  }
+
+  none
 }
 
 fn Report.lack(self, side: SideReport, plot: Plot, beyond: Plot) -> Lack? {
@@ -126,4 +138,42 @@ pub fn Outcome.villager_ids(self) -> List<Text> {
   var ids = [@survey.plot.holder_id] + @survey.around.map(plot => plot.holder_id)
   if @witness_id is some(id) { ids.push(id) }
   ids
+}
+
+// ## What the claims mean
+
+pub spec fn Report.is_allowed(self, survey: Survey) -> Bool {
+  (every id in @came { land_allows(survey, id, :holder) or land_allows(survey, id, :neighbor) })
+    and (if @witness_id is some(id) { land_allows(survey, id, :witness) })
+    and (every side in @sides {
+      any other in survey.around { other.id == side.plot_id and survey.is_side(other) }
+    })
+    and every other in survey.around {
+      @holds_up(survey.plot, other)
+        and if survey.is_side(other) { @sides.count(side => side.plot_id == other.id) == 1 }
+    }
+}
+
+spec fn Report.holds_up(self, plot: Plot, beyond: Plot) -> Bool {
+  (has_holder, has_neighbor) = (@came.has(plot.holder_id), @came.has(beyond.holder_id))
+  every side in @sides {
+    side.plot_id != beyond.id or match side.verdict {
+      :agreed => has_holder and has_neighbor and @witness_id is not none
+      :disputed =>
+        (has_holder or has_neighbor) and not side.note.is_blank() and side.note.char_count() <= 300
+      :not_walked => true
+    }
+  }
+}
+
+// It has all that the officer entered but the notes, and nothing more.
+pub spec fn Outcome.says(self, report: Report?) -> Bool {
+  said = report else return not @took_place
+  @took_place
+    and @witness_id == said.witness_id
+    and (every id: Text { @came.has(id) == said.came.has(id) })
+    and (every side in said.sides { @verdicts.has(side.plot_id) })
+    and every id, verdict in @verdicts {
+      any side in said.sides { side.plot_id == id and side.verdict == verdict }
+    }
 }

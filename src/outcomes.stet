@@ -22,6 +22,17 @@ export mutation record(
   seen: Seen<Edition>,
   report: Report?,
 ) {
+  spec id = seen.value.walk_id
+  claim succeeds == is_recordable(old db, (old tx).now, seen.value, report)
+  claim if fails {
+    identical(db, old db)
+  } else {
+    db.outcomes.row(id) is some(saved)
+      and saved.number == seen.value.number + 1
+      and saved.outcome.says(report)
+      and db.outcomes.differs_only_at(old db.outcomes, id)
+  }
+
   walk_id = seen.value.walk_id
   walk = access.past_walk(db, access.officer(officer), walk_id, tx.now)
   latest = db.outcomes.get(walk_id)
@@ -31,7 +42,7 @@ export mutation record(
     message: "Another version has just been saved. Check that first.",
   )
 
-  if report?.witness_id is some(id) { _ = access.villager(db, officer, id) }
+  if report?.witness_id is some(witness_id) { _ = access.villager(db, officer, witness_id) }
   survey = walk.roster.survey
   outcome = Outcome(survey, walk.starts, report) catch refusal {
     fail calls.invalid(explained(db, survey.plot, refusal))
@@ -50,6 +61,16 @@ export mutation record(
     outcome,
     paperwork: Private(walk_id, paperwork),
   })
+}
+
+spec fn is_recordable(db: State, now: Moment, seen: Edition, report: Report?) -> Bool {
+  db.walks.row(seen.walk_id) is some(walk)
+    and walk.ends <= now
+    and seen.number == (db.outcomes.row(seen.walk_id)?.number else 0)
+    and if report is some(said) {
+      said.is_allowed(walk.roster.survey)
+        and if said.witness_id is some(id) { db.villagers.row(id) is not none }
+    }
 }
 
 fn explained(db: State, plot: Plot, refusal: Refusal) -> Text {

@@ -7,8 +7,9 @@ import server/backend { ServerZone, User }
 import ../share/land { Edge }
 import ./access
 import ./access { Viewer }
+import ./outcome { Verdict }
 import ./plots { Patch }
-import ./settlement { Outcomes, Ruling, Status }
+import ./settlement { is_agreed, is_disputed, Outcomes, Ruling, Status, still_agrees, was_walked }
 import ./state { State }
 import ./survey { Plot, Survey }
 
@@ -23,15 +24,41 @@ pub data Boundary { edge: Edge, beyond: Patch, ruling: Ruling, decided_on: time.
 pub data Dossier { tally: Tally, boundaries: List<Boundary>, is_walked: Bool }
 
 // By name.
-export query list(user: User, db: State) -> List<Tally> { tallies(db, access.viewer(db, user)) }
+export query list(user: User, db: State) -> List<Tally> {
+  claim succeeds == access.may_see_village(db, user)
+  claim if succeeds {
+    has_every_plot(result, db) and every shown in result { shown.is_true(db) }
+  }
+
+  tallies(db, access.viewer(db, user))
+}
 
 export query one(user: User, db: State, zone: ServerZone, plot_id: Text) -> Dossier {
+  claim if succeeds { access.may_see_village(db, user) }
+  claim if succeeds { result.tally.patch.id == plot_id and result.is_true(db) }
+
   viewer = access.viewer(db, user)
   (village, outcomes) = (access.plots(db, viewer), access.outcomes(db, viewer))
   plot = village.first_where(it => it.id == plot_id)
     else fail calls.not_found("That plot has been removed.")
-  boundaries = Survey.of(plot, village).sides().map(side => {
-    ruling = settlement.ruling(outcomes, plot, side.beyond)
+  Dossier {
+    tally: tally(db, viewer, outcomes, village, plot),
+    boundaries: boundaries(db, viewer, zone, outcomes, Survey.of(plot, village)),
+    is_walked: settlement.is_walked(outcomes, plot),
+  }
+}
+
+fn boundaries(
+  db: State,
+  viewer: Viewer,
+  zone: ServerZone,
+  outcomes: Outcomes,
+  survey: Survey,
+) -> List<Boundary> {
+  claim are_sides_of(result, outcomes, survey)
+
+  survey.sides().map(side => {
+    ruling = settlement.ruling(outcomes, survey.plot, side.beyond)
     decided_on = if ruling is :agreed(walk) | :disputed(walk) {
       some(zone.to_local(walk.starts).date)
     } else {
@@ -40,21 +67,19 @@ export query one(user: User, db: State, zone: ServerZone, plot_id: Text) -> Doss
 
     Boundary { edge: side.edge, beyond: plots.patch(db, viewer, side.beyond), ruling, decided_on }
   })
-
-  Dossier {
-    tally: tally(db, viewer, outcomes, village, plot),
-    boundaries,
-    is_walked: settlement.is_walked(outcomes, plot),
-  }
 }
 
 pub fn tallies(db: State, viewer: Viewer) -> List<Tally> {
+  claim has_every_plot(result, db) and every shown in result { shown.is_true(db) }
+
   (village, outcomes) = (access.plots(db, viewer), access.outcomes(db, viewer))
   found = village.map(plot => tally(db, viewer, outcomes, village, plot))
   found.sorted_by(it => unicode.name_key(it.patch.name))
 }
 
 fn tally(db: State, viewer: Viewer, outcomes: Outcomes, village: [Plot], plot: Plot) -> Tally {
+  claim result.patch.shows(plot) and result.counts(outcomes, village, plot)
+
   neighbors = village.filter(other => plot.area.shared_edge(other.area) is not none)
   rulings = neighbors.map(beyond => settlement.ruling(outcomes, plot, beyond))
   Tally {
@@ -63,4 +88,99 @@ fn tally(db: State, viewer: Viewer, outcomes: Outcomes, village: [Plot], plot: P
     agreed: rulings.count(it => it is :agreed(_)),
     sides: rulings.size,
   }
+}
+
+// ## What the claims mean
+
+spec fn borders(plot: Plot, other: Plot) -> Bool { plot.area.shared_edge(other.area) is not none }
+
+spec fn Tally.counts(self, outcomes: Outcomes, village: [Plot], plot: Plot) -> Bool {
+  has_dispute = any other in village { borders(plot, other) and is_disputed(outcomes, plot, other) }
+  all_agree = every other in village {
+    if borders(plot, other) { is_agreed(outcomes, plot, other) }
+  }
+
+  (@status is :disputed) == has_dispute
+    and (@status is :settled) == (all_agree and was_walked(outcomes, plot))
+    and @sides == village.count(other => borders(plot, other))
+    and @agreed == village.count(other => borders(plot, other) and is_agreed(outcomes, plot, other))
+}
+
+pub spec fn Tally.is_true(self, db: State) -> Bool {
+  village = db.plots.all().values()
+  any plot in village {
+    @patch.shows(plot) and @counts(db.latest_outcomes(), village, plot)
+  }
+}
+
+spec fn has_every_plot(shown: [Tally], db: State) -> Bool {
+  shown.size == db.plots.size() and every plot in db.plots.all().values() {
+    any it in shown { it.patch.shows(plot) }
+  }
+}
+
+spec fn Dossier.is_true(self, db: State) -> Bool {
+  (village, outcomes) = (db.plots.all().values(), db.latest_outcomes())
+  any plot in village {
+    @tally.patch.shows(plot)
+      and @tally.counts(outcomes, village, plot)
+      and @is_walked == was_walked(outcomes, plot)
+      and are_sides_of(@boundaries, outcomes, Survey.of(plot, village))
+  }
+}
+
+spec fn are_sides_of(shown: [Boundary], outcomes: Outcomes, survey: Survey) -> Bool {
+  (every other in survey.around {
+    if borders(survey.plot, other) {
+      any it in shown { it.beyond.shows(other) }
+    }
+  })
+    and every it in shown {
+      any other in survey.around {
+        it.beyond.shows(other)
+          and survey.plot.area.shared_edge(other.area) == it.edge
+          and it.ruling.is_true(outcomes, survey.plot, other)
+      }
+    }
+}
+
+// ## The harm that must never happen, in terms of the saved rows and not of the rules above
+
+pub proof fn a_settled_plot_was_agreed_all_round(db: State, shown: Tally, other_id: Text) {
+  require db.latest_outcomes() returns _
+  require db.is_valid() and shown.is_true(db) and shown.status is :settled
+  claim db.plots.row(shown.patch.id) is some(plot)
+    and if db.plots.row(other_id) is some(other) and borders(plot, other) {
+      any walk_id: Text { was_agreed_for_good(db, walk_id, plot, other) }
+    }
+
+  plot = db.plots.row(shown.patch.id) else never
+  other = db.plots.row(other_id) else return
+  if not borders(plot, other) { return }
+  outcomes = db.latest_outcomes()
+  prove is_agreed(outcomes, plot, other)
+  prove every walk_id, outcome in outcomes {
+    if still_agrees(outcome, outcomes, plot, other) { was_agreed_for_good(db, walk_id, plot, other) }
+  }
+}
+
+// Today's two holders came to this walk and agreed their boundary, before someone who held neither
+// the plot nor any land that touched it. No walk has disputed it since.
+spec fn was_agreed_for_good(db: State, walk_id: Str, plot: Plot, other: Plot) -> Bool {
+  db.outcomes.row(walk_id)?.outcome is some(day)
+    and day.survey.plot.id == plot.id
+    and day.verdicts.get(other.id) == some(Verdict.agreed)
+    and day.came.has(plot.holder_id)
+    and day.came.has(other.holder_id)
+    and day.witness_id is some(witness)
+    and witness != plot.holder_id
+    and witness != other.holder_id
+    and (every near in day.survey.around { near.holder_id != witness })
+    and every id: Text {
+      if db.outcomes.row(id)?.outcome is some(since) and day.starts <= since.starts {
+        (since.survey.plot.id != plot.id or since.verdicts.get(other.id) != some(Verdict.disputed))
+          and (since.survey.plot.id != other.id
+            or since.verdicts.get(plot.id) != some(Verdict.disputed))
+      }
+    }
 }

@@ -149,6 +149,13 @@ pub fn State.walks_naming(self, villager_id: Str) -> List<Walk> {
   @walks.all().values().filter(walk => walk.villager_ids().has(villager_id))
 }
 
+// The latest version of each outcome, by walk id.
+pub fn State.latest_outcomes(self) -> Map<Text, Outcome> {
+  claim every id: Text { result.get(id) == @outcomes.row(id)?.outcome }
+
+  Map.of(@outcomes.all().to_list(), ((id, version)) => (copy id, copy version.outcome))
+}
+
 pub fn State.version_naming(self, villager_id: Str) -> Version? {
   versions = @outcomes.all().values() + @corrected.all().values()
   versions.first_where(version => version.outcome.villager_ids().has(villager_id))

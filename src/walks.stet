@@ -109,7 +109,7 @@ pub fn appointment(walk_id: Str, walk: Walk) -> Appointment {
 
 fn sheet(db: State, viewer: Viewer, now: Moment, zone: ServerZone, id: Str, walk: Walk) -> Sheet {
   claim result.id == id and result.shows(walk) and result.is_for(viewer.villager_id, walk, now)
-  claim result.is_over == (walk.ends <= now)
+  claim result.is_over == (walk.ends <= now) and result.has_latest_outcome(db)
 
   // The badge never disagrees with the map beside it.
   claim result.is_ready
@@ -204,7 +204,17 @@ spec fn Sheet.is_true(self, db: State, user: User, now: Moment) -> Bool {
   db.walks.row(@id) is some(walk)
     and @shows(walk)
     and @is_over == (walk.ends <= now)
+    and @has_latest_outcome(db)
     and @is_for(db.matches.row(user.id)?.villager_id, walk, now)
+}
+
+spec fn Sheet.has_latest_outcome(self, db: State) -> Bool {
+  saved = db.outcomes.row(@id)?.outcome else return @outcome is none
+  @outcome is some(shown)
+    and shown.took_place == saved.took_place
+    and shown.came == saved.came
+    and shown.witness?.id == saved.witness_id
+    and shown.verdicts == saved.verdicts
 }
 
 spec fn Sheet.has_sides_of(self, survey: Survey) -> Bool {

@@ -33,7 +33,9 @@ pub view Findings(sheet: Sheet, summary: Summary, notes: Map<Text, Text> = Map()
   </ul>
   <dl class="attendance">
     <dt>"Came"</dt>
-    <dd>{if @came.is_empty() { "Nobody" } else { locale.list(@came) }}</dd>
+    <dd>
+      {if @came.is_empty() { "Nobody" } else { locale.list(@came) }}
+    </dd>
     if not @absent.is_empty() {
       <dt>"Didn't come"</dt>
       <dd>{locale.list(@absent)}</dd>

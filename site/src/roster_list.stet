@@ -23,7 +23,9 @@ pub view ManagedRosterList(sheet: Sheet) {
 }
 
 pub view RosterList(sheet: Sheet, may_manage: Bool = false, missed: Map<Text, Int> = Map()) {
-  <h2>{if sheet.outcome is none { "Needed" } else { "Who had signed up" }}</h2>
+  <h2>
+    {if sheet.outcome is none { "Needed" } else { "Who had signed up" }}
+  </h2>
   <ul class="list roster needed" tabindex="-1">
     for place in needed_places(sheet) key place.villager_id {
       <PlaceRow sheet={sheet} place={place} may_manage={may_manage} missed={missed}/>

@@ -35,7 +35,9 @@ view VillageScreen() at "/village" in Shell {
   </header>
   <div class="village standings">
     <div class="stack">
-      <p role="status" class="alert">"{@settled} of {@patches.size.with_noun("plot", "plots")} settled."</p>
+      <p role="status" class="alert">
+        "{@settled} of {@patches.size.with_noun("plot", "plots")} settled."
+      </p>
       <Zoomable label="Map of the village" class="village-map">
         <VillageMap tallies={@tallies}/>
       </Zoomable>
@@ -60,7 +62,9 @@ view VillageMap(tallies: List<Tally>) {
     }
     <Sun frame={whole_village}/>
     for patch in @patches { <LandName patch={patch}/> }
-    for tally in tallies key tally.patch.id { <MapSign area={tally.patch.area} status={tally.status}/> }
+    for tally in tallies key tally.patch.id {
+      <MapSign area={tally.patch.area} status={tally.status}/>
+    }
   </svg>
 }
 
@@ -83,8 +87,9 @@ view PlotTable(tallies: List<Tally>) {
     >
       view cell(tally, field) {
         match field {
-          "patch.name" =>
-            <a class="row-link" href="/village/plots/{tally.patch.id}">{tally.patch.name}</a>
+          "patch.name" => <a class="row-link" href="/village/plots/{tally.patch.id}">
+            {tally.patch.name}
+          </a>
           "status" => {
             <StatusBadge status={tally.status}/>
             <small class="sides-agreed">{wording.sides_agreed(tally.agreed, tally.sides)}</small>

@@ -41,7 +41,9 @@ pub view WalkMap(sheet: Sheet, village: List<Patch>) {
     }
     for side in sheet.sides key side.beyond.id { <Stakes side={side} scale={@scale}/> }
     <Sun frame={@frame}/>
-    for i, tag in @tags key i { <NameTag tag={tag} scale={@scale} has_outcome={sheet.outcome is not none}/> }
+    for i, tag in @tags key i {
+      <NameTag tag={tag} scale={@scale} has_outcome={sheet.outcome is not none}/>
+    }
     for i, line in @tags.filter_map(tag => tag.pointer) key i {
       <Pointer line={line} scale={@scale}/>
     }
@@ -71,14 +73,18 @@ view VerdictLine(side: Side, verdict: Verdict, scale: F64) {
   <polyline
     class="edge {verdict.name}"
     points={@points}
-    stroke-width={scale * match verdict { :agreed => 6.0; :disputed => 11.0; :not_walked => 2.5 }}
-    stroke-dasharray={
-      match verdict {
-        :agreed => "none"
-        :disputed => "{3.5 * scale} {2.5 * scale}"
-        :not_walked => "0 {5.0 * scale}"
+    stroke-width={
+      scale * match verdict {
+        :agreed => 6.0
+        :disputed => 11.0
+        :not_walked => 2.5
       }
     }
+    stroke-dasharray={match verdict {
+      :agreed => "none"
+      :disputed => "{3.5 * scale} {2.5 * scale}"
+      :not_walked => "0 {5.0 * scale}"
+    }}
   >
     <title>"{side.edge.direction.label}: {side.beyond.holder}. {wording.verdict(verdict)}"</title>
   </polyline>
@@ -102,7 +108,9 @@ fn tags_of(sheet: Sheet) -> List<Tag> {
     sheet.plot.area,
     label(sheet, called, sheet.plot.holder_id, sheet.is_holder_coming),
     Label { text: witnessed else "No witness", is_covered: witness is not none },
-    sheet.sides.map(side => (side.edge, label(sheet, called, side.beyond.holder_id, side.is_covered))),
+    sheet.sides.map(
+      side => (side.edge, label(sheet, called, side.beyond.holder_id, side.is_covered))
+    ),
   )
 }
 
@@ -135,7 +143,7 @@ view NameTag(tag: Tag, scale: F64, has_outcome: Bool) {
 }
 
 table sign(is_covered: Bool, has_outcome: Bool) -> Str {
-  true  | _     => "M-3.2 0l2.4 2.6 4-5"  // a tick
+  true  | _     => "M-3.2 0l2.4 2.6 4-5"               // a tick
   false | false => "M-3 4v-5a3 3 0 0 1 6 0v5zM1 1v.1"  // a door to knock on
   false | true  => "M-2.6-2.6l5.2 5.2m0-5.2l-5.2 5.2"  // a cross
 }

@@ -41,7 +41,9 @@ view WalkScreen(id: Text) at "/walks/{id}" in Shell {
   }
   <div class="walk">
     <div class="stack">
-      <p role="status" class="alert" class.success={@sheet.is_ready and @sheet.outcome is none}>{wording.progress(@sheet)}</p>
+      <p role="status" class="alert" class.success={@sheet.is_ready and @sheet.outcome is none}>
+        {wording.progress(@sheet)}
+      </p>
       <WalkMap sheet={@sheet} village={@village}/>
       <Legend sheet={@sheet}/>
     </div>
@@ -68,7 +70,9 @@ view Legend(sheet: Sheet) {
       <span class="covered">"Signed up"</span>
       <span class="waiting">"Not signed up"</span>
     } else {
-      for verdict in Verdict.all { <span class={verdict.name}>{wording.verdict(verdict)}</span> }
+      for verdict in Verdict.all {
+        <span class={verdict.name}>{wording.verdict(verdict)}</span>
+      }
     }
     if sheet.has_open_boundary { <span>"No plot recorded beyond, so nobody is needed"</span> }
   </p>
