@@ -82,9 +82,9 @@ fn report_of(sheet: Sheet, latest: Entry?) -> Report {
 }
 
 view OutcomeForm(sheet: Sheet, saved: Report, on.save: Report, on.call_off, on.close) {
+  // allow(unchecked-edit): `Versions` sends the number of the version that it shows.
   var draft = Draft.of(saved)
 
-  // allow(unchecked-edit): `Versions` sends the number of the version that it shows.
   <form class="outcome-form" edits={edit @draft} key={sheet.id} on.submit={await on.save(form)}>
     <fieldset>
       <legend>"Who came?"</legend>
