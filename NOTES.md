@@ -4,7 +4,7 @@
 Neither the brief nor a ticket settles these, so each has an answer for now.
 
 1. **Does a dispute outlast its side?** No. If two plots stop sharing a boundary, or one is removed, neither has that side today, and no walk could ever agree it. So it no longer counts, and the plot may then be settled. The dispute stays on its walk's page, and counts again if the two plots meet again.
-2. **Has the witness who signed up missed the walk, if they came but someone else witnessed?** Yes, since an outcome only says who witnessed. Case 3 has this for someone who didn't come.
+2. **Has the witness who signed up missed the walk, if they came but someone else witnessed?** Yes, since an outcome only says who witnessed.
 3. **Has a holder "walked it" if they and a witness came, but every side was marked not walked?** Yes. That matters when a plot is redrawn on a stretch with no neighbor, since its sides stay agreed and there's nothing else to mark.
 
 ## Rules that must always hold
