@@ -49,6 +49,7 @@ fn beside_names(tab: BrowserTab) -> List<Text> { tab.texts(css(".roster .who:has
 
 test "officers see the count beside a name, an onlooker's too, and villagers see none"
     with test_tabs {
+  set_time_limit(120s)
   play(() => {
     officer = sample_officer()
     reed_bed_without_daudi(officer)

@@ -143,7 +143,9 @@ pub fn Outcome.villager_ids(self) -> List<Text> {
 // ## What the claims mean
 
 pub spec fn Report.is_allowed(self, survey: Survey) -> Bool {
-  (every id in @came { land_allows(survey, id, :holder) or land_allows(survey, id, :neighbor) })
+  (every id in @came {
+    land_allows(survey, id, :holder) or land_allows(survey, id, :neighbor)
+  })
     and (if @witness_id is some(id) { land_allows(survey, id, :witness) })
     and (every side in @sides {
       any other in survey.around { other.id == side.plot_id and survey.is_side(other) }

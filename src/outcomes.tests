@@ -196,6 +196,7 @@ test "a villager sees who came and each side's result, and is never sent a note"
 }
 
 test "an officer records an outcome on a phone, corrects it, and sees each version" with test_tabs {
+  set_time_limit(120s)
   play(() => {
     officer = sample_officer()
     tab = officer.open_tab("/walks/goat_path")

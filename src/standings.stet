@@ -160,7 +160,9 @@ pub proof fn a_settled_plot_was_agreed_all_round(db: State, shown: Tally, other_
   outcomes = db.latest_outcomes()
   prove is_agreed(outcomes, plot, other)
   prove every walk_id, outcome in outcomes {
-    if still_agrees(outcome, outcomes, plot, other) { was_agreed_for_good(db, walk_id, plot, other) }
+    if still_agrees(outcome, outcomes, plot, other) {
+      was_agreed_for_good(db, walk_id, plot, other)
+    }
   }
 }
 

@@ -27,7 +27,8 @@ pub fn Segment.comes_within(self, gap: F64, other: Segment) -> Bool {
     or min(@distance_to_an_end_of(other), other.distance_to_an_end_of(self)) < gap
 }
 
-// Whether all of it is to the west of the other, or to the north. That rules out most pairs quickly.
+// Whether all of it is to the west of the other, or to the north. That rules out most pairs
+// quickly.
 fn Segment.ends_before(self, other: Segment, gap: F64) -> Bool {
   max(@from.x, @to.x) + gap <= min(other.from.x, other.to.x)
     or max(@from.y, @to.y) + gap <= min(other.from.y, other.to.y)
