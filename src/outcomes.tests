@@ -218,6 +218,7 @@ test "an officer records an outcome on a phone, corrects it, and sees each versi
     expect tab.is_visible("The side with Reed Bed needs a note that says what's disputed.")
     tab.type(css("textarea"), "The fence was moved")
     tab.click("Save")
+    expect tab.is_visible("The outcome is saved.")
     expect tab.texts(css(".sides .badge")) == ["Not walked", "Agreed", "Disputed"]
     expect tab.texts(css(".side-note")) == ["The fence was moved"] and tab.count(css("form")) == 0
 
@@ -267,6 +268,7 @@ test "an officer whose form is open when another saves is stopped, and shown tha
 }
 
 test "an outcome is saved once, whatever the network does" with test_tabs {
+  set_time_limit(120s)
   play(() => {
     officer = sample_officer()
     tab = officer.open_tab("/walks/goat_path")

@@ -5,6 +5,7 @@ import locale
 import text_search
 import widgets/combobox { Option }
 import widgets/dialog
+import widgets/toasts
 import ../../src/outcome { Report, SideReport, Verdict }
 import ../../src/outcomes { Edition, Entry }
 import ../../src/walks { Sheet }
@@ -22,9 +23,11 @@ view Versions(sheet: Sheet, entries: List<Entry>) {
   live decision = calls.deciding_on(Edition { walk_id: sheet.id, number: @latest?.number else 0 })
   var is_editing = false
 
+  // The form goes once this is saved, and a long one leaves the result off the screen.
   fn save(report: Report?) {
     await Server.outcomes.record(@decision.seen, report)
     @is_editing = false
+    toasts.show("The outcome is saved.", kind: :success)
   }
 
   fn call_off() {

@@ -30,11 +30,14 @@ pub view Badge(text: Str, is_good: Bool = false, is_bad: Bool = false) {
   </span>
 }
 
-// It's in the plot's north-west corner, clear of its name.
+// It's in the plot's north-west corner, and is smaller on a thin plot, to leave its name clear.
 pub view MapSign(area: Area, status: Status) {
   live at = sketch.corner(area.left, area.top)
+  live size = if min(area.right - area.left, area.bottom - area.top) == 1 { 0.5 } else { 1.0 }
 
-  <g transform="translate({@at.x + 17.0} {@at.y + 17.0})"><Sign status={status}/></g>
+  <g transform="translate({@at.x} {@at.y}) scale({@size}) translate(17 17)">
+    <Sign status={status}/>
+  </g>
 }
 
 pub view SignLegend() {
