@@ -3,9 +3,8 @@
 ## Open questions
 Neither the brief nor a ticket settles these, so each has an answer for now.
 
-1. **Does a dispute outlast its side?** No. If two plots stop sharing a boundary, or one is removed, neither has that side today, and no walk could ever agree it. So it no longer counts, and the plot may then be settled. The dispute stays on its walk's page, and counts again if the two plots meet again.
-2. **Has the witness who signed up missed the walk, if they came but someone else witnessed?** Yes, since an outcome only says who witnessed.
-3. **Has a holder "walked it" if they and a witness came, but every side was marked not walked?** Yes. That matters when a plot is redrawn on a stretch with no neighbor, since its sides stay agreed and there's nothing else to mark.
+1. **Does the walk next door count if its witness borders this plot?** No. Kesi may witness Acacia Top, but her Reed Bed borders Goat Path, and nobody can witness for a plot they border. So a side that they agree before her is agreed for Acacia Top, and stays open for Goat Path. The ticket makes no such exception, but that rule outranks it. It goes by the land on the day of the walk, whatever the witness buys or sells later.
+2. **What did a witness hold on a walk that ended before this release?** Those walks only saved the land that touched their own plot. For the rest they go by the land as it was at the upgrade, so a sale or a redrawing between the walk and the upgrade is taken to have come before the walk.
 
 ## Rules that must always hold
 
@@ -35,13 +34,17 @@ Neither the brief nor a ticket settles these, so each has an answer for now.
 - **Agreed** needs the holder, that neighbor and a witness to have come. **Disputed** needs the holder or that neighbor, and a note of up to 300 characters.
 - Recording an outcome never changes a walk. No version is ever altered or lost, and only the latest counts. A save from a screen that didn't show the latest is refused.
 - Nobody whom a version names can leave the register.
-- No plot shows as settled unless today's holders on both sides of each of its boundaries came and agreed it before an independent witness, and nobody has disputed it since.
+- No plot shows as settled unless today's holders on both sides of each of its boundaries came and agreed it before an independent witness, and nobody has disputed it since. That witness has to be independent of this plot, whichever plot was walked.
+- No plot is settled by its neighbors' walks alone.
+- A side is never agreed for one of its plots while it's disputed for the other.
 
 ### Where things stand today
 "Later" goes by the walks' times, whenever their outcomes were saved. Not walked changes nothing.
 - A side is **disputed**, for both plots, if a walk of either disputed it and no later walk of either agreed it, even if the land has changed since.
-- It's **agreed**, for one plot, if a walk of that plot agreed it, no later walk of either disputed it, and both plots have the holders and share the stretch that they did that day. Otherwise it's **open**.
+- A dispute doesn't outlast its side. If the two plots stop sharing a boundary, or one is removed, it no longer counts, and the plot may then be settled. It stays on its walk's page, and counts again if the two meet again.
+- It's **agreed**, for one plot, if a walk of either plot agreed it, no later walk of either disputed it, and both plots have the holders and share the stretch that they did that day. The walk next door doesn't count if its witness held land that touched this plot that day. Otherwise it's **open**.
 - A plot is **disputed** if any side is. It's **settled** if every side that it has today is agreed, and its present holder has walked it, as it's now drawn, with a witness. Otherwise it's **open**.
+- A holder has walked it if they and a witness came to its own walk, even if every side was marked not walked.
 
 ### Land
 - No two plots overlap, and every plot's holder is in the register.
@@ -70,11 +73,12 @@ Neither the brief nor a ticket settles these, so each has an answer for now.
 - A change of role isn't a new sign-up, so an onlooker who becomes the witness stays among the people to tell.
 - An outcome's form starts with nobody there and no side walked, whoever had signed up. A note is only kept for a side that's disputed.
 - A version keeps the name and email address that its officer had when she saved it. That doesn't keep her in the register.
-- The walk that decided a side is the latest that disputed it, or the latest whose agreement still counts. An open side has none.
+- The walk that decided a side is the latest that disputed it, or the latest whose agreement still counts, whichever plot was walked. An open side has none. A plot's page gives that walk's day, and its plot by the name that it has today.
 - The Village page gives officers **Awaiting an outcome**, which is the walks that are over and have none, oldest first. It also gives them **Needs a walk**: by name, the plots that aren't settled, and have no walk to come or awaiting an outcome.
-- A miss is having a place as holder, neighbor or witness, and not coming to a walk that took place. Officers see the count beside each name on the roster of a walk to come.
+- A miss is having a place as holder, neighbor or witness, and not coming to a walk that took place. A witness who signed up has a miss if someone else witnessed, even if they came. Officers see the count beside each name on the roster of a walk to come.
 - Times are the village's, whatever zone a phone is set to.
 - The map is a sketch of 20 by 14 squares, and a plot is a block of them. It records who is next to whom, and not measurements.
+- A plot's page has a small map, which draws each side as agreed, disputed or open, and not by color alone. Its tags name today's holders.
 - No two people on one map have tags that read the same, counting the witness. A tag has a first name, cut short after nine letters. Those who would share one get more of their names, or a number if the part that differs won't fit.
 - A tag that isn't right beside its side, or is beside another side too, is joined to its own by a line.
 - A side has no name tag on a walk's map if there's no room near it. Those who are missing get the room first, and the sentence beside the map names them all.
