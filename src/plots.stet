@@ -59,6 +59,7 @@ export mutation record(officer: Staff, edit db: State, edit tx: Tx, details: Det
   claim if succeeds { scheduling.keeps_what_fits(old db, db) }
 
   id = tx.new_id()
+  db.keep_outskirts(tx.now)
   save(edit db, officer, id, details)
   scheduling.resurvey(edit db, edit tx)
   id
@@ -75,6 +76,7 @@ export mutation update(
   claim if succeeds { scheduling.keeps_what_fits(old db, db) }
 
   details = change.over(details_of(access.plot(db, officer, id)))
+  db.keep_outskirts(tx.now)
   save(edit db, officer, id, details)
   scheduling.resurvey(edit db, edit tx)
   details
@@ -89,6 +91,7 @@ export mutation remove(officer: Staff, edit db: State, edit tx: Tx, seen: Seen<(
 
   id = seen.value.0
   seen.check_unchanged((id, details_of(access.plot(db, officer, id))))
+  db.keep_outskirts(tx.now)
   db.plots.remove(id)
   scheduling.resurvey(edit db, edit tx)
 }

@@ -11,7 +11,7 @@ import ../share/spelling { is_same_name }
 import ./outcome { Outcome }
 import ./roles { Role }
 import ./roster
-import ./survey { Plot, Survey }
+import ./survey { Outskirts, Plot, Survey }
 import ./walk { Meeting, Walk, WalkIndexes }
 
 // A form shows the message that follows each `where`.
@@ -91,6 +91,10 @@ pub type State {
   pub plots: store.Table<Text, Plot> = store.Table(),
   pub walks: store.Table<Text, Walk, store.InMemory, WalkIndexes> = store.Table(),
 
+  // By walk id. A past walk gets a row just before the land next changes, so for one that has none,
+  // the land is still as it was that day.
+  pub outskirts: store.Table<Text, Outskirts> = store.Table(),
+
   // By walk id and villager id.
   pub notices: store.Table<(Text, Text), Notice, store.InMemory, NoticeIndexes> = store.Table(),
 
@@ -130,6 +134,26 @@ pub fn State.survey_of(self, plot: Plot) -> Survey {
   claim if @is_valid() and @plots.row(plot.id) == plot { @has_land_of(result) }
 
   Survey.of(plot, @plots.all().values())
+}
+
+// Whether a walk no longer follows the land. One that has an outcome doesn't, even if the clock is
+// set back.
+fn State.is_past(self, now: Moment, walk_id: Str, walk: Walk) -> Bool {
+  walk.is_over(now) or @outcomes.has(walk_id)
+}
+
+// Call this before a plot is changed.
+pub fn State.keep_outskirts(edit self, now: Moment) {
+  claim identical(self, State { ..old self, outskirts: @outskirts })
+
+  village = @plots.all().values()
+  for id, walk in @walks.all().to_map() {
+    if not @is_past(now, id, walk) {
+      @outskirts.remove(id)  // It only has any if a clock that's set back has reopened it.
+    } else if not @outskirts.has(id) {
+      @outskirts.insert(id, walk.roster.survey.outskirts(village))
+    }
+  }
 }
 
 // The walks that aren't over, by id, with the soonest first.

@@ -32,6 +32,7 @@ fn sample_state() -> State {
   sample.walks.insert("done", walk_at(-3h))
   sample.corrected.insert(("done", 1), version_of(walk_at(-3h), 1, "di"))
   sample.outcomes.insert("done", version_of(walk_at(-3h), 2, "ed"))
+  sample.keep_outskirts(Moment.epoch())
   sample
 }
 
@@ -320,4 +321,32 @@ test "everyone whom an outcome has named is in the register" {
   expect broken_by("officer", db => db.villagers.remove(each("di", "ed"))) == rule
   expect broken_by("officer", db => db.outcomes.put("past", by_nobody)) == rule
   expect broken_by("officer", db => db.corrected.put(("past", 1), by_nobody)) == rule
+}
+
+test "a past walk keeps the land near it as it was that day" {
+  rule = "a past walk keeps the land near it as it was that day"
+  hill = Plot { ..well, id: "hill", name: "Hill", area: area(5, 5, 6, 6) }
+  (is_land_changed, tampering) = (each(false, true), each("lost", "altered", "early"))
+  expect broken_by("officer", db => {
+    if is_land_changed { db.plots.put("hill", hill) }
+    match tampering {
+      "lost" => db.outskirts.remove("past")
+      "altered" => db.outskirts.put("past", Outskirts { plots: [hill] })
+      else => db.outskirts.put("soon", Outskirts { plots: [] })
+    }
+  }) == rule
+}
+
+test "outskirts are kept once, and let go if the clock reopens a walk that has no outcome" {
+  row = List.filled_by(4, x => Plot { ..well, id: "{x}", area: area(x, 5, x + 1, 6) })
+  var db = sample_state()
+  for plot in row { db.plots.put(plot.id, plot) }
+  db.walks.put("row", Walk { ..walk_at(-5h), roster: Roster(db.survey_of(row[0]), 1) })
+  db.keep_outskirts(Moment.epoch())
+  db.plots.remove("2")
+  db.keep_outskirts(Moment.epoch())
+  expect db.outskirts.get("row")?.plots == row[..3]
+  expect db.outskirts.all().keys() == ["done", "past", "row"]
+  db.keep_outskirts(Moment.epoch() - 6h)
+  expect db.outskirts.all().keys() == ["done"]
 }

@@ -16,6 +16,7 @@ pub State is saved_state.Stored {
       messages,
       plots,
       walks,
+      outskirts,
       notices,
       outcomes,
       corrected,
@@ -151,6 +152,14 @@ pub State is saved_state.Stored {
       people_differ and plots_differ,
     )
 
+    are_kept = if same_land {
+      outskirts.all_changes(before.outskirts, (_, _, _) => false)
+    } else {
+      after.has_outskirts_from(before, tx.now)
+    }
+
+    tx.guard_rule("a past walk keeps the land near it as it was that day", are_kept)
+
     are_current = walks.all_new_values(
       before.walks,
       walk => walk.roster.survey,
@@ -254,6 +263,15 @@ fn is_news_to(villager_id: Str, was: Walk, changed: Walk?) -> Bool {
 
 fn State.is_current(self, survey: Survey) -> Bool {
   @plots.get(survey.plot.id) is some(plot) and survey == @survey_of(plot)
+}
+
+// Whether just the past walks have outskirts, each as it was before a change to the land.
+fn State.has_outskirts_from(self, before: State, now: Moment) -> Bool {
+  village = before.plots.all().values()
+  before.walks.all().to_map().all((id, walk) => {
+    if not before.is_past(now, id, walk) { return not @outskirts.has(id) }
+    @outskirts.get(id) == (before.outskirts.get(id) else walk.roster.survey.outskirts(village))
+  })
 }
 
 fn State.villagers_called(self, name: Str) -> Int {

@@ -25,6 +25,18 @@ pub fn Survey.of(plot: Plot, village: [Plot]) -> Survey {
   }
 }
 
+// The plots that touch those around a walked one. They say who was independent of each neighbor.
+pub data Outskirts { plots: List<Plot> }
+
+pub fn Survey.outskirts(self, village: [Plot]) -> Outskirts {
+  claim every plot in result.plots { village.has(plot) }
+  claim every plot in village, other in @around {
+    if other.area.touches(plot.area) { result.plots.has(plot) }
+  }
+
+  Outskirts { plots: village.filter(plot => @around.any(other => other.area.touches(plot.area))) }
+}
+
 // Someone who holds several plots has the first of these that applies.
 pub type Standing = holder | neighbor | at_corner | independent
 
