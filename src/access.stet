@@ -6,6 +6,7 @@ import server/private_rows
 import server/store
 import ./outcome { Outcome }
 import ./roles { Role }
+import ./settlement { Testimonies }
 import ./state { Contact, Message, Notice, Paperwork, State, Version, Villager }
 import ./survey { Plot }
 import ./walk { Walk }
@@ -68,7 +69,7 @@ pub fn outcome(db: State, _viewer: Viewer, walk_id: Str) -> Outcome? {
   db.outcomes.get(walk_id)?.outcome
 }
 
-pub fn outcomes(db: State, _viewer: Viewer) -> Map<Text, Outcome> { db.latest_outcomes() }
+pub fn testimonies(db: State, _viewer: Viewer) -> Testimonies { db.testimonies() }
 
 pub fn open_walks(db: State, _viewer: Viewer, now: Moment) -> Map<Text, Walk> { db.open_walks(now) }
 

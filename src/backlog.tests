@@ -11,7 +11,7 @@ fn awaiting(officer: TestClient) -> List<Text> {
   officer.send(Server.backlog.list()).unrecorded.map(it => copy it.plot_name)
 }
 
-fn to_walk(officer: TestClient) -> List<Text> {
+pub fn to_walk(officer: TestClient) -> List<Text> {
   officer.send(Server.backlog.list()).to_walk.map(it => copy it.patch.name)
 }
 

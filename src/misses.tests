@@ -1,5 +1,6 @@
 import test_tabs { BrowserTab, css }
 import server/scenarios { TestClient, wait }
+import ./backlog { to_walk }
 import ./main { play }
 import ./outcome { Verdict }
 import ./outcomes { enter, goat_path_with_eshe, goat_path_without_eshe, recording }
@@ -32,7 +33,8 @@ test "a miss takes a place on a walk that took place" {
     goat_path_without_eshe(officer)
     expect all_misses(officer) == his
     officer.send(recording(officer, "reed_bed", none))
-    expect all_misses(officer).is_empty() and standing(officer, "reed_bed") == "open 0/4"
+    expect all_misses(officer).is_empty() and standing(officer, "reed_bed") == "open 1/4"
+    expect to_walk(officer).has("Reed Bed")
   })
 }
 

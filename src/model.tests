@@ -214,12 +214,14 @@ pub fn Model.ruling(self, field_id: Str, beyond: Str) -> Text {
     return "disputed {walk.id}"
   }
 
+  // Whichever field was walked, it's judged as if it had been this one, on that day's land.
   stretch = @today(field_id).boundary().filter(pace => pace.beyond == beyond)
   holding = agreeing.last_where(it => {
-    it.field_id == field_id
-      and disputing.all(other => other.starts < it.starts)
+    as_its_own = Outing { ..it, field_id }
+    disputing.all(other => other.starts < it.starts)
       and [field_id, beyond].all(id => it.land[id].holder == @land[id].holder)
-      and it.boundary().filter(pace => pace.beyond == beyond) == stretch
+      and as_its_own.boundary().filter(pace => pace.beyond == beyond) == stretch
+      and as_its_own.allows(it.accounts.last()?.witness else never, :witness)
   })
 
   if holding is some(walk) { "agreed {walk.id}" } else { "open" }

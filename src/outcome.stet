@@ -129,6 +129,11 @@ pub fn Outcome.still_has(self, plot: Plot, beyond: Plot) -> Bool {
   })
 }
 
+pub fn Outcome.held_by_witness(self, plots: [Plot]) -> List<Plot> {
+  witness_id = @witness_id else return []
+  plots.filter(plot => plot.holder_id == witness_id)
+}
+
 pub fn Outcome.was_there(self, villager_id: Str) -> Bool {
   @came.has(villager_id) or @witness_id == villager_id
 }

@@ -5,8 +5,12 @@ must only panic explicitly
 import ./outcome { Outcome, Verdict }
 import ./survey { Plot }
 
+// A walk's outcome, and the land that its witness held that day. That may leave out plots that are
+// too far off to touch a neighbor.
+pub data Testimony { outcome: Outcome, witness_land: List<Plot> }
+
 // By walk id.
-pub type Outcomes = Map<Text, Outcome>
+pub type Testimonies = Map<Text, Testimony>
 
 // The walk that decided a side.
 pub data Decider { walk_id: Text, starts: Moment }
@@ -15,37 +19,38 @@ pub type Ruling = open | agreed(Decider) | disputed(Decider)
 pub type Status = open | settled | disputed
 
 // Where `plot` stands on its side with `beyond`.
-pub fn ruling(outcomes: Outcomes, plot: Plot, beyond: Plot) -> Ruling {
-  claim result.is_true(outcomes, plot, beyond)
+pub fn ruling(walks: Testimonies, plot: Plot, beyond: Plot) -> Ruling {
+  claim result.is_true(walks, plot, beyond)
 
-  // The latest walk to dispute it, the latest to agree it, and the latest whose agreement fits.
+  // The latest walk to dispute it, the latest to agree it, and the latest whose agreement counts.
   var dispute: Decider? = none, truce: Decider? = none, agreement: Decider? = none
-  for walk_id, outcome in outcomes {
+  for walk_id, testimony in walks {
     invariant if dispute is some(walk) {
-      walk.names(outcomes) and gave(outcomes[walk.walk_id], :disputed, plot, beyond)
+      walk.names(walks) and gave(walks[walk.walk_id].outcome, :disputed, plot, beyond)
     }
 
     invariant if truce is some(walk) {
-      walk.names(outcomes) and gave(outcomes[walk.walk_id], :agreed, plot, beyond)
+      walk.names(walks) and gave(walks[walk.walk_id].outcome, :agreed, plot, beyond)
     }
 
     invariant if agreement is some(walk) {
-      walk.names(outcomes) and agreed_as_it_is(outcomes[walk.walk_id], plot, beyond)
+      walk.names(walks) and agreed_for(walks[walk.walk_id], plot, beyond)
     }
 
-    invariant every id, done in outcomes {
+    invariant every id, done in walks {
       _rest.has(id)
-        or ((if gave(done, :disputed, plot, beyond) { is_as_late(dispute, done) })
-          and (if gave(done, :agreed, plot, beyond) { is_as_late(truce, done) })
-          and if agreed_as_it_is(done, plot, beyond) { is_as_late(agreement, done) })
+        or ((if gave(done.outcome, :disputed, plot, beyond) { is_as_late(dispute, done.outcome) })
+          and (if gave(done.outcome, :agreed, plot, beyond) { is_as_late(truce, done.outcome) })
+          and if agreed_for(done, plot, beyond) { is_as_late(agreement, done.outcome) })
     }
 
+    outcome = testimony.outcome
     match outcome.verdict_between(plot.id, beyond.id) {
       :not_walked => {}
       :disputed => dispute = later(dispute, walk_id, outcome)
       :agreed => {
         truce = later(truce, walk_id, outcome)
-        if outcome.still_has(plot, beyond) { agreement = later(agreement, walk_id, outcome) }
+        if testimony.counts_for(plot, beyond) { agreement = later(agreement, walk_id, outcome) }
       }
     }
   }
@@ -53,6 +58,14 @@ pub fn ruling(outcomes: Outcomes, plot: Plot, beyond: Plot) -> Ruling {
   if agreement is some(walk) and walk.comes_after(dispute) { return :agreed(walk) }
   if truce is some(walk) and walk.comes_after(dispute) { return :open }
   if dispute is some(walk) { :disputed(walk) } else { :open }
+}
+
+// Nobody can witness for a plot that they border, though they may for the plot next door to it.
+fn Testimony.counts_for(self, plot: Plot, beyond: Plot) -> Bool {
+  if @outcome.still_has(plot, beyond) { return true }
+  @outcome.still_has(beyond, plot) and not @outcome.survey.around.any(then => {
+    then.id == plot.id and @witness_land.any(held => then.area.touches(held.area))
+  })
 }
 
 fn later(so_far: Decider?, walk_id: Str, outcome: Outcome) -> Decider {
@@ -66,10 +79,11 @@ fn Decider.comes_after(self, other: Decider?) -> Bool {
 }
 
 // Whether its present holder has walked it, as it's now drawn, with a witness.
-pub fn is_walked(outcomes: Outcomes, plot: Plot) -> Bool {
-  claim result == was_walked(outcomes, plot)
+pub fn is_walked(walks: Testimonies, plot: Plot) -> Bool {
+  claim result == was_walked(walks, plot)
 
-  outcomes.any((_, outcome) => {
+  walks.any((_, walk) => {
+    outcome = walk.outcome
     then = outcome.survey.plot
     then.id == plot.id
       and then.holder_id == plot.holder_id
@@ -93,63 +107,71 @@ spec fn gave(outcome: Outcome, verdict: Verdict, plot: Plot, beyond: Plot) -> Bo
     or (walked == beyond.id and outcome.verdicts.get(plot.id) == verdict)
 }
 
-// A walk of `plot` agreed the side, with today's holders and along today's stretch.
-spec fn agreed_as_it_is(outcome: Outcome, plot: Plot, beyond: Plot) -> Bool {
+// A walk of `walked` agreed the side, with today's holders and along today's stretch.
+spec fn agreed_as_it_is(outcome: Outcome, walked: Plot, beyond: Plot) -> Bool {
   then = outcome.survey.plot
-  then.id == plot.id
-    and then.holder_id == plot.holder_id
+  then.id == walked.id
+    and then.holder_id == walked.holder_id
     and outcome.verdicts.get(beyond.id) == some(Verdict.agreed)
     and any other in outcome.survey.around {
       other.id == beyond.id
         and other.holder_id == beyond.holder_id
-        and then.area.shared_edge(other.area) == plot.area.shared_edge(beyond.area)
+        and then.area.shared_edge(other.area) == walked.area.shared_edge(beyond.area)
     }
 }
 
-spec fn still_disputes(outcome: Outcome, outcomes: Outcomes, plot: Plot, beyond: Plot) -> Bool {
-  gave(outcome, :disputed, plot, beyond) and every _, other in outcomes {
-    if gave(other, :agreed, plot, beyond) { other.starts <= outcome.starts }
+// It was agreed on the plot's own walk, or next door before a witness who didn't border the plot.
+spec fn agreed_for(walk: Testimony, plot: Plot, beyond: Plot) -> Bool {
+  agreed_as_it_is(walk.outcome, plot, beyond)
+    or (agreed_as_it_is(walk.outcome, beyond, plot)
+      and every then in walk.outcome.survey.around, held in walk.witness_land {
+        if then.id == plot.id { not then.area.touches(held.area) }
+      })
+}
+
+spec fn still_disputes(walk: Testimony, walks: Testimonies, plot: Plot, beyond: Plot) -> Bool {
+  gave(walk.outcome, :disputed, plot, beyond) and every _, other in walks {
+    if gave(other.outcome, :agreed, plot, beyond) { other.outcome.starts <= walk.outcome.starts }
   }
 }
 
 // No two walks start together. If they could, a dispute would win.
-pub spec fn still_agrees(outcome: Outcome, outcomes: Outcomes, plot: Plot, beyond: Plot) -> Bool {
-  agreed_as_it_is(outcome, plot, beyond) and every _, other in outcomes {
-    if gave(other, :disputed, plot, beyond) { other.starts < outcome.starts }
+pub spec fn still_agrees(walk: Testimony, walks: Testimonies, plot: Plot, beyond: Plot) -> Bool {
+  agreed_for(walk, plot, beyond) and every _, other in walks {
+    if gave(other.outcome, :disputed, plot, beyond) { other.outcome.starts < walk.outcome.starts }
   }
 }
 
-pub spec fn is_disputed(outcomes: Outcomes, plot: Plot, beyond: Plot) -> Bool {
-  any _, outcome in outcomes { still_disputes(outcome, outcomes, plot, beyond) }
+pub spec fn is_disputed(walks: Testimonies, plot: Plot, beyond: Plot) -> Bool {
+  any _, walk in walks { still_disputes(walk, walks, plot, beyond) }
 }
 
-pub spec fn is_agreed(outcomes: Outcomes, plot: Plot, beyond: Plot) -> Bool {
-  any _, outcome in outcomes { still_agrees(outcome, outcomes, plot, beyond) }
+pub spec fn is_agreed(walks: Testimonies, plot: Plot, beyond: Plot) -> Bool {
+  any _, walk in walks { still_agrees(walk, walks, plot, beyond) }
 }
 
-pub spec fn was_walked(outcomes: Outcomes, plot: Plot) -> Bool {
-  any _, outcome in outcomes {
-    Plot { id, holder_id, area, .. } = outcome.survey.plot
+pub spec fn was_walked(walks: Testimonies, plot: Plot) -> Bool {
+  any _, walk in walks {
+    Plot { id, holder_id, area, .. } = walk.outcome.survey.plot
     (id, holder_id, area) == (plot.id, plot.holder_id, plot.area)
-      and outcome.came.has(holder_id)
-      and outcome.witness_id is not none
+      and walk.outcome.came.has(holder_id)
+      and walk.outcome.witness_id is not none
   }
 }
 
-pub spec fn Ruling.is_true(self, outcomes: Outcomes, plot: Plot, beyond: Plot) -> Bool {
-  (self is :agreed(_)) == is_agreed(outcomes, plot, beyond)
-    and (self is :disputed(_)) == is_disputed(outcomes, plot, beyond)
+pub spec fn Ruling.is_true(self, walks: Testimonies, plot: Plot, beyond: Plot) -> Bool {
+  (self is :agreed(_)) == is_agreed(walks, plot, beyond)
+    and (self is :disputed(_)) == is_disputed(walks, plot, beyond)
     and match self {
       :open => true
-      :agreed(walk) =>
-        walk.names(outcomes) and still_agrees(outcomes[walk.walk_id], outcomes, plot, beyond)
+      :agreed(walk) => walk.names(walks) and still_agrees(walks[walk.walk_id], walks, plot, beyond)
       :disputed(walk) =>
-        walk.names(outcomes) and still_disputes(outcomes[walk.walk_id], outcomes, plot, beyond)
+        walk.names(walks) and still_disputes(walks[walk.walk_id], walks, plot, beyond)
     }
 }
 
-spec fn Decider.names(self, outcomes: Outcomes) -> Bool {
-  outcomes.get(@walk_id)?.starts == @starts
+spec fn Decider.names(self, walks: Testimonies) -> Bool {
+  walks.get(@walk_id)?.outcome.starts == @starts
 }
 
 spec fn is_as_late(latest: Decider?, outcome: Outcome) -> Bool {

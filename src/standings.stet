@@ -9,7 +9,9 @@ import ./access
 import ./access { Viewer }
 import ./outcome { Verdict }
 import ./plots { Patch }
-import ./settlement { is_agreed, is_disputed, Outcomes, Ruling, Status, still_agrees, was_walked }
+import ./settlement {
+  is_agreed, is_disputed, Ruling, Status, still_agrees, Testimonies, was_walked,
+}
 import ./state { State }
 import ./survey { Plot, Survey }
 
@@ -38,13 +40,13 @@ export query one(user: User, db: State, zone: ServerZone, plot_id: Text) -> Doss
   claim if succeeds { result.tally.patch.id == plot_id and result.is_true(db) }
 
   viewer = access.viewer(db, user)
-  (village, outcomes) = (access.plots(db, viewer), access.outcomes(db, viewer))
+  (village, walks) = (access.plots(db, viewer), access.testimonies(db, viewer))
   plot = village.first_where(it => it.id == plot_id)
     else fail calls.not_found("That plot has been removed.")
   Dossier {
-    tally: tally(db, viewer, outcomes, village, plot),
-    boundaries: boundaries(db, viewer, zone, outcomes, Survey.of(plot, village)),
-    is_walked: settlement.is_walked(outcomes, plot),
+    tally: tally(db, viewer, walks, village, plot),
+    boundaries: boundaries(db, viewer, zone, walks, Survey.of(plot, village)),
+    is_walked: settlement.is_walked(walks, plot),
   }
 }
 
@@ -52,13 +54,13 @@ fn boundaries(
   db: State,
   viewer: Viewer,
   zone: ServerZone,
-  outcomes: Outcomes,
+  walks: Testimonies,
   survey: Survey,
 ) -> List<Boundary> {
-  claim are_sides_of(result, outcomes, survey)
+  claim are_sides_of(result, walks, survey)
 
   survey.sides().map(side => {
-    ruling = settlement.ruling(outcomes, survey.plot, side.beyond)
+    ruling = settlement.ruling(walks, survey.plot, side.beyond)
     decided_on = if ruling is :agreed(walk) | :disputed(walk) {
       some(zone.to_local(walk.starts).date)
     } else {
@@ -72,19 +74,19 @@ fn boundaries(
 pub fn tallies(db: State, viewer: Viewer) -> List<Tally> {
   claim has_every_plot(result, db) and every shown in result { shown.is_true(db) }
 
-  (village, outcomes) = (access.plots(db, viewer), access.outcomes(db, viewer))
-  found = village.map(plot => tally(db, viewer, outcomes, village, plot))
+  (village, walks) = (access.plots(db, viewer), access.testimonies(db, viewer))
+  found = village.map(plot => tally(db, viewer, walks, village, plot))
   found.sorted_by(it => unicode.name_key(it.patch.name))
 }
 
-fn tally(db: State, viewer: Viewer, outcomes: Outcomes, village: [Plot], plot: Plot) -> Tally {
-  claim result.patch.shows(plot) and result.counts(outcomes, village, plot)
+fn tally(db: State, viewer: Viewer, walks: Testimonies, village: [Plot], plot: Plot) -> Tally {
+  claim result.patch.shows(plot) and result.counts(walks, village, plot)
 
   neighbors = village.filter(other => plot.area.shared_edge(other.area) is not none)
-  rulings = neighbors.map(beyond => settlement.ruling(outcomes, plot, beyond))
+  rulings = neighbors.map(beyond => settlement.ruling(walks, plot, beyond))
   Tally {
     patch: plots.patch(db, viewer, plot),
-    status: settlement.status(rulings, settlement.is_walked(outcomes, plot)),
+    status: settlement.status(rulings, settlement.is_walked(walks, plot)),
     agreed: rulings.count(it => it is :agreed(_)),
     sides: rulings.size,
   }
@@ -94,22 +96,22 @@ fn tally(db: State, viewer: Viewer, outcomes: Outcomes, village: [Plot], plot: P
 
 spec fn borders(plot: Plot, other: Plot) -> Bool { plot.area.shared_edge(other.area) is not none }
 
-spec fn Tally.counts(self, outcomes: Outcomes, village: [Plot], plot: Plot) -> Bool {
-  has_dispute = any other in village { borders(plot, other) and is_disputed(outcomes, plot, other) }
+spec fn Tally.counts(self, walks: Testimonies, village: [Plot], plot: Plot) -> Bool {
+  has_dispute = any other in village { borders(plot, other) and is_disputed(walks, plot, other) }
   all_agree = every other in village {
-    if borders(plot, other) { is_agreed(outcomes, plot, other) }
+    if borders(plot, other) { is_agreed(walks, plot, other) }
   }
 
   (@status is :disputed) == has_dispute
-    and (@status is :settled) == (all_agree and was_walked(outcomes, plot))
+    and (@status is :settled) == (all_agree and was_walked(walks, plot))
     and @sides == village.count(other => borders(plot, other))
-    and @agreed == village.count(other => borders(plot, other) and is_agreed(outcomes, plot, other))
+    and @agreed == village.count(other => borders(plot, other) and is_agreed(walks, plot, other))
 }
 
 pub spec fn Tally.is_true(self, db: State) -> Bool {
   village = db.plots.all().values()
   any plot in village {
-    @patch.shows(plot) and @counts(db.latest_outcomes(), village, plot)
+    @patch.shows(plot) and @counts(db.testimonies(), village, plot)
   }
 }
 
@@ -120,16 +122,16 @@ spec fn has_every_plot(shown: [Tally], db: State) -> Bool {
 }
 
 spec fn Dossier.is_true(self, db: State) -> Bool {
-  (village, outcomes) = (db.plots.all().values(), db.latest_outcomes())
+  (village, walks) = (db.plots.all().values(), db.testimonies())
   any plot in village {
     @tally.patch.shows(plot)
-      and @tally.counts(outcomes, village, plot)
-      and @is_walked == was_walked(outcomes, plot)
-      and are_sides_of(@boundaries, outcomes, Survey.of(plot, village))
+      and @tally.counts(walks, village, plot)
+      and @is_walked == was_walked(walks, plot)
+      and are_sides_of(@boundaries, walks, Survey.of(plot, village))
   }
 }
 
-spec fn are_sides_of(shown: [Boundary], outcomes: Outcomes, survey: Survey) -> Bool {
+spec fn are_sides_of(shown: [Boundary], walks: Testimonies, survey: Survey) -> Bool {
   (every other in survey.around {
     if borders(survey.plot, other) {
       any it in shown { it.beyond.shows(other) }
@@ -139,7 +141,7 @@ spec fn are_sides_of(shown: [Boundary], outcomes: Outcomes, survey: Survey) -> B
       any other in survey.around {
         it.beyond.shows(other)
           and survey.plot.area.shared_edge(other.area) == it.edge
-          and it.ruling.is_true(outcomes, survey.plot, other)
+          and it.ruling.is_true(walks, survey.plot, other)
       }
     }
 }
@@ -147,7 +149,7 @@ spec fn are_sides_of(shown: [Boundary], outcomes: Outcomes, survey: Survey) -> B
 // ## The harm that must never happen, in terms of the saved rows and not of the rules above
 
 pub proof fn a_settled_plot_was_agreed_all_round(db: State, shown: Tally, other_id: Text) {
-  require db.latest_outcomes() returns _
+  require db.testimonies() returns _
   require db.is_valid() and shown.is_true(db) and shown.status is :settled
   claim db.plots.row(shown.patch.id) is some(plot)
     and if db.plots.row(other_id) is some(other) and borders(plot, other) {
@@ -157,12 +159,10 @@ pub proof fn a_settled_plot_was_agreed_all_round(db: State, shown: Tally, other_
   plot = db.plots.row(shown.patch.id) else never
   other = db.plots.row(other_id) else return
   if not borders(plot, other) { return }
-  outcomes = db.latest_outcomes()
-  prove is_agreed(outcomes, plot, other)
-  prove every walk_id, outcome in outcomes {
-    if still_agrees(outcome, outcomes, plot, other) {
-      was_agreed_for_good(db, walk_id, plot, other)
-    }
+  walks = db.testimonies()
+  prove is_agreed(walks, plot, other)
+  prove every walk_id, walk in walks {
+    if still_agrees(walk, walks, plot, other) { was_agreed_for_good(db, walk_id, plot, other) }
   }
 }
 

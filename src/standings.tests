@@ -3,13 +3,14 @@ import test_tabs { css }
 import server/scenarios { TestClient, becomes_true, kill, start, wait }
 import ../share/land { Area }
 import ./account { joined, signed_in }
+import ./backlog { to_walk }
 import ./main { play }
 import ./outcome { Verdict }
 import ./outcomes {
   dispute_the_fence, enter, goat_path_with_eshe, goat_path_without_eshe, recording, remove_villager,
   settle_reed_bed,
 }
-import ./places { resident, sell }
+import ./places { resident, sell, sheet_of }
 import ./plots { add_plot, add_villager, area, Details }
 import ./sample { sample_officer }
 import ./scheduling { schedule_on }
@@ -34,6 +35,10 @@ fn redraw(officer: TestClient, plot_id: Str, block: Area) {
   change_plot(officer, plot_id, was => Details { ..was, area: block })
 }
 
+fn remove_plot(officer: TestClient, plot_id: Text) {
+  officer.send(Server.plots.remove(Seen.of((plot_id, officer.send(Server.plots.details(plot_id))))))
+}
+
 // Schedules a walk for the first day, and waits until it's over. Hours have to go up by two.
 fn walk_today(officer: TestClient, plot_id: Str, hour: Int = 10) -> Text {
   id = schedule_on(officer, plot_id, 1, hour: hour)
@@ -50,8 +55,10 @@ test "no plot is settled at first, and a walk settles only its own, through a re
     kill()
     start([])
     expect standing(resident(officer, "kesi"), "reed_bed") == "settled 4/4"
-    expect officer.send(Server.standings.list()).count(it => it.status is :open and it.agreed == 0)
-      == 17
+    others = officer.send(Server.standings.list()).filter(it => it.status is :open)
+    expect others.size == 17
+    expect others.filter(it => it.agreed > 0).map(it => "{it.patch.name} {it.agreed}/{it.sides}")
+      == ["Goat Path 1/3", "Lower Terrace 1/4", "Mango Grove 1/6", "Mill Yard 1/5"]
     expect joined("mal").send(Server.standings.list()) fails e and e.code == "newcomer"
   })
 }
@@ -93,17 +100,33 @@ test "a dispute is both plots', whenever it was saved, until a later walk agrees
     verdicts: List<Verdict> = [:agreed, :not_walked, :not_walked, :not_walked]
     enter(officer, walk_today(officer, "reed_bed"), "kesi tumaini", "simon", verdicts)
     expect standing(officer, "reed_bed") == "settled 4/4"
-    expect standing(officer, "goat_path") == "open 0/3"
+    expect standing(officer, "goat_path") == "open 1/3"
   })
 }
 
-test "the neighbor's walk ends a dispute, but brings back no agreement from before that" {
+test "a later walk of either plot ends a dispute, and agrees the side for both" {
+  play(() => {
+    officer = sample_officer()
+    settle_reed_bed(officer)
+    dispute_the_fence(officer)
+    (plot_id, verdicts): (Str, List<Verdict>) = each(
+      ("reed_bed", [:agreed, :not_walked, :not_walked, :not_walked]),
+      ("goat_path", [:not_walked, :not_walked, :agreed]),
+    )
+    enter(officer, walk_today(officer, plot_id), "jabari kesi", "simon", verdicts)
+    expect standing(officer, "reed_bed") == "settled 4/4"
+    expect standing(officer, "goat_path") == "open 2/3"
+  })
+}
+
+// Pendo's land borders Reed Bed, and not Goat Path.
+test "a walk that doesn't count for a plot ends its dispute, but brings back no older agreement" {
   play(() => {
     officer = sample_officer()
     settle_reed_bed(officer)
     dispute_the_fence(officer)
     verdicts: List<Verdict> = [:not_walked, :not_walked, :agreed]
-    enter(officer, walk_today(officer, "goat_path"), "jabari kesi", "simon", verdicts)
+    enter(officer, walk_today(officer, "goat_path"), "jabari kesi", "pendo", verdicts)
     expect standing(officer, "reed_bed") == "open 3/4"
     expect standing(officer, "goat_path") == "open 2/3"
   })
@@ -160,6 +183,131 @@ test "a plot with no sides is settled once its holder has walked it with a witne
     expect remove_villager(officer, simon) fails e and e.message.contains("has to stay")
     enter(officer, walk_id, "", rehema, [])
     expect standing(officer, well) == "open 0/0"
+  })
+}
+
+// ## The walk next door
+
+// Acacia Top's sides are with Baraka, Chausiku and Jabari.
+fn agree_with_goat_path(officer: TestClient, walk_id: Str, witness_id: Text) {
+  enter(officer, walk_id, "eshe jabari", witness_id, [:not_walked, :not_walked, :agreed])
+}
+
+test "a side that's agreed next door can settle a plot, and leaves its own walk as it was" {
+  play(() => {
+    officer = sample_officer()
+    goat_path_without_eshe(officer)
+    own_walk = sheet_of(officer, "goat_path")
+    expect standing(officer, "goat_path") == "open 2/3" and to_walk(officer).has("Goat Path")
+    agree_with_goat_path(officer, walk_today(officer, "acacia_top"), "zawadi")
+    for _ in 0..2 {
+      expect standing(officer, "goat_path") == "settled 3/3"
+      expect not to_walk(officer).has("Goat Path")
+      expect sheet_of(officer, "goat_path") == own_walk
+      expect own_walk.outcome?.verdicts.get("acacia_top") == Verdict.not_walked
+      expect standing(officer, "acacia_top") == "open 1/3"
+      kill()
+      start([])
+    }
+  })
+}
+
+test "it lasts while the holders, the stretch and the outcome are as they were" {
+  play(() => {
+    officer = sample_officer()
+    goat_path_without_eshe(officer)
+    next_door = walk_today(officer, "acacia_top")
+    agree_with_goat_path(officer, next_door, "zawadi")
+    sell(officer, "acacia_top", "omari")
+    expect standing(officer, "goat_path") == "open 2/3"
+    sell(officer, "acacia_top", "eshe")
+    expect standing(officer, "goat_path") == "settled 3/3"
+    redraw(officer, "acacia_top", area(2, 1, 7, 4))
+    expect standing(officer, "goat_path") == "open 2/3"
+    redraw(officer, "acacia_top", area(3, 1, 7, 4))
+    expect standing(officer, "goat_path") == "settled 3/3"
+    officer.send(recording(officer, next_door, none))
+    expect standing(officer, "goat_path") == "open 2/3" and to_walk(officer).has("Goat Path")
+  })
+}
+
+test "no plot is settled by its neighbors' walks alone, and its own walk still needs everyone"
+    with test_tabs {
+  play(() => {
+    officer = sample_officer()
+    for (hour, plot_id) in [(10, "baobab_corner"), (12, "windy_hill")] {
+      id = walk_today(officer, plot_id, hour: hour)
+      sheet = sheet_of(officer, id)
+      everyone = Set.of([sheet.plot.holder_id] + sheet.sides.map(it => copy it.beyond.holder_id))
+      enter(officer, id, everyone.keys().join(" "), "tumaini", sheet.sides.map(_ => Verdict.agreed))
+    }
+
+    expect standing(officer, "stony_ridge") == "open 2/2" and to_walk(officer).has("Stony Ridge")
+    own_walk = schedule_on(officer, "stony_ridge", 1, hour: 14)
+    expect officer.open_tab("/walks/{own_walk}")
+      .is_visible("Waiting for Musa Kiptoo, Faraji Moshi, Baraka Otieno, and a witness.")
+    wait(2h)
+    enter(officer, own_walk, "musa", "simon", [:not_walked, :not_walked])
+    expect standing(officer, "stony_ridge") == "settled 2/2"
+  })
+}
+
+test "a walk still needs a neighbor who has agreed the side next door" {
+  play(() => {
+    officer = sample_officer()
+    settle_reed_bed(officer)
+    expect sheet_of(officer, "mango_grove").is_ready
+    resident(officer, "kesi").send(Server.places.withdraw("mango_grove", :neighbor))
+    expect not sheet_of(officer, "mango_grove").is_ready
+  })
+}
+
+// Kesi's Reed Bed borders Goat Path, and not Acacia Top.
+test "a witness who bordered a plot that day never counts for it, whatever they hold now" {
+  play(() => {
+    officer = sample_officer()
+    goat_path_without_eshe(officer)
+    agree_with_goat_path(officer, walk_today(officer, "acacia_top"), "kesi")
+    expect standing(officer, "acacia_top") == "open 1/3"
+    expect standing(officer, "goat_path") == "open 2/3" and to_walk(officer).has("Goat Path")
+
+    match each("sold", "redrawn", "removed") {
+      "sold" => sell(officer, "reed_bed", "omari")
+      "redrawn" => redraw(officer, "reed_bed", area(1, 8, 4, 10))
+      else => remove_plot(officer, "reed_bed")
+    }
+
+    kill()
+    start([])
+    north = officer.send(Server.standings.one("goat_path")).boundaries[0]
+    expect north.beyond.id == "acacia_top" and north.ruling is :open
+  })
+}
+
+test "nor does one whose land met it only at a corner" {
+  play(() => {
+    officer = sample_officer()
+    _ = add_plot(officer, "Nook", "zawadi", area(0, 3, 1, 4))
+    agree_with_goat_path(officer, walk_today(officer, "acacia_top"), "zawadi")
+    expect standing(officer, "goat_path") == "open 0/3"
+  })
+}
+
+test "a witness who only borders it later still counts, even if the outcome is saved after that" {
+  play(() => {
+    officer = sample_officer()
+    next_door = walk_today(officer, "acacia_top")
+    if each(true, false) {
+      sell(officer, "reed_bed", "zawadi")
+    } else {
+      _ = add_plot(officer, "Nook", "zawadi", area(0, 3, 1, 4))
+    }
+
+    agree_with_goat_path(officer, next_door, "zawadi")
+    expect standing(officer, "goat_path") == "open 1/3"
+    agree_with_goat_path(officer, walk_today(officer, "acacia_top", hour: 12), "zawadi")
+    officer.send(recording(officer, next_door, none))
+    expect standing(officer, "goat_path") == "open 0/3"
   })
 }
 

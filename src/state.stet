@@ -11,6 +11,7 @@ import ../share/spelling { is_same_name }
 import ./outcome { Outcome }
 import ./roles { Role }
 import ./roster
+import ./settlement { Testimonies, Testimony }
 import ./survey { Outskirts, Plot, Survey }
 import ./walk { Meeting, Walk, WalkIndexes }
 
@@ -173,11 +174,29 @@ pub fn State.walks_naming(self, villager_id: Str) -> List<Walk> {
   @walks.all().values().filter(walk => walk.villager_ids().has(villager_id))
 }
 
-// The latest version of each outcome, by walk id.
-pub fn State.latest_outcomes(self) -> Map<Text, Outcome> {
-  claim every id: Text { result.get(id) == @outcomes.row(id)?.outcome }
+// The latest version of each outcome, with what its witness held that day.
+pub fn State.testimonies(self) -> Testimonies {
+  claim every id: Text { result.get(id)?.outcome == @outcomes.row(id)?.outcome }
+  claim every id, walk in result {
+    every plot: Plot {
+      walk.witness_land.has(plot)
+        == (walk.outcome.witness_id == plot.holder_id and @land_on_the_day_of(id).has(plot))
+    }
+  }
 
-  Map.of(@outcomes.all().to_list(), ((id, version)) => (copy id, copy version.outcome))
+  village = @plots.all().values()
+  Map.of(@outcomes.all().to_list(), ((id, version)) => {
+    witness_land = match @outskirts.get(id) {
+      some(kept) => version.outcome.held_by_witness(kept.plots)
+      none => version.outcome.held_by_witness(village)
+    }
+
+    (copy id, Testimony { outcome: version.outcome, witness_land })
+  })
+}
+
+pub spec fn State.land_on_the_day_of(self, walk_id: Str) -> List<Plot> {
+  @outskirts.row(walk_id)?.plots else @plots.all().values()
 }
 
 pub fn State.version_naming(self, villager_id: Str) -> Version? {
