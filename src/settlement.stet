@@ -12,8 +12,8 @@ pub data Testimony { outcome: Outcome, witness_land: List<Plot> }
 // By walk id.
 pub type Testimonies = Map<Text, Testimony>
 
-// The walk that decided a side.
-pub data Decider { walk_id: Text, starts: Moment }
+// The walk that decided a side, and which of the side's two plots was walked.
+pub data Decider { walk_id: Text, plot_id: Text, starts: Moment }
 
 pub type Ruling = open | agreed(Decider) | disputed(Decider)
 pub type Status = open | settled | disputed
@@ -69,7 +69,7 @@ fn Testimony.counts_for(self, plot: Plot, beyond: Plot) -> Bool {
 }
 
 fn later(so_far: Decider?, walk_id: Str, outcome: Outcome) -> Decider {
-  walk = Decider { walk_id, starts: outcome.starts }
+  walk = Decider { walk_id, plot_id: outcome.survey.plot.id, starts: outcome.starts }
   if so_far is some(other) and not walk.comes_after(other) { other } else { walk }
 }
 
@@ -171,7 +171,9 @@ pub spec fn Ruling.is_true(self, walks: Testimonies, plot: Plot, beyond: Plot) -
 }
 
 spec fn Decider.names(self, walks: Testimonies) -> Bool {
-  walks.get(@walk_id)?.outcome.starts == @starts
+  walks.get(@walk_id) is some(walk)
+    and walk.outcome.survey.plot.id == @plot_id
+    and walk.outcome.starts == @starts
 }
 
 spec fn is_as_late(latest: Decider?, outcome: Outcome) -> Bool {

@@ -313,6 +313,9 @@ test "a witness who only borders it later still counts, even if the outcome is s
 
 // ## The screens
 
+const thursday = "the walk of Reed Bed on Thu, Feb 25, 2027"
+const saturday = "the walk of Goat Path on Sat, Feb 27, 2027"
+
 test "the village's page counts the settled plots, and marks each on its map and in its table"
     with test_tabs {
   play(() => {
@@ -350,7 +353,6 @@ test "a villager opens a plot, and sees each side's neighbor and the walk that d
     expect tab.texts(css(".side + small"))
       == ["Jabari Mwangi", "Chausiku Mrema", "Omari Bakari", "Pendo Massawe"]
     expect tab.texts(css("main .badge")) == ["Disputed", "Disputed", "Agreed", "Open", "Agreed"]
-    (thursday, saturday) = ("the walk on Thu, Feb 25, 2027", "the walk on Sat, Feb 27, 2027")
     expect tab.texts(css(".decider a")) == [saturday, thursday, thursday]
     expect tab.count(css(".alert")) == 0
 
@@ -359,5 +361,31 @@ test "a villager opens a plot, and sees each side's neighbor and the walk that d
     tab.visit("/village")
     tab.click("Acacia Top")
     expect tab.is_visible("Its present holder hasn't walked it, as it's now drawn, with a witness.")
+  })
+}
+
+test "both plots' pages name the latest walk whose agreement counts, whichever was walked"
+    with test_tabs {
+  play(() => {
+    officer = sample_officer()
+    goat_path_without_eshe(officer)
+    settle_reed_bed(officer)
+    tab = officer.open_tab("/village/plots/goat_path")
+    expect tab.texts(css(".decider a")) == [saturday, saturday]
+    tab.visit("/village/plots/reed_bed")
+    expect tab.texts(css(".decider a")) == [saturday, thursday, thursday, thursday]
+
+    verdicts: List<Verdict> = [:not_walked, :agreed, :not_walked]
+    enter(officer, "goat_path", "jabari chausiku kesi", "rehema", verdicts)
+    tab.reload()
+    expect tab.texts(css(".decider a")) == [thursday, thursday, thursday, thursday]
+    tab.visit("/village/plots/goat_path")
+    expect tab.texts(css(".decider a")) == [saturday, thursday]
+    expect tab.is_visible("Held by Jabari Mwangi. 2 of 3 sides agreed.")
+
+    change_plot(officer, "reed_bed", was => Details { ..was, name: "Rush Bed" })
+    tab.reload()
+    tab.click("the walk of Rush Bed on Thu, Feb 25, 2027")
+    expect tab.address() == "/walks/reed_bed"
   })
 }

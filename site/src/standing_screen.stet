@@ -1,6 +1,7 @@
 // One plot: where each of its sides stands today, and which walk decided that.
 import icons { Icon }
 import ../../src/matching
+import ../../src/plots { Patch }
 import ../../src/standings { Boundary, Dossier }
 import ./layout { Shell }
 import ./standing_marks { RulingBadge, StatusBadge }
@@ -27,12 +28,12 @@ view StandingScreen(id: Text) at "/village/plots/{id}" in Shell {
   if @dossier.boundaries.is_empty() { <p class="empty">"No recorded plot borders it."</p> }
   <ul class="list sides boundaries">
     for boundary in @dossier.boundaries key boundary.beyond.id {
-      <BoundaryRow boundary={boundary}/>
+      <BoundaryRow plot={@tally.patch} boundary={boundary}/>
     }
   </ul>
 }
 
-view BoundaryRow(boundary: Boundary) {
+view BoundaryRow(plot: Patch, boundary: Boundary) {
   <li>
     <div>
       <a class="side" href="/village/plots/{boundary.beyond.id}">
@@ -40,8 +41,10 @@ view BoundaryRow(boundary: Boundary) {
       </a>
       <small>{boundary.beyond.holder}</small>
       if boundary.ruling is :agreed(walk) | :disputed(walk) and boundary.decided_on is some(day) {
+        walked = if walk.plot_id == plot.id { plot.name } else { boundary.beyond.name }
         <small class="decider">
-          "Decided by " <a href="/walks/{walk.walk_id}">"the walk on {wording.day(day)}"</a>
+          "Decided by "
+          <a href="/walks/{walk.walk_id}">"the walk of {walked} on {wording.day(day)}"</a>
         </small>
       }
     </div>
