@@ -82,6 +82,8 @@ input[role=combobox] { width: 100% }
 .tag rect { fill: #fffdf5; stroke: #c9381f; stroke-width: 1.2; transition: fill .6s, stroke .6s }
 .tag path { fill: none; stroke: currentColor; stroke-width: 1.4; stroke-linecap: round; stroke-linejoin: round }
 .tag text { fill: currentColor }
+.plain-tag { color: #3a2408 }
+.plain-tag rect { stroke: #8a7350 }
 .tag.covered { color: #fff }
 .tag.covered rect { fill: #17793a; stroke: #fffdf5 }
 
@@ -121,7 +123,6 @@ input[role=combobox] { width: 100% }
 .sides li > div { flex: 1 }
 .sides small { white-space: normal }
 .sides .badge { flex: none }
-.boundaries { max-width: 40rem }
 .side-note { margin-top: .35rem; padding-inline-start: .6rem; border-inline-start: 3px solid var(--border); white-space: pre-line }
 .attendance { display: grid; grid-template-columns: auto 1fr; gap: .35rem 1rem; align-items: baseline; overflow-wrap: anywhere }
 .attendance dd { margin: 0 }

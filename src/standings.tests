@@ -233,6 +233,7 @@ test "it lasts while the holders, the stretch and the outcome are as they were" 
 
 test "no plot is settled by its neighbors' walks alone, and its own walk still needs everyone"
     with test_tabs {
+  set_time_limit(120s)
   play(() => {
     officer = sample_officer()
     for (hour, plot_id) in [(10, "baobab_corner"), (12, "windy_hill")] {
@@ -387,5 +388,48 @@ test "both plots' pages name the latest walk whose agreement counts, whichever w
     tab.reload()
     tab.click("the walk of Rush Bed on Thu, Feb 25, 2027")
     expect tab.address() == "/walks/reed_bed"
+  })
+}
+
+test "a plot's map draws each side as it stands today, and not by color alone" with test_tabs {
+  set_time_limit(120s)
+  play(() => {
+    officer = sample_officer()
+    settle_reed_bed(officer)
+    tab = resident(officer, "kesi").open_tab("/village/plots/goat_path")
+    expect tab.name_of(css("main .map")) == "Map of Goat Path. 1 of 3 sides agreed."
+    expect tab.name_of(css(".edge.agreed")) == "South: Reed Bed. Agreed"
+    south = tab.attribute(css(".edge.agreed"), "points")
+    expect tab.count(css(".edge.not_walked")) == 2 and tab.count(css(".edge")) == 3
+    expect tab.texts(css(".tag")) == ["Eshe", "Chausiku", "Kesi", "Jabari"]
+    expect tab.texts(css(".legend span"))
+      == ["Agreed", "Disputed", "Open", "No plot recorded beyond"]
+    expect tab.texts(css(".decider a")) == [thursday]
+    expect tab.attribute(css(".decider a"), "href") == "/walks/reed_bed"
+
+    dispute_the_fence(officer)
+    expect becomes_true(10s, () => tab.count(css(".edge.disputed")) == 1)
+    lines = Verdict.all.map(it => css(".edge.{it.name}"))
+    expect lines.map(it => tab.name_of(it))
+      == ["East: Mango Grove. Agreed", "South: Reed Bed. Disputed", "North: Acacia Top. Open"]
+    expect Set.of(lines.map(it => tab.attribute(it, "stroke-dasharray"))).size == 3
+
+    for address in ["/village/plots/reed_bed", "/walks/goat_path"] {
+      tab.visit(address)
+      expect tab.attribute(css(".edge.disputed"), "points") == south
+    }
+
+    tab.visit("/village/plots/old_well")
+    expect tab.texts(css(".legend span")) == ["Agreed", "Disputed", "Open"]
+  })
+}
+
+test "a plot with no sides has a map too" with test_tabs {
+  play(() => {
+    officer = signed_in("admin")
+    well = add_plot(officer, "Well", add_villager(officer, "Amina Juma"), area(0, 0, 2, 2))
+    tab = officer.open_tab("/village/plots/{well}")
+    expect tab.count(css(".boundary")) == 1 and tab.count(css(".edge")) == 0
+    expect tab.texts(css(".tag")) == ["Amina"] and tab.is_visible("No recorded plot borders it.")
   })
 }

@@ -1,4 +1,4 @@
-// The size and the place of the name tags on a walk's map.
+// The size and the place of the name tags on a walk's map or a plot's.
 import ../../share/land { Area, Direction, Edge }
 import ./sketch
 import ./sketch { Frame, Segment, Spot }
@@ -33,11 +33,11 @@ fn tag_width(label: Str) -> F64 {
 data Anchor { label: Label, width: F64, direction: Direction, at: Spot }
 
 // What every side's tag has to fit around.
-data Board { frame: Frame, holder: Tag, witness: Tag, anchors: List<Anchor> }
+data Board { frame: Frame, holder: Tag, witness: Tag?, anchors: List<Anchor> }
 
 // The sides' tags in their order, and then the holder's and the witness's. If room is short, those
 // who are missing get first pick, and a side with none left near it has no tag.
-pub fn arranged(plot: Area, holder: Label, witness: Label, sides: [(Edge, Label)]) -> List<Tag> {
+pub fn arranged(plot: Area, holder: Label, witness: Label?, sides: [(Edge, Label)]) -> List<Tag> {
   board = Board(plot, holder, witness, sides)
   all = List.filled_by(sides.size, i => i)
   missing = all.filter(i => not sides[i].1.is_covered)
@@ -49,17 +49,23 @@ pub fn arranged(plot: Area, holder: Label, witness: Label, sides: [(Edge, Label)
     placed = board.with_tags(board.with_tags(Map(), missing), coming)
   }
 
-  all.filter_map(i => copy placed.get(i)) + [board.holder, board.witness]
+  board.and_witness(all.filter_map(i => copy placed.get(i)) + [board.holder])
 }
 
-fn Board.new(plot: Area, holder: Label, witness: Label, sides: [(Edge, Label)]) -> Board {
+fn Board.and_witness(self, take tags: List<Tag>) -> List<Tag> {
+  if @witness is some(tag) { tags.push(tag) }
+  tags
+}
+
+fn Board.new(plot: Area, holder: Label, witness: Label?, sides: [(Edge, Label)]) -> Board {
   frame = sketch.frame_around(plot)
   scale = scale_in(frame)
   middle = Tag { label: holder, width: tag_width(holder.text), at: sketch.center(plot) }
-  corner = Spot {
-    x: frame.left + (7.0 + tag_width(witness.text) / 2.0) * scale,
-    y: frame.top + frame.height - 13.0 * scale,
-  }
+  in_corner = witness.map(label => {
+    width = tag_width(label.text)
+    (x, y) = (frame.left + (7.0 + width / 2.0) * scale, frame.top + frame.height - 13.0 * scale)
+    Tag { label, width, at: Spot { x, y } }
+  })
 
   // On a small plot, the holder's tag can hide the middle of a side.
   anchors = sides.map(((edge, label)) => {
@@ -68,12 +74,7 @@ fn Board.new(plot: Area, holder: Label, witness: Label, sides: [(Edge, Label)]) 
     Anchor { label, width: tag_width(label.text), direction: edge.direction, at }
   })
 
-  Board {
-    frame,
-    holder: middle,
-    witness: Tag { label: witness, width: tag_width(witness.text), at: corner },
-    anchors,
-  }
+  Board { frame, holder: middle, witness: in_corner, anchors }
 }
 
 // Gives these sides their turns, in order. Both go by the sides' positions.
@@ -82,7 +83,7 @@ fn Board.with_tags(self, take placed: Map<Int, Tag>, turns: [Int]) -> Map<Int, T
     waiting = turns[turn + 1..]
       .filter(later => @anchors[later].direction == @anchors[i].direction)
       .map(later => copy @anchors[later])
-    if @best_tag(@anchors[i], placed.values() + [@witness], waiting) is some(tag) {
+    if @best_tag(@anchors[i], @and_witness(placed.values()), waiting) is some(tag) {
       placed[i] = tag
     }
   }

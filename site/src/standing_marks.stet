@@ -10,16 +10,18 @@ pub table label(status: Status) -> Str {
   :disputed => "Disputed"
 }
 
+pub table side_label(ruling: Ruling) -> Str {
+  :open        => "Open"
+  :agreed(_)   => "Agreed"
+  :disputed(_) => "Disputed"
+}
+
 pub view StatusBadge(status: Status) {
   <Badge text={label(status)} is_good={status is :settled} is_bad={status is :disputed}/>
 }
 
 pub view RulingBadge(ruling: Ruling) {
-  match ruling {
-    :open => <Badge text="Open"/>
-    :agreed(_) => <Badge text="Agreed" is_good/>
-    :disputed(_) => <Badge text="Disputed" is_bad/>
-  }
+  <Badge text={side_label(ruling)} is_good={ruling is :agreed(_)} is_bad={ruling is :disputed(_)}/>
 }
 
 pub view Badge(text: Str, is_good: Bool = false, is_bad: Bool = false) {

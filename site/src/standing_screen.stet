@@ -4,11 +4,13 @@ import ../../src/matching
 import ../../src/plots { Patch }
 import ../../src/standings { Boundary, Dossier }
 import ./layout { Shell }
+import ./plot_map { PlotLegend, PlotMap }
 import ./standing_marks { RulingBadge, StatusBadge }
 import ./wording
 
 view StandingScreen(id: Text) at "/village/plots/{id}" in Shell {
   live me = await Server.matching.me()
+  live village = await Server.plots.list()
   live dossier = await Server.standings.one(id)
   live tally = @dossier.tally
 
@@ -25,12 +27,26 @@ view StandingScreen(id: Text) at "/village/plots/{id}" in Shell {
   if not @dossier.is_walked {
     <p class="alert">"Its present holder hasn't walked it, as it's now drawn, with a witness."</p>
   }
-  if @dossier.boundaries.is_empty() { <p class="empty">"No recorded plot borders it."</p> }
-  <ul class="list sides boundaries">
-    for boundary in @dossier.boundaries key boundary.beyond.id {
-      <BoundaryRow plot={@tally.patch} boundary={boundary}/>
+  <div class="walk">
+    <div class="stack">
+      <PlotMap dossier={@dossier} village={@village}/>
+      <PlotLegend dossier={@dossier}/>
+    </div>
+    if @dossier.boundaries.is_empty() {
+      <p class="empty">"No recorded plot borders it."</p>
+    } else {
+      <div class="stack">
+        <ul class="list sides">
+          for boundary in @dossier.boundaries key boundary.beyond.id {
+            <BoundaryRow plot={@tally.patch} boundary={boundary}/>
+          }
+        </ul>
+        <small class="muted">
+          "The walk next door counts too, unless its witness bordered this plot that day."
+        </small>
+      </div>
     }
-  </ul>
+  </div>
 }
 
 view BoundaryRow(plot: Patch, boundary: Boundary) {

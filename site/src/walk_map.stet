@@ -1,5 +1,6 @@
 // A walk's own map. Each side is green once its neighbor has signed up. Until then it's red and
 // dashed, so that it can be told apart without its color. Once there's an outcome, it shows that.
+import ../../share/land { Edge }
 import ../../src/outcome { Verdict }
 import ../../src/plots { Patch }
 import ../../src/walks { Attendee, Sheet, Side }
@@ -8,10 +9,9 @@ import ./name_tags { Label, Tag }
 import ./patchwork { Bush, Land, Sun }
 import ./short_names
 import ./sketch
-import ./sketch { Segment }
+import ./sketch { Frame, Segment }
 import ./wording
 
-// `village` is only the backdrop. The plots that matter are drawn over it, as the walk has them.
 pub view WalkMap(sheet: Sheet, village: List<Patch>) {
   live frame = sketch.frame_around(sheet.plot.area)
   live scale = name_tags.scale_in(@frame)
@@ -23,23 +23,22 @@ pub view WalkMap(sheet: Sheet, village: List<Patch>) {
     role="img"
     aria-label="Map of {sheet.plot.name}. {wording.progress(sheet)}"
   >
-    <Bush frame={@frame}/>
-    for patch in village if @frame.shows(patch.area) { <Land crop={patch.crop} area={patch.area}/> }
-    <rect class="haze" x={@frame.left} y={@frame.top} width={@frame.width} height={@frame.height}/>
-    for side in sheet.sides key side.beyond.id {
-      <Land crop={side.beyond.crop} area={side.beyond.area}/>
-    }
-    <Land crop={sheet.plot.crop} area={sheet.plot.area}/>
-    <polygon class="boundary" points={sketch.outline(sheet.plot.area)} stroke-width={2.0 * @scale}/>
+    <Ground
+      frame={@frame}
+      plot={sheet.plot}
+      neighbors={sheet.sides.map(side => copy side.beyond)}
+      village={village}
+    />
     for side in sheet.sides key side.beyond.id {
       if sheet.outcome is some(summary) {
         verdict = summary.verdicts.get(side.beyond.id) else :not_walked
-        <VerdictLine side={side} verdict={verdict} scale={@scale}/>
+        title = "{side.edge.direction.label}: {side.beyond.holder}. {wording.verdict(verdict)}"
+        <VerdictLine edge={side.edge} verdict={verdict} title={title} scale={@scale}/>
       } else {
         <SideLine side={side} scale={@scale}/>
       }
     }
-    for side in sheet.sides key side.beyond.id { <Stakes side={side} scale={@scale}/> }
+    for side in sheet.sides key side.beyond.id { <Stakes edge={side.edge} scale={@scale}/> }
     <Sun frame={@frame}/>
     for i, tag in @tags key i {
       <NameTag tag={tag} scale={@scale} has_outcome={sheet.outcome is not none}/>
@@ -48,6 +47,19 @@ pub view WalkMap(sheet: Sheet, village: List<Patch>) {
       <Pointer line={line} scale={@scale}/>
     }
   </svg>
+}
+
+// `village` is only the backdrop. The plots that matter are drawn over it, since a past walk has
+// them as they were that day.
+pub view Ground(frame: Frame, plot: Patch, neighbors: List<Patch>, village: List<Patch>) {
+  live scale = name_tags.scale_in(frame)
+
+  <Bush frame={frame}/>
+  for patch in village if frame.shows(patch.area) { <Land crop={patch.crop} area={patch.area}/> }
+  <rect class="haze" x={frame.left} y={frame.top} width={frame.width} height={frame.height}/>
+  for patch in neighbors { <Land crop={patch.crop} area={patch.area}/> }
+  <Land crop={plot.crop} area={plot.area}/>
+  <polygon class="boundary" points={sketch.outline(plot.area)} stroke-width={2.0 * @scale}/>
 }
 
 view SideLine(side: Side, scale: F64) {
@@ -66,8 +78,8 @@ view SideLine(side: Side, scale: F64) {
 }
 
 // An agreed side is solid, a disputed one is barred, and one that wasn't walked is finely dotted.
-view VerdictLine(side: Side, verdict: Verdict, scale: F64) {
-  live points = sketch.line(side.edge)
+pub view VerdictLine(edge: Edge, verdict: Verdict, title: Str, scale: F64) {
+  live points = sketch.line(edge)
 
   <polyline class="casing" points={@points} stroke-width={9.0 * scale}/>
   <polyline
@@ -86,13 +98,13 @@ view VerdictLine(side: Side, verdict: Verdict, scale: F64) {
       :not_walked => "0 {5.0 * scale}"
     }}
   >
-    <title>"{side.edge.direction.label}: {side.beyond.holder}. {wording.verdict(verdict)}"</title>
+    <title>{title}</title>
   </polyline>
 }
 
 // They show where one side ends and the next begins.
-view Stakes(side: Side, scale: F64) {
-  for i, end in [side.edge.from, side.edge.to] key i {
+pub view Stakes(edge: Edge, scale: F64) {
+  for i, end in [edge.from, edge.to] key i {
     at = sketch.corner(end.x, end.y)
     <circle class="stake" cx={at.x} cy={at.y} r={4.2 * scale} stroke-width={1.6 * scale}/>
   }
@@ -149,7 +161,7 @@ table sign(is_covered: Bool, has_outcome: Bool) -> Str {
 }
 
 // It's drawn over the tags, since the holder's can hide the whole of a thin plot's side.
-view Pointer(line: Segment, scale: F64) {
+pub view Pointer(line: Segment, scale: F64) {
   <g class="pointer" stroke-width={1.3 * scale}>
     <line x1={line.from.x} y1={line.from.y} x2={line.to.x} y2={line.to.y}/>
     <circle cx={line.from.x} cy={line.from.y} r={1.6 * scale}/>
