@@ -163,6 +163,16 @@ pub proof fn a_settled_plot_was_agreed_all_round(db: State, shown: Tally, other_
   prove is_agreed(walks, plot, other)
   prove every walk_id, walk in walks {
     if still_agrees(walk, walks, plot, other) { was_agreed_for_good(db, walk_id, plot, other) }
+  } by {
+    an_agreement_that_counts_was_for_good(db, walk_id, plot, other)
+  }
+}
+
+proof fn an_agreement_that_counts_was_for_good(db: State, walk_id: Text, plot: Plot, other: Plot) {
+  require db.testimonies() returns _
+  claim if db.testimonies().get(walk_id) is some(walk)
+      and still_agrees(walk, db.testimonies(), plot, other) {
+    was_agreed_for_good(db, walk_id, plot, other)
   }
 }
 
@@ -170,14 +180,22 @@ pub proof fn a_settled_plot_was_agreed_all_round(db: State, shown: Tally, other_
 // the plot nor any land that touched it. No walk has disputed it since.
 spec fn was_agreed_for_good(db: State, walk_id: Str, plot: Plot, other: Plot) -> Bool {
   db.outcomes.row(walk_id)?.outcome is some(day)
-    and day.survey.plot.id == plot.id
-    and day.verdicts.get(other.id) == some(Verdict.agreed)
     and day.came.has(plot.holder_id)
     and day.came.has(other.holder_id)
     and day.witness_id is some(witness)
     and witness != plot.holder_id
     and witness != other.holder_id
-    and (every near in day.survey.around { near.holder_id != witness })
+    and (if day.survey.plot.id == plot.id {
+      day.verdicts.get(other.id) == some(Verdict.agreed)
+        and every near in day.survey.around { near.holder_id != witness }
+    } else {
+      day.survey.plot.id == other.id
+        and day.verdicts.get(plot.id) == some(Verdict.agreed)
+        and (any then in day.survey.around { then.id == plot.id })
+        and every then in day.survey.around, near in db.land_on_the_day_of(walk_id) {
+          if then.id == plot.id and then.area.touches(near.area) { near.holder_id != witness }
+        }
+    })
     and every id: Text {
       if db.outcomes.row(id)?.outcome is some(since) and day.starts <= since.starts {
         (since.survey.plot.id != plot.id or since.verdicts.get(other.id) != some(Verdict.disputed))
@@ -185,4 +203,26 @@ spec fn was_agreed_for_good(db: State, walk_id: Str, plot: Plot, other: Plot) ->
             or since.verdicts.get(plot.id) != some(Verdict.disputed))
       }
     }
+}
+
+pub proof fn no_plot_is_settled_by_its_neighbors_alone(db: State, shown: Tally) {
+  require db.testimonies() returns _
+  require shown.is_true(db) and shown.status is :settled
+  claim any walk_id: Text {
+    db.outcomes.row(walk_id)?.outcome is some(day)
+      and day.survey.plot.id == shown.patch.id
+      and day.survey.plot.area == shown.patch.area
+      and day.came.has(shown.patch.holder_id)
+      and day.witness_id is not none
+  }
+}
+
+pub proof fn no_side_is_both_agreed_and_disputed(db: State, here: Dossier, there: Dossier) {
+  require db.testimonies() returns _
+  require here.is_true(db) and there.is_true(db)
+  claim every ours in here.boundaries, theirs in there.boundaries {
+    if ours.beyond.id == there.tally.patch.id and theirs.beyond.id == here.tally.patch.id {
+      not (ours.ruling is :agreed(_) and theirs.ruling is :disputed(_))
+    }
+  }
 }
