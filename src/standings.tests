@@ -312,6 +312,15 @@ test "a witness who only borders it later still counts, even if the outcome is s
   })
 }
 
+test "a plot can be saved with nothing changed, after a walk has ended" {
+  play(() => {
+    officer = sample_officer()
+    settle_reed_bed(officer)
+    sell(officer, "reed_bed", "kesi")
+    expect standing(officer, "goat_path") == "open 1/3"
+  })
+}
+
 // ## The screens
 
 const thursday = "the walk of Reed Bed on Thu, Feb 25, 2027"

@@ -152,12 +152,8 @@ pub State is saved_state.Stored {
       people_differ and plots_differ,
     )
 
-    are_kept = if same_land {
-      outskirts.all_changes(before.outskirts, (_, _, _) => false)
-    } else {
-      after.has_outskirts_from(before, tx.now)
-    }
-
+    same_outskirts = outskirts.all_changes(before.outskirts, (_, _, _) => false)
+    are_kept = (same_land and same_outskirts) or after.has_outskirts_from(before, tx.now)
     tx.guard_rule("a past walk keeps the land near it as it was that day", are_kept)
 
     are_current = walks.all_new_values(
@@ -265,7 +261,7 @@ fn State.is_current(self, survey: Survey) -> Bool {
   @plots.get(survey.plot.id) is some(plot) and survey == @survey_of(plot)
 }
 
-// Whether just the past walks have outskirts, each as it was before a change to the land.
+// Whether just the past walks have outskirts, each as it was before this change.
 fn State.has_outskirts_from(self, before: State, now: Moment) -> Bool {
   village = before.plots.all().values()
   before.walks.all().to_map().all((id, walk) => {
