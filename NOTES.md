@@ -78,7 +78,7 @@ Neither the brief nor a ticket settles these, so each has an answer for now.
 - A miss is having a place as holder, neighbor or witness, and not coming to a walk that took place. A witness who signed up has a miss if someone else witnessed, even if they came. Officers see the count beside each name on the roster of a walk to come.
 - Times are the village's, whatever zone a phone is set to.
 - The map is a sketch of 20 by 14 squares, and a plot is a block of them. It records who is next to whom, and not measurements.
-- A plot's page has a small map, which draws each side as agreed, disputed or open, and not by color alone. Its tags name today's holders.
+- A plot's page has a small map, which draws each side as agreed, disputed or open, and not by color alone. Its tags name today's holders. If there's no room for them all, the sides that aren't agreed come first.
 - No two people on one map have tags that read the same, counting the witness. A tag has a first name, cut short after nine letters. Those who would share one get more of their names, or a number if the part that differs won't fit.
 - A tag that isn't right beside its side, or is beside another side too, is joined to its own by a line.
 - A side has no name tag on a walk's map if there's no room near it. Those who are missing get the room first, and the sentence beside the map names them all.
