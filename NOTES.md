@@ -1,10 +1,7 @@
 # Notes
 
 ## Open questions
-Neither the brief nor a ticket settles these, so each has an answer for now.
-
-1. **Does the walk next door count if its witness borders this plot?** No. Kesi may witness Acacia Top, but her Reed Bed borders Goat Path, and nobody can witness for a plot they border. So a side that they agree before her is agreed for Acacia Top, and stays open for Goat Path. The ticket makes no such exception, but that rule outranks it. It goes by the land on the day of the walk, whatever the witness buys or sells later.
-2. **What did a witness hold on a walk that ended before this release?** Those walks only saved the land that touched their own plot. For the rest they go by the land as it was at the upgrade, so a sale or a redrawing between the walk and the upgrade is taken to have come before the walk.
+There are none.
 
 ## Rules that must always hold
 
@@ -42,7 +39,9 @@ Neither the brief nor a ticket settles these, so each has an answer for now.
 "Later" goes by the walks' times, whenever their outcomes were saved. Not walked changes nothing.
 - A side is **disputed**, for both plots, if a walk of either disputed it and no later walk of either agreed it, even if the land has changed since.
 - A dispute doesn't outlast its side. If the two plots stop sharing a boundary, or one is removed, it no longer counts, and the plot may then be settled. It stays on its walk's page, and counts again if the two meet again.
-- It's **agreed**, for one plot, if a walk of either plot agreed it, no later walk of either disputed it, and both plots have the holders and share the stretch that they did that day. The walk next door doesn't count if its witness held land that touched this plot that day. Otherwise it's **open**.
+- It's **agreed**, for one plot, if a walk of either plot agreed it, no later walk of either disputed it, and both plots have the holders and share the stretch that they did that day. Otherwise it's **open**.
+- The walk next door doesn't count if its witness held land that touched this plot that day, whatever they buy or sell later. So a side can be agreed for the plot that was walked, and stay open for its neighbor.
+- A walk that ended before the walk next door began to count only saved the land that touched its own plot. For the rest it goes by the land as it was at that upgrade, so a sale or a redrawing in between is taken to have come before the walk.
 - A plot is **disputed** if any side is. It's **settled** if every side that it has today is agreed, and its present holder has walked it, as it's now drawn, with a witness. Otherwise it's **open**.
 - A holder has walked it if they and a witness came to its own walk, even if every side was marked not walked.
 
