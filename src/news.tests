@@ -5,6 +5,7 @@ import ./main { play }
 import ./places { book, ready_walk, resident, sell, signing_up }
 import ./sample { sample_officer }
 import ./scheduling { Plan, plan_for }
+import ./untold { replan }
 
 with scenarios
 
@@ -39,9 +40,7 @@ test "a villager is told of what the officer does to their place, in plain words
   })
 }
 
-fn shown(tab: BrowserTab) -> List<Text> {
-  tab.texts(css(".news p")).map(it => it.replace("\u{202f}", " "))
-}
+fn shown(tab: BrowserTab) -> List<Text> { texts(tab, ".news p") }
 
 test "only the person concerned is told, and nobody else can dismiss it" {
   play(() => {
@@ -62,5 +61,33 @@ test "someone who joins later finds no old messages" {
     officer = sample_officer()
     book(officer, "old_well", "grace", :neighbor)
     expect events(resident(officer, "grace")).is_empty()
+  })
+}
+
+// ## The time and the meeting place
+
+fn texts(tab: BrowserTab, selector: Str) -> List<Text> {
+  tab.texts(css(selector)).map(it => it.replace("\u{202f}", " "))
+}
+
+test "a walk that's moved and meets elsewhere gives both, wherever people look" with test_tabs {
+  play(() => {
+    officer = sample_officer()
+    (amina, grace) = (resident(officer, "amina"), resident(officer, "grace"))
+    replan(officer, "old_well", plan => {
+      Plan { ..plan, day: plan_for(9, 8).day, meeting_place: "The school" }
+    })
+
+    tab = amina.open_tab("/")
+    expect shown(tab) == [
+      "Old Well is now on Tue, Mar 9, 2027, 8:00 AM – 9:30 AM, meeting at The school. Sign up again if you can come.",
+    ]
+    expect texts(tab, ".walk-card:last-child :is(h3, .muted)")
+      == ["Old Well", "Tue, Mar 9, 2027 · 8:00 AM – 9:30 AM", "The school"]
+    expect events(grace).is_empty()
+
+    desk = officer.open_tab("/doors")
+    expect texts(desk, `.door li:has([aria-label="Sign up Baraka Otieno for Old Well"]) small`)
+      == ["Tue, Mar 9, 2027 at 8:00 AM, meeting at The school"]
   })
 }

@@ -20,7 +20,7 @@ pub fn cancel(officer: TestClient, walk_id: Str) {
   officer.send(Server.scheduling.cancel(seen))
 }
 
-fn replan(officer: TestClient, walk_id: Str, change: fn(Plan) -> Plan) {
+pub fn replan(officer: TestClient, walk_id: Str, change: fn(Plan) -> Plan) {
   was = officer.send(Server.scheduling.plan(walk_id))
   _ = officer.send(Server.scheduling.update(walk_id, Edit.of(was, change(was))))
 }
@@ -37,7 +37,7 @@ pub fn telling(officer: TestClient, villager_id: Str) -> ExportCall<()> {
   Server.untold.mark_told(Seen.of(theirs.edition))
 }
 
-fn meet_at(officer: TestClient, walk_id: Str, meeting_place: Str) {
+pub fn meet_at(officer: TestClient, walk_id: Str, meeting_place: Str) {
   replan(officer, walk_id, plan => Plan { ..plan, meeting_place })
 }
 
