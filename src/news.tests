@@ -1,4 +1,5 @@
 import calls { Edit, Seen }
+import random
 import test_tabs { BrowserTab, css }
 import server/scenarios { TestClient, becomes_true }
 import ./main { play }
@@ -6,6 +7,7 @@ import ./places { book, ready_walk, resident, sell, signing_up }
 import ./sample { sample_officer }
 import ./scheduling { Plan, plan_for }
 import ./untold { replan }
+import ./walks { Sheet }
 
 with scenarios
 
@@ -89,5 +91,57 @@ test "a walk that's moved and meets elsewhere gives both, wherever people look" 
     desk = officer.open_tab("/doors")
     expect texts(desk, `.door li:has([aria-label="Sign up Baraka Otieno for Old Well"]) small`)
       == ["Tue, Mar 9, 2027 at 8:00 AM, meeting at The school"]
+  })
+}
+
+// Each of these elements that names a walk's plot has to give its day, its time and where it meets.
+fn check_told_where(tab: BrowserTab, selector: Str, sheets: [Sheet]) {
+  found = texts(tab, selector)
+  expect found.any(text => sheets.any(sheet => text.contains(sheet.plot.name)))
+  for text in found {
+    for sheet in sheets {
+      if not text.contains(sheet.plot.name) { continue }
+      When { day, from, .. } = sheet.when
+      expect text.contains(" {day.day}, 2027") and text.contains("{(from.hour + 11) % 12 + 1}:00 ")
+      expect text.contains(sheet.meeting_place)
+    }
+  }
+}
+
+// It looks for buttons, and not for today's lists, so that it covers one that's added later.
+test "whatever has changed, nobody acts on a walk without being shown where and when it is" (
+  seed: u32,
+) with test_tabs {
+  set_time_limit(120s)
+  play(() => {
+    var rng = random.new(seed)
+    officer = sample_officer()
+    halima = resident(officer, "halima")
+    book(officer, "windy_hill", "halima", :onlooker)
+    officer.send(Server.places.take_off("long_acre", "halima", :neighbor))
+    for i, sheet in officer.send(Server.walks.upcoming()).sheets {
+      (is_moved, is_elsewhere) = (rng.below(2) == 0, rng.below(2) == 0)
+      replan(officer, sheet.id, plan => Plan {
+        ..plan,
+        day: if is_moved { plan_for(10 + i, 8).day } else { plan.day },
+        meeting_place: if is_elsewhere { "Stone {i}" } else { plan.meeting_place },
+      })
+    }
+
+    sheets = officer.send(Server.walks.upcoming()).sheets
+    (phone, desk) = (halima.open_tab("/"), officer.open_tab("/doors"))
+    for tab in [phone, desk] {
+      check_told_where(tab, "li:has(button):not(:has(li))", sheets)
+    }
+
+    sheet = sheets.first_where(it => it.witness is none) else never
+    for address in ["/doors", "/walks/{sheet.id}"] {
+      desk.visit(address)
+      desk.click("Find a witness: {sheet.plot.name}")
+      check_told_where(desk, "dialog", [sheet])
+    }
+
+    phone.visit("/walks/{sheet.id}")
+    check_told_where(phone, "main > header", [sheet])
   })
 }
