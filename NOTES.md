@@ -51,6 +51,7 @@ There are none.
 ## Other rules that a user would notice
 - Someone whose plot meets the walked one only at a corner can't witness. The walk doesn't wait for them, and they may look on.
 - Nobody stands for a stretch of boundary with no recorded plot beyond it. The walk can be ready, and its page says that there is such a stretch. If a plot is recorded there later, the walk gains a side and reopens.
+- Wherever someone can sign up or be signed up, the walk's meeting place shows with its time.
 - When an officer signs someone up, the same rules decide which role they can have.
 - A plot has one holder, who has to come. There are no joint holders or proxies.
 - Undoing a match also releases the places that an officer gave. So a villager who only moves to a new account has to sign up again.

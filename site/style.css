@@ -97,6 +97,8 @@ input[role=combobox] { width: 100% }
 .walk-card h3 a:hover { text-decoration: underline }
 .walk-card.needs-me { border-color: var(--primary); box-shadow: 0 0 0 1px var(--primary) }
 .walk-card .my-place { padding: .8rem 1rem 1rem; border-top: 1px solid var(--border); background: color-mix(in srgb, #ffc933 9%, transparent) }
+.meeting-place { display: flex; gap: .4rem; align-items: center; overflow-wrap: anywhere }
+.meeting-place svg { flex: none }
 .my-place { --gap: .5rem }
 .going { display: flex; gap: .4rem; align-items: center; font-weight: 600 }
 
@@ -133,6 +135,8 @@ input[role=combobox] { width: 100% }
 
 .round-figures { grid-template-columns: repeat(3, 1fr); align-items: start }
 .door { --gap: .6rem; margin: 0; align-content: start; break-inside: avoid }
+.door li, .unwitnessed li { flex-wrap: nowrap }
+.door small, .unwitnessed small { white-space: normal; overflow-wrap: anywhere }
 .contact { --gap: .25rem }
 .to-tell.is-urgent { border-color: var(--primary) }
 .to-tell li { flex-wrap: wrap; gap: .5rem 1.25rem; align-items: start; overflow-wrap: anywhere }
@@ -141,7 +145,7 @@ input[role=combobox] { width: 100% }
 .to-tell .what { flex: 2 1 20rem }
 .news { padding-block: .25rem; border-color: var(--primary) }
 .news li { flex-wrap: nowrap }
-.news p { flex: 1; max-width: none }
+.news p { flex: 1; max-width: none; overflow-wrap: anywhere }
 
 /* The visitor's screen */
 .welcome { display: grid; gap: 2rem 4rem; place-content: center; align-items: center; min-height: 100dvh; padding: 1.25rem }

@@ -8,7 +8,13 @@ import ./walk { Walk }
 import ./walks { Appointment }
 
 // A walk that's waiting for someone.
-pub data Errand { appointment: Appointment, plot_name: Text, when: When, role: Role }
+pub data Errand {
+  appointment: Appointment,
+  plot_name: Text,
+  when: When,
+  meeting_place: Text,
+  role: Role,
+}
 
 pub data Door {
   key villager_id: Text,
@@ -85,6 +91,7 @@ fn add_errands(
       appointment: walks.appointment(walk_id, walk),
       plot_name: walk.plot_name(),
       when: village_time.when(zone, walk.starts, walk.ends),
+      meeting_place: walk.meeting_place,
       role,
     })
   }
@@ -110,12 +117,14 @@ spec fn Door.asks_about(self, walk_id: Str) -> Bool {
   any errand in @errands { errand.appointment.walk_id == walk_id }
 }
 
-// Each errand is for a walk that's waiting for them, in a role that it would accept.
+// Each errand is for a walk that's waiting for them, in a role that it would accept, and says where
+// that walk meets.
 spec fn Door.is_worth_a_knock(self, db: State, now: Moment) -> Bool {
   not @errands.is_empty() and every errand in @errands {
     is_waiting(db, now, errand.appointment.walk_id, @villager_id)
       and db.walks.row(errand.appointment.walk_id) is some(walk)
       and walk.roster.admits(@villager_id, errand.role)
+      and errand.meeting_place == walk.meeting_place
   }
 }
 

@@ -30,11 +30,11 @@ test "a villager is told of what the officer does to their place, in plain words
 
     tab = simon.open_tab("/")
     expect shown(tab) == [
-      "The land records changed, so you no longer have your place at Old Well on Tue, Mar 2, 2027 at 8:00 AM.",
+      "The land records changed, so you no longer have your place at Old Well on Tue, Mar 2, 2027 at 8:00 AM, meeting at The well.",
       "The walk of Long Acre on Sun, Mar 21, 2027 at 9:00 AM is canceled.",
-      "Long Acre is now on Sun, Mar 21, 2027, 9:00 AM – 10:00 AM. Sign up again if you can come.",
+      "Long Acre is now on Sun, Mar 21, 2027, 9:00 AM – 10:00 AM, meeting at The gate. Sign up again if you can come.",
       "There's a new meeting place for Long Acre on Sat, Mar 20, 2027 at 8:00 AM: The well.",
-      "The officer signed you up as the witness for Long Acre on Sat, Mar 20, 2027 at 8:00 AM.",
+      "The officer signed you up as the witness for Long Acre on Sat, Mar 20, 2027 at 8:00 AM, meeting at The gate.",
     ]
 
     tab.click(css(".news li:first-child button"))

@@ -28,8 +28,12 @@ test "the list says which walks are ready, and who the others are waiting for" {
       == ["Old Well", "Mango Grove", "Three Stones", "Long Acre", "Lower Terrace", "Windy Hill"]
     expect tab.texts(css(".walk-card .badge"))
       == ["Not ready", "Ready", "Not ready", "Not ready", "Not ready", "Not ready"]
-    expect tab.texts(css(".walk-card .muted")).map(it => it.replace("\u{202f}", " "))[2..4]
-      == ["Tue, Mar 2, 2027 · 3:00 PM – 4:30 PM", "Wed, Mar 3, 2027 · 8:00 AM – 9:30 AM"]
+    expect tab.texts(css(".walk-card .muted")).map(it => it.replace("\u{202f}", " "))[4..8] == [
+      "Tue, Mar 2, 2027 · 3:00 PM – 4:30 PM",
+      "The middle stone",
+      "Wed, Mar 3, 2027 · 8:00 AM – 9:30 AM",
+      "The chapel steps",
+    ]
     expect tab.texts(css(".progress")) == [
       "Waiting for Grace Achieng and Daudi Kimaro.",
       "Everyone needed is coming.",

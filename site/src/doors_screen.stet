@@ -71,7 +71,7 @@ view ErrandRow(door: Door, errand: Errand) {
         <a href="/walks/{errand.appointment.walk_id}">{errand.plot_name}</a>
         ", as {wording.role(errand.role)}"
       </span>
-      <small>{wording.start(errand.when)}</small>
+      <small>{wording.meeting(errand.when, errand.meeting_place)}</small>
     </div>
     <button
       class="small"
@@ -91,7 +91,7 @@ view Unwitnessed(sheets: List<Sheet>) {
         <li>
           <div>
             <a href="/walks/{sheet.id}">{sheet.plot.name}</a>
-            <small>{wording.start(sheet.when)}</small>
+            <small>{wording.meeting(sheet.when, sheet.meeting_place)}</small>
           </div>
           <FillPlace sheet={sheet} role={:witness} label="Find a witness"/>
         </li>

@@ -170,6 +170,7 @@ view CandidateDialog(sheet: Sheet, role: Role, title: Str, on.close) {
       }
     >
       <h2>"{title} for {sheet.plot.name}"</h2>
+      <p>{wording.meeting(sheet.when, sheet.meeting_place)}</p>
       <p class="muted">"Only those whose land allows it are listed. Ask them first."</p>
       <Picker label="Who is coming?" name="villager_id" options={@options}/>
       <footer>

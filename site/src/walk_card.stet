@@ -15,6 +15,7 @@ pub view WalkCard(sheet: Sheet, village: List<Patch>) {
         <span class="end"><Status sheet={sheet}/></span>
       </div>
       <p class="muted">"{wording.day(sheet.when.day)} · {wording.hours(sheet.when)}"</p>
+      <p class="muted meeting-place"><Icon name={icons.map_pin}/>{sheet.meeting_place}</p>
       <p class="progress">{wording.progress(sheet)}</p>
     </div>
     if sheet.mine is some(mine) and not sheet.is_over { <MyPlace sheet={sheet} mine={mine}/> }

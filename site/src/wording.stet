@@ -15,6 +15,9 @@ pub fn day(date: time.Date) -> Text {
 
 pub fn start(when: When) -> Text { "{day(when.day)} at {locale.time(when.from)}" }
 
+// For wherever someone is asked to a walk, since its time alone doesn't get them there.
+pub fn meeting(when: When, place: Str) -> Text { "{start(when)}, meeting at {place}" }
+
 pub fn hours(when: When) -> Text { "{locale.time(when.from)} – {locale.time(when.to)}" }
 
 pub fn day_and_hours(when: When) -> Text { "{day(when.day)}, {hours(when)}" }
