@@ -1,12 +1,12 @@
 import calls { Edit, Seen }
 import random
 import test_tabs { BrowserTab, css }
-import server/scenarios { TestClient, becomes_true }
+import server/scenarios { TestClient, becomes_true, kill, start, wait }
 import ./main { play }
 import ./places { book, ready_walk, resident, sell, signing_up }
 import ./sample { sample_officer }
 import ./scheduling { Plan, plan_for }
-import ./untold { replan }
+import ./untold { cancel, meet_at, replan }
 import ./walks { Sheet }
 
 with scenarios
@@ -63,6 +63,96 @@ test "someone who joins later finds no old messages" {
     officer = sample_officer()
     book(officer, "old_well", "grace", :neighbor)
     expect events(resident(officer, "grace")).is_empty()
+  })
+}
+
+// ## A message keeps up with its walk
+
+fn move_to(officer: TestClient, walk_id: Str, day: Int) {
+  replan(officer, walk_id, plan => Plan { ..plan, day: plan_for(day, 8).day })
+}
+
+fn moved_to(day: Str) -> Text {
+  "Old Well is now on {day}, 2027, 8:00 AM – 9:30 AM, meeting at The well."
+}
+
+const sign_up_again = "Sign up again if you can come."
+
+test "a walk that's moved back, or moved and canceled, has one message, which is true"
+    with test_tabs {
+  play(() => {
+    officer = sample_officer()
+    amina = resident(officer, "amina")
+    move_to(officer, "old_well", 9)
+    move_to(officer, "old_well", 2)
+    move_to(officer, "mango_grove", 10)
+    cancel(officer, "mango_grove")
+    canceled = "The walk of Mango Grove on Wed, Mar 10, 2027 at 10:00 AM is canceled."
+    tab = amina.open_tab("/")
+    expect shown(tab) == [canceled, "{moved_to("Tue, Mar 2")} {sign_up_again}"]
+
+    kill()
+    start([])
+    tab.reload()
+    expect shown(tab) == [canceled, "{moved_to("Tue, Mar 2")} {sign_up_again}"]
+
+    tab.close()
+    wait(25h)
+    expect shown(amina.open_tab("/")) == [canceled, "{moved_to("Tue, Mar 2")} It's over."]
+  })
+}
+
+test "once she has signed up again, nothing asks her to" with test_tabs {
+  play(() => {
+    officer = sample_officer()
+    amina = resident(officer, "amina")
+    move_to(officer, "old_well", 9)
+    tab = amina.open_tab("/")
+    tab.click("Come as the holder: Old Well")
+    expect shown(tab) == ["{moved_to("Tue, Mar 9")} You're signed up as the holder."]
+  })
+}
+
+test "Got it clears what was shown, and nothing that came after it" with test_tabs {
+  play(() => {
+    officer = sample_officer()
+    (amina, zawadi) = (resident(officer, "amina"), resident(officer, "zawadi"))
+    move_to(officer, "old_well", 9)
+    (quick, slow) = (amina.open_tab("/"), zawadi.open_tab("/"))
+    quick.click(css(".news button"))
+    slow.set_network(:late_request(2s))
+    slow.click(css(".news button"))
+    move_to(officer, "old_well", 11)
+    wait(10s)
+    expect shown(quick).is_empty()
+    expect shown(slow) == ["{moved_to("Thu, Mar 11")} {sign_up_again}"]
+
+    slow.click(css(".news button"))
+    expect shown(slow).is_empty()
+  })
+}
+
+test "a message says that she's signed up only while she is" with test_tabs {
+  play(() => {
+    officer = sample_officer()
+    tab = resident(officer, "grace").open_tab("/")
+    book(officer, "old_well", "grace", :neighbor)
+    meet_at(officer, "old_well", "The mill")
+    tab.reload()
+    expect shown(tab) == [
+      "There's a new meeting place for Old Well on Tue, Mar 2, 2027 at 8:00 AM: The mill. You're signed up as a neighbor.",
+    ]
+
+    walk = "Old Well on Tue, Mar 2, 2027 at 8:00 AM, meeting at The mill"
+    officer.send(Server.places.take_off("old_well", "grace", :neighbor))
+    tab.reload()
+    expect shown(tab) == ["The officer took you off {walk}."]
+
+    book(officer, "old_well", "grace", :neighbor)
+    tab.reload()
+    tab.click("Withdraw: Old Well")
+    tab.click("Give it up")
+    expect shown(tab) == ["You no longer have a place at {walk}."]
   })
 }
 
