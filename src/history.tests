@@ -16,6 +16,7 @@ import ./places { sheet_of }
 import ./plots { add_villager, area, Details }
 import ./roster { Role }
 import ./scheduling { Plan, plan_for }
+import ./village_time { When }
 import ./walks { Sheet, Side, Summary }
 import ./backlog
 import ./doors
@@ -253,8 +254,7 @@ fn Scene.cancel(edit self, nth: Int) {
   outing = copy @model.outings[nth]
   seen = Seen.of((outing.id, plan_at(outing.starts, outing.onlooker_limit, outing.meeting_place)))
   if attempt(@officer, Server.scheduling.cancel(seen), @model.is_open(outing)) is none { return }
-  @model.tell_everyone_on(nth, :canceled)
-  _ = @model.outings.remove(nth)
+  @model.call_off(nth)
 }
 
 // `shown` is the role that their own screen says they have.
@@ -267,7 +267,7 @@ fn Scene.sign_up(edit self, nth: Int, person: Person, role: Role, by_officer: Bo
     is_demotion = held == Role.witness and role is :onlooker
     call = Server.places.sign_up_for(seen, role, @ids[Int(person)])
     if attempt(@officer, call, fits and not is_demotion) is none { return }
-    if held != role { @model.told.push((person, :signed_up(role))) }
+    if held != role { @model.write_to(person, outing.id, :signed_up(role)) }
   } else {
     is_unaware = held is not none and held != role and held != shown
     call = Server.places.sign_up(seen, role, shown)
@@ -300,7 +300,7 @@ fn Scene.leave(edit self, nth: Int, person: Person, role: Role, by_officer: Bool
 
   if outcome is none or held is none { return }
   _ = @model.outings[nth].places.swap_remove(person)
-  if is_taken_off { @model.told.push((person, :taken_off)) }
+  if is_taken_off { @model.write_to(person, outing.id, :taken_off) }
 }
 
 // The officer undoes their match, and then makes it again so that their phone can go on.
@@ -466,8 +466,10 @@ fn Scene.compare_untold(self) {
 }
 
 fn start_and_place(shown: untold.Arrangement) -> (Int, Text) {
-  ((Int(shown.when.day.day) - 1) * 24 + Int(shown.when.from.hour), shown.meeting_place)
+  (start_of(shown.when), shown.meeting_place)
 }
+
+fn start_of(when: When) -> Int { (Int(when.day.day) - 1) * 24 + Int(when.from.hour) }
 
 fn Scene.compare_phone(self, person: Person, open: [Outing]) {
   phone = @phones[Int(person)]
@@ -479,8 +481,17 @@ fn Scene.compare_phone(self, person: Person, open: [Outing]) {
     expect sheets[i].mine is some(mine) and mine.role == held and mine.offers == offers
   }
 
-  expect phone.send(Server.news.mine()).reversed().map(item => item.event)
-    == @model.told.filter(it => it.0 == person).map(it => it.1)
+  @compare_messages(person)
+}
+
+fn Scene.compare_messages(self, person: Person) {
+  items = @phones[Int(person)].send(Server.news.mine()).reversed()
+  letters = @model.letters.filter(it => it.person == person)
+  expect items.map(it => it.event) == letters.map(it => it.event)
+  for i, item in items {
+    outing = @model.walk_in(letters[i])
+    expect (start_of(item.when), item.meeting_place) == (outing.starts, outing.meeting_place)
+  }
 }
 
 fn compare_sheets(sheets: [Sheet], outings: [Outing]) {

@@ -38,11 +38,14 @@ pub data Account {
 // An entry among the people to tell, with the start and the meeting place that they expect.
 pub data Untold { person: Person, outing_id: Text, starts: Int, ends: Int, meeting_place: Text }
 
+// A message that hasn't been dismissed. `called_off` is its walk as that was when it was canceled.
+pub data Letter { person: Person, outing_id: Text, event: Event, called_off: Outing? = none }
+
 pub data Model {
   hour: Int = 9,
   land: Map<Text, Field> = Map(),
   outings: List<Outing> = [],
-  told: List<(Person, Event)> = [],
+  letters: List<Letter> = [],
   untold: List<Untold> = [],
   disabled: Set<Person> = Set(),
 }
@@ -121,12 +124,32 @@ pub fn Model.tell_everyone_on(edit self, nth: Int, event: Event) {
 
 // Call this before the walk's time or meeting place is changed.
 fn Model.tell(edit self, nth: Int, person: Person, event: Event) {
-  @told.push((person, event))
+  @write_to(person, copy @outings[nth].id, event)
   Outing { id, starts, ends, meeting_place, .. } = @outings[nth]
   is_listed = @untold.any(it => it.person == person and it.outing_id == id)
   if not is_listed and not @can_sign_in(person) {
     @untold.push(Untold { person, outing_id: id, starts, ends, meeting_place })
   }
+}
+
+pub fn Model.write_to(edit self, person: Person, outing_id: Str, event: Event) {
+  @letters.retain(it => it.person != person or it.outing_id != outing_id)
+  @letters.push(Letter { person, outing_id, event })
+}
+
+pub fn Model.call_off(edit self, nth: Int) {
+  @tell_everyone_on(nth, :canceled)
+  outing = @outings.remove(nth)
+  for edit letter in @letters {
+    if letter.outing_id == outing.id {
+      letter.event = :canceled
+      letter.called_off = outing
+    }
+  }
+}
+
+pub fn Model.walk_in(self, letter: Letter) -> Outing {
+  letter.called_off else (@outings.first_where(it => it.id == letter.outing_id) else never)
 }
 
 pub fn Model.strike_off(edit self, person: Person, outing_id: Str) {
@@ -140,7 +163,7 @@ pub fn Model.let_pass(edit self, hours: Int) {
 }
 
 pub fn Model.start_afresh(edit self, person: Person) {
-  @told.retain(it => it.0 != person)
+  @letters.retain(it => it.person != person)
   @take_off_open_walks(person)
 }
 
