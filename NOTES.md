@@ -23,6 +23,7 @@ There are none.
 - No walk counts on the word of an account that was matched to the wrong name. Undoing a match takes that villager off every walk that isn't over, and clears their messages.
 - No walk to come counts on a place that was taken before that person's account was disabled. Disabling a matched account takes its villager off every walk that isn't over, whoever gave the place.
 - Whoever is on a walk when it's canceled, moved or given a new meeting place either gets a message that they can read, or is on the officers' list to tell. So is anyone whose place a change to the land releases.
+- No message gives a time or a meeting place as the walk's when it no longer is, and only its villager can read it. One from an earlier release may be out of date, since it stays as it was sent.
 - Until a walk is over, it goes by the land as it's recorded now. Once it's over, it never changes.
 - No two walks overlap, so nobody is expected in two places at once.
 
@@ -64,9 +65,12 @@ There are none.
 - Changing a walk's day, time or length clears its roster, since people agreed to the old time. The start has to be still to come, so a walk that's under way can't be lengthened.
 - When land is redrawn or changes hands, any place that no longer fits is released.
 - The page asks before it disables a matched account. The match stays, and an officer can still sign that villager up. Disabling one that's already disabled changes nothing.
-- Enabling an account gives no place back, and no message that its places went. It keeps its old messages, which may say that they were signed up.
+- Enabling an account gives no place back, and no new message that its places went. It keeps the messages that it had.
 - A disabled account can't be matched to someone who is already in the register.
 - A villager who has an account gets a message in the app when an officer signs them up or takes them off, when their place is released, and when a walk that they're on is moved, canceled or given a new meeting place. No mail is sent.
+- A villager has at most one message about a walk, and a new one takes its place. Until it's dismissed, it gives the walk's present time and meeting place, or says that it's canceled, even if they're no longer on it. A canceled walk is named by the last time that it had.
+- A message says that they're signed up only while they are. It asks them to sign up again only after a move, while they have no place and the walk is neither over nor canceled.
+- "Got it" never clears news that its screen hadn't shown. It's refused if the message has changed, and is stopped once if that happened while it was on the screen.
 - The Doors page lists **People to tell**, and the menu counts the entries beside Doors. Someone gets an entry when a walk that they're on is canceled, moved or given a new meeting place, or the land releases their place, unless they can sign in. A disabled account or an unaccepted invitation can't. Nothing else makes an entry, so someone who hasn't read a message when their account is disabled, or its match is undone, isn't listed.
 - A person has one entry for each walk. It keeps the time and meeting place that they expect, and says what's true now, even if they're no longer on the walk or it has been changed back. Those expected soonest come first, and then by name.
 - An entry goes when an officer presses Told, when that person is newly signed up for that walk or leaves the register, or when the time that they expect has ended. Told changes no place, and is refused if its screen didn't show the latest change, or the entry has already gone.

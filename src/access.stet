@@ -3,11 +3,12 @@
 import calls
 import server/backend { Staff, Tx, User }
 import server/private_rows
+import server/private_rows { Private }
 import server/store
 import ./outcome { Outcome }
 import ./roles { Role }
 import ./settlement { Testimonies }
-import ./state { Contact, Message, Notice, Paperwork, State, Version, Villager }
+import ./state { Contact, Notice, Paperwork, State, Version, Villager }
 import ./survey { Plot }
 import ./walk { Walk }
 
@@ -86,15 +87,24 @@ pub fn past_walks(
 
 // ## What's only for one villager
 
-// Their messages with their ids, oldest first.
-pub fn own_messages(db: State, viewer: Viewer) -> List<(Text, Message)> {
+// Their messages, each with the rest of its key, in that order.
+pub fn own_messages<T: store.Row + Copy + Owned>(
+  messages: store.Table<(Text, Text), Private<T>>,
+  viewer: Viewer,
+) -> List<(Text, T)> {
   claim every found in result {
-    viewer.villager_id is some(me) and db.messages.row((me, found.0))?.owner == me
+    viewer.villager_id is some(me) and messages.row((me, found.0))?.owner == me
+  }
+
+  claim every id: Text {
+    if viewer.villager_id is some(me) and messages.row((me, id))?.owner == me {
+      any found in result { found.0 == id }
+    }
   }
 
   villager_id = viewer.villager_id else return []
   reader = private_rows.read_as(villager_id)
-  db.messages.all()
+  messages.all()
     .under(villager_id)
     .to_list()
     .filter_map(((key, stored)) => { (copy key.1, copy try stored.read(reader)) })

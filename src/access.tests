@@ -108,11 +108,11 @@ test "not even an officer can tell whether a villager has dismissed a message" w
     worlds => {
       officer = signed_in("admin")
       (bo, ann) = (with_a_booking(officer, "bo"), with_a_booking(officer, "ann"))
-      message_id = copy ann.send(Server.news.mine())[0].id
+      message = Seen.of(ann.send(Server.news.mine()).items[0])
       _ = worlds.secretly(
         owner: ann,
         outsiders: [bo, officer, anonymous()],
-        () => ann.post_call(Server.news.dismiss(message_id)),
+        () => ann.post_call(Server.news.dismiss(message)),
       )
       officer.send(Server.people.set_role(invited("clerk").1, :staff))
       try_the_rest(officer, bo)

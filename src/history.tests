@@ -8,7 +8,7 @@ import ../share/land { Area }
 import ./account { signed_in }
 import ./main { play }
 import ./matching { joined_as, waiting_id }
-import ./model { Account, Field, Model, Outing, Person, phone_owners, Square }
+import ./model { Account, Field, Letter, Model, Outing, Person, phone_owners, Square }
 import ./outcome { Report, SideReport, Verdict }
 import ./outcomes { Edition }
 import ./people { id_of }
@@ -82,7 +82,7 @@ fn Scene.take_a_step(edit self, edit rng: random.Rng) {
   nth = @model.outings.size - 1 - rng.below(min(3, @model.outings.size))
   (person, role, by_officer) = (any_person(edit rng), Role.all[rng.below(4)], rng.below(2) == 0)
   spot = ["The gate", "The mill", "The ford"][rng.below(3)]
-  match rng.below(33) {
+  match rng.below(36) {
     0 | 1 => @draw(edit rng, none)
     2 | 3 => @draw(edit rng, field_id)
     4..=6 => @sell(field_id, person)
@@ -103,6 +103,7 @@ fn Scene.take_a_step(edit self, edit rng: random.Rng) {
     27 | 28 => @mark_told(edit rng)
     29 => @let_pass(2)
     30 | 31 => @record(edit rng, rng.below(@model.outings.size))
+    32..=34 => @dismiss_late(edit rng)
     else => {
       kill()
       start([])
@@ -332,6 +333,22 @@ fn Scene.mark_told(edit self, edit rng: random.Rng) {
   @model.strike_off(Person.from_name(entry.name) else never, entry.edition.walk_id)
 }
 
+// Someone reads a message, and their Got it arrives after the next step.
+fn Scene.dismiss_late(edit self, edit rng: random.Rng) {
+  readable = @model.letters.filter(it => @model.can_sign_in(it.person))
+  if readable.is_empty() { return }
+  Letter { person, outing_id, .. } = readable[rng.below(readable.size)]
+  items = @phones[Int(person)].send(Server.news.mine()).items
+  seen = Seen.of(items.first_where(it => it.walk_id == outing_id) else never)
+  was = @model.reading(person, outing_id)
+  @take_a_step(edit rng)
+  if not @model.can_sign_in(person) { return }
+  is_read = [none, was].has(@model.reading(person, outing_id))
+  if attempt(@phones[Int(person)], Server.news.dismiss(seen), is_read) is not none {
+    @model.throw_away(person, outing_id)
+  }
+}
+
 // Most who were needed came, and most sides are agreed, or else few plots would ever be settled.
 fn any_account(edit rng: random.Rng, outing: Outing) -> Account {
   if rng.below(10) == 0 { return Account { took_place: false } }
@@ -485,11 +502,15 @@ fn Scene.compare_phone(self, person: Person, open: [Outing]) {
 }
 
 fn Scene.compare_messages(self, person: Person) {
-  items = @phones[Int(person)].send(Server.news.mine()).reversed()
+  items = @phones[Int(person)].send(Server.news.mine()).items.reversed()
   letters = @model.letters.filter(it => it.person == person)
   expect items.map(it => it.event) == letters.map(it => it.event)
   for i, item in items {
     outing = @model.walk_in(letters[i])
+    is_canceled = letters[i].called_off is not none
+    expect item.walk_id == outing.id and (item.stage is :canceled) == is_canceled
+    expect (item.stage is :to_come) == (not is_canceled and @model.is_open(outing))
+    expect item.role == if is_canceled { none } else { outing.places.get(person) }
     expect (start_of(item.when), item.meeting_place) == (outing.starts, outing.meeting_place)
   }
 }

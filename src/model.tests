@@ -133,23 +133,33 @@ fn Model.tell(edit self, nth: Int, person: Person, event: Event) {
 }
 
 pub fn Model.write_to(edit self, person: Person, outing_id: Str, event: Event) {
-  @letters.retain(it => it.person != person or it.outing_id != outing_id)
+  @throw_away(person, outing_id)
   @letters.push(Letter { person, outing_id, event })
+}
+
+pub fn Model.throw_away(edit self, person: Person, outing_id: Str) {
+  @letters.retain(it => it.person != person or it.outing_id != outing_id)
 }
 
 pub fn Model.call_off(edit self, nth: Int) {
   @tell_everyone_on(nth, :canceled)
   outing = @outings.remove(nth)
   for edit letter in @letters {
-    if letter.outing_id == outing.id {
-      letter.event = :canceled
-      letter.called_off = outing
-    }
+    if letter.outing_id == outing.id { letter.called_off = outing }
   }
 }
 
 pub fn Model.walk_in(self, letter: Letter) -> Outing {
   letter.called_off else (@outings.first_where(it => it.id == letter.outing_id) else never)
+}
+
+// All that their message about this walk tells them, if they have one.
+pub fn Model.reading(self, person: Person, outing_id: Str) -> Text? {
+  letter = try @letters.first_where(it => it.person == person and it.outing_id == outing_id)
+  walk = @walk_in(letter)
+  place = walk.places.get(person)?.name else "no place"
+  stage = if letter.called_off is not none { "canceled" } else { "{@is_open(walk)}" }
+  "{walk.field().name}, {walk.starts}, {walk.meeting_place}, {place}, {stage}"
 }
 
 pub fn Model.strike_off(edit self, person: Person, outing_id: Str) {

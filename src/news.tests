@@ -1,18 +1,20 @@
 import calls { Edit, Seen }
 import random
 import test_tabs { BrowserTab, css }
+import server/saved_state
 import server/scenarios { TestClient, becomes_true, kill, start, wait }
 import ./main { play }
 import ./places { book, ready_walk, resident, sell, signing_up }
 import ./sample { sample_officer }
 import ./scheduling { Plan, plan_for }
+import ./state { Match, OldMessage }
 import ./untold { cancel, meet_at, replan }
 import ./walks { Sheet }
 
 with scenarios
 
 fn events(client: TestClient) -> List<Event> {
-  client.send(Server.news.mine()).map(item => item.event)
+  client.send(Server.news.mine()).items.map(item => item.event)
 }
 
 test "a villager is told of what the officer does to their place, in plain words" with test_tabs {
@@ -20,25 +22,36 @@ test "a villager is told of what the officer does to their place, in plain words
     officer = sample_officer()
     simon = resident(officer, "simon")
     id = ready_walk(officer)
+    tab = simon.open_tab("/")
+    expect shown(tab) == [
+      "The officer signed you up as the witness for Long Acre on Sat, Mar 20, 2027 at 8:00 AM, meeting at The gate.",
+    ]
+
     elsewhere = Plan { ..plan_for(20, 8), meeting_place: "The well" }
     _ = officer.send(Server.scheduling.update(id, Edit.of(plan_for(20, 8), elsewhere)))
+    tab.reload()
+    expect shown(tab) == [
+      "There's a new meeting place for Long Acre on Sat, Mar 20, 2027 at 8:00 AM: The well. You're signed up as the witness.",
+    ]
+
     _ = officer.send(Server.scheduling.update(id, Edit.of(elsewhere, plan_for(21, 9))))
+    tab.reload()
+    expect shown(tab) == [
+      "Long Acre is now on Sun, Mar 21, 2027, 9:00 AM – 10:00 AM, meeting at The gate. Sign up again if you can come.",
+    ]
+
     simon.send(signing_up(simon, id, :witness))
     officer.send(Server.scheduling.cancel(Seen.of((id, plan_for(21, 9)))))
     sell(officer, "mill_yard", "simon")
     officer.send(Server.places.take_off("old_well", "simon", :witness))  // He's already off.
-
-    tab = simon.open_tab("/")
+    tab.reload()
     expect shown(tab) == [
       "The land records changed, so you no longer have your place at Old Well on Tue, Mar 2, 2027 at 8:00 AM, meeting at The well.",
       "The walk of Long Acre on Sun, Mar 21, 2027 at 9:00 AM is canceled.",
-      "Long Acre is now on Sun, Mar 21, 2027, 9:00 AM – 10:00 AM, meeting at The gate. Sign up again if you can come.",
-      "There's a new meeting place for Long Acre on Sat, Mar 20, 2027 at 8:00 AM: The well.",
-      "The officer signed you up as the witness for Long Acre on Sat, Mar 20, 2027 at 8:00 AM, meeting at The gate.",
     ]
 
     tab.click(css(".news li:first-child button"))
-    expect shown(tab).size == 4 and shown(tab)[0].contains("canceled")
+    expect shown(tab).size == 1 and shown(tab)[0].contains("canceled")
   })
 }
 
@@ -53,7 +66,7 @@ test "only the person concerned is told, and nobody else can dismiss it" {
     sell(officer, "mill_yard", "simon")
     expect events(kesi) == [:taken_off] and events(amina).is_empty() and events(officer).is_empty()
 
-    amina.send(Server.news.dismiss(kesi.send(Server.news.mine())[0].id))
+    amina.send(Server.news.dismiss(Seen.of(kesi.send(Server.news.mine()).items[0])))
     expect events(kesi) == [:taken_off]
   })
 }
@@ -64,6 +77,22 @@ test "someone who joins later finds no old messages" {
     book(officer, "old_well", "grace", :neighbor)
     expect events(resident(officer, "grace")).is_empty()
   })
+}
+
+// No mutation can make one, so this has no scene.
+test "a message from an earlier release stays until it's dismissed, or the match is undone" {
+  (starts, ends) = (Moment.epoch(), Moment.epoch() + 1h)
+  message = OldMessage { event: :moved, plot_name: "Well", starts, ends, meeting_place: "Gate" }
+  var db = State {}, tx = saved_state.fake_tx("account", starts)
+  db.matches.insert("account", Match { villager_id: "bo" })
+  for (owner, id) in [("bo", "1"), ("bo", "2"), ("cy", "1")] {
+    db.old_news.insert((owner, id), Private(owner, message))
+  }
+
+  dismiss_old(edit db, edit tx, "1")
+  expect db.old_news.all().keys() == [("bo", "2"), ("cy", "1")]
+  forget(edit db, "bo")
+  expect db.old_news.all().keys() == [("cy", "1")]
 }
 
 // ## A message keeps up with its walk
@@ -153,6 +182,36 @@ test "a message says that she's signed up only while she is" with test_tabs {
     tab.click("Withdraw: Old Well")
     tab.click("Give it up")
     expect shown(tab) == ["You no longer have a place at {walk}."]
+  })
+}
+
+test "news of a walk that's changed on her screen stops her first press, and not her second"
+    with test_tabs {
+  play(() => {
+    officer = sample_officer()
+    tab = resident(officer, "amina").open_tab("/")
+    move_to(officer, "old_well", 9)
+    expect becomes_true(10s, () => shown(tab).size == 1)
+    move_to(officer, "old_well", 11)
+    wait(10s)
+    tab.click(css(".news button"))
+    expect shown(tab) == ["{moved_to("Thu, Mar 11")} {sign_up_again}"]
+    wait(1s)
+    tab.click(css(".news button"))
+    expect shown(tab).is_empty()
+  })
+}
+
+test "a Got it doesn't clear a newer message that reads the same" {
+  play(() => {
+    officer = sample_officer()
+    grace = resident(officer, "grace")
+    book(officer, "old_well", "grace", :neighbor)
+    late = Server.news.dismiss(Seen.of(grace.send(Server.news.mine()).items[0]))
+    officer.send(Server.places.take_off("old_well", "grace", :neighbor))
+    book(officer, "old_well", "grace", :neighbor)
+    expect grace.send(late) fails e and e.message.starts_with("That message has just changed")
+    expect events(grace) == [:signed_up(:neighbor)]
   })
 }
 

@@ -123,7 +123,7 @@ export mutation sign_up_for(
 
   if walk.roster.places.get(villager_id) == role { return }
   seat(edit db, walk_id, walk, villager_id, role)
-  news.tell(edit db, edit tx, [villager_id], :signed_up(role), walk)
+  news.tell(edit db, edit tx, [villager_id], :signed_up(role), walk_id)
 }
 
 export mutation take_off(
@@ -140,7 +140,7 @@ export mutation take_off(
   walk = access.open_walk(db, access.officer(officer), walk_id, tx.now)
   if not walk.roster.places.has(villager_id) { return }
   unseat(edit db, walk_id, walk, villager_id, role)
-  news.tell(edit db, edit tx, [villager_id], :taken_off, walk)
+  news.tell(edit db, edit tx, [villager_id], :taken_off, walk_id)
 }
 
 // Takes someone off every walk that isn't over.

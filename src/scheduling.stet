@@ -105,7 +105,7 @@ export mutation update(
 
   if is_moved or plan.meeting_place != was.meeting_place {
     event: Event = if is_moved { :moved } else { :new_meeting_place }
-    news.tell(edit db, edit tx, walk.roster.places.keys(), event, changed)
+    news.tell(edit db, edit tx, walk.roster.places.keys(), event, id)
     untold.note_change(edit db, edit tx, id, walk)
   }
 
@@ -142,7 +142,8 @@ export mutation cancel(
   walk = access.open_walk(db, access.officer(officer), id, tx.now)
   seen.check_unchanged((id, plan_of(zone, walk)))
   db.walks.remove(id)
-  news.tell(edit db, edit tx, walk.roster.places.keys(), :canceled, walk)
+  db.canceled.put(id, walk.billing())
+  news.tell(edit db, edit tx, walk.roster.places.keys(), :canceled, id)
   untold.note_change(edit db, edit tx, id, walk)
 }
 
@@ -190,7 +191,7 @@ pub fn resurvey(edit db: State, edit tx: Tx) {
     if survey == walk.roster.survey { continue }
     roster = walk.roster.resurveyed(survey)
     released = walk.roster.places.keys().filter(villager_id => not roster.places.has(villager_id))
-    news.tell(edit db, edit tx, released, :released, walk)
+    news.tell(edit db, edit tx, released, :released, id)
     untold.note_release(edit db, edit tx, id, walk, released)
     db.walks.put(id, Walk { ..walk, roster })
   }

@@ -13,7 +13,7 @@ import ./roles { Role }
 import ./roster
 import ./settlement { Testimonies, Testimony }
 import ./survey { Outskirts, Plot, Survey }
-import ./walk { Meeting, Walk, WalkIndexes }
+import ./walk { Billing, Meeting, Walk, WalkIndexes }
 
 // A form shows the message that follows each `where`.
 pub type UserName = Text
@@ -44,8 +44,11 @@ pub type Event =
   | new_meeting_place
   | canceled
 
-// It has what it needs of the walk, which may since have been changed or canceled.
-pub data Message {
+// It has nothing of the walk, which may change before it's read. `revision` is new with each event.
+pub data Message { event: Event, revision: Text }
+
+// A message from an earlier release, with the walk as it was then. No more of these are made.
+pub data OldMessage {
   event: Event,
   plot_name: Text,
   starts: Moment,
@@ -84,13 +87,20 @@ pub type State {
   pub names: store.Table<Text, UserName> = store.Table(),
   pub matches: store.Table<Text, Match, store.InMemory, MatchIndexes> = store.Table(),
 
-  // These three are by villager id, and a message also has an id of its own.
+  // These two are by villager id.
   pub villagers: store.Table<Text, Villager> = store.Table(),
   pub contacts: store.Table<Text, Private<Contact>> = store.Table(),
-  pub messages: store.Table<(Text, Text), Private<Message>> = store.Table(),
+
+  // By villager id and walk id, so nobody has two messages about one walk. An old message has an id
+  // of its own in place of the walk's.
+  pub news: store.Table<(Text, Text), Private<Message>> = store.Table(),
+  pub old_news: store.Table<(Text, Text), Private<OldMessage>> = store.Table(),
 
   pub plots: store.Table<Text, Plot> = store.Table(),
   pub walks: store.Table<Text, Walk, store.InMemory, WalkIndexes> = store.Table(),
+
+  // By walk id, as each last was, for the messages that are about it.
+  pub canceled: store.Table<Text, Billing> = store.Table(),
 
   // By walk id. A past walk gets a row just before the land next changes, so for one that has none,
   // the land is still as it was that day.
@@ -104,7 +114,10 @@ pub type State {
   pub corrected: store.Table<(Text, Int), Version> = store.Table(),
 }
 
-pub State is store.Tables { removed = ["are_leavers_released"] }
+pub State is store.Tables {
+  old_news as "messages"
+  removed = ["are_leavers_released"]
+}
 
 pub fn State.villager_name(self, id: Str) -> Text {
   @villagers.get(id)?.name else panic("nobody is removed while a row names them")

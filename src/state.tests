@@ -23,7 +23,8 @@ fn sample_state() -> State {
   sample.walks.insert("soon", walk_at(1h))
   sample.walks.insert("past", walk_at(-1h))
   for id in ["bo", "cy"] {
-    sample.messages.insert((id, "1"), message_for(id))
+    sample.news.insert((id, "soon"), message_for(id))
+    sample.old_news.insert((id, "1"), old_message_for(id))
     sample.notices.insert(("soon", id), notice_of(walk_at(3h)))
   }
 
@@ -47,8 +48,12 @@ fn version_of(walk: Walk, number: Int, witness_id: Text? = none) -> Version {
 }
 
 fn message_for(villager_id: Str) -> Private<Message> {
+  Private(villager_id, Message { event: :moved, revision: "1" })
+}
+
+fn old_message_for(villager_id: Str) -> Private<OldMessage> {
   Walk { starts, ends, meeting_place, .. } = walk_at(1h)
-  Private(villager_id, Message { event: :moved, plot_name: "Well", starts, ends, meeting_place })
+  Private(villager_id, OldMessage { event: :moved, plot_name: "Well", starts, ends, meeting_place })
 }
 
 fn walk_at(from_now: Duration) -> Walk {
@@ -183,9 +188,24 @@ test "no two walks overlap" {
 
 test "a villager can only dismiss their own messages" {
   rule = "a villager can only dismiss their own messages"
-  expect broken_by("bo", db => db.messages.remove(("bo", "1"))) is none
-  expect broken_by("bo", db => db.messages.remove(("cy", "1"))) == rule
-  expect broken_by("bo", db => db.messages.put(("bo", "2"), message_for("bo"))) == rule
+  expect broken_by("bo", db => db.news.remove(("bo", "soon"))) is none
+  expect broken_by("bo", db => db.news.remove(("cy", "soon"))) == rule
+  expect broken_by("bo", db => db.news.put(("bo", "past"), message_for("bo"))) == rule
+  expect broken_by("bo", db => db.old_news.remove(("bo", "1"))) is none
+  expect broken_by("bo", db => db.old_news.remove(("cy", "1"))) == rule
+  expect broken_by("bo", db => db.old_news.put(("bo", "2"), old_message_for("bo"))) == rule
+}
+
+test "a canceled walk is kept as it last was" {
+  rule = "a canceled walk is kept as it last was"
+  kept = each(some(walk_at(1h)), some(walk_at(5h)), none)
+  expect broken_by("officer", db => {
+    db.walks.remove("soon")
+    db.notices.put(("soon", "amina"), notice_of(walk_at(1h)))
+    if kept is some(walk) { db.canceled.put("soon", walk.billing()) }
+  }) == if kept == walk_at(1h) { none } else { some(Text(rule)) }
+
+  expect broken_by("bo", db => db.canceled.put(each("soon", "new"), walk_at(1h).billing())) == rule
 }
 
 test "a plot is saved under its own id" {
@@ -241,7 +261,7 @@ test "nobody on a walk is left unaware of a change to it" {
   // She has no account to read the message with, and the notice has run out.
   expect broken_by("officer", db => {
     db.walks.put("soon", changed)
-    db.messages.put(("amina", "1"), message_for("amina"))
+    db.news.put(("amina", "soon"), message_for("amina"))
     db.notices.put(("soon", "amina"), notice_of(walk_at(-1h)))
   }) == rule
 

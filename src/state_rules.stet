@@ -13,9 +13,11 @@ pub State is saved_state.Stored {
       matches,
       villagers,
       contacts,
-      messages,
+      news,
+      old_news,
       plots,
       walks,
+      canceled,
       outskirts,
       notices,
       outcomes,
@@ -68,8 +70,14 @@ pub State is saved_state.Stored {
     )
     proved require kept_places
 
-    only_dismissals =
-      messages.all_changes(before.messages, (key, _, message) => message is none and me == key.0)
+    only_dismissals = news.all_changes(
+      before.news,
+      (key, _, message) => message is none and me == key.0,
+    )
+      and old_news.all_changes(
+        before.old_news,
+        (key, _, message) => message is none and me == key.0,
+      )
     kept_messages =
       tx.keeps_rule("a villager can only dismiss their own messages", is_officer or only_dismissals)
     proved require kept_messages
@@ -133,11 +141,24 @@ pub State is saved_state.Stored {
         not is_news_to(id, was, new_walk)
           or after.is_to_be_told(tx.now, walk_id, id)
           or (after.can_sign_in(tx.members, id)
-            and messages.count_under(id) > before.messages.count_under(id))
+            and news.get((id, walk_id)) is some(message)
+            and before.news.get((id, walk_id)) != message)
       })
     })
 
     tx.guard_rule("nobody on a walk is left unaware of a change to it", all_will_hear)
+
+    all_are_kept = walks.all_changes(before.walks, (id, old_walk, new_walk) => {
+      new_walk is not none or canceled.get(id) == old_walk?.billing()
+    })
+
+    only_those = canceled.all_changes(before.canceled, (id, _, billing) => {
+      not walks.has(id) and before.walks.get(id) is some(was) and billing == was.billing()
+    })
+
+    kept_canceled =
+      tx.keeps_rule("a canceled walk is kept as it last was", all_are_kept and only_those)
+    proved require kept_canceled
 
     // This isn't an invariant, since an earlier release may have saved two names that read alike.
     people_differ = villagers.all_new_values(

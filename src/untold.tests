@@ -67,7 +67,7 @@ test "a canceled walk lists those on it who can't read a message" with test_tabs
     officer = sample_officer()
     amina = resident(officer, "amina")
     cancel(officer, "old_well")
-    expect amina.send(Server.news.mine()).map(it => it.event) == [:canceled]
+    expect amina.send(Server.news.mine()).items.map(it => it.event) == [:canceled]
     entries = officer.send(Server.untold.list())
     kill()
     start([])

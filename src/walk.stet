@@ -21,6 +21,11 @@ pub fn Walk.meeting(self) -> Meeting {
   Meeting { starts: @starts, ends: @ends, place: @meeting_place }
 }
 
+// What a message says of a walk.
+pub data Billing { plot_name: Text, meeting: Meeting }
+
+pub fn Walk.billing(self) -> Billing { Billing { plot_name: @plot_name(), meeting: @meeting() } }
+
 pub fn Walk.is_over(self, now: Moment) -> Bool { @ends <= now }
 
 pub fn Walk.plot_name(self) -> Text { @roster.survey.plot.name }

@@ -32,7 +32,7 @@ view WalksScreen(edit show: Filter = :every_walk) at "/" in Shell {
   live me = await Server.matching.me()
   live village = await Server.plots.list()
   live diary = await Server.walks.upcoming()
-  live messages = await Server.news.mine()
+  live inbox = await Server.news.mine()
   var is_scheduling = false
   live filters = Filter.all.filter(filter => filter != :mine or @me.villager_id is not none)
   live waiting_for_me = @diary.sheets.filter(needs_me).map(sheet => Text(sheet.plot.name))
@@ -55,7 +55,7 @@ view WalksScreen(edit show: Filter = :every_walk) at "/" in Shell {
     <NewWalkDialog village={@village} today={@diary.today} on.close={@is_scheduling = false}/>
   }
   if @me.is_officer { <NewcomersAlert/> }
-  if not @messages.is_empty() { <NewsList items={@messages}/> }
+  if not @inbox.items.is_empty() or not @inbox.old_items.is_empty() { <NewsList inbox={@inbox}/> }
   if @me.is_officer and @village.is_empty() {
     <FirstSteps/>
   } else {
