@@ -18,7 +18,7 @@ There are none.
 - Nobody can witness for a plot they hold or border. Everyone else can.
 - A walk has at most one witness, and never more onlookers than it has places for. A person has at most one place on it.
 - A walk shows as ready exactly when the holder, every side and the witness are covered. If any of them withdraws, it reopens.
-- If two people go for the last place, one gets it and the other is told. Being refused never costs anyone a place that they had, on that walk or another.
+- If two people go for the last place, one gets it and the other is told, even if she's an officer who is still choosing. Being refused never costs anyone a place that they had, on that walk or another.
 - Only an officer can remove someone else, or change their place. There's no exception.
 - No walk counts on the word of an account that was matched to the wrong name. Undoing a match takes that villager off every walk that isn't over, and clears their messages.
 - No walk to come counts on a place that was taken before that person's account was disabled. Disabling a matched account takes its villager off every walk that isn't over, whoever gave the place.
@@ -54,6 +54,7 @@ There are none.
 - Nobody stands for a stretch of boundary with no recorded plot beyond it. The walk can be ready, and its page says that there is such a stretch. If a plot is recorded there later, the walk gains a side and reopens.
 - Wherever someone can sign up or be signed up, the walk's meeting place shows with its time.
 - When an officer signs someone up, the same rules decide which role they can have.
+- If a place goes while an officer is choosing someone for it, her dialog says so, on which walk, and that she signed nobody up. That stays until she closes it or leaves the page, even if the place comes free again. It's the same if the walk ends or is canceled, except that a canceled walk's own page gives way to one that says it's canceled.
 - A plot has one holder, who has to come. There are no joint holders or proxies.
 - Undoing a match also releases the places that an officer gave. So a villager who only moves to a new account has to sign up again.
 - An officer is also a villager only if her account was matched before she was appointed. She can still sign her own name up, as she would anyone's.

@@ -11,7 +11,7 @@
 .sign-in-again[open] { display: grid; gap: 1rem }
 .sign-in-again > .row { order: -1 }
 .sign-in-again::backdrop { background: var(--background) }
-fieldset[name=code] { display: contents }
+fieldset[name=code], fieldset.candidate { display: contents }
 .short-form { max-width: 30rem }
 .account-link { --gap: .5rem; color: inherit; text-decoration: none }
 .alert { max-width: none }

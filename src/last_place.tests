@@ -91,7 +91,8 @@ test "however and whenever the place goes, she's told until she closes that or l
     if progress is not :opened { tab.type("Who is coming?", "Musa Kiptoo") }
     if upset is :walk_ends { wait(50s) }
     if progress is :pressed {
-      tab.set_network(:late_request(if upset is :walk_ends { 15s } else { 1s }))
+      // A request that's only late is sent again after two seconds, before the walk has ended.
+      tab.set_network(if upset is :walk_ends { :offline } else { :late_request(1s) })
       tab.click("Sign them up")
     }
 
@@ -102,6 +103,7 @@ test "however and whenever the place goes, she's told until she closes that or l
       :places_cut => replan(officer, "old_well", plan => Plan { ..plan, onlooker_limit: 2 })
     }
 
+    if upset is :walk_ends { tab.set_network(:ok) }
     wait(5s)
     if upset is :taken_and_given_back {
       officer.send(Server.places.take_off("old_well", "omari", role))

@@ -9,7 +9,7 @@ import ../../src/walks { Sheet }
 import ./contact_lines { ContactLines }
 import ./layout { Shell }
 import ./people_to_tell { PeopleToTell }
-import ./roster_list { FillPlace }
+import ./vacancies { CandidateDialog, FillButton, Vacancy }
 import ./wording
 
 view DoorsScreen() at "/doors" in Shell {
@@ -17,6 +17,7 @@ view DoorsScreen() at "/doors" in Shell {
   live round = await Server.doors.list()
   live diary = await Server.walks.upcoming()
   live unwitnessed = @diary.sheets.filter(sheet => sheet.witness is none)
+  var filling: Vacancy? = none
 
   <title>"Doors to knock on"</title>
   <header>
@@ -40,7 +41,12 @@ view DoorsScreen() at "/doors" in Shell {
   <ul class="cards" tabindex="-1">
     for door in @round { <DoorCard door={door}/> }
   </ul>
-  if not @unwitnessed.is_empty() { <Unwitnessed sheets={@unwitnessed}/> }
+  if not @unwitnessed.is_empty() {
+    <Unwitnessed sheets={@unwitnessed} on.fill={@filling = value}/>
+  }
+  if @filling is some(vacancy) {
+    <CandidateDialog vacancy={vacancy} sheets={@diary.sheets} on.close={@filling = none}/>
+  }
 }
 
 view DoorCard(door: Door) {
@@ -83,7 +89,7 @@ view ErrandRow(door: Door, errand: Errand) {
   </li>
 }
 
-view Unwitnessed(sheets: List<Sheet>) {
+view Unwitnessed(sheets: List<Sheet>, on.fill: Vacancy) {
   <section>
     <h2>"Walks with no witness"</h2>
     <ul class="list unwitnessed">
@@ -93,7 +99,7 @@ view Unwitnessed(sheets: List<Sheet>) {
             <a href="/walks/{sheet.id}">{sheet.plot.name}</a>
             <small>{wording.meeting(sheet.when, sheet.meeting_place)}</small>
           </div>
-          <FillPlace sheet={sheet} role={:witness} label="Find a witness"/>
+          <FillButton sheet={sheet} opening={:witness} on.fill={on.fill(value)}/>
         </li>
       }
     </ul>

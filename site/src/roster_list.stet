@@ -1,7 +1,6 @@
 // A walk's places, in the order that the officer needs them. She can fill or empty each one.
 import calls
 import icons { Icon }
-import widgets/combobox { Option }
 import widgets/dialog
 import ../../src/misses
 import ../../src/places
@@ -9,20 +8,25 @@ import ../../src/plots { Patch }
 import ../../src/roster { Role }
 import ../../src/villagers
 import ../../src/walks { Sheet }
-import ./picker { Picker }
+import ./vacancies { FillButton, Opening, Vacancy }
 import ./wording
 
 // One line of the roster. `is_coming` is false for a holder or a neighbor who hasn't signed up.
 data Place { villager_id: Text, name: Text, role: Role, note: Text, is_coming: Bool = true }
 
 // Only an officer may ask for the misses, which are by villager id.
-pub view ManagedRosterList(sheet: Sheet) {
+pub view ManagedRosterList(sheet: Sheet, on.fill: Vacancy) {
   live counts = Server.misses.on_walk(sheet.id)
 
-  <RosterList sheet={sheet} may_manage missed={@counts else Map()}/>
+  <RosterList sheet={sheet} may_manage missed={@counts else Map()} on.fill={on.fill(value)}/>
 }
 
-pub view RosterList(sheet: Sheet, may_manage: Bool = false, missed: Map<Text, Int> = Map()) {
+pub view RosterList(
+  sheet: Sheet,
+  may_manage: Bool = false,
+  missed: Map<Text, Int> = Map(),
+  on.fill: Vacancy,
+) {
   <h2>
     {if sheet.outcome is none { "Needed" } else { "Who had signed up" }}
   </h2>
@@ -35,7 +39,7 @@ pub view RosterList(sheet: Sheet, may_manage: Bool = false, missed: Map<Text, In
         <span class="mark"><Icon name={icons.eye}/></span>
         <div>"No witness" <small>"Anyone whose land doesn't touch the plot"</small></div>
         if may_manage {
-          <FillPlace sheet={sheet} role={:witness} label="Find a witness"/>
+          <FillButton sheet={sheet} opening={:witness} on.fill={on.fill(value)}/>
         }
       </li>
     }
@@ -46,8 +50,10 @@ pub view RosterList(sheet: Sheet, may_manage: Bool = false, missed: Map<Text, In
     <span class="muted">
       "{sheet.onlookers.size} of {sheet.onlooker_limit.with_noun("place", "places")} taken"
     </span>
-    if may_manage and sheet.onlookers.size < sheet.onlooker_limit {
-      <span class="end"><FillPlace sheet={sheet} role={:onlooker} label="Add an onlooker"/></span>
+    if may_manage and Opening.onlooker.is_free_on(sheet) {
+      <span class="end">
+        <FillButton sheet={sheet} opening={:onlooker} on.fill={on.fill(value)}/>
+      </span>
     }
   </div>
   <ul class="list roster onlookers" tabindex="-1">
@@ -143,40 +149,4 @@ view Whereabouts(villager_id: Text) {
       {[Text(found.home), found.phone].filter(part => not part.is_blank()).join(" · ")}
     </small>
   }
-}
-
-// A button that asks who should have a place that several people could take.
-pub view FillPlace(sheet: Sheet, role: Role, label: Str) {
-  var is_open = false
-
-  <button class="small" aria-label="{label}: {sheet.plot.name}" on.click={@is_open = true}>
-    {label}
-  </button>
-  if @is_open {
-    <CandidateDialog sheet={sheet} role={role} title={label} on.close={@is_open = false}/>
-  }
-}
-
-view CandidateDialog(sheet: Sheet, role: Role, title: Str, on.close) {
-  live decision = calls.deciding_on(sheet.appointment)
-  live candidates = Server.places.candidates(sheet.id, role)
-  live options = (@candidates else []).map(it => Option { value: it.id, label: it.name })
-
-  <dialog.Dialog aria-label={title} on.close={on.close()}>
-    <form
-      on.submit={
-        await Server.places.sign_up_for(@decision.seen, role, form)
-        await on.close()
-      }
-    >
-      <h2>"{title} for {sheet.plot.name}"</h2>
-      <p>{wording.meeting(sheet.when, sheet.meeting_place)}</p>
-      <p class="muted">"Only those whose land allows it are listed. Ask them first."</p>
-      <Picker label="Who is coming?" name="villager_id" options={@options}/>
-      <footer>
-        <button type="button" on.click={on.close()}>"Cancel"</button>
-        <button class="primary">"Sign them up"</button>
-      </footer>
-    </form>
-  </dialog.Dialog>
 }

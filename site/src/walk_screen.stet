@@ -11,6 +11,7 @@ import ./my_place { MyPlace }
 import ./outcome_desk { OutcomeDesk }
 import ./plan_forms { ChangeWalkDialog }
 import ./roster_list { ManagedRosterList, RosterList }
+import ./vacancies { CandidateDialog, Vacancy }
 import ./walk_card { Status }
 import ./walk_map { WalkMap }
 import ./wording
@@ -21,6 +22,7 @@ view WalkScreen(id: Text) at "/walks/{id}" in Shell {
   live sheet = await Server.walks.one(id)
   live may_manage = @me.is_officer and not @sheet.is_over
   var is_changing = false
+  var filling: Vacancy? = none
 
   <title>"The walk of {@sheet.plot.name}"</title>
   <header>
@@ -38,6 +40,9 @@ view WalkScreen(id: Text) at "/walks/{id}" in Shell {
   </header>
   if @is_changing {
     <ChangeWalkDialog walk_id={id} on.close={@is_changing = false}/>
+  }
+  if @filling is some(vacancy) {
+    <CandidateDialog vacancy={vacancy} sheets={[@sheet]} on.close={@filling = none}/>
   }
   <div class="walk">
     <div class="stack">
@@ -59,7 +64,11 @@ view WalkScreen(id: Text) at "/walks/{id}" in Shell {
           <Findings sheet={@sheet} summary={summary}/>
         </div>
       }
-      if @may_manage { <ManagedRosterList sheet={@sheet}/> } else { <RosterList sheet={@sheet}/> }
+      if @may_manage {
+        <ManagedRosterList sheet={@sheet} on.fill={@filling = value}/>
+      } else {
+        <RosterList sheet={@sheet}/>
+      }
     </div>
   </div>
 }
