@@ -14,6 +14,7 @@ import ./places { resident, sell, sheet_of }
 import ./plots { add_plot, add_villager, area, Details }
 import ./sample { sample_officer }
 import ./scheduling { schedule_on }
+import ./villagers
 
 with scenarios
 
@@ -440,5 +441,48 @@ test "a plot with no sides has a map too" with test_tabs {
     tab = officer.open_tab("/village/plots/{well}")
     expect tab.count(css(".boundary")) == 1 and tab.count(css(".edge")) == 0
     expect tab.texts(css(".tag")) == ["Amina"] and tab.is_visible("No recorded plot borders it.")
+  })
+}
+
+fn rename(officer: TestClient, villager_id: Str, name: Str) {
+  was = officer.send(Server.villagers.details(villager_id))
+  change = Edit.of(was, villagers.Details { ..was, name })
+  _ = officer.send(Server.villagers.update(villager_id, change))
+}
+
+test "a long name's tag doesn't hide a disputed side" with test_tabs {
+  set_time_limit(120s)
+  play(() => {
+    officer = sample_officer()
+    rename(officer, "halima", "Mwanaisha Said")
+    rename(officer, "lulu", "Mwanaisha Hassan")
+    wait(74h)
+    verdicts: List<Verdict> = [:agreed, :agreed, :disputed, :agreed]
+    enter(officer, "lower_terrace", "pendo kesi daudi halima lulu", "simon", verdicts, "The stone")
+    tab = officer.open_tab(each("/village/plots/lower_terrace", "/walks/lower_terrace"))
+    for width in [1280, 390] {
+      tab.resize(width, 800)
+      side = tab.bounding_box(css(".edge.disputed"))
+      over_it = tab.bounding_boxes(css(".tag")).filter(tag => tag.overlaps(side))
+      hidden =
+        over_it.sum(tag => min(tag.y + tag.height, side.y + side.height) - max(tag.y, side.y))
+      expect hidden <= side.height / 2.0
+      expect tab.texts(css(".tag"))[2..4] == ["Mwanaisha Said", "Mwanaisha Hassan"]
+    }
+  })
+}
+
+test "everyone on the sample's maps has a tag" with test_tabs {
+  set_time_limit(120s)
+  play(() => {
+    officer = sample_officer()
+    tab = officer.open_tab("/")
+    expect tab.count(css(".tag")) == tab.count(css(".edge")) + 6 * 2
+    tab.visit("/past")
+    expect tab.count(css(".tag")) == tab.count(css(".edge")) + 2 * 2
+    for tally in officer.send(Server.standings.list()) {
+      tab.visit("/village/plots/{tally.patch.id}")
+      expect tab.count(css(".tag")) == tally.sides + 1
+    }
   })
 }
