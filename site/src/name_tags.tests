@@ -197,3 +197,43 @@ test "with four narrow sides in a row, everyone has a tag, wherever the plot lie
     expect check_joined(plot, Label { text: "Mama Amina", is_covered: false }, sides).size == 10
   }
 }
+
+// ## No tag hides how a side stands. This goes point by point too.
+
+// The stakes take 5 from each end of a side, so what's between them has to be half in view too.
+fn check_in_view(plot: Area, edges: [Edge], tags: [Tag]) {
+  scale = scale_in(sketch.frame_around(plot))
+  for edge in edges {
+    spots = spots_on(edge)
+    ends = [spots[0], spots[spots.size - 1]]
+    between = spots.filter(spot => ends.all(end => spot.distance_to(end) > 5.0 * scale))
+    for stretch in [spots, between] {
+      hidden = stretch.count(spot => tags.any(tag => outside(tag, spot, scale) <= 0.6))
+      expect hidden * 2 <= stretch.size
+    }
+  }
+}
+
+// The longest are as wide as a tag can be.
+fn any_label(edit rng: random.Rng) -> Label {
+  text = ["a", "W"][rng.below(2)].repeat(1 + rng.below(20))
+  Label { text, is_covered: rng.below(2) == 0 }
+}
+
+test "whatever the land and the names, at least half of each side is in view" (seed: u32) {
+  var rng = random.new(seed)
+  (plot, all_round) = drawn_land(edit rng)
+  edges = all_round.filter(_ => seed % 2 == 0 or rng.below(2) == 0)
+  sides = edges.map(edge => (edge, any_label(edit rng)))
+  witness = Label { text: "Witness: {any_label(edit rng).text}", is_covered: true }
+  check_in_view(plot, edges, arranged(plot, any_label(edit rng), witness, sides))
+}
+
+test "that's so on a plot of any size, with a neighbor at every square" {
+  (width, height) = (each(1, 2, 3, 5, 9, 18), each(1, 2, 3, 7, 12))
+  plot = Area { left: 1, top: 1, right: 1 + width, bottom: 1 + height }
+  edges = sketch.squares().filter_map(square => plot.shared_edge(square))
+  label = Label { text: labels[each(0, 4, 7)], is_covered: false }
+  sides = edges.map(edge => (edge, copy label))
+  check_in_view(plot, edges, arranged(plot, label, no_witness, sides))
+}
