@@ -46,6 +46,9 @@ There are none.
 - A plot is **disputed** if any side is. It's **settled** if every side that it has today is agreed, and its present holder has walked it, as it's now drawn, with a witness. Otherwise it's **open**.
 - A holder has walked it if they and a witness came to its own walk, even if every side was marked not walked.
 
+### Maps
+- No tag hides how a side stands. On every map, the tags together leave at least half of each side's line in view.
+
 ### Land
 - No two plots overlap, and every plot's holder is in the register.
 
@@ -86,7 +89,8 @@ There are none.
 - A plot's page has a small map, which draws each side as agreed, disputed or open, and not by color alone. Its tags name today's holders. If there's no room for them all, the sides that aren't agreed come first.
 - No two people on one map have tags that read the same, counting the witness. A tag has a first name, cut short after nine letters. Those who would share one get more of their names, or a number if the part that differs won't fit.
 - A tag that isn't right beside its side, or is beside another side too, is joined to its own by a line.
-- A side has no name tag on a walk's map if there's no room near it. Those who are missing get the room first, and the sentence beside the map names them all.
+- A side has no name tag on a walk's map if there's no room near it that leaves the sides in view. Those who are missing get the room first, and the sentence beside the map names them all.
+- The holder's tag moves off the middle of a thin plot if it would hide a side there, and is left out if it would anywhere on the plot.
 - No two villagers have the same name, and nor do two plots. Case, spacing, invisible characters, ligatures and the style of an apostrophe or a hyphen don't make a name different. Accents do, and so does a letter from another alphabet that only looks the same. A name is refused, for an account too, if it would show as nothing or has a hidden mark that can change the order of its letters.
 - A name that an earlier release saved has to meet those rules only when its row is next edited.
 - A plot can't be removed while it has a walk to come. A villager can't be removed while a plot, a walk or any version of an outcome names them.

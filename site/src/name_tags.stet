@@ -1,7 +1,7 @@
 // The size and the place of the name tags on a walk's map or a plot's.
 import ../../share/land { Area, Direction, Edge }
 import ./sketch
-import ./sketch { Frame, Segment, Spot }
+import ./sketch { Frame, Piece, Segment, Spot }
 
 pub data Label { text: Text, is_covered: Bool }
 
@@ -33,10 +33,11 @@ fn tag_width(label: Str) -> F64 {
 data Anchor { label: Label, width: F64, direction: Direction, at: Spot }
 
 // What every side's tag has to fit around.
-data Board { frame: Frame, holder: Tag, witness: Tag?, anchors: List<Anchor> }
+data Board { frame: Frame, lines: List<Line>, holder: Tag?, witness: Tag?, anchors: List<Anchor> }
 
 // The sides' tags in their order, and then the holder's and the witness's. If room is short, those
-// who are missing get first pick, and a side with none left near it has no tag.
+// who are missing get first pick. A tag is left out if it has no place that leaves the sides in
+// view.
 pub fn arranged(plot: Area, holder: Label, witness: Label?, sides: [(Edge, Label)]) -> List<Tag> {
   board = Board(plot, holder, witness, sides)
   all = List.filled_by(sides.size, i => i)
@@ -49,10 +50,11 @@ pub fn arranged(plot: Area, holder: Label, witness: Label?, sides: [(Edge, Label
     placed = board.with_tags(board.with_tags(Map(), missing), coming)
   }
 
-  board.and_witness(all.filter_map(i => copy placed.get(i)) + [board.holder])
+  board.and_the_rest(all.filter_map(i => copy placed.get(i)))
 }
 
-fn Board.and_witness(self, take tags: List<Tag>) -> List<Tag> {
+fn Board.and_the_rest(self, take tags: List<Tag>) -> List<Tag> {
+  if @holder is some(tag) { tags.push(tag) }
   if @witness is some(tag) { tags.push(tag) }
   tags
 }
@@ -60,7 +62,8 @@ fn Board.and_witness(self, take tags: List<Tag>) -> List<Tag> {
 fn Board.new(plot: Area, holder: Label, witness: Label?, sides: [(Edge, Label)]) -> Board {
   frame = sketch.frame_around(plot)
   scale = scale_in(frame)
-  middle = Tag { label: holder, width: tag_width(holder.text), at: sketch.center(plot) }
+  lines = sides.map(((edge, _)) => Line(edge, scale))
+  middle = holder_tag(plot, holder, lines, frame)
   in_corner = witness.map(label => {
     width = tag_width(label.text)
     (x, y) = (frame.left + (7.0 + width / 2.0) * scale, frame.top + frame.height - 13.0 * scale)
@@ -70,11 +73,35 @@ fn Board.new(plot: Area, holder: Label, witness: Label?, sides: [(Edge, Label)])
   // On a small plot, the holder's tag can hide the middle of a side.
   anchors = sides.map(((edge, label)) => {
     spots = [0.5, 0.8, 0.2].map(part => sketch.spot_on(edge, part))
-    at = spots.first_where(spot => middle.gap_to(spot, scale) > 0.0) else spots[0]
+    at = spots.first_where(spot => middle is some(tag) and tag.gap_to(spot, scale) > 0.0)
+      else spots[0]
     Anchor { label, width: tag_width(label.text), direction: edge.direction, at }
   })
 
-  Board { frame, holder: middle, witness: in_corner, anchors }
+  Board { frame, lines, holder: middle, witness: in_corner, anchors }
+}
+
+// How far the holder's tag may move from the middle, as parts of the plot's width and height.
+const shifts = List.filled_by(16, i => F64(i + 1) * 0.025)
+
+const holder_moves =
+  [(0.0, 0.0)] + shifts.flat_map(it => [(0.0, -it), (0.0, it), (-it, 0.0), (it, 0.0)])
+
+fn holder_tag(plot: Area, label: Label, lines: [Line], frame: Frame) -> Tag? {
+  (center, scale) = (sketch.center(plot), scale_in(frame))
+  (width, height) = (F64(plot.right - plot.left), F64(plot.bottom - plot.top))
+  for (across, down) in holder_moves {
+    at = Spot {
+      x: center.x + across * width * sketch.unit,
+      y: center.y + down * height * sketch.unit,
+    }
+
+    tag = Tag { label, width: tag_width(label.text), at }
+    is_on_map = (at.x - center.x).abs() + tag.width * scale / 2.0 <= frame.width / 2.0
+    if is_on_map and tag.leaves_in_view(lines, [], scale) { return tag }
+  }
+
+  none
 }
 
 // Gives these sides their turns, in order. Both go by the sides' positions.
@@ -83,9 +110,7 @@ fn Board.with_tags(self, take placed: Map<Int, Tag>, turns: [Int]) -> Map<Int, T
     waiting = turns[turn + 1..]
       .filter(later => @anchors[later].direction == @anchors[i].direction)
       .map(later => copy @anchors[later])
-    if @best_tag(@anchors[i], @and_witness(placed.values()), waiting) is some(tag) {
-      placed[i] = tag
-    }
+    if @best_tag(@anchors[i], placed.values(), waiting) is some(tag) { placed[i] = tag }
   }
 
   placed
@@ -93,7 +118,7 @@ fn Board.with_tags(self, take placed: Map<Int, Tag>, turns: [Int]) -> Map<Int, T
 
 // The nearest of the free places that are least in the way of the sides still waiting.
 fn Board.best_tag(self, anchor: Anchor, taken: [Tag], waiting: [Anchor]) -> Tag? {
-  scale = scale_in(@frame)
+  (scale, all_taken) = (scale_in(@frame), @and_the_rest(taken))
   var best: Tag? = none, least = (true, Int.max_value())
   for (out, along) in (if anchor.direction is :north | :south { row_moves } else { column_moves }) {
     tag = @moved(anchor, out, along) else continue
@@ -102,7 +127,10 @@ fn Board.best_tag(self, anchor: Anchor, taken: [Tag], waiting: [Anchor]) -> Tag?
     fronted = waiting.count(other => tag.fronts(other, anchor, scale))
     hindrance = (F64(fronted) * row_height > max(out, 0.0), Int(fronted))
     if hindrance >= least { continue }
-    if tag.covers(@holder, scale) or taken.any(other => tag.clashes(other, scale)) { continue }
+    if @holder is some(other) and tag.covers(other, scale) { continue }
+    if @witness is some(other) and tag.clashes(other, scale) { continue }
+    if taken.any(other => tag.clashes(other, scale)) { continue }
+    if not tag.leaves_in_view(@lines, all_taken, scale) { continue }
     if fronted == 0 { return tag }
     best = tag
     least = hindrance
@@ -113,13 +141,17 @@ fn Board.best_tag(self, anchor: Anchor, taken: [Tag], waiting: [Anchor]) -> Tag?
 
 // How a tag may move from just outside its side, with the best first: away from the plot, and along
 // the side. To the north and the south, a tag stays in line with its side, so it slides by a part
-// of its own width. Its last resort is inside the plot, as when the witness's tag is in the way.
+// of its own width. Its last resort is inside the plot, as when the witness's tag is in the way, or
+// it's too wide to stand outside without hiding its side.
 const slides = [0.0, 0.25, 0.5, 0.75, 1.0]
+const inside = -40.0
 
-const row_moves =
-  moves(List.filled_by(17, i => F64(i) * 5.0) + [-4.0, -8.0], slides) + moves([-40.0], slides)
+const row_moves = moves(List.filled_by(17, i => F64(i) * 5.0) + [-4.0, -8.0], slides)
+  + moves([inside, inside - 8.0], slides)
 
+// From inside, a tag that's wider than the plot can go as far as past its end.
 const column_moves = moves([0.0, 8.0, 32.0], List.filled_by(25, i => F64(i) * 2.0))
+  + moves([inside], List.filled_by(29, i => F64(i) * 3.0))
 
 fn moves(outward: [F64], sideways: [F64]) -> List<(F64, F64)> {
   both_ways = sideways + sideways[1..].map(along => -along)
@@ -132,11 +164,14 @@ fn Board.moved(self, anchor: Anchor, out: F64, along: F64) -> Tag? {
   (Anchor { label, direction, at, .. }, scale) = (anchor, scale_in(@frame))
   (half_width, radius) = (anchor.width * scale / 2.0, tag_height * scale / 2.0)
   (away, slide) = ((9.0 + out) * scale, along * (half_width - 5.0 * scale))
+
+  // Inside the plot, it's the tag's other end that faces the side.
+  reach = if out == inside { 2.0 * radius - half_width } else { half_width }
   (x, y) = match direction {
     :north => (at.x + slide, at.y - away - radius)
-    :east => (at.x + away + half_width, at.y + along * scale)
+    :east => (at.x + away + reach, at.y + along * scale)
     :south => (at.x + slide, at.y + away + radius)
-    :west => (at.x - away - half_width, at.y + along * scale)
+    :west => (at.x - away - reach, at.y + along * scale)
   }
 
   Frame { left, top, width, height } = @frame
@@ -156,6 +191,35 @@ fn Board.moved(self, anchor: Anchor, out: F64, along: F64) -> Tag? {
   if gap < 6.0 { return none }
   to = Segment { from: at, to: tag.spine(scale).nearest_to(at) }.at(gap / (gap + tag_height / 2.0))
   Tag { ..tag, pointer: Segment { from: at, to } }
+}
+
+// ## Keeping the sides in view
+
+data Line { is_level: Bool, pieces: List<Piece> }
+
+fn Line.new(edge: Edge, scale: F64) -> Line {
+  Line { is_level: edge.direction is :north | :south, pieces: sketch.pieces_of(edge, scale) }
+}
+
+// Whether at least half of each side's line is still in view if this tag joins the others.
+fn Tag.leaves_in_view(self, lines: [Line], others: [Tag], scale: F64) -> Bool {
+  lines.all(line => {
+    if not line.pieces.any(piece => @hides(piece, line, scale)) { return true }
+    hidden = line.pieces.filter(piece => {
+      @hides(piece, line, scale) or others.any(other => other.hides(piece, line, scale))
+    })
+
+    hidden.sum(piece => piece.length) * 2.0 <= line.pieces.sum(piece => piece.length)
+  })
+}
+
+// It errs toward hidden. It takes the tag as square at its ends, and allows for its outline, for
+// the piece's length, and for some of the line's width.
+fn Tag.hides(self, piece: Piece, line: Line, scale: F64) -> Bool {
+  (along, across) = (1.2, 2.0)
+  (beside, above) = if line.is_level { (along, across) } else { (across, along) }
+  (piece.middle.y - @at.y).abs() < (tag_height / 2.0 + above) * scale
+    and (piece.middle.x - @at.x).abs() < (@width / 2.0 + beside) * scale
 }
 
 // ## A tag's shape, which is all that's within half its height of a level line, its spine

@@ -104,6 +104,16 @@ test "a missing neighbor has a tag even where the witness's leaves no room outsi
   expect tags[0].label.text == "Kesi 6" and tags[0].pointer is not none
 }
 
+test "a missing neighbor has a tag even where it's too wide for the margin" {
+  plot = Area { left: 3, top: 2, right: 3 + each(5, 8, 11), bottom: 9 }
+  edges = sketch.squares().filter_map(square => plot.shared_edge(square))
+  missing = edges[each(0..edges.size)]
+  sides =
+    edges.map(edge => (edge, Label { text: "Bartholomew Wanyonyi", is_covered: edge != missing }))
+  tags = arranged(plot, Label { text: "Kesi", is_covered: true }, none, sides)
+  expect tags.count(tag => not tag.label.is_covered) == 1
+}
+
 // ## Each tag shows whose side it is. These go point by point, and share no geometry with the code.
 
 fn spots_between(from: Spot, to: Spot) -> List<Spot> {
@@ -200,18 +210,28 @@ test "with four narrow sides in a row, everyone has a tag, wherever the plot lie
 
 // ## No tag hides how a side stands. This goes point by point too.
 
-// The stakes take 5 from each end of a side, so what's between them has to be half in view too.
+// The stakes take 5 from each end of a short side, so they mustn't be all of it that's left.
 fn check_in_view(plot: Area, edges: [Edge], tags: [Tag]) {
   scale = scale_in(sketch.frame_around(plot))
   for edge in edges {
     spots = spots_on(edge)
     ends = [spots[0], spots[spots.size - 1]]
     between = spots.filter(spot => ends.all(end => spot.distance_to(end) > 5.0 * scale))
-    for stretch in [spots, between] {
-      hidden = stretch.count(spot => tags.any(tag => outside(tag, spot, scale) <= 0.6))
-      expect hidden * 2 <= stretch.size
-    }
+    expect hides_at_most(0.5, spots, tags, scale)
+    expect hides_at_most(0.75, between, tags, scale)
   }
+}
+
+// It goes by length along the spots. A tag's outline reaches 0.6 beyond it.
+fn hides_at_most(part: F64, spots: [Spot], tags: [Tag], scale: F64) -> Bool {
+  is_hidden = spots.map(spot => tags.any(tag => outside(tag, spot, scale) <= 0.6))
+  var whole = 0.0, hidden = 0.0
+  for i in 1..spots.size {
+    whole += spots[i].distance_to(spots[i - 1])
+    if is_hidden[i] and is_hidden[i - 1] { hidden += spots[i].distance_to(spots[i - 1]) }
+  }
+
+  hidden <= whole * part
 }
 
 // The longest are as wide as a tag can be.
@@ -229,7 +249,17 @@ test "whatever the land and the names, at least half of each side is in view" (s
   check_in_view(plot, edges, arranged(plot, any_label(edit rng), witness, sides))
 }
 
-test "that's so on a plot of any size, with a neighbor at every square" {
+test "the holder keeps a tag on a plot of one square, wherever that lies" {
+  (x, y) = (each(1..19), each(1..13))
+  plot = Area { left: x, top: y, right: x + 1, bottom: y + 1 }
+  edges = sketch.squares().filter_map(square => plot.shared_edge(square))
+  sides = edges.map(edge => (edge, Label { text: "Kesi", is_covered: true }))
+  tags = arranged(plot, Label { text: "Chausiku", is_covered: true }, none, sides)
+  expect tags.size == 5
+  check_in_view(plot, edges, tags)
+}
+
+test "half of each side is in view on a plot of any size, with a neighbor at every square" {
   (width, height) = (each(1, 2, 3, 5, 9, 18), each(1, 2, 3, 7, 12))
   plot = Area { left: 1, top: 1, right: 1 + width, bottom: 1 + height }
   edges = sketch.squares().filter_map(square => plot.shared_edge(square))

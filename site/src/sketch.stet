@@ -79,6 +79,24 @@ pub fn spot_on(edge: Edge, part: F64) -> Spot {
   Segment { from: spots[whole], to: spots[whole + 1] }.at(squares - F64(whole))
 }
 
+pub data Piece { middle: Spot, length: F64 }
+
+// Cuts an edge into pieces that are no longer than this.
+pub fn pieces_of(edge: Edge, longest: F64) -> List<Piece> {
+  corners = corners_on(edge)
+  var pieces = List<Piece>()
+  for i in 1..corners.size {
+    (from, to) = (corners[i - 1], corners[i])
+    count = (from.distance_to(to) / longest).ceil()
+    length = from.distance_to(to) / count
+    for nth in 0..(count.to_int() else never) {
+      pieces.push(Piece { middle: Segment { from, to }.at((F64(nth) + 0.5) / count), length })
+    }
+  }
+
+  pieces
+}
+
 // An area's corners, as a <polygon> takes them.
 pub fn outline(area: Area) -> Text {
   var spots = List<Spot>()

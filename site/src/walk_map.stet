@@ -160,7 +160,7 @@ table sign(is_covered: Bool, has_outcome: Bool) -> Str {
   false | true  => "M-2.6-2.6l5.2 5.2m0-5.2l-5.2 5.2"  // a cross
 }
 
-// It's drawn over the tags, since the holder's can hide the whole of a thin plot's side.
+// It's drawn over the tags, since the holder's can lie over the spot where it starts.
 pub view Pointer(line: Segment, scale: F64) {
   <g class="pointer" stroke-width={1.3 * scale}>
     <line x1={line.from.x} y1={line.from.y} x2={line.to.x} y2={line.to.y}/>
