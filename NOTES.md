@@ -92,6 +92,7 @@ There are none.
 - A side has no name tag on a walk's map if there's no room near it that leaves the sides in view. Those who are missing get the room first, and the sentence beside the map names them all.
 - The holder's tag moves off the middle of a thin plot if it would hide a side there, and is left out if it would anywhere on the plot.
 - No two villagers have the same name, and nor do two plots. Case, spacing, invisible characters, ligatures and the style of an apostrophe or a hyphen don't make a name different. Accents do, and so does a letter from another alphabet that only looks the same. A name is refused, for an account too, if it would show as nothing or has a hidden mark that can change the order of its letters.
+- A picker of a villager or a plot lists every name that has what's typed in it. It overlooks accents, and all that doesn't make a name different, in both. The name then has to be chosen from the list, unless it's typed whole as it was saved, apart from case and the spaces around it.
 - A name that an earlier release saved has to meet those rules only when its row is next edited.
 - A plot can't be removed while it has a walk to come. A villager can't be removed while a plot, a walk or any version of an outcome names them.
 - The sample village can only be loaded while the register is empty.

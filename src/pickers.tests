@@ -5,6 +5,7 @@ import server/scenarios
 import ../share/spelling { is_same_name }
 import ./account { joined }
 import ./main { play }
+import ./places { sheet_of }
 import ./plots { add_plot, add_villager, area }
 import ./sample { sample_officer }
 
@@ -29,6 +30,9 @@ test "a name is found with the space that a phone puts after it" {
 
     expect listed_for(tab, "Halima ").is_empty()
     expect listed_for(tab, "Asha Njeri") == ["Asha Njeri"]
+    tab.click(css("[role=option]"))
+    tab.click("Sign them up")
+    expect sheet_of(officer, "three_stones").witness?.name == "Asha  Njeri"
 
     tab.visit("/")
     tab.click("Schedule a walk")

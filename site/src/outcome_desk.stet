@@ -2,7 +2,6 @@
 import calls
 import editing { Draft }
 import locale
-import text_search
 import widgets/combobox { Option }
 import widgets/dialog
 import widgets/toasts
@@ -10,6 +9,7 @@ import ../../src/outcome { Report, SideReport, Verdict }
 import ../../src/outcomes { Edition, Entry }
 import ../../src/walks { Sheet }
 import ./findings { Findings }
+import ./picker
 import ./wording
 
 pub view OutcomeDesk(sheet: Sheet) {
@@ -142,7 +142,7 @@ view WitnessField(sheet: Sheet, edit witness_id: Draft<Text?>) {
       "Who witnessed?"
       <combobox.SelectField
         value={edit @witness_id}
-        options={@people.filter(person => text_search.contains(person.label, @typed))}
+        options={picker.matching(@people, @typed)}
         saved={@people.first_where(person => person.value == @witness_id.text())}
         placeholder="Nobody"
         on.search={@typed = value}

@@ -2,7 +2,6 @@
 import calls
 import editing { Draft }
 import router
-import text_search
 import widgets/combobox { Option }
 import widgets/dialog
 import ../../share/land { Area, Crop }
@@ -10,6 +9,7 @@ import ../../src/plots { Details, Patch }
 import ../../src/villagers { Entry }
 import ./area_picker { AreaPicker, EdgeFields }
 import ./layout { Field, Shell }
+import ./picker
 
 view NewPlotScreen() at "/village/new" in Shell {
   live patches = await Server.plots.list()
@@ -87,7 +87,7 @@ view PlotFields(edit details: Draft<Details>, others: List<Patch>, register: Lis
         "Holder"
         <combobox.SelectField
           value={edit @details.holder_id}
-          options={@people.filter(person => text_search.contains(person.label, @typed))}
+          options={picker.matching(@people, @typed)}
           saved={@people.first_where(person => person.value == @details.holder_id.text())}
           placeholder="Type or choose a name"
           required

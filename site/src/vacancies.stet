@@ -68,7 +68,9 @@ pub view CandidateDialog(vacancy: Vacancy, sheets: List<Sheet>, on.close) {
     <form on.submit={await sign_up(form)}>
       <hgroup>
         <h2>"{@opening.label} for {@sheet.plot.name}"</h2>
-        if not @is_lost { <p>{wording.meeting(@sheet.when, @sheet.meeting_place)}</p> }
+        if not @is_lost {
+          <p>{wording.meeting(@sheet.when, @sheet.meeting_place)}</p>
+        }
       </hgroup>
       if @is_lost {
         <p class="alert warning" role="alert">
