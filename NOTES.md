@@ -1,7 +1,9 @@
 # Notes
 
 ## Open questions
-There are none.
+Neither the brief nor a ticket settles this, so it has an answer for now.
+
+1. **Is a sign-up refused if the meeting place has changed since its screen showed it?** No, only a new time refuses it. Screens follow changes within seconds, and a villager's card shows the new place once she has signed up. But an officer at a door with a poor signal could read out the old place, and that line goes from Doors as she signs them up.
 
 ## Rules that must always hold
 
