@@ -74,8 +74,10 @@ const pickers: [(Str, Str?)] = [
   ("/villagers", none),
 ]
 
-test "every picker finds a name, however it's typed and however it was saved" (seed: u32) {
+// Each run takes seconds in a browser, and draws twenty spellings.
+test "every picker finds a name, however it's typed and however it was saved" {
   set_time_limit(120s)
+  seed = each(0..8)
   play(() => {
     var rng = random.new(seed)
     name = "Safia Mary-Ann Ng'ang'a"
