@@ -258,7 +258,8 @@ fn check_told_where(tab: BrowserTab, selector: Str, sheets: [Sheet]) {
 }
 
 // It looks for buttons, and not for today's lists, so that it covers one that's added later.
-test "whatever has changed, nobody acts on a walk without being shown where and when it is" with test_tabs {
+test "whatever has changed, nobody acts on a walk without being shown where and when it is"
+    with test_tabs {
   set_time_limit(120s)
   seed = each(0..8)  // Each run takes seconds in a browser, and draws a change for six walks.
   play(() => {
