@@ -4,6 +4,10 @@ import test_tabs { BrowserTab, css }
 import server/saved_state
 import server/scenarios { TestClient, becomes_true, kill, start, wait }
 import ./main { play }
+import ./matching { waiting_id }
+import ./people
+import ./plots
+import ./standings { change_plot }
 import ./places { book, ready_walk, resident, sell, signing_up }
 import ./sample { sample_officer }
 import ./scheduling { Plan, plan_for }
@@ -185,6 +189,66 @@ test "a message says that she's signed up only while she is" with test_tabs {
   })
 }
 
+test "an onlooker whom the officer signed up is told of the role that he has now" with test_tabs {
+  play(() => {
+    officer = sample_officer()
+    simon = resident(officer, "simon")
+    book(officer, "three_stones", "simon", :onlooker)
+    tab = simon.open_tab("/")
+    tab.click("Witness instead: Three Stones")
+    expect shown(tab) == [
+      "You're signed up as the witness for Three Stones on Tue, Mar 2, 2027 at 3:00 PM, meeting at The middle stone.",
+    ]
+  })
+}
+
+test "someone who withdraws after a new meeting place is told that she has no place"
+    with test_tabs {
+  play(() => {
+    officer = sample_officer()
+    zawadi = resident(officer, "zawadi")
+    meet_at(officer, "old_well", "The mill")
+    tab = zawadi.open_tab("/")
+    tab.click("Withdraw: Old Well")
+    expect shown(tab) == [
+      "There's a new meeting place for Old Well on Tue, Mar 2, 2027 at 8:00 AM: The mill. You no longer have a place on it.",
+    ]
+  })
+}
+
+test "a message that outlasts a deleted invitation is still true" with test_tabs {
+  play(() => {
+    officer = sample_officer()
+    officer.send(Server.people.invite("dawdi", "dawdi@example.com", :member))
+    account_id = waiting_id(officer, "dawdi")
+    officer.send(Server.matching.recognize(account_id, "daudi"))
+    book(officer, "old_well", "daudi", :neighbor)
+    officer.send(Server.people.withdraw(account_id))
+    officer.send(Server.places.take_off("old_well", "daudi", :neighbor))
+    expect shown(resident(officer, "daudi").open_tab("/")) == [
+      "You no longer have a place at Old Well on Tue, Mar 2, 2027 at 8:00 AM, meeting at The well.",
+    ]
+  })
+}
+
+test "a canceled walk has the name that it last had, in a message and for the people to tell"
+    with test_tabs {
+  play(() => {
+    officer = sample_officer()
+    amina = resident(officer, "amina")
+    meet_at(officer, "old_well", "The mill")
+    change_plot(officer, "old_well", was => plots.Details { ..was, name: "New Well" })
+    cancel(officer, "old_well")
+    change_plot(officer, "old_well", was => plots.Details { ..was, name: "Deep Well" })
+    expect shown(amina.open_tab("/"))
+      == ["The walk of New Well on Tue, Mar 2, 2027 at 8:00 AM is canceled."]
+
+    desk = officer.open_tab("/doors")
+    expect texts(desk, ".to-tell strong") == List.filled(6, "New Well")
+    expect texts(desk, ".to-tell .actual") == List.filled(6, "It's canceled.")
+  })
+}
+
 test "news of a walk that's changed on her screen stops her first press, and not her second"
     with test_tabs {
   play(() => {
@@ -240,6 +304,21 @@ test "a walk that's moved and meets elsewhere gives both, wherever people look" 
     desk = officer.open_tab("/doors")
     expect texts(desk, `.door li:has([aria-label="Sign up Baraka Otieno for Old Well"]) small`)
       == ["Tue, Mar 9, 2027 at 8:00 AM, meeting at The school"]
+  })
+}
+
+test "a sign-up is accepted from a screen that had the old meeting place" with test_tabs {
+  play(() => {
+    officer = sample_officer()
+    tab = resident(officer, "grace").open_tab("/")
+    card = ".walk-card:first-child :is(h3, .meeting-place, .going)"
+    tab.set_network(:late_request(2s))
+    tab.click("Come as a neighbor: Old Well")
+    expect texts(tab, card) == ["Old Well", "The well"]
+    meet_at(officer, "old_well", "The mill")
+    wait(10s)
+    expect texts(tab, card) == ["Old Well", "The mill", "You're coming as a neighbor."]
+    expect shown(tab).is_empty()
   })
 }
 

@@ -138,6 +138,21 @@ test "the witness goes by the land as it was that day, and has to be in the regi
   })
 }
 
+test "a side can't be disputed if nobody came, and the refusal names each of its holders once" {
+  play(() => {
+    officer = sample_officer()
+    wait(32h)
+    (nth, refusal) = each(
+      (0, "The side with Old Well can't be disputed unless Halima Said or Amina Juma came."),
+      (2, "The side with Weaver's Rest can't be disputed unless Halima Said came."),
+    )
+    var verdicts = [Verdict.not_walked; 6]
+    verdicts[nth] = :disputed
+    expect enter(officer, "three_stones", "", none, verdicts, "The stone was moved") fails e
+      and e.message == refusal
+  })
+}
+
 test "a witness whom only an earlier version names stays in the register" {
   play(() => {
     officer = sample_officer()

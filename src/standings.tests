@@ -27,7 +27,7 @@ pub fn standing(client: TestClient, plot_id: Str) -> Text {
   "{tally.status.name} {tally.agreed}/{tally.sides}"
 }
 
-fn change_plot(officer: TestClient, plot_id: Str, change: fn(Details) -> Details) {
+pub fn change_plot(officer: TestClient, plot_id: Str, change: fn(Details) -> Details) {
   was = officer.send(Server.plots.details(plot_id))
   _ = officer.send(Server.plots.update(plot_id, Edit.of(was, change(was))))
 }
@@ -469,6 +469,27 @@ test "a long name's tag doesn't hide a disputed side" with test_tabs {
       expect hidden <= side.height / 2.0
       expect tab.texts(css(".tag"))[2..4] == ["Mwanaisha Said", "Mwanaisha Hassan"]
     }
+  })
+}
+
+test "namesakes are numbered from the sides on a walk's map, and from the holder on a plot's"
+    with test_tabs {
+  play(() => {
+    officer = sample_officer()
+    for id in ["amina", "halima", "lulu", "simon"] {
+      rename(officer, id, "Rakoto Andrianampoinimerina-{id}")
+    }
+
+    // Amina holds Old Well, with Halima along a side and Simon as the witness.
+    tab = officer.open_tab("/walks/old_well")
+    namesakes = css(".tag", showing: "Rakoto")
+    expect tab.texts(namesakes) == ["Rakoto (1)", "Rakoto (2)", "Witness: Rakoto (3)"]
+
+    // Halima holds Three Stones, and also the side that comes between Amina's and Lulu's.
+    tab.visit("/walks/three_stones")
+    expect tab.texts(namesakes) == ["Rakoto (1)", "Rakoto (2)", "Rakoto (3)", "Rakoto (2)"]
+    tab.visit("/village/plots/three_stones")
+    expect tab.texts(namesakes) == ["Rakoto (2)", "Rakoto (1)", "Rakoto (3)", "Rakoto (1)"]
   })
 }
 

@@ -98,6 +98,21 @@ test "a villager is offered what fits their land, signs up and withdraws" {
   })
 }
 
+test "someone at a corner is offered only looking on, and is told when there's no room" {
+  play(() => {
+    officer = sample_officer()
+    tab = resident(officer, "musa").open_tab("/walks/long_acre")
+    tab.click("Withdraw: Long Acre")
+    why = "Your land meets it at a corner, so you can't witness."
+    expect tab.texts(css(".my-place p")) == [why]
+    expect tab.texts(css(".my-place button")) == ["Look on"]
+
+    book(officer, "long_acre", "kesi", :onlooker)
+    expect becomes_true(10s, () => tab.count(css(".my-place button")) == 0)
+    expect tab.texts(css(".my-place p")) == ["{why} There's no room to look on."]
+  })
+}
+
 test "of two people who both see the last place, the slower is told and keeps their bookings" {
   play(() => {
     officer = sample_officer()
