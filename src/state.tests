@@ -1,5 +1,5 @@
-// These tests break each rule in `State.rules` on purpose. The mutations never do, so nothing else
-// would notice if a rule were weakened or removed.
+// These tests break each rule in state_rules.stet on purpose, under the same headings. The
+// mutations never do, so nothing else would notice if a rule were weakened or removed.
 
 import ./outcome { Report }
 import ./plots { area }
@@ -56,6 +56,10 @@ fn old_message_for(villager_id: Str) -> Private<OldMessage> {
   Private(villager_id, OldMessage { event: :moved, plot_name: "Well", starts, ends, meeting_place })
 }
 
+fn notice_of(walk: Walk) -> Notice {
+  Notice { expected: walk.meeting(), plot_name: "Well", revision: "1" }
+}
+
 fn walk_at(from_now: Duration) -> Walk {
   starts = Moment.epoch() + from_now
   roster = Roster(Survey.of(well, []), 1).with_place("amina", :holder) catch _ { never }
@@ -81,6 +85,8 @@ fn broken_by(account_id: Str, make_edit: fn(edit State)) -> Text? {
   saved_state.run_rules(before, after, edit tx)
   tx.broken_rule.map(rule => "{rule.text()}")
 }
+
+// ## People: accounts, the register and names
 
 test "only an officer can set someone else's name" {
   expect broken_by(each("ann", "officer"), db => db.names.put("ann", "Ann")) is none
@@ -120,33 +126,16 @@ test "an account that loses its match leaves no places behind" {
   expect broken == "an account that loses its match leaves no places behind"
 }
 
-test "only an officer can record land" {
-  hill = Plot { ..well, id: "hill", name: "Hill", area: area(5, 5, 6, 6) }
-  expect broken_by("officer", db => db.plots.put("hill", hill)) is none
-  expect broken_by("ann", db => db.plots.put("hill", hill)) == "only an officer can record land"
+test "no two villagers have the same name, and nor do two plots" {
+  rule = "no two villagers have the same name, and nor do two plots"
+  twin = Villager { name: "Amina\u{200b}" }
+  expect broken_by("officer", db => db.villagers.put("amina", twin)) is none
+  expect broken_by("officer", db => db.villagers.put(each("bo", "new"), twin)) == rule
+  second_well = Plot { ..well, id: "hill", name: "WELL", area: area(5, 5, 6, 6) }
+  expect broken_by("officer", db => db.plots.put("hill", second_well)) == rule
 }
 
-test "no two plots overlap" {
-  beside = Plot { ..well, id: "hill", name: "Hill", area: area(0, 8, 2, 9) }
-  expect broken_by("officer", db => db.plots.put("hill", beside)) is none
-  expect broken_by("officer", db => {
-    db.plots.put("hill", beside)
-    db.plots.put("across", Plot { ..beside, id: "across", name: "Across", area: area(1, 7, 3, 9) })
-  }) == "no two plots overlap"
-}
-
-test "a plot's holder is in the register" {
-  rule = "a plot's holder is in the register"
-  expect broken_by("officer", db => db.plots.put("x", Plot {
-    ..well,
-    id: "x",
-    name: "X",
-    holder_id: "x",
-    area: area(5, 5, 6, 6),
-  })) == rule
-
-  expect broken_by("officer", db => db.villagers.remove("amina")) == rule
-}
+// ## Walks
 
 test "only an officer can change a walk, or someone else's place on it" {
   rule = "only an officer can change a walk, or someone else's place on it"
@@ -157,61 +146,6 @@ test "only an officer can change a walk, or someone else's place on it" {
   expect broken_by("ann", db => add_witness(edit db, "soon", "bo")) == rule
   expect broken_by("bo", db => db.walks.remove("soon")) == rule
   expect broken_by("bo", db => db.walks.put(each("soon", "new"), walk_at(5h))) == rule
-}
-
-test "a walk that's over never changes" {
-  rule = "a walk that's over never changes"
-  expect broken_by(each("bo", "officer"), db => add_witness(edit db, "past", "bo")) == rule
-  expect broken_by("officer", db => db.walks.remove("past")) == rule
-}
-
-test "a walk goes by the land as it's recorded now" {
-  rule = "a walk goes by the land as it's recorded now"
-  next_door = Plot { ..well, id: "hill", name: "Hill", holder_id: "bo", area: area(2, 0, 4, 2) }
-  expect broken_by("officer", db => db.plots.put("hill", next_door)) == rule
-  expect broken_by("officer", db => db.plots.remove("well")) == rule
-  made_up = Roster(Survey.of(well, [next_door]), 1)
-  expect broken_by("officer", db => db.walks.put("new", Walk { ..walk_at(5h), roster: made_up }))
-    == rule
-}
-
-test "everyone on a walk is in the register" {
-  rule = "everyone on a walk is in the register"
-  expect broken_by("officer", db => add_witness(edit db, "soon", "nobody")) == rule
-}
-
-test "no two walks overlap" {
-  expect broken_by("officer", db => db.walks.put("new", walk_at(each(0h, 2h)))) is none
-  expect broken_by("officer", db => db.walks.put("new", walk_at(each(1m, 1h, 119m))))
-    == "no two walks overlap"
-}
-
-test "a villager can only dismiss their own messages" {
-  rule = "a villager can only dismiss their own messages"
-  expect broken_by("bo", db => db.news.remove(("bo", "soon"))) is none
-  expect broken_by("bo", db => db.news.remove(("cy", "soon"))) == rule
-  expect broken_by("bo", db => db.news.put(("bo", "past"), message_for("bo"))) == rule
-  expect broken_by("bo", db => db.old_news.remove(("bo", "1"))) is none
-  expect broken_by("bo", db => db.old_news.remove(("cy", "1"))) == rule
-  expect broken_by("bo", db => db.old_news.put(("bo", "2"), old_message_for("bo"))) == rule
-}
-
-test "a canceled walk is kept as it last was" {
-  rule = "a canceled walk is kept as it last was"
-  kept = each(some(walk_at(1h)), some(walk_at(5h)), none)
-  expect broken_by("officer", db => {
-    db.walks.remove("soon")
-    db.notices.put(("soon", "amina"), notice_of(walk_at(1h)))
-    if kept is some(walk) { db.canceled.put("soon", walk.billing()) }
-  }) == if kept == walk_at(1h) { none } else { some(Text(rule)) }
-
-  expect broken_by("bo", db => db.canceled.put(each("soon", "new"), walk_at(1h).billing())) == rule
-}
-
-test "a plot is saved under its own id" {
-  hill = Plot { ..well, id: "hill", name: "Hill", area: area(5, 5, 6, 6) }
-  expect broken_by("officer", db => db.plots.put("ridge", hill))
-    == "a plot is saved under its own id"
 }
 
 type Tampering = earlier | longer | elsewhere | more_onlookers | other_land
@@ -235,55 +169,24 @@ test "a villager can't change anything else about a walk along with their own pl
   expect broken == "only an officer can change a walk, or someone else's place on it"
 }
 
-test "no two villagers have the same name, and nor do two plots" {
-  rule = "no two villagers have the same name, and nor do two plots"
-  twin = Villager { name: "Amina\u{200b}" }
-  expect broken_by("officer", db => db.villagers.put("amina", twin)) is none
-  expect broken_by("officer", db => db.villagers.put(each("bo", "new"), twin)) == rule
-  second_well = Plot { ..well, id: "hill", name: "WELL", area: area(5, 5, 6, 6) }
-  expect broken_by("officer", db => db.plots.put("hill", second_well)) == rule
+test "a walk that's over never changes" {
+  rule = "a walk that's over never changes"
+  expect broken_by(each("bo", "officer"), db => add_witness(edit db, "past", "bo")) == rule
+  expect broken_by("officer", db => db.walks.remove("past")) == rule
 }
 
-fn notice_of(walk: Walk) -> Notice {
-  Notice { expected: walk.meeting(), plot_name: "Well", revision: "1" }
+test "everyone on a walk is in the register" {
+  rule = "everyone on a walk is in the register"
+  expect broken_by("officer", db => add_witness(edit db, "soon", "nobody")) == rule
 }
 
-test "nobody on a walk is left unaware of a change to it" {
-  rule = "nobody on a walk is left unaware of a change to it"
-  changed = each(walk_at(5h), Walk { ..walk_at(1h), meeting_place: "Mill" })
-  expect broken_by("officer", db => db.walks.put("soon", changed)) == rule
-  expect broken_by("officer", db => db.walks.remove("soon")) == rule
-  expect broken_by("officer", db => {
-    db.walks.put("soon", changed)
-    db.notices.put(("soon", "amina"), notice_of(walk_at(1h)))
-  }) is none
-
-  // She has no account to read the message with, and the notice has run out.
-  expect broken_by("officer", db => {
-    db.walks.put("soon", changed)
-    db.news.put(("amina", "soon"), message_for("amina"))
-    db.notices.put(("soon", "amina"), notice_of(walk_at(-1h)))
-  }) == rule
-
-  sold = Plot { ..well, holder_id: "bo" }
-  expect broken_by("officer", db => {
-    db.plots.put("well", sold)
-    db.walks.put("soon", Walk { ..walk_at(1h), roster: Roster(Survey.of(sold, []), 1) })
-  }) == rule
+test "no two walks overlap" {
+  expect broken_by("officer", db => db.walks.put("new", walk_at(each(0h, 2h)))) is none
+  expect broken_by("officer", db => db.walks.put("new", walk_at(each(1m, 1h, 119m))))
+    == "no two walks overlap"
 }
 
-test "only an officer can change who is to be told" {
-  rule = "only an officer can change who is to be told"
-  expect broken_by(each("bo", "officer"), db => db.notices.remove(("soon", "bo"))) is none
-  expect broken_by("bo", db => db.notices.remove(("soon", "cy"))) == rule
-  expect broken_by("bo", db => db.notices.put(("soon", "bo"), notice_of(walk_at(5h)))) == rule
-}
-
-test "everyone to be told is in the register" {
-  rule = "everyone to be told is in the register"
-  expect broken_by("officer", db => db.villagers.remove("cy")) == rule
-  expect broken_by("officer", db => db.notices.put(("soon", "x"), notice_of(walk_at(1h)))) == rule
-}
+// ## Outcomes
 
 test "only an officer can record an outcome" {
   rule = "only an officer can record an outcome"
@@ -343,6 +246,75 @@ test "everyone whom an outcome has named is in the register" {
   expect broken_by("officer", db => db.corrected.put(("past", 1), by_nobody)) == rule
 }
 
+// ## Telling people: messages, the people to tell and canceled walks
+
+test "a villager can only dismiss their own messages" {
+  rule = "a villager can only dismiss their own messages"
+  expect broken_by("bo", db => db.news.remove(("bo", "soon"))) is none
+  expect broken_by("bo", db => db.news.remove(("cy", "soon"))) == rule
+  expect broken_by("bo", db => db.news.put(("bo", "past"), message_for("bo"))) == rule
+  expect broken_by("bo", db => db.old_news.remove(("bo", "1"))) is none
+  expect broken_by("bo", db => db.old_news.remove(("cy", "1"))) == rule
+  expect broken_by("bo", db => db.old_news.put(("bo", "2"), old_message_for("bo"))) == rule
+}
+
+test "only an officer can change who is to be told" {
+  rule = "only an officer can change who is to be told"
+  expect broken_by(each("bo", "officer"), db => db.notices.remove(("soon", "bo"))) is none
+  expect broken_by("bo", db => db.notices.remove(("soon", "cy"))) == rule
+  expect broken_by("bo", db => db.notices.put(("soon", "bo"), notice_of(walk_at(5h)))) == rule
+}
+
+test "nobody on a walk is left unaware of a change to it" {
+  rule = "nobody on a walk is left unaware of a change to it"
+  changed = each(walk_at(5h), Walk { ..walk_at(1h), meeting_place: "Mill" })
+  expect broken_by("officer", db => db.walks.put("soon", changed)) == rule
+  expect broken_by("officer", db => db.walks.remove("soon")) == rule
+  expect broken_by("officer", db => {
+    db.walks.put("soon", changed)
+    db.notices.put(("soon", "amina"), notice_of(walk_at(1h)))
+  }) is none
+
+  // She has no account to read the message with, and the notice has run out.
+  expect broken_by("officer", db => {
+    db.walks.put("soon", changed)
+    db.news.put(("amina", "soon"), message_for("amina"))
+    db.notices.put(("soon", "amina"), notice_of(walk_at(-1h)))
+  }) == rule
+
+  sold = Plot { ..well, holder_id: "bo" }
+  expect broken_by("officer", db => {
+    db.plots.put("well", sold)
+    db.walks.put("soon", Walk { ..walk_at(1h), roster: Roster(Survey.of(sold, []), 1) })
+  }) == rule
+}
+
+test "a canceled walk is kept as it last was" {
+  rule = "a canceled walk is kept as it last was"
+  kept = each(some(walk_at(1h)), some(walk_at(5h)), none)
+  expect broken_by("officer", db => {
+    db.walks.remove("soon")
+    db.notices.put(("soon", "amina"), notice_of(walk_at(1h)))
+    if kept is some(walk) { db.canceled.put("soon", walk.billing()) }
+  }) == if kept == walk_at(1h) { none } else { some(Text(rule)) }
+
+  expect broken_by("bo", db => db.canceled.put(each("soon", "new"), walk_at(1h).billing())) == rule
+}
+
+test "everyone to be told is in the register" {
+  rule = "everyone to be told is in the register"
+  expect broken_by("officer", db => db.villagers.remove("cy")) == rule
+  expect broken_by("officer", db => db.notices.put(("soon", "x"), notice_of(walk_at(1h)))) == rule
+}
+
+// ## Land
+
+test "only an officer can record land" {
+  hill = Plot { ..well, id: "hill", name: "Hill", area: area(5, 5, 6, 6) }
+  expect broken_by("officer", db => db.plots.put("hill", hill)) is none
+  expect broken_by("ann", db => db.plots.put("hill", hill)) == "only an officer can record land"
+}
+
 test "a past walk keeps the land near it as it was that day" {
   rule = "a past walk keeps the land near it as it was that day"
   hill = Plot { ..well, id: "hill", name: "Hill", area: area(5, 5, 6, 6) }
@@ -369,4 +341,42 @@ test "outskirts are kept once, and let go if the clock reopens a walk that has n
   expect db.outskirts.all().keys() == ["done", "past", "row"]
   db.keep_outskirts(Moment.epoch() - 6h)
   expect db.outskirts.all().keys() == ["done"]
+}
+
+test "a walk goes by the land as it's recorded now" {
+  rule = "a walk goes by the land as it's recorded now"
+  next_door = Plot { ..well, id: "hill", name: "Hill", holder_id: "bo", area: area(2, 0, 4, 2) }
+  expect broken_by("officer", db => db.plots.put("hill", next_door)) == rule
+  expect broken_by("officer", db => db.plots.remove("well")) == rule
+  made_up = Roster(Survey.of(well, [next_door]), 1)
+  expect broken_by("officer", db => db.walks.put("new", Walk { ..walk_at(5h), roster: made_up }))
+    == rule
+}
+
+test "a plot is saved under its own id" {
+  hill = Plot { ..well, id: "hill", name: "Hill", area: area(5, 5, 6, 6) }
+  expect broken_by("officer", db => db.plots.put("ridge", hill))
+    == "a plot is saved under its own id"
+}
+
+test "no two plots overlap" {
+  beside = Plot { ..well, id: "hill", name: "Hill", area: area(0, 8, 2, 9) }
+  expect broken_by("officer", db => db.plots.put("hill", beside)) is none
+  expect broken_by("officer", db => {
+    db.plots.put("hill", beside)
+    db.plots.put("across", Plot { ..beside, id: "across", name: "Across", area: area(1, 7, 3, 9) })
+  }) == "no two plots overlap"
+}
+
+test "a plot's holder is in the register" {
+  rule = "a plot's holder is in the register"
+  expect broken_by("officer", db => db.plots.put("x", Plot {
+    ..well,
+    id: "x",
+    name: "X",
+    holder_id: "x",
+    area: area(5, 5, 6, 6),
+  })) == rule
+
+  expect broken_by("officer", db => db.villagers.remove("amina")) == rule
 }
