@@ -91,25 +91,16 @@ export mutation update(
   walk = access.open_walk(db, access.officer(officer), id, tx.now)
   was = plan_of(zone, walk)
   plan = change.over(was)
-  is_moved = (plan.day, plan.at, plan.minutes) != (was.day, was.at, was.minutes)
-  changed = if is_moved {
+  if (plan.day, plan.at, plan.minutes) != (was.day, was.at, was.minutes) {
     // People said yes to the old time, so the walk mustn't look ready for the new one.
-    new_walk(db, tx.now, zone, id, plan, Roster(walk.roster.survey, plan.onlooker_limit))
+    moved = new_walk(db, tx.now, zone, id, plan, Roster(walk.roster.survey, plan.onlooker_limit))
+    change_walk(edit db, edit tx, id, walk, :moved(moved))
   } else {
-    Walk {
-      ..walk,
-      meeting_place: plan.meeting_place,
-      roster: limited(walk.roster, plan.onlooker_limit),
-    }
+    roster = limited(walk.roster, plan.onlooker_limit)
+    amended = Walk { ..walk, meeting_place: plan.meeting_place, roster }
+    change_walk(edit db, edit tx, id, walk, :amended(amended))
   }
 
-  if is_moved or plan.meeting_place != was.meeting_place {
-    event: Event = if is_moved { :moved } else { :new_meeting_place }
-    news.tell(edit db, edit tx, walk.roster.places.keys(), event, id)
-    untold.note_change(edit db, edit tx, id, walk)
-  }
-
-  db.walks.put(id, changed)
   plan
 }
 
@@ -141,10 +132,39 @@ export mutation cancel(
   id = seen.value.0
   walk = access.open_walk(db, access.officer(officer), id, tx.now)
   seen.check_unchanged((id, plan_of(zone, walk)))
-  db.walks.remove(id)
-  db.canceled.put(id, walk.billing())
-  news.tell(edit db, edit tx, walk.roster.places.keys(), :canceled, id)
-  untold.note_change(edit db, edit tx, id, walk)
+  change_walk(edit db, edit tx, id, walk, :canceled)
+}
+
+// What can become of a walk that isn't over. One that's amended keeps its time and its places.
+type Change = moved(Walk) | amended(Walk) | resurveyed(Walk) | canceled
+
+// Saves the change, and tells whoever has to hear of it, by a message or through the officers.
+fn change_walk(edit db: State, edit tx: Tx, id: Str, was: Walk, change: Change) {
+  proved require tx.now < was.ends
+
+  match change {
+    :moved(walk) | :amended(walk) | :resurveyed(walk) => db.walks.put(id, walk)
+    :canceled => {
+      db.walks.remove(id)
+      db.canceled.put(id, was.billing())
+    }
+  }
+
+  everyone = was.roster.places.keys()
+  (event, affected): (Event, List<Text>) = match change {
+    :moved(_) => (:moved, everyone)
+    :amended(walk) if walk.meeting_place == was.meeting_place => return
+    :amended(_) => (:new_meeting_place, everyone)
+    :resurveyed(walk) => (:released, everyone.filter(it => not walk.roster.places.has(it)))
+    :canceled => (:canceled, everyone)
+  }
+
+  news.tell(edit db, edit tx, affected, event, id)
+  if event is :released {
+    untold.note_release(edit db, edit tx, id, was, affected)
+  } else {
+    untold.note_change(edit db, edit tx, id, was)
+  }
 }
 
 fn plan_of(zone: ServerZone, walk: Walk) -> Plan {
@@ -189,11 +209,8 @@ pub fn resurvey(edit db: State, edit tx: Tx) {
       else fail calls.invalid("{walk.plot_name()} has a walk to come. Cancel that first.")
     survey = db.survey_of(plot)
     if survey == walk.roster.survey { continue }
-    roster = walk.roster.resurveyed(survey)
-    released = walk.roster.places.keys().filter(villager_id => not roster.places.has(villager_id))
-    news.tell(edit db, edit tx, released, :released, id)
-    untold.note_release(edit db, edit tx, id, walk, released)
-    db.walks.put(id, Walk { ..walk, roster })
+    resurveyed = Walk { ..walk, roster: walk.roster.resurveyed(survey) }
+    change_walk(edit db, edit tx, id, walk, :resurveyed(resurveyed))
   }
 }
 

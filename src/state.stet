@@ -57,9 +57,11 @@ pub data OldMessage {
 }
 
 // An officer has to tell someone that a walk isn't as they expect. What's true now is read from the
-// walk itself, and `plot_name` is for one that's canceled.
+// walk itself.
 pub data Notice {
   expected: Meeting,
+  // For a walk that's canceled. `State.canceled` has its name too, unless a release from before
+  // that table canceled it, and then this is all that names it.
   plot_name: Text,
   revision: Text,  // This is new each time that the walk is moved, canceled or meets elsewhere.
   is_released: Bool = false,  // A change to the land cost them their place.
@@ -99,7 +101,8 @@ pub type State {
   pub plots: store.Table<Text, Plot> = store.Table(),
   pub walks: store.Table<Text, Walk, store.InMemory, WalkIndexes> = store.Table(),
 
-  // By walk id, as each last was, for the messages that are about it.
+  // By walk id, as each last was, for the messages that are about it. Those can't get its name from
+  // `notices`, which has no row for a walk whose people could all sign in, or have all been told.
   pub canceled: store.Table<Text, Billing> = store.Table(),
 
   // By walk id. A past walk gets a row just before the land next changes, so for one that has none,
