@@ -59,9 +59,7 @@ export mutation record(officer: Staff, edit db: State, edit tx: Tx, details: Det
   claim if succeeds { scheduling.keeps_what_fits(old db, db) }
 
   id = tx.new_id()
-  db.keep_outskirts(tx.now)
-  save(edit db, officer, id, details)
-  scheduling.resurvey(edit db, edit tx)
+  change_land(edit db, edit tx, id, checked(db, officer, id, details))
   id
 }
 
@@ -76,9 +74,7 @@ export mutation update(
   claim if succeeds { scheduling.keeps_what_fits(old db, db) }
 
   details = change.over(details_of(access.plot(db, officer, id)))
-  db.keep_outskirts(tx.now)
-  save(edit db, officer, id, details)
-  scheduling.resurvey(edit db, edit tx)
+  change_land(edit db, edit tx, id, checked(db, officer, id, details))
   details
 }
 
@@ -91,9 +87,7 @@ export mutation remove(officer: Staff, edit db: State, edit tx: Tx, seen: Seen<(
 
   id = seen.value.0
   seen.check_unchanged((id, details_of(access.plot(db, officer, id))))
-  db.keep_outskirts(tx.now)
-  db.plots.remove(id)
-  scheduling.resurvey(edit db, edit tx)
+  change_land(edit db, edit tx, id, none)
 }
 
 spec fn is_recorded(before: State, after: State, id: Str, details: Details) -> Bool {
@@ -108,9 +102,14 @@ fn details_of(plot: Plot) -> Details {
   Details { name: plot.name, holder_id: plot.holder_id, crop: plot.crop, area: plot.area }
 }
 
-// Refuses a plot that doesn't fit among the others. The caller has to resurvey the walks.
-pub fn save(edit db: State, officer: Staff, id: Str, details: Details) {
-  claim if (old db).is_valid() { db.is_valid() }
+// The plot that these details describe, unless it doesn't fit among the others.
+pub fn checked(db: State, officer: Staff, id: Str, details: Details) -> Plot {
+  claim if succeeds { result.id == id }
+  claim every other_id: Text {
+    if succeeds and db.is_valid() and other_id != id and db.plots.row(other_id) is some(other) {
+      not other.area.overlaps(result.area)
+    }
+  }
 
   Details { name, crop, area, .. } = details
   check_readable(name)
@@ -124,5 +123,13 @@ pub fn save(edit db: State, officer: Staff, id: Str, details: Details) {
     }
   }
 
-  db.plots.put(id, Plot { id, name, holder_id, crop, area })
+  Plot { id, name, holder_id, crop, area }
+}
+
+// Saves a plot, or removes it if that's none. Each walk goes by its own copy of the land around it,
+// so past walks first keep the land as it was, and the others then follow the change.
+fn change_land(edit db: State, edit tx: Tx, id: Str, changed: Plot?) {
+  db.keep_outskirts(tx.now)
+  if changed is some(plot) { db.plots.put(id, plot) } else { db.plots.remove(id) }
+  scheduling.resurvey(edit db, edit tx)
 }

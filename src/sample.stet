@@ -27,8 +27,11 @@ export mutation load(officer: Staff, edit db: State, edit tx: Tx, zone: ServerZo
   }
 
   for parcel in Parcel.all {
+    invariant if (old db).is_valid() { db.is_valid() }
+
     Plot { id, name, holder_id, crop, area } = plot_of(parcel)
-    plots.save(edit db, officer, id, plots.Details { name, holder_id, crop, area })
+    plot = plots.checked(db, officer, id, plots.Details { name, holder_id, crop, area })
+    db.plots.put(id, plot)  // There's no walk yet for it to change.
   }
 
   today = zone.to_local(tx.now).date

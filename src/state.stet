@@ -159,7 +159,7 @@ fn State.is_past(self, now: Moment, walk_id: Str, walk: Walk) -> Bool {
   walk.is_over(now) or @outcomes.has(walk_id)
 }
 
-// Call this before a plot is changed.
+// Gives each past walk its row in `outskirts`, if it has none yet, from the land as it still is.
 pub fn State.keep_outskirts(edit self, now: Moment) {
   claim identical(self, State { ..old self, outskirts: @outskirts })
 
