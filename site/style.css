@@ -73,9 +73,9 @@ input[role=combobox] { width: 100% }
 .casing, .edge { fill: none; stroke-linecap: round; stroke-linejoin: round }
 .casing { stroke: #fffdf5 }
 .edge { stroke: #c9381f; transition: stroke .6s, stroke-width .6s }
-.edge.covered, .edge.agreed { stroke: #1e9a48 }
+.edge.signed_up, .edge.agreed { stroke: #1e9a48 }
 .edge.disputed { stroke: #a3120a; stroke-linecap: butt }
-.edge.not_walked { stroke: #5b5142 }
+.edge.not_walked, .edge.open { stroke: #5b5142 }
 .stake { fill: #fffdf5; stroke: #5b4021 }
 .pointer { fill: #3a2408; stroke: #3a2408; stroke-linecap: round }
 .tag { font: 600 10px var(--font-sans); color: #a82a14 }
@@ -84,8 +84,8 @@ input[role=combobox] { width: 100% }
 .tag text { fill: currentColor }
 .plain-tag { color: #3a2408 }
 .plain-tag rect { stroke: #8a7350 }
-.tag.covered { color: #fff }
-.tag.covered rect { fill: #17793a; stroke: #fffdf5 }
+.tag.ticked { color: #fff }
+.tag.ticked rect { fill: #17793a; stroke: #fffdf5 }
 
 /* Walks */
 .cards { display: grid; grid-template-columns: repeat(auto-fill, minmax(min(19rem, 100%), 1fr)); gap: 1.25rem; padding: 0; list-style: none }
@@ -109,10 +109,10 @@ input[role=combobox] { width: 100% }
 @media (width >= 52rem) { .walk { grid-template-columns: 6fr 5fr } }
 .legend { column-gap: 1.25rem; font-size: .875rem }
 .legend span::before { content: ""; flex: none; width: 1.5rem; border-top: 2px solid #8a7350 }
-.legend .covered::before, .legend .agreed::before { border-top: 5px solid #1e9a48 }
-.legend .waiting::before { border-top: 4px dotted #c9381f }
+.legend .signed_up::before, .legend .agreed::before { border-top: 5px solid #1e9a48 }
+.legend .awaited::before { border-top: 4px dotted #c9381f }
 .legend .disputed::before { height: .7rem; border: 0; background: repeating-linear-gradient(90deg, #c9381f 0 4px, transparent 4px 7px) }
-.legend .not_walked::before { border-top: 3px dotted #8a7f6d }
+.legend .not_walked::before, .legend .open::before { border-top: 3px dotted #8a7f6d }
 .mark { display: grid; flex: none; place-items: center; width: 1.9rem; height: 1.9rem; border: 1.5px dashed; border-radius: 50%; color: light-dark(#b5301a, #ff9583) }
 .covered > .mark { border: 0; background: #17793a; color: #fff }
 .roster li { column-gap: .75rem }

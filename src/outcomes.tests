@@ -196,8 +196,8 @@ test "a villager sees who came and each side's result, and is never sent a note"
       "South: Kesi Ndege. Disputed",
       "East: Chausiku Mrema. Not walked",
     ]
-    expect tab.texts(css(".tag.covered")) == ["Eshe", "Kesi", "Jabari", "Witness: Omari"]
-    expect tab.texts(css(".tag:not(.covered)")) == ["Chausiku"]
+    expect tab.texts(css(".tag.ticked")) == ["Eshe", "Kesi", "Jabari", "Witness: Omari"]
+    expect tab.texts(css(".tag:not(.ticked)")) == ["Chausiku"]
     expect tab.texts(css(".needed li:not(.covered) .name")) == ["Eshe Wanjiru"]
     expect tab.count(css("main button")) == 0
 

@@ -410,7 +410,7 @@ test "a plot's map draws each side as it stands today, and not by color alone" w
     expect tab.name_of(css("main .map")) == "Map of Goat Path. 1 of 3 sides agreed."
     expect tab.name_of(css(".edge.agreed")) == "South: Reed Bed. Agreed"
     south = tab.attribute(css(".edge.agreed"), "points")
-    expect tab.count(css(".edge.not_walked")) == 2 and tab.count(css(".edge")) == 3
+    expect tab.count(css(".edge.open")) == 2 and tab.count(css(".edge")) == 3
     expect tab.texts(css(".tag")) == ["Eshe", "Chausiku", "Kesi", "Jabari"]
     expect tab.texts(css(".legend span"))
       == ["Agreed", "Disputed", "Open", "No plot recorded beyond"]
@@ -419,7 +419,7 @@ test "a plot's map draws each side as it stands today, and not by color alone" w
 
     dispute_the_fence(officer)
     expect becomes_true(10s, () => tab.count(css(".edge.disputed")) == 1)
-    lines = Verdict.all.map(it => css(".edge.{it.name}"))
+    lines = [css(".edge.agreed"), css(".edge.disputed"), css(".edge.open")]
     expect lines.map(it => tab.name_of(it))
       == ["East: Mango Grove. Agreed", "South: Reed Bed. Disputed", "North: Acacia Top. Open"]
     expect Set.of(lines.map(it => tab.attribute(it, "stroke-dasharray"))).size == 3

@@ -53,20 +53,23 @@ test "an edge turns green on the officer's screen when its neighbor signs up" {
   play(() => {
     officer = sample_officer()
     tab = officer.open_tab("/")
-    expect edges(tab, 1, ".edge:not(.covered)") == ["East: Grace Achieng", "South: Daudi Kimaro"]
-    expect edges(tab, 1, ".edge.covered") == [
+    expect edges(tab, 1, ".edge:not(.signed_up)") == ["East: Grace Achieng", "South: Daudi Kimaro"]
+    expect edges(tab, 1, ".edge.signed_up") == [
       "North: Baraka Otieno",
       "North: Baraka Otieno",
       "South: Halima Said",
       "West: Chausiku Mrema",
     ]
-    expect tab.texts(css(".walk-card:nth-child(4) .tag:not(.covered)"))
+    expect tab.texts(css(".walk-card:nth-child(4) .tag:not(.ticked)"))
       == ["Baraka", "Faraji", "Grace"]
-    expect tab.texts(css(".walk-card:nth-child(5) .tag:not(.covered)")) == ["No witness"]
+    expect tab.texts(css(".walk-card:nth-child(5) .tag:not(.ticked)")) == ["No witness"]
     expect tab.count(css(".tag")) == tab.count(css(".edge")) + 6 * 2  // with holders and witnesses
 
     book(officer, "old_well", "daudi", :neighbor)
-    expect becomes_true(10s, () => edges(tab, 1, ".edge:not(.covered)") == ["East: Grace Achieng"])
+    expect becomes_true(
+      10s,
+      () => edges(tab, 1, ".edge:not(.signed_up)") == ["East: Grace Achieng"],
+    )
     book(officer, "old_well", "grace", :neighbor)
     expect becomes_true(10s, () => tab.texts(css(".walk-card .badge"))[0] == "Ready")
   })
@@ -213,7 +216,7 @@ test "the officer fills a walk's places at the door, and takes someone off" {
     tab.click("Take off Halima Said")
     tab.click("Take off")
     expect tab.is_visible("Not ready") and tab.is_visible("Waiting for Halima Said.")
-    expect tab.count(css(".edge:not(.covered)")) == 1
+    expect tab.count(css(".edge:not(.signed_up)")) == 1
 
     tab.visit("/walks/goat_path")
     expect tab.is_visible("Over") and tab.texts(css("main button")) == ["Record the outcome"]
@@ -225,7 +228,7 @@ test "a missing neighbor's edge and name are drawn on their side of the plot" {
     tab = sample_officer().open_tab("/walks/old_well")
     plot = tab.bounding_box(css(".boundary"))
     (right, bottom) = (plot.x + plot.width, plot.y + plot.height)
-    [east, south] = tab.bounding_boxes(css(".edge:not(.covered)")) else panic("two are missing")
+    [east, south] = tab.bounding_boxes(css(".edge:not(.signed_up)")) else panic("two are missing")
 
     // Grace has all of the east side, and Daudi the west quarter of the south side.
     expect (east.x + east.width - right).abs() < 20.0 and east.width < plot.width / 5.0
@@ -257,7 +260,7 @@ test "on a plot with many short sides, no tag hides the one neighbor who is miss
 
     tab = officer.open_tab("/walks/{walk_id}")
     missing = tab.bounding_box(css(".tag", text: "Tumaini"))
-    for other in tab.bounding_boxes(css(".tag.covered")) {
+    for other in tab.bounding_boxes(css(".tag.ticked")) {
       expect other.x + other.width <= missing.x
         or missing.x + missing.width <= other.x
         or other.y + other.height <= missing.y

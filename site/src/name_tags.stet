@@ -3,7 +3,11 @@ import ../../share/land { Area, Direction, Edge }
 import ./sketch
 import ./sketch { Frame, Piece, Segment, Spot }
 
-pub data Label { text: Text, is_covered: Bool }
+// What a tag on a walk's map says of its person: the first two until there's an outcome.
+pub type Presence = signed_up | awaited | came | absent
+
+// If room is short, the sides whose labels go first get it.
+pub data Label { text: Text, presence: Presence? = none, goes_first: Bool = false }
 
 // `pointer` runs from a side to its tag, unless that's right beside it.
 pub data Tag { label: Label, width: F64, at: Spot, pointer: Segment? = none }
@@ -35,19 +39,18 @@ data Anchor { label: Label, width: F64, direction: Direction, at: Spot }
 // What every side's tag has to fit around.
 data Board { frame: Frame, lines: List<Line>, holder: Tag?, witness: Tag?, anchors: List<Anchor> }
 
-// The sides' tags in their order, and then the holder's and the witness's. If room is short, those
-// who are missing get first pick. A tag is left out if it has no place that leaves the sides in
-// view.
+// The sides' tags in their order, and then the holder's and the witness's. A tag is left out if it
+// has no place that leaves the sides in view.
 pub fn arranged(plot: Area, holder: Label, witness: Label?, sides: [(Edge, Label)]) -> List<Tag> {
   board = Board(plot, holder, witness, sides)
   all = List.filled_by(sides.size, i => i)
-  missing = all.filter(i => not sides[i].1.is_covered)
-  coming = all.filter(i => sides[i].1.is_covered)
+  first = all.filter(i => sides[i].1.goes_first)
+  others = all.filter(i => not sides[i].1.goes_first)
 
   // Going round in order fits the most, and doesn't move a tag when someone signs up.
   var placed = board.with_tags(Map(), all)
-  if missing.any(i => not placed.has(i)) {
-    placed = board.with_tags(board.with_tags(Map(), missing), coming)
+  if first.any(i => not placed.has(i)) {
+    placed = board.with_tags(board.with_tags(Map(), first), others)
   }
 
   board.and_the_rest(all.filter_map(i => copy placed.get(i)))

@@ -1,6 +1,6 @@
 import random
 
-const no_witness = Label { text: "No witness", is_covered: false }
+const no_witness = Label { text: "No witness" }
 
 test "the tags of two short sides don't cover each other, whichever comes first" {
   plot = Area { left: 4, top: 4, right: 7, bottom: 7 }
@@ -9,7 +9,7 @@ test "the tags of two short sides don't cover each other, whichever comes first"
     Area { left: 4, top: 3, right: split, bottom: 4 },
     Area { left: split, top: 3, right: 7, bottom: 4 },
   ]
-  label = Label { text: "Chausiku", is_covered: false }
+  label = Label { text: "Chausiku", goes_first: true }
   sides = neighbors.map(it => (plot.shared_edge(it) else never, copy label))
   [first, second, _, _] = arranged(plot, label, no_witness, sides) else never
   width = tag_width(label.text) * scale_in(sketch.frame_around(plot))
@@ -59,17 +59,17 @@ const labels: [Str] = [
   "Bartholomew Wanyonyi",
 ]
 
-fn drawn_label(edit rng: random.Rng, is_covered: Bool) -> Label {
-  Label { text: labels[rng.below(labels.size)], is_covered }
+fn drawn_label(edit rng: random.Rng, goes_first: Bool) -> Label {
+  Label { text: labels[rng.below(labels.size)], goes_first }
 }
 
 test "whatever the land, no tag covers another or leaves the map" (seed: u32) {
   var rng = random.new(seed)
   (plot, edges) = drawn_land(edit rng)
-  sides = edges.map(edge => (edge, drawn_label(edit rng, seed % 2 == 0 and edge.length() > 1)))
+  sides = edges.map(edge => (edge, drawn_label(edit rng, seed % 2 == 1 or edge.length() == 1)))
   frame = sketch.frame_around(plot)
   scale = scale_in(frame)
-  tags = arranged(plot, drawn_label(edit rng, true), no_witness, sides)
+  tags = arranged(plot, drawn_label(edit rng, false), no_witness, sides)
   for i, tag in tags {
     (at, width) = (tag.at, tag_width(tag.label.text) * scale)
     expect frame.left - 0.01 <= at.x - width / 2.0
@@ -86,21 +86,21 @@ test "whatever the land, the last neighbor who is missing has a tag" (seed: u32)
   var rng = random.new(seed)
   (plot, edges) = drawn_land(edit rng)
   missing = edges[rng.below(edges.size)]
-  sides = edges.map(edge => (edge, drawn_label(edit rng, edge != missing)))
-  witness = Label { text: "Witness: Muhammad…", is_covered: true }
-  tags = arranged(plot, drawn_label(edit rng, true), witness, sides)
-  expect tags.count(tag => not tag.label.is_covered) == 1
+  sides = edges.map(edge => (edge, drawn_label(edit rng, edge == missing)))
+  witness = Label { text: "Witness: Muhammad…" }
+  tags = arranged(plot, drawn_label(edit rng, false), witness, sides)
+  expect tags.count(tag => tag.label.goes_first) == 1
 }
 
 test "a missing neighbor has a tag even where the witness's leaves no room outside the plot" {
   plot = Area { left: 6, top: 3, right: 12, bottom: 9 }
   sides = [6, 7].map(left => {
     edge = plot.shared_edge(Area { left, top: 9, right: left + 1, bottom: 10 }) else never
-    (edge, Label { text: "Kesi {left}", is_covered: left == 7 })
+    (edge, Label { text: "Kesi {left}", goes_first: left == 6 })
   })
 
-  witness = Label { text: "Witness: Bartholomew Wanyonyi", is_covered: true }
-  tags = arranged(plot, Label { text: "Bo", is_covered: true }, witness, sides)
+  witness = Label { text: "Witness: Bartholomew Wanyonyi" }
+  tags = arranged(plot, Label { text: "Bo" }, witness, sides)
   expect tags[0].label.text == "Kesi 6" and tags[0].pointer is not none
 }
 
@@ -109,9 +109,9 @@ test "a missing neighbor has a tag even where it's too wide for the margin" {
   edges = sketch.squares().filter_map(square => plot.shared_edge(square))
   missing = edges[each(0..edges.size)]
   sides =
-    edges.map(edge => (edge, Label { text: "Bartholomew Wanyonyi", is_covered: edge != missing }))
-  tags = arranged(plot, Label { text: "Kesi", is_covered: true }, none, sides)
-  expect tags.count(tag => not tag.label.is_covered) == 1
+    edges.map(edge => (edge, Label { text: "Bartholomew Wanyonyi", goes_first: edge == missing }))
+  tags = arranged(plot, Label { text: "Kesi" }, none, sides)
+  expect tags.count(tag => tag.label.goes_first) == 1
 }
 
 // ## Each tag shows whose side it is. These go point by point, and share no geometry with the code.
@@ -176,11 +176,11 @@ test "whatever the land, each side's tag is right beside it or joined to it" (se
   var rng = random.new(seed)
   (plot, edges) = drawn_land(edit rng)
   sides = List.filled_by(edges.size, i => {
-    label = drawn_label(edit rng, rng.below(2) == 0)
+    label = drawn_label(edit rng, rng.below(2) == 1)
     (edges[i], Label { ..label, text: "{label.text}{i}" })
   })
 
-  _ = check_joined(plot, drawn_label(edit rng, true), sides)
+  _ = check_joined(plot, drawn_label(edit rng, false), sides)
 }
 
 test "with four narrow sides in a row, everyone has a tag, wherever the plot lies" {
@@ -201,10 +201,10 @@ test "with four narrow sides in a row, everyone has a tag, wherever the plot lie
     sides = List.filled_by(8, i => {
       (text, left, top, right, bottom) = around[i]
       beyond = Area { left: x + left, top: y + top, right: x + right, bottom: y + bottom }
-      (plot.shared_edge(beyond) else never, Label { text, is_covered: i != missing })
+      (plot.shared_edge(beyond) else never, Label { text, goes_first: i == missing })
     })
 
-    expect check_joined(plot, Label { text: "Mama Amina", is_covered: false }, sides).size == 10
+    expect check_joined(plot, Label { text: "Mama Amina" }, sides).size == 10
   }
 }
 
@@ -237,7 +237,7 @@ fn hides_at_most(part: F64, spots: [Spot], tags: [Tag], scale: F64) -> Bool {
 // The longest are as wide as a tag can be.
 fn any_label(edit rng: random.Rng) -> Label {
   text = ["a", "W"][rng.below(2)].repeat(1 + rng.below(20))
-  Label { text, is_covered: rng.below(2) == 0 }
+  Label { text, goes_first: rng.below(2) == 1 }
 }
 
 test "whatever the land and the names, at least half of each side is in view" (seed: u32) {
@@ -245,7 +245,7 @@ test "whatever the land and the names, at least half of each side is in view" (s
   (plot, all_round) = drawn_land(edit rng)
   edges = all_round.filter(_ => seed % 2 == 0 or rng.below(2) == 0)
   sides = edges.map(edge => (edge, any_label(edit rng)))
-  witness = Label { text: "Witness: {any_label(edit rng).text}", is_covered: true }
+  witness = Label { text: "Witness: {any_label(edit rng).text}" }
   check_in_view(plot, edges, arranged(plot, any_label(edit rng), witness, sides))
 }
 
@@ -253,8 +253,8 @@ test "the holder keeps a tag on a plot of one square, wherever that lies" {
   (x, y) = (each(1..19), each(1..13))
   plot = Area { left: x, top: y, right: x + 1, bottom: y + 1 }
   edges = sketch.squares().filter_map(square => plot.shared_edge(square))
-  sides = edges.map(edge => (edge, Label { text: "Kesi", is_covered: true }))
-  tags = arranged(plot, Label { text: "Chausiku", is_covered: true }, none, sides)
+  sides = edges.map(edge => (edge, Label { text: "Kesi" }))
+  tags = arranged(plot, Label { text: "Chausiku" }, none, sides)
   expect tags.size == 5
   check_in_view(plot, edges, tags)
 }
@@ -263,7 +263,7 @@ test "half of each side is in view on a plot of any size, with a neighbor at eve
   (width, height) = (each(1, 2, 3, 5, 9, 18), each(1, 2, 3, 7, 12))
   plot = Area { left: 1, top: 1, right: 1 + width, bottom: 1 + height }
   edges = sketch.squares().filter_map(square => plot.shared_edge(square))
-  label = Label { text: labels[each(0, 4, 7)], is_covered: false }
+  label = Label { text: labels[each(0, 4, 7)], goes_first: true }
   sides = edges.map(edge => (edge, copy label))
   check_in_view(plot, edges, arranged(plot, label, no_witness, sides))
 }

@@ -1,63 +1,44 @@
-// A plot's own map, with each side as it stands today. It's drawn as a past walk's is.
-import ../../src/outcome { Verdict }
+// A plot's own map, with each side as it stands today.
 import ../../src/plots { Patch }
 import ../../src/settlement { Ruling }
-import ../../src/standings { Dossier }
+import ../../src/standings { Boundary, Dossier }
+import ./boundary_map { BoundaryMap, DrawnSide, Stroke }
 import ./name_tags
 import ./name_tags { Label, Tag }
-import ./patchwork { Sun }
 import ./short_names
-import ./sketch
 import ./standing_marks
-import ./walk_map { Ground, Pointer, Stakes, VerdictLine }
 import ./wording
 
 pub view PlotMap(dossier: Dossier, village: List<Patch>) {
   live tally = dossier.tally
-  live frame = sketch.frame_around(@tally.patch.area)
-  live scale = name_tags.scale_in(@frame)
   live tags = tags_of(dossier)
 
-  <svg
-    class="map"
-    viewBox={@frame.view_box()}
-    role="img"
-    aria-label="Map of {@tally.patch.name}. {wording.sides_agreed(@tally.agreed, @tally.sides)}."
-  >
-    <Ground
-      frame={@frame}
-      plot={@tally.patch}
-      neighbors={dossier.boundaries.map(it => copy it.beyond)}
-      village={village}
-    />
-    for side in dossier.boundaries key side.beyond.id {
-      <VerdictLine
-        edge={side.edge}
-        verdict={drawn_as(side.ruling)}
-        title="{wording.side(side.edge, side.beyond)}. {standing_marks.side_label(side.ruling)}"
-        scale={@scale}
-      />
-    }
-    for side in dossier.boundaries key side.beyond.id { <Stakes edge={side.edge} scale={@scale}/> }
-    <Sun frame={@frame}/>
-    for i, tag in @tags key i { <PlainTag tag={tag} scale={@scale}/> }
-    for i, line in @tags.filter_map(tag => tag.pointer) key i {
-      <Pointer line={line} scale={@scale}/>
-    }
-  </svg>
+  <BoundaryMap
+    plot={@tally.patch}
+    sides={dossier.boundaries.map(drawn)}
+    tags={@tags}
+    village={village}
+    label="Map of {@tally.patch.name}. {wording.sides_agreed(@tally.agreed, @tally.sides)}."
+  />
 }
 
-table drawn_as(ruling: Ruling) -> Verdict {
+fn drawn(side: Boundary) -> DrawnSide {
+  Boundary { edge, beyond, ruling, .. } = side
+  title = "{wording.side(edge, beyond)}. {standing_marks.side_label(ruling)}"
+  DrawnSide { edge, beyond, stroke: stroke_for(ruling), title }
+}
+
+table stroke_for(ruling: Ruling) -> Stroke {
   :agreed(_)   => :agreed
   :disputed(_) => :disputed
-  :open        => :not_walked
+  :open        => :open
 }
 
 pub view PlotLegend(dossier: Dossier) {
   <p class="row muted legend">
     <span class="agreed">"Agreed"</span>
     <span class="disputed">"Disputed"</span>
-    <span class="not_walked">"Open"</span>
+    <span class="open">"Open"</span>
     if dossier.boundaries.sum(it => it.edge.length()) < dossier.tally.patch.area.perimeter() {
       <span>"No plot recorded beyond"</span>
     }
@@ -70,20 +51,8 @@ fn tags_of(dossier: Dossier) -> List<Tag> {
   patches = [plot] + dossier.boundaries.map(it => copy it.beyond)
   called = short_names.shortened(Map.of(patches, it => (copy it.holder_id, copy it.holder)))
   sides = dossier.boundaries.map(it => {
-    (it.edge, Label { text: called[it.beyond.holder_id], is_covered: it.ruling is :agreed(_) })
+    (it.edge, Label { text: called[it.beyond.holder_id], goes_first: it.ruling is not :agreed(_) })
   })
 
-  name_tags.arranged(
-    plot.area,
-    Label { text: called[plot.holder_id], is_covered: true },
-    none,
-    sides,
-  )
-}
-
-view PlainTag(tag: Tag, scale: F64) {
-  <g class="tag plain-tag" transform="translate({tag.at.x} {tag.at.y}) scale({scale})">
-    <rect x={-tag.width / 2.0} y="-9" width={tag.width} height="18" rx="9"/>
-    <text>{tag.label.text}</text>
-  </g>
+  name_tags.arranged(plot.area, Label { text: called[plot.holder_id] }, none, sides)
 }

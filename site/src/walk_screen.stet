@@ -76,8 +76,8 @@ view WalkScreen(id: Text) at "/walks/{id}" in Shell {
 view Legend(sheet: Sheet) {
   <p class="row muted legend">
     if sheet.outcome is none {
-      <span class="covered">"Signed up"</span>
-      <span class="waiting">"Not signed up"</span>
+      <span class="signed_up">"Signed up"</span>
+      <span class="awaited">"Not signed up"</span>
     } else {
       for verdict in Verdict.all {
         <span class={verdict.name}>{wording.verdict(verdict)}</span>

@@ -35,7 +35,7 @@ view Picture() {
     for i, (crop, area) in neighbors key i { <Land crop={crop} area={area}/> }
     for i, edge in neighbors.filter_map(((_, area)) => walked.shared_edge(area)) key i {
       <polyline
-        class="edge covered joining"
+        class="edge signed_up joining"
         points={sketch.line(edge)}
         stroke-width="7"
         style.animation-delay="{i + 1}s"
