@@ -123,12 +123,12 @@ fn Board.with_tags(self, take placed: Map<Int, Tag>, turns: [Int]) -> Map<Int, T
 fn Board.best_tag(self, anchor: Anchor, taken: [Tag], waiting: [Anchor]) -> Tag? {
   (scale, all_taken) = (scale_in(@frame), @and_the_rest(taken))
   var best: Tag? = none, least = (true, Int.max_value())
-  for (out, along) in (if anchor.direction is :north | :south { row_moves } else { column_moves }) {
-    tag = @moved(anchor, out, along) else continue
+  for move in (if anchor.direction is :north | :south { row_moves } else { column_moves }) {
+    tag = @moved(anchor, move) else continue
 
     // Each side that it stands in front of needs a row between it and the plot.
     fronted = waiting.count(other => tag.fronts(other, anchor, scale))
-    hindrance = (F64(fronted) * row_height > max(out, 0.0), Int(fronted))
+    hindrance = (F64(fronted) * row_height > max(move.out, 0.0), Int(fronted))
     if hindrance >= least { continue }
     if @holder is some(other) and tag.covers(other, scale) { continue }
     if @witness is some(other) and tag.clashes(other, scale) { continue }
@@ -142,39 +142,71 @@ fn Board.best_tag(self, anchor: Anchor, taken: [Tag], waiting: [Anchor]) -> Tag?
   best
 }
 
-// How a tag may move from just outside its side, with the best first: away from the plot, and along
-// the side. To the north and the south, a tag stays in line with its side, so it slides by a part
-// of its own width. Its last resort is inside the plot, as when the witness's tag is in the way, or
-// it's too wide to stand outside without hiding its side.
-const slides = [0.0, 0.25, 0.5, 0.75, 1.0]
-const inside = -40.0
+// ## The places that a side's tag may have
 
-const row_moves = moves(List.filled_by(17, i => F64(i) * 5.0) + [-4.0, -8.0], slides)
-  + moves([inside, inside - 8.0], slides)
-
-// From inside, a tag that's wider than the plot can go as far as past its end.
-const column_moves = moves([0.0, 8.0, 32.0], List.filled_by(25, i => F64(i) * 2.0))
-  + moves([inside], List.filled_by(29, i => F64(i) * 3.0))
-
-fn moves(outward: [F64], sideways: [F64]) -> List<(F64, F64)> {
-  both_ways = sideways + sideways[1..].map(along => -along)
-  all = outward.flat_map(out => both_ways.map(along => (out, along)))
-  all.sorted_by(((out, along)) => out.abs() + along.abs())
+// A move from just outside the side. Distances are on a map of the usual width.
+data Move {
+  out: F64,         // away from the plot
+  down: F64 = 0.0,  // along a side that's to the east or the west
+  // Along a side that's to the north or the south, a tag has to stay in line with its anchor. So
+  // this isn't a distance, but a part of the way from the tag's middle to its end.
+  slide: F64 = 0.0,
+  // Inside an east or a west side, it's the tag's other end that faces the side.
+  is_reversed: Bool = false,
 }
 
+// A tag's last resort is inside the plot, as when the witness's tag is in the way, or it's too wide
+// to stand outside without hiding its side. This puts it just clear of the line there.
+const out_to_inside = -40.0
+
+// For the north and the south. Both lists have the best move first.
+const row_moves = slides(List.filled_by(17, i => F64(i) * 5.0) + [-4.0, -8.0])
+  + slides([out_to_inside, out_to_inside - 8.0])
+
+// For the east and the west. From inside, a tag that's wider than the plot can go past its end.
+const column_moves = steps([0.0, 8.0, 32.0], List.filled_by(25, i => F64(i) * 2.0))
+  + steps([out_to_inside], List.filled_by(29, i => F64(i) * 3.0), is_reversed: true)
+
+fn slides(outward: [F64]) -> List<Move> {
+  parts = both_ways([0.0, 0.25, 0.5, 0.75, 1.0])
+  all = outward.flat_map(out => parts.map(slide => Move { out, slide }))
+  all.sorted_by(move => move.out.abs() + move.slide.abs())
+}
+
+fn steps(outward: [F64], downward: [F64], is_reversed: Bool = false) -> List<Move> {
+  all = outward.flat_map(out => both_ways(downward).map(down => Move { out, down, is_reversed }))
+  all.sorted_by(move => move.out.abs() + move.down.abs())
+}
+
+// The first of them has to be 0.
+fn both_ways(amounts: [F64]) -> List<F64> { amounts + amounts[1..].map(amount => -amount) }
+
+// A tag that hasn't moved is this far from its anchor, which clears the widest line and its stakes.
+const usual_gap = 9.0
+
+// A tag needs no pointer if it's plainly its side's: no further out than usual, and with its middle
+// all but level with the anchor.
+const widest_gap_beside = usual_gap + 1.0
+const most_askew_beside = tag_height / 4.0
+
+// One that's any shorter would be lost on the side's line, which is up to 5.5 wide each way.
+const shortest_pointer = 6.0
+
+// A tag that slides as far as it can still reaches this far past its anchor.
+const least_overhang = 5.0
+
 // Returns none if that's off the map, or is askew and too close for its pointer to be seen.
-fn Board.moved(self, anchor: Anchor, out: F64, along: F64) -> Tag? {
+fn Board.moved(self, anchor: Anchor, move: Move) -> Tag? {
   (Anchor { label, direction, at, .. }, scale) = (anchor, scale_in(@frame))
   (half_width, radius) = (anchor.width * scale / 2.0, tag_height * scale / 2.0)
-  (away, slide) = ((9.0 + out) * scale, along * (half_width - 5.0 * scale))
-
-  // Inside the plot, it's the tag's other end that faces the side.
-  reach = if out == inside { 2.0 * radius - half_width } else { half_width }
+  away = (usual_gap + move.out) * scale
+  across = move.slide * (half_width - least_overhang * scale)
+  reach = if move.is_reversed { 2.0 * radius - half_width } else { half_width }
   (x, y) = match direction {
-    :north => (at.x + slide, at.y - away - radius)
-    :east => (at.x + away + reach, at.y + along * scale)
-    :south => (at.x + slide, at.y + away + radius)
-    :west => (at.x - away - reach, at.y + along * scale)
+    :north => (at.x + across, at.y - away - radius)
+    :east => (at.x + away + reach, at.y + move.down * scale)
+    :south => (at.x + across, at.y + away + radius)
+    :west => (at.x - away - reach, at.y + move.down * scale)
   }
 
   Frame { left, top, width, height } = @frame
@@ -187,11 +219,9 @@ fn Board.moved(self, anchor: Anchor, out: F64, along: F64) -> Tag? {
 
   gap = tag.gap_to(at, scale)
   askew = (if direction is :north | :south { tag.at.x - at.x } else { y - at.y }).abs() / scale
-  if gap <= 10.0 and askew <= 4.5 and not @anchors.any(other => tag.fronts(other, anchor, scale)) {
-    return tag
-  }
-
-  if gap < 6.0 { return none }
+  is_beside = gap <= widest_gap_beside and askew <= most_askew_beside
+  if is_beside and not @anchors.any(other => tag.fronts(other, anchor, scale)) { return tag }
+  if gap < shortest_pointer { return none }
   to = Segment { from: at, to: tag.spine(scale).nearest_to(at) }.at(gap / (gap + tag_height / 2.0))
   Tag { ..tag, pointer: Segment { from: at, to } }
 }
