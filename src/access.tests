@@ -3,15 +3,16 @@ import server/access_test { Customer }
 import server/scenarios { TestClient, anonymous, checkpoint, wait }
 import server/two_worlds
 import ./account { joined, mailed_code, signed_in }
+import ./helpers {
+  add_plot, add_villager, area, book, cancel_walk, enter, joined_as, plan_for, recording, report,
+  schedule_on, sell, signing_up, telling,
+}
 import ./main { play }
-import ./matching { joined_as }
 import ./outcome { Verdict }
-import ./outcomes { enter, recording, report }
 import ./people { invited }
-import ./places { book, sell, signing_up }
-import ./plots { add_plot, add_villager, area }
-import ./scheduling { plan_for, schedule_on }
-import ./untold { cancel, telling }
+import ./places
+import ./plots
+import ./scheduling
 import ./villagers { Details }
 import ./walks
 import ./reset
@@ -208,7 +209,7 @@ fn left_to_tell(officer: TestClient, name: Str) -> Text {
   id = add_villager(officer, name)
   walk_id = schedule_on(officer, officer.send(Server.plots.list())[0].id, 10)
   book(officer, walk_id, id, :witness)
-  cancel(officer, walk_id)
+  cancel_walk(officer, walk_id)
   id
 }
 

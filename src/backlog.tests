@@ -1,18 +1,15 @@
 import test_tabs { css }
 import server/scenarios { TestClient, kill, start, wait }
+import ./helpers {
+  dispute_the_fence, goat_path_without_eshe, recording, resident, sample_officer, sell,
+  settle_reed_bed, to_walk,
+}
 import ./main { play }
-import ./outcomes { dispute_the_fence, goat_path_without_eshe, recording, settle_reed_bed }
-import ./places { resident, sell }
-import ./sample { sample_officer }
 
 with scenarios
 
 fn awaiting(officer: TestClient) -> List<Text> {
   officer.send(Server.backlog.list()).unrecorded.map(it => copy it.plot_name)
-}
-
-pub fn to_walk(officer: TestClient) -> List<Text> {
-  officer.send(Server.backlog.list()).to_walk.map(it => copy it.patch.name)
 }
 
 const never_scheduled: List<Text> = [

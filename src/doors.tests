@@ -1,7 +1,7 @@
 import test_tabs { css }
 import server/scenarios { wait }
+import ./helpers { sample_officer }
 import ./main { play }
-import ./sample { sample_officer }
 
 with scenarios, test_tabs
 

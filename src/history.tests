@@ -6,16 +6,17 @@ import random
 import server/scenarios { TestClient, kill, start, wait }
 import ../share/land { Area }
 import ./account { signed_in }
+import ./helpers { add_villager, area, joined_as, plan_for, sell, sheet_of, waiting_id }
 import ./main { play }
-import ./matching { joined_as, waiting_id }
+import ./matching
 import ./model { Account, Field, Letter, Model, Outing, Person, phone_owners, Square }
 import ./outcome { Report, SideReport, Verdict }
 import ./outcomes { Edition }
 import ./people { id_of }
-import ./places { sheet_of }
-import ./plots { add_villager, area, Details }
+import ./places
+import ./plots { Details }
 import ./roster { Role }
-import ./scheduling { Plan, plan_for }
+import ./scheduling { Plan }
 import ./village_time { When }
 import ./walks { Sheet, Side, Summary }
 import ./backlog
@@ -180,7 +181,7 @@ fn squares_of(block: Area) -> List<Square> {
 }
 
 fn Scene.sell(edit self, id: Text, buyer: Person) {
-  places.sell(@officer, id, @ids[Int(buyer)])
+  sell(@officer, id, @ids[Int(buyer)])
   @model.land[id].holder = buyer
   @model.release_misfits()
 }

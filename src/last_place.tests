@@ -1,12 +1,11 @@
 // An officer is choosing someone for a place that others can take too.
 import test_tabs { BrowserTab, css }
 import server/scenarios { wait }
+import ./helpers { book, cancel_walk, replan, resident, sample_officer, sheet_of, signing_up }
 import ./main { play }
-import ./places { book, resident, sheet_of, signing_up }
+import ./places
 import ./roster { Role }
-import ./sample { sample_officer }
 import ./scheduling { Plan }
-import ./untold { cancel, replan }
 
 with scenarios, test_tabs
 
@@ -99,7 +98,7 @@ test "however and whenever the place goes, she's told until she closes that or l
     match upset {
       :taken | :taken_and_given_back => book(officer, "old_well", "omari", role)
       :walk_ends => wait(15s)
-      :canceled => cancel(officer, "old_well")
+      :canceled => cancel_walk(officer, "old_well")
       :places_cut => replan(officer, "old_well", plan => Plan { ..plan, onlooker_limit: 2 })
     }
 

@@ -1,23 +1,11 @@
 import test_tabs { css }
-import server/scenarios { TestClient, becomes_true }
+import server/scenarios { becomes_true }
 import ./account { joined, signed_in }
+import ./helpers { joined_as, ready_walk, sample_officer, sheet_of, signing_up, waiting_id }
 import ./main { play }
 import ./people { invited }
-import ./places { ready_walk, sheet_of, signing_up }
-import ./sample { sample_officer }
+import ./places
 import ./roster
-
-// Has someone join, and has the officer match them to this villager.
-pub fn joined_as(officer: TestClient, name: Str, villager_id: Str) -> TestClient {
-  client = joined(name)
-  officer.send(Server.matching.recognize(waiting_id(officer, name), villager_id))
-  client
-}
-
-pub fn waiting_id(officer: TestClient, name: Str) -> Text {
-  waiting = officer.send(Server.matching.newcomers())
-  copy (waiting.first_where(it => it.name == name) else panic("not waiting")).account_id
-}
 
 test "a newcomer waits until the officer finds them in the register" with scenarios, test_tabs {
   play(() => {

@@ -1,12 +1,11 @@
 import test_tabs { BrowserTab, css }
 import server/scenarios { TestClient, wait }
-import ./backlog { to_walk }
+import ./helpers {
+  enter, goat_path_with_eshe, goat_path_without_eshe, recording, resident, sample_officer, sell,
+  standing, to_walk,
+}
 import ./main { play }
 import ./outcome { Verdict }
-import ./outcomes { enter, goat_path_with_eshe, goat_path_without_eshe, recording }
-import ./places { resident, sell }
-import ./sample { sample_officer }
-import ./standings { standing }
 import ./walks
 
 with scenarios

@@ -3,16 +3,17 @@ import random
 import test_tabs { BrowserTab, css }
 import server/saved_state
 import server/scenarios { TestClient, becomes_true, kill, start, wait }
+import ./helpers {
+  book, cancel_walk, change_plot, meet_at, move_to_day, plain_texts, plan_for, ready_walk, replan,
+  resident, sample_officer, sell, signing_up, waiting_id,
+}
 import ./main { play }
-import ./matching { waiting_id }
+import ./matching
 import ./people
 import ./plots
-import ./standings { change_plot }
-import ./places { book, ready_walk, resident, sell, signing_up }
-import ./sample { sample_officer }
-import ./scheduling { Plan, plan_for }
+import ./places
+import ./scheduling { Plan }
 import ./state { Match, OldMessage }
-import ./untold { cancel, meet_at, replan }
 import ./walks { Sheet }
 
 with scenarios
@@ -59,7 +60,7 @@ test "a villager is told of what the officer does to their place, in plain words
   })
 }
 
-fn shown(tab: BrowserTab) -> List<Text> { texts(tab, ".news p") }
+fn shown(tab: BrowserTab) -> List<Text> { plain_texts(tab, ".news p") }
 
 test "only the person concerned is told, and nobody else can dismiss it" {
   play(() => {
@@ -101,10 +102,6 @@ test "a message from an earlier release stays until it's dismissed, or the match
 
 // ## A message keeps up with its walk
 
-fn move_to(officer: TestClient, walk_id: Str, day: Int) {
-  replan(officer, walk_id, plan => Plan { ..plan, day: plan_for(day, 8).day })
-}
-
 fn moved_to(day: Str) -> Text {
   "Old Well is now on {day}, 2027, 8:00 AM – 9:30 AM, meeting at The well."
 }
@@ -116,10 +113,10 @@ test "a walk that's moved back, or moved and canceled, has one message, which is
   play(() => {
     officer = sample_officer()
     amina = resident(officer, "amina")
-    move_to(officer, "old_well", 9)
-    move_to(officer, "old_well", 2)
-    move_to(officer, "mango_grove", 10)
-    cancel(officer, "mango_grove")
+    move_to_day(officer, "old_well", 9)
+    move_to_day(officer, "old_well", 2)
+    move_to_day(officer, "mango_grove", 10)
+    cancel_walk(officer, "mango_grove")
     canceled = "The walk of Mango Grove on Wed, Mar 10, 2027 at 10:00 AM is canceled."
     tab = amina.open_tab("/")
     expect shown(tab) == [canceled, "{moved_to("Tue, Mar 2")} {sign_up_again}"]
@@ -139,7 +136,7 @@ test "once she has signed up again, nothing asks her to" with test_tabs {
   play(() => {
     officer = sample_officer()
     amina = resident(officer, "amina")
-    move_to(officer, "old_well", 9)
+    move_to_day(officer, "old_well", 9)
     tab = amina.open_tab("/")
     tab.click("Come as the holder: Old Well")
     expect shown(tab) == ["{moved_to("Tue, Mar 9")} You're signed up as the holder."]
@@ -150,12 +147,12 @@ test "Got it clears what was shown, and nothing that came after it" with test_ta
   play(() => {
     officer = sample_officer()
     (amina, zawadi) = (resident(officer, "amina"), resident(officer, "zawadi"))
-    move_to(officer, "old_well", 9)
+    move_to_day(officer, "old_well", 9)
     (quick, slow) = (amina.open_tab("/"), zawadi.open_tab("/"))
     quick.click(css(".news button"))
     slow.set_network(:late_request(2s))
     slow.click(css(".news button"))
-    move_to(officer, "old_well", 11)
+    move_to_day(officer, "old_well", 11)
     wait(10s)
     expect shown(quick).is_empty()
     expect shown(slow) == ["{moved_to("Thu, Mar 11")} {sign_up_again}"]
@@ -238,14 +235,14 @@ test "a canceled walk has the name that it last had, in a message and for the pe
     amina = resident(officer, "amina")
     meet_at(officer, "old_well", "The mill")
     change_plot(officer, "old_well", was => plots.Details { ..was, name: "New Well" })
-    cancel(officer, "old_well")
+    cancel_walk(officer, "old_well")
     change_plot(officer, "old_well", was => plots.Details { ..was, name: "Deep Well" })
     expect shown(amina.open_tab("/"))
       == ["The walk of New Well on Tue, Mar 2, 2027 at 8:00 AM is canceled."]
 
     desk = officer.open_tab("/doors")
-    expect texts(desk, ".to-tell strong") == List.filled(6, "New Well")
-    expect texts(desk, ".to-tell .actual") == List.filled(6, "It's canceled.")
+    expect plain_texts(desk, ".to-tell strong") == List.filled(6, "New Well")
+    expect plain_texts(desk, ".to-tell .actual") == List.filled(6, "It's canceled.")
   })
 }
 
@@ -254,9 +251,9 @@ test "news of a walk that's changed on her screen stops her first press, and not
   play(() => {
     officer = sample_officer()
     tab = resident(officer, "amina").open_tab("/")
-    move_to(officer, "old_well", 9)
+    move_to_day(officer, "old_well", 9)
     expect becomes_true(10s, () => shown(tab).size == 1)
-    move_to(officer, "old_well", 11)
+    move_to_day(officer, "old_well", 11)
     wait(10s)
     tab.click(css(".news button"))
     expect shown(tab) == ["{moved_to("Thu, Mar 11")} {sign_up_again}"]
@@ -281,10 +278,6 @@ test "a Got it doesn't clear a newer message that reads the same" {
 
 // ## The time and the meeting place
 
-fn texts(tab: BrowserTab, selector: Str) -> List<Text> {
-  tab.texts(css(selector)).map(it => it.replace("\u{202f}", " "))
-}
-
 test "a walk that's moved and meets elsewhere gives both, wherever people look" with test_tabs {
   play(() => {
     officer = sample_officer()
@@ -297,13 +290,15 @@ test "a walk that's moved and meets elsewhere gives both, wherever people look" 
     expect shown(tab) == [
       "Old Well is now on Tue, Mar 9, 2027, 8:00 AM – 9:30 AM, meeting at The school. Sign up again if you can come.",
     ]
-    expect texts(tab, ".walk-card:last-child :is(h3, .muted)")
+    expect plain_texts(tab, ".walk-card:last-child :is(h3, .muted)")
       == ["Old Well", "Tue, Mar 9, 2027 · 8:00 AM – 9:30 AM", "The school"]
     expect events(grace).is_empty()
 
     desk = officer.open_tab("/doors")
-    expect texts(desk, `.door li:has([aria-label="Sign up Baraka Otieno for Old Well"]) small`)
-      == ["Tue, Mar 9, 2027 at 8:00 AM, meeting at The school"]
+    expect plain_texts(
+      desk,
+      `.door li:has([aria-label="Sign up Baraka Otieno for Old Well"]) small`,
+    ) == ["Tue, Mar 9, 2027 at 8:00 AM, meeting at The school"]
   })
 }
 
@@ -314,17 +309,17 @@ test "a sign-up is accepted from a screen that had the old meeting place" with t
     card = ".walk-card:first-child :is(h3, .meeting-place, .going)"
     tab.set_network(:late_request(2s))
     tab.click("Come as a neighbor: Old Well")
-    expect texts(tab, card) == ["Old Well", "The well"]
+    expect plain_texts(tab, card) == ["Old Well", "The well"]
     meet_at(officer, "old_well", "The mill")
     wait(10s)
-    expect texts(tab, card) == ["Old Well", "The mill", "You're coming as a neighbor."]
+    expect plain_texts(tab, card) == ["Old Well", "The mill", "You're coming as a neighbor."]
     expect shown(tab).is_empty()
   })
 }
 
 // Each of these elements that names a walk's plot has to give its day, its time and where it meets.
 fn check_told_where(tab: BrowserTab, selector: Str, sheets: [Sheet]) {
-  found = texts(tab, selector)
+  found = plain_texts(tab, selector)
   expect found.any(text => sheets.any(sheet => text.contains(sheet.plot.name)))
   for text in found {
     for sheet in sheets {

@@ -1,4 +1,4 @@
-import ./plots { area }
+import ./helpers { area }
 
 fn field(id: Str, holder_id: Str, left: Int, top: Int) -> Plot {
   Plot { id, name: id, holder_id, crop: :maize, area: area(left, top, left + 1, top + 1) }

@@ -1,75 +1,18 @@
-import calls { ExportCall }
+import calls
 import tasks
 import test_tabs { css }
-import server/scenarios { TestClient, becomes_true, kill, start, wait }
+import server/scenarios { becomes_true, kill, start, wait }
+import ./helpers {
+  dispute_the_fence, enter, goat_path_with_eshe, goat_path_without_eshe, plain_texts, recording,
+  remove_villager, resident, sample_officer, sell, sheet_of,
+}
 import ./main { play }
-import ./outcome { SideReport, Verdict }
+import ./outcome { Verdict }
 import ./people { invited }
-import ./places { resident, sell, sheet_of }
-import ./sample { sample_officer }
 import ./villagers
 import ./walks { Sheet }
 
 with scenarios
-
-// `came` has ids with spaces between, and `verdicts` go clockwise from the north-west corner.
-pub fn report(
-  sheet: Sheet,
-  came: Str,
-  witness_id: Text?,
-  verdicts: [Verdict],
-  note: Str = "",
-) -> Report {
-  Report {
-    came: came.words().list().map(id => Text(id)),
-    witness_id,
-    sides: List.filled_by(verdicts.size, i => {
-      SideReport { plot_id: sheet.sides[i].beyond.id, verdict: verdicts[i], note }
-    }),
-  }
-}
-
-// What a screen that's opened now would send.
-pub fn recording(officer: TestClient, walk_id: Str, said: Report?) -> ExportCall<()> {
-  number = officer.send(Server.outcomes.versions(walk_id)).size
-  Server.outcomes.record(Seen.of(Edition { walk_id, number }), said)
-}
-
-pub fn enter(
-  officer: TestClient,
-  walk_id: Str,
-  came: Str,
-  witness_id: Text?,
-  verdicts: [Verdict],
-  note: Str = "",
-) {
-  said = report(sheet_of(officer, walk_id), came, witness_id, verdicts, note)
-  officer.send(recording(officer, walk_id, said))
-}
-
-// Reed Bed's sides are with Jabari, Chausiku, Daudi and Pendo.
-pub fn settle_reed_bed(officer: TestClient) {
-  enter(officer, "reed_bed", "kesi jabari chausiku daudi pendo", "simon", [Verdict.agreed; 4])
-}
-
-// Goat Path's are with Eshe, Chausiku and Kesi.
-pub fn goat_path_without_eshe(officer: TestClient) {
-  enter(officer, "goat_path", "jabari chausiku kesi", "rehema", [:not_walked, :agreed, :agreed])
-}
-
-pub fn goat_path_with_eshe(officer: TestClient, witness_id: Text?) {
-  enter(officer, "goat_path", "jabari eshe chausiku kesi", witness_id, [Verdict.agreed; 3])
-}
-
-pub fn dispute_the_fence(officer: TestClient) {
-  verdicts: List<Verdict> = [:not_walked, :agreed, :disputed]
-  enter(officer, "goat_path", "jabari chausiku kesi", "rehema", verdicts, "The fence was moved")
-}
-
-pub fn remove_villager(officer: TestClient, id: Str) {
-  seen = Seen.of((Text(id), officer.send(Server.villagers.details(id))))
-  officer.send(Server.villagers.remove(seen))
-}
 
 test "only an officer records an outcome, and only once the walk is over" {
   play(() => {
@@ -252,7 +195,7 @@ test "an officer records an outcome on a phone, corrects it, and sees each versi
     tab.click("Record it")
     expect tab.is_visible("The walk didn't take place.")
     by = "saved by Field officer (admin@example.com) on Mon, Mar 1, 2027 at"
-    expect tab.texts(css(".saved-by")).map(it => it.replace("\u{202f}", " "))
+    expect plain_texts(tab, ".saved-by")
       == ["Version 3, {by} 11:00 AM", "Version 2, {by} 11:00 AM", "Version 1, {by} 9:00 AM"]
     tab.click(css(".earlier:last-of-type summary"))
     expect tab.texts(css(".earlier[open] .badge")) == ["Not walked", "Agreed", "Disputed"]

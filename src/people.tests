@@ -2,17 +2,15 @@ import tasks
 import test_tabs { css }
 import server/scenarios { TestClient, anonymous, checkpoint }
 import ./account { mailed_code, signed_in }
+import ./helpers {
+  add_plot, add_villager, area, book, cancel_walk, joined_as, resident, sample_officer, schedule_on,
+  sheet_of, signing_up, to_tell,
+}
 import ./main { play }
 import ./doors
-import ./matching { joined_as }
 import ./people
-import ./places { book, resident, sheet_of, signing_up }
-import ./plots { add_plot, add_villager, area }
 import ./reset
 import ./roles { Role }
-import ./sample { sample_officer }
-import ./scheduling { schedule_on }
-import ./untold { cancel, to_tell }
 
 // Returns someone whom the admin has invited, and their account's id.
 pub fn invited(name: Str, role: Role = :member) -> (TestClient, Text) {
@@ -123,7 +121,7 @@ test "a second Disable keeps a place that the officer has given since the first"
     officer.send(disabling)
     expect sheet_of(officer, "mango_grove").is_ready
 
-    cancel(officer, "mango_grove")
+    cancel_walk(officer, "mango_grove")
     expect to_tell(officer) == "amina baraka chausiku daudi eshe jabari kesi rehema tumaini"
   })
 }

@@ -4,10 +4,8 @@ import test_tabs { BrowserTab, css }
 import server/scenarios
 import ../share/spelling { is_same_name }
 import ./account { joined }
+import ./helpers { add_plot, add_villager, area, sample_officer, sheet_of }
 import ./main { play }
-import ./places { sheet_of }
-import ./plots { add_plot, add_villager, area }
-import ./sample { sample_officer }
 
 with scenarios, test_tabs
 

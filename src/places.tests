@@ -1,46 +1,16 @@
-import calls { Edit, ExportCall }
+import calls { Edit }
 import tasks
-import server/scenarios { TestClient, anonymous, kill, start, wait }
+import server/scenarios { anonymous, kill, start, wait }
 import ./account { joined, signed_in }
+import ./helpers {
+  add_plot, add_villager, area, book, joined_as, plan_for, ready_walk, resident, sample_officer,
+  schedule_on, sell, sheet_of, signing_up,
+}
 import ./main { play }
-import ./matching { joined_as }
-import ./plots
-import ./sample { sample_officer }
-import ./scheduling { Plan, plan_for, schedule_on }
-import ./walks { Sheet }
+import ./scheduling { Plan }
 import ./villagers
 
 with scenarios
-
-// Gives one of the sample's villagers an account.
-pub fn resident(officer: TestClient, id: Str) -> TestClient { joined_as(officer, id, id) }
-
-pub fn sheet_of(client: TestClient, walk_id: Str) -> Sheet {
-  client.send(Server.walks.one(walk_id))
-}
-
-pub fn signing_up(client: TestClient, walk_id: Str, role: Role) -> ExportCall<()> {
-  sheet = sheet_of(client, walk_id)
-  Server.places.sign_up(Seen.of(sheet.appointment), role, sheet.mine?.role)
-}
-
-pub fn book(officer: TestClient, walk_id: Str, villager_id: Str, role: Role) {
-  seen = Seen.of(sheet_of(officer, walk_id).appointment)
-  officer.send(Server.places.sign_up_for(seen, role, villager_id))
-}
-
-// Schedules a walk of Long Acre, and signs up everyone that it needs. Musa's land meets it at a
-// corner, and Halima holds two of its sides.
-pub fn ready_walk(officer: TestClient) -> Text {
-  id = schedule_on(officer, "long_acre", 20)
-  book(officer, id, "grace", :holder)
-  for neighbor in ["baraka", "faraji", "neema", "halima", "amina"] {
-    book(officer, id, neighbor, :neighbor)
-  }
-
-  book(officer, id, "simon", :witness)
-  id
-}
 
 test "the server accepts just the roles that it offers, which go by the land that's held" {
   play(() => {
@@ -123,13 +93,9 @@ test "four people race for the last place, one gets it, and all keep their other
 test "of two people who go for the last place at once, exactly one gets it" {
   play(() => {
     officer = signed_in("admin")
-    plot_id =
-      plots.add_plot(officer, "Well", plots.add_villager(officer, "Ann"), plots.area(0, 0, 1, 1))
+    plot_id = add_plot(officer, "Well", add_villager(officer, "Ann"), area(0, 0, 1, 1))
     id = officer.send(Server.scheduling.schedule(plot_id, plan_for(20, 8, onlooker_limit: 1)))
-    (bo, cy) = (
-      joined_as(officer, "bo", plots.add_villager(officer, "Bo")),
-      plots.add_villager(officer, "Cy"),
-    )
+    (bo, cy) = (joined_as(officer, "bo", add_villager(officer, "Bo")), add_villager(officer, "Cy"))
     (seen, role) = (Seen.of(sheet_of(bo, id).appointment), each(Role.witness, Role.onlooker))
     both = [
       bo.new_call(Server.places.sign_up(seen, role, none)),
@@ -241,14 +207,6 @@ test "once a walk is over, nobody joins or leaves it, and it keeps the land as i
   })
 }
 
-pub fn sell(officer: TestClient, plot_id: Str, buyer_id: Str) {
-  was = officer.send(Server.plots.details(plot_id))
-  _ = officer.send(Server.plots.update(plot_id, Edit.of(was, plots.Details {
-    ..was,
-    holder_id: buyer_id,
-  })))
-}
-
 test "a witness who comes to hold land next door is released, and the walk reopens" {
   play(() => {
     officer = sample_officer()
@@ -289,7 +247,7 @@ test "a plot that's recorded next door gives a ready walk another side" {
     }
 
     expect sheet_of(officer, id).is_ready and sheet_of(officer, id).has_open_boundary
-    _ = plots.add_plot(officer, "New Ground", "zawadi", plots.area(19, 7, 20, 10))
+    _ = add_plot(officer, "New Ground", "zawadi", area(19, 7, 20, 10))
     expect sheet_of(officer, id).sides.size == 3 and not sheet_of(officer, id).is_ready
   })
 }

@@ -1,21 +1,9 @@
 import test_tabs { BrowserTab, css }
-import server/scenarios { TestClient }
+import server/scenarios
 import ./account { joined, signed_in }
+import ./helpers { add_plot, add_villager, area, joined_as }
 import ./main { play }
-import ./matching { joined_as }
 import ./villagers
-
-pub fn area(left: Int, top: Int, right: Int, bottom: Int) -> Area {
-  Area { left, top, right, bottom }
-}
-
-pub fn add_villager(officer: TestClient, name: Str) -> Text {
-  officer.send(Server.villagers.add(villagers.Details { name, home: "{name}'s house" }))
-}
-
-pub fn add_plot(officer: TestClient, name: Str, holder_id: Str, area: Area) -> Text {
-  officer.send(Server.plots.record(Details { name, holder_id, area }))
-}
 
 test "a villager sees every plot and which are theirs, and a newcomer sees none" with scenarios {
   play(() => {

@@ -1,16 +1,9 @@
 import test_tabs
-import server/scenarios { TestClient }
+import server/scenarios
 import ./account { signed_in }
 import ./main { play }
 import ./plots
 import ./walks
-
-// Signs the officer in, and has her load the sample.
-pub fn sample_officer() -> TestClient {
-  officer = signed_in("admin")
-  officer.send(Server.sample.load())
-  officer
-}
 
 test "the officer loads the sample from the first screen, and only once" with scenarios, test_tabs {
   play(() => {

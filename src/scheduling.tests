@@ -1,24 +1,9 @@
 import test_tabs { css }
-import server/scenarios { TestClient, wait }
+import server/scenarios { wait }
+import ./helpers { plan_for, resident, sample_officer, schedule_on }
 import ./main { play }
-import ./places { resident }
-import ./sample { sample_officer }
 import ./walks
 import ./plots
-
-// A scene starts on March 1, just after 09:00.
-pub fn plan_for(day: Int, hour: Int, onlooker_limit: OnlookerLimit = 2) -> Plan {
-  Plan {
-    day: time.Date.of(2027, 3, day) else never,
-    at: time.TimeOfDay.of(hour, 0, 0) else never,
-    meeting_place: "The gate",
-    onlooker_limit,
-  }
-}
-
-pub fn schedule_on(officer: TestClient, plot_id: Str, day: Int, hour: Int = 8) -> Text {
-  officer.send(Server.scheduling.schedule(plot_id, plan_for(day, hour)))
-}
 
 test "a walk is scheduled for a time that's still to come, and is free" with scenarios {
   play(() => {

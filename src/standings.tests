@@ -1,51 +1,19 @@
-import calls { Edit, Seen }
+import calls { Edit }
 import test_tabs { css }
 import server/scenarios { TestClient, becomes_true, kill, start, wait }
-import ../share/land { Area }
 import ./account { joined, signed_in }
-import ./backlog { to_walk }
+import ./helpers {
+  add_plot, add_villager, area, change_plot, dispute_the_fence, enter, goat_path_with_eshe,
+  goat_path_without_eshe, recording, redraw, remove_plot, remove_villager, rename_villager,
+  resident, sample_officer, schedule_on, sell, settle_reed_bed, sheet_of, standing, to_walk,
+  walk_today,
+}
 import ./main { play }
 import ./outcome { Verdict }
-import ./outcomes {
-  dispute_the_fence, enter, goat_path_with_eshe, goat_path_without_eshe, recording, remove_villager,
-  settle_reed_bed,
-}
-import ./places { resident, sell, sheet_of }
-import ./plots { add_plot, add_villager, area, Details }
-import ./sample { sample_officer }
-import ./scheduling { schedule_on }
-import ./villagers
+import ./places
+import ./plots { Details }
 
 with scenarios
-
-// Such as "open 2/3". The village's table and the plot's own page have to agree on it.
-pub fn standing(client: TestClient, plot_id: Str) -> Text {
-  Dossier { tally, boundaries, .. } = client.send(Server.standings.one(plot_id))
-  expect client.send(Server.standings.list()).has(tally)
-  expect boundaries.size == tally.sides
-  expect boundaries.count(it => it.ruling is :agreed(_)) == tally.agreed
-  "{tally.status.name} {tally.agreed}/{tally.sides}"
-}
-
-pub fn change_plot(officer: TestClient, plot_id: Str, change: fn(Details) -> Details) {
-  was = officer.send(Server.plots.details(plot_id))
-  _ = officer.send(Server.plots.update(plot_id, Edit.of(was, change(was))))
-}
-
-fn redraw(officer: TestClient, plot_id: Str, block: Area) {
-  change_plot(officer, plot_id, was => Details { ..was, area: block })
-}
-
-fn remove_plot(officer: TestClient, plot_id: Text) {
-  officer.send(Server.plots.remove(Seen.of((plot_id, officer.send(Server.plots.details(plot_id))))))
-}
-
-// Schedules a walk for the first day, and waits until it's over. Hours have to go up by two.
-fn walk_today(officer: TestClient, plot_id: Str, hour: Int = 10) -> Text {
-  id = schedule_on(officer, plot_id, 1, hour: hour)
-  wait(2h)
-  id
-}
 
 test "no plot is settled at first, and a walk settles only its own, through a restart" {
   play(() => {
@@ -444,18 +412,12 @@ test "a plot with no sides has a map too" with test_tabs {
   })
 }
 
-fn rename(officer: TestClient, villager_id: Str, name: Str) {
-  was = officer.send(Server.villagers.details(villager_id))
-  change = Edit.of(was, villagers.Details { ..was, name })
-  _ = officer.send(Server.villagers.update(villager_id, change))
-}
-
 test "a long name's tag doesn't hide a disputed side" with test_tabs {
   set_time_limit(120s)
   play(() => {
     officer = sample_officer()
-    rename(officer, "halima", "Mwanaisha Said")
-    rename(officer, "lulu", "Mwanaisha Hassan")
+    rename_villager(officer, "halima", "Mwanaisha Said")
+    rename_villager(officer, "lulu", "Mwanaisha Hassan")
     wait(74h)
     verdicts: List<Verdict> = [:agreed, :agreed, :disputed, :agreed]
     enter(officer, "lower_terrace", "pendo kesi daudi halima lulu", "simon", verdicts, "The stone")
@@ -477,7 +439,7 @@ test "namesakes are numbered from the sides on a walk's map, and from the holder
   play(() => {
     officer = sample_officer()
     for id in ["amina", "halima", "lulu", "simon"] {
-      rename(officer, id, "Rakoto Andrianampoinimerina-{id}")
+      rename_villager(officer, id, "Rakoto Andrianampoinimerina-{id}")
     }
 
     // Amina holds Old Well, with Halima along a side and Simon as the witness.

@@ -1,8 +1,8 @@
 // These tests break each rule in state_rules.stet on purpose, under the same headings. The
 // mutations never do, so nothing else would notice if a rule were weakened or removed.
 
+import ./helpers { area }
 import ./outcome { Report }
-import ./plots { area }
 import ./roster { Roster }
 
 const well = Plot {

@@ -1,53 +1,22 @@
-import calls { Edit, ExportCall }
+import calls
 import tasks
 import test_tabs { BrowserTab, css }
-import time
-import server/scenarios { TestClient, becomes_true, kill, start, wait }
+import server/scenarios { becomes_true, kill, start, wait }
 import ./account { signed_in }
+import ./helpers {
+  add_plot, add_villager, area, book, cancel_walk, meet_at, move_to_hour, plain_texts, replan,
+  resident, sample_officer, schedule_on, sell, sheet_of, signing_up, telling, to_tell,
+}
 import ./main { play }
 import ./people { invited }
-import ./places { book, resident, sell, sheet_of, signing_up }
-import ./plots { add_plot, add_villager, area }
-import ./sample { sample_officer }
-import ./scheduling { Plan, schedule_on }
+import ./places
+import ./scheduling { Plan }
 import ./villagers
 import ./news
 
 with scenarios
 
-pub fn cancel(officer: TestClient, walk_id: Str) {
-  seen = Seen.of((Text(walk_id), officer.send(Server.scheduling.plan(walk_id))))
-  officer.send(Server.scheduling.cancel(seen))
-}
-
-pub fn replan(officer: TestClient, walk_id: Str, change: fn(Plan) -> Plan) {
-  was = officer.send(Server.scheduling.plan(walk_id))
-  _ = officer.send(Server.scheduling.update(walk_id, Edit.of(was, change(was))))
-}
-
-// The villagers on the list, by id.
-pub fn to_tell(officer: TestClient) -> Text {
-  officer.send(Server.untold.list()).map(it => it.edition.villager_id).join(" ")
-}
-
-// The Told that a screen which is opened now would send for their first entry.
-pub fn telling(officer: TestClient, villager_id: Str) -> ExportCall<()> {
-  entries = officer.send(Server.untold.list())
-  theirs = entries.first_where(it => it.edition.villager_id == villager_id) else panic("not listed")
-  Server.untold.mark_told(Seen.of(theirs.edition))
-}
-
-pub fn meet_at(officer: TestClient, walk_id: Str, meeting_place: Str) {
-  replan(officer, walk_id, plan => Plan { ..plan, meeting_place })
-}
-
-fn move_to(officer: TestClient, walk_id: Str, hour: Int) {
-  replan(officer, walk_id, plan => Plan { ..plan, at: time.TimeOfDay.of(hour, 0, 0) else never })
-}
-
-fn shown(tab: BrowserTab, selector: Str) -> List<Text> {
-  tab.texts(css(".to-tell {selector}")).map(it => it.replace("\u{202f}", " "))
-}
+fn shown(tab: BrowserTab, selector: Str) -> List<Text> { plain_texts(tab, ".to-tell {selector}") }
 
 test "after a walk is canceled, the Doors page says who was on it" with test_tabs {
   play(() => {
@@ -66,7 +35,7 @@ test "a canceled walk lists those on it who can't read a message" with test_tabs
   play(() => {
     officer = sample_officer()
     amina = resident(officer, "amina")
-    cancel(officer, "old_well")
+    cancel_walk(officer, "old_well")
     expect amina.send(Server.news.mine()).items.map(it => it.event) == [:canceled]
     entries = officer.send(Server.untold.list())
     kill()
@@ -112,7 +81,7 @@ test "a change to the land lists those who lose a place, and other changes list 
 test "someone who leaves the register leaves the list" {
   play(() => {
     officer = sample_officer()
-    for id in ["old_well", "long_acre"] { cancel(officer, id) }
+    for id in ["old_well", "long_acre"] { cancel_walk(officer, id) }
     others = officer.send(Server.untold.list()).filter(it => it.name != "Zawadi Temba")
     expect to_tell(officer).contains("zawadi")
     seen = Seen.of((Text("zawadi"), officer.send(Server.villagers.details("zawadi"))))
@@ -126,7 +95,7 @@ test "an entry keeps what its person expects, until they're told or sign up agai
     officer = sample_officer()
     tab = officer.open_tab("/")
     expect tab.count(css("nav .badge")) == 0
-    move_to(officer, "three_stones", 16)
+    move_to_hour(officer, "three_stones", 16)
     expect to_tell(officer) == "amina daudi grace halima pendo"
     expect becomes_true(10s, () => tab.texts(css("nav .badge")) == ["5 to tell"])
 
@@ -138,7 +107,7 @@ test "an entry keeps what its person expects, until they're told or sign up agai
     expect to_tell(officer) == "daudi grace pendo" and tab.texts(css("nav .badge")) == ["3 to tell"]
     expect tab.is_enabled("Sign up Amina Juma for Three Stones")
 
-    cancel(officer, "three_stones")
+    cancel_walk(officer, "three_stones")
     tab.reload()
     expect shown(tab, "h3") == ["Daudi Kimaro", "Grace Achieng", "Pendo Massawe", "Halima Said"]
     expect shown(tab, ".expected")
@@ -198,7 +167,7 @@ test "Told is refused after a change that was undone, a lost place, or another T
 test "an entry outlasts a walk that was brought forward" with test_tabs {
   play(() => {
     officer = sample_officer()
-    move_to(officer, "three_stones", 12)
+    move_to_hour(officer, "three_stones", 12)
     wait(29h)
     expect shown(officer.open_tab("/doors"), ".actual")[0]
       .starts_with("It's been moved to Tue, Mar 2, 2027, 12:00 PM – 1:30 PM. It's already over.")

@@ -2,8 +2,9 @@ import test_tabs { css }
 import server/scenarios { anonymous }
 import ../share/spelling { having }
 import ./account { joined, signed_in }
+import ./helpers { add_villager, area }
 import ./main { play }
-import ./plots { add_plot, add_villager, area }
+import ./plots
 import ./people
 
 test "a new server's register is empty, and only an officer can read it" with scenarios {

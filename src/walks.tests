@@ -1,11 +1,11 @@
 import test_tabs { BrowserTab, css }
 import server/scenarios { TestClient, becomes_true, wait }
 import ./account { signed_in }
+import ./helpers {
+  add_plot, add_villager, area, book, plain_texts, resident, sample_officer, schedule_on, sheet_of,
+}
 import ./main { play }
-import ./places { book, resident, sheet_of }
-import ./plots { add_plot, add_villager, area }
-import ./sample { sample_officer }
-import ./scheduling { schedule_on }
+import ./places
 
 with scenarios, test_tabs
 
@@ -28,7 +28,7 @@ test "the list says which walks are ready, and who the others are waiting for" {
       == ["Old Well", "Mango Grove", "Three Stones", "Long Acre", "Lower Terrace", "Windy Hill"]
     expect tab.texts(css(".walk-card .badge"))
       == ["Not ready", "Ready", "Not ready", "Not ready", "Not ready", "Not ready"]
-    expect tab.texts(css(".walk-card .muted")).map(it => it.replace("\u{202f}", " "))[4..8] == [
+    expect plain_texts(tab, ".walk-card .muted")[4..8] == [
       "Tue, Mar 2, 2027 · 3:00 PM – 4:30 PM",
       "The middle stone",
       "Wed, Mar 3, 2027 · 8:00 AM – 9:30 AM",
@@ -186,7 +186,7 @@ test "a walk's screen lists each person once, with every side that they hold" {
       "West: Mill Yard",
     ]
     expect tab.texts(css(".needed li:not(.covered) .name")) == ["Lulu Hassan"]
-    expect tab.texts(css(".facts span")).map(it => it.replace("\u{202f}", " "))
+    expect plain_texts(tab, ".facts span")
       == ["Tuesday, March 2, 2027", "3:00 PM – 4:30 PM", "The middle stone"]
     expect tab.is_visible("0 of 3 places taken") and tab.count(css(".legend span")) == 2
 
