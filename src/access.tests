@@ -4,8 +4,8 @@ import server/scenarios { TestClient, anonymous, checkpoint, wait }
 import server/two_worlds
 import ./account { joined, mailed_code, signed_in }
 import ./helpers {
-  add_plot, add_villager, area, book, cancel_walk, enter, joined_as, plan_for, recording, report,
-  schedule_on, sell, signing_up, telling,
+  add_plot, add_villager, area, book, cancel_walk, enter, joined_as, plan_for, recording,
+  remove_plot, remove_villager, report, schedule_on, sell, signing_up, telling,
 }
 import ./main { play }
 import ./outcome { Verdict }
@@ -141,8 +141,7 @@ fn set_up_users(name: Str) -> Customer {
   admin.send(telling(admin, left_to_tell(admin, "untold-{name}")))
   record_an_outcome(admin)
   sell_and_remove_a_plot(admin)
-  spare = Details { name: "spare-{name}" }
-  admin.send(Server.villagers.remove(Seen.of((admin.send(Server.villagers.add(spare)), spare))))
+  remove_villager(admin, add_villager(admin, "spare-{name}"))
   joined("new-{name}").send(Server.account.change_password("a-password", "another-password"))
   Customer {
     people: [user],
@@ -171,8 +170,7 @@ fn with_a_booking(officer: TestClient, name: Str) -> TestClient {
   (id, nth) = (add_villager(officer, name), officer.send(Server.plots.list()).size)
   user = joined_as(officer, name, id)
   plot_id = add_plot(officer, "{name} farm", id, area(nth, 0, nth + 1, 1))
-  called_off = schedule_on(officer, plot_id, 10)
-  officer.send(Server.scheduling.cancel(Seen.of((called_off, plan_for(10, 8)))))
+  cancel_walk(officer, schedule_on(officer, plot_id, 10))
   walk_id = schedule_on(officer, plot_id, 20 + nth)
   book(officer, walk_id, id, :holder)
   user.send(Server.places.withdraw(walk_id, :holder))
@@ -201,7 +199,7 @@ fn sell_and_remove_a_plot(officer: TestClient) {
   holder_id = copy officer.send(Server.plots.list())[0].holder_id
   id = add_plot(officer, "Spare", holder_id, area(10, 10, 11, 11))
   sell(officer, id, add_villager(officer, "buyer-{id}"))
-  officer.send(Server.plots.remove(Seen.of((id, officer.send(Server.plots.details(id))))))
+  remove_plot(officer, id)
 }
 
 // Adds a villager with no account, whose walk is then canceled, and returns their id.

@@ -1,7 +1,9 @@
 import test_tabs { css }
 import server/scenarios { becomes_true }
 import ./account { joined, signed_in }
-import ./helpers { joined_as, ready_walk, sample_officer, sheet_of, signing_up, waiting_id }
+import ./helpers {
+  add_villager, joined_as, ready_walk, sample_officer, sheet_of, signing_up, waiting_id,
+}
 import ./main { play }
 import ./people { invited }
 import ./places
@@ -10,7 +12,7 @@ import ./roster
 test "a newcomer waits until the officer finds them in the register" with scenarios, test_tabs {
   play(() => {
     officer = signed_in("admin")
-    _ = officer.send(Server.villagers.add(Details { name: "Amina Juma" }))
+    _ = add_villager(officer, "Amina Juma")
     phone = joined("mina").open_tab("/")
     expect phone.is_visible("Nearly there")
 
@@ -42,7 +44,7 @@ test "a newcomer who isn't in the register can be added to it" with scenarios, t
 test "nobody matches themselves, and a villager has one account" with scenarios {
   play(() => {
     (officer, mal) = (signed_in("admin"), joined("mal"))
-    amina = officer.send(Server.villagers.add(Details { name: "Amina" }))
+    amina = add_villager(officer, "Amina")
     as_amina = Server.matching.recognize(waiting_id(officer, "mal"), amina)
     expect mal.send(as_amina) fails e and e.kind is :forbidden
 

@@ -1,4 +1,4 @@
-import calls { Edit, Seen }
+import calls { Seen }
 import random
 import test_tabs { BrowserTab, css }
 import server/saved_state
@@ -32,21 +32,20 @@ test "a villager is told of what the officer does to their place, in plain words
       "The officer signed you up as the witness for Long Acre on Sat, Mar 20, 2027 at 8:00 AM, meeting at The gate.",
     ]
 
-    elsewhere = Plan { ..plan_for(20, 8), meeting_place: "The well" }
-    _ = officer.send(Server.scheduling.update(id, Edit.of(plan_for(20, 8), elsewhere)))
+    meet_at(officer, id, "The well")
     tab.reload()
     expect shown(tab) == [
       "There's a new meeting place for Long Acre on Sat, Mar 20, 2027 at 8:00 AM: The well. You're signed up as the witness.",
     ]
 
-    _ = officer.send(Server.scheduling.update(id, Edit.of(elsewhere, plan_for(21, 9))))
+    replan(officer, id, _ => plan_for(21, 9))
     tab.reload()
     expect shown(tab) == [
       "Long Acre is now on Sun, Mar 21, 2027, 9:00 AM – 10:00 AM, meeting at The gate. Sign up again if you can come.",
     ]
 
     simon.send(signing_up(simon, id, :witness))
-    officer.send(Server.scheduling.cancel(Seen.of((id, plan_for(21, 9)))))
+    cancel_walk(officer, id)
     sell(officer, "mill_yard", "simon")
     officer.send(Server.places.take_off("old_well", "simon", :witness))  // He's already off.
     tab.reload()

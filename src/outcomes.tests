@@ -3,13 +3,12 @@ import tasks
 import test_tabs { css }
 import server/scenarios { becomes_true, kill, start, wait }
 import ./helpers {
-  dispute_the_fence, enter, goat_path_with_eshe, goat_path_without_eshe, plain_texts, recording,
-  remove_villager, resident, sample_officer, sell, sheet_of,
+  add_villager, dispute_the_fence, enter, goat_path_with_eshe, goat_path_without_eshe, plain_texts,
+  recording, remove_villager, resident, sample_officer, sell, sheet_of,
 }
 import ./main { play }
 import ./outcome { Verdict }
 import ./people { invited }
-import ./villagers
 import ./walks { Sheet }
 
 with scenarios
@@ -99,7 +98,7 @@ test "a side can't be disputed if nobody came, and the refusal names each of its
 test "a witness whom only an earlier version names stays in the register" {
   play(() => {
     officer = sample_officer()
-    juma = officer.send(Server.villagers.add(villagers.Details { name: "Juma" }))
+    juma = add_villager(officer, "Juma")
     goat_path_with_eshe(officer, juma)
     if each(false, true) { goat_path_with_eshe(officer, "rehema") }
     expect remove_villager(officer, juma) fails e

@@ -1,14 +1,13 @@
-import calls { Edit }
+import calls
 import tasks
 import server/scenarios { anonymous, kill, start, wait }
 import ./account { joined, signed_in }
 import ./helpers {
-  add_plot, add_villager, area, book, joined_as, plan_for, ready_walk, resident, sample_officer,
-  schedule_on, sell, sheet_of, signing_up,
+  add_plot, add_villager, area, book, joined_as, meet_at, plan_for, ready_walk, remove_villager,
+  replan, resident, sample_officer, schedule_on, sell, sheet_of, signing_up,
 }
 import ./main { play }
 import ./scheduling { Plan }
-import ./villagers
 
 with scenarios
 
@@ -158,16 +157,12 @@ test "moving a walk clears its roster, and nobody signs up for the old time" {
     officer = sample_officer()
     (id, grace) = (ready_walk(officer), resident(officer, "grace"))
     for_old_time = signing_up(grace, id, :holder)
-    elsewhere = Plan { ..plan_for(20, 8), meeting_place: "The well" }
-    _ = officer.send(Server.scheduling.update(id, Edit.of(plan_for(20, 8), elsewhere)))
+    meet_at(officer, id, "The well")
     expect sheet_of(grace, id).is_ready
 
-    _ = officer.send(
-      Server.scheduling.update(id, Edit.of(elsewhere, each(plan_for(21, 8), plan_for(20, 9), Plan {
-        ..elsewhere,
-        minutes: 90,
-      })))
-    )
+    longer = Plan { ..plan_for(20, 8), meeting_place: "The well", minutes: 90 }
+    new_plan = each(plan_for(21, 8), plan_for(20, 9), longer)
+    replan(officer, id, _ => new_plan)
     expect grace.send(for_old_time) fails e and e.message.starts_with("That walk has been moved.")
     sheet = sheet_of(grace, id)
     expect not sheet.is_holder_coming and sheet.witness is none and not sheet.is_ready
@@ -179,12 +174,9 @@ test "the places for onlookers can't be cut below those that are taken" {
     officer = sample_officer()
     id = schedule_on(officer, "long_acre", 20)
     book(officer, id, "kesi", :onlooker)
-    expect officer.send(
-      Server.scheduling.update(id, Edit.of(plan_for(20, 8), plan_for(20, 8, onlooker_limit: 0)))
-    ) fails e and e.field == "onlooker_limit"
-    _ = officer.send(
-      Server.scheduling.update(id, Edit.of(plan_for(20, 8), plan_for(20, 8, onlooker_limit: 1)))
-    )
+    expect replan(officer, id, plan => Plan { ..plan, onlooker_limit: 0 }) fails e
+      and e.field == "onlooker_limit"
+    replan(officer, id, plan => Plan { ..plan, onlooker_limit: 1 })
     expect book(officer, id, "simon", :onlooker) fails e and e.message.starts_with("The last place")
   })
 }
@@ -221,15 +213,13 @@ test "a witness who comes to hold land next door is released, and the walk reope
 test "someone who holds no land stays in the register while a walk names them" {
   play(() => {
     officer = sample_officer()
-    details = officer.send(Server.villagers.details("zawadi"))
-    removal = Server.villagers.remove(Seen.of(("zawadi", details)))
-    expect officer.send(removal) fails e
+    expect remove_villager(officer, "zawadi") fails e
       and e.message.ends_with("names Zawadi Temba, who has to stay in the register.")
     for id in ["old_well", "long_acre"] {
       officer.send(Server.places.take_off(id, "zawadi", :onlooker))
     }
 
-    officer.send(removal)
+    remove_villager(officer, "zawadi")
   })
 }
 

@@ -1,9 +1,8 @@
 import test_tabs { BrowserTab, css }
 import server/scenarios
 import ./account { joined, signed_in }
-import ./helpers { add_plot, add_villager, area, joined_as }
+import ./helpers { add_plot, add_villager, area, joined_as, remove_villager }
 import ./main { play }
-import ./villagers
 
 test "a villager sees every plot and which are theirs, and a newcomer sees none" with scenarios {
   play(() => {
@@ -48,8 +47,7 @@ test "a villager who holds land stays in the register" with scenarios {
     officer = signed_in("admin")
     ann = add_villager(officer, "Ann")
     _ = add_plot(officer, "Well", ann, area(0, 0, 2, 2))
-    seen = Seen.of((ann, officer.send(Server.villagers.list())[0].details))
-    expect officer.send(Server.villagers.remove(seen)) fails e
+    expect remove_villager(officer, ann) fails e
       and e.message == "Ann holds Well, so has to stay in the register."
   })
 }

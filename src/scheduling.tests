@@ -1,6 +1,8 @@
 import test_tabs { css }
 import server/scenarios { wait }
-import ./helpers { plan_for, resident, sample_officer, schedule_on }
+import ./helpers {
+  cancel_walk, plan_for, remove_plot, replan, resident, sample_officer, schedule_on,
+}
 import ./main { play }
 import ./walks
 import ./plots
@@ -17,10 +19,7 @@ test "a walk is scheduled for a time that's still to come, and is free" with sce
     expect officer.send(Server.scheduling.schedule("reed_bed", long)) fails e
       and e.message == "Old Well is being walked from 08:00 to 09:00."
     for hour in [7, 9] { _ = schedule_on(officer, "reed_bed", 20, hour: hour) }
-    _ = officer.send(Server.scheduling.update(id, Edit.of(plan_for(20, 8), Plan {
-      ..plan_for(20, 8),
-      minutes: 30,
-    })))
+    replan(officer, id, plan => Plan { ..plan, minutes: 30 })
   })
 }
 
@@ -44,12 +43,10 @@ test "a plot can't be removed until its walk is canceled" with scenarios {
   play(() => {
     officer = sample_officer()
     id = schedule_on(officer, "far_field", 20)
-    removal =
-      Server.plots.remove(Seen.of(("far_field", officer.send(Server.plots.details("far_field")))))
-    expect officer.send(removal) fails e
+    expect remove_plot(officer, "far_field") fails e
       and e.message == "Far Field has a walk to come. Cancel that first."
-    officer.send(Server.scheduling.cancel(Seen.of((id, plan_for(20, 8)))))
-    officer.send(removal)
+    cancel_walk(officer, id)
+    remove_plot(officer, "far_field")
     expect officer.send(Server.walks.one(id)) fails e
       and e.message == "That walk has been canceled."
   })

@@ -4,14 +4,14 @@ import test_tabs { BrowserTab, css }
 import server/scenarios { becomes_true, kill, start, wait }
 import ./account { signed_in }
 import ./helpers {
-  add_plot, add_villager, area, book, cancel_walk, meet_at, move_to_hour, plain_texts, replan,
-  resident, sample_officer, schedule_on, sell, sheet_of, signing_up, telling, to_tell,
+  add_plot, add_villager, area, book, cancel_walk, meet_at, move_to_hour, plain_texts,
+  remove_villager, replan, resident, sample_officer, schedule_on, sell, sheet_of, signing_up,
+  telling, to_tell,
 }
 import ./main { play }
 import ./people { invited }
 import ./places
 import ./scheduling { Plan }
-import ./villagers
 import ./news
 
 with scenarios
@@ -84,8 +84,7 @@ test "someone who leaves the register leaves the list" {
     for id in ["old_well", "long_acre"] { cancel_walk(officer, id) }
     others = officer.send(Server.untold.list()).filter(it => it.name != "Zawadi Temba")
     expect to_tell(officer).contains("zawadi")
-    seen = Seen.of((Text("zawadi"), officer.send(Server.villagers.details("zawadi"))))
-    officer.send(Server.villagers.remove(seen))
+    remove_villager(officer, "zawadi")
     expect officer.send(Server.untold.list()) == others
   })
 }

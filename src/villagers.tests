@@ -39,7 +39,7 @@ test "an officer adds, edits and removes a villager" with scenarios, test_tabs {
 test "no two villagers have the same name, however it's typed" with scenarios {
   play(() => {
     officer = signed_in("admin")
-    _ = officer.send(Server.villagers.add(Details { name: "Amina Juma" }))
+    _ = add_villager(officer, "Amina Juma")
     bo = Details { name: "Bo" }
     bo_id = officer.send(Server.villagers.add(bo))
     twin = Details { name: each(" amina  JUMA", "Amina\u{a0}Juma", "Amina Juma\u{200b}") }
@@ -60,7 +60,7 @@ test "a name that would show as nothing is refused" with scenarios {
 test "a name that's spelled backwards and turned round by a hidden mark is refused" with scenarios {
   play(() => {
     officer = signed_in("admin")
-    _ = officer.send(Server.villagers.add(Details { name: "Amina Juma" }))
+    _ = add_villager(officer, "Amina Juma")
     twin = Details { name: "\u{202e}amuJ animA" }  // A page shows this as Amina Juma.
     expect officer.send(Server.villagers.add(twin)) fails e and e.field == "name"
   })
