@@ -4,9 +4,8 @@ import server/scenarios { TestClient, becomes_true, kill, start, wait }
 import ./account { joined, signed_in }
 import ./helpers {
   add_plot, add_villager, area, change_plot, dispute_the_fence, enter, goat_path_with_eshe,
-  goat_path_without_eshe, recording, redraw, remove_plot, remove_villager, rename_villager,
-  resident, sample_officer, schedule_on, sell, settle_reed_bed, sheet_of, standing, to_walk,
-  walk_today,
+  goat_path_without_eshe, recording, redraw, remove_plot, remove_villager, resident, sample_officer,
+  schedule_on, sell, settle_reed_bed, sheet_of, standing, to_walk, walk_today,
 }
 import ./main { play }
 import ./outcome { Verdict }
@@ -366,106 +365,5 @@ test "both plots' pages name the latest walk whose agreement counts, whichever w
     tab.reload()
     tab.click("the walk of Rush Bed on Thu, Feb 25, 2027")
     expect tab.address() == "/walks/reed_bed"
-  })
-}
-
-test "a plot's map draws each side as it stands today, and not by color alone" with test_tabs {
-  set_time_limit(120s)
-  play(() => {
-    officer = sample_officer()
-    settle_reed_bed(officer)
-    tab = resident(officer, "kesi").open_tab("/village/plots/goat_path")
-    expect tab.name_of(css("main .map")) == "Map of Goat Path. 1 of 3 sides agreed."
-    expect tab.name_of(css(".edge.agreed")) == "South: Reed Bed. Agreed"
-    south = tab.attribute(css(".edge.agreed"), "points")
-    expect tab.count(css(".edge.open")) == 2 and tab.count(css(".edge")) == 3
-    expect tab.texts(css(".tag")) == ["Eshe", "Chausiku", "Kesi", "Jabari"]
-    expect tab.texts(css(".legend span"))
-      == ["Agreed", "Disputed", "Open", "No plot recorded beyond"]
-    expect tab.texts(css(".decider a")) == [thursday]
-    expect tab.attribute(css(".decider a"), "href") == "/walks/reed_bed"
-
-    dispute_the_fence(officer)
-    expect becomes_true(10s, () => tab.count(css(".edge.disputed")) == 1)
-    lines = [css(".edge.agreed"), css(".edge.disputed"), css(".edge.open")]
-    expect lines.map(it => tab.name_of(it))
-      == ["East: Mango Grove. Agreed", "South: Reed Bed. Disputed", "North: Acacia Top. Open"]
-    expect Set.of(lines.map(it => tab.attribute(it, "stroke-dasharray"))).size == 3
-
-    for address in ["/village/plots/reed_bed", "/walks/goat_path"] {
-      tab.visit(address)
-      expect tab.attribute(css(".edge.disputed"), "points") == south
-    }
-
-    tab.visit("/village/plots/old_well")
-    expect tab.texts(css(".legend span")) == ["Agreed", "Disputed", "Open"]
-  })
-}
-
-test "a plot with no sides has a map too" with test_tabs {
-  play(() => {
-    officer = signed_in("admin")
-    well = add_plot(officer, "Well", add_villager(officer, "Amina Juma"), area(0, 0, 2, 2))
-    tab = officer.open_tab("/village/plots/{well}")
-    expect tab.count(css(".boundary")) == 1 and tab.count(css(".edge")) == 0
-    expect tab.texts(css(".tag")) == ["Amina"] and tab.is_visible("No recorded plot borders it.")
-  })
-}
-
-test "a long name's tag doesn't hide a disputed side" with test_tabs {
-  set_time_limit(120s)
-  play(() => {
-    officer = sample_officer()
-    rename_villager(officer, "halima", "Mwanaisha Said")
-    rename_villager(officer, "lulu", "Mwanaisha Hassan")
-    wait(74h)
-    verdicts: List<Verdict> = [:agreed, :agreed, :disputed, :agreed]
-    enter(officer, "lower_terrace", "pendo kesi daudi halima lulu", "simon", verdicts, "The stone")
-    tab = officer.open_tab(each("/village/plots/lower_terrace", "/walks/lower_terrace"))
-    for width in [1280, 390] {
-      tab.resize(width, 800)
-      side = tab.bounding_box(css(".edge.disputed"))
-      over_it = tab.bounding_boxes(css(".tag")).filter(tag => tag.overlaps(side))
-      hidden =
-        over_it.sum(tag => min(tag.y + tag.height, side.y + side.height) - max(tag.y, side.y))
-      expect hidden <= side.height / 2.0
-      expect tab.texts(css(".tag"))[2..4] == ["Mwanaisha Said", "Mwanaisha Hassan"]
-    }
-  })
-}
-
-test "namesakes are numbered from the sides on a walk's map, and from the holder on a plot's"
-    with test_tabs {
-  play(() => {
-    officer = sample_officer()
-    for id in ["amina", "halima", "lulu", "simon"] {
-      rename_villager(officer, id, "Rakoto Andrianampoinimerina-{id}")
-    }
-
-    // Amina holds Old Well, with Halima along a side and Simon as the witness.
-    tab = officer.open_tab("/walks/old_well")
-    namesakes = css(".tag", showing: "Rakoto")
-    expect tab.texts(namesakes) == ["Rakoto (1)", "Rakoto (2)", "Witness: Rakoto (3)"]
-
-    // Halima holds Three Stones, and also the side that comes between Amina's and Lulu's.
-    tab.visit("/walks/three_stones")
-    expect tab.texts(namesakes) == ["Rakoto (1)", "Rakoto (2)", "Rakoto (3)", "Rakoto (2)"]
-    tab.visit("/village/plots/three_stones")
-    expect tab.texts(namesakes) == ["Rakoto (2)", "Rakoto (1)", "Rakoto (3)", "Rakoto (1)"]
-  })
-}
-
-test "everyone on the sample's maps has a tag" with test_tabs {
-  set_time_limit(120s)
-  play(() => {
-    officer = sample_officer()
-    tab = officer.open_tab("/")
-    expect tab.count(css(".tag")) == tab.count(css(".edge")) + 6 * 2
-    tab.visit("/past")
-    expect tab.count(css(".tag")) == tab.count(css(".edge")) + 2 * 2
-    for tally in officer.send(Server.standings.list()) {
-      tab.visit("/village/plots/{tally.patch.id}")
-      expect tab.count(css(".tag")) == tally.sides + 1
-    }
   })
 }

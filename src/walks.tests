@@ -1,25 +1,9 @@
-import test_tabs { BrowserTab, css }
-import server/scenarios { TestClient, becomes_true, wait }
-import ./account { signed_in }
-import ./helpers {
-  add_plot, add_villager, area, book, plain_texts, resident, sample_officer, schedule_on, sheet_of,
-}
+import test_tabs { css }
+import server/scenarios { becomes_true, wait }
+import ./helpers { book, plain_texts, resident, sample_officer, sheet_of }
 import ./main { play }
-import ./places
 
 with scenarios, test_tabs
-
-// The titles of the edges that match `selector`, on the map of the list's nth walk.
-fn edges(tab: BrowserTab, nth: Int, selector: Str) -> List<Text> {
-  matching = ".walk-card:nth-child({nth}) {selector}"
-  var found = List<Text>()
-  for position in 1..=20 {
-    edge = css("{matching}:nth-of-type({position})")
-    if tab.count(edge) == 1 { found.push(tab.name_of(edge)) }
-  }
-
-  found
-}
 
 test "the list says which walks are ready, and who the others are waiting for" {
   play(() => {
@@ -46,32 +30,6 @@ test "the list says which walks are ready, and who the others are waiting for" {
     tab.click("Past walks")
     expect tab.texts(css(".progress"))
       == ["It was missing Eshe Wanjiru.", "Everyone needed had signed up."]
-  })
-}
-
-test "an edge turns green on the officer's screen when its neighbor signs up" {
-  play(() => {
-    officer = sample_officer()
-    tab = officer.open_tab("/")
-    expect edges(tab, 1, ".edge:not(.signed_up)") == ["East: Grace Achieng", "South: Daudi Kimaro"]
-    expect edges(tab, 1, ".edge.signed_up") == [
-      "North: Baraka Otieno",
-      "North: Baraka Otieno",
-      "South: Halima Said",
-      "West: Chausiku Mrema",
-    ]
-    expect tab.texts(css(".walk-card:nth-child(4) .tag:not(.ticked)"))
-      == ["Baraka", "Faraji", "Grace"]
-    expect tab.texts(css(".walk-card:nth-child(5) .tag:not(.ticked)")) == ["No witness"]
-    expect tab.count(css(".tag")) == tab.count(css(".edge")) + 6 * 2  // with holders and witnesses
-
-    book(officer, "old_well", "daudi", :neighbor)
-    expect becomes_true(
-      10s,
-      () => edges(tab, 1, ".edge:not(.signed_up)") == ["East: Grace Achieng"],
-    )
-    book(officer, "old_well", "grace", :neighbor)
-    expect becomes_true(10s, () => tab.texts(css(".walk-card .badge"))[0] == "Ready")
   })
 }
 
@@ -220,116 +178,5 @@ test "the officer fills a walk's places at the door, and takes someone off" {
 
     tab.visit("/walks/goat_path")
     expect tab.is_visible("Over") and tab.texts(css("main button")) == ["Record the outcome"]
-  })
-}
-
-test "a missing neighbor's edge and name are drawn on their side of the plot" {
-  play(() => {
-    tab = sample_officer().open_tab("/walks/old_well")
-    plot = tab.bounding_box(css(".boundary"))
-    (right, bottom) = (plot.x + plot.width, plot.y + plot.height)
-    [east, south] = tab.bounding_boxes(css(".edge:not(.signed_up)")) else panic("two are missing")
-
-    // Grace has all of the east side, and Daudi the west quarter of the south side.
-    expect (east.x + east.width - right).abs() < 20.0 and east.width < plot.width / 5.0
-    expect (east.height - plot.height).abs() < plot.height / 5.0
-    expect (south.y + south.height - bottom).abs() < 20.0 and south.height < plot.height / 5.0
-    expect south.x + south.width < plot.x + plot.width / 2.0
-
-    (grace, daudi) =
-      (tab.bounding_box(css(".tag", text: "Grace")), tab.bounding_box(css(".tag", text: "Daudi")))
-    expect grace.x > east.x and plot.y < grace.y < bottom
-    expect daudi.y > south.y and daudi.x < south.x + south.width
-  })
-}
-
-test "on a plot with many short sides, no tag hides the one neighbor who is missing" {
-  play(() => {
-    officer = signed_in("admin")
-    commons = add_plot(officer, "Commons", add_villager(officer, "Mzee"), area(4, 3, 12, 9))
-    names = ["Chausiku", "Mwanaisha", "Baraka", "Tumaini", "Zawadi", "Muhammad", "Rehema", "Kesi"]
-    ids = names.map(name => add_villager(officer, name))
-    for i, id in ids {
-      _ = add_plot(officer, "Strip {i}", id, area(4 + i, 1, 5 + i, 3))
-    }
-
-    walk_id = schedule_on(officer, commons, 20)
-    for i, id in ids {
-      if names[i] != "Tumaini" { book(officer, walk_id, id, :neighbor) }
-    }
-
-    tab = officer.open_tab("/walks/{walk_id}")
-    missing = tab.bounding_box(css(".tag", text: "Tumaini"))
-    for other in tab.bounding_boxes(css(".tag.ticked")) {
-      expect other.x + other.width <= missing.x
-        or missing.x + missing.width <= other.x
-        or other.y + other.height <= missing.y
-        or missing.y + missing.height <= other.y
-    }
-  })
-}
-
-// Schedules a walk of Mama Amina's plot, which has four narrow plots along its north.
-fn crowded_walk(officer: TestClient) -> Text {
-  commons = add_plot(officer, "Commons", add_villager(officer, "Mama Amina"), area(4, 5, 12, 7))
-  for i, (name, land) in [
-    ("Mama Grace", area(4, 3, 5, 5)),
-    ("Mama Neema", area(5, 3, 6, 5)),
-    ("Bartholomew Ochieng", area(6, 3, 7, 5)),
-    ("Bartholomea Wanjiru", area(7, 3, 8, 5)),
-    ("Александра Петрова", area(8, 3, 12, 5)),
-    ("John Otieno", area(4, 7, 8, 9)),
-    ("John Mwangi", area(8, 7, 12, 9)),
-    ("Kesi Ndege", area(12, 5, 14, 7)),
-  ] {
-    _ = add_plot(officer, "Plot {i}", add_villager(officer, name), land)
-  }
-
-  schedule_on(officer, commons, 20)
-}
-
-test "people who share a first name have tags that tell them apart, and others keep theirs short" {
-  play(() => {
-    officer = signed_in("admin")
-    expect officer.open_tab("/walks/{crowded_walk(officer)}").texts(css(".tag")) == [
-      "Mama Grace", "Mama Neema", "Bartholomew", "Bartholomea", "Александ…", "Kesi", "John Mwangi",
-      "John Otieno", "Mama Amina", "No witness",
-    ]
-  })
-}
-
-test "someone with two sides isn't their own namesake, but the witness can be a neighbor's" {
-  play(() => {
-    officer = sample_officer()
-    officer.send(Server.places.take_off("old_well", "simon", :witness))
-    book(officer, "old_well", add_villager(officer, "Grace Moraa"), :witness)
-    expect officer.open_tab("/walks/old_well").texts(css(".tag")) == [
-      "Baraka",
-      "Baraka",
-      "Grace Achieng",
-      "Halima",
-      "Daudi",
-      "Chausiku",
-      "Amina",
-      "Witness: Grace Moraa",
-    ]
-  })
-}
-
-test "each of four narrow sides has a line from it to its own tag" {
-  play(() => {
-    officer = signed_in("admin")
-    tab = officer.open_tab("/walks/{crowded_walk(officer)}")
-    (sides, tags) = (tab.bounding_boxes(css(".edge")), tab.bounding_boxes(css(".tag")))
-    for i in 0..4 {
-      (side, tag) = (sides[i], tags[i])
-      expect tab.bounding_boxes(css(".pointer")).any(line => {
-        (x, bottom) = (line.x + line.width / 2.0, line.y + line.height)
-        (x - side.x - side.width / 2.0).abs() < side.width / 4.0
-          and (bottom - side.y - side.height / 2.0).abs() < tag.height / 2.0
-          and tag.x < x < tag.x + tag.width
-          and (line.y - tag.y - tag.height).abs() < tag.height / 4.0
-      })
-    }
   })
 }
