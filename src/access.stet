@@ -6,7 +6,7 @@ import server/private_rows
 import server/private_rows { Private }
 import server/store
 import ./outcome { Outcome }
-import ./roles { Role }
+import ./roles { AccountRole }
 import ./settlement { Testimonies }
 import ./state { Contact, Notice, Paperwork, State, Version, Villager }
 import ./survey { Plot }
@@ -17,7 +17,7 @@ import ./walk { Walk }
 pub check Viewer { pub readonly villager_id: Text?, pub readonly is_officer: Bool }
 
 pub spec fn may_see_village(db: State, user: User) -> Bool {
-  db.matches.row(user.id) is not none or user.role >= Role.staff.rank()
+  db.matches.row(user.id) is not none or user.role >= AccountRole.staff.rank()
 }
 
 pub fn viewer(db: State, user: User) -> Viewer {
@@ -25,7 +25,7 @@ pub fn viewer(db: State, user: User) -> Viewer {
   claim if succeeds { result.villager_id == db.matches.row(user.id)?.villager_id }
 
   villager_id = db.matches.get(user.id)?.villager_id
-  is_officer = user.role >= Role.staff.rank()
+  is_officer = user.role >= AccountRole.staff.rank()
   if villager_id is none and not is_officer {
     fail calls.forbidden("The officer hasn't matched your account to the register yet.")
       .with_code("newcomer")

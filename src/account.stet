@@ -4,7 +4,7 @@ import server/backend { Password, Session, User }
 import ../share/joining { anyone_may_join }
 import ../share/spelling
 import ./account_mail
-import ./roles { Role }
+import ./roles { AccountRole }
 import ./state { database, State }
 
 pub type UserName = state.UserName
@@ -19,8 +19,8 @@ pub fn known_as(db: State, user_id: Str) -> Text {
 
 export query my_name(user: User, db: State) -> Text { known_as(db, user.id) }
 
-export query is_staff(user: User) -> Bool { user.role >= Role.staff.rank() }
-export query is_admin(user: User) -> Bool { user.role >= Role.admin.rank() }
+export query is_staff(user: User) -> Bool { user.role >= AccountRole.staff.rank() }
+export query is_admin(user: User) -> Bool { user.role >= AccountRole.admin.rank() }
 
 // The page calls this twice: the first call mails a code, and the second brings it. Without that, a
 // stranger could take someone's address, and be given their records by staff who go by it. The

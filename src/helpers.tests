@@ -9,7 +9,7 @@ import ./account { joined, signed_in }
 import ./backlog
 import ./matching
 import ./outcome { Report, SideReport, Verdict }
-import ./outcomes { Edition }
+import ./outcomes { LatestVersion }
 import ./places
 import ./plots { Details }
 import ./roster { OnlookerLimit, Role }
@@ -200,7 +200,7 @@ pub fn report(
 // What a screen that's opened now would send.
 pub fn recording(officer: TestClient, walk_id: Str, said: Report?) -> ExportCall<()> {
   number = officer.send(Server.outcomes.versions(walk_id)).size
-  Server.outcomes.record(Seen.of(Edition { walk_id, number }), said)
+  Server.outcomes.record(Seen.of(LatestVersion { walk_id, number }), said)
 }
 
 pub fn enter(

@@ -11,7 +11,7 @@ import ./main { play }
 import ./matching
 import ./model { Account, Field, Letter, Model, Outing, Person, phone_owners, Square }
 import ./outcome { Report, SideReport, Verdict }
-import ./outcomes { Edition }
+import ./outcomes { LatestVersion }
 import ./people { id_of }
 import ./places
 import ./plots { Details }
@@ -382,7 +382,7 @@ fn Scene.record(edit self, edit rng: random.Rng, nth: Int) {
     }),
   }
 
-  seen = Seen.of(Edition { walk_id: outing.id, number: outing.accounts.size })
+  seen = Seen.of(LatestVersion { walk_id: outing.id, number: outing.accounts.size })
   call = Server.outcomes.record(seen, if account.took_place { report } else { none })
   if attempt(@officer, call, not @model.is_open(outing) and outing.accepts(account)) is none {
     return
@@ -483,7 +483,7 @@ fn Scene.compare_untold(self) {
   }
 }
 
-fn start_and_place(shown: untold.Arrangement) -> (Int, Text) {
+fn start_and_place(shown: untold.ShownMeeting) -> (Int, Text) {
   (start_of(shown.when), shown.meeting_place)
 }
 

@@ -7,7 +7,7 @@ import ./account
 import ./news
 import ./places
 import ./places { place_of }
-import ./roles { Role }
+import ./roles { AccountRole }
 import ./state { database, Match, State }
 import ./villagers { Details }
 
@@ -23,7 +23,9 @@ pub data Newcomer { key account_id: Text, name: Text, email: Text }
 export query newcomers(_: Staff) -> List<Newcomer> {
   db = database.state()
   waiting = database.members().list().items.filter(member => {
-    member.role == Role.member.rank() and not member.disabled and not db.matches.has(member.id)
+    member.role == AccountRole.member.rank()
+      and not member.disabled
+      and not db.matches.has(member.id)
   })
 
   waiting.map(member => Newcomer {

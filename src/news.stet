@@ -89,7 +89,8 @@ fn item(
   claim result.walk_id == walk_id and result.is_true(db, now, zone, villager_id)
 
   walk = db.walks.get(walk_id)
-  billing = walk?.billing() else db.canceled.get(walk_id) else panic("a canceled walk is kept")
+  billing =
+    walk?.named_meeting() else db.canceled.get(walk_id) else panic("a canceled walk is kept")
   Item {
     walk_id,
     revision: message.revision,

@@ -26,7 +26,7 @@ pub type Outcome {
   pub readonly verdicts: Map<Text, Verdict> = Map(),
 }
   claim @took_place or (@came.size == 0 and @witness_id is none and @verdicts.is_empty())
-  claim if @witness_id is some(id) { @survey.standing(id) is :independent }
+  claim if @witness_id is some(id) { @survey.tie_of(id) is :independent }
   claim @survey.around.all(other => match @verdicts.get(other.id) {
     some(:agreed) =>
       @came.has(@survey.plot.holder_id) and @came.has(other.holder_id) and @witness_id is not none
@@ -50,7 +50,7 @@ pub fn Outcome.new(survey: Survey, starts: Moment, report: Report?) -> Outcome f
 
   said = report else return Outcome { survey, starts, took_place: false }
   if not said.is_about(survey) { fail Refusal.other_land }
-  if said.witness_id is some(id) and survey.standing(id) is not :independent {
+  if said.witness_id is some(id) and survey.tie_of(id) is not :independent {
     fail Refusal.not_independent
   }
 
@@ -70,7 +70,7 @@ pub fn Outcome.new(survey: Survey, starts: Moment, report: Report?) -> Outcome f
 
 // Whether it has each of this land's sides once, and no other side and nobody else.
 fn Report.is_about(self, survey: Survey) -> Bool {
-  @came.all(id => survey.standing(id) is :holder | :neighbor)
+  @came.all(id => survey.tie_of(id) is :holder | :neighbor)
     and @sides.all(side => {
       survey.around.any(other => other.id == side.plot_id and survey.is_side(other))
     })

@@ -12,14 +12,14 @@ import ./survey { Plot }
 import ./walks { Summary }
 
 // The latest version that a screen showed. Its number is 0 if there was none.
-pub data Edition { walk_id: Text, number: Int }
+pub data LatestVersion { walk_id: Text, number: Int }
 
 // `report` is none if the walk didn't take place.
 export mutation record(
   officer: Staff,
   edit db: State,
   edit tx: Tx,
-  seen: Seen<Edition>,
+  seen: Seen<LatestVersion>,
   report: Report?,
 ) {
   spec id = seen.value.walk_id
@@ -38,7 +38,7 @@ export mutation record(
   latest = db.outcomes.get(walk_id)
   number = latest?.number else 0
   seen.check_unchanged(
-    Edition { walk_id, number },
+    LatestVersion { walk_id, number },
     message: "Another version has just been saved. Check that first.",
   )
 
@@ -63,7 +63,7 @@ export mutation record(
   })
 }
 
-spec fn is_recordable(db: State, now: Moment, seen: Edition, report: Report?) -> Bool {
+spec fn is_recordable(db: State, now: Moment, seen: LatestVersion, report: Report?) -> Bool {
   db.walks.row(seen.walk_id) is some(walk)
     and walk.ends <= now
     and seen.number == (db.outcomes.row(seen.walk_id)?.number else 0)
@@ -99,12 +99,12 @@ fn what_it_lacks(lack: Lack, holder: Str, neighbor: Str) -> Text {
 // Who was allowed to witness a walk, by name.
 export query witnesses(officer: Staff, db: State, walk_id: Text) -> List<Candidate> {
   survey = access.walk(db, access.officer(officer), walk_id).roster.survey
-  allowed = access.register(db, officer).keys().filter(id => survey.standing(id) is :independent)
+  allowed = access.register(db, officer).keys().filter(id => survey.tie_of(id) is :independent)
   allowed.map(id => Candidate { id, name: db.villager_name(id) }).sorted_by(it => it.name[..])
 }
 
 // One version, as officers see it. `notes` is by the id of the plot beyond.
-pub data Entry {
+pub data ShownVersion {
   key number: Int,
   summary: Summary,
   notes: Map<Text, Text>,
@@ -114,10 +114,15 @@ pub data Entry {
 }
 
 // Gives the latest first.
-export query versions(officer: Staff, db: State, zone: ServerZone, walk_id: Text) -> List<Entry> {
+export query versions(
+  officer: Staff,
+  db: State,
+  zone: ServerZone,
+  walk_id: Text,
+) -> List<ShownVersion> {
   access.versions(db, officer, walk_id).map(version => {
     Paperwork { notes, officer_name, officer_email, saved_at } = access.paperwork(officer, version)
-    Entry {
+    ShownVersion {
       number: version.number,
       summary: walks.summary(db, version.outcome),
       notes,

@@ -13,7 +13,7 @@ import ./account { UserName }
 import ./account_mail
 import ./places { place_of }
 import ./roles
-import ./roles { Role }
+import ./roles { AccountRole }
 import ./state { database, State }
 
 // If the role went to whoever joined first, a stranger could take over a new server. If no admin
@@ -23,7 +23,7 @@ pub fn add_first_admin() {
     "ADMIN_EMAIL",
     "ADMIN_PASSWORD",
     database,
-    Role.admin.rank(),
+    AccountRole.admin.rank(),
     (draft, admin) => { draft.state.names.insert(admin.id, "Field officer") },
   )
 }
@@ -34,7 +34,7 @@ pub data Person {
   name: Text,
   email: Text,
   villager_name: Text?,
-  role: Role,
+  role: AccountRole,
   is_invited: Bool,
   is_disabled: Bool,
   may_change: Bool,
@@ -51,20 +51,27 @@ export query list(staff: Staff) -> List<Person> {
     is_invited: member.invited,
     is_disabled: member.disabled,
     may_change: member.role < staff.role
-      or (member.role == staff.role and staff.role >= Role.admin.rank() and member.id != staff.id),
+      or (member.role == staff.role
+        and staff.role >= AccountRole.admin.rank()
+        and member.id != staff.id),
   })
 }
 
 // Adds a member, and mails them a link. Until they've used it, inviting them again sends a new one.
 // Checking the mail settings needs a port, which a transaction can't use. So this returns `After`,
 // and Invitation's `save` is the transaction.
-export mutation invite(_: Staff, name: UserName, email: Text, role: Role) -> After<Invitation, ()> {
+export mutation invite(
+  _: Staff,
+  name: UserName,
+  email: Text,
+  role: AccountRole,
+) -> After<Invitation, ()> {
   spelling.check_readable(name)
   account_mail.check_can_send()
   After(Invitation { name, email, role })
 }
 
-data Invitation { name: UserName, email: Text, role: Role }
+data Invitation { name: UserName, email: Text, role: AccountRole }
 
 Invitation is backend.Change {
   fn save(self, staff: Staff, edit db: State, edit tx: Tx) {
@@ -82,7 +89,7 @@ export mutation withdraw(staff: Staff, edit db: State, edit tx: Tx, id: Text) {
   db.matches.remove(id)
 }
 
-export mutation set_role(staff: Staff, edit _db: State, edit tx: Tx, id: Text, role: Role) {
+export mutation set_role(staff: Staff, edit _db: State, edit tx: Tx, id: Text, role: AccountRole) {
   roles.check_at_least(staff.role, :admin)
   members.set_role(edit tx, id, role.rank(), members.as_staff(staff), database)
 }

@@ -3,22 +3,23 @@
 import calls
 
 // Members are villagers, staff are officers, and an admin is a lead officer.
-pub type Role = member | staff | admin
+pub type AccountRole = member | staff | admin
 
 // The gap is for roles that you add later, since a saved rank can't change its meaning.
-pub table Role.rank(self) -> Int {
+pub table AccountRole.rank(self) -> Int {
   :member => 0
   :staff  => 1
   :admin  => 5
 }
 
 // The rules on who may do what go by rank, so they'd all still hold if a villager had an officer's.
-claim Role.member.rank() == 0 and Role.member.rank() < Role.staff.rank() < Role.admin.rank()
+claim AccountRole.member.rank() == 0
+  and AccountRole.member.rank() < AccountRole.staff.rank() < AccountRole.admin.rank()
 
-pub fn with_rank(rank: Int) -> Role {
-  Role.all.filter(role => role.rank() <= rank).max_by(role => role.rank()) else :member
+pub fn with_rank(rank: Int) -> AccountRole {
+  AccountRole.all.filter(role => role.rank() <= rank).max_by(role => role.rank()) else :member
 }
 
-pub fn check_at_least(rank: Int, least: Role) {
+pub fn check_at_least(rank: Int, least: AccountRole) {
   if rank < least.rank() { fail calls.forbidden("You aren't allowed to do that.") }
 }

@@ -2,12 +2,12 @@
 must only panic explicitly
 
 import server/store
-import ./survey { Plot, Standing, Survey }
+import ./survey { Plot, Tie, Survey }
 
 pub type Role = holder | neighbor | witness | onlooker
 pub type OnlookerLimit = Int where 0 <= it <= 12, "Choose a number from 0 to 12."
 
-pub table fits(standing: Standing, role: Role) -> Bool {
+pub table fits(tie: Tie, role: Role) -> Bool {
   :holder                    | :holder   => true
   :neighbor                  | :neighbor => true
   :independent               | :witness  => true
@@ -38,7 +38,7 @@ pub type Roster {
   pub readonly onlooker_limit: OnlookerLimit,
   pub readonly places: Map<Text, Role> = Map(),
 }
-  claim @places.all((villager_id, role) => fits(@survey.standing(villager_id), role))
+  claim @places.all((villager_id, role) => fits(@survey.tie_of(villager_id), role))
   claim @places.count((_, role) => role == :witness) <= 1
   claim @places.count((_, role) => role == :onlooker) <= @onlooker_limit
 
@@ -68,7 +68,7 @@ pub fn Roster.covers(self, plot: Plot) -> Bool { @places.has(plot.holder_id) }
 
 // Whether the walk can't do without this villager, and they haven't signed up.
 pub spec fn Roster.is_missing(self, villager_id: Str) -> Bool {
-  @survey.standing(villager_id) is :holder | :neighbor and not @places.has(villager_id)
+  @survey.tie_of(villager_id) is :holder | :neighbor and not @places.has(villager_id)
 }
 
 // The holder and the neighbors who haven't signed up, by id, with the role that each would take.
@@ -88,7 +88,7 @@ pub fn Roster.awaited(self) -> Map<Text, Role> {
   })
 }
 
-pub type Refusal = wrong_role(Standing) | witness_taken | onlookers_full
+pub type Refusal = wrong_role(Tie) | witness_taken | onlookers_full
 
 // Whether this villager can have this role. Someone who already has it can ask for it again.
 pub spec fn Roster.admits(self, villager_id: Str, role: Role) -> Bool {
@@ -113,8 +113,8 @@ pub fn Roster.refusal(self, villager_id: Str, role: Role) -> Refusal? {
     some(:onlookers_full) => role is :onlooker and land_allows(@survey, villager_id, role)
   }
 
-  standing = @survey.standing(villager_id)
-  if not fits(standing, role) { return :wrong_role(standing) }
+  tie = @survey.tie_of(villager_id)
+  if not fits(tie, role) { return :wrong_role(tie) }
   if @places.get(villager_id) == role { return none }
   match role {
     :witness if @count(:witness) >= 1 => :witness_taken
@@ -162,7 +162,7 @@ pub fn Roster.resurveyed(self, survey: Survey) -> Roster {
   claim every id, role in result.places { @places.get(id) == role }
 
   var places = @places
-  places.retain((id, role) => fits(survey.standing(id), role))
+  places.retain((id, role) => fits(survey.tie_of(id), role))
   Roster { ..self, survey, places }
 }
 

@@ -80,7 +80,7 @@ fn roster_of(db: State, outing: Outing) -> Roster {
 }
 
 fn role_of(resident: Resident, outing: Outing, survey: Survey) -> Role? {
-  match survey.standing(resident.name) {
+  match survey.tie_of(resident.name) {
     _ if outing.missing.has(resident) => none
     _ if outing.witness == resident => :witness
     _ if outing.onlookers.has(resident) => :onlooker

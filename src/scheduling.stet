@@ -146,7 +146,7 @@ fn change_walk(edit db: State, edit tx: Tx, id: Str, was: Walk, change: Change) 
     :moved(walk) | :amended(walk) | :resurveyed(walk) => db.walks.put(id, walk)
     :canceled => {
       db.walks.remove(id)
-      db.canceled.put(id, was.billing())
+      db.canceled.put(id, was.named_meeting())
     }
   }
 

@@ -9,11 +9,11 @@ import server/saved_state
 import server/store
 import ../share/spelling { is_same_name }
 import ./outcome { Outcome }
-import ./roles { Role }
+import ./roles { AccountRole }
 import ./roster
 import ./settlement { Testimonies, Testimony }
 import ./survey { Outskirts, Plot, Survey }
-import ./walk { Billing, Meeting, Walk, WalkIndexes }
+import ./walk { NamedMeeting, Meeting, Walk, WalkIndexes }
 
 // A form shows the message that follows each `where`.
 pub type UserName = Text
@@ -103,7 +103,7 @@ pub type State {
 
   // By walk id, as each last was, for the messages that are about it. Those can't get its name from
   // `notices`, which has no row for a walk whose people could all sign in, or have all been told.
-  pub canceled: store.Table<Text, Billing> = store.Table(),
+  pub canceled: store.Table<Text, NamedMeeting> = store.Table(),
 
   // By walk id. A past walk gets a row just before the land next changes, so for one that has none,
   // the land is still as it was that day.
@@ -242,6 +242,6 @@ pub const store_options: saved_state.Options = saved_state.Options {
     token_transport: :cookie,
     names: :confirmed_emails,
     // This lets a lead officer who leaves be removed by another.
-    top_role: Role.admin.rank(),
+    top_role: AccountRole.admin.rank(),
   },
 }

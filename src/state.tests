@@ -78,7 +78,7 @@ fn take_off(edit db: State, villager_id: Str) {
 
 // Returns the name of the rule that this edit breaks, if any. Only "officer" is an officer.
 fn broken_by(account_id: Str, make_edit: fn(edit State)) -> Text? {
-  role = if account_id == "officer" { Role.staff } else { Role.member }
+  role = if account_id == "officer" { AccountRole.staff } else { AccountRole.member }
   before = sample_state()
   var after = copy before, tx = saved_state.fake_tx(account_id, Moment.epoch(), role.rank())
   make_edit(edit after)
@@ -231,7 +231,7 @@ test "an outcome has the land and time of a walk that's over" {
 test "a walk that has an outcome keeps its land and its time, even if the clock is set back" {
   before = sample_state()
   var after = copy before
-  var tx = saved_state.fake_tx("officer", Moment.epoch() - 4h, Role.staff.rank())
+  var tx = saved_state.fake_tx("officer", Moment.epoch() - 4h, AccountRole.staff.rank())
   if each(true, false) { after.walks.remove("done") } else { after.walks.put("done", walk_at(9h)) }
   saved_state.run_rules(before, after, edit tx)
   expect tx.broken_rule.map(rule => "{rule.text()}")
@@ -295,10 +295,11 @@ test "a canceled walk is kept as it last was" {
   expect broken_by("officer", db => {
     db.walks.remove("soon")
     db.notices.put(("soon", "amina"), notice_of(walk_at(1h)))
-    if kept is some(walk) { db.canceled.put("soon", walk.billing()) }
+    if kept is some(walk) { db.canceled.put("soon", walk.named_meeting()) }
   }) == if kept == walk_at(1h) { none } else { some(Text(rule)) }
 
-  expect broken_by("bo", db => db.canceled.put(each("soon", "new"), walk_at(1h).billing())) == rule
+  expect broken_by("bo", db => db.canceled.put(each("soon", "new"), walk_at(1h).named_meeting()))
+    == rule
 }
 
 test "everyone to be told is in the register" {

@@ -5,7 +5,7 @@ part of state
 pub State is saved_state.Stored {
   keeps_members = true
   keeps_jobs = true
-  staff_role = Role.staff.rank()  // The lowest rank for an export that takes `Staff`.
+  staff_role = AccountRole.staff.rank()  // The lowest rank for an export that takes `Staff`.
 
   // How the rows may change. Only the first rule that's broken is reported.
   fn rules(before: State, after: State, edit tx: saved_state.Tx) {
@@ -58,7 +58,7 @@ pub State is saved_state.Stored {
   }
 }
 
-fn is_by_officer(tx: saved_state.Tx) -> Bool { tx.role >= Role.staff.rank() }
+fn is_by_officer(tx: saved_state.Tx) -> Bool { tx.role >= AccountRole.staff.rank() }
 
 // The villager who is making the change, if their account was matched before it.
 fn State.acting_villager(self, tx: saved_state.Tx) -> Text? {
@@ -289,11 +289,11 @@ fn telling_rules(before: State, after: State, edit tx: saved_state.Tx) {
   tx.guard_rule("nobody on a walk is left unaware of a change to it", all_will_hear)
 
   removed_are_in_canceled = walks.all_changes(before.walks, (id, old_walk, new_walk) => {
-    new_walk is not none or canceled.get(id) == old_walk?.billing()
+    new_walk is not none or canceled.get(id) == old_walk?.named_meeting()
   })
 
   canceled_were_just_removed = canceled.all_changes(before.canceled, (id, _, row) => {
-    not walks.has(id) and before.walks.get(id) is some(was) and row == was.billing()
+    not walks.has(id) and before.walks.get(id) is some(was) and row == was.named_meeting()
   })
 
   remembers_canceled = tx.keeps_rule(

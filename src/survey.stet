@@ -1,4 +1,4 @@
-// Plots, and how each villager stands to one through the land that they hold.
+// Plots, and how each villager is tied to one by the land that they hold.
 must only panic explicitly
 
 import ../share/land { Area, Crop, Edge }
@@ -38,9 +38,9 @@ pub fn Survey.outskirts(self, village: [Plot]) -> Outskirts {
 }
 
 // Someone who holds several plots has the first of these that applies.
-pub type Standing = holder | neighbor | at_corner | independent
+pub type Tie = holder | neighbor | at_corner | independent
 
-pub fn Survey.standing(self, villager_id: Str) -> Standing {
+pub fn Survey.tie_of(self, villager_id: Str) -> Tie {
   spec holds_it = @plot.holder_id == villager_id
   claim (result is :holder) == holds_it
   claim (result is :neighbor)

@@ -9,7 +9,7 @@ import ./walk { Meeting, Walk }
 
 // ## The officers' list
 
-pub data Arrangement { when: When, meeting_place: Text }
+pub data ShownMeeting { when: When, meeting_place: Text }
 
 // Which entry it is, and how far it has been brought up to date.
 pub data Edition { walk_id: Text, villager_id: Text, revision: Text, has_place: Bool }
@@ -21,8 +21,8 @@ pub data Entry {
   home: Text,
   phone: Text,
   plot_name: Text,
-  expected: Arrangement,
-  actual: Arrangement?,
+  expected: ShownMeeting,
+  actual: ShownMeeting?,
   is_released: Bool,
   is_over: Bool,  // The walk was brought forward, and has already ended.
 }
@@ -98,15 +98,15 @@ fn entry(
     home,
     phone,
     plot_name: walk?.plot_name() else notice.plot_name,
-    expected: arrangement(zone, notice.expected),
-    actual: walk.map(it => arrangement(zone, it.meeting())),
+    expected: shown_meeting(zone, notice.expected),
+    actual: walk.map(it => shown_meeting(zone, it.meeting())),
     is_released: notice.is_released,
     is_over: walk?.is_over(now) == true,
   }
 }
 
-fn arrangement(zone: ServerZone, meeting: Meeting) -> Arrangement {
-  Arrangement {
+fn shown_meeting(zone: ServerZone, meeting: Meeting) -> ShownMeeting {
+  ShownMeeting {
     when: village_time.when(zone, meeting.starts, meeting.ends),
     meeting_place: meeting.place,
   }

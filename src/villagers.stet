@@ -13,16 +13,16 @@ import ./untold
 pub data Details { name: UserName, home: Directions = "", phone: Phone = "" }
 
 // `email` is that of their account, if they have one.
-pub data Entry { key id: Text, details: Details, email: Text? }
+pub data RegisterEntry { key id: Text, details: Details, email: Text? }
 
 pub Details is fields.Fields
-pub Entry is fields.Fields
+pub RegisterEntry is fields.Fields
 
-export query list(officer: Staff) -> List<Entry> {
+export query list(officer: Staff) -> List<RegisterEntry> {
   db = database.state()  // A query that takes `db` can't read the accounts.
   entries = access.register(db, officer)
     .keys()
-    .map(id => Entry { id, details: details_of(db, officer, id), email: email_of(db, id) })
+    .map(id => RegisterEntry { id, details: details_of(db, officer, id), email: email_of(db, id) })
 
   entries.sorted_by(entry => unicode.name_key(entry.details.name))
 }

@@ -14,17 +14,19 @@ pub WalkIndexes is store.Indexes<Text, Walk> {
   fn add_keys(edit self, _id: Text, walk: Walk) { @ends.add(walk.ends) }
 }
 
-// When and where people expect a walk to be.
+// When and where a walk meets.
 pub data Meeting { starts: Moment, ends: Moment, place: Text }
 
 pub fn Walk.meeting(self) -> Meeting {
   Meeting { starts: @starts, ends: @ends, place: @meeting_place }
 }
 
-// What a message says of a walk.
-pub data Billing { plot_name: Text, meeting: Meeting }
+// That and its plot's name, which is all that's kept of a walk once it's canceled.
+pub data NamedMeeting { plot_name: Text, meeting: Meeting }
 
-pub fn Walk.billing(self) -> Billing { Billing { plot_name: @plot_name(), meeting: @meeting() } }
+pub fn Walk.named_meeting(self) -> NamedMeeting {
+  NamedMeeting { plot_name: @plot_name(), meeting: @meeting() }
+}
 
 pub fn Walk.is_over(self, now: Moment) -> Bool { @ends <= now }
 

@@ -8,18 +8,18 @@ import ./outcome { Outcome, Verdict }
 import ./plots { Patch }
 import ./roster { Role, Roster }
 import ./state { State }
-import ./survey { Standing, Survey }
+import ./survey { Tie, Survey }
 import ./village_time { When }
 import ./walk { Walk }
 
-// What someone agrees to when they sign up.
+// What a sign-up is checked against. It has no meeting place, since a new one doesn't refuse it.
 pub data Appointment { walk_id: Text, starts: Moment, ends: Moment }
 
 pub data Side { edge: Edge, beyond: Patch, is_covered: Bool }
 pub data Attendee { key id: Text, name: Text }
 
-// Where the viewer stands. `offers` has the other roles that they could take now.
-pub data Options { standing: Standing, role: Role?, offers: List<Role> }
+// `standing` is the viewer's tie to the plot, and `offers` has the other roles that they could take now.
+pub data Options { standing: Tie, role: Role?, offers: List<Role> }
 
 // An outcome, without its notes. `verdicts` is by the id of the plot beyond each side.
 pub data Summary {
@@ -172,7 +172,7 @@ fn options(walk: Walk, villager_id: Str, now: Moment) -> Options {
     other != role and not walk.is_over(now) and walk.roster.refusal(villager_id, other) is none
   })
 
-  Options { standing: walk.roster.survey.standing(villager_id), role, offers }
+  Options { standing: walk.roster.survey.tie_of(villager_id), role, offers }
 }
 
 // ## What the claims mean

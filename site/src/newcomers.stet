@@ -2,7 +2,7 @@
 import icons { Icon }
 import widgets/combobox { Option }
 import ../../src/matching { Newcomer }
-import ../../src/villagers { Entry }
+import ../../src/villagers { RegisterEntry }
 import ./picker { Picker }
 
 pub view WaitingRoom() {
@@ -23,7 +23,7 @@ pub view WaitingRoom() {
   </main>
 }
 
-pub view Newcomers(newcomers: List<Newcomer>, entries: List<Entry>) {
+pub view Newcomers(newcomers: List<Newcomer>, entries: List<RegisterEntry>) {
   live options = entries
     .filter(entry => entry.email is none)
     .map(entry => Option { value: entry.id, label: entry.details.name })

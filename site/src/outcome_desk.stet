@@ -6,7 +6,7 @@ import widgets/combobox { Option }
 import widgets/dialog
 import widgets/toasts
 import ../../src/outcome { Report, SideReport, Verdict }
-import ../../src/outcomes { Edition, Entry }
+import ../../src/outcomes { LatestVersion, ShownVersion }
 import ../../src/walks { Sheet }
 import ./findings { Findings }
 import ./picker
@@ -18,9 +18,10 @@ pub view OutcomeDesk(sheet: Sheet) {
   if @versions is some(entries) { <Versions sheet={sheet} entries={entries}/> }
 }
 
-view Versions(sheet: Sheet, entries: List<Entry>) {
+view Versions(sheet: Sheet, entries: List<ShownVersion>) {
   live latest = entries.first()
-  live decision = calls.deciding_on(Edition { walk_id: sheet.id, number: @latest?.number else 0 })
+  live decision =
+    calls.deciding_on(LatestVersion { walk_id: sheet.id, number: @latest?.number else 0 })
   var is_editing = false
 
   // The form goes once this is saved, and a long one leaves the result off the screen.
@@ -66,13 +67,13 @@ view Versions(sheet: Sheet, entries: List<Entry>) {
   </div>
 }
 
-fn saved_by(entry: Entry) -> Text {
+fn saved_by(entry: ShownVersion) -> Text {
   when = "{wording.day(entry.saved_at.date)} at {locale.time(entry.saved_at.time)}"
   "Version {entry.number}, saved by {entry.officer_name} ({entry.officer_email}) on {when}"
 }
 
 // The first form starts empty, since having signed up isn't having come.
-fn report_of(sheet: Sheet, latest: Entry?) -> Report {
+fn report_of(sheet: Sheet, latest: ShownVersion?) -> Report {
   Report {
     came: wording.needed_names(sheet).keys().filter(id => latest?.summary.came.has(id) == true),
     witness_id: latest?.summary.witness?.id,

@@ -2,10 +2,10 @@
 import widgets/dialog
 import ../../src/account
 import ../../src/people { Person }
-import ../../src/roles { Role }
+import ../../src/roles { AccountRole }
 import ./layout { Field, Shell }
 
-table title_of(role: Role) -> Str {
+table title_of(role: AccountRole) -> Str {
   :member => "villager"
   :staff  => "officer"
   :admin  => "lead officer"
@@ -33,7 +33,7 @@ view PeopleScreen() at "/people" in Shell {
     <label>
       "Their role"
       <select name="role">
-        for role in Role.all.filter(it => @is_admin or it is :member) key role {
+        for role in AccountRole.all.filter(it => @is_admin or it is :member) key role {
           <option value={role}>{title_of(role)}</option>
         }
       </select>
@@ -69,7 +69,7 @@ view PersonRow(person: Person, is_admin: Bool) {
       </small>
     </div>
     if person.may_change {
-      for role in Role.all.filter(it => is_admin and it != person.role) key role {
+      for role in AccountRole.all.filter(it => is_admin and it != person.role) key role {
         <button
           aria-label="Make {person.email} {title_of(role)}"
           on.click={await Server.people.set_role(person.id, role)}

@@ -6,7 +6,7 @@ import widgets/combobox { Option }
 import widgets/dialog
 import ../../share/land { Area, Crop }
 import ../../src/plots { Details, Patch }
-import ../../src/villagers { Entry }
+import ../../src/villagers { RegisterEntry }
 import ./area_picker { AreaPicker, EdgeFields }
 import ./layout { Field, Shell }
 import ./picker
@@ -70,7 +70,7 @@ view PlotScreen(id: Text) at "/village/plots/{id}/edit" in Shell {
   </form>
 }
 
-view PlotFields(edit details: Draft<Details>, others: List<Patch>, register: List<Entry>) {
+view PlotFields(edit details: Draft<Details>, others: List<Patch>, register: List<RegisterEntry>) {
   var typed = ""
   live people = register.map(entry => Option { value: entry.id, label: entry.details.name })
 

@@ -3,7 +3,7 @@ import calls
 import editing { Draft }
 import widgets/dialog
 import ../../src/matching
-import ../../src/villagers { Details, Entry }
+import ../../src/villagers { Details, RegisterEntry }
 import ./layout { Field }
 
 pub view NewVillagerDialog(on.close) {
@@ -28,7 +28,7 @@ pub view NewVillagerDialog(on.close) {
   </dialog.Dialog>
 }
 
-pub view VillagerDialog(entry: Entry, on.close) {
+pub view VillagerDialog(entry: RegisterEntry, on.close) {
   var draft = Draft.of(entry.details)
   live decision = calls.deciding_on((entry.id, entry.details))
 

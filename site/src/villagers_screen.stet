@@ -2,7 +2,7 @@
 import icons { Icon }
 import extra/data_table
 import ../../src/matching
-import ../../src/villagers { Entry }
+import ../../src/villagers { RegisterEntry }
 import ./layout { Shell }
 import ./newcomers { Newcomers }
 import ./villager_forms { NewVillagerDialog, VillagerDialog }
@@ -32,7 +32,7 @@ view VillagersScreen() at "/villagers" in Shell {
   }
 }
 
-view Register(entries: List<Entry>, on.choose: Text) {
+view Register(entries: List<RegisterEntry>, on.choose: Text) {
   live columns = [
     data_table.column("details.name", "Name"),
     data_table.column("details.home", "Where to find them", cell_class: "wrap"),
