@@ -143,9 +143,9 @@ input[role=combobox] { width: 100% }
 .to-tell li > .stack { --gap: .25rem }
 .to-tell .who { flex: 1 1 14rem }
 .to-tell .what { flex: 2 1 20rem }
-.news { padding-block: .25rem; border-color: var(--primary) }
-.news li { flex-wrap: nowrap }
-.news p { flex: 1; max-width: none; overflow-wrap: anywhere }
+.messages { padding-block: .25rem; border-color: var(--primary) }
+.messages li { flex-wrap: nowrap }
+.messages p { flex: 1; max-width: none; overflow-wrap: anywhere }
 
 /* The visitor's screen */
 .welcome { display: grid; gap: 2rem 4rem; place-content: center; align-items: center; min-height: 100dvh; padding: 1.25rem }

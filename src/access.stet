@@ -8,7 +8,7 @@ import server/store
 import ./outcome { Outcome }
 import ./roles { AccountRole }
 import ./settlement { Testimonies }
-import ./state { Contact, Notice, Paperwork, State, Version, Villager }
+import ./state { Contact, Paperwork, PersonToTell, State, Version, Villager }
 import ./survey { Plot }
 import ./walk { Walk }
 
@@ -124,22 +124,26 @@ pub fn villager(db: State, _officer: Staff, id: Str) -> Villager {
 }
 
 // Those whose expected time hasn't ended, by walk id and villager id.
-pub fn notices(db: State, _officer: Staff, now: Moment) -> List<((Text, Text), Notice)> {
+pub fn people_to_tell(
+  db: State,
+  _officer: Staff,
+  now: Moment,
+) -> List<((Text, Text), PersonToTell)> {
   claim every found in result {
-    db.notices.row(found.0) == found.1 and now < found.1.expected.ends
+    db.people_to_tell.row(found.0) == found.1 and now < found.1.expected.ends
   }
 
   claim every key: (Text, Text) {
-    if db.notices.row(key) is some(saved) and now < saved.expected.ends {
+    if db.people_to_tell.row(key) is some(saved) and now < saved.expected.ends {
       any found in result { found.0 == key }
     }
   }
 
-  db.notices.all_by(it => it.ends).after(now).to_list()
+  db.people_to_tell.all_by(it => it.ends).after(now).to_list()
 }
 
-pub fn notice(db: State, _officer: Staff, now: Moment, key: (Text, Text)) -> Notice {
-  if db.notices.get(key) is some(found) and now < found.expected.ends { return found }
+pub fn person_to_tell(db: State, _officer: Staff, now: Moment, key: (Text, Text)) -> PersonToTell {
+  if db.people_to_tell.get(key) is some(found) and now < found.expected.ends { return found }
   fail calls.not_found("They're no longer on the list. Check that the walk hasn't changed again.")
 }
 

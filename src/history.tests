@@ -412,7 +412,7 @@ fn Scene.compare(self) {
   over = in_order.filter(outing => not @model.is_open(outing)).reversed()
   compare_sheets(@officer.send(Server.walks.upcoming()).sheets, open)
   compare_sheets(@officer.send(Server.walks.past(none)).sheets, over)
-  @compare_untold()
+  @compare_people_to_tell()
   @compare_standings()
 
   round = @officer.send(Server.doors.list())
@@ -464,9 +464,9 @@ fn Scene.compare_standings(self) {
   }
 }
 
-fn Scene.compare_untold(self) {
+fn Scene.compare_people_to_tell(self) {
   entries = @officer.send(Server.untold.list())
-  in_order = @model.untold.sorted_by(it => (it.starts, it.person.name))
+  in_order = @model.to_tell.sorted_by(it => (it.starts, it.person.name))
   expect entries.map(it => copy it.name) == in_order.map(it => Text(it.person.name))
   expect @officer.send(Server.untold.count()) == in_order.size
   for i, entry in entries {

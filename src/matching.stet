@@ -4,7 +4,7 @@ import calls
 import server/backend { Staff, Tx, User }
 import ./access
 import ./account
-import ./news
+import ./messages
 import ./places
 import ./places { place_of }
 import ./roles { AccountRole }
@@ -98,7 +98,7 @@ export mutation unmatch(_: Staff, edit db: State, edit tx: Tx, villager_id: Text
 
   db.matches.remove(account_id)
   places.release_all(edit db, tx.now, villager_id)
-  news.forget(edit db, villager_id)
+  messages.forget(edit db, villager_id)
 }
 
 fn check_unmatched(db: State, account_id: Str) {

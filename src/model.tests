@@ -36,7 +36,7 @@ pub data Account {
 }
 
 // An entry among the people to tell, with the start and the meeting place that they expect.
-pub data Untold { person: Person, outing_id: Text, starts: Int, ends: Int, meeting_place: Text }
+pub data ToTell { person: Person, outing_id: Text, starts: Int, ends: Int, meeting_place: Text }
 
 // A message that hasn't been dismissed. `called_off` is its walk as that was when it was canceled.
 pub data Letter { person: Person, outing_id: Text, event: Event, called_off: Outing? = none }
@@ -46,7 +46,7 @@ pub data Model {
   land: Map<Text, Field> = Map(),
   outings: List<Outing> = [],
   letters: List<Letter> = [],
-  untold: List<Untold> = [],
+  to_tell: List<ToTell> = [],
   disabled: Set<Person> = Set(),
 }
 
@@ -126,9 +126,9 @@ pub fn Model.tell_everyone_on(edit self, nth: Int, event: Event) {
 fn Model.tell(edit self, nth: Int, person: Person, event: Event) {
   @write_to(person, copy @outings[nth].id, event)
   Outing { id, starts, ends, meeting_place, .. } = @outings[nth]
-  is_listed = @untold.any(it => it.person == person and it.outing_id == id)
+  is_listed = @to_tell.any(it => it.person == person and it.outing_id == id)
   if not is_listed and not @can_sign_in(person) {
-    @untold.push(Untold { person, outing_id: id, starts, ends, meeting_place })
+    @to_tell.push(ToTell { person, outing_id: id, starts, ends, meeting_place })
   }
 }
 
@@ -163,13 +163,13 @@ pub fn Model.reading(self, person: Person, outing_id: Str) -> Text? {
 }
 
 pub fn Model.strike_off(edit self, person: Person, outing_id: Str) {
-  @untold.retain(it => it.person != person or it.outing_id != outing_id)
+  @to_tell.retain(it => it.person != person or it.outing_id != outing_id)
 }
 
 pub fn Model.let_pass(edit self, hours: Int) {
   hour = @hour + hours
   @hour = hour
-  @untold.retain(it => hour < it.ends)
+  @to_tell.retain(it => hour < it.ends)
 }
 
 pub fn Model.start_afresh(edit self, person: Person) {

@@ -1,6 +1,7 @@
 import calls { Seen }
 import random
 import test_tabs { BrowserTab, css }
+import server/private_rows
 import server/saved_state
 import server/scenarios { TestClient, becomes_true, kill, start, wait }
 import ./helpers {
@@ -9,9 +10,10 @@ import ./helpers {
 }
 import ./main { play }
 import ./matching
+import ./messages
 import ./people
-import ./plots
 import ./places
+import ./plots
 import ./scheduling { Plan }
 import ./state { Match, OldMessage }
 import ./walks { Sheet }
@@ -54,12 +56,12 @@ test "a villager is told of what the officer does to their place, in plain words
       "The walk of Long Acre on Sun, Mar 21, 2027 at 9:00 AM is canceled.",
     ]
 
-    tab.click(css(".news li:first-child button"))
+    tab.click(css(".messages li:first-child button"))
     expect shown(tab).size == 1 and shown(tab)[0].contains("canceled")
   })
 }
 
-fn shown(tab: BrowserTab) -> List<Text> { plain_texts(tab, ".news p") }
+fn shown(tab: BrowserTab) -> List<Text> { plain_texts(tab, ".messages p") }
 
 test "only the person concerned is told, and nobody else can dismiss it" {
   play(() => {
@@ -90,13 +92,13 @@ test "a message from an earlier release stays until it's dismissed, or the match
   var db = State {}, tx = saved_state.fake_tx("account", starts)
   db.matches.insert("account", Match { villager_id: "bo" })
   for (owner, id) in [("bo", "1"), ("bo", "2"), ("cy", "1")] {
-    db.old_news.insert((owner, id), Private(owner, message))
+    db.old_messages.insert((owner, id), private_rows.Private(owner, message))
   }
 
   dismiss_old(edit db, edit tx, "1")
-  expect db.old_news.all().keys() == [("bo", "2"), ("cy", "1")]
-  forget(edit db, "bo")
-  expect db.old_news.all().keys() == [("cy", "1")]
+  expect db.old_messages.all().keys() == [("bo", "2"), ("cy", "1")]
+  messages.forget(edit db, "bo")
+  expect db.old_messages.all().keys() == [("cy", "1")]
 }
 
 // ## A message keeps up with its walk
@@ -148,15 +150,15 @@ test "Got it clears what was shown, and nothing that came after it" with test_ta
     (amina, zawadi) = (resident(officer, "amina"), resident(officer, "zawadi"))
     move_to_day(officer, "old_well", 9)
     (quick, slow) = (amina.open_tab("/"), zawadi.open_tab("/"))
-    quick.click(css(".news button"))
+    quick.click(css(".messages button"))
     slow.set_network(:late_request(2s))
-    slow.click(css(".news button"))
+    slow.click(css(".messages button"))
     move_to_day(officer, "old_well", 11)
     wait(10s)
     expect shown(quick).is_empty()
     expect shown(slow) == ["{moved_to("Thu, Mar 11")} {sign_up_again}"]
 
-    slow.click(css(".news button"))
+    slow.click(css(".messages button"))
     expect shown(slow).is_empty()
   })
 }
@@ -254,10 +256,10 @@ test "news of a walk that's changed on her screen stops her first press, and not
     expect becomes_true(10s, () => shown(tab).size == 1)
     move_to_day(officer, "old_well", 11)
     wait(10s)
-    tab.click(css(".news button"))
+    tab.click(css(".messages button"))
     expect shown(tab) == ["{moved_to("Thu, Mar 11")} {sign_up_again}"]
     wait(1s)
-    tab.click(css(".news button"))
+    tab.click(css(".messages button"))
     expect shown(tab).is_empty()
   })
 }

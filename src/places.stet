@@ -3,7 +3,7 @@
 import calls { Seen }
 import server/backend { Staff, Tx, User }
 import ./access
-import ./news
+import ./messages
 import ./roster { Refusal, Role }
 import ./state { State }
 import ./walk { Walk }
@@ -123,7 +123,7 @@ export mutation sign_up_for(
 
   if walk.roster.places.get(villager_id) == role { return }
   seat(edit db, walk_id, walk, villager_id, role)
-  news.tell(edit db, edit tx, [villager_id], :signed_up(role), walk_id)
+  messages.send(edit db, edit tx, [villager_id], :signed_up(role), walk_id)
 }
 
 export mutation take_off(
@@ -140,7 +140,7 @@ export mutation take_off(
   walk = access.open_walk(db, access.officer(officer), walk_id, tx.now)
   if not walk.roster.places.has(villager_id) { return }
   unseat(edit db, walk_id, walk, villager_id, role)
-  news.tell(edit db, edit tx, [villager_id], :taken_off, walk_id)
+  messages.send(edit db, edit tx, [villager_id], :taken_off, walk_id)
 }
 
 // Takes someone off every walk that isn't over.
@@ -191,7 +191,7 @@ fn seat(edit db: State, walk_id: Str, walk: Walk, villager_id: Str, role: Role) 
   db.walks.put(walk_id, Walk { ..walk, roster })
 
   // Someone who is new to a walk has just said yes to it as it is now.
-  if not walk.roster.places.has(villager_id) { db.notices.remove((walk_id, villager_id)) }
+  if not walk.roster.places.has(villager_id) { db.people_to_tell.remove((walk_id, villager_id)) }
 }
 
 // `role` is the one that was on the screen.

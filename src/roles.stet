@@ -2,7 +2,8 @@
 // in place of `User` refuses anyone whose rank is below the staff's.
 import calls
 
-// Members are villagers, staff are officers, and an admin is a lead officer.
+// Members are villagers, staff are officers, and an admin is a lead officer. A role on a walk is a
+// roster.Role.
 pub type AccountRole = member | staff | admin
 
 // The gap is for roles that you add later, since a saved rank can't change its meaning.

@@ -2,7 +2,7 @@
 must only panic explicitly
 
 import server/store
-import ./survey { Plot, Tie, Survey }
+import ./survey { Plot, Survey, Tie }
 
 pub type Role = holder | neighbor | witness | onlooker
 pub type OnlookerLimit = Int where 0 <= it <= 12, "Choose a number from 0 to 12."

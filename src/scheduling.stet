@@ -3,10 +3,10 @@ import calls { Edit, Seen }
 import time
 import server/backend { ServerZone, Staff, Tx }
 import ./access
-import ./news
+import ./messages
+import ./people_to_tell
 import ./roster { land_allows, OnlookerLimit, Roster }
 import ./state { Event, State }
-import ./untold
 import ./village_time
 import ./walk { MeetingPlace, Walk }
 
@@ -82,9 +82,9 @@ export mutation update(
 
   claim if succeeds and old db.walks.row(id) is some(before) {
     if result.has_time_of(plan_of(zone, before)) and result.meeting_place == before.meeting_place {
-      identical(db.notices, old db.notices)
+      identical(db.people_to_tell, old db.people_to_tell)
     } else {
-      untold.is_noted(old db, db, old tx, id, before)
+      people_to_tell.is_noted(old db, db, old tx, id, before)
     }
   }
 
@@ -126,7 +126,7 @@ export mutation cancel(
 
   claim if succeeds {
     old db.walks.row(seen.value.0) is some(before)
-      and untold.is_noted(old db, db, old tx, seen.value.0, before)
+      and people_to_tell.is_noted(old db, db, old tx, seen.value.0, before)
   }
 
   id = seen.value.0
@@ -159,11 +159,11 @@ fn change_walk(edit db: State, edit tx: Tx, id: Str, was: Walk, change: Change) 
     :canceled => (:canceled, everyone)
   }
 
-  news.tell(edit db, edit tx, affected, event, id)
+  messages.send(edit db, edit tx, affected, event, id)
   if event is :released {
-    untold.note_release(edit db, edit tx, id, was, affected)
+    people_to_tell.note_release(edit db, edit tx, id, was, affected)
   } else {
-    untold.note_change(edit db, edit tx, id, was)
+    people_to_tell.note_change(edit db, edit tx, id, was)
   }
 }
 

@@ -10,10 +10,10 @@ import server/store
 import ../share/spelling { is_same_name }
 import ./outcome { Outcome }
 import ./roles { AccountRole }
-import ./roster
+import ./roster { Role }
 import ./settlement { Testimonies, Testimony }
 import ./survey { Outskirts, Plot, Survey }
-import ./walk { NamedMeeting, Meeting, Walk, WalkIndexes }
+import ./walk { Meeting, NamedMeeting, Walk, WalkIndexes }
 
 // A form shows the message that follows each `where`.
 pub type UserName = Text
@@ -36,13 +36,7 @@ pub MatchIndexes is store.Indexes<Text, Match> {
   fn add_keys(edit self, _account_id: Text, row: Match) { @villager.add_unique(row.villager_id) }
 }
 
-pub type Event =
-  | signed_up(roster.Role)
-  | taken_off
-  | released
-  | moved
-  | new_meeting_place
-  | canceled
+pub type Event = signed_up(Role) | taken_off | released | moved | new_meeting_place | canceled
 
 // It has nothing of the walk, which may change before it's read. `revision` is new with each event.
 pub data Message { event: Event, revision: Text }
@@ -58,7 +52,7 @@ pub data OldMessage {
 
 // An officer has to tell someone that a walk isn't as they expect. What's true now is read from the
 // walk itself.
-pub data Notice {
+pub data PersonToTell {
   expected: Meeting,
   // For a walk that's canceled. `State.canceled` has its name too, unless a release from before
   // that table canceled it, and then this is all that names it.
@@ -67,10 +61,10 @@ pub data Notice {
   is_released: Bool = false,  // A change to the land cost them their place.
 }
 
-pub data NoticeIndexes { ends: store.Index<Moment> }
+pub data PersonToTellIndexes { ends: store.Index<Moment> }
 
-pub NoticeIndexes is store.Indexes<(Text, Text), Notice> {
-  fn add_keys(edit self, _key: (Text, Text), notice: Notice) { @ends.add(notice.expected.ends) }
+pub PersonToTellIndexes is store.Indexes<(Text, Text), PersonToTell> {
+  fn add_keys(edit self, _key: (Text, Text), entry: PersonToTell) { @ends.add(entry.expected.ends) }
 }
 
 // The part of a version that only officers see. `notes` is by the id of the plot beyond.
@@ -95,14 +89,15 @@ pub type State {
 
   // By villager id and walk id, so nobody has two messages about one walk. An old message has an id
   // of its own in place of the walk's.
-  pub news: store.Table<(Text, Text), Private<Message>> = store.Table(),
-  pub old_news: store.Table<(Text, Text), Private<OldMessage>> = store.Table(),
+  pub messages: store.Table<(Text, Text), Private<Message>> = store.Table(),
+  pub old_messages: store.Table<(Text, Text), Private<OldMessage>> = store.Table(),
 
   pub plots: store.Table<Text, Plot> = store.Table(),
   pub walks: store.Table<Text, Walk, store.InMemory, WalkIndexes> = store.Table(),
 
   // By walk id, as each last was, for the messages that are about it. Those can't get its name from
-  // `notices`, which has no row for a walk whose people could all sign in, or have all been told.
+  // `people_to_tell`, which has no row for a walk whose people could all sign in, or have all been
+  // told.
   pub canceled: store.Table<Text, NamedMeeting> = store.Table(),
 
   // By walk id. A past walk gets a row just before the land next changes, so for one that has none,
@@ -110,15 +105,19 @@ pub type State {
   pub outskirts: store.Table<Text, Outskirts> = store.Table(),
 
   // By walk id and villager id.
-  pub notices: store.Table<(Text, Text), Notice, store.InMemory, NoticeIndexes> = store.Table(),
+  pub people_to_tell: store.Table<(Text, Text), PersonToTell, store.InMemory, PersonToTellIndexes> =
+    store.Table(),
 
   // The latest versions by walk id, and those that they replaced by walk id and number.
   pub outcomes: store.Table<Text, Version> = store.Table(),
   pub corrected: store.Table<(Text, Int), Version> = store.Table(),
 }
 
+// Three tables are saved under the names that they had in earlier releases.
 pub State is store.Tables {
-  old_news as "messages"
+  messages as "news"
+  old_messages as "messages"
+  people_to_tell as "notices"
   removed = ["are_leavers_released"]
 }
 
@@ -139,7 +138,7 @@ pub fn State.can_sign_in(self, accounts: members.Members, villager_id: Str) -> B
 
 // Whether they're on the officers' list of people to tell about this walk.
 pub fn State.is_to_be_told(self, now: Moment, walk_id: Str, villager_id: Str) -> Bool {
-  @notices.get((walk_id, villager_id)) is some(notice) and now < notice.expected.ends
+  @people_to_tell.get((walk_id, villager_id)) is some(entry) and now < entry.expected.ends
 }
 
 pub fn State.plots_held_by(self, villager_id: Str) -> List<Plot> {

@@ -23,9 +23,9 @@ fn sample_state() -> State {
   sample.walks.insert("soon", walk_at(1h))
   sample.walks.insert("past", walk_at(-1h))
   for id in ["bo", "cy"] {
-    sample.news.insert((id, "soon"), message_for(id))
-    sample.old_news.insert((id, "1"), old_message_for(id))
-    sample.notices.insert(("soon", id), notice_of(walk_at(3h)))
+    sample.messages.insert((id, "soon"), message_for(id))
+    sample.old_messages.insert((id, "1"), old_message_for(id))
+    sample.people_to_tell.insert(("soon", id), entry_expecting(walk_at(3h)))
   }
 
   // Di witnessed an earlier walk by the first version of its outcome, and Ed by the second.
@@ -56,8 +56,8 @@ fn old_message_for(villager_id: Str) -> Private<OldMessage> {
   Private(villager_id, OldMessage { event: :moved, plot_name: "Well", starts, ends, meeting_place })
 }
 
-fn notice_of(walk: Walk) -> Notice {
-  Notice { expected: walk.meeting(), plot_name: "Well", revision: "1" }
+fn entry_expecting(walk: Walk) -> PersonToTell {
+  PersonToTell { expected: walk.meeting(), plot_name: "Well", revision: "1" }
 }
 
 fn walk_at(from_now: Duration) -> Walk {
@@ -250,19 +250,20 @@ test "everyone whom an outcome has named is in the register" {
 
 test "a villager can only dismiss their own messages" {
   rule = "a villager can only dismiss their own messages"
-  expect broken_by("bo", db => db.news.remove(("bo", "soon"))) is none
-  expect broken_by("bo", db => db.news.remove(("cy", "soon"))) == rule
-  expect broken_by("bo", db => db.news.put(("bo", "past"), message_for("bo"))) == rule
-  expect broken_by("bo", db => db.old_news.remove(("bo", "1"))) is none
-  expect broken_by("bo", db => db.old_news.remove(("cy", "1"))) == rule
-  expect broken_by("bo", db => db.old_news.put(("bo", "2"), old_message_for("bo"))) == rule
+  expect broken_by("bo", db => db.messages.remove(("bo", "soon"))) is none
+  expect broken_by("bo", db => db.messages.remove(("cy", "soon"))) == rule
+  expect broken_by("bo", db => db.messages.put(("bo", "past"), message_for("bo"))) == rule
+  expect broken_by("bo", db => db.old_messages.remove(("bo", "1"))) is none
+  expect broken_by("bo", db => db.old_messages.remove(("cy", "1"))) == rule
+  expect broken_by("bo", db => db.old_messages.put(("bo", "2"), old_message_for("bo"))) == rule
 }
 
 test "only an officer can change who is to be told" {
   rule = "only an officer can change who is to be told"
-  expect broken_by(each("bo", "officer"), db => db.notices.remove(("soon", "bo"))) is none
-  expect broken_by("bo", db => db.notices.remove(("soon", "cy"))) == rule
-  expect broken_by("bo", db => db.notices.put(("soon", "bo"), notice_of(walk_at(5h)))) == rule
+  expect broken_by(each("bo", "officer"), db => db.people_to_tell.remove(("soon", "bo"))) is none
+  expect broken_by("bo", db => db.people_to_tell.remove(("soon", "cy"))) == rule
+  expect broken_by("bo", db => db.people_to_tell.put(("soon", "bo"), entry_expecting(walk_at(5h))))
+    == rule
 }
 
 test "nobody on a walk is left unaware of a change to it" {
@@ -272,14 +273,14 @@ test "nobody on a walk is left unaware of a change to it" {
   expect broken_by("officer", db => db.walks.remove("soon")) == rule
   expect broken_by("officer", db => {
     db.walks.put("soon", changed)
-    db.notices.put(("soon", "amina"), notice_of(walk_at(1h)))
+    db.people_to_tell.put(("soon", "amina"), entry_expecting(walk_at(1h)))
   }) is none
 
-  // She has no account to read the message with, and the notice has run out.
+  // She has no account to read the message with, and her entry has run out.
   expect broken_by("officer", db => {
     db.walks.put("soon", changed)
-    db.news.put(("amina", "soon"), message_for("amina"))
-    db.notices.put(("soon", "amina"), notice_of(walk_at(-1h)))
+    db.messages.put(("amina", "soon"), message_for("amina"))
+    db.people_to_tell.put(("soon", "amina"), entry_expecting(walk_at(-1h)))
   }) == rule
 
   sold = Plot { ..well, holder_id: "bo" }
@@ -294,7 +295,7 @@ test "a canceled walk is kept as it last was" {
   kept = each(some(walk_at(1h)), some(walk_at(5h)), none)
   expect broken_by("officer", db => {
     db.walks.remove("soon")
-    db.notices.put(("soon", "amina"), notice_of(walk_at(1h)))
+    db.people_to_tell.put(("soon", "amina"), entry_expecting(walk_at(1h)))
     if kept is some(walk) { db.canceled.put("soon", walk.named_meeting()) }
   }) == if kept == walk_at(1h) { none } else { some(Text(rule)) }
 
@@ -305,7 +306,10 @@ test "a canceled walk is kept as it last was" {
 test "everyone to be told is in the register" {
   rule = "everyone to be told is in the register"
   expect broken_by("officer", db => db.villagers.remove("cy")) == rule
-  expect broken_by("officer", db => db.notices.put(("soon", "x"), notice_of(walk_at(1h)))) == rule
+  expect broken_by(
+    "officer",
+    db => db.people_to_tell.put(("soon", "x"), entry_expecting(walk_at(1h))),
+  ) == rule
 }
 
 // ## Land

@@ -67,7 +67,7 @@ pub proof fn no_witness_holds_land_there(
   require db.is_valid() and db.follows_land(now)
   claim if db.walks.row(walk_id) is some(walk)
       and now < walk.ends
-      and walk.roster.places.get(witness_id) == some(roster.Role.witness) {
+      and walk.roster.places.get(witness_id) == some(Role.witness) {
     db.plots.row(walk.roster.survey.plot.id) is some(walked)
       and if db.plots.row(plot_id) is some(held) and held.holder_id == witness_id {
         not walked.area.touches(held.area)

@@ -15,13 +15,13 @@ pub State is saved_state.Stored {
       matches: _,
       villagers: _,
       contacts: _,
-      news: _,
-      old_news: _,
+      messages: _,
+      old_messages: _,
       plots: _,
       walks: _,
       canceled: _,
       outskirts: _,
-      notices: _,
+      people_to_tell: _,
       outcomes: _,
       corrected: _,
     } = after
@@ -254,12 +254,13 @@ fn outcome_invariants(before: State, after: State, edit checks: saved_state.Chec
 // ## Telling people: messages, the people to tell and canceled walks
 
 fn telling_rules(before: State, after: State, edit tx: saved_state.Tx) {
-  State { news, old_news, notices, walks, canceled, .. } = after
+  State { messages, old_messages, people_to_tell, walks, canceled, .. } = after
   (is_officer, me) = (is_by_officer(tx), before.acting_villager(tx))
 
-  dismisses_own = news.all_changes(before.news, (key, _, row) => row is none and me == key.0)
+  dismisses_own =
+    messages.all_changes(before.messages, (key, _, row) => row is none and me == key.0)
   dismisses_own_old =
-    old_news.all_changes(before.old_news, (key, _, row) => row is none and me == key.0)
+    old_messages.all_changes(before.old_messages, (key, _, row) => row is none and me == key.0)
   may_change_messages = tx.keeps_rule(
     "a villager can only dismiss their own messages",
     is_officer or (dismisses_own and dismisses_own_old),
@@ -267,8 +268,10 @@ fn telling_rules(before: State, after: State, edit tx: saved_state.Tx) {
   proved require may_change_messages
 
   // Signing up clears one's own entry.
-  only_clears_own_entry =
-    notices.all_changes(before.notices, (key, _, entry) => entry is none and me == key.1)
+  only_clears_own_entry = people_to_tell.all_changes(
+    before.people_to_tell,
+    (key, _, entry) => entry is none and me == key.1,
+  )
   may_change_list = tx.keeps_rule(
     "only an officer can change who is to be told",
     is_officer or only_clears_own_entry,
@@ -281,8 +284,8 @@ fn telling_rules(before: State, after: State, edit tx: saved_state.Tx) {
       not has_to_hear(id, was, new_walk)
         or after.is_to_be_told(tx.now, walk_id, id)
         or (after.can_sign_in(tx.members, id)
-          and news.get((id, walk_id)) is some(message)
-          and before.news.get((id, walk_id)) != message)
+          and messages.get((id, walk_id)) is some(message)
+          and before.messages.get((id, walk_id)) != message)
     })
   })
 
@@ -304,12 +307,14 @@ fn telling_rules(before: State, after: State, edit tx: saved_state.Tx) {
 }
 
 fn telling_invariants(before: State, after: State, edit checks: saved_state.Checks) {
-  State { villagers, notices, .. } = after
+  State { villagers, people_to_tell, .. } = after
 
-  listed_are_registered =
-    notices.all_changes(before.notices, (key, _, entry) => entry is none or villagers.has(key.1))
+  listed_are_registered = people_to_tell.all_changes(
+    before.people_to_tell,
+    (key, _, entry) => entry is none or villagers.has(key.1),
+  )
   nobody_listed_left =
-    all_leavers(before, after, id => notices.all().keys().all(key => key.1 != id))
+    all_leavers(before, after, id => people_to_tell.all().keys().all(key => key.1 != id))
   checks.guard_rule(
     "everyone to be told is in the register",
     listed_are_registered and nobody_listed_left,

@@ -6,9 +6,9 @@ import server/backend { Staff, Tx }
 import server/private_rows { Private }
 import ../share/spelling { check_readable, is_same_name }
 import ./access
-import ./news
+import ./messages
+import ./people_to_tell
 import ./state { Contact, database, Directions, Phone, State, UserName, Villager }
-import ./untold
 
 pub data Details { name: UserName, home: Directions = "", phone: Phone = "" }
 
@@ -65,8 +65,8 @@ export mutation remove(officer: Staff, edit db: State, seen: Seen<(Text, Details
 
   db.villagers.remove(id)
   db.contacts.remove(id)
-  news.forget(edit db, id)
-  untold.forget(edit db, id)
+  messages.forget(edit db, id)
+  people_to_tell.forget(edit db, id)
   if db.account_of(id) is some(account_id) { db.matches.remove(account_id) }
 }
 

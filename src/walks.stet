@@ -8,7 +8,7 @@ import ./outcome { Outcome, Verdict }
 import ./plots { Patch }
 import ./roster { Role, Roster }
 import ./state { State }
-import ./survey { Tie, Survey }
+import ./survey { Survey, Tie }
 import ./village_time { When }
 import ./walk { Walk }
 
@@ -18,7 +18,8 @@ pub data Appointment { walk_id: Text, starts: Moment, ends: Moment }
 pub data Side { edge: Edge, beyond: Patch, is_covered: Bool }
 pub data Attendee { key id: Text, name: Text }
 
-// `standing` is the viewer's tie to the plot, and `offers` has the other roles that they could take now.
+// `standing` is the viewer's tie to the plot, and `offers` has the other roles that they could take
+// now.
 pub data Options { standing: Tie, role: Role?, offers: List<Role> }
 
 // An outcome, without its notes. `verdicts` is by the id of the plot beyond each side.

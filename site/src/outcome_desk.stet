@@ -13,13 +13,13 @@ import ./picker
 import ./wording
 
 pub view OutcomeDesk(sheet: Sheet) {
-  live versions = Server.outcomes.versions(sheet.id)
+  live saved = Server.outcomes.versions(sheet.id)
 
-  if @versions is some(entries) { <Versions sheet={sheet} entries={entries}/> }
+  if @saved is some(versions) { <Versions sheet={sheet} versions={versions}/> }
 }
 
-view Versions(sheet: Sheet, entries: List<ShownVersion>) {
-  live latest = entries.first()
+view Versions(sheet: Sheet, versions: List<ShownVersion>) {
+  live latest = versions.first()
   live decision =
     calls.deciding_on(LatestVersion { walk_id: sheet.id, number: @latest?.number else 0 })
   var is_editing = false
@@ -39,9 +39,9 @@ view Versions(sheet: Sheet, entries: List<ShownVersion>) {
 
   <div class="card stack outcome" tabindex="-1">
     <h2>"Outcome"</h2>
-    if @latest is some(entry) {
-      <Findings sheet={sheet} summary={entry.summary} notes={entry.notes}/>
-      <p class="muted saved-by">{saved_by(entry)}</p>
+    if @latest is some(version) {
+      <Findings sheet={sheet} summary={version.summary} notes={version.notes}/>
+      <p class="muted saved-by">{saved_by(version)}</p>
     } else {
       <p class="muted">"None is recorded yet."</p>
     }
@@ -58,18 +58,18 @@ view Versions(sheet: Sheet, entries: List<ShownVersion>) {
         {if @latest is none { "Record the outcome" } else { "Correct the outcome" }}
       </button>
     }
-    for entry in entries if entry.number != @latest?.number {
+    for version in versions if version.number != @latest?.number {
       <details class="earlier">
-        <summary class="saved-by">{saved_by(entry)}</summary>
-        <Findings sheet={sheet} summary={entry.summary} notes={entry.notes}/>
+        <summary class="saved-by">{saved_by(version)}</summary>
+        <Findings sheet={sheet} summary={version.summary} notes={version.notes}/>
       </details>
     }
   </div>
 }
 
-fn saved_by(entry: ShownVersion) -> Text {
-  when = "{wording.day(entry.saved_at.date)} at {locale.time(entry.saved_at.time)}"
-  "Version {entry.number}, saved by {entry.officer_name} ({entry.officer_email}) on {when}"
+fn saved_by(version: ShownVersion) -> Text {
+  when = "{wording.day(version.saved_at.date)} at {locale.time(version.saved_at.time)}"
+  "Version {version.number}, saved by {version.officer_name} ({version.officer_email}) on {when}"
 }
 
 // The first form starts empty, since having signed up isn't having come.

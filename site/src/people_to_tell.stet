@@ -1,11 +1,11 @@
 // Those who haven't heard that a walk has changed, with what to tell each of them.
 import calls
 import widgets/toasts
-import ../../src/untold { Entry }
+import ../../src/untold { ShownPersonToTell }
 import ./contact_lines { ContactLines }
 import ./wording
 
-pub view PeopleToTell(entries: List<Entry>) {
+pub view PeopleToTell(entries: List<ShownPersonToTell>) {
   <div class="card stack to-tell" class.is-urgent={not entries.is_empty()} tabindex="-1">
     <hgroup>
       <h2>"People to tell"</h2>
@@ -25,7 +25,7 @@ pub view PeopleToTell(entries: List<Entry>) {
   </div>
 }
 
-view EntryRow(entry: Entry) {
+view EntryRow(entry: ShownPersonToTell) {
   live decision = calls.deciding_on(entry.edition)
 
   // The row goes once this is saved, so a toast says which it was.
@@ -63,7 +63,7 @@ view EntryRow(entry: Entry) {
   </li>
 }
 
-fn what_is_true(entry: Entry) -> Text {
+fn what_is_true(entry: ShownPersonToTell) -> Text {
   actual = entry.actual else return "It's canceled."
   var said = List<Text>()
   if actual.when != entry.expected.when {

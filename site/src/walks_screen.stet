@@ -8,9 +8,9 @@ import ../../src/plots { Patch }
 import ../../src/walks { Sheet }
 import ./first_steps { FirstSteps }
 import ./layout { Shell }
+import ./message_list { MessageList }
 import ./my_place { needs_me }
 import ./newcomers { NewcomersAlert }
-import ./news_list { NewsList }
 import ./plan_forms { NewWalkDialog }
 import ./walk_card { WalkCard }
 
@@ -55,7 +55,9 @@ view WalksScreen(edit show: Filter = :every_walk) at "/" in Shell {
     <NewWalkDialog village={@village} today={@diary.today} on.close={@is_scheduling = false}/>
   }
   if @me.is_officer { <NewcomersAlert/> }
-  if not @inbox.items.is_empty() or not @inbox.old_items.is_empty() { <NewsList inbox={@inbox}/> }
+  if not @inbox.items.is_empty() or not @inbox.old_items.is_empty() {
+    <MessageList inbox={@inbox}/>
+  }
   if @me.is_officer and @village.is_empty() {
     <FirstSteps/>
   } else {

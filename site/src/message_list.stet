@@ -1,22 +1,22 @@
 // A villager's messages, which stay at the top of their first screen until they're dismissed.
 import calls
 import icons { Icon }
-import ../../src/news { Inbox, Item, OldItem }
+import ../../src/news { Inbox, ShownMessage, ShownOldMessage }
 import ./wording
 
-pub view NewsList(inbox: Inbox) {
-  <ul class="card list news" aria-label="Messages" tabindex="-1">
-    for item in inbox.items { <NewsRow item={item}/> }
-    for item in inbox.old_items {
-      <Row text={old_sentence(item)} on.dismiss={await Server.news.dismiss_old(item.id)}/>
+pub view MessageList(inbox: Inbox) {
+  <ul class="card list messages" aria-label="Messages" tabindex="-1">
+    for message in inbox.items { <MessageRow message={message}/> }
+    for message in inbox.old_items {
+      <Row text={old_sentence(message)} on.dismiss={await Server.news.dismiss_old(message.id)}/>
     }
   </ul>
 }
 
-view NewsRow(item: Item) {
-  live decision = calls.deciding_on(item)
+view MessageRow(message: ShownMessage) {
+  live decision = calls.deciding_on(message)
 
-  <Row text={sentences(item)} on.dismiss={await Server.news.dismiss(@decision.seen)}/>
+  <Row text={sentences(message)} on.dismiss={await Server.news.dismiss(@decision.seen)}/>
 }
 
 view Row(text: Text, on.dismiss) {
@@ -29,20 +29,21 @@ view Row(text: Text, on.dismiss) {
   </li>
 }
 
-fn sentences(item: Item) -> Text {
-  match item.stage {
-    :canceled => "The walk of {item.plot_name} on {wording.start(item.when)} is canceled."
-    :over => "{headline(item)} It's over."
-    :to_come if item.event is :moved | :new_meeting_place => "{headline(item)} {own_place(item)}"
-    :to_come => headline(item)
+fn sentences(message: ShownMessage) -> Text {
+  match message.stage {
+    :canceled => "The walk of {message.plot_name} on {wording.start(message.when)} is canceled."
+    :over => "{headline(message)} It's over."
+    :to_come if message.event is :moved | :new_meeting_place =>
+      "{headline(message)} {own_place(message)}"
+    :to_come => headline(message)
   }
 }
 
 // What was done to their place is left out once that's no longer how it stands.
-fn headline(item: Item) -> Text {
-  Item { plot_name, when, meeting_place, .. } = item
+fn headline(message: ShownMessage) -> Text {
+  ShownMessage { plot_name, when, meeting_place, .. } = message
   walk = "{plot_name} on {wording.meeting(when, meeting_place)}"
-  match (item.event, item.role) {
+  match (message.event, message.role) {
     (:moved, _) =>
       "{plot_name} is now on {wording.day_and_hours(when)}, meeting at {meeting_place}."
     (:new_meeting_place, _) =>
@@ -56,23 +57,23 @@ fn headline(item: Item) -> Text {
   }
 }
 
-fn own_place(item: Item) -> Text {
-  match item.role {
+fn own_place(message: ShownMessage) -> Text {
+  match message.role {
     some(role) => "You're signed up as {wording.role(role)}."
-    none if item.event is :moved => "Sign up again if you can come."
+    none if message.event is :moved => "Sign up again if you can come."
     none => "You no longer have a place on it."
   }
 }
 
 // It reads as it did when it was sent.
-fn old_sentence(item: OldItem) -> Text {
-  walk = "{item.plot_name} on {wording.start(item.when)}"
-  match item.event {
+fn old_sentence(message: ShownOldMessage) -> Text {
+  walk = "{message.plot_name} on {wording.start(message.when)}"
+  match message.event {
     :signed_up(role) => "The officer signed you up as {wording.role(role)} for {walk}."
     :taken_off => "The officer took you off {walk}."
     :released => "The land records changed, so you no longer have your place at {walk}."
-    :moved => "{item.plot_name} is now on {wording.day_and_hours(item.when)}. Sign up again if you can come."
-    :new_meeting_place => "There's a new meeting place for {walk}: {item.meeting_place}."
+    :moved => "{message.plot_name} is now on {wording.day_and_hours(message.when)}. Sign up again if you can come."
+    :new_meeting_place => "There's a new meeting place for {walk}: {message.meeting_place}."
     :canceled => "The walk of {walk} is canceled."
   }
 }
