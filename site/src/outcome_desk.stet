@@ -9,7 +9,7 @@ import ../../src/outcome { Report, SideReport, Verdict }
 import ../../src/outcomes { LatestVersion, ShownVersion }
 import ../../src/walks { Sheet }
 import ./findings { Findings }
-import ./picker
+import ./picker { DraftPicker }
 import ./wording
 
 pub view OutcomeDesk(sheet: Sheet) {
@@ -134,21 +134,14 @@ view OutcomeForm(sheet: Sheet, saved: Report, on.save: Report, on.call_off, on.c
 }
 
 view WitnessField(sheet: Sheet, edit witness_id: Draft<Text?>) {
-  var typed = ""
   live allowed = Server.outcomes.witnesses(sheet.id)
   live people = (@allowed else []).map(it => Option { value: it.id, label: it.name })
 
-  <div>
-    <label>
-      "Who witnessed?"
-      <combobox.SelectField
-        value={edit @witness_id}
-        options={picker.matching(@people, @typed)}
-        saved={@people.first_where(person => person.value == @witness_id.text())}
-        placeholder="Nobody"
-        on.search={@typed = value}
-      />
-      if sheet.witness is some(witness) { <small>"{witness.name} had signed up."</small> }
-    </label>
-  </div>
+  <DraftPicker
+    label="Who witnessed?"
+    chosen={edit @witness_id}
+    options={@people}
+    if_blank="Nobody"
+    hint={sheet.witness.map(witness => "{witness.name} had signed up.")}
+  />
 }

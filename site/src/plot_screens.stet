@@ -9,7 +9,7 @@ import ../../src/plots { Details, Patch }
 import ../../src/villagers { RegisterEntry }
 import ./area_picker { AreaPicker, EdgeFields }
 import ./layout { Field, Shell }
-import ./picker
+import ./picker { DraftPicker }
 
 view NewPlotScreen() at "/village/new" in Shell {
   live patches = await Server.plots.list()
@@ -71,7 +71,6 @@ view PlotScreen(id: Text) at "/village/plots/{id}/edit" in Shell {
 }
 
 view PlotFields(edit details: Draft<Details>, others: List<Patch>, register: List<RegisterEntry>) {
-  var typed = ""
   live people = register.map(entry => Option { value: entry.id, label: entry.details.name })
 
   <AreaPicker
@@ -82,19 +81,7 @@ view PlotFields(edit details: Draft<Details>, others: List<Patch>, register: Lis
   />
   <div class="stack">
     <Field label="Name" value={edit @details.name} required autocomplete="off"/>
-    <div>
-      <label>
-        "Holder"
-        <combobox.SelectField
-          value={edit @details.holder_id}
-          options={picker.matching(@people, @typed)}
-          saved={@people.first_where(person => person.value == @details.holder_id.text())}
-          placeholder="Type or choose a name"
-          required
-          on.search={@typed = value}
-        />
-      </label>
-    </div>
+    <DraftPicker label="Holder" chosen={edit @details.holder_id} options={@people}/>
     <label>
       "Used for"
       <select value={edit @details.crop}>
