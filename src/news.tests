@@ -1,7 +1,7 @@
 import calls { Seen }
 import random
 import test_tabs { BrowserTab, css }
-import server/private_rows
+import server/private_rows { Private }
 import server/saved_state
 import server/scenarios { TestClient, becomes_true, kill, start, wait }
 import ./helpers {
@@ -92,7 +92,7 @@ test "a message from an earlier release stays until it's dismissed, or the match
   var db = State {}, tx = saved_state.fake_tx("account", starts)
   db.matches.insert("account", Match { villager_id: "bo" })
   for (owner, id) in [("bo", "1"), ("bo", "2"), ("cy", "1")] {
-    db.old_messages.insert((owner, id), private_rows.Private(owner, message))
+    db.old_messages.insert((owner, id), Private(owner, message))
   }
 
   dismiss_old(edit db, edit tx, "1")

@@ -1,12 +1,13 @@
 // One version of a walk's outcome: each side's result, and who came.
 import locale
 import ../../src/walks { Sheet, Summary }
+import ./holders
 import ./standing_marks { Badge }
 import ./wording
 
 // `notes` is by the id of the plot beyond, and only officers have any.
 pub view Findings(sheet: Sheet, summary: Summary, notes: Map<Text, Text> = Map()) {
-  live people = wording.needed_names(sheet)
+  live people = holders.needed(sheet)
   live came = @people.keys().filter(id => summary.came.has(id)).map(id => copy @people[id])
   live absent = @people.keys().filter(id => not summary.came.has(id)).map(id => copy @people[id])
 

@@ -9,6 +9,7 @@ import ../../src/outcome { Report, SideReport, Verdict }
 import ../../src/outcomes { LatestVersion, ShownVersion }
 import ../../src/walks { Sheet }
 import ./findings { Findings }
+import ./holders
 import ./picker { DraftPicker }
 import ./wording
 
@@ -75,7 +76,7 @@ fn saved_by(version: ShownVersion) -> Text {
 // The first form starts empty, since having signed up isn't having come.
 fn report_of(sheet: Sheet, latest: ShownVersion?) -> Report {
   Report {
-    came: wording.needed_names(sheet).keys().filter(id => latest?.summary.came.has(id) == true),
+    came: holders.needed(sheet).keys().filter(id => latest?.summary.came.has(id) == true),
     witness_id: latest?.summary.witness?.id,
     sides: sheet.sides.map(side => SideReport {
       plot_id: side.beyond.id,
@@ -92,7 +93,7 @@ view OutcomeForm(sheet: Sheet, saved: Report, on.save: Report, on.call_off, on.c
   <form class="outcome-form" edits={edit @draft} key={sheet.id} on.submit={await on.save(form)}>
     <fieldset>
       <legend>"Who came?"</legend>
-      for id, name in wording.needed_names(sheet) key id {
+      for id, name in holders.needed(sheet) key id {
         <label><input type="checkbox" value={id} checked={edit @draft.came}/>{name}</label>
       }
     </fieldset>

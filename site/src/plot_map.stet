@@ -3,6 +3,7 @@ import ../../src/plots { Patch }
 import ../../src/settlement { Ruling }
 import ../../src/standings { Boundary, Dossier }
 import ./boundary_map { BoundaryMap, DrawnSide, Stroke }
+import ./holders
 import ./name_tags
 import ./name_tags { Label, Tag }
 import ./short_names
@@ -49,7 +50,7 @@ pub view PlotLegend(dossier: Dossier) {
 fn tags_of(dossier: Dossier) -> List<Tag> {
   plot = dossier.tally.patch
   patches = [plot] + dossier.boundaries.map(it => copy it.beyond)
-  called = short_names.shortened(Map.of(patches, it => (copy it.holder_id, copy it.holder)))
+  called = short_names.shortened(holders.of(patches))
   sides = dossier.boundaries.map(it => {
     (it.edge, Label { text: called[it.beyond.holder_id], goes_first: it.ruling is not :agreed(_) })
   })

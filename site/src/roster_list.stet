@@ -4,10 +4,10 @@ import icons { Icon }
 import widgets/dialog
 import ../../src/misses
 import ../../src/places
-import ../../src/plots { Patch }
 import ../../src/roster { Role }
 import ../../src/villagers
 import ../../src/walks { Sheet }
+import ./holders
 import ./vacancies { FillButton, Opening, Vacancy }
 import ./wording
 
@@ -66,31 +66,29 @@ pub view RosterList(
 
 // Someone who holds several of the sides has one line for them all.
 fn needed_places(sheet: Sheet) -> List<Place> {
-  var found = Map<Text, Place>()
-  found[sheet.plot.holder_id] = place_for(sheet.plot, :holder, "Holder", sheet.is_holder_coming)
-  for side in sheet.sides {
-    note = wording.side(side.edge, side.beyond)
-    if edit found.get(side.beyond.holder_id) is some(place) {
-      place.note += " · {note}"
-    } else {
-      found[side.beyond.holder_id] = place_for(side.beyond, :neighbor, note, side.is_covered)
+  missing = holders.missing(sheet)
+  var found = holders.needed(sheet).map((villager_id, name) => {
+    is_holder = villager_id == sheet.plot.holder_id
+    var notes: List<Text> = if is_holder { ["Holder"] } else { [] }
+    for side in sheet.sides {
+      if side.beyond.holder_id == villager_id { notes.push(wording.side(side.edge, side.beyond)) }
     }
+
+    role: Role = if is_holder { :holder } else { :neighbor }
+    Place {
+      villager_id,
+      name,
+      role,
+      note: notes.join(" · "),
+      is_coming: not missing.has(villager_id),
+    }
+  })
+
+  if sheet.witness is some(it) {
+    found.push(Place { villager_id: it.id, name: it.name, role: :witness, note: "Witness" })
   }
 
-  if sheet.witness is some(witness) {
-    found[witness.id] = Place {
-      villager_id: witness.id,
-      name: witness.name,
-      role: :witness,
-      note: "Witness",
-    }
-  }
-
-  found.values()
-}
-
-fn place_for(plot: Patch, role: Role, note: Str, is_coming: Bool) -> Place {
-  Place { villager_id: plot.holder_id, name: plot.holder, role, note, is_coming }
+  found
 }
 
 view PlaceRow(sheet: Sheet, place: Place, may_manage: Bool, missed: Map<Text, Int>) {

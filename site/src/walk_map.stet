@@ -4,6 +4,7 @@ import ../../src/outcome { Verdict }
 import ../../src/plots { Patch }
 import ../../src/walks { Attendee, Sheet, Side }
 import ./boundary_map { BoundaryMap, DrawnSide, Stroke }
+import ./holders
 import ./name_tags
 import ./name_tags { Label, Presence, Tag }
 import ./short_names
@@ -72,10 +73,9 @@ fn presence(sheet: Sheet, is_missing: Bool) -> Presence {
   }
 }
 
-// By villager id, so that someone with two sides is there once.
+// Namesakes who need numbers get them in this order: round the sides, the holder, and the witness.
 fn names_on(sheet: Sheet, witness: Attendee?) -> Map<Text, Text> {
-  var names = Map.of(sheet.sides, side => (copy side.beyond.holder_id, copy side.beyond.holder))
-  names[sheet.plot.holder_id] = sheet.plot.holder
+  var names = holders.of(sheet.sides.map(side => copy side.beyond) + [sheet.plot])
   if witness is some(it) { names[it.id] = it.name }
   names
 }

@@ -7,6 +7,7 @@ import ../../src/plots { Patch }
 import ../../src/roster { Role }
 import ../../src/village_time { When }
 import ../../src/walks { Sheet, Summary }
+import ./holders
 
 // It has the year, since a walk can be two years away.
 pub fn day(date: time.Date) -> Text {
@@ -41,23 +42,7 @@ pub fn sides_agreed(agreed: Int, sides: Int) -> Text {
   "{agreed} of {sides.with_noun("side", "sides")} agreed"
 }
 
-// The holder and then the neighbors, by villager id, so that someone with two sides is there once.
-pub fn needed_names(sheet: Sheet) -> Map<Text, Text> {
-  plots = [sheet.plot] + sheet.sides.map(it => copy it.beyond)
-  Map.of(plots, plot => (copy plot.holder_id, copy plot.holder))
-}
-
 pub fn first_name(name: Str) -> Text { name.words().list().first() else name }
-
-// The holder and the neighbors who haven't signed up, each named once.
-pub fn missing_names(sheet: Sheet) -> List<Text> {
-  var names: List<Text> = if sheet.is_holder_coming { [] } else { [sheet.plot.holder] }
-  for side in sheet.sides {
-    if not side.is_covered and not names.has(side.beyond.holder) { names.push(side.beyond.holder) }
-  }
-
-  names
-}
 
 pub fn progress(sheet: Sheet) -> Text {
   if sheet.outcome is some(summary) { return results(summary) }
@@ -69,7 +54,7 @@ pub fn progress(sheet: Sheet) -> Text {
     }
   }
 
-  var missing = missing_names(sheet)
+  var missing = holders.missing(sheet).values()
   if sheet.witness is none { missing.push("a witness") }
   "{if sheet.is_over { "It was missing" } else { "Waiting for" }} {locale.list(missing)}."
 }
